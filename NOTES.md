@@ -1,0 +1,19 @@
+# Notes
+
+## Open questions about the spec
+- **Do held invoices count in an order line's running total?** Here they don't. The total is that of the invoices that are ready for approval, plus the one being saved. A held invoice is judged against it again before it can become ready. If held ones counted, a cheap one could offset a dear one and then be canceled, and two held ones could block each other.
+- **Is a price below the order's a difference?** Here it's held just as one above is, since it often means that cartons were keyed for pieces.
+- **What if two different invoices have the same letters and digits,** as FV 1/11/2027 and FV 11/1/2027 do? The second is refused, with the first one's number, date and total. A clerk who is sure that it's new has to add a letter to its number.
+- **Can an invoice that's ready be taken back?** Here it can't, since the program doesn't know whether it has been paid. So one that an approver rejects keeps its receipts.
+- **Can a buyer accept a difference?** Only by changing the order, or the company's tolerances. There's no override in the form.
+- **What about VAT, credit notes, returns and foreign currencies?** They're left out. Amounts are net, never negative, and in the company's currency.
+
+## Rules that must always hold
+1. A unit that we received is matched to only one invoice.
+2. The invoices that are ready for approval stay within the company's tolerances for each order line, taken together, however the supplier splits them.
+3. A supplier's invoice number is entered only once, whatever its spaces, punctuation or case.
+4. An invoice that's ready for approval never changes.
+5. An invoice that was saved is never lost, and clerks who save at the same time can't break these rules between them.
+6. A held invoice tells the buyer or the warehouse what's wrong.
+
+## Other rules
