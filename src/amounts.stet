@@ -1,0 +1,35 @@
+// The kinds of number on an order or an invoice, and how clerks key and read them.
+
+pub type Money = Decimal(2)
+
+// A number of cartons, pieces, kilograms or any other unit.
+pub type Quantity = Decimal(3)
+
+// These limit what comes in. They leave room to add up any number of lines that could be keyed.
+pub type Amount = Money where 0 <= it < 10_000_000_000
+pub type LineQuantity = Quantity where 0 < it < 1_000_000_000
+
+pub type Hundredths = Decimal(2)
+pub type Percent = Hundredths where 0 <= it <= 100
+
+pub fn read_amount(keyed: Str) -> Amount? { Amount.of(try read_decimal<Money>(keyed)) }
+
+pub fn read_quantity(keyed: Str) -> LineQuantity? {
+  LineQuantity.of(try read_decimal<Quantity>(keyed))
+}
+
+// Takes 1 234,50 as well as 1234.50. A comma is always a decimal mark, as it is in Poland.
+fn read_decimal<D: Decimal>(keyed: Str) -> D? {
+  plain = keyed.replace(" ", "").replace("\u{a0}", "").replace(",", ".")
+  if not plain.bytes.all(byte => byte.is_digit() or byte == '.') { return none }
+  D.read(plain)
+}
+
+pub fn money_text(money: Money) -> Text { with_spaces(money.text()) }
+
+pub fn quantity_text(quantity: Quantity) -> Text {
+  with_spaces(quantity.text().without_trailing_zeros())
+}
+
+// Thousands are set apart by spaces, since a comma would be read as a decimal mark.
+fn with_spaces(number: Str) -> Text { number.with_commas().replace(",", " ") }

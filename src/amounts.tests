@@ -1,0 +1,22 @@
+test "an amount can be keyed the Polish way or the English way" {
+  expect read_amount(each("1234.50", "1234,5", "1 234,50", " 1\u{a0}234.50 ")) == some(1234.50)
+}
+
+test "an amount that could be misread is refused" {
+  expect read_amount(each("", ".", "1,234.50", "1.234", "-5", "1e3", "12 zł")) is none
+}
+
+test "the limits" {
+  expect read_amount("0") == some(0) and read_amount("9999999999.99") is not none
+  expect read_amount("10000000000") is none
+  expect read_quantity("0,001") == some(0.001) and read_quantity("999999999.999") is not none
+  expect read_quantity(each("0", "0.0001", "1000000000")) is none
+}
+
+test "what's shown can be keyed again" (amount: Amount, quantity: LineQuantity) {
+  expect read_amount(money_text(amount)) == some(amount)
+  expect read_quantity(quantity_text(quantity)) == some(quantity)
+}
+
+expect money_text(-1234567.5) == "-1 234 567.50"
+expect quantity_text(1200) == "1 200" and quantity_text(2.5) == "2.5" and quantity_text(0) == "0"

@@ -1,0 +1,45 @@
+// These tests run the real main on a simulated machine.
+import extra/tui
+import server/scenarios { HostProcess, becomes_true, run_command, start_command }
+
+const companies: [u8] = embed "../demo/companies.csv"
+
+fn with_demo(scene: fn()) {
+  scenarios.run(main, autostart: false, files: [("demo/companies.csv", companies)], scene)
+}
+
+fn screen(clerk: HostProcess) -> Text {
+  var pane = tui.Pane.new(80, 24, 0)
+  _ = pane.push(clerk.terminal_output().bytes)
+  pane.frame(0).text()
+}
+
+// Types the keys, and waits for the screen to show the text.
+fn press(clerk: HostProcess, keys: Str, expected: Str) {
+  clerk.type_text(keys)
+  _ = becomes_true(5s, () => screen(clerk).contains(expected))
+  expect screen(clerk).contains(expected)
+}
+
+fn start_clerk() -> HostProcess {
+  clerk = start_command("demo", has_terminal: true)
+  press(clerk, "", "Vistula Foods")
+  clerk
+}
+
+test "Ctrl-Q quits, and Ctrl-C isn't a success" with scenarios {
+  with_demo(() => {
+    (keys, exit_code) = each(("\x11", 0), ("\x03", 130))
+    clerk = start_clerk()
+    clerk.type_text(keys)
+    expect clerk.wait_for_exit(1s) == exit_code
+  })
+}
+
+test "it says so if there's no terminal or no folder" with scenarios {
+  with_demo(() => {
+    expect run_command("demo").stderr.contains("can't use the terminal")
+    missing = run_command("elsewhere")
+    expect missing.exit_code == 1 and missing.stderr.contains("no such file or folder")
+  })
+}
