@@ -17,3 +17,4 @@
 6. A held invoice tells the buyer or the warehouse what's wrong.
 
 ## Other rules
+- One bad row in an export stops the program from starting or saving, with the file and the line. The exception is a receipt whose order line isn't listed, which is left out.

@@ -5,9 +5,18 @@ pub type Money = Decimal(2)
 // A number of cartons, pieces, kilograms or any other unit.
 pub type Quantity = Decimal(3)
 
+// The price of one unit, which may be a fraction of a cent.
+pub type Price = Decimal(4)
+
+// What a quantity is worth at an order's price. It isn't rounded to cents, or a supplier could gain
+// half a cent on every line by splitting an invoice.
+pub type Value = Decimal(7)
+
 // These limit what comes in. They leave room to add up any number of lines that could be keyed.
 pub type Amount = Money where 0 <= it < 10_000_000_000
 pub type LineQuantity = Quantity where 0 < it < 1_000_000_000
+pub type UnitPrice = Price where 0 <= it < 10_000_000_000
+pub type LineValue = Value where 0 <= it < 10_000_000_000
 
 pub type Hundredths = Decimal(2)
 pub type Percent = Hundredths where 0 <= it <= 100

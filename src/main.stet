@@ -7,7 +7,7 @@ import screen_io { ScreenIo }
 import system
 import terminal
 import extra/term_ui as ui
-import ./catalog { Company }
+import ./catalog { Catalog, Exports }
 import ./view
 
 // Matches supplier invoices to the orders and receipts in FOLDER, and saves them there.
@@ -19,10 +19,10 @@ Options is cli.Cli { folder as "FOLDER" }
 const time_to_stop = 5s
 
 // Takes over the terminal, runs the view until it ends, and then puts the terminal back.
-fn run_on_screen(companies: [Company]) -> ui.Ending {
+fn run_on_screen(known: Catalog) -> ui.Ending {
   (ending, received) = terminal.full_screen(time_to_stop, screen => with ScreenIo = screen.io() {
     // `ui.run` would copy all of the orders and invoices at every key.
-    ui.run_without_undo((edit provider) => with ui.View = edit provider { view.show(companies) })
+    ui.run_without_undo((edit provider) => with ui.View = edit provider { view.show(known) })
   })
 
   // If a signal stopped the program, it exits by that signal once main has returned.
@@ -30,11 +30,18 @@ fn run_on_screen(companies: [Company]) -> ui.Ending {
   ending
 }
 
+fn read_exports(folder: Path) -> Exports {
+  Exports {
+    companies: io.read_text("{folder}/companies.csv"),
+    suppliers: io.read_text("{folder}/suppliers.csv"),
+    orders: io.read_text("{folder}/orders.csv"),
+    receipts: io.read_text("{folder}/receipts.csv"),
+  }
+}
+
 fn main() -> u8 {
   options = cli.read<Options>("invoice_match") catch e { return cli.report(e) }
-  companies = catalog.read_companies(
-    io.read_text("{options.folder.path()}/companies.csv")
-  ) catch e {
+  known = Catalog.read(read_exports(options.folder.path())) catch e {
     message = match e {
       io.Error(problem) => problem.unquoted()
       catalog.BadFile(problem) => problem.message
@@ -43,7 +50,7 @@ fn main() -> u8 {
     return io.report(1, "invoice_match: {system.unquoted_line(message)}")
   }
 
-  ending = run_on_screen(companies) catch e {
+  ending = run_on_screen(known) catch e {
     return io.report(1, "invoice_match: can't use the terminal: {e}")
   }
 

@@ -1,11 +1,18 @@
 // These tests run the real main on a simulated machine.
 import extra/tui
 import server/scenarios { HostProcess, becomes_true, run_command, start_command }
-
-const companies: [u8] = embed "../demo/companies.csv"
+import ./samples { demo_exports }
 
 fn with_demo(scene: fn()) {
-  scenarios.run(main, autostart: false, files: [("demo/companies.csv", companies)], scene)
+  demo = demo_exports()
+  files: [(Str, [u8]); 4] = [
+    ("demo/companies.csv", demo.companies.bytes),
+    ("demo/suppliers.csv", demo.suppliers.bytes),
+    ("demo/orders.csv", demo.orders.bytes),
+    ("demo/receipts.csv", demo.receipts.bytes),
+  ]
+
+  scenarios.run(main, autostart: false, files: files, scene)
 }
 
 fn screen(clerk: HostProcess) -> Text {

@@ -1,13 +1,13 @@
 // What the screen shows, and what each key does.
 import extra/term_ui as ui
 import ./amounts { money_text }
-import ./catalog { Company }
+import ./catalog { Catalog }
 
-pub fn show(companies: [Company]) {
+pub fn show(known: Catalog) {
   ui.panel(
     "Companies",
     height: :fill,
-    () => for company in companies {
+    () => for _, company in known.companies {
       ui.label("{company.code} {company.name}, up to {money_text(company.price_limit)}")
     },
   )

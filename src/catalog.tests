@@ -1,0 +1,87 @@
+import ./samples { demo_catalog, demo_exports, demo_line, paper }
+
+fn problem(exports: Exports) -> Text {
+  _ = Catalog.read(exports) catch e { return e.message }
+  "none"
+}
+
+fn problem_with_order(row: Str) -> Text {
+  problem(Exports { ..demo_exports(), orders: demo_exports().orders + row })
+}
+
+fn with_receipt(row: Str) -> Exports {
+  Exports { ..demo_exports(), receipts: demo_exports().receipts + row }
+}
+
+test "orders and receipts are counted in pieces, whatever unit they came in" {
+  line = demo_line(paper())
+  expect line.ordered == 500 and line.value_of(7) == some(84)
+  expect line.receipts.map(receipt => (receipt.number, receipt.quantity))
+    == [("PZ-101", 200), ("PZ-108", 150)]
+}
+
+test "each company sees only its own orders from a supplier" {
+  catalog = demo_catalog()
+  expect catalog.lines_between("TAT", "PAP").map(id => id.label()) == ["7110/1"]
+  expect catalog.lines_between("ELB", "PAP").is_empty()
+}
+
+test "receipts are sorted by date, and codes are read in any case" {
+  catalog = Catalog.read(with_receipt(" vis ,4501,1,pz-9,2026-01-01,2,ctn"))
+  expect catalog.order_lines.get(paper())?.receipts.first()?.number == "PZ-9"
+}
+
+test "a receipt whose order isn't listed is left out" {
+  expect problem(with_receipt("VIS,1,1,PZ-9,2026-01-01,2,CTN")) == "none"
+}
+
+test "a Polish spreadsheet's file is read" {
+  companies = demo_exports().companies.replace(",", ";").replace(".00", ",25").replace("\n", "\r\n")
+  catalog = Catalog.read(Exports { ..demo_exports(), companies: "\u{feff}{companies}" })
+  expect catalog.companies.get("VIS")?.price_limit == some(50.25)
+}
+
+test "a receipt that's exported twice is refused, since it would double what arrived" {
+  expect problem(with_receipt("VIS,4501,1,pz-101,2026-12-07,40,CTN"))
+    == "receipts.csv: line 14: receipt PZ-101 is listed twice for order line 4501/1"
+}
+
+test "a bad receipt is refused" {
+  (row, message) = each(
+    ("VIS,4501,1,PZ-9,2026-12-07,4,BOX", "the order line's packs don't say what a BOX holds"),
+    ("VIS,4501,1,PZ-9,2026-12-07,999999999,CTN", "the quantity is too large"),
+    ("VIS,4501,1,PZ-9,2026-12-07,-4,CTN", "quantity"),
+    ("VIS,4501,1,PZ-9,2026-13-07,4,CTN", "date"),
+    ("VIS,4501,1, ,2026-12-07,4,CTN", "receipt"),
+  )
+  found = problem(with_receipt(row))
+  expect found.contains("receipts.csv") and found.contains("line 14") and found.contains(message)
+}
+
+test "a bad order line is refused" {
+  (row, message) = each(
+    ("XXX,1,1,PAP,X,,1,PCS,1,PCS,,B,W", "there's no company XXX"),
+    ("VIS,1,1,XXX,X,,1,PCS,1,PCS,,B,W", "there's no supplier XXX"),
+    ("VIS,4501,1,PAP,X,,1,PCS,1,PCS,,B,W", "order line 4501/1 is listed twice"),
+    ("VIS,1,1,PAP,X,,1,CTN,1,PCS,,B,W", "the order line's packs don't say what a CTN holds"),
+    ("VIS,1,1,PAP,X,,1,PCS,1,PCS,CTN=0,B,W", "CTN=0 should be like CTN=12"),
+    ("VIS,1,1,PAP,X,,1,PCS,1,PCS,CTN=2 ctn=3,B,W", "unit CTN is given twice"),
+    ("VIS,1,1,PAP,X,,999999999,PCS,11,PCS,,B,W", "the value is too large"),
+  )
+  expect problem_with_order(row) == "orders.csv: line 11: {message}"
+}
+
+test "a company or a supplier can't be listed twice, and an empty file isn't an empty list" {
+  demo = demo_exports()
+  expect problem(Exports { ..demo, companies: demo.companies + "vis,Again,PLN,0,0,0" })
+    == "companies.csv: line 5: company VIS is listed twice"
+  expect problem(Exports { ..demo, suppliers: demo.suppliers + "pap,Again" })
+    == "suppliers.csv: line 5: supplier PAP is listed twice"
+  expect problem(Exports { ..demo, receipts: "" }) == "receipts.csv: it has no header"
+}
+
+test "a damaged file is read or refused, and never crashes the program" (at: u16, patch: Text) {
+  demo = demo_exports()
+  head = demo.orders.first_bytes(at % demo.orders.size)
+  _ = problem(Exports { ..demo, orders: "{head}{patch}{demo.orders[head.size..]}" })
+}

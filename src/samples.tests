@@ -1,0 +1,28 @@
+// What the tests share. The orders and receipts are those in demo/.
+import ./catalog { Catalog, Exports }
+import ./orders { OrderLine, OrderLineId }
+
+const companies: [u8] = embed "../demo/companies.csv"
+const suppliers: [u8] = embed "../demo/suppliers.csv"
+const order_rows: [u8] = embed "../demo/orders.csv"
+const receipts: [u8] = embed "../demo/receipts.csv"
+
+pub fn demo_exports() -> Exports {
+  Exports {
+    companies: companies.utf8_lossy(),
+    suppliers: suppliers.utf8_lossy(),
+    orders: order_rows.utf8_lossy(),
+    receipts: receipts.utf8_lossy(),
+  }
+}
+
+pub fn demo_catalog() -> Catalog {
+  Catalog.read(demo_exports()) catch e { panic("{e.message}") }
+}
+
+// 100 cartons of 5 at 60.00 a carton. 200 pieces arrived, and then 150.
+pub fn paper() -> OrderLineId { OrderLineId { company: "VIS", order: "4501", line: 1 } }
+
+pub fn demo_line(id: OrderLineId) -> OrderLine {
+  demo_catalog().order_lines.get(id) else panic("the demo has no such line")
+}
