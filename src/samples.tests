@@ -1,5 +1,7 @@
 // What the tests share. The orders and receipts are those in demo/.
+import ./amounts { Amount, LineQuantity }
 import ./catalog { Catalog, Exports }
+import ./invoice { KeyedLine, Line }
 import ./orders { OrderLine, OrderLineId }
 
 const companies: [u8] = embed "../demo/companies.csv"
@@ -25,4 +27,22 @@ pub fn paper() -> OrderLineId { OrderLineId { company: "VIS", order: "4501", lin
 
 pub fn demo_line(id: OrderLineId) -> OrderLine {
   demo_catalog().order_lines.get(id) else panic("the demo has no such line")
+}
+
+pub fn keyed_paper(quantity: LineQuantity, unit: Str, amount: Amount) -> KeyedLine {
+  KeyedLine { item: "A4-80", quantity, unit, amount, order_line: paper() }
+}
+
+// Ten pieces of paper at the order's price, all from one receipt.
+pub fn paper_from(receipt: Str) -> Line {
+  Line {
+    keyed: keyed_paper(10, "PCS", 120),
+    matched: invoice.Match {
+      order_line: paper(),
+      base_unit: "PCS",
+      quantity: 10,
+      value: 120,
+      allocations: [invoice.Allocation { receipt, quantity: 10 }],
+    },
+  }
 }

@@ -1,0 +1,142 @@
+// Sums of invoice lines, kept up to date so that nothing has to go through every invoice.
+//
+// The spec functions say what each sum means. They count in the numbers' raw units.
+import ./amounts { Quantity }
+import ./invoice { Allocation, Line }
+import ./orders { OrderLineId }
+import ./tolerance { Totals }
+
+// One receipt of an order line, or all of them together.
+pub data Source { order_line: OrderLineId, receipt: Text? }
+
+pub spec fn drawn_by(allocations: [Allocation], receipt: Text?) -> Int {
+  allocations.sum(part => if receipt is none or receipt == some(part.receipt) {
+    part.quantity.units
+  } else {
+    0
+  })
+}
+
+// How much of a source is matched to this line.
+pub spec fn used_by(line: Line, source: Source) -> Int {
+  if line.matched is some(matched) and matched.order_line == source.order_line {
+    drawn_by(matched.allocations, source.receipt)
+  } else {
+    0
+  }
+}
+
+pub spec fn used_by_all(lines: [Line], source: Source) -> Int {
+  lines.sum(line => used_by(line, source))
+}
+
+// How much of each source has been matched.
+pub type Usage { by_source: Map<Source, Quantity> = Map() }
+
+pub fn Usage.new() -> Usage { Usage {} }
+
+pub fn Usage.of(self, source: Source) -> Quantity { @by_source.get(source) else 0 }
+
+pub fn Usage.add(edit self, line: Line) {
+  claim every source: Source {
+    @of(source).units == (old self).of(source).units + used_by(line, source)
+  }
+
+  matched = line.matched else return
+  for at, part in matched.allocations {
+    invariant every source: Source {
+      @of(source).units
+        == (old self).of(source).units
+          + if source.order_line == matched.order_line {
+            drawn_by(matched.allocations[..at], source.receipt)
+          } else {
+            0
+          }
+    }
+
+    @change(matched.order_line, part.receipt, part.quantity)
+  }
+}
+
+pub fn Usage.add_all(edit self, lines: [Line]) {
+  claim every source: Source {
+    @of(source).units == (old self).of(source).units + used_by_all(lines, source)
+  }
+
+  for at, line in lines {
+    invariant every source: Source {
+      @of(source).units == (old self).of(source).units + used_by_all(lines[..at], source)
+    }
+
+    @add(line)
+  }
+}
+
+pub fn Usage.remove_all(edit self, lines: [Line]) {
+  claim every source: Source {
+    @of(source).units == (old self).of(source).units - used_by_all(lines, source)
+  }
+
+  var removed = Usage {}
+  removed.add_all(lines)
+  for source, quantity in removed.by_source { @by_source.get_or_insert(source, 0) -= quantity }
+}
+
+fn Usage.change(edit self, order_line: OrderLineId, receipt: Str, by: Quantity) {
+  @by_source.get_or_insert(Source { order_line, receipt }, 0) += by
+  @by_source.get_or_insert(Source { order_line, receipt: none }, 0) += by
+}
+
+// A field of Totals.
+pub type Figure = billed | matched | amount | value
+
+pub spec fn figure_of(totals: Totals, figure: Figure) -> Int {
+  match figure {
+    :billed => totals.billed.units
+    :matched => totals.matched.units
+    :amount => totals.amount.units
+    :value => totals.value.units
+  }
+}
+
+// What this line adds to a figure of an order line's total.
+pub spec fn added_by(line: Line, order_line: OrderLineId, figure: Figure) -> Int {
+  matched = line.matched else return 0
+  if matched.order_line != order_line { return 0 }
+  match figure {
+    :billed => matched.quantity.units
+    :matched => drawn_by(matched.allocations, none)
+    :amount => line.keyed.amount.units
+    :value => matched.value.units
+  }
+}
+
+pub spec fn added_by_all(lines: [Line], order_line: OrderLineId, figure: Figure) -> Int {
+  lines.sum(line => added_by(line, order_line, figure))
+}
+
+pub type RunningTotals { by_order_line: Map<OrderLineId, Totals> = Map() }
+
+pub fn RunningTotals.new() -> RunningTotals { RunningTotals {} }
+
+pub fn RunningTotals.of(self, order_line: OrderLineId) -> Totals {
+  @by_order_line.get(order_line) else Totals {}
+}
+
+pub fn RunningTotals.add_all(edit self, lines: [Line]) {
+  claim every id: OrderLineId, figure: Figure {
+    figure_of(@of(id), figure)
+      == figure_of((old self).of(id), figure) + added_by_all(lines, id, figure)
+  }
+
+  for at, line in lines {
+    invariant every id: OrderLineId, figure: Figure {
+      figure_of(@of(id), figure)
+        == figure_of((old self).of(id), figure) + added_by_all(lines[..at], id, figure)
+    }
+
+    matched = line.matched else continue
+    @by_order_line[matched.order_line] =
+      @of(matched.order_line).plus(matched.totals(line.keyed.amount))
+  }
+}
