@@ -1,7 +1,8 @@
 // What the tests share. The orders and receipts are those in demo/.
+import time
 import ./amounts { Amount, LineQuantity }
 import ./catalog { Catalog, Exports }
-import ./invoice { KeyedLine, Line }
+import ./invoice { Header, KeyedLine, Line }
 import ./orders { OrderLine, OrderLineId }
 
 const companies: [u8] = embed "../demo/companies.csv"
@@ -45,4 +46,9 @@ pub fn paper_from(receipt: Str) -> Line {
       allocations: [invoice.Allocation { receipt, quantity: 10 }],
     },
   }
+}
+
+pub fn header(number: Str, total: Amount) -> Header {
+  date = time.Date.of(2027, 1, 5) else panic("that's a date")
+  Header { company: "VIS", supplier: "PAP", number, date, order: "", total }
 }

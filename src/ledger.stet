@@ -1,0 +1,139 @@
+// Every invoice that has been saved, and the rules for adding or changing one.
+import ./invoice { Header, Invoice, Version }
+import ./invoice_number
+import ./orders { OrderLineId }
+import ./tallies { Figure, RunningTotals, Source, Usage, added_by_all, figure_of, used_by_all }
+
+// A supplier numbers its invoices once for all of its customers, so this has no company.
+pub data NumberKey { supplier: Text, number: Text }
+
+pub fn number_key(supplier: Str, number: Str) -> NumberKey {
+  NumberKey { supplier, number: invoice_number.key(number) }
+}
+
+fn key_of(header: Header) -> NumberKey { number_key(header.supplier, header.number) }
+
+pub type Ledger {
+  // An invoice's id is its position, from 1.
+  pub readonly invoices: List<Invoice> = [],
+  // What the held and the ready invoices have taken of each receipt.
+  pub readonly usage: Usage = Usage.new(),
+  pub readonly ready_totals: RunningTotals = RunningTotals.new(),
+  // The position of each invoice that isn't canceled.
+  positions: Map<NumberKey, Size> = Map(),
+  // The unit that each order line's saved quantities are in.
+  base_units: Map<OrderLineId, Text> = Map(),
+}
+  claim every source: Source {
+    @usage.of(source).units == used_by_invoices(@invoices, source)
+  }
+  claim every id: OrderLineId, figure: Figure {
+    figure_of(@ready_totals.of(id), figure) == ready_total(@invoices, id, figure)
+  }
+  claim every at in 0..@invoices.size {
+    @invoices[at].status == :canceled or @positions.get(key_of(@invoices[at].header)) == at
+  }
+  claim every key, at in @positions {
+    at < @invoices.size
+      and @invoices[at].status != :canceled
+      and key_of(@invoices[at].header) == key
+  }
+  // **Rule 4.** No invoice is removed, and only one that's held ever changes.
+  claim every method {
+    (old @invoices).size <= @invoices.size and every at in 0..(old @invoices).size {
+      (old @invoices)[at].status == :held or @invoices[at] == (old @invoices)[at]
+    }
+  }
+
+// **Rule 3.** Unless one is canceled, two invoices from a supplier never have the same number.
+pub proof fn no_number_is_repeated(ledger: Ledger, a: Size, b: Size) {
+  require a < b < ledger.invoices.size
+  require ledger.invoices[a].status != :canceled, ledger.invoices[b].status != :canceled
+  require ledger.invoices[a].header.supplier == ledger.invoices[b].header.supplier
+
+  claim invoice_number.key(ledger.invoices[a].header.number)
+    != invoice_number.key(ledger.invoices[b].header.number)
+}
+
+pub spec fn used_by_invoices(invoices: [Invoice], source: Source) -> Int {
+  invoices.sum(each => if each.status == :canceled { 0 } else { used_by_all(each.lines, source) })
+}
+
+pub spec fn ready_total(invoices: [Invoice], id: OrderLineId, figure: Figure) -> Int {
+  invoices.sum(each => if each.status == :ready { added_by_all(each.lines, id, figure) } else { 0 })
+}
+
+pub type Refusal =
+  // Another invoice has this number.
+  | repeated(id: Int)
+  // It isn't the next version of an invoice that's held, as when another clerk got there first.
+  | out_of_date
+
+pub fn Ledger.new() -> Ledger { Ledger {} }
+
+pub fn Ledger.find(self, id: Int) -> read Invoice? {
+  if 1 <= id <= @invoices.size { @invoices[id - 1] } else { none }
+}
+
+// The version for a new invoice, or else the one that comes after `replaced`.
+pub fn Ledger.next_version(self, replaced: Version?) -> Version {
+  current = replaced else return Version { id: @invoices.size + 1, revision: 1 }
+  Version { ..current, revision: current.revision + 1 }
+}
+
+pub fn Ledger.base_unit(self, order_line: OrderLineId) -> Str? { @base_units.get(order_line) }
+
+// Returns why an invoice with this number can't be saved as this version, or none if it can.
+pub fn Ledger.refusal(self, version: Version, key: NumberKey) -> Refusal? {
+  // A number is only refused if another invoice really has it.
+  claim if result is some(:repeated(id)) {
+    id != version.id
+      and @find(id) is some(other)
+      and other.status != :canceled
+      and key_of(other.header) == key
+  }
+
+  is_next = match @find(version.id) {
+    some(saved) => saved.status == :held and version == @next_version(saved.version)
+    none => version == @next_version(none)
+  }
+
+  if not is_next { return :out_of_date }
+  if @positions.get(key) is some(at) and at + 1 != version.id { return :repeated(at + 1) }
+  none
+}
+
+// Adds an invoice, or replaces one that's held.
+pub fn Ledger.record(edit self, take invoice: Invoice) {
+  claim fails == ((old self).refusal(invoice.version, key_of(invoice.header)) is not none)
+  claim if fails { identical(self, old self) }
+  claim if succeeds {
+    @invoices
+      == if invoice.version.id > (old @invoices).size {
+        old @invoices + [invoice]
+      } else {
+        (old @invoices).with_item_at(invoice.version.id - 1, invoice)
+      }
+  }
+
+  key = key_of(invoice.header)
+  if @refusal(invoice.version, key) is some(reason) { fail reason }
+
+  at = invoice.version.id - 1
+  if @invoices.get(at) is some(replaced) {
+    @usage.remove_all(replaced.lines)
+    _ = @positions.swap_remove(key_of(replaced.header))
+  }
+
+  if invoice.status != :canceled {
+    @usage.add_all(invoice.lines)
+    @positions[key] = at
+  }
+
+  if invoice.status == :ready { @ready_totals.add_all(invoice.lines) }
+  for line in invoice.lines {
+    if line.matched is some(matched) { @base_units[matched.order_line] = matched.base_unit }
+  }
+
+  if at < @invoices.size { @invoices[at] = invoice } else { @invoices.push(invoice) }
+}
