@@ -20,3 +20,5 @@
 - One bad row in an export stops the program from starting or saving, with the file and the line. The exception is a receipt whose order line isn't listed, which is left out.
 - What's billed is compared with an order's price after it's added up, and is rounded to the cent only then. An allowance is rounded down, and a difference that equals it passes.
 - A repeated number is caught across all of the companies. Accents and leading zeros count, so FV/012 isn't FV/12. Canceling an invoice frees its number.
+- A line takes a receipt that has exactly its quantity left, if there's one, and otherwise the oldest receipts. The clerk chooses the order line, but not the receipts.
+- If the warehouse lowers or renumbers a receipt that's already matched, saved invoices keep their matches. Others can only take what the order line's receipts add up to beyond those.

@@ -37,7 +37,19 @@ pub fn Usage.new() -> Usage { Usage {} }
 
 pub fn Usage.of(self, source: Source) -> Quantity { @by_source.get(source) else 0 }
 
-pub fn Usage.add(edit self, line: Line) {
+pub fn Usage.add(edit self, order_line: OrderLineId, part: Allocation) {
+  claim every source: Source {
+    is_drawn_on = source.order_line == order_line
+      and (source.receipt is none or source.receipt == some(part.receipt))
+    @of(source).units
+      == (old self).of(source).units + if is_drawn_on { part.quantity.units } else { 0 }
+  }
+
+  @by_source.get_or_insert(Source { order_line, receipt: part.receipt }, 0) += part.quantity
+  @by_source.get_or_insert(Source { order_line, receipt: none }, 0) += part.quantity
+}
+
+fn Usage.add_line(edit self, line: Line) {
   claim every source: Source {
     @of(source).units == (old self).of(source).units + used_by(line, source)
   }
@@ -54,7 +66,7 @@ pub fn Usage.add(edit self, line: Line) {
           }
     }
 
-    @change(matched.order_line, part.receipt, part.quantity)
+    @add(matched.order_line, part)
   }
 }
 
@@ -68,7 +80,7 @@ pub fn Usage.add_all(edit self, lines: [Line]) {
       @of(source).units == (old self).of(source).units + used_by_all(lines[..at], source)
     }
 
-    @add(line)
+    @add_line(line)
   }
 }
 
@@ -80,11 +92,6 @@ pub fn Usage.remove_all(edit self, lines: [Line]) {
   var removed = Usage {}
   removed.add_all(lines)
   for source, quantity in removed.by_source { @by_source.get_or_insert(source, 0) -= quantity }
-}
-
-fn Usage.change(edit self, order_line: OrderLineId, receipt: Str, by: Quantity) {
-  @by_source.get_or_insert(Source { order_line, receipt }, 0) += by
-  @by_source.get_or_insert(Source { order_line, receipt: none }, 0) += by
 }
 
 // A field of Totals.

@@ -1,0 +1,113 @@
+// The received units that an invoice can still be matched to.
+import ./amounts { LineQuantity, Quantity }
+import ./invoice { Allocation, Line, Version }
+import ./ledger { Ledger }
+import ./orders { OrderLine, Receipt }
+import ./tallies { Source, Usage, drawn_by, used_by_all }
+
+// `changes` has what this invoice has taken so far, less what its last version had.
+pub type Pool { saved: read Usage, changes: Usage }
+
+// A held invoice that's being matched again gives its own receipts back first.
+pub fn Pool.new(ledger: Ledger, replaced: Version?) -> Pool {
+  var changes = Usage.new()
+  if replaced is some(version) and ledger.find(version.id) is some(held) and held.status == :held {
+    changes.remove_all(held.lines)
+  }
+
+  Pool { saved: ledger.usage, changes }
+}
+
+fn Pool.matched(self, source: Source) -> Quantity { @saved.of(source) + @changes.of(source) }
+
+// The same for claims, where it can't overflow.
+pub spec fn Pool.used(self, source: Source) -> Int {
+  @saved.of(source).units + @changes.of(source).units
+}
+
+spec fn Pool.is_used_up(self, line: OrderLine, receipt: Receipt) -> Bool {
+  @used(Source { order_line: line.id, receipt: receipt.number }) >= receipt.quantity.units
+}
+
+// Takes what these lines were matched to.
+pub fn Pool.set_aside(edit self, lines: [Line]) { @changes.add_all(lines) }
+
+// How much has arrived for an order line and isn't matched. It's negative if the warehouse has
+// lowered a receipt since.
+pub fn Pool.free(self, line: OrderLine) -> Quantity {
+  claim result.units == received(line, none) - @used(Source { order_line: line.id, receipt: none })
+
+  line.receipts.sum(receipt => Quantity(receipt.quantity))
+    - @matched(Source { order_line: line.id, receipt: none })
+}
+
+pub fn Pool.free_in(self, line: OrderLine, receipt: Receipt) -> Quantity {
+  receipt.quantity - @matched(Source { order_line: line.id, receipt: receipt.number })
+}
+
+// How much arrived by one receipt of an order line, or by all of them.
+pub spec fn received(line: OrderLine, number: Text?) -> Int {
+  line.receipts.sum(receipt => if number is none or number == some(receipt.number) {
+    receipt.quantity.units
+  } else {
+    0
+  })
+}
+
+// Takes up to `wanted` from the line's receipts. Suppliers usually bill one delivery at a time, so
+// a receipt that has just that much left comes first. Otherwise the oldest do.
+pub fn Pool.draw(edit self, line: OrderLine, wanted: LineQuantity) -> List<Allocation> {
+  claim every source: Source {
+    @used(source)
+      == (old self).used(source)
+        + if source.order_line == line.id { drawn_by(result, source.receipt) } else { 0 }
+  }
+
+  // It never takes a unit that's matched already.
+  claim every receipt: Text? {
+    drawn_by(result, receipt) == 0
+      or @used(Source { order_line: line.id, receipt }) <= received(line, receipt)
+  }
+
+  // It only comes up short if nothing is left.
+  claim drawn_by(result, none) <= wanted.units
+  claim drawn_by(result, none) == wanted.units
+    or @free(line) <= 0
+    or every receipt in line.receipts { @is_used_up(line, receipt) }
+
+  // The total is a limit too, or a receipt that the warehouse replaced with one of another number
+  // could be matched again.
+  var missing = min(wanted, @free(line)), parts = List<Allocation>()
+  receipts = in_drawing_order(self, line, wanted)
+  for at, receipt in receipts {
+    invariant every source: Source {
+      @used(source)
+        == (old self).used(source)
+          + if source.order_line == line.id { drawn_by(parts, source.receipt) } else { 0 }
+    }
+
+    invariant missing.units == min(wanted, (old self).free(line)).units - drawn_by(parts, none)
+    invariant missing >= 0 or parts.is_empty()
+    invariant every number: Text {
+      drawn_by(parts, number) == 0
+        or @used(Source { order_line: line.id, receipt: number }) <= received(line, number)
+    }
+
+    invariant missing <= 0 or every earlier in receipts[..at] { @is_used_up(line, earlier) }
+
+    quantity = LineQuantity.of(min(missing, @free_in(line, receipt))) else continue
+    part = Allocation { receipt: receipt.number, quantity }
+    @changes.add(line.id, part)
+    parts.push(part)
+    missing -= quantity
+  }
+
+  parts
+}
+
+fn in_drawing_order(pool: Pool, line: OrderLine, wanted: Quantity) -> List<Receipt> {
+  claim every receipt in result { line.receipts.has(receipt) }
+  claim every receipt in line.receipts { result.has(receipt) }
+
+  line.receipts.sorted_by(receipt => pool.free_in(line, receipt) != wanted)
+}
