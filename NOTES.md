@@ -22,3 +22,6 @@
 - A repeated number is caught across all of the companies. Accents and leading zeros count, so FV/012 isn't FV/12. Canceling an invoice frees its number.
 - A line takes a receipt that has exactly its quantity left, if there's one, and otherwise the oldest receipts. The clerk chooses the order line, but not the receipts.
 - If the warehouse lowers or renumbers a receipt that's already matched, saved invoices keep their matches. Others can only take what the order line's receipts add up to beyond those.
+- An invoice line belongs to one order line. One that has none, such as freight, holds the invoice with a note to the buyer, or to "Purchasing" if the company has no order from that supplier.
+- A saved line keeps the order's price as it was then, so a new price only applies to invoices that are saved after it.
+- Once an order line has been invoiced, its base unit is fixed. If the export changes it, new invoices for that line are held.

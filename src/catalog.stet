@@ -61,6 +61,7 @@ pub type Catalog {
   // The key is a company and a supplier.
   lines_by_parties: Map<(Text, Text), List<OrderLineId>> = Map(),
 }
+  claim every id, line in @order_lines { line.id == id }
 
 pub fn Catalog.read(exports: Exports) -> Catalog {
   var catalog = Catalog {}
@@ -75,6 +76,15 @@ pub fn Catalog.read(exports: Exports) -> Catalog {
 // The lines that this company has ordered from this supplier, in the order of their file.
 pub fn Catalog.lines_between(self, company: Str, supplier: Str) -> [OrderLineId] {
   @lines_by_parties.get((Text(company), Text(supplier))) else []
+}
+
+// The id has to come from this catalog.
+pub fn Catalog.order_line(self, id: OrderLineId) -> read OrderLine {
+  @order_lines.get(id) else panic("the order line is in the catalog")
+}
+
+pub fn Catalog.company_of(self, id: OrderLineId) -> read Company {
+  @companies.get(id.company) else panic("an order line's company is checked as it's read")
 }
 
 fn each_row<Row: Csv + Owned>(file: Str, text: Str, add: fn(Row) fails BadRow) {

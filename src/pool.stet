@@ -10,12 +10,19 @@ pub type Pool { saved: read Usage, changes: Usage }
 
 // A held invoice that's being matched again gives its own receipts back first.
 pub fn Pool.new(ledger: Ledger, replaced: Version?) -> Pool {
-  var changes = Usage.new()
-  if replaced is some(version) and ledger.find(version.id) is some(held) and held.status == :held {
-    changes.remove_all(held.lines)
+  claim every source: Source {
+    result.used(source)
+      == ledger.usage.of(source).units - used_by_all(given_back(ledger, replaced), source)
   }
 
+  var changes = Usage.new()
+  changes.remove_all(given_back(ledger, replaced))
   Pool { saved: ledger.usage, changes }
+}
+
+pub fn given_back(ledger: Ledger, replaced: Version?) -> [Line] {
+  version = replaced else return []
+  if ledger.find(version.id) is some(held) and held.status == :held { held.lines } else { [] }
 }
 
 fn Pool.matched(self, source: Source) -> Quantity { @saved.of(source) + @changes.of(source) }

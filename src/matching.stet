@@ -1,0 +1,235 @@
+// Matches a keyed invoice to orders and receipts, and decides whether it's ready or held.
+import ./amounts { LineQuantity, LineValue, Money, Value }
+import ./catalog { Catalog }
+import ./invoice { Header, Invoice, KeyedLine, Line, Match, Note, Version }
+import ./ledger { Ledger }
+import ./notes { Mismatch }
+import ./orders { OrderLine, OrderLineId }
+import ./pool { Pool, given_back, received }
+import ./tallies { RunningTotals, Source, added_by_all, drawn_by, figure_of, used_by_all }
+import ./tolerance { breaches, is_excess_tolerated, is_price_tolerated }
+
+pub data Draft {
+  header: Header,
+  lines: List<KeyedLine> = [],
+  remark: Text = "",
+  // The held invoice that this one is a new version of.
+  replaces: Version? = none,
+}
+
+pub fn Draft.keyed_total(self) -> Money { @lines.sum(line => Money(line.amount)) }
+
+// Returns the invoice as it would be saved now.
+pub fn match_invoice(catalog: Catalog, ledger: Ledger, draft: Draft) -> Invoice {
+  claim result.version == ledger.next_version(draft.replaces) and result.header == draft.header
+  claim result.lines.size == draft.lines.size
+    and every at in 0..draft.lines.size { result.lines[at].keyed == draft.lines[at] }
+
+  claim every line in result.lines { is_measured(catalog, draft.header, line) }
+
+  // **Rule 1.** What it takes of a receipt, and what the other invoices have, fit in what arrived.
+  claim every source: Source {
+    taken = used_by_all(result.lines, source)
+    others = ledger.usage.of(source).units - used_by_all(given_back(ledger, draft.replaces), source)
+    taken == 0 or others + taken <= arrived(catalog, source)
+  }
+
+  // **Rule 2.** It's ready just if every line is matched, and is tolerated in its running total.
+  claim (result.status == :ready) == every line in result.lines {
+    line.matched is some(matched)
+      and is_tolerated_with(catalog, ledger, result.lines, matched.order_line)
+  }
+
+  // **Rule 6.**
+  claim result.status == if result.notes.is_empty() { :ready } else { :held }
+
+  (lines, line_notes) = match_lines(catalog, ledger, draft)
+  all_notes = line_notes + tolerance_notes(catalog, ledger, lines)
+  Invoice {
+    version: ledger.next_version(draft.replaces),
+    status: if all_notes.is_empty() { :ready } else { :held },
+    header: draft.header,
+    lines,
+    notes: all_notes,
+    remark: draft.remark,
+  }
+}
+
+// A line is only matched to this company's order from this supplier. Its quantity is converted by
+// that order line's packs and valued at its price, and it takes no more than that from receipts.
+spec fn is_measured(catalog: Catalog, header: Header, line: Line) -> Bool {
+  matched = line.matched else return true
+  ordered = catalog.order_lines.get(matched.order_line) else return false
+  size = ordered.priced_pack.size
+  line.keyed.order_line == some(matched.order_line)
+    and matched.order_line.company == header.company
+    and ordered.supplier == header.supplier
+    and ordered.packs.any(
+      pack => pack.unit == line.keyed.unit
+        and matched.quantity.units == line.keyed.quantity.units * pack.size
+    )
+    and 0 <= matched.quantity.units * ordered.price.units - matched.value.units * size < size
+    and drawn_by(matched.allocations, none) <= matched.quantity.units
+}
+
+pub spec fn arrived(catalog: Catalog, source: Source) -> Int {
+  if catalog.order_lines.get(source.order_line) is some(line) {
+    received(line, source.receipt)
+  } else {
+    0
+  }
+}
+
+// Whether the tolerances allow an order line's totals to be these, in raw units.
+pub spec fn is_tolerated(
+  catalog: Catalog,
+  id: OrderLineId,
+  billed: Int,
+  matched: Int,
+  amount: Int,
+  value: Int,
+) -> Bool {
+  catalog.order_lines.get(id) is some(line)
+    and catalog.companies.get(id.company) is some(company)
+    and is_price_tolerated(company, amount, value)
+    and is_excess_tolerated(company, billed, matched)
+    and is_excess_tolerated(company, billed, line.ordered.units)
+}
+
+// Whether they allow these lines on top of the invoices that are ready.
+spec fn is_tolerated_with(
+  catalog: Catalog,
+  ledger: Ledger,
+  lines: [Line],
+  id: OrderLineId,
+) -> Bool {
+  ready = ledger.ready_totals.of(id)
+  is_tolerated(
+    catalog,
+    id,
+    figure_of(ready, :billed) + added_by_all(lines, id, :billed),
+    figure_of(ready, :matched) + added_by_all(lines, id, :matched),
+    figure_of(ready, :amount) + added_by_all(lines, id, :amount),
+    figure_of(ready, :value) + added_by_all(lines, id, :value),
+  )
+}
+
+// Returns the lines, and a note for each that isn't matched.
+fn match_lines(catalog: Catalog, ledger: Ledger, draft: Draft) -> (List<Line>, List<Note>) {
+  claim result.0.size == draft.lines.size
+    and every at in 0..draft.lines.size { result.0[at].keyed == draft.lines[at] }
+  claim every line in result.0 { is_measured(catalog, draft.header, line) }
+  claim result.1.is_empty() == every line in result.0 { line.matched is not none }
+  claim every source: Source {
+    taken = used_by_all(result.0, source)
+    others = ledger.usage.of(source).units - used_by_all(given_back(ledger, draft.replaces), source)
+    taken == 0 or others + taken <= arrived(catalog, source)
+  }
+
+  var free = Pool.new(ledger, draft.replaces), lines = List<Line>(), found = List<Note>()
+  var total_value: LineValue = 0
+  for at, keyed in draft.lines {
+    invariant lines.size == at and every done in 0..at { lines[done].keyed == draft.lines[done] }
+    invariant every line in lines { is_measured(catalog, draft.header, line) }
+    invariant found.is_empty() == every line in lines { line.matched is not none }
+    invariant every source: Source {
+      free.used(source)
+        == ledger.usage.of(source).units
+          - used_by_all(given_back(ledger, draft.replaces), source)
+          + used_by_all(lines, source)
+    }
+
+    invariant every source: Source {
+      used_by_all(lines, source) == 0 or free.used(source) <= arrived(catalog, source)
+    }
+
+    matched = {
+      order_line = chosen_order_line(catalog, draft.header, keyed)
+      (quantity, value) = measure(ledger, order_line, keyed.quantity, keyed.unit)
+      total_value = LineValue.of(total_value + value) else fail Mismatch.too_large
+      allocations = free.draw(order_line, quantity)
+      some(Match {
+        order_line: order_line.id,
+        base_unit: order_line.base_unit,
+        quantity,
+        value,
+        allocations,
+      })
+    } catch mismatch {
+      found.push(notes.about_mismatch(catalog, draft.header, at + 1, keyed, mismatch))
+      none
+    }
+
+    lines.push(Line { keyed, matched })
+  }
+
+  (lines, found)
+}
+
+// The order may have left the export, or the clerk may have changed the header, since it was
+// chosen.
+fn chosen_order_line(catalog: Catalog, header: Header, keyed: KeyedLine) -> read OrderLine {
+  claim if succeeds {
+    result.id.company == header.company and result.supplier == header.supplier
+  }
+
+  id = keyed.order_line else fail Mismatch.no_order_line
+  line = catalog.order_lines.get(id) else fail Mismatch.no_order_line
+  if id.company != header.company or line.supplier != header.supplier {
+    fail Mismatch.no_order_line
+  }
+
+  line
+}
+
+// Converts what's billed to the order line's base unit, and values it at the order's price.
+pub fn measure(
+  ledger: Ledger,
+  line: OrderLine,
+  count: LineQuantity,
+  unit: Str,
+) -> (LineQuantity, LineValue) {
+  if ledger.base_unit(line.id) is some(saved) and saved != line.base_unit {
+    fail Mismatch.base_unit_changed
+  }
+
+  pack = line.pack(unit) else fail Mismatch.unknown_unit
+  quantity = pack.unpack(count) else fail Mismatch.too_large
+  (quantity, line.value_of(quantity) else fail Mismatch.too_large)
+}
+
+// Returns a note for each tolerance that these lines take a running total outside.
+fn tolerance_notes(catalog: Catalog, ledger: Ledger, lines: [Line]) -> List<Note> {
+  claim result.is_empty() == every line in lines {
+    if line.matched is some(matched) {
+      is_tolerated_with(catalog, ledger, lines, matched.order_line)
+    }
+  }
+
+  var own = RunningTotals.new(), judged = Set<OrderLineId>(), found = List<Note>()
+  own.add_all(lines)
+  for at, line in lines {
+    invariant found.is_empty() == every done in lines[..at] {
+      if done.matched is some(matched) {
+        is_tolerated_with(catalog, ledger, lines, matched.order_line)
+      }
+    }
+
+    invariant if found.is_empty() {
+      every id in judged { is_tolerated_with(catalog, ledger, lines, id) }
+    }
+
+    id = line.matched?.order_line else continue
+    if not judged.add(id) { continue }
+
+    order_line = catalog.order_line(id)
+    company = catalog.company_of(id)
+    running = ledger.ready_totals.of(id).plus(own.of(id))
+    found.append(
+      breaches(running, company, order_line.ordered)
+        .map(breach => notes.about_breach(breach, company, order_line, own.of(id), running))
+    )
+  }
+
+  found
+}

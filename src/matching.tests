@@ -1,0 +1,129 @@
+import ./amounts { Amount }
+import ./catalog { Exports }
+import ./invoice { Recipient }
+import ./samples { demo_catalog, demo_exports, header, keyed_paper, paper }
+
+// Vistula allows 2% up to 50.00 on the price, and 5% on the quantity. Paper is 12.00 a piece.
+type Office { catalog: Catalog = demo_catalog(), ledger: Ledger = Ledger.new() }
+
+fn Office.save(edit self, lines: [KeyedLine], replaces: Version? = none) -> Invoice {
+  number = "{@ledger.next_version(replaces).id}"
+  saved = match_invoice(@catalog, @ledger, Draft { header: header(number, 0), lines, replaces })
+  @ledger.record(saved)
+  saved
+}
+
+fn Office.bill(edit self, pieces: LineQuantity, amount: Amount) -> Invoice {
+  @save([keyed_paper(pieces, "PCS", amount)])
+}
+
+fn Office.change_orders(edit self, from: Str, to: Str) {
+  @catalog =
+    Catalog.read(Exports { ..demo_exports(), orders: demo_exports().orders.replace(from, to) })
+}
+
+fn Invoice.told(self) -> List<Recipient> { @notes.map(note => note.to) }
+
+fn Invoice.note_lines(self) -> List<Text> { @notes.map(note => "{note.name}: {note.text}") }
+
+test "cartons are matched across two partial deliveries" {
+  var office = Office {}
+  saved = office.save([keyed_paper(50, "CTN", 3000)])
+  expect saved.status == :ready
+  expect saved.lines[0].matched is some(matched)
+    and matched.quantity == 250
+    and matched.allocations.map(part => (part.receipt, part.quantity))
+      == [("PZ-101", 200), ("PZ-108", 50)]
+}
+
+test "a price difference goes to the buyer, and a quantity difference to the warehouse" {
+  var office = Office {}
+  expect office.bill(400, 4900).note_lines() == [
+    "Anna Nowak: Order 4501/1 (A4-80): the price differs by +100.00 PLN on this invoice, and by +100.00 in the running total. The tolerance is 50.00.",
+    "Skawina: Order 4501/1 (A4-80): no receipt for 50 PCS on this invoice, and for 50 in the running total. The tolerance is 17.5.",
+  ]
+}
+
+test "more than was ordered goes to the buyer, even though it arrived" {
+  var office = Office {}
+  office.change_orders("g,100,CTN", "g,60,CTN")
+  expect office.bill(350, 4200).note_lines() == [
+    "Anna Nowak: Order 4501/1 (A4-80): 350 PCS are billed in the running total, but 300 were ordered. The tolerance is 15.",
+  ]
+}
+
+test "a delivery can't be billed twice, even if the first invoice is held" {
+  var office = Office {}
+  _ = office.bill(350, each(4200, 9000))
+  expect office.bill(350, 4200).told().has(:warehouse)
+}
+
+test "splitting an invoice doesn't evade the price limit" {
+  var office = Office {}
+  expect office.bill(150, 1830).status == :ready
+  expect office.bill(150, 1830).told() == [:buyer]
+}
+
+test "nor does splitting a line" {
+  var office = Office {}
+  expect office.save([keyed_paper(150, "PCS", 1830), keyed_paper(30, "CTN", 1830)]).told()
+    == [:buyer]
+}
+
+test "the quantity tolerance is used up once" {
+  var office = Office {}
+  expect office.bill(360, 4320).status == :ready and office.bill(7, 84).status == :ready
+  expect office.bill(1, 12).told() == [:warehouse]
+}
+
+test "rounding up many tiny lines adds up" {
+  var office = Office {}
+  office.change_orders("CTN,60.00", "CTN,0.025")  // Half a grosz a piece.
+  expect office.bill(1, 0.01).status == :ready and office.bill(1, 0.01).told() == [:buyer]
+}
+
+test "a cheap invoice that's held doesn't make room for a dear one" {
+  var office = Office {}
+  expect office.bill(100, 1000).status == :held and office.bill(100, 1400).status == :held
+}
+
+test "a new price releases a held invoice, and leaves the earlier ones at the old price" {
+  var office = Office {}
+  _ = office.bill(200, 2400)
+  held = office.bill(150, 2100)
+  office.change_orders("CTN,60.00", "CTN,70.00")
+  expect held.status == :held
+  expect office.save([held.lines[0].keyed], held.version).status == :ready
+}
+
+test "a line that can't be compared with its order line is held, with the reason" {
+  line = keyed_paper(2, "PCS", 24)
+  (keyed, reason): (KeyedLine, Mismatch) = each(
+    (KeyedLine { ..line, order_line: none }, :no_order_line),
+    (KeyedLine { ..line, order_line: OrderLineId { ..paper(), order: "4522" } }, :no_order_line),
+    (
+      KeyedLine { ..line, order_line: OrderLineId { company: "TAT", order: "7110", line: 1 } },
+      :no_order_line,
+    ),
+    (KeyedLine { ..line, unit: "BOX" }, :unknown_unit),
+    (keyed_paper(999_999_999, "PAL", 1), :too_large),
+  )
+  var office = Office {}
+  saved = office.save([keyed])
+  expect saved.status == :held and saved.lines[0].matched is none
+  expect saved.notes is [note] and note.name == "Anna Nowak" and note.text.contains(reason.reason)
+}
+
+test "huge lines can't overflow the running total" {
+  var office = Office {}
+  expect office.save(List.filled(200, keyed_paper(800_000_000, "PCS", 9_600_000_000))).status
+    == :held
+}
+
+test "saved quantities aren't read in a new base unit" {
+  var office = Office {}
+  _ = office.save([keyed_paper(70, "CTN", 4200)])
+  office.change_orders("PCS,CTN=5 PAL=200", "SHEET,PCS=500 CTN=2500 PAL=100000")
+  expect office.save([keyed_paper(69, "CTN", 4140)]).notes is [note]
+    and note.text.contains("base unit")
+}

@@ -1,0 +1,77 @@
+// What a held invoice tells the buyer and the warehouse.
+import ./amounts { Money, money_text, quantity_text }
+import ./catalog { Catalog, Company }
+import ./invoice { Header, KeyedLine, Note }
+import ./orders { OrderLine }
+import ./tolerance { Breach, Totals, price_allowance, quantity_allowance }
+
+// Why an invoice line can't be compared with an order line.
+pub table Mismatch  | reason: Str {
+  no_order_line     | "it has no order line"
+  unknown_unit      | "the order line doesn't say what that unit holds"
+  base_unit_changed | "the order line's base unit has changed since it was first invoiced"
+  too_large         | "its quantity or its value is too large"
+}
+
+pub fn about_mismatch(
+  catalog: Catalog,
+  header: Header,
+  position: Int,
+  keyed: KeyedLine,
+  mismatch: Mismatch,
+) -> Note {
+  order = if keyed.order_line is some(id) { ", order {id.label()}" } else { "" }
+  what = "{quantity_text(keyed.quantity)} {keyed.unit} of {keyed.item}{order}"
+  Note {
+    to: :buyer,
+    name: likely_buyer(catalog, header, keyed),
+    text: "Line {position} ({what}) for {money_text(keyed.amount)} isn't matched: {mismatch.reason}.",
+  }
+}
+
+// Looks at the line's order, then the invoice's, and then the supplier's last in the file.
+fn likely_buyer(catalog: Catalog, header: Header, keyed: KeyedLine) -> Text {
+  order = keyed.order_line?.order else header.order
+  ids = catalog.lines_between(header.company, header.supplier)
+  id = ids.first_where(each => each.order == order) else ids.last() else return "Purchasing"
+  catalog.order_line(id).buyer
+}
+
+// `own` is this invoice's part of the order line's `running` total.
+pub fn about_breach(
+  breach: Breach,
+  company: Company,
+  line: OrderLine,
+  own: Totals,
+  running: Totals,
+) -> Note {
+  subject = "Order {line.id.label()} ({line.item})"
+  unit = line.base_unit
+  match breach {
+    :price => Note {
+      to: :buyer,
+      name: line.buyer,
+      text: "{subject}: the price differs by {signed(own.price_difference())} {company.currency} "
+        + "on this invoice, and by {signed(running.price_difference())} in the running total. "
+        + "The tolerance is {money_text(price_allowance(company, running.value))}.",
+    }
+    :not_received => Note {
+      to: :warehouse,
+      name: line.warehouse,
+      text: "{subject}: no receipt for {quantity_text(own.quantity_difference())} {unit} "
+        + "on this invoice, and for {quantity_text(running.quantity_difference())} in the running total. "
+        + "The tolerance is {quantity_text(quantity_allowance(company, running.matched))}.",
+    }
+    :not_ordered => Note {
+      to: :buyer,
+      name: line.buyer,
+      text: "{subject}: {quantity_text(running.billed)} {unit} are billed in the running total, "
+        + "but {quantity_text(line.ordered)} were ordered. "
+        + "The tolerance is {quantity_text(quantity_allowance(company, line.ordered))}.",
+    }
+  }
+}
+
+pub fn signed(money: Money) -> Text {
+  if money > 0 { "+{money_text(money)}" } else { money_text(money) }
+}
