@@ -25,3 +25,4 @@
 - An invoice line belongs to one order line. One that has none, such as freight, holds the invoice with a note to the buyer, or to "Purchasing" if the company has no order from that supplier.
 - A saved line keeps the order's price as it was then, so a new price only applies to invoices that are saved after it.
 - Once an order line has been invoiced, its base unit is fixed. If the export changes it, new invoices for that line are held.
+- Proposals are ranked by the exact item code, then the order that the invoice names, a unit that converts, not being fully billed, a price within tolerance, enough free receipts, and the closest price. Ties go to the earlier row of orders.csv.

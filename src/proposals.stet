@@ -1,0 +1,93 @@
+// Which order lines an invoice line may belong to, with the likeliest first. The clerk has the last
+// word, and `matching` judges whatever is chosen.
+import unicode
+import ./amounts { Amount, LineQuantity, Money, Quantity }
+import ./catalog { Catalog }
+import ./invoice { Header }
+import ./ledger { Ledger }
+import ./matching { measure }
+import ./orders { OrderLine, OrderLineId }
+import ./pool { Pool }
+import ./tolerance { price_allowance, to_money }
+
+// As much of a line as has been keyed. An empty unit stands for the order line's own.
+pub data Clues {
+  item: Text,
+  quantity: LineQuantity? = none,
+  unit: Text = "",
+  amount: Amount? = none,
+}
+
+// `free` is how much has arrived and isn't matched, in the base unit.
+pub data Proposal { order_line: OrderLineId, free: Quantity }
+
+// The lower one is likelier. An earlier field outweighs all of the later ones.
+data Doubts {
+  is_other_item_code: Bool,
+  is_other_order: Bool,
+  lacks_unit: Bool,
+  is_fully_billed: Bool,
+  is_price_off: Bool = false,
+  lacks_receipts: Bool,
+  price_gap: Money = 0,
+}
+
+Doubts is Ordered
+
+pub fn Clues.unit_for(self, line: OrderLine) -> Str {
+  if @unit.is_empty() { line.priced_pack.unit } else { @unit }
+}
+
+// Lists the lines whose item code or description has every keyed word. Ties stay in the file's
+// order.
+pub fn propose(
+  catalog: Catalog,
+  ledger: Ledger,
+  pool: Pool,
+  header: Header,
+  clues: Clues,
+) -> List<Proposal> {
+  item = unicode.name_key(clues.item)
+  var found = List<(Doubts, Proposal)>()
+  for id in catalog.lines_between(header.company, header.supplier) {
+    line = catalog.order_line(id)
+    searched = unicode.name_key("{line.item} {line.description}")
+    if not item.words().all(word => searched.contains(word)) { continue }
+
+    free = pool.free(line)
+    still_to_come = line.ordered - line.receipts.sum(receipt => Quantity(receipt.quantity))
+    var doubts = Doubts {
+      is_other_item_code: unicode.name_key(line.item) != item,
+      is_other_order: id.order != header.order,
+      lacks_unit: line.pack(clues.unit_for(line)) is none,
+      is_fully_billed: free <= 0 and free + still_to_come <= 0,
+      lacks_receipts: free <= 0,
+    }
+
+    doubts.weigh_numbers(catalog, ledger, line, free, clues)
+    found.push((doubts, Proposal { order_line: id, free }))
+  }
+
+  found.sort_by(((doubts, _)) => doubts)
+  found.map(((_, proposal)) => proposal)
+}
+
+fn Doubts.weigh_numbers(
+  edit self,
+  catalog: Catalog,
+  ledger: Ledger,
+  line: OrderLine,
+  free: Quantity,
+  clues: Clues,
+) {
+  count = clues.quantity else return
+  (quantity, value) = measure(ledger, line, count, clues.unit_for(line)) catch _ {
+    @lacks_unit = true
+    return
+  }
+
+  @lacks_receipts = free < quantity
+  amount = clues.amount else return
+  @price_gap = (amount - to_money(value)).abs()
+  @is_price_off = @price_gap > price_allowance(catalog.company_of(line.id), value)
+}
