@@ -26,3 +26,5 @@
 - A saved line keeps the order's price as it was then, so a new price only applies to invoices that are saved after it.
 - Once an order line has been invoiced, its base unit is fixed. If the export changes it, new invoices for that line are held.
 - Proposals are ranked by the exact item code, then the order that the invoice names, a unit that converts, not being fully billed, a price within tolerance, enough free receipts, and the closest price. Ties go to the earlier row of orders.csv.
+- A save is refused unless the lines add up to the keyed net total. If the match has changed since the clerk reviewed it, nothing is saved until they've reviewed the new one.
+- If a file in invoices/ is damaged, or is missing from the sequence, the program says so and won't go on.

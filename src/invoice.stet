@@ -1,4 +1,5 @@
 // An invoice as it's saved: what the clerk keyed, and what it was matched to.
+import json { Json }
 import time
 import ./amounts { Amount, LineQuantity, LineValue }
 import ./orders { OrderLineId }
@@ -64,6 +65,8 @@ pub data Invoice {
   // What the clerk added to the notes.
   remark: Text,
 }
+
+pub Invoice is Json { is_saved = true }
 
 pub fn Match.totals(self, amount: Amount) -> Totals {
   Totals {

@@ -65,7 +65,7 @@ pub spec fn ready_total(invoices: [Invoice], id: OrderLineId, figure: Figure) ->
 
 pub type Refusal =
   // Another invoice has this number.
-  | repeated(id: Int)
+  | repeated(id: Int, Header)
   // It isn't the next version of an invoice that's held, as when another clerk got there first.
   | out_of_date
 
@@ -86,7 +86,7 @@ pub fn Ledger.base_unit(self, order_line: OrderLineId) -> Str? { @base_units.get
 // Returns why an invoice with this number can't be saved as this version, or none if it can.
 pub fn Ledger.refusal(self, version: Version, key: NumberKey) -> Refusal? {
   // A number is only refused if another invoice really has it.
-  claim if result is some(:repeated(id)) {
+  claim if result is some(:repeated(id, _)) {
     id != version.id
       and @find(id) is some(other)
       and other.status != :canceled
@@ -99,14 +99,35 @@ pub fn Ledger.refusal(self, version: Version, key: NumberKey) -> Refusal? {
   }
 
   if not is_next { return :out_of_date }
-  if @positions.get(key) is some(at) and at + 1 != version.id { return :repeated(at + 1) }
+  if @positions.get(key) is some(at) and at + 1 != version.id {
+    return :repeated(at + 1, @invoices[at].header)
+  }
+
   none
+}
+
+// How recording an invoice changes the sums.
+pub spec fn is_recorded(before: Ledger, after: Ledger, invoice: Invoice) -> Bool {
+  replaced = before.find(invoice.version.id)
+  (if replaced is some(held) { held.status == :held })
+    and every source: Source {
+      after.usage.of(source).units
+        == before.usage.of(source).units
+          - (if replaced is some(held) { used_by_all(held.lines, source) } else { 0 })
+          + (if invoice.status == :canceled { 0 } else { used_by_all(invoice.lines, source) })
+    }
+    and every id: OrderLineId, figure: Figure {
+      figure_of(after.ready_totals.of(id), figure)
+        == figure_of(before.ready_totals.of(id), figure)
+          + if invoice.status == :ready { added_by_all(invoice.lines, id, figure) } else { 0 }
+    }
 }
 
 // Adds an invoice, or replaces one that's held.
 pub fn Ledger.record(edit self, take invoice: Invoice) {
   claim fails == ((old self).refusal(invoice.version, key_of(invoice.header)) is not none)
   claim if fails { identical(self, old self) }
+  claim if succeeds { is_recorded(old self, self, invoice) }
   claim if succeeds {
     @invoices
       == if invoice.version.id > (old @invoices).size {

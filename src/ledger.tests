@@ -26,7 +26,7 @@ fn Ledger.used(self) -> amounts.Quantity {
 test "a supplier's number is caught again, even at another company" {
   var ledger = ledger_with(each(:ready, :held)), again = saved_as(2, 1, :ready, "fv 1-2027")
   again.header.company = each("VIS", "TAT")
-  expect ledger.record(again) fails :repeated(1)
+  expect ledger.record(again) fails :repeated(1, _)
 }
 
 test "another supplier may use the same number" {
@@ -54,7 +54,7 @@ test "correcting a number frees the old one, and can't take another invoice's" {
   var ledger = ledger_with(:held)
   ledger.record(saved_as(1, 2, :held, "FV/2/2027"))
   ledger.record(saved_as(2, 1, :held, "FV/1/2027"))
-  expect ledger.record(saved_as(2, 2, :held, "FV22027")) fails :repeated(1)
+  expect ledger.record(saved_as(2, 2, :held, "FV22027")) fails :repeated(1, _)
 }
 
 test "only the latest version of a held invoice can be replaced" {

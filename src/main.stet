@@ -7,7 +7,8 @@ import screen_io { ScreenIo }
 import system
 import terminal
 import extra/term_ui as ui
-import ./catalog { Catalog, Exports }
+import ./books { Books }
+import ./catalog { Catalog }
 import ./view
 
 // Matches supplier invoices to the orders and receipts in FOLDER, and saves them there.
@@ -30,27 +31,13 @@ fn run_on_screen(known: Catalog) -> ui.Ending {
   ending
 }
 
-fn read_exports(folder: Path) -> Exports {
-  Exports {
-    companies: io.read_text("{folder}/companies.csv"),
-    suppliers: io.read_text("{folder}/suppliers.csv"),
-    orders: io.read_text("{folder}/orders.csv"),
-    receipts: io.read_text("{folder}/receipts.csv"),
-  }
-}
-
 fn main() -> u8 {
   options = cli.read<Options>("invoice_match") catch e { return cli.report(e) }
-  known = Catalog.read(read_exports(options.folder.path())) catch e {
-    message = match e {
-      io.Error(problem) => problem.unquoted()
-      catalog.BadFile(problem) => problem.message
-    }
-
-    return io.report(1, "invoice_match: {system.unquoted_line(message)}")
+  books = Books.open(options.folder.path()) catch problem {
+    return io.report(1, "invoice_match: {system.unquoted_line(problem.message())}")
   }
 
-  ending = run_on_screen(known) catch e {
+  ending = run_on_screen(books.catalog) catch e {
     return io.report(1, "invoice_match: can't use the terminal: {e}")
   }
 

@@ -1,18 +1,10 @@
 // These tests run the real main on a simulated machine.
 import extra/tui
 import server/scenarios { HostProcess, becomes_true, run_command, start_command }
-import ./samples { demo_exports }
+import ./samples { demo_files }
 
 fn with_demo(scene: fn()) {
-  demo = demo_exports()
-  files: [(Str, [u8]); 4] = [
-    ("demo/companies.csv", demo.companies.bytes),
-    ("demo/suppliers.csv", demo.suppliers.bytes),
-    ("demo/orders.csv", demo.orders.bytes),
-    ("demo/receipts.csv", demo.receipts.bytes),
-  ]
-
-  scenarios.run(main, autostart: false, files: files, scene)
+  scenarios.run(main, autostart: false, files: demo_files(), scene)
 }
 
 fn screen(clerk: HostProcess) -> Text {

@@ -1,4 +1,5 @@
 // What the tests share. The orders and receipts are those in demo/.
+import system { FakeDisk }
 import time
 import ./amounts { Amount, LineQuantity }
 import ./catalog { Catalog, Exports }
@@ -17,6 +18,21 @@ pub fn demo_exports() -> Exports {
     orders: order_rows.utf8_lossy(),
     receipts: receipts.utf8_lossy(),
   }
+}
+
+pub fn demo_files() -> [(Str, [u8]); 4] {
+  [
+    ("demo/companies.csv", companies),
+    ("demo/suppliers.csv", suppliers),
+    ("demo/orders.csv", order_rows),
+    ("demo/receipts.csv", receipts),
+  ]
+}
+
+pub fn demo_disk() -> FakeDisk {
+  var disk = FakeDisk.new()
+  for (path, bytes) in demo_files() { disk.files[path] = copy bytes }
+  disk
 }
 
 pub fn demo_catalog() -> Catalog {

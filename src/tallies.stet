@@ -27,6 +27,8 @@ pub spec fn used_by(line: Line, source: Source) -> Int {
 }
 
 pub spec fn used_by_all(lines: [Line], source: Source) -> Int {
+  claim result >= 0
+
   lines.sum(line => used_by(line, source))
 }
 
@@ -120,6 +122,13 @@ pub spec fn added_by(line: Line, order_line: OrderLineId, figure: Figure) -> Int
 
 pub spec fn added_by_all(lines: [Line], order_line: OrderLineId, figure: Figure) -> Int {
   lines.sum(line => added_by(line, order_line, figure))
+}
+
+pub proof fn only_matched_lines_add(lines: [Line]) {
+  claim every id: OrderLineId, figure: Figure {
+    added_by_all(lines, id, figure) == 0
+      or any line in lines { line.matched is some(matched) and matched.order_line == id }
+  }
 }
 
 pub type RunningTotals { by_order_line: Map<OrderLineId, Totals> = Map() }

@@ -1,0 +1,111 @@
+import sim
+import tasks
+import ./amounts { Amount, LineQuantity }
+import ./invoice { Status }
+import ./samples { demo_disk, header, keyed_paper }
+
+with Fs, Disk, FileInfo, FileControl = demo_disk()
+
+fn cartons(number: Str, count: LineQuantity, amount: Amount) -> Draft {
+  Draft { header: header(number, amount), lines: [keyed_paper(count, "CTN", amount)] }
+}
+
+// Saves as a clerk does who accepts whatever the review shows.
+fn Books.enter(edit self, draft: Draft) -> Int {
+  loop {
+    return @save(draft, @prepare(draft)) catch problem {
+      if problem is not :changed { fail problem }
+      continue
+    }
+  }
+}
+
+fn statuses() -> List<Status> { Books.open("demo").ledger.invoices.map(each => each.status) }
+
+test "what's saved is there at the next start" {
+  var books = Books.open("demo")
+  expect books.enter(cartons("A", 10, 600)) == 1 and books.enter(cartons("B", 10, 700)) == 2
+  books.cancel(Version { id: 2, revision: 1 })
+  expect Books.open("demo").ledger.invoices == books.ledger.invoices
+  expect statuses() == [:ready, :canceled]
+}
+
+test "an invoice needs lines that add up to its total" {
+  books = Books.open("demo")
+  expect books.prepare(Draft { header: header("A", 0) }) fails :no_lines
+  expect books.prepare(Draft {
+    ..cartons("A", 1, 60),
+    header: header("A", 60.01),
+  }) fails :unbalanced
+}
+
+test "a match that another clerk has spoiled isn't saved unseen" {
+  var ann = Books.open("demo"), bob = Books.open("demo")
+  reviewed = bob.prepare(cartons("B", 70, 4200))
+  _ = ann.enter(cartons("A", 70, 4200))
+  expect reviewed.status == :ready and bob.save(cartons("B", 70, 4200), reviewed) fails :changed
+  expect statuses() == [:ready]
+}
+
+test "a held invoice becomes ready when the delivery is exported, and then can't be canceled" {
+  var ann = Books.open("demo")
+  _ = ann.enter(cartons("A", 100, 6000))
+  var bob = Books.open("demo")
+  held = Version { id: 1, revision: 1 }
+  io.append_lines("demo/receipts.csv", "VIS,4501,1,PZ-130,2027-01-06,30,CTN\n")
+  _ = ann.enter(Draft { ..cartons("A", 100, 6000), replaces: held })
+  expect bob.cancel(each(held, Version { id: 1, revision: 2 })) fails :refused(:out_of_date)
+  expect statuses() == [:ready]
+}
+
+test "a file that's missing, damaged or copied stops the program" {
+  var books = Books.open("demo")
+  for number in ["A", "B"] { _ = books.enter(cartons(number, 1, 60)) }
+  first: Path = "demo/invoices/0000001.json"
+  match each(0..3) {
+    0 => io.remove(first)
+    1 => io.save(first, "\{")
+    else => io.copy_file(first, "demo/invoices/0000003.json")
+  }
+
+  expect Books.open("demo") fails :unreadable(_)
+}
+
+test "nothing is saved after a file has gone" {
+  var books = Books.open("demo")
+  _ = books.enter(cartons("A", 1, 60))
+  io.remove("demo/invoices/0000001.json")
+  expect books.enter(cartons("B", 1, 60)) fails :unreadable(_)
+}
+
+test "nothing is saved while an export is broken, or the disk is full" {
+  var books = Books.open("demo")
+  if each(true, false) { io.save("demo/receipts.csv", "") } else { Fs.free_bytes = 0 }
+  expect books.enter(cartons("A", 1, 60)) fails :unreadable(_) | :unwritable(_)
+  expect books.ledger.invoices.is_empty()
+}
+
+// Returns whether the clerk was told that it's saved.
+fn enter_alone(draft: Draft) -> Bool {
+  var books = Books.open("demo") catch _ { return false }
+  _ = books.enter(draft) catch _ { return false }
+  true
+}
+
+test "clerks who save at once share no receipt or number, and lose nothing that was saved" {
+  // There are receipts for one of these, and two of them have the same number.
+  drafts = [cartons("A-1", 40, 2400), cartons("a 1", 40, 2400), cartons("B", 40, 2400)]
+  were_saved =
+    simulate(() => sim.with_crashes(() => tasks.map_index(3, at => enter_alone(drafts[at]))))
+  Disk.restart(Sim.below(9))
+
+  saved = Books.open("demo").ledger.invoices
+  numbers = saved.map(each => each.header.number)
+  for at, draft in drafts {
+    expect not were_saved[at] or numbers.has(draft.header.number)
+  }
+
+  expect not (numbers.has("A-1") and numbers.has("a 1"))
+  expect saved.count(each => each.status == :ready) == min(saved.size, 1)
+  expect saved.sum(each => each.lines[0].matched?.totals(0).matched else 0) <= 350
+}
