@@ -21,6 +21,8 @@ pub type LineValue = Value where 0 <= it < 10_000_000_000
 pub type Hundredths = Decimal(2)
 pub type Percent = Hundredths where 0 <= it <= 100
 
+pub const amount_rule = "Key an amount such as 1234.50 or 1 234,50, from 0 to 9 999 999 999.99."
+
 pub fn read_amount(keyed: Str) -> Amount? { Amount.of(try read_decimal<Money>(keyed)) }
 
 pub fn read_quantity(keyed: Str) -> LineQuantity? {

@@ -7,9 +7,12 @@ import screen_io { ScreenIo }
 import system
 import terminal
 import extra/term_ui as ui
+import ./app { App }
 import ./books { Books }
-import ./catalog { Catalog }
 import ./view
+
+// **Rule 5.** The program only ever adds files, so it can't overwrite or remove a saved invoice.
+claim never uses files except [files.read, io.make_folders, io.save_new]
 
 // Matches supplier invoices to the orders and receipts in FOLDER, and saves them there.
 data Options { folder: cli.File }
@@ -19,11 +22,16 @@ Options is cli.Cli { folder as "FOLDER" }
 // How long the program has to finish after a signal such as SIGTERM.
 const time_to_stop = 5s
 
+// Everything is done by keys, which leaves the mouse free for copying a note.
+const screen_options = ui.Options { uses_mouse: false, uses_alt: false }
+
 // Takes over the terminal, runs the view until it ends, and then puts the terminal back.
-fn run_on_screen(known: Catalog) -> ui.Ending {
+fn run_on_screen(edit app: App) -> ui.Ending {
   (ending, received) = terminal.full_screen(time_to_stop, screen => with ScreenIo = screen.io() {
     // `ui.run` would copy all of the orders and invoices at every key.
-    ui.run_without_undo((edit provider) => with ui.View = edit provider { view.show(known) })
+    ui.run_without_undo(screen_options, (edit provider) => with ui.View = edit provider {
+      view.show(edit app)
+    })
   })
 
   // If a signal stopped the program, it exits by that signal once main has returned.
@@ -37,7 +45,8 @@ fn main() -> u8 {
     return io.report(1, "invoice_match: {system.unquoted_line(problem.message())}")
   }
 
-  ending = run_on_screen(books.catalog) catch e {
+  var app = App { books }
+  ending = run_on_screen(edit app) catch e {
     return io.report(1, "invoice_match: can't use the terminal: {e}")
   }
 

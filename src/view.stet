@@ -1,16 +1,25 @@
 // What the screen shows, and what each key does.
 import extra/term_ui as ui
-import ./amounts { money_text }
-import ./catalog { Catalog }
+import extra/tui { Style }
+import ./app { App }
+import ./header_view
 
-pub fn show(known: Catalog) {
-  ui.panel(
-    "Companies",
-    height: :fill,
-    () => for _, company in known.companies {
-      ui.label("{company.code} {company.name}, up to {money_text(company.price_limit)}")
-    },
-  )
+// This runs again after every key, so the state only changes inside a handler.
+pub fn show(edit app: App) {
+  ui.intercept_keys(_ => {
+    app.message = none
+    false
+  })
+
+  if app.next_focus.take() is some(name) { ui.focus(name) }
+  header_view.show(edit app)
+  if app.message is some(message) {
+    ui.text(message.text, style: Style {
+      color: if message.is_problem { :red } else { :green },
+      bold: true,
+    })
+  }
+
   if ui.is_pressed(:char('q'), mods: :ctrl, help: "quit") { ui.quit() }
   ui.key_help()
 }

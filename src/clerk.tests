@@ -1,0 +1,26 @@
+// A clerk for the tests, who types into the view on a screen of 80 by 24.
+import extra/term_ui as ui
+import ./app { App }
+import ./books { Books }
+import ./view
+
+pub const up = "\x1b[A"
+pub const down = "\x1b[B"
+pub const erase = "\x15"
+
+pub data Clerk { app: App, session: ui.Session }
+
+// The test has to provide a disk that has demo/.
+pub fn Clerk.new() -> Clerk {
+  var clerk = Clerk { app: App { books: Books.open("demo") }, session: ui.Session.new((80, 24)) }
+  _ = clerk.press("")
+  clerk
+}
+
+// Returns the screen after these keys.
+pub fn Clerk.press(edit self, keys: Str) -> Text {
+  @session.send_keys(keys, uses_alt: false)
+  @session.render((edit provider) => with ui.View = edit provider { view.show(edit @app) }).text()
+}
+
+pub fn Clerk.focus(self) -> Text { @session.focused_name() else "" }
