@@ -22,6 +22,7 @@ pub type Hundredths = Decimal(2)
 pub type Percent = Hundredths where 0 <= it <= 100
 
 pub const amount_rule = "Key an amount such as 1234.50 or 1 234,50, from 0 to 9 999 999 999.99."
+pub const quantity_rule = "Key a quantity above 0 and below a billion, with up to three decimals."
 
 pub fn read_amount(keyed: Str) -> Amount? { Amount.of(try read_decimal<Money>(keyed)) }
 
