@@ -39,6 +39,9 @@ fn read_decimal<D: Decimal>(keyed: Str) -> D? {
 
 pub fn money_text(money: Money) -> Text { with_spaces(money.text()) }
 
+// It has two decimals, or four if it needs them.
+pub fn price_text(price: Price) -> Text { with_spaces(price.text().trim_suffix("00")) }
+
 pub fn quantity_text(quantity: Quantity) -> Text {
   with_spaces(quantity.text().without_trailing_zeros())
 }

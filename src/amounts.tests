@@ -20,3 +20,4 @@ test "what's shown can be keyed again" (amount: Amount, quantity: LineQuantity) 
 
 expect money_text(-1234567.5) == "-1 234 567.50"
 expect quantity_text(1200) == "1 200" and quantity_text(2.5) == "2.5" and quantity_text(0) == "0"
+expect price_text(1850) == "1 850.00" and price_text(0.0725) == "0.0725"

@@ -1,16 +1,21 @@
 // The state of the interface, and what the clerk can do to it.
-import ./books { Books }
+import ./books { Books, Problem }
 import ./header_form { BadField, Field, HeaderForm }
-import ./invoice { Header }
+import ./line_form { LineForm }
+import ./matching { Draft }
+
+pub type Screen = header | lines
 
 pub data Message { text: Text, is_problem: Bool }
 
 pub data App {
   books: Books,
+  screen: Screen = :header,
   header: HeaderForm = HeaderForm {},
   // The highlighted company or supplier.
   suggestion: Size = 0,
-  accepted: Header? = none,
+  // It's there once the header has been accepted.
+  lines: LineForm? = none,
   // It's shown until the next key.
   message: Message? = none,
   // The input that the view should move to.
@@ -30,21 +35,77 @@ pub fn App.enter_header_field(edit self, field: Field) {
     if Field.all.get(Int(field) + 1) is some(next) {
       @next_focus = next.name
     } else {
-      @accepted = @header.read(@books)
+      @accept_header()
     }
   } catch bad {
     @point_out(bad)
   }
 }
 
-// Returns false, and says why, if the folder can't be read.
-fn App.refresh(edit self) -> Bool {
-  @books.refresh() catch problem {
-    @warn(problem.message())
-    return false
+// The lines are kept if the clerk has come back to correct the header.
+fn App.accept_header(edit self) {
+  header = @header.read(@books)
+  if edit @lines is some(form) {
+    form.draft.header = header
+    form.update(@books)
+  } else {
+    @lines = LineForm.new(@books, Draft { header })
   }
 
-  true
+  (@screen, @next_focus) = (:lines, "item")
+}
+
+pub fn App.accept_line(edit self) {
+  edit form = @lines else return
+  form.accept(@books) catch bad { return @point_out(bad) }
+  @next_focus = "item"
+}
+
+// Moves up or down the invoice's lines.
+pub fn App.move_line(edit self, by: Int) {
+  if not @check_line_is_accepted() { return }
+  edit form = @lines else return
+  position = form.position + by
+  if 0 <= position <= form.draft.lines.size { form.go_to(@books, position) }
+  @next_focus = "item"
+}
+
+pub fn App.remove_line(edit self) {
+  if edit @lines is some(form) { form.remove(@books) }
+  @next_focus = "item"
+}
+
+// Leaves the current line as it was. From an empty new line, it goes back to the header.
+pub fn App.step_back(edit self) {
+  edit form = @lines else return
+  if form.has_pending_change() or form.position < form.draft.lines.size {
+    form.go_to(@books, form.draft.lines.size)
+    @next_focus = "item"
+  } else {
+    (@screen, @next_focus) = (:header, Field.total.name)
+  }
+}
+
+fn App.check_line_is_accepted(edit self) -> Bool {
+  if @lines?.has_pending_change() != true { return true }
+  @warn("First finish this line with Enter in its amount, or drop the change with Esc.")
+  false
+}
+
+// Returns false, and says why, if the folder can't be read.
+fn App.refresh(edit self) -> Bool { @with_books((edit books) => books.refresh()) is none }
+
+// Runs an action that may read new files, and keeps the form up to date even if it then fails.
+// Tells the clerk what went wrong, and returns that too.
+fn App.with_books(edit self, action: fn(edit Books) fails Problem) -> Problem? {
+  var found: Problem? = none
+  action(edit @books) catch problem {
+    @warn(problem.message())
+    found = problem
+  }
+
+  if edit @lines is some(form) { form.update(@books) }
+  found
 }
 
 fn App.point_out(edit self, bad: BadField) {

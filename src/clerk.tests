@@ -6,7 +6,10 @@ import ./view
 
 pub const up = "\x1b[A"
 pub const down = "\x1b[B"
+pub const page_up = "\x1b[5~"
+pub const escape = "\x1b"
 pub const erase = "\x15"
+pub const delete = "\x04"
 
 pub data Clerk { app: App, session: ui.Session }
 
@@ -24,3 +27,8 @@ pub fn Clerk.press(edit self, keys: Str) -> Text {
 }
 
 pub fn Clerk.focus(self) -> Text { @session.focused_name() else "" }
+
+// Keys the header of an invoice from Papirus to Vistula, on an empty form.
+pub fn Clerk.start(edit self, number: Str, total: Str) -> Text {
+  @press("{erase}vis\rpap\r{number}\r5.1.2027\r\r{total}\r")
+}

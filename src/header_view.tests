@@ -7,7 +7,7 @@ test "a header is keyed with Enter after each field" {
   var clerk = Clerk.new()
   date = each("2027-01-05", "5.1.2027", " 05.01.2027")
   _ = clerk.press("vis\rpapirus\r FV/1 \r{date}\r\r1 200,50\r")
-  expect clerk.app.accepted == header("FV/1", 1200.50)
+  expect clerk.app.lines?.draft.header == header("FV/1", 1200.50)
 }
 
 test "a company or a supplier can be picked from the list" {

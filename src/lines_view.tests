@@ -1,0 +1,54 @@
+import ./clerk { Clerk, delete, down, erase, escape, page_up }
+import ./samples { demo_disk }
+
+with Fs, Disk, FileInfo, FileControl = demo_disk()
+
+fn started() -> Clerk {
+  var clerk = Clerk.new()
+  _ = clerk.start("FV/1", "3000")
+  clerk
+}
+
+test "the receipts are proposed as soon as the quantity is keyed" {
+  var clerk = started()
+  expect clerk.press("paper\r50").contains("50 CTN = 250 PCS: 200 from PZ-101, 50 from PZ-108")
+  screen = clerk.press("\r\r3000\r")
+  expect screen.contains("Keyed 3 000.00 of 3 000.00 PLN") and screen.contains("Ready for approval")
+  expect clerk.focus() == "item"
+}
+
+test "the price and the quantity are judged apart" {
+  var clerk = started()
+  screen = clerk.press("paper\r80\r\r4810")
+  expect screen.contains("HOLD No receipt 50 PCS") and screen.contains("ok   Price diff +10.00 PLN")
+}
+
+test "the arrows choose another order line, or none" {
+  var clerk = started()
+  expect clerk.press("paper\r10{down}").contains("50 from PZ-121")
+  expect clerk.press(down).contains("With no order line")
+}
+
+test "a unit that the order doesn't have is pointed out" {
+  var clerk = started()
+  expect clerk.press("paper\r10\rbox").contains("doesn't say what that unit holds")
+}
+
+test "a line with a bad number stays in the fields" {
+  var clerk = started()
+  expect clerk.press("paper\r0\r\r60\r").contains("Key a quantity") and clerk.focus() == "quantity"
+}
+
+test "Page Up goes to an earlier line, but not from one that's half keyed" {
+  var clerk = started()
+  expect clerk.press("paper\r1\r\r60\rtape{page_up}").contains("First finish this line")
+  _ = clerk.press(escape)
+  expect clerk.press("{page_up}\r\r\r{erase}61\r").contains("Keyed 61.00")
+  expect clerk.press("{page_up}{delete}").contains("Keyed 0.00")
+}
+
+test "the header can be corrected without losing the lines" {
+  var clerk = started()
+  expect clerk.press("paper\r1\r\r60\r{escape}").contains("Invoice number")
+  expect clerk.press("{erase}60\r").contains("Keyed 60.00 of 60.00")
+}
