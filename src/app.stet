@@ -1,10 +1,17 @@
 // The state of the interface, and what the clerk can do to it.
 import ./books { Books, Problem }
 import ./header_form { BadField, Field, HeaderForm }
+import ./invoice { Invoice }
 import ./line_form { LineForm }
 import ./matching { Draft }
 
 pub type Screen = header | lines
+
+pub type Dialog =
+  // The invoice as it will be saved.
+  | review(Invoice)
+  | discard
+  | quit
 
 pub data Message { text: Text, is_problem: Bool }
 
@@ -16,6 +23,7 @@ pub data App {
   suggestion: Size = 0,
   // It's there once the header has been accepted.
   lines: LineForm? = none,
+  dialog: Dialog? = none,
   // It's shown until the next key.
   message: Message? = none,
   // The input that the view should move to.
@@ -86,6 +94,34 @@ pub fn App.step_back(edit self) {
   }
 }
 
+// Matches the invoice against the latest files, and shows what would be saved.
+pub fn App.review(edit self) {
+  if not @check_line_is_accepted() or not @refresh() { return }
+  form = @lines else return
+  @dialog = :review(@books.prepare(form.draft) catch problem { return @warn(problem.message()) })
+}
+
+// Whatever goes wrong, what was keyed stays in the form.
+pub fn App.save(edit self, reviewed: Invoice) {
+  draft = @lines?.draft else return
+  @dialog = none
+  var id = 0
+  if @with_books((edit books) => id = books.save(draft, reviewed)) is not none { return }
+  @clear_form()
+  @inform("{draft.header.number} is saved as invoice #{id}: {reviewed.status.label}.")
+}
+
+// The company stays, since a clerk usually has a pile for each.
+pub fn App.clear_form(edit self) {
+  @header = HeaderForm { company: @header.company }
+  (@lines, @dialog, @suggestion) = (none, none, 0)
+  (@screen, @next_focus) = (:header, Field.company.name)
+}
+
+pub fn App.has_unsaved_work(self) -> Bool {
+  @lines is not none or @header != HeaderForm { company: @header.company }
+}
+
 fn App.check_line_is_accepted(edit self) -> Bool {
   if @lines?.has_pending_change() != true { return true }
   @warn("First finish this line with Enter in its amount, or drop the change with Esc.")
@@ -114,3 +150,5 @@ fn App.point_out(edit self, bad: BadField) {
 }
 
 fn App.warn(edit self, text: Str) { @message = Message { text, is_problem: true } }
+
+fn App.inform(edit self, text: Str) { @message = Message { text, is_problem: false } }

@@ -10,6 +10,9 @@ pub const page_up = "\x1b[5~"
 pub const escape = "\x1b"
 pub const erase = "\x15"
 pub const delete = "\x04"
+pub const save = "\x13"
+pub const discard = "\x18"
+pub const quit = "\x11"
 
 pub data Clerk { app: App, session: ui.Session }
 

@@ -7,7 +7,7 @@ import ./tolerance { Breach, Totals, price_allowance, quantity_allowance }
 
 // Why an invoice line can't be compared with an order line.
 pub table Mismatch  | reason: Str {
-  no_order_line     | "it has no order line"
+  no_order_line     | "no order line was found"
   unknown_unit      | "the order line doesn't say what that unit holds"
   base_unit_changed | "the order line's base unit has changed since it was first invoiced"
   too_large         | "its quantity or its value is too large"

@@ -1,15 +1,21 @@
 // What the screen shows, and what each key does.
 import extra/term_ui as ui
-import ./app { App }
+import ./app { App, Screen }
+import ./dialogs
 import ./header_view
 import ./lines_view
-import ./parts { bad, good }
+import ./parts { bad, good, show_keys }
 
 // This runs again after every key, so the state only changes inside a handler.
 pub fn show(edit app: App) {
-  ui.intercept_keys(_ => {
+  ui.intercept_keys(event => {
     app.message = none
-    false
+
+    // Someone who presses Ctrl-C to copy shouldn't lose what they've keyed. A second one quits.
+    asks_first =
+      event is :key(:char('c'), :ctrl) and app.has_unsaved_work() and app.dialog is not some(:quit)
+    if asks_first { app.dialog = :quit }
+    asks_first
   })
 
   if app.next_focus.take() is some(name) { ui.focus(name) }
@@ -22,9 +28,21 @@ pub fn show(edit app: App) {
     ui.text(message.text, style: if message.is_problem { bad } else { good })
   }
 
-  if ui.is_pressed(:char('q'), mods: :ctrl, help: "quit") { ui.quit() }
-  ui.key_help()
+  show_keys(keys_of(app.screen))
+  if is_ctrl('x') and app.has_unsaved_work() { app.dialog = :discard }
+  if is_ctrl('q') {
+    if app.has_unsaved_work() { app.dialog = :quit } else { ui.quit() }
+  }
+
+  dialogs.show(edit app)
 }
+
+table keys_of(screen: Screen) -> Str {
+  :header => " Enter next field   Up/Down choose   Ctrl: X discard  Q quit"
+  :lines  => " Esc back   Ctrl: S save  D delete line  X discard  Q quit"
+}
+
+fn is_ctrl(letter: Char) -> Bool { ui.is_pressed(:char(letter), mods: :ctrl) }
 
 fn lines_screen(edit app: App) {
   edit form = app.lines else panic("the lines are only shown once there's a header")
@@ -32,6 +50,7 @@ fn lines_screen(edit app: App) {
 
   // The list of proposals would take these keys.
   ui.intercept_keys(event => {
+    if app.dialog is not none { return false }
     match event {
       :key(:page_up, :plain) => app.move_line(-1)
       :key(:page_down, :plain) => app.move_line(1)
@@ -41,6 +60,7 @@ fn lines_screen(edit app: App) {
     true
   })
 
-  if ui.is_pressed(:char('d'), mods: :ctrl, help: "delete line") { app.remove_line() }
-  if ui.is_pressed(:escape, help: "back") { app.step_back() }
+  if is_ctrl('s') { app.review() }
+  if is_ctrl('d') { app.remove_line() }
+  if ui.is_pressed(:escape) { app.step_back() }
 }
