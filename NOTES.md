@@ -29,3 +29,4 @@
 - A save is refused unless the lines add up to the keyed net total. If the match has changed since the clerk reviewed it, nothing is saved until they've reviewed the new one.
 - If a file in invoices/ is damaged, or is missing from the sequence, the program says so and won't go on.
 - An invoice that's only partly keyed isn't saved anywhere. Ctrl-Q and Ctrl-C ask before dropping it, and a signal doesn't.
+- A held invoice stays held until a clerk reopens it and saves it again. It keeps its receipts meanwhile.

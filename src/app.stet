@@ -1,15 +1,17 @@
 // The state of the interface, and what the clerk can do to it.
 import ./books { Books, Problem }
 import ./header_form { BadField, Field, HeaderForm }
-import ./invoice { Invoice }
+import ./invoice { Invoice, Version }
 import ./line_form { LineForm }
 import ./matching { Draft }
+import ./search
 
-pub type Screen = header | lines
+pub type Screen = header | lines | invoices
 
 pub type Dialog =
   // The invoice as it will be saved.
   | review(Invoice)
+  | cancel(Version)
   | discard
   | quit
 
@@ -18,11 +20,17 @@ pub data Message { text: Text, is_problem: Bool }
 pub data App {
   books: Books,
   screen: Screen = :header,
+  // Where Esc leads from the list of invoices.
+  screen_before_list: Screen = :header,
   header: HeaderForm = HeaderForm {},
   // The highlighted company or supplier.
   suggestion: Size = 0,
   // It's there once the header has been accepted.
   lines: LineForm? = none,
+  // The ids of the saved invoices that `query` finds, and the position of the highlighted one.
+  query: Text = "",
+  listed: List<Int> = [],
+  selected: Size = 0,
   dialog: Dialog? = none,
   // It's shown until the next key.
   message: Message? = none,
@@ -120,6 +128,63 @@ pub fn App.clear_form(edit self) {
 
 pub fn App.has_unsaved_work(self) -> Bool {
   @lines is not none or @header != HeaderForm { company: @header.company }
+}
+
+// If the folder can't be read, it still lists the invoices that were.
+pub fn App.open_list(edit self) {
+  _ = @refresh()
+  @search()
+  if @screen is not :invoices { @screen_before_list = @screen }
+  (@screen, @next_focus) = (:invoices, "search")
+}
+
+pub fn App.close_list(edit self) {
+  @screen = @screen_before_list
+  @next_focus = if @screen is :lines { "item" } else { Field.company.name }
+}
+
+pub fn App.search(edit self) {
+  (@listed, @selected) = (search.find(@books.ledger, @query), 0)
+}
+
+pub fn App.listed_at(self, row: Size) -> read Invoice? { @books.ledger.find(try @listed.get(row)) }
+
+// Puts the selected invoice in the form, where it's matched against the latest files.
+pub fn App.reopen(edit self) {
+  if @has_unsaved_work() {
+    return @warn("First save or discard the invoice that you're keying.")
+  }
+
+  if not @refresh() { return }
+  held = @selected_if_held() else return
+  draft = Draft {
+    header: held.header,
+    lines: held.lines.map(line => line.keyed),
+    remark: held.remark,
+    replaces: held.version,
+  }
+
+  @header = HeaderForm.of(held)
+  @lines = LineForm.new(@books, draft)
+  (@screen, @next_focus) = (:lines, "item")
+}
+
+pub fn App.ask_to_cancel(edit self) {
+  if @selected_if_held() is some(held) { @dialog = :cancel(held.version) }
+}
+
+pub fn App.cancel(edit self, version: Version) {
+  @dialog = none
+  if @with_books((edit books) => books.cancel(version)) is none {
+    @inform("Invoice #{version.id} is canceled. Its receipts and its number are free again.")
+  }
+}
+
+fn App.selected_if_held(edit self) -> Invoice? {
+  saved = copy try @listed_at(@selected)
+  if saved.status is :held { return saved }
+  @warn("Only a held invoice can be changed or canceled.")
+  none
 }
 
 fn App.check_line_is_accepted(edit self) -> Bool {

@@ -12,6 +12,7 @@ pub const erase = "\x15"
 pub const delete = "\x04"
 pub const save = "\x13"
 pub const discard = "\x18"
+pub const list = "\x0f"
 pub const quit = "\x11"
 
 pub data Clerk { app: App, session: ui.Session }

@@ -9,6 +9,9 @@ pub fn show(edit app: App) {
   dialog = app.dialog else return
   match dialog {
     :review(reviewed) => review(edit app, reviewed)
+    :cancel(version) => if is_confirmed(edit app, "Cancel invoice #{version.id} for good?") {
+      app.cancel(version)
+    }
     :discard => if is_confirmed(edit app, "Discard what you've keyed?") { app.clear_form() }
     :quit => if is_confirmed(edit app, "Quit without saving this invoice?") { ui.quit() }
   }

@@ -1,10 +1,10 @@
 // The fields at the top of an invoice, as they're being keyed.
 import time
 import unicode
-import ./amounts { Amount, amount_rule, read_amount }
+import ./amounts { Amount, amount_rule, money_text, read_amount }
 import ./books { Books, Problem }
 import ./catalog { Catalog }
-import ./invoice { Header, Version }
+import ./invoice { Header, Invoice, Version }
 import ./invoice_number
 import ./ledger { number_key }
 import ./orders { code }
@@ -32,6 +32,23 @@ pub data HeaderForm {
   total: Text = "",
   // The held invoice that's being corrected, which may keep its own number.
   replaces: Version? = none,
+}
+
+pub fn HeaderForm.of(held: Invoice) -> HeaderForm {
+  header = held.header
+  HeaderForm {
+    company: header.company,
+    supplier: header.supplier,
+    number: header.number,
+    date: "{header.date}",
+    order: header.order,
+    total: money_text(header.total),
+    replaces: held.version,
+  }
+}
+
+pub fn HeaderForm.title(self) -> Text {
+  if @replaces is some(held) { "Held invoice #{held.id}" } else { "New invoice" }
 }
 
 pub fn HeaderForm.text(self, field: Field) -> edit Text {

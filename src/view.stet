@@ -3,6 +3,7 @@ import extra/term_ui as ui
 import ./app { App, Screen }
 import ./dialogs
 import ./header_view
+import ./invoices_view
 import ./lines_view
 import ./parts { bad, good, show_keys }
 
@@ -22,6 +23,7 @@ pub fn show(edit app: App) {
   match app.screen {
     :header => header_view.show(edit app)
     :lines => lines_screen(edit app)
+    :invoices => invoices_screen(edit app)
   }
 
   if app.message is some(message) {
@@ -29,6 +31,7 @@ pub fn show(edit app: App) {
   }
 
   show_keys(keys_of(app.screen))
+  if is_ctrl('o') { app.open_list() }
   if is_ctrl('x') and app.has_unsaved_work() { app.dialog = :discard }
   if is_ctrl('q') {
     if app.has_unsaved_work() { app.dialog = :quit } else { ui.quit() }
@@ -38,8 +41,9 @@ pub fn show(edit app: App) {
 }
 
 table keys_of(screen: Screen) -> Str {
-  :header => " Enter next field   Up/Down choose   Ctrl: X discard  Q quit"
-  :lines  => " Esc back   Ctrl: S save  D delete line  X discard  Q quit"
+  :header   => " Enter next field   Up/Down choose   Ctrl: X discard  O invoices  Q quit"
+  :lines    => " Esc back   Ctrl: S save  D delete line  X discard  O invoices  Q quit"
+  :invoices => " Enter reopen   Esc back   Ctrl: D cancel invoice  O reload  Q quit"
 }
 
 fn is_ctrl(letter: Char) -> Bool { ui.is_pressed(:char(letter), mods: :ctrl) }
@@ -63,4 +67,10 @@ fn lines_screen(edit app: App) {
   if is_ctrl('s') { app.review() }
   if is_ctrl('d') { app.remove_line() }
   if ui.is_pressed(:escape) { app.step_back() }
+}
+
+fn invoices_screen(edit app: App) {
+  invoices_view.show(edit app)
+  if is_ctrl('d') { app.ask_to_cancel() }
+  if ui.is_pressed(:escape) { app.close_list() }
 }

@@ -1,0 +1,84 @@
+import io
+import ./clerk { Clerk, delete, down, erase, escape, list, page_up, save }
+import ./invoice { Status }
+import ./samples { demo_disk }
+
+with Fs, Disk, FileInfo, FileControl = demo_disk()
+
+// Invoice 1 is ready, and 2 is held because 30 of its 80 cartons haven't arrived.
+fn with_invoices() -> Clerk {
+  var clerk = Clerk.new()
+  for (number, cartons, amount) in [("FV/1", "20", "1200"), ("FV/22", "80", "4800")] {
+    _ = clerk.start(number, amount)
+    _ = clerk.press("paper\r{cartons}\r\r{amount}\r{save}\r")
+  }
+
+  clerk
+}
+
+fn Clerk.statuses(self) -> List<Status> { @app.books.ledger.invoices.map(saved => saved.status) }
+
+test "the list shows the selected invoice's notes and receipts" {
+  var clerk = with_invoices()
+  expect clerk.press(list)
+    .contains("Warehouse Skawina: Order 4501/1 (A4-80): no receipt for 150 PCS")
+  expect clerk.press(down).contains("100 from PZ-101")
+}
+
+test "invoices are found by number, status or who has to act" {
+  (query, ids): (Str, List<Int>) = each(
+    ("", [2, 1]),
+    ("fv-22", [2]),
+    ("pap READY", [1]),
+    ("skawina", [2]),
+    ("#1", [1]),
+    ("buyer", []),
+  )
+  var clerk = with_invoices()
+  _ = clerk.press("{list}{query}")
+  expect clerk.app.listed == ids
+}
+
+test "a held invoice is reopened and saved as ready once the goods arrive" {
+  var clerk = with_invoices()
+  io.append_lines("demo/receipts.csv", "VIS,4501,1,PZ-130,2027-01-06,30,CTN\n")
+  expect clerk.press("{list}\r").contains("So far: Ready for approval")
+  expect clerk.press("{save}\r").contains("invoice #2: Ready for approval")
+  expect clerk.statuses() == [:ready, :ready]
+}
+
+test "a held invoice's header and lines can be corrected" {
+  var clerk = with_invoices()
+  expect clerk.press("{list}\r{escape}").contains("Held invoice #2")
+  _ = clerk.press("{erase}3000\r{page_up}\r{erase}50\r\r{erase}3000\r{save}\r")
+  expect clerk.statuses() == [:ready, :ready]
+}
+
+test "a held invoice is canceled after a y" {
+  var clerk = with_invoices()
+  _ = clerk.press("{list}{delete}n")
+  expect clerk.statuses() == [:ready, :held]
+  expect clerk.press("{delete}y").contains("is canceled")
+    and clerk.statuses() == [:ready, :canceled]
+}
+
+test "one that's ready can't be reopened or canceled" {
+  var clerk = with_invoices()
+  expect clerk.press("{list}{down}{each("\r", delete)}").contains("Only a held invoice")
+}
+
+test "a look at the list leaves what's being keyed as it was" {
+  var clerk = with_invoices()
+  _ = clerk.start("FV/3", "3.20")
+  expect clerk.press("tape\r1{list}\r").contains("First save or discard")
+  expect clerk.press(escape).contains("1 PCS: 1 from PZ-101")
+  _ = clerk.press("{escape}{escape}{list}")
+  expect clerk.press(escape).contains("Invoice number")
+}
+
+test "two clerks can't both correct one invoice" {
+  var ann = with_invoices(), bob = Clerk.new()
+  _ = bob.press("{list}\r{save}")
+  _ = ann.press("{list}\r{save}\r")
+  expect bob.press("\r").contains("Another clerk has changed this invoice")
+}

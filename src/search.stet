@@ -1,0 +1,26 @@
+// Finds saved invoices.
+import unicode
+import ./invoice { Invoice }
+import ./invoice_number
+import ./ledger { Ledger }
+
+// Returns the ids of the invoices that have every word, with the newest first.
+pub fn find(ledger: Ledger, query: Str) -> List<Int> {
+  words = query.words().map(word => (unicode.name_key(word), invoice_number.key(word)))
+  var ids = List<Int>()
+  for _, saved in reverse ledger.invoices {
+    if words.all(((word, number)) => has_word(saved, word, number)) { ids.push(saved.version.id) }
+  }
+
+  ids
+}
+
+// `number` is the word without its punctuation.
+fn has_word(saved: Invoice, word: Str, number: Str) -> Bool {
+  if word.starts_with("#") { return word == "#{saved.version.id}" }
+  header = saved.header
+  recipients = saved.notes.map(note => "{note.to.label} {note.name}").join(" ")
+  unicode.name_key(
+    "{saved.status.name} {header.company} {header.supplier} {header.date} {recipients}"
+  ).contains(word) or (not number.is_empty() and invoice_number.key(header.number).contains(number))
+}
