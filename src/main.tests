@@ -35,6 +35,19 @@ test "Ctrl-Q quits, and Ctrl-C isn't a success" with scenarios {
   })
 }
 
+test "two clerks key the same delivery, and the second one's invoice is held" with scenarios {
+  with_demo(() => {
+    (ann, bob) = (start_clerk(), start_clerk())
+    press(ann, "vis\rpap\rA\r5.1.2027\r\r4200\rpaper\r70\r\r4200\r\x13", "Save A")
+    press(bob, "vis\rpap\rB\r5.1.2027\r\r4200\rpaper\r70\r\r4200\r\x13", "Save B")
+    press(ann, "\r", "invoice #1: Ready for approval")
+    ann.signal(:kill)
+    press(bob, "\r", "Not saved")
+    press(bob, "\x13\r", "invoice #2: Held")
+    press(start_clerk(), "\x0f", "no receipt for 350 PCS")
+  })
+}
+
 test "it says so if there's no terminal or no folder" with scenarios {
   with_demo(() => {
     expect run_command("demo").stderr.contains("can't use the terminal")

@@ -1,0 +1,142 @@
+#!/usr/bin/env python3
+"""Runs the built program, $PROGRAM, on pseudo-terminals, in a folder with a busy year's data.
+
+Four clerks then bill the same delivery at the same moment, and one keys a very long invoice.
+"""
+import codecs
+import fcntl
+import json
+import os
+import pty
+import re
+import select
+import struct
+import subprocess
+import termios
+import time
+
+ORDERS = int(os.environ.get("ORDERS", 20_000))
+LINES = 5
+SUPPLIERS = 20
+SAVE = "\x13"
+END_OF_FRAME = "\x1b[?2026l"
+
+
+def write_office():
+    """Every order has arrived in full, and all but the last 100 orders have been invoiced."""
+    os.makedirs("office/invoices")
+    orders = ["company,order,line,supplier,item,description,quantity,unit,price,base_unit,packs,buyer,warehouse"]
+    receipts = ["company,order,line,receipt,date,quantity,unit"]
+    for order in range(1, ORDERS + 1):
+        supplier, lines = f"S{order % SUPPLIERS}", []
+        for line in range(1, LINES + 1):
+            item = f"I{order}-{line}"
+            orders.append(f"VIS,{order},{line},{supplier},{item},Część {line},100,CTN,12,PCS,CTN=12,Anna,Skawina")
+            receipts.append(f"VIS,{order},{line},PZ{order},2026-12-01,1200,PCS")
+            key = {"company": "VIS", "order": str(order), "line": line}
+            lines.append({
+                "keyed": {"item": item, "quantity": 100, "unit": "CTN", "amount": 1200, "order_line": key},
+                "matched": {"order_line": key, "base_unit": "PCS", "quantity": 1200, "value": 1200,
+                            "allocations": [{"receipt": f"PZ{order}", "quantity": 1200}]},
+            })
+        if order <= ORDERS - 100:
+            header = {"company": "VIS", "supplier": supplier, "number": f"FV/{order}",
+                      "date": "2026-12-02", "order": "", "total": 1200 * LINES}
+            with open(f"office/invoices/{order:07}.json", "w") as file:
+                json.dump({"version": {"id": order, "revision": 1}, "status": "ready", "header": header,
+                           "lines": lines, "notes": [], "remark": ""}, file)
+
+    companies = ["company,name,currency,price_percent,price_limit,quantity_percent", "VIS,Vistula,PLN,2,50,5"]
+    suppliers = ["supplier,name"] + [f"S{n},Supplier {n}" for n in range(SUPPLIERS)]
+    for name, rows in dict(companies=companies, suppliers=suppliers, orders=orders, receipts=receipts).items():
+        with open(f"office/{name}.csv", "w", encoding="utf-8") as file:
+            file.write("\n".join(rows))
+
+
+class Clerk:
+    def __init__(self):
+        self.keyboard, terminal = pty.openpty()
+        fcntl.ioctl(terminal, termios.TIOCSWINSZ, struct.pack("4H", 24, 80, 0, 0))
+        self.process = subprocess.Popen([os.environ["PROGRAM"], "office"], stdin=terminal, stdout=terminal)
+        os.close(terminal)
+        self.decoder, self.output = codecs.getincrementaldecoder("utf-8")(), ""
+        self.cells, self.row, self.column = [[" "] * 80 for _ in range(24)], 0, 0
+
+    def read_frame(self):
+        """Plays the next frame on the cells. It only uses cursor moves, erased rows and colors."""
+        while END_OF_FRAME not in self.output:
+            assert select.select([self.keyboard], [], [], 60)[0], self.screen()
+            self.output += self.decoder.decode(os.read(self.keyboard, 65536))
+        frame, self.output = self.output.split(END_OF_FRAME, 1)
+        for numbers, command, char in re.findall(r"\x1b\[([0-?]*)[ -/]*([@-~])|([^\x00-\x1f])", frame):
+            if command == "H" and numbers:
+                self.row, self.column = (int(number) - 1 for number in numbers.split(";"))
+            elif command == "K":
+                start = 0 if numbers == "2" else self.column
+                self.cells[self.row][start:] = [" "] * (80 - start)
+            elif char:
+                self.cells[self.row][min(self.column, 79)] = char
+                self.column += 1
+
+    def screen(self):
+        return "\n".join("".join(row) for row in self.cells)
+
+    def press(self, keys):
+        os.write(self.keyboard, keys.encode())
+
+    def wait_for(self, *texts):
+        """Returns the first of the texts that's on the screen."""
+        while not (found := [text for text in texts if text in self.screen()]):
+            self.read_frame()
+        return found[0]
+
+    def step(self, title, keys, text):
+        start = time.monotonic()
+        self.press(keys)
+        self.wait_for(text)
+        if title:
+            print(f"{title}: {time.monotonic() - start:.2f} s")
+
+    def quit(self):
+        self.press("\x11y")
+        try:
+            while os.read(self.keyboard, 65536):
+                pass
+        except OSError:
+            pass  # On Linux, this is how a read says that the program has closed the terminal.
+        assert self.process.wait() == 0
+
+
+def header(number, total):
+    return f"\x15vis\rS{ORDERS % SUPPLIERS}\r{number}\r5.1.2027\r\r{total}\r"
+
+
+write_office()
+clerks = [Clerk() for _ in range(4)]
+try:
+    for number, clerk in enumerate(clerks):
+        clerk.step("start", "", "Vistula")
+        clerk.step("header", header(f"NEW-{number}", 1200), "Line 1")
+        clerk.step("line", f"I{ORDERS}-1\r1200\rpcs\r1200\r", "Ready for approval")
+        clerk.step("review", SAVE, "can't be changed")
+
+    for clerk in clerks:
+        clerk.press("\r")
+    answers = [clerk.wait_for("is saved as", "Not saved") for clerk in clerks]
+    assert answers.count("is saved as") == 1, answers
+
+    clerk = clerks[answers.index("is saved as")]
+    clerk.step("", header("LONG", 300), "Line 1")
+    for line in range(1, 301):
+        clerk.step("line 300" if line == 300 else "", f"I{ORDERS}-2\r1\rpcs\r1\r", f"Line {line + 1} ")
+    clerk.step("save", SAVE + "\r", "Ready for approval.")
+    clerk.step("search", "\x0fready fv-12345", "Invoices (1)")
+
+    with open(f"office/invoices/{ORDERS - 98:07}.json") as file:
+        assert len(json.load(file)["lines"]) == 300
+    assert len(os.listdir("office/invoices")) == ORDERS - 98
+    for clerk in clerks:
+        clerk.quit()
+finally:
+    for clerk in clerks:
+        clerk.process.kill()
