@@ -1,13 +1,14 @@
 // What the purchasing and warehouse systems know, read from the CSV files that they export.
 import csv { Csv }
 import time
+import unicode
 import ./amounts { Amount, LineQuantity, Percent, UnitPrice }
 import ./orders { OrderLine, OrderLineId, Pack, PackSize, Receipt, code }
 
 // The text of each file.
 pub data Exports { companies: Text, suppliers: Text, orders: Text, receipts: Text }
 
-pub type Required = Text where not it.is_blank(), "can't be blank"
+pub type Required = Text where not unicode.trim(it).is_empty(), "can't be blank"
 
 pub data Company {
   code: Required,
@@ -54,6 +55,7 @@ ReceiptRow is Csv
 pub data BadFile { message: Text }
 data BadRow { message: Text }
 
+// The keys are in the form that `orders.code` gives.
 pub type Catalog {
   pub readonly companies: Map<Text, Company> = Map(),
   pub readonly suppliers: Map<Text, Supplier> = Map(),
@@ -113,13 +115,13 @@ fn each_row<Row: Csv + Owned>(file: Str, text: Str, add: fn(Row) fails BadRow) {
 fn Catalog.add_company(edit self, row: Company) {
   key = code(row.code)
   if @companies.has(key) { fail BadRow { message: "company {key} is listed twice" } }
-  @companies[key] = Company { ..row, code: key }
+  @companies[key] = row
 }
 
 fn Catalog.add_supplier(edit self, row: Supplier) {
   key = code(row.code)
   if @suppliers.has(key) { fail BadRow { message: "supplier {key} is listed twice" } }
-  @suppliers[key] = Supplier { ..row, code: key }
+  @suppliers[key] = row
 }
 
 fn Catalog.add_order_line(edit self, row: OrderRow) {

@@ -85,3 +85,9 @@ test "a damaged file is read or refused, and never crashes the program" (at: u16
   head = demo.orders.first_bytes(at % demo.orders.size)
   _ = problem(Exports { ..demo, orders: "{head}{patch}{demo.orders[head.size..]}" })
 }
+
+test "a code that's only a no-break space is blank" {
+  demo = demo_exports()
+  expect problem(Exports { ..demo, suppliers: demo.suppliers + "\u{a0},Nobody" })
+    .contains("can't be blank")
+}
