@@ -57,19 +57,7 @@ fn Usage.add_line(edit self, line: Line) {
   }
 
   matched = line.matched else return
-  for at, part in matched.allocations {
-    invariant every source: Source {
-      @of(source).units
-        == (old self).of(source).units
-          + if source.order_line == matched.order_line {
-            drawn_by(matched.allocations[..at], source.receipt)
-          } else {
-            0
-          }
-    }
-
-    @add(matched.order_line, part)
-  }
+  for part in matched.allocations { @add(matched.order_line, part) }
 }
 
 pub fn Usage.add_all(edit self, lines: [Line]) {
@@ -77,13 +65,7 @@ pub fn Usage.add_all(edit self, lines: [Line]) {
     @of(source).units == (old self).of(source).units + used_by_all(lines, source)
   }
 
-  for at, line in lines {
-    invariant every source: Source {
-      @of(source).units == (old self).of(source).units + used_by_all(lines[..at], source)
-    }
-
-    @add_line(line)
-  }
+  for line in lines { @add_line(line) }
 }
 
 pub fn Usage.remove_all(edit self, lines: [Line]) {
