@@ -1,2 +1,64 @@
 # Supplier invoice matching
-A terminal form for keying supplier invoices, and matching them to orders and deliveries.
+A full-screen terminal form for keying supplier invoices. As each line goes in, it proposes the order line and the delivery receipts, converts cartons to pieces, and shows the price difference apart from the quantity difference. The invoice is saved as ready for approval, or held with notes to the buyer or the warehouse. Several clerks can work in one folder at once.
+
+    stet release      # builds out/main
+    out/main demo     # needs a terminal of 80 by 24 or more
+
+## Try it
+Press Enter after each value. A dash means just Enter.
+
+1. Key the header `vis`, `pap`, `FV/1/2027`, `5.1.2027`, –, `3000`, and the line `paper`, `50`, –, `3000`. The 50 cartons are 250 pieces, from two deliveries. Ctrl-S and Enter save it as ready.
+2. Key –, `pap`, `fv 1-2027`. That's caught as a repeat.
+3. Clear the number with Ctrl-U. Key `FV/2/2027`, `5.1.2027`, `4501`, `1900`, and the line `paper`, `150`, `pcs`, `1900`, and save. It's held, since it's 100.00 too dear and 50 pieces haven't arrived.
+
+To start again, delete demo/invoices.
+
+| Key | What it does |
+|-|-|
+| Enter, Tab | Go to the next field. Enter in a line's amount accepts the line. An empty item or unit is the order line's |
+| Up, Down | Choose a company, a supplier, an order line or a saved invoice |
+| Page Up, Page Down | Go to another line, to correct it |
+| Esc | Drop a change to a line, or go back |
+| Ctrl-S | Review the invoice, and save it |
+| Ctrl-O | List and search the saved invoices, with their notes. Enter reopens a held one, and matches it again |
+| Ctrl-D | Delete the line, or in the list, cancel a held invoice |
+| Ctrl-X, Ctrl-Q | Discard what's keyed, or quit |
+
+A comma in a keyed number is a decimal mark. Amounts are below 10 billion, and quantities below a billion.
+
+## The folder
+Export four CSV files into it, in UTF-8, like those in demo/. They may also have semicolons and decimal commas. They're read again for each invoice, and before each save.
+
+| File | A row for each |
+|-|-|
+| companies.csv | Company, with its tolerances |
+| suppliers.csv | Supplier |
+| orders.csv | Order line. `price` is for one `unit`. `packs`, such as `CTN=5 PAL=200`, says how many of the `base_unit` each other unit holds |
+| receipts.csv | Order line of a delivery, in any of that line's units |
+
+Tolerances apply to an order line's running total, which covers the invoices that are ready and the one being saved.
+
+| The difference | May be up to | Or else a note goes to |
+|-|-|-|
+| Price, up or down | `price_percent` of the billed quantity's value, and no more than `price_limit` | the buyer |
+| Billed with no receipt | `quantity_percent` of what's matched to receipts | the warehouse |
+| Billed beyond the order | `quantity_percent` of what was ordered | the buyer |
+
+Each save adds a numbered JSON file to invoices/. The last file with an invoice's `version.id` has its current status and notes. Nothing is sent to anyone, so buyers and warehouses find their notes there or in the list.
+
+## What's proved
+These are about the orders, receipts and invoices that the program has read.
+- A save never matches more of a receipt than arrived, counting every held and ready invoice. The same goes for an order line's receipts together.
+- An invoice is ready just when all of its lines are matched, and each running total is within the tolerances. Otherwise it's held, with at least one note.
+- A line is only matched to that company's order from that supplier. It's converted by that order line's packs, and valued at its price.
+- Two invoices from a supplier never have the same reduced number, unless one is canceled. Reducing a number to its letters and digits is only tested.
+- Only a held invoice ever changes. The program adds files, and never overwrites or removes one.
+
+## What's only tested
+- Reading the exports and what's keyed, ranking the proposals, the choice among free receipts, the wording and recipients of notes, and the screens.
+- The matching as a whole, against a plain model.
+- That clerks see each other's saves and none is lost, in a simulation with crashes, disk faults and power cuts. This needs a disk that can create a file only if its name is free, which some network shares can't.
+- Size, with four clerks, 20,000 invoices and 100,000 order lines. The program then starts in about a second, and takes about 250 MB.
+
+## The code
+In src/, catalog and orders hold the exports. tolerance, pool and matching decide on an invoice, proposals ranks the order lines, and ledger and books keep what's saved. app and the forms have the interface's state, and the views draw it. NOTES.md has the open questions and the finer rules.
