@@ -27,7 +27,7 @@ To start again, delete demo/invoices.
 A comma in a keyed number is a decimal mark. Amounts are below 10 billion, and quantities below a billion.
 
 ## The folder
-Export four CSV files into it, in UTF-8, like those in demo/. They may also have semicolons and decimal commas. They're read again for each invoice, and before each save.
+Export four CSV files into it, in UTF-8, like those in demo/. They may also have semicolons and decimal commas. They're read again as each header is keyed, and before each save.
 
 | File | A row for each |
 |-|-|

@@ -45,7 +45,7 @@ pub fn App.enter_header_field(edit self, field: Field) {
   }
 
   @suggestion = 0
-  if field is :number and not @refresh() { return }
+  if not @refresh() { return }
   {
     @header.check(@books, field)
     if Field.all.get(Int(field) + 1) is some(next) {

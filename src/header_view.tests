@@ -1,3 +1,4 @@
+import io
 import ./clerk { Clerk, down, erase }
 import ./samples { demo_disk, header }
 
@@ -31,4 +32,11 @@ test "a wrong field keeps the cursor, and says why until the next key" {
   var clerk = Clerk.new()
   expect clerk.press(keys).contains(message) and clerk.focus() == field
   expect not clerk.press(erase).contains(message)
+}
+
+test "a supplier that was exported after the start is accepted" {
+  var clerk = Clerk.new()
+  _ = clerk.press("vis\r")
+  io.append_lines("demo/suppliers.csv", "NOW,Nowy Dostawca\n")
+  expect clerk.press("now\r").contains("Nowy Dostawca") and clerk.focus() == "number"
 }
