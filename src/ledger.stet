@@ -1,6 +1,6 @@
 // Every invoice that has been saved, and the rules for adding or changing one.
 import ./invoice { Header, Invoice, Version }
-import ./invoice_number
+import ./invoice_number { bare }
 import ./orders { OrderLineId }
 import ./tallies { Figure, RunningTotals, Source, Usage, added_by_all, figure_of, used_by_all }
 
@@ -45,14 +45,16 @@ pub type Ledger {
     }
   }
 
-// **Rule 3.** Unless one is canceled, two invoices from a supplier never have the same number.
+// **Rule 3.** Unless one is canceled, two invoices from a supplier never have the same number,
+// whatever its spaces and punctuation.
 pub proof fn no_number_is_repeated(ledger: Ledger, a: Size, b: Size) {
   require a < b < ledger.invoices.size
   require ledger.invoices[a].status != :canceled, ledger.invoices[b].status != :canceled
   require ledger.invoices[a].header.supplier == ledger.invoices[b].header.supplier
 
-  claim invoice_number.key(ledger.invoices[a].header.number)
-    != invoice_number.key(ledger.invoices[b].header.number)
+  spec first = ledger.invoices[a].header.number
+  spec second = ledger.invoices[b].header.number
+  claim invoice_number.key(first) != invoice_number.key(second) and bare(first) != bare(second)
 }
 
 pub spec fn used_by_invoices(invoices: [Invoice], source: Source) -> Int {
