@@ -1,13 +1,13 @@
 // Matches a keyed invoice to orders and receipts, and decides whether it's ready or held.
 import ./amounts { LineQuantity, LineValue, Money, Value }
 import ./catalog { Catalog }
-import ./invoice { Header, Invoice, KeyedLine, Line, Match, Note, Version }
+import ./invoice { Header, Invoice, KeyedLine, Line, Match, Note, Recipient, Version }
 import ./ledger { Ledger }
-import ./notes { Mismatch }
+import ./notes { Mismatch, tells }
 import ./orders { OrderLine, OrderLineId }
 import ./pool { Pool, given_back, received }
-import ./tallies { RunningTotals, Source, added_by_all, drawn_by, figure_of, used_by_all }
-import ./tolerance { breaches, is_excess_tolerated, is_price_tolerated }
+import ./tallies { Figure, RunningTotals, Source, added_by_all, drawn_by, figure_of, used_by_all }
+import ./tolerance { is_excess_tolerated, is_price_tolerated }
 
 pub data Draft {
   header: Header,
@@ -25,7 +25,20 @@ pub fn match_invoice(catalog: Catalog, ledger: Ledger, draft: Draft) -> Invoice 
   claim result.lines.size == draft.lines.size
     and every at in 0..draft.lines.size { result.lines[at].keyed == draft.lines[at] }
 
-  claim every line in result.lines { is_measured(catalog, draft.header, line) }
+  claim every line in result.lines { is_measured(catalog, ledger, draft.header, line) }
+
+  // A good invoice isn't held for want of trying. Every line that can be matched is, and a line
+  // only lacks receipts if its order line has none left.
+  claim every line in result.lines {
+    line.matched is not none
+      or not can_match(catalog, ledger, draft.header, line.keyed, value_of_all(result.lines))
+  }
+
+  claim every line in result.lines {
+    if short_of(catalog, line) is some(ordered) {
+      has_nothing_left(ledger, draft, result.lines, ordered)
+    }
+  }
 
   // **Rule 1.** What it takes of a receipt, and what the other invoices have, fit in what arrived.
   claim every source: Source {
@@ -40,8 +53,17 @@ pub fn match_invoice(catalog: Catalog, ledger: Ledger, draft: Draft) -> Invoice 
       and is_tolerated_with(catalog, ledger, result.lines, matched.order_line)
   }
 
-  // **Rule 6.**
+  // **Rule 6.** The warehouse is told just if receipts are missing, and the buyer just if anything
+  // else is wrong.
   claim result.status == if result.notes.is_empty() { :ready } else { :held }
+  claim every to: Recipient {
+    tells(result.notes, to) == any line in result.lines {
+      match line.matched {
+        some(matched) => has_to_act(catalog, ledger, result.lines, matched.order_line, to)
+        none => to == :buyer
+      }
+    }
+  }
 
   (lines, line_notes) = match_lines(catalog, ledger, draft)
   all_notes = line_notes + tolerance_notes(catalog, ledger, lines)
@@ -57,19 +79,74 @@ pub fn match_invoice(catalog: Catalog, ledger: Ledger, draft: Draft) -> Invoice 
 
 // A line is only matched to this company's order from this supplier. Its quantity is converted by
 // that order line's packs and valued at its price, and it takes no more than that from receipts.
-spec fn is_measured(catalog: Catalog, header: Header, line: Line) -> Bool {
+// Its base unit is the one that the saved invoices are in.
+spec fn is_measured(catalog: Catalog, ledger: Ledger, header: Header, line: Line) -> Bool {
   matched = line.matched else return true
   ordered = catalog.order_lines.get(matched.order_line) else return false
   size = ordered.priced_pack.size
   line.keyed.order_line == some(matched.order_line)
     and matched.order_line.company == header.company
     and ordered.supplier == header.supplier
+    and matched.base_unit == ordered.base_unit
+    and has_same_base_unit(ledger, ordered)
     and ordered.packs.any(
       pack => pack.unit == line.keyed.unit
         and matched.quantity.units == line.keyed.quantity.units * pack.size
     )
     and 0 <= matched.quantity.units * ordered.price.units - matched.value.units * size < size
     and drawn_by(matched.allocations, none) <= matched.quantity.units
+}
+
+spec fn has_same_base_unit(ledger: Ledger, ordered: OrderLine) -> Bool {
+  if ledger.base_unit(ordered.id) is some(saved) { saved == ordered.base_unit }
+}
+
+// Whether the line has a fitting order line and unit, and is within the limits: below a billion of
+// the base unit, and worth less than 10 billion together with the invoice's other lines.
+spec fn can_match(
+  catalog: Catalog,
+  ledger: Ledger,
+  header: Header,
+  keyed: KeyedLine,
+  value_of_others: Int,
+) -> Bool {
+  id = keyed.order_line else return false
+  ordered = catalog.order_lines.get(id) else return false
+  pack = ordered.pack(keyed.unit) else return false
+  quantity = keyed.quantity.units * pack.size
+  id.company == header.company
+    and ordered.supplier == header.supplier
+    and has_same_base_unit(ledger, ordered)
+    and quantity < 1_000_000_000 * 1000
+    and ordered.worth(quantity) + value_of_others < 10_000_000_000 * 10_000_000
+}
+
+spec fn value_of_all(lines: [Line]) -> Int {
+  lines.sum(line => if line.matched is some(matched) { matched.value.units } else { 0 })
+}
+
+// The line's order line, if some of its quantity has no receipt.
+spec fn short_of(catalog: Catalog, line: Line) -> OrderLine? {
+  matched = try line.matched
+  if drawn_by(matched.allocations, none) == matched.quantity.units { return none }
+  catalog.order_lines.get(matched.order_line)
+}
+
+// Whether these lines and the other invoices have the order line's whole total, or each receipt.
+spec fn has_nothing_left(ledger: Ledger, draft: Draft, lines: [Line], ordered: OrderLine) -> Bool {
+  used_with(ledger, draft, lines, Source { order_line: ordered.id, receipt: none })
+      >= received(ordered, none)
+    or every receipt in ordered.receipts {
+      used_with(ledger, draft, lines, Source { order_line: ordered.id, receipt: receipt.number })
+        >= receipt.quantity.units
+    }
+}
+
+// How much of a source these lines and the other invoices have between them.
+spec fn used_with(ledger: Ledger, draft: Draft, lines: [Line], source: Source) -> Int {
+  ledger.usage.of(source).units
+    - used_by_all(given_back(ledger, draft.replaces), source)
+    + used_by_all(lines, source)
 }
 
 pub spec fn arrived(catalog: Catalog, source: Source) -> Int {
@@ -103,22 +180,59 @@ spec fn is_tolerated_with(
   lines: [Line],
   id: OrderLineId,
 ) -> Bool {
-  ready = ledger.ready_totals.of(id)
   is_tolerated(
     catalog,
     id,
-    figure_of(ready, :billed) + added_by_all(lines, id, :billed),
-    figure_of(ready, :matched) + added_by_all(lines, id, :matched),
-    figure_of(ready, :amount) + added_by_all(lines, id, :amount),
-    figure_of(ready, :value) + added_by_all(lines, id, :value),
+    total_with(ledger, lines, id, :billed),
+    total_with(ledger, lines, id, :matched),
+    total_with(ledger, lines, id, :amount),
+    total_with(ledger, lines, id, :value),
   )
+}
+
+// Whether these lines take the running total outside a tolerance that's this recipient's business.
+spec fn has_to_act(
+  catalog: Catalog,
+  ledger: Ledger,
+  lines: [Line],
+  id: OrderLineId,
+  to: Recipient,
+) -> Bool {
+  line = catalog.order_lines.get(id) else return false
+  company = catalog.companies.get(id.company) else return false
+  billed = total_with(ledger, lines, id, :billed)
+  match to {
+    :warehouse => not is_excess_tolerated(company, billed, total_with(ledger, lines, id, :matched))
+    :buyer => not is_excess_tolerated(company, billed, line.ordered.units)
+      or not is_price_tolerated(
+        company,
+        total_with(ledger, lines, id, :amount),
+        total_with(ledger, lines, id, :value),
+      )
+  }
+}
+
+spec fn total_with(ledger: Ledger, lines: [Line], id: OrderLineId, figure: Figure) -> Int {
+  figure_of(ledger.ready_totals.of(id), figure) + added_by_all(lines, id, figure)
 }
 
 // Returns the lines, and a note for each that isn't matched.
 fn match_lines(catalog: Catalog, ledger: Ledger, draft: Draft) -> (List<Line>, List<Note>) {
   claim result.0.size == draft.lines.size
     and every at in 0..draft.lines.size { result.0[at].keyed == draft.lines[at] }
-  claim every line in result.0 { is_measured(catalog, draft.header, line) }
+  claim every line in result.0 { is_measured(catalog, ledger, draft.header, line) }
+  claim every line in result.0 {
+    line.matched is not none
+      or not can_match(catalog, ledger, draft.header, line.keyed, value_of_all(result.0))
+  }
+
+  claim every line in result.0 {
+    if short_of(catalog, line) is some(ordered) {
+      has_nothing_left(ledger, draft, result.0, ordered)
+    }
+  }
+
+  claim every note in result.1 { note.to == :buyer }
   claim result.1.is_empty() == every line in result.0 { line.matched is not none }
   claim every source: Source {
     taken = used_by_all(result.0, source)
@@ -130,7 +244,18 @@ fn match_lines(catalog: Catalog, ledger: Ledger, draft: Draft) -> (List<Line>, L
   var total_value: LineValue = 0
   for at, keyed in draft.lines {
     invariant lines.size == at and every done in 0..at { lines[done].keyed == draft.lines[done] }
-    invariant every line in lines { is_measured(catalog, draft.header, line) }
+    invariant every line in lines { is_measured(catalog, ledger, draft.header, line) }
+    invariant total_value.units == value_of_all(lines)
+    invariant every line in lines {
+      line.matched is not none
+        or not can_match(catalog, ledger, draft.header, line.keyed, total_value.units)
+    }
+
+    invariant every line in lines {
+      if short_of(catalog, line) is some(ordered) { free.has_nothing_left(ordered) }
+    }
+
+    invariant every note in found { note.to == :buyer }
     invariant found.is_empty() == every line in lines { line.matched is not none }
     invariant every source: Source {
       free.used(source)
@@ -206,6 +331,12 @@ fn tolerance_notes(catalog: Catalog, ledger: Ledger, lines: [Line]) -> List<Note
     }
   }
 
+  claim every to: Recipient {
+    tells(result, to) == any line in lines {
+      line.matched is some(matched) and has_to_act(catalog, ledger, lines, matched.order_line, to)
+    }
+  }
+
   var own = RunningTotals.new(), judged = Set<OrderLineId>(), found = List<Note>()
   own.add_all(lines)
   for at, line in lines {
@@ -219,16 +350,25 @@ fn tolerance_notes(catalog: Catalog, ledger: Ledger, lines: [Line]) -> List<Note
       every id in judged { is_tolerated_with(catalog, ledger, lines, id) }
     }
 
+    invariant every to: Recipient {
+      tells(found, to) == any done in lines[..at] {
+        done.matched is some(matched) and has_to_act(catalog, ledger, lines, matched.order_line, to)
+      }
+    }
+
+    invariant every to: Recipient {
+      every id in judged {
+        if has_to_act(catalog, ledger, lines, id, to) { tells(found, to) }
+      }
+    }
+
     id = line.matched?.order_line else continue
     if not judged.add(id) { continue }
 
     order_line = catalog.order_line(id)
     company = catalog.company_of(id)
     running = ledger.ready_totals.of(id).plus(own.of(id))
-    found.append(
-      breaches(running, company, order_line.ordered)
-        .map(breach => notes.about_breach(breach, company, order_line, own.of(id), running))
-    )
+    found.append(notes.about_total(company, order_line, own.of(id), running))
   }
 
   found

@@ -107,6 +107,7 @@ test "a line that can't be compared with its order line is held, with the reason
     ),
     (KeyedLine { ..line, unit: "BOX" }, :unknown_unit),
     (keyed_paper(999_999_999, "PAL", 1), :too_large),
+    (keyed_paper(999_999_999, "PCS", 1), :too_large),
   )
   var office = Office {}
   saved = office.save([keyed])
@@ -126,4 +127,17 @@ test "saved quantities aren't read in a new base unit" {
   office.change_orders("PCS,CTN=5 PAL=200", "SHEET,PCS=500 CTN=2500 PAL=100000")
   expect office.save([keyed_paper(69, "CTN", 4140)]).notes is [note]
     and note.text.contains("base unit")
+}
+
+test "a line with no order line goes to the named order's buyer, the last order's, or Purchasing" {
+  (supplier, order, buyer) =
+    each(("PAP", "4501", "Anna Nowak"), ("PAP", "", "Olga"), ("SRU", "", "Purchasing"))
+  var office = Office {}
+  office.change_orders("Anna Nowak,Wieliczka", "Olga,Wieliczka")
+  draft = Draft {
+    header: Header { ..header("1", 80), supplier, order },
+    lines: [KeyedLine { ..keyed_paper(1, "PCS", 80), order_line: none }],
+  }
+
+  expect match_invoice(office.catalog, office.ledger, draft).notes is [note] and note.name == buyer
 }

@@ -1,9 +1,12 @@
 // What a held invoice tells the buyer and the warehouse.
 import ./amounts { Money, money_text, quantity_text }
 import ./catalog { Catalog, Company }
-import ./invoice { Header, KeyedLine, Note }
+import ./invoice { Header, KeyedLine, Note, Recipient }
 import ./orders { OrderLine }
-import ./tolerance { Breach, Totals, price_allowance, quantity_allowance }
+import ./tolerance {
+  Breach, Totals, breaches, is_excess_tolerated, is_price_tolerated, price_allowance,
+  quantity_allowance,
+}
 
 // Why an invoice line can't be compared with an order line.
 pub table Mismatch  | reason: Str {
@@ -37,14 +40,34 @@ fn likely_buyer(catalog: Catalog, header: Header, keyed: KeyedLine) -> Text {
   catalog.order_line(id).buyer
 }
 
-// `own` is this invoice's part of the order line's `running` total.
-pub fn about_breach(
+pub spec fn tells(notes: [Note], to: Recipient) -> Bool {
+  any note in notes { note.to == to }
+}
+
+// Returns a note for each tolerance that the order line's `running` total is outside. `own` is this
+// invoice's part of that total.
+pub fn about_total(company: Company, line: OrderLine, own: Totals, running: Totals) -> List<Note> {
+  claim tells(result, :warehouse)
+    != is_excess_tolerated(company, running.billed.units, running.matched.units)
+  claim tells(result, :buyer)
+    != (is_excess_tolerated(company, running.billed.units, line.ordered.units)
+      and is_price_tolerated(company, running.amount.units, running.value.units))
+  claim result.is_empty() != (tells(result, :warehouse) or tells(result, :buyer))
+
+  breaches(running, company, line.ordered)
+    .map(breach => about_breach(breach, company, line, own, running))
+}
+
+fn about_breach(
   breach: Breach,
   company: Company,
   line: OrderLine,
   own: Totals,
   running: Totals,
 ) -> Note {
+  claim result.to == if breach == :not_received { :warehouse } else { :buyer }
+  claim result.name == if result.to == :warehouse { line.warehouse } else { line.buyer }
+
   subject = "Order {line.id.label()} ({line.item})"
   unit = line.base_unit
   match breach {

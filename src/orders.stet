@@ -38,7 +38,11 @@ pub data OrderLine {
 // Returns the form in which the code of a company, a supplier, an order or a unit is compared.
 pub fn code(keyed: Str) -> Text { unicode.nfc(unicode.upper(unicode.trim(keyed))) }
 
-pub fn OrderLine.pack(self, unit: Str) -> Pack? { @packs.first_where(pack => pack.unit == unit) }
+pub fn OrderLine.pack(self, unit: Str) -> Pack? {
+  claim (result is not none) == @packs.any(pack => pack.unit == unit)
+
+  @packs.first_where(pack => pack.unit == unit)
+}
 
 // Converts a number of these packs to the base unit. Returns none if that's too large.
 pub fn Pack.unpack(self, count: LineQuantity) -> LineQuantity? {
@@ -55,5 +59,13 @@ pub fn OrderLine.value_of(self, quantity: Quantity) -> LineValue? {
     0 <= quantity.units * @price.units - value.units * @priced_pack.size < @priced_pack.size
   }
 
+  claim (result is not none) == (0 <= @worth(quantity.units) < 10_000_000_000 * 10_000_000)
+  claim if result is some(value) { value.units == @worth(quantity.units) }
+
   LineValue.of(Value.units(try quantity.units.mul_div(@price.units, @priced_pack.size, :floor)))
+}
+
+// The same for claims, in raw units and with no limit.
+pub spec fn OrderLine.worth(self, quantity: Int) -> Int {
+  (quantity * @price.units).floor_div(@priced_pack.size)
 }

@@ -36,6 +36,11 @@ spec fn Pool.is_used_up(self, line: OrderLine, receipt: Receipt) -> Bool {
   @used(Source { order_line: line.id, receipt: receipt.number }) >= receipt.quantity.units
 }
 
+pub spec fn Pool.has_nothing_left(self, line: OrderLine) -> Bool {
+  @used(Source { order_line: line.id, receipt: none }) >= received(line, none)
+    or every receipt in line.receipts { @is_used_up(line, receipt) }
+}
+
 // Takes what these lines were matched to.
 pub fn Pool.set_aside(edit self, lines: [Line]) { @changes.add_all(lines) }
 
@@ -78,9 +83,10 @@ pub fn Pool.draw(edit self, line: OrderLine, wanted: LineQuantity) -> List<Alloc
 
   // It only comes up short if nothing is left.
   claim drawn_by(result, none) <= wanted.units
-  claim drawn_by(result, none) == wanted.units
-    or @free(line) <= 0
-    or every receipt in line.receipts { @is_used_up(line, receipt) }
+  claim drawn_by(result, none) == wanted.units or @has_nothing_left(line)
+  claim every other: OrderLine {
+    if (old self).has_nothing_left(other) { @has_nothing_left(other) }
+  }
 
   // The total is a limit too, or a receipt that the warehouse replaced with one of another number
   // could be matched again.
