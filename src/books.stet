@@ -7,6 +7,7 @@ import io
 import json
 import ./amounts { money_text }
 import ./catalog { Catalog, Exports }
+import ./checksum { Checksum }
 import ./invoice { Invoice, Version }
 import ./ledger { Ledger, Refusal, is_recorded, number_key, ready_total, used_by_invoices }
 import ./matching { Draft, arrived, is_tolerated, match_invoice }
@@ -20,6 +21,7 @@ pub type Books {
   pub readonly catalog: Catalog,
   pub readonly ledger: Ledger = Ledger.new(),
   files_read: Size = 0,
+  checksum: Checksum = Checksum.new(),
 }
 
 pub type Problem =
@@ -149,12 +151,14 @@ fn Books.append(edit self, invoice: Invoice) {
   key = number_key(invoice.header.supplier, invoice.header.number)
   if @ledger.refusal(invoice.version, key) is some(reason) { fail Problem.refused(reason) }
 
-  write_file(@folder, @files_read + 1, invoice)
+  (file, next) = @checksum.seal("{json.encode(invoice)}\n")
+  write_file(@folder, @files_read + 1, file)
   @ledger.record(invoice) catch _ { panic("the ledger had no objection") }
   @files_read += 1
+  @checksum = next
 }
 
-fn write_file(folder: Path, number: Int, invoice: Invoice) {
+fn write_file(folder: Path, number: Int, file: [u8]) {
   // If an older backup was restored while the program ran, this file would come after a gap.
   previous = file_name(number - 1)
   follows_on = number == 1
@@ -162,7 +166,7 @@ fn write_file(folder: Path, number: Int, invoice: Invoice) {
   if not follows_on { fail Problem.unreadable("invoices/{previous} is missing") }
 
   io.make_folders("{folder}/invoices") catch e { fail Problem.unwritable(e.unquoted()) }
-  io.save_new("{folder}/invoices/{file_name(number)}", "{json.encode(invoice)}\n") catch e {
+  io.save_new("{folder}/invoices/{file_name(number)}", file) catch e {
     if e.reason is :exists { fail Overtaken {} }
     fail Problem.unwritable(e.unquoted())
   }
@@ -171,12 +175,15 @@ fn write_file(folder: Path, number: Int, invoice: Invoice) {
 fn Books.read_new_files(edit self) {
   loop {
     name = file_name(@files_read + 1)
-    bytes = io.read("{@folder}/invoices/{name}") catch e {
+    file = io.read("{@folder}/invoices/{name}") catch e {
       if e.reason is :missing { return }
       fail Problem.unreadable(e.unquoted())
     }
 
-    saved = json.decode_saved<Invoice>(bytes) catch e {
+    (object, next) = @checksum.unseal(file) else fail Problem.unreadable(
+      "invoices/{name}, or a file before it, has changed since it was saved"
+    )
+    saved = json.decode_saved<Invoice>(object) catch e {
       fail Problem.unreadable("invoices/{name}: {e}")
     }
 
@@ -185,6 +192,7 @@ fn Books.read_new_files(edit self) {
     }
 
     @files_read += 1
+    @checksum = next
   }
 }
 

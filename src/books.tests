@@ -71,6 +71,59 @@ test "a file that's missing, damaged or copied stops the program" {
   expect Books.open("demo") fails :unreadable(_)
 }
 
+const first_file: Path = "demo/invoices/0000001.json"
+
+fn change_first_file(from: Str, to: Str) {
+  text = io.read_text(first_file)
+  expect text.contains(from)
+  io.save(first_file, text.replace(from, to))
+}
+
+// Saves the first invoice as the program did before it wrote checksums.
+fn enter_without_checksum(draft: Draft) {
+  io.make_folders("demo/invoices")
+  io.save(first_file, "{json.encode(Books.open("demo").prepare(draft))}\n")
+}
+
+test "a file whose part of a receipt was changed stops the program" {
+  var books = Books.open("demo")
+  _ = books.enter(cartons("A", 40, 2400))
+  change_first_file(
+    `"PZ-101","quantity":200.000`,
+    each(
+      `"PZ-101","quantity":20.000`,
+      `"PZ-101","quantity":199.999`,
+      `"PZ-108","quantity":200.000`,
+    ),
+  )
+  expect Books.open("demo") fails :unreadable(
+    "invoices/0000001.json, or a file before it, has changed since it was saved"
+  )
+}
+
+test "so does a change to any one byte of a file, or cutting it short anywhere" {
+  var books = Books.open("demo")
+  before = copy books
+  _ = books.enter(cartons("A", 40, 2400))
+  whole = io.read(first_file)
+  is_cut = each(true, false)
+  for at in 0..whole.size {
+    var damaged = copy whole, reader = copy before
+    if is_cut { damaged.truncate(at) } else { damaged[at] ^= 1 }
+    io.save(first_file, damaged)
+    expect reader.read_new_files() fails :unreadable(_)
+  }
+}
+
+test "a file from before checksums is read, and the next save's checksum covers it" {
+  enter_without_checksum(cartons("A", 40, 2400))
+  var books = Books.open("demo")
+  _ = books.enter(cartons("B", 40, 2400))
+  expect statuses() == [:ready, :held]
+  change_first_file("PZ-101", "PZ-102")
+  expect Books.open("demo") fails :unreadable(_)
+}
+
 test "nothing is saved after a file has gone" {
   var books = Books.open("demo")
   _ = books.enter(cartons("A", 1, 60))

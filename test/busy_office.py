@@ -14,6 +14,7 @@ import struct
 import subprocess
 import termios
 import time
+import zlib
 
 ORDERS = int(os.environ.get("ORDERS", 20_000))
 LINES = 5
@@ -23,7 +24,11 @@ END_OF_FRAME = "\x1b[?2026l"
 
 
 def write_office():
-    """Every order has arrived in full, and all but the last 100 orders have been invoiced."""
+    """Every order has arrived in full, and all but the last 100 orders have been invoiced.
+
+    The first half of the invoices are from before files had checksums.
+    """
+    checksum = 0
     os.makedirs("office/invoices")
     orders = ["company,order,line,supplier,item,description,quantity,unit,price,base_unit,packs,buyer,warehouse"]
     receipts = ["company,order,line,receipt,date,quantity,unit"]
@@ -42,9 +47,11 @@ def write_office():
         if order <= ORDERS - 100:
             header = {"company": "VIS", "supplier": supplier, "number": f"FV/{order}",
                       "date": "2026-12-02", "order": "", "total": 1200 * LINES}
+            text = json.dumps({"version": {"id": order, "revision": 1}, "status": "ready", "header": header,
+                               "lines": lines, "notes": [], "remark": ""})
+            checksum = zlib.crc32(text.encode(), checksum)
             with open(f"office/invoices/{order:07}.json", "w") as file:
-                json.dump({"version": {"id": order, "revision": 1}, "status": "ready", "header": header,
-                           "lines": lines, "notes": [], "remark": ""}, file)
+                file.write(text if order <= ORDERS // 2 else f'{{"checksum":"{checksum:08x}",{text[1:]}')
 
     companies = ["company,name,currency,price_percent,price_limit,quantity_percent", "VIS,Vistula,PLN,2,50,5"]
     suppliers = ["supplier,name"] + [f"S{n},Supplier {n}" for n in range(SUPPLIERS)]
