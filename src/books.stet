@@ -21,6 +21,7 @@ pub type Books {
   pub readonly catalog: Catalog,
   pub readonly ledger: Ledger = Ledger.new(),
   files_read: Size = 0,
+  last_file: List<u8> = [],
   checksum: Checksum = Checksum.new(),
 }
 
@@ -41,18 +42,7 @@ data Overtaken {}
 pub fn Books.open(folder: Path) -> Books {
   exports = read_exports(folder)
   var books = Books { folder, exports, catalog: read_catalog(exports) }
-
-  // Whatever is listed now will be read, unless there's a gap before it.
-  names = io.list_names("{folder}/invoices") catch e {
-    if e.reason is not :missing { fail Problem.unreadable(e.unquoted()) }
-    []
-  }
-
-  books.read_new_files()
-  if names.any(name => file_number(name) is some(number) and number > books.files_read) {
-    fail Problem.unreadable("invoices/{file_name(books.files_read + 1)} is missing")
-  }
-
+  books.read_to_last_file()
   books
 }
 
@@ -91,6 +81,7 @@ fn check_draft(ledger: Ledger, draft: Draft) {
 pub fn Books.save(edit self, draft: Draft, reviewed: Invoice) -> Int {
   loop {
     @refresh()
+    @read_to_last_file()
     return @save_as_reviewed(draft, reviewed) catch Overtaken(_) { continue }
   }
 }
@@ -135,7 +126,7 @@ spec fn is_total_tolerated(catalog: Catalog, invoices: [Invoice], id: OrderLineI
 // Cancels a held invoice, unless it has changed since this version.
 pub fn Books.cancel(edit self, version: Version) {
   loop {
-    @read_new_files()
+    @read_to_last_file()
     held = @ledger.find(version.id) else fail Problem.refused(:out_of_date)
     canceled = Invoice { ..held, version: @ledger.next_version(version), status: :canceled }
     return @append(canceled) catch Overtaken(_) { continue }
@@ -152,23 +143,52 @@ fn Books.append(edit self, invoice: Invoice) {
   if @ledger.refusal(invoice.version, key) is some(reason) { fail Problem.refused(reason) }
 
   (file, next) = @checksum.seal("{json.encode(invoice)}\n")
-  write_file(@folder, @files_read + 1, file)
+  @write_next_file(file)
   @ledger.record(invoice) catch _ { panic("the ledger had no objection") }
-  @files_read += 1
-  @checksum = next
+  @move_past(file, next)
 }
 
-fn write_file(folder: Path, number: Int, file: [u8]) {
-  // If an older backup was restored while the program ran, this file would come after a gap.
-  previous = file_name(number - 1)
-  follows_on = number == 1
-    or (io.exists("{folder}/invoices/{previous}") catch e { fail Problem.unreadable(e.unquoted()) })
-  if not follows_on { fail Problem.unreadable("invoices/{previous} is missing") }
-
-  io.make_folders("{folder}/invoices") catch e { fail Problem.unwritable(e.unquoted()) }
-  io.save_new("{folder}/invoices/{file_name(number)}", file) catch e {
+fn Books.write_next_file(self, file: [u8]) {
+  @check_last_file()
+  io.make_folders("{@folder}/invoices") catch e { fail Problem.unwritable(e.unquoted()) }
+  io.save_new("{@folder}/invoices/{file_name(@files_read + 1)}", file) catch e {
     if e.reason is :exists { fail Overtaken {} }
     fail Problem.unwritable(e.unquoted())
+  }
+}
+
+// If an older backup was restored while the program ran, the last file that was read has gone, or
+// another clerk has saved a different one in its place.
+fn Books.check_last_file(self) {
+  if @files_read == 0 { return }
+  name = file_name(@files_read)
+  file = io.read("{@folder}/invoices/{name}") catch e {
+    fail Problem.unreadable(
+      if e.reason is :missing { "invoices/{name} is missing" } else { e.unquoted() }
+    )
+  }
+
+  if file != @last_file {
+    fail Problem.unreadable("invoices/{name} has changed since it was read")
+  }
+}
+
+fn Books.move_past(edit self, take file: List<u8>, next: Checksum) {
+  @files_read += 1
+  (@last_file, @checksum) = (file, next)
+}
+
+// Reads the new files, and fails if there are more after a gap. A save would fill that gap, and
+// wouldn't have been matched against them.
+fn Books.read_to_last_file(edit self) {
+  names = io.list_names("{@folder}/invoices") catch e {
+    if e.reason is not :missing { fail Problem.unreadable(e.unquoted()) }
+    []
+  }
+
+  @read_new_files()
+  if names.any(name => file_number(name) is some(number) and number > @files_read) {
+    fail Problem.unreadable("invoices/{file_name(@files_read + 1)} is missing")
   }
 }
 
@@ -191,8 +211,7 @@ fn Books.read_new_files(edit self) {
       fail Problem.unreadable("invoices/{name} contradicts the files before it")
     }
 
-    @files_read += 1
-    @checksum = next
+    @move_past(file, next)
   }
 }
 

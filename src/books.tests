@@ -131,6 +131,28 @@ test "nothing is saved after a file has gone" {
   expect books.enter(cartons("B", 1, 60)) fails :unreadable(_)
 }
 
+test "nor after another clerk has saved in its place, as when a backup is restored" {
+  var ann = Books.open("demo")
+  _ = ann.enter(cartons("A", 1, 60))
+  io.remove(first_file)
+  expect enter_alone(cartons("B", 70, 4200))
+  expect ann.enter(cartons("C", 69, 4140)) fails :unreadable(
+    "invoices/0000001.json has changed since it was read"
+  )
+  expect statuses() == [:ready]
+}
+
+test "neither a save nor a cancel fills a gap before files that it hasn't read" {
+  var ann = Books.open("demo")
+  _ = ann.enter(cartons("A", 1, 99))
+  expect enter_alone(cartons("B", 1, 60)) and enter_alone(cartons("C", 68, 4080))
+  io.remove("demo/invoices/0000002.json")
+  expect ann.enter(cartons("D", 68, 4080)) fails :unreadable("invoices/0000002.json is missing")
+  expect ann.cancel(Version { id: 1, revision: 1 }) fails :unreadable(
+    "invoices/0000002.json is missing"
+  )
+}
+
 test "nothing is saved while an export is broken, or the disk is full" {
   var books = Books.open("demo")
   if each(true, false) { io.save("demo/receipts.csv", "") } else { Fs.free_bytes = 0 }
