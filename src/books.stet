@@ -6,6 +6,7 @@
 import io
 import json
 import ./amounts { money_text }
+import ./audit
 import ./catalog { Catalog, Exports }
 import ./checksum { Checksum }
 import ./invoice { Invoice, Version }
@@ -205,6 +206,10 @@ fn Books.read_new_files(edit self) {
     )
     saved = json.decode_saved<Invoice>(object) catch e {
       fail Problem.unreadable("invoices/{name}: {e}")
+    }
+
+    if audit.find_flaw(@ledger, saved) is some(flaw) {
+      fail Problem.unreadable("invoices/{name} is damaged: {flaw.reason}")
     }
 
     @ledger.record(saved) catch _ {

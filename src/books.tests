@@ -124,6 +124,22 @@ test "a file from before checksums is read, and the next save's checksum covers 
   expect Books.open("demo") fails :unreadable(_)
 }
 
+test "a file from before checksums stops the program if it can't have been saved like that" {
+  enter_without_checksum(cartons("A", 40, 2400))
+  change_first_file(`"PZ-101","quantity":200.000`, `"PZ-101","quantity":20.000`)
+  expect Books.open("demo") fails :unreadable(
+    "invoices/0000001.json is damaged: it's ready, but no tolerance could have allowed it"
+  )
+}
+
+test "so does a copy of one" {
+  enter_without_checksum(cartons("A", 1, 60))
+  io.copy_file(first_file, "demo/invoices/0000002.json")
+  expect Books.open("demo") fails :unreadable(
+    "invoices/0000002.json contradicts the files before it"
+  )
+}
+
 test "nothing is saved after a file has gone" {
   var books = Books.open("demo")
   _ = books.enter(cartons("A", 1, 60))

@@ -1,0 +1,83 @@
+// Whether an invoice that's read from a file could have been saved by this program.
+//
+// A file from before checksums has nothing else to vouch for it. The exports can't, since receipts,
+// prices and tolerances may all have changed since it was saved.
+import ./amounts { LineValue, Money }
+import ./catalog { Company }
+import ./invoice { Invoice, KeyedLine, Match }
+import ./ledger { Ledger }
+import ./tallies { RunningTotals }
+import ./tolerance { breaches }
+
+pub table Flaw | reason: Str {
+  unbalanced   | "its lines don't add up to its total"
+  wrong_status | "its status doesn't agree with its lines and notes"
+  wrong_match  | "a line's match doesn't agree with what was keyed"
+  intolerable  | "it's ready, but no tolerance could have allowed it"
+}
+
+const most_lenient = Company {
+  code: "-",
+  name: "-",
+  currency: "-",
+  price_percent: 100,
+  price_limit: 9_999_999_999.99,
+  quantity_percent: 100,
+}
+
+// `ledger` has the files before this one.
+pub fn find_flaw(ledger: Ledger, saved: Invoice) -> Flaw? {
+  if not is_balanced(saved) { return :unbalanced }
+  if not has_right_status(saved) { return :wrong_status }
+  if not has_possible_matches(ledger, saved) { return :wrong_match }
+  if saved.status == :ready and not could_be_tolerated(ledger, saved) { return :intolerable }
+  none
+}
+
+fn is_balanced(saved: Invoice) -> Bool {
+  not saved.lines.is_empty()
+    and saved.lines.sum(line => Money(line.keyed.amount)) == saved.header.total
+}
+
+// One that's canceled has the notes that it was held with.
+fn has_right_status(saved: Invoice) -> Bool {
+  match saved.status {
+    :ready => saved.notes.is_empty() and saved.lines.all(line => line.matched is not none)
+    :held | :canceled => not saved.notes.is_empty()
+  }
+}
+
+fn has_possible_matches(ledger: Ledger, saved: Invoice) -> Bool {
+  var total_value: LineValue = 0
+  for line in saved.lines {
+    matched = line.matched else continue
+    total_value = LineValue.of(total_value + matched.value) else return false
+    if matched.order_line.company != saved.header.company or not fits(matched, line.keyed) {
+      return false
+    }
+
+    if ledger.base_unit(matched.order_line) is some(unit) and unit != matched.base_unit {
+      return false
+    }
+  }
+
+  true
+}
+
+// Every pack holds a whole number of the base unit.
+fn fits(matched: Match, keyed: KeyedLine) -> Bool {
+  keyed.order_line == some(matched.order_line)
+    and matched.quantity.units % keyed.quantity.units == 0
+    and (keyed.unit != matched.base_unit or keyed.quantity == matched.quantity)
+    and matched.totals(keyed.amount).quantity_difference() >= 0
+}
+
+fn could_be_tolerated(ledger: Ledger, saved: Invoice) -> Bool {
+  var own = RunningTotals.new()
+  own.add_all(saved.lines)
+  saved.lines.all(line => {
+    matched = line.matched else return false
+    running = ledger.ready_totals.of(matched.order_line).plus(own.of(matched.order_line))
+    breaches(running, most_lenient, running.billed).is_empty()
+  })
+}
