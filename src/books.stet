@@ -11,9 +11,9 @@ import ./catalog { Catalog, Exports }
 import ./checksum { Checksum }
 import ./invoice { Invoice, Version }
 import ./ledger { Ledger, Refusal, is_recorded, number_key, ready_total, used_by_invoices }
-import ./matching { Draft, arrived, is_tolerated, match_invoice }
+import ./matching { Draft, arrived, is_tolerated, is_tolerated_with, match_invoice }
 import ./orders { OrderLineId }
-import ./tallies { Figure, Source, only_matched_lines_add }
+import ./tallies { Figure, Source, only_matched_lines_add, used_by_all }
 
 pub type Books {
   folder: Path,
@@ -25,6 +25,14 @@ pub type Books {
   last_file: List<u8> = [],
   checksum: Checksum = Checksum.new(),
 }
+  // **Rule 4.** Whatever is saved or read, no invoice is removed, and only a held one changes.
+  claim every method {
+    (old @ledger.invoices).size <= @ledger.invoices.size
+      and every at in 0..(old @ledger.invoices).size {
+        (old @ledger.invoices)[at].status == :held
+          or @ledger.invoices[at] == (old @ledger.invoices)[at]
+      }
+  }
 
 pub type Problem =
   | unreadable(Text)
@@ -80,6 +88,16 @@ fn check_draft(ledger: Ledger, draft: Draft) {
 
 // Saves the draft if it's still matched as it was in `reviewed`, and returns its id.
 pub fn Books.save(edit self, draft: Draft, reviewed: Invoice) -> Int {
+  // The clerk is only told that it's saved if a file was written, and it's as they reviewed it.
+  claim if succeeds { io.save_new returned _ }
+  claim if succeeds { is_saved_as(@ledger, result, draft, reviewed) }
+
+  // **Rules 1 and 2,** counting the other clerks' invoices that were read along the way.
+  claim if succeeds { is_within_receipts(@catalog, @ledger.invoices, reviewed) }
+  claim if succeeds and reviewed.notes.is_empty() {
+    is_within_tolerances(@catalog, @ledger.invoices, reviewed)
+  }
+
   loop {
     @refresh()
     @read_to_last_file()
@@ -100,11 +118,41 @@ fn Books.save_as_reviewed(edit self, draft: Draft, reviewed: Invoice) -> Int {
       or is_total_tolerated(@catalog, @ledger.invoices, id)
   }
 
+  claim if succeeds { io.save_new returned _ }
+  claim if succeeds { is_saved_as(@ledger, result, draft, reviewed) }
+  claim if succeeds { is_within_receipts(@catalog, @ledger.invoices, reviewed) }
+  claim if succeeds and reviewed.notes.is_empty() {
+    is_within_tolerances(@catalog, @ledger.invoices, reviewed)
+  }
+
   matched = @prepare(draft)
   if (matched.lines, matched.notes) != (reviewed.lines, reviewed.notes) { fail Problem.changed }
   @append(matched)
   proof only_matched_lines_add(matched.lines)
   matched.version.id
+}
+
+spec fn is_saved_as(ledger: Ledger, id: Int, draft: Draft, reviewed: Invoice) -> Bool {
+  ledger.find(id) is some(saved)
+    and saved.header == draft.header
+    and saved.lines == reviewed.lines
+    and saved.notes == reviewed.notes
+    and saved.status == if reviewed.notes.is_empty() { :ready } else { :held }
+}
+
+// Whether all of the invoices together have no more than arrived, of whatever this one draws on.
+spec fn is_within_receipts(catalog: Catalog, invoices: [Invoice], saved: Invoice) -> Bool {
+  every source: Source {
+    used_by_all(saved.lines, source) == 0
+      or used_by_invoices(invoices, source) <= arrived(catalog, source)
+  }
+}
+
+// Whether all of the ready invoices together are tolerated, on each of this one's order lines.
+spec fn is_within_tolerances(catalog: Catalog, invoices: [Invoice], saved: Invoice) -> Bool {
+  every line in saved.lines {
+    line.matched is some(matched) and is_total_tolerated(catalog, invoices, matched.order_line)
+  }
 }
 
 spec fn is_total_unchanged(before: [Invoice], after: [Invoice], id: OrderLineId) -> Bool {
@@ -126,15 +174,78 @@ spec fn is_total_tolerated(catalog: Catalog, invoices: [Invoice], id: OrderLineI
 
 // Cancels a held invoice, unless it has changed since this version.
 pub fn Books.cancel(edit self, version: Version) {
+  claim if succeeds { io.save_new returned _ }
+  claim if succeeds { is_canceled(@ledger, version) }
+
+  // All that it writes is covered by the claims of `cancel_as_read`.
+  claim never uses io.save_new except [Books.cancel_as_read]
+
   loop {
     @read_to_last_file()
-    held = @ledger.find(version.id) else fail Problem.refused(:out_of_date)
-    canceled = Invoice { ..held, version: @ledger.next_version(version), status: :canceled }
-    return @append(canceled) catch Overtaken(_) { continue }
+    return @cancel_as_read(version) catch Overtaken(_) { continue }
   }
 }
 
+fn Books.cancel_as_read(edit self, version: Version) {
+  // **Rule 1.** It frees just what the held invoice had.
+  claim if succeeds {
+    (old @ledger).find(version.id) is some(was) and was.status == :held and every source: Source {
+      used_by_invoices(@ledger.invoices, source)
+        == used_by_invoices(old @ledger.invoices, source) - used_by_all(was.lines, source)
+    }
+  }
+
+  // **Rule 2.** No running total changes.
+  claim every id: OrderLineId {
+    is_total_unchanged(old @ledger.invoices, @ledger.invoices, id)
+  }
+
+  claim if fails { identical(@ledger, old @ledger) }
+  claim if succeeds { io.save_new returned _ }
+  claim if succeeds { is_canceled(@ledger, version) }
+
+  held = @ledger.find(version.id) else fail Problem.refused(:out_of_date)
+  @append(Invoice { ..held, version: @ledger.next_version(version), status: :canceled })
+}
+
+spec fn is_canceled(ledger: Ledger, version: Version) -> Bool {
+  ledger.find(version.id) is some(saved)
+    and saved.status == :canceled
+    and saved.version.revision == version.revision + 1
+}
+
+// Whether recording this invoice would keep rules 1 and 2.
+spec fn may_be_saved(catalog: Catalog, ledger: Ledger, invoice: Invoice) -> Bool {
+  if invoice.status == :canceled { return true }
+  fits_receipts = every source: Source {
+    taken = used_by_all(invoice.lines, source)
+    freed = if ledger.find(invoice.version.id) is some(held) {
+      used_by_all(held.lines, source)
+    } else {
+      0
+    }
+
+    taken == 0
+      or used_by_invoices(ledger.invoices, source) - freed + taken <= arrived(catalog, source)
+  }
+
+  fits_tolerances = every line in invoice.lines {
+    line.matched is some(matched)
+      and is_tolerated_with(catalog, ledger, invoice.lines, matched.order_line)
+  }
+
+  fits_receipts and (invoice.status == :held or fits_tolerances)
+}
+
+// Every file is written from here, as main.stet claims. So a new way to save has to prove the
+// rules.
 fn Books.append(edit self, invoice: Invoice) {
+  proved require may_be_saved(@catalog, @ledger, invoice)
+  claim if succeeds { io.save_new returned _ }
+  claim if succeeds {
+    @ledger.find(invoice.version.id) is some(saved) and saved == invoice
+  }
+
   claim identical(@catalog, old @catalog)
   claim if fails { identical(@ledger, old @ledger) }
   claim if succeeds { is_recorded(old @ledger, @ledger, invoice) }

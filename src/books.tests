@@ -200,3 +200,36 @@ test "clerks who save at once share no receipt or number, and lose nothing that 
   expect saved.count(each => each.status == :ready) == min(saved.size, 1)
   expect saved.sum(each => each.lines[0].matched?.totals(0).matched else 0) <= 350
 }
+
+test "a held invoice that one clerk cancels while another releases it ends up just one way" {
+  expect enter_alone(cartons("A", 70, 9000))
+  held = Version { id: 1, revision: 1 }
+  opened = Books.open("demo")
+  were_done = simulate(only: [], () => tasks.map_index(3, at => {
+    var books = copy opened
+    {
+      match at {
+        0 => books.cancel(held)
+        1 => _ = books.enter(Draft { ..cartons("A", 70, 4200), replaces: held })
+        else => _ = books.enter(cartons("B", 70, 4200))
+      }
+    } catch problem {
+      expect problem == :refused(:out_of_date)
+      return false
+    }
+
+    true
+  }))
+
+  expect were_done[0] != were_done[1] and were_done[2]
+  if were_done[0] {
+    expect statuses() is [:canceled, :ready | :held]
+  } else {
+    expect statuses() == [:ready, :held]
+  }
+}
+
+test "an invoice that isn't there can't be canceled" {
+  var books = Books.open("demo")
+  expect books.cancel(Version { id: each(0, 1), revision: 0 }) fails :refused(:out_of_date)
+}

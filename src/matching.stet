@@ -174,7 +174,7 @@ pub spec fn is_tolerated(
 }
 
 // Whether they allow these lines on top of the invoices that are ready.
-spec fn is_tolerated_with(
+pub spec fn is_tolerated_with(
   catalog: Catalog,
   ledger: Ledger,
   lines: [Line],
