@@ -1,137 +1,326 @@
-// Compares the matching with a plain model of the spec, which counts whole pieces and grosze and
-// goes through every invoice each time.
+// Compares two clerks' books with a plain model of the spec, which goes through every invoice each
+// time. It counts in whole numbers: grams for quantities, and grosze for amounts and prices.
+import io
+import random { Rng }
 import ./amounts { Amount, LineQuantity, Money, Quantity }
-import ./catalog { Catalog, Exports }
-import ./invoice { Invoice, KeyedLine, Recipient, Status }
-import ./ledger { Ledger }
-import ./matching { Draft, match_invoice }
+import ./books { Books }
+import ./invoice { Header, Invoice, KeyedLine, Recipient, Status, Version }
+import ./matching { Draft }
 import ./orders { OrderLineId }
-import ./samples { demo_exports, header }
+import ./samples { demo_disk, header }
 
-// Both order lines are for 40 pieces at 10.00, in cartons of 4.
-const order_rows = """
-  company,order,line,supplier,item,description,quantity,unit,price,base_unit,packs,buyer,warehouse
-  VIS,1,0,PAP,A,,10,CTN,40,PCS,CTN=4,B,W
-  VIS,1,1,PAP,B,,40,PCS,10,PCS,CTN=4,B,W
-  """
+with Fs, Disk, FileInfo, FileControl = demo_disk()
 
-const company_rows = """
-  company,name,currency,price_percent,price_limit,quantity_percent
-  VIS,Vistula,PLN,2,3.00,10
-  """
+type Limits { price_percent: Int, price_limit: Int, quantity_percent: Int }
+type Delivery { number: Text, day: Int, grams: Int }
 
-type Which = Int where 0 <= it <= 1
-type Count = Int where 1 <= it <= 8
-type Markup = Int where -2 <= it <= 2
-type Billing { which: Which, count: Count, in_cartons: Bool, markup: Markup }
-
-type Step = deliver(Which, cartons: Count) | bill(Billing, Billing?) | match_again(u8) | cancel(u8)
-
-fn Billing.pieces(self) -> Int {
-  if @in_cartons { @count * 4 } else { @count }
+// The price is for a bag, of `bag` kilograms.
+type Order {
+  id: OrderLineId,
+  supplier: Text,
+  grams: Int = 24_000,
+  bag: Int = 3,
+  price: Int = 1000,
+  deliveries: List<Delivery> = [],
 }
 
-fn Billing.grosze(self) -> Int { @pieces() * 1000 + @markup * 70 }
+// `count` is in thousandths of the unit.
+type Billing { order: Size, count: Int, unit: Text, grosze: Int }
 
-type ModelLine { billing: Billing, matched: Int }
-type ModelInvoice { status: Status, lines: List<ModelLine>, told: Set<Recipient> }
-type Model { arrived: [Int; 2] = [0, 0], invoices: List<ModelInvoice> = [] }
+// The value is in hundred-thousandths of a grosz.
+type ModelLine { order: Size, grams: Int, grosze: Int, value: Int, taken: List<(Text, Int)> }
 
-fn Model.judge(self, billings: [Billing]) -> ModelInvoice {
-  live = @invoices.filter(each => each.status != :canceled).flat_map(each => each.lines)
-  var lines = List<ModelLine>(), told = Set<Recipient>()
-  for billing in billings {
-    taken =
-      (live + lines).filter(line => line.billing.which == billing.which).sum(line => line.matched)
-    lines.push(ModelLine {
-      billing,
-      matched: min(billing.pieces(), @arrived[billing.which] - taken),
+type ModelInvoice {
+  company: Text,
+  supplier: Text,
+  number: Int,
+  billings: List<Billing>,
+  status: Status = :held,
+  lines: List<ModelLine?> = [],
+  told: List<(Recipient, Text)> = [],
+}
+
+type Model { limits: Map<Text, Limits>, orders: List<Order>, invoices: List<ModelInvoice> = [] }
+
+// Both companies have an order 1 with a line 1.
+fn Model.new() -> Model {
+  rows = [
+    ("VIS", "1", 1, "PAP"),
+    ("VIS", "1", 2, "PAP"),
+    ("TAT", "1", 1, "PAP"),
+    ("VIS", "2", 1, "SRU"),
+  ]
+  Model {
+    limits: Map.of_pairs([
+      ("VIS", Limits { price_percent: 2, price_limit: 50, quantity_percent: 10 }),
+      ("TAT", Limits { price_percent: 1, price_limit: 25, quantity_percent: 0 }),
+    ]),
+    orders: rows.map(((company, order, line, supplier)) => Order {
+      id: OrderLineId { company, order, line },
+      supplier,
+    }),
+  }
+}
+
+fn Model.lines_of(self, status: Status) -> List<ModelLine> {
+  @invoices
+    .filter(each => each.status == status)
+    .flat_map(each => each.lines.filter_map(line => line))
+}
+
+// `others` are all the lines that have receipts already.
+fn Model.match_line(self, bill: ModelInvoice, billing: Billing, others: [ModelLine]) -> ModelLine? {
+  order = @orders[billing.order]
+  if order.id.company != bill.company or order.supplier != bill.supplier or billing.unit == "BOX" {
+    return none
+  }
+
+  grams = billing.grams(order)
+  gone = others.filter(line => line.order == billing.order).flat_map(line => line.taken)
+  left = order.deliveries.sorted_by(each => each.day).map(each => {
+    (each.number, each.grams - gone.filter(part => part.0 == each.number).sum(part => part.1))
+  })
+
+  var wanted = min(grams, order.deliveries.sum(each => each.grams) - gone.sum(part => part.1))
+  var taken = List<(Text, Int)>()
+  for (number, free) in left.filter(part => part.1 == grams)
+      + left.filter(part => part.1 != grams) {
+    share = min(wanted, free)
+    if share <= 0 { continue }
+    taken.push((number, share))
+    wanted -= share
+  }
+
+  ModelLine {
+    order: billing.order,
+    grams,
+    grosze: billing.grosze,
+    value: order.value(grams),
+    taken,
+  }
+}
+
+fn Billing.grams(self, order: Order) -> Int {
+  if @unit == "BAG" { @count * order.bag } else { @count }
+}
+
+fn Order.value(self, grams: Int) -> Int { grams * @price * 100 / @bag }
+
+fn to_grosze(value: Int) -> Int { (value + 50_000) / 100_000 }
+
+// Who has to hear about this running total.
+fn Model.complaints(self, at: Size, running: [ModelLine]) -> List<(Recipient, Text)> {
+  limits = @limits.get(@orders[at].id.company) else panic("each company has limits")
+  grams = running.sum(line => line.grams)
+  worth = to_grosze(running.sum(line => line.value))
+  difference = (running.sum(line => line.grosze) - worth).abs()
+  received = running.sum(line => line.taken.sum(part => part.1))
+  var told = List<(Recipient, Text)>()
+  if difference > limits.price_limit or difference * 100 > worth * limits.price_percent {
+    told.push((:buyer, "B"))
+  }
+
+  if grams * 100 > received * (100 + limits.quantity_percent) { told.push((:warehouse, "W{at}")) }
+  if grams * 100 > @orders[at].grams * (100 + limits.quantity_percent) { told.push((:buyer, "B")) }
+  told
+}
+
+fn Model.judge(self, bill: ModelInvoice) -> ModelInvoice {
+  (ready, held) = (@lines_of(:ready), @lines_of(:held))
+  var lines = List<ModelLine?>(), own = List<ModelLine>(), told = List<(Recipient, Text)>()
+  for billing in bill.billings {
+    line = @match_line(bill, billing, ready + held + own)
+    if line is some(matched) { own.push(matched) } else { told.push((:buyer, "B")) }
+    lines.push(line)
+  }
+
+  for at in Set.of(own.map(line => line.order)) {
+    told.append(@complaints(at, (ready + own).filter(line => line.order == at)))
+  }
+
+  ModelInvoice { ..bill, status: if told.is_empty() { :ready } else { :held }, lines, told }
+}
+
+fn Model.export(self) {
+  var companies = "company,name,currency,price_percent,price_limit,quantity_percent"
+  for company, limits in @limits {
+    companies += "\n{company},N,PLN,{limits.price_percent},{Money.units(limits.price_limit)},{limits.quantity_percent}"
+  }
+
+  var order_rows = "company,order,line,supplier,item,description,quantity,unit,price,base_unit,packs,buyer,warehouse"
+  var receipts = "company,order,line,receipt,date,quantity,unit"
+  for at, order in @orders {
+    id = "{order.id.company},{order.id.order},{order.id.line}"
+    bags = Quantity.units(order.grams / order.bag)
+    order_rows += "\n{id},{order.supplier},I,,{bags},BAG,{Money.units(order.price)},KG,BAG={order.bag},B,W{at}"
+    for each in order.deliveries {
+      receipts += "\n{id},{each.number},2027-01-0{each.day},{Quantity.units(each.grams)},KG"
+    }
+  }
+
+  io.save("demo/companies.csv", companies)
+  io.save("demo/orders.csv", order_rows)
+  io.save("demo/receipts.csv", receipts)
+}
+
+// A choice that's listed twice is drawn twice as often.
+fn draw(edit rng: Rng, choices: [Int]) -> Int { choices[rng.below(choices.size)] }
+
+fn draw_grams(edit rng: Rng) -> Int {
+  draw(edit rng, [1, 500, 1000, 1500, 3000, 3000, 4125, 9000, 20_000])
+}
+
+// Makes a change of the kind that a warehouse, a buyer or a company does.
+fn Model.change_exports(edit self, edit rng: Rng, fresh_number: Str) {
+  edit order = @orders[rng.below(@orders.size)]
+  at = rng.below(max(order.deliveries.size, 1))
+  has_deliveries = not order.deliveries.is_empty()
+  match rng.below(14) {
+    0 if has_deliveries => order.deliveries[at].grams = order.deliveries[at].grams.ceil_div(4)
+    1 if has_deliveries => order.deliveries[at].number = fresh_number
+    2 if has_deliveries => _ = order.deliveries.remove(at)
+    3 => order.price = draw(edit rng, [0, 1, 990, 1000, 1201])
+    4 => order.grams = draw(edit rng, [3000, 6000, 60_000])
+    5 => order.bag = draw(edit rng, [1, 3, 4])
+    6 => @limits[order.id.company] = Limits {
+      price_percent: draw(edit rng, [0, 2, 100]),
+      price_limit: draw(edit rng, [0, 50, 9000]),
+      quantity_percent: draw(edit rng, [0, 50, 100]),
+    }
+    else => order.deliveries.push(Delivery {
+      number: fresh_number,
+      day: 1 + rng.below(3),
+      grams: draw_grams(edit rng),
     })
   }
-
-  counted = @invoices.filter(each => each.status == :ready).flat_map(each => each.lines) + lines
-  for billing in billings {
-    running = counted.filter(line => line.billing.which == billing.which)
-    pieces = running.sum(line => line.billing.pieces())
-    difference = (running.sum(line => line.billing.grosze()) - pieces * 1000).abs()
-    if difference > 300 or difference > pieces * 20 or pieces > 44 { told.add(:buyer) }
-    if pieces * 10 > running.sum(line => line.matched) * 11 { told.add(:warehouse) }
-  }
-
-  ModelInvoice { status: if told.is_empty() { :ready } else { :held }, lines, told }
 }
 
-fn keyed(billing: Billing) -> KeyedLine {
-  KeyedLine {
-    item: "",
-    quantity: LineQuantity(Quantity(billing.count)),
-    unit: if billing.in_cartons { "CTN" } else { "PCS" },
-    amount: Amount(Money.units(billing.grosze())),
-    order_line: OrderLineId { company: "VIS", order: "1", line: billing.which },
+// Most lines are for one order line, at about its price.
+fn Model.draw_bill(self, edit rng: Rng) -> ModelInvoice {
+  usual = rng.below(@orders.size)
+  var billings = List<Billing>()
+  for _ in 0..draw(edit rng, [1, 1, 2, 3]) {
+    var billing = Billing {
+      order: if rng.below(6) == 0 { rng.below(@orders.size) } else { usual },
+      count: draw(edit rng, [1, 500, 1000, 1000, 1375, 3000]),
+      unit: match rng.below(20) {
+        0 => "BOX"
+        1..=8 => "BAG"
+        else => "KG"
+      },
+      grosze: 0,
+    }
+
+    order = @orders[billing.order]
+    markup = draw(edit rng, [0, 0, 0, 0, 0, 1, 10, 25, 25, -25, 51])
+    billing.grosze = max(to_grosze(order.value(billing.grams(order))) + markup, 0)
+    billings.push(billing)
+  }
+
+  ModelInvoice {
+    company: @orders[usual].id.company,
+    supplier: @orders[usual].supplier,
+    number: rng.below(30),
+    billings,
+  }
+}
+
+fn Model.keyed(self, edit rng: Rng, bill: ModelInvoice, replaces: Version?) -> Draft {
+  prefix = ["FV/", "fv ", " F.V-", "ＦＶ\u{a0}"][rng.below(4)]
+  total = Amount(Money.units(bill.billings.sum(billing => billing.grosze)))
+  Draft {
+    header: Header {
+      ..header("{prefix}{bill.number}", total),
+      company: bill.company,
+      supplier: bill.supplier,
+    },
+    lines: bill.billings.map(billing => KeyedLine {
+      item: "I",
+      quantity: LineQuantity(Quantity.units(billing.count)),
+      unit: billing.unit,
+      amount: Amount(Money.units(billing.grosze)),
+      order_line: @orders[billing.order].id,
+    }),
+    replaces,
+  }
+}
+
+// Saves the bill in both, at this position. That's one past the last for a new invoice.
+fn save(edit model: Model, edit clerk: Books, edit rng: Rng, bill: ModelInvoice, at: Size) {
+  draft = model.keyed(edit rng, bill, clerk.ledger.invoices.get(at)?.version)
+  if model.invoices.get(at) is some(replaced) and replaced.status != :held {
+    expect clerk.prepare(draft) fails :refused(:out_of_date)
+    return
+  }
+
+  var without = copy model
+  if at < without.invoices.size { without.invoices.remove(at) }
+  if without.invoices.any(
+    each => each.status != :canceled
+      and each.supplier == bill.supplier
+      and each.number == bill.number
+  ) {
+    expect clerk.prepare(draft) fails :refused(:repeated(_, _))
+    return
+  }
+
+  expect clerk.save(draft, clerk.prepare(draft)) == at + 1
+  without.invoices.insert(at, without.judge(bill))
+  model = without
+}
+
+fn cancel(edit model: Model, edit clerk: Books, at: Size) {
+  version = clerk.ledger.invoices[at].version
+  if model.invoices[at].status == :held {
+    clerk.cancel(version)
+    model.invoices[at].status = :canceled
+  } else {
+    expect clerk.cancel(version) fails :refused(:out_of_date)
   }
 }
 
 fn expect_alike(real: Invoice, model: ModelInvoice) {
-  expect real.status == model.status and Set.of(real.notes.map(note => note.to)) == model.told
-  expect real.lines.map(line => line.matched?.totals(0).matched)
-    == model.lines.map(line => some(Quantity(line.matched)))
+  expect real.status == model.status
+  expect real.notes.map(note => (note.to, note.name)) == model.told
+  expect real.lines.size == model.lines.size
+  for at, line in real.lines {
+    expect line.matched.map(
+      it => (
+        it.quantity.units,
+        it.value.units,
+        it.allocations.map(part => (part.receipt, part.quantity.units)),
+      )
+    ) == model.lines[at].map(it => (it.grams, it.value, it.taken))
+  }
 }
 
-test "any deliveries, invoices and cancellations agree with the model" (steps: List<Step>) {
-  var model = Model {}
-  var books = Ledger.new()
-  var receipts = "company,order,line,receipt,date,quantity,unit"
-  for number, step in steps.first_items(40) {
-    known = Catalog.read(Exports {
-      ..demo_exports(),
-      companies: company_rows,
-      orders: order_rows,
-      receipts,
-    })
+// The steps come from a seed, since a generated list seldom gets as far as using up a tolerance.
+test "any invoices, corrections and new exports agree with the model" (seed: u64) {
+  var rng = random.new(seed), model = Model.new()
+  for number in 0..12 { model.change_exports(edit rng, "EARLY-{number}") }
+  model.export()
 
-    match step {
-      :deliver(which, cartons) => {
-        receipts += "\nVIS,1,{which},R{number},2027-01-01,{cartons},CTN"
-        model.arrived[which] += cartons * 4
+  var clerks = [Books.open("demo"), Books.open("demo")]
+  for step in 0..60 {
+    edit clerk = clerks[rng.below(2)]
+    clerk.refresh()
+    count = model.invoices.size
+    at = rng.below(max(count, 1))
+    match rng.below(12) {
+      0..=3 => {
+        model.change_exports(edit rng, "PZ-{step}")
+        model.export()
       }
-      :bill(first, second) => {
-        billings: List<Billing> = if second is some(other) { [first, other] } else { [first] }
-        real = match_invoice(known, books, Draft {
-          header: header("{number}", 0),
-          lines: billings.map(keyed),
-        })
-
-        expected = model.judge(billings)
-        expect_alike(real, expected)
-        books.record(real)
-        model.invoices.push(expected)
-      }
-      :match_again(choice) | :cancel(choice) => {
-        at = choice % max(model.invoices.size, 1)
-        if model.invoices.get(at)?.status != some(:held) { continue }
-        held = books.invoices[at]
-        model.invoices[at].status = :canceled
-        if step is :cancel(_) {
-          books.record(Invoice {
-            ..held,
-            version: books.next_version(held.version),
-            status: :canceled,
-          })
-
-          continue
-        }
-
-        draft = Draft {
-          header: held.header,
-          lines: held.lines.map(line => line.keyed),
-          replaces: held.version,
-        }
-
-        real = match_invoice(known, books, draft)
-        model.invoices[at] = model.judge(model.invoices[at].lines.map(line => line.billing))
-        expect_alike(real, model.invoices[at])
-        books.record(real)
-      }
+      4 if count > 0 => save(edit model, edit clerk, edit rng, model.invoices[at], at)
+      5 if count > 0 => save(edit model, edit clerk, edit rng, model.draw_bill(edit rng), at)
+      6 if count > 0 => cancel(edit model, edit clerk, at)
+      else => save(edit model, edit clerk, edit rng, model.draw_bill(edit rng), count)
     }
+
+    if at < count { expect_alike(clerk.ledger.invoices[at], model.invoices[at]) }
   }
+
+  saved = Books.open("demo").ledger.invoices
+  expect saved.size == model.invoices.size
+  for at, real in saved { expect_alike(real, model.invoices[at]) }
 }
