@@ -6,6 +6,7 @@
 - **What if two different invoices have the same letters and digits,** as FV 1/11/2027 and FV 11/1/2027 do? The second is refused, with the first one's number, date and total. A clerk who is sure that it's new has to add a letter to its number.
 - **Can an invoice that's ready be taken back?** Here it can't, since the program doesn't know whether it has been paid. So one that an approver rejects keeps its receipts.
 - **Can a buyer accept a difference?** Only by changing the order, or the company's tolerances. There's no override in the form.
+- **What if the newest files in invoices/ are lost,** as when an old backup is restored? Nothing in the folder shows that, so a program that starts afterward goes on, and their receipts and numbers are free again. Catching it would take a count that's kept somewhere else.
 - **What about VAT, credit notes, returns and foreign currencies?** They're left out. Amounts are net, never negative, and in the company's currency.
 
 ## Rules that must always hold
@@ -19,7 +20,7 @@
 ## Other rules
 - One bad row in an export stops the program from starting or saving, with the file and the line. The exception is a receipt whose order line isn't listed, which is left out.
 - What's billed is compared with an order's price after it's added up, and is rounded to the cent only then. An allowance is rounded down, and a difference that equals it passes.
-- A repeated number is caught across all of the companies. Accents and leading zeros count, so FV/012 isn't FV/12. Canceling an invoice frees its number.
+- A repeated number is caught across all of the companies. Accents and leading zeros count, so FV/012 isn't FV/12. A sign that stands for letters, such as №, counts as those letters. Canceling an invoice frees its number.
 - A line takes a receipt that has exactly its quantity left, if there's one, and otherwise the oldest receipts. The clerk chooses the order line, but not the receipts.
 - If the warehouse lowers or renumbers a receipt that's already matched, saved invoices keep their matches. Others can only take what the order line's receipts add up to beyond those.
 - An invoice line belongs to one order line. One that has none, such as freight, holds the invoice with a note to the buyer, or to "Purchasing" if the company has no order from that supplier.
@@ -27,6 +28,7 @@
 - Once an order line has been invoiced, its base unit is fixed. If the export changes it, new invoices for that line are held.
 - Proposals are ranked by the exact item code, then the order that the invoice names, a unit that converts, not being fully billed, a price within tolerance, enough free receipts, and the closest price. Ties go to the earlier row of orders.csv.
 - A save is refused unless the lines add up to the keyed net total. If the match has changed since the clerk reviewed it, nothing is saved until they've reviewed the new one.
-- If a file in invoices/ is damaged, or is missing from the sequence, the program says so and won't go on.
+- If a file in invoices/ is damaged, or is missing from the sequence, the program says so and won't start. Any change to a file's bytes is damage, even to its line ends. A program that's running won't save if that has happened to the last file that it read, or to a later one. It doesn't read the earlier ones again.
+- Files from before checksums are still read, and are refused only if they can't have been saved as they are. The next save's checksum covers them too. From then on every new file needs one, so a build from before checksums can't use the folder.
 - An invoice that's only partly keyed isn't saved anywhere. Ctrl-Q and Ctrl-C ask before dropping it, and a signal doesn't.
 - A held invoice stays held until a clerk reopens it and saves it again. It keeps its receipts meanwhile.

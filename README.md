@@ -44,21 +44,32 @@ Tolerances apply to an order line's running total, which covers the invoices tha
 | Billed with no receipt | `quantity_percent` of what's matched to receipts | the warehouse |
 | Billed beyond the order | `quantity_percent` of what was ordered | the buyer |
 
-Each save adds a numbered JSON file to invoices/. The last file with an invoice's `version.id` has its current status and notes. Nothing is sent to anyone, so buyers and warehouses find their notes there or in the list.
+Each save adds a numbered JSON file to invoices/. The last file with an invoice's `version.id` has its current status and notes. Don't edit these files: each begins with a checksum, which is the CRC-32 of it and the earlier ones without that field. Nothing is sent to anyone, so buyers and warehouses find their notes there or in the list.
 
 ## What's proved
-These are about the orders, receipts and invoices that the program has read.
+These are about the orders, receipts and invoices that the program has read, and about calls that don't crash.
 - A save never matches more of a receipt than arrived, counting every held and ready invoice. The same goes for an order line's receipts together.
-- An invoice is ready just when all of its lines are matched, and each running total is within the tolerances. Otherwise it's held, with at least one note.
+- An invoice is ready just when all of its lines are matched, and each running total is within the tolerances. Otherwise it's held.
+- There's no way to save around those two. One function writes every file, and its callers have to prove that the invoice fits the receipts and, if it's ready, the tolerances.
+- A save only succeeds after a file is written, and with the lines and notes that were reviewed. A cancel frees just that invoice's receipts, and changes no running total. That the file reads back as that invoice is only tested.
 - A line is only matched to that company's order from that supplier. It's converted by that order line's packs, and valued at its price.
-- Two invoices from a supplier never have the same reduced number, unless one is canceled. Reducing a number to its letters and digits is only tested.
+- A line is always matched if it has such an order line, in a unit that converts and within the size limits, unless the base unit has changed. It only lacks receipts if none are left. Remembering an order line's base unit is only tested.
+- A warehouse gets a note just when receipts are missing beyond the tolerance, and a buyer just when anything else is wrong. Which order lines the notes are about, and their wording, are only tested.
+- Two invoices from a supplier never have numbers that differ only in separators or in the case of A to Z, unless one is canceled. A number whose other characters are all ASCII is compared by exactly those. That the separators are Unicode's spaces, punctuation and control characters is tested, on each of them.
 - Only a held invoice ever changes. The program adds files, and never overwrites or removes one.
 
+## What's checked as it runs
+These checks are tested, and not proved.
+- Each file's checksum, as the file is read. It shows damage, but not a forgery by someone who works out new checksums.
+- That each file's invoice agrees with itself and with the earlier ones. For a file from before checksums, that's the only check until the next save, and it misses a change that's plausible, such as another receipt's number.
+- That there's no gap in the files, at the start. Before a save, that there's none among the new files, and that the last one read is still the same.
+
 ## What's only tested
-- Reading the exports and what's keyed, ranking the proposals, the choice among free receipts, the wording and recipients of notes, and the screens.
-- The matching as a whole, against a plain model.
+- Reading the exports and what's keyed, ranking the proposals, the choice among free receipts, and the screens.
+- In an invoice number, accents, full-width characters and the case of letters beyond A to Z.
+- Saving, correcting and canceling as a whole, against a plain model. It has two clerks, two companies, fractional quantities, repeated numbers, and changing receipts, orders and tolerances.
 - That clerks see each other's saves and none is lost, in a simulation with crashes, disk faults and power cuts. This needs a disk that can create a file only if its name is free, which some network shares can't.
 - Size, with four clerks, 20,000 invoices and 100,000 order lines. The program then starts in about a second, and takes about 250 MB.
 
 ## The code
-In src/, catalog and orders hold the exports. tolerance, pool and matching decide on an invoice, proposals ranks the order lines, and ledger and books keep what's saved. app and the forms have the interface's state, and the views draw it. NOTES.md has the open questions and the finer rules.
+In src/, catalog and orders hold the exports. tolerance, pool and matching decide on an invoice, proposals ranks the order lines, ledger and books keep what's saved, and checksum and audit check it as it's read. app and the forms have the interface's state, and the views draw it. NOTES.md has the open questions and the finer rules.
