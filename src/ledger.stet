@@ -1,5 +1,5 @@
 // Every invoice that has been saved, and the rules for adding or changing one.
-import ./invoice { Header, Invoice, Version }
+import ./invoice { Header, Invoice, Line, Version }
 import ./invoice_number { bare }
 import ./orders { OrderLineId }
 import ./tallies { Figure, RunningTotals, Source, Usage, added_by_all, figure_of, used_by_all }
@@ -139,6 +139,9 @@ pub fn Ledger.record(edit self, take invoice: Invoice) {
       }
   }
 
+  // It remembers the base unit of each of the invoice's order lines, and leaves the others alone.
+  claim if succeeds { has_units_of(old @base_units, @base_units, invoice.lines) }
+
   key = key_of(invoice.header)
   if @refusal(invoice.version, key) is some(reason) { fail reason }
 
@@ -154,9 +157,34 @@ pub fn Ledger.record(edit self, take invoice: Invoice) {
   }
 
   if invoice.status == :ready { @ready_totals.add_all(invoice.lines) }
-  for line in invoice.lines {
-    if line.matched is some(matched) { @base_units[matched.order_line] = matched.base_unit }
-  }
-
+  remember_units(edit @base_units, invoice.lines)
   if at < @invoices.size { @invoices[at] = invoice } else { @invoices.push(invoice) }
+}
+
+fn remember_units(edit units: Map<OrderLineId, Text>, lines: [Line]) {
+  claim has_units_of(old units, units, lines)
+
+  for at, line in lines {
+    invariant has_units_of(old units, units, lines[..at])
+
+    if line.matched is some(matched) { units[matched.order_line] = matched.base_unit }
+  }
+}
+
+spec fn has_units_of(
+  before: Map<OrderLineId, Text>,
+  after: Map<OrderLineId, Text>,
+  lines: [Line],
+) -> Bool {
+  every id: OrderLineId {
+    if any line in lines { line.matched is some(matched) and matched.order_line == id } {
+      any line in lines {
+        line.matched is some(matched)
+          and matched.order_line == id
+          and after.get(id) == some(matched.base_unit)
+      }
+    } else {
+      after.get(id) == before.get(id)
+    }
+  }
 }

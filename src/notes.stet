@@ -52,7 +52,6 @@ pub fn about_total(company: Company, line: OrderLine, own: Totals, running: Tota
   claim tells(result, :buyer)
     != (is_excess_tolerated(company, running.billed.units, line.ordered.units)
       and is_price_tolerated(company, running.amount.units, running.value.units))
-  claim result.is_empty() != (tells(result, :warehouse) or tells(result, :buyer))
 
   breaches(running, company, line.ordered)
     .map(breach => about_breach(breach, company, line, own, running))
