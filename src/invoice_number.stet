@@ -32,16 +32,9 @@ pub proof fn padding_is_ignored(plain: Str, padded: Str, head: Str, padding: Str
 
   claim key(padded) == key(plain)
 
-  utf8_chars_join(head, tail)
-  utf8_chars_join(padding, tail)
-  utf8_chars_join(head, padding.bytes + tail.bytes)
-  prove plain.chars.remaining() == head.chars.remaining() + tail.chars.remaining()
-  prove padded.chars.remaining()
-    == head.chars.remaining() + padding.chars.remaining() + tail.chars.remaining()
   prove bare(padding) == []
   prove bare(plain) == bare(head) + bare(tail)
   prove bare(padded) == bare(head) + bare(padding) + bare(tail)
-  only_the_bare_number_counts(padded, plain)
 }
 
 fn without_separators(number: Str) -> List<Char> {

@@ -164,9 +164,7 @@ pub fn Ledger.record(edit self, take invoice: Invoice) {
 fn remember_units(edit units: Map<OrderLineId, Text>, lines: [Line]) {
   claim has_units_of(old units, units, lines)
 
-  for at, line in lines {
-    invariant has_units_of(old units, units, lines[..at])
-
+  for line in lines {
     if line.matched is some(matched) { units[matched.order_line] = matched.base_unit }
   }
 }

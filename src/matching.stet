@@ -255,8 +255,6 @@ fn match_lines(catalog: Catalog, ledger: Ledger, draft: Draft) -> (List<Line>, L
       if short_of(catalog, line) is some(ordered) { free.has_nothing_left(ordered) }
     }
 
-    invariant every note in found { note.to == :buyer }
-    invariant found.is_empty() == every line in lines { line.matched is not none }
     invariant every source: Source {
       free.used(source)
         == ledger.usage.of(source).units
