@@ -129,6 +129,21 @@ test "saved quantities aren't read in a new base unit" {
     and note.text.contains("base unit")
 }
 
+test "a held invoice doesn't keep the buyer from correcting the base unit" {
+  var office = Office {}
+  office.change_orders("PCS,CTN=5 PAL=200", "SHEET,PCS=500 CTN=2500 PAL=100000")
+  held = office.save([keyed_paper(10, "CTN", 900)])
+  office.catalog = demo_catalog()
+
+  var replaces = some(held.version)
+  if each(true, false) {
+    version = office.ledger.next_version(replaces.take())
+    office.ledger.record(Invoice { ..held, version, status: :canceled })
+  }
+
+  expect office.save([keyed_paper(10, "CTN", 600)], replaces).status == :ready
+}
+
 test "a line with no order line goes to the named order's buyer, the last order's, or Purchasing" {
   (supplier, order, buyer) =
     each(("PAP", "4501", "Anna Nowak"), ("PAP", "", "Olga"), ("SRU", "", "Purchasing"))
