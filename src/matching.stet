@@ -25,13 +25,13 @@ pub fn match_invoice(catalog: Catalog, ledger: Ledger, draft: Draft) -> Invoice 
   claim result.lines.size == draft.lines.size
     and every at in 0..draft.lines.size { result.lines[at].keyed == draft.lines[at] }
 
-  claim every line in result.lines { is_measured(catalog, ledger, draft.header, line) }
+  claim every line in result.lines { is_measured(catalog, ledger, draft, line) }
 
   // A good invoice isn't held for want of trying. Every line that can be matched is, and a line
   // only lacks receipts if its order line has none left.
   claim every line in result.lines {
     line.matched is not none
-      or not can_match(catalog, ledger, draft.header, line.keyed, value_of_all(result.lines))
+      or not can_match(catalog, ledger, draft, line.keyed, value_of_all(result.lines))
   }
 
   claim every line in result.lines {
@@ -79,16 +79,16 @@ pub fn match_invoice(catalog: Catalog, ledger: Ledger, draft: Draft) -> Invoice 
 
 // A line is only matched to this company's order from this supplier. Its quantity is converted by
 // that order line's packs and valued at its price, and it takes no more than that from receipts.
-// Its base unit is the one that the saved invoices are in.
-spec fn is_measured(catalog: Catalog, ledger: Ledger, header: Header, line: Line) -> Bool {
+// Its units mean what they do in the other invoices.
+spec fn is_measured(catalog: Catalog, ledger: Ledger, draft: Draft, line: Line) -> Bool {
   matched = line.matched else return true
   ordered = catalog.order_lines.get(matched.order_line) else return false
   size = ordered.priced_pack.size
   line.keyed.order_line == some(matched.order_line)
-    and matched.order_line.company == header.company
-    and ordered.supplier == header.supplier
+    and matched.order_line.company == draft.header.company
+    and ordered.supplier == draft.header.supplier
     and matched.base_unit == ordered.base_unit
-    and has_same_base_unit(ledger, ordered)
+    and others_agree_on_units(ledger.invoices, ordered, draft.replaces)
     and ordered.packs.any(
       pack => pack.unit == line.keyed.unit
         and matched.quantity.units == line.keyed.quantity.units * pack.size
@@ -97,8 +97,17 @@ spec fn is_measured(catalog: Catalog, ledger: Ledger, header: Header, line: Line
     and drawn_by(matched.allocations, none) <= matched.quantity.units
 }
 
-spec fn has_same_base_unit(ledger: Ledger, ordered: OrderLine) -> Bool {
-  if ledger.base_unit(ordered.id) is some(saved) { saved == ordered.base_unit }
+// Neither a canceled invoice nor the one that's being replaced has a say.
+spec fn others_agree_on_units(invoices: [Invoice], ordered: OrderLine, replaced: Version?) -> Bool {
+  every at, other in invoices {
+    other.status == :canceled
+      or (replaced is some(version) and version.id == at + 1)
+      or every line in other.lines {
+        if line.matched is some(matched) and matched.order_line == ordered.id {
+          matched.base_unit == ordered.base_unit
+        }
+      }
+  }
 }
 
 // Whether the line has a fitting order line and unit, and is within the limits: below a billion of
@@ -106,7 +115,7 @@ spec fn has_same_base_unit(ledger: Ledger, ordered: OrderLine) -> Bool {
 spec fn can_match(
   catalog: Catalog,
   ledger: Ledger,
-  header: Header,
+  draft: Draft,
   keyed: KeyedLine,
   value_of_others: Int,
 ) -> Bool {
@@ -114,9 +123,9 @@ spec fn can_match(
   ordered = catalog.order_lines.get(id) else return false
   pack = ordered.pack(keyed.unit) else return false
   quantity = keyed.quantity.units * pack.size
-  id.company == header.company
-    and ordered.supplier == header.supplier
-    and has_same_base_unit(ledger, ordered)
+  id.company == draft.header.company
+    and ordered.supplier == draft.header.supplier
+    and others_agree_on_units(ledger.invoices, ordered, draft.replaces)
     and quantity < 1_000_000_000 * 1000
     and ordered.worth(quantity) + value_of_others < 10_000_000_000 * 10_000_000
 }
@@ -220,10 +229,10 @@ spec fn total_with(ledger: Ledger, lines: [Line], id: OrderLineId, figure: Figur
 fn match_lines(catalog: Catalog, ledger: Ledger, draft: Draft) -> (List<Line>, List<Note>) {
   claim result.0.size == draft.lines.size
     and every at in 0..draft.lines.size { result.0[at].keyed == draft.lines[at] }
-  claim every line in result.0 { is_measured(catalog, ledger, draft.header, line) }
+  claim every line in result.0 { is_measured(catalog, ledger, draft, line) }
   claim every line in result.0 {
     line.matched is not none
-      or not can_match(catalog, ledger, draft.header, line.keyed, value_of_all(result.0))
+      or not can_match(catalog, ledger, draft, line.keyed, value_of_all(result.0))
   }
 
   claim every line in result.0 {
@@ -244,11 +253,11 @@ fn match_lines(catalog: Catalog, ledger: Ledger, draft: Draft) -> (List<Line>, L
   var total_value: LineValue = 0
   for at, keyed in draft.lines {
     invariant lines.size == at and every done in 0..at { lines[done].keyed == draft.lines[done] }
-    invariant every line in lines { is_measured(catalog, ledger, draft.header, line) }
+    invariant every line in lines { is_measured(catalog, ledger, draft, line) }
     invariant total_value.units == value_of_all(lines)
     invariant every line in lines {
       line.matched is not none
-        or not can_match(catalog, ledger, draft.header, line.keyed, total_value.units)
+        or not can_match(catalog, ledger, draft, line.keyed, total_value.units)
     }
 
     invariant every line in lines {
