@@ -37,8 +37,13 @@ test "an invoice has to agree with itself" {
 test "it has to be in the base unit of the earlier invoices" {
   var earlier = Ledger.new(), saved = forty_cartons()
   earlier.record(saved)
+  saved.version = earlier.next_version(none)
   if edit saved.lines[0].matched is some(matched) { matched.base_unit = "KG" }
   expect find_flaw(earlier, saved) == :wrong_match
+
+  // Its own last version doesn't count.
+  saved.version = earlier.next_version(earlier.invoices[0].version)
+  expect find_flaw(earlier, saved) is none
 }
 
 test "values that would overflow the running total are refused" {

@@ -40,6 +40,10 @@ pub data Match {
 
 pub data Line { keyed: KeyedLine, matched: Match? }
 
+pub fn Line.is_matched_to(self, order_line: OrderLineId) -> Bool {
+  @matched is some(matched) and matched.order_line == order_line
+}
+
 pub table Status | label: Str {
   ready          | "Ready for approval"
   held           | "Held"

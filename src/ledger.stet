@@ -13,6 +13,9 @@ pub fn number_key(supplier: Str, number: Str) -> NumberKey {
 
 fn key_of(header: Header) -> NumberKey { number_key(header.supplier, header.number) }
 
+// The position of an invoice, and of a line in it.
+data Place { invoice: Int, line: Int }
+
 pub type Ledger {
   // An invoice's id is its position, from 1.
   pub readonly invoices: List<Invoice> = [],
@@ -21,8 +24,8 @@ pub type Ledger {
   pub readonly ready_totals: RunningTotals = RunningTotals.new(),
   // The position of each invoice that isn't canceled.
   positions: Map<NumberKey, Size> = Map(),
-  // The unit that each order line's saved quantities are in.
-  base_units: Map<OrderLineId, Text> = Map(),
+  // Where to look for each order line's matches. A place stays listed if its line is replaced.
+  places: Map<OrderLineId, List<Place>> = Map(),
 }
   claim every source: Source {
     @usage.of(source).units == used_by_invoices(@invoices, source)
@@ -38,6 +41,7 @@ pub type Ledger {
       and @invoices[at].status != :canceled
       and key_of(@invoices[at].header) == key
   }
+  claim every at, saved in @invoices { lists_all(@places, at, saved.lines) }
   // **Rule 4.** No invoice is removed, and only one that's held ever changes.
   claim every method {
     (old @invoices).size <= @invoices.size and every at in 0..(old @invoices).size {
@@ -83,7 +87,26 @@ pub fn Ledger.next_version(self, replaced: Version?) -> Version {
   Version { ..current, revision: current.revision + 1 }
 }
 
-pub fn Ledger.base_unit(self, order_line: OrderLineId) -> Str? { @base_units.get(order_line) }
+// Whether the test is true of each line that's matched to this order line, leaving out the canceled
+// invoices and the one that's being replaced.
+pub fn Ledger.all_other_lines(
+  self,
+  order_line: OrderLineId,
+  replaced: Version?,
+  test: fn(Line) -> Bool,
+) -> Bool {
+  places = @places.get(order_line) else return true
+  places.all(place => {
+    line = @other_line_at(place, replaced) else return true
+    not line.is_matched_to(order_line) or test(line)
+  })
+}
+
+fn Ledger.other_line_at(self, place: Place, replaced: Version?) -> read Line? {
+  other = try @invoices.get(place.invoice)
+  if other.status == :canceled or replaced?.id == place.invoice + 1 { return none }
+  other.lines.get(place.line)
+}
 
 // Returns why an invoice with this number can't be saved as this version, or none if it can.
 pub fn Ledger.refusal(self, version: Version, key: NumberKey) -> Refusal? {
@@ -139,9 +162,6 @@ pub fn Ledger.record(edit self, take invoice: Invoice) {
       }
   }
 
-  // It remembers the base unit of each of the invoice's order lines, and leaves the others alone.
-  claim if succeeds { has_units_of(old @base_units, @base_units, invoice.lines) }
-
   key = key_of(invoice.header)
   if @refusal(invoice.version, key) is some(reason) { fail reason }
 
@@ -157,32 +177,34 @@ pub fn Ledger.record(edit self, take invoice: Invoice) {
   }
 
   if invoice.status == :ready { @ready_totals.add_all(invoice.lines) }
-  remember_units(edit @base_units, invoice.lines)
+  list_places(edit @places, at, invoice.lines)
   if at < @invoices.size { @invoices[at] = invoice } else { @invoices.push(invoice) }
 }
 
-fn remember_units(edit units: Map<OrderLineId, Text>, lines: [Line]) {
-  claim has_units_of(old units, units, lines)
+fn list_places(edit places: Map<OrderLineId, List<Place>>, invoice: Int, lines: [Line]) {
+  claim lists_all(places, invoice, lines)
+  claim every id: OrderLineId, other: Int, line: Int {
+    if lists(old places, id, other, line) { lists(places, id, other, line) }
+  }
 
-  for line in lines {
-    if line.matched is some(matched) { units[matched.order_line] = matched.base_unit }
+  for at, line in lines {
+    matched = line.matched else continue
+    places.get_or_insert(matched.order_line, []).push(Place { invoice, line: at })
   }
 }
 
-spec fn has_units_of(
-  before: Map<OrderLineId, Text>,
-  after: Map<OrderLineId, Text>,
-  lines: [Line],
-) -> Bool {
-  every id: OrderLineId {
-    if any line in lines { line.matched is some(matched) and matched.order_line == id } {
-      any line in lines {
-        line.matched is some(matched)
-          and matched.order_line == id
-          and after.get(id) == some(matched.base_unit)
-      }
-    } else {
-      after.get(id) == before.get(id)
-    }
+spec fn lists_all(places: Map<OrderLineId, List<Place>>, invoice: Int, lines: [Line]) -> Bool {
+  every at, line in lines {
+    if line.matched is some(matched) { lists(places, matched.order_line, invoice, at) }
   }
+}
+
+spec fn lists(
+  places: Map<OrderLineId, List<Place>>,
+  id: OrderLineId,
+  invoice: Int,
+  line: Int,
+) -> Bool {
+  places.get(id) is some(listed)
+    and any place in listed { place.invoice == invoice and place.line == line }
 }

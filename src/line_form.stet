@@ -44,7 +44,7 @@ pub fn LineForm.update(edit self, books: Books) {
   @matched = match_invoice(books.catalog, books.ledger, @draft)
   var free = Pool.new(books.ledger, @draft.replaces)
   free.set_aside(@matched.lines[..@position])
-  @proposals = propose(books.catalog, books.ledger, free, @draft.header, @clues())
+  @proposals = propose(books.catalog, books.ledger, free, @draft, @clues())
   @outlook = @look_ahead(books)
 }
 

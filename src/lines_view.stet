@@ -151,7 +151,7 @@ fn explanation(form: LineForm, books: Books) {
   packs = line.packs[1..].map(pack => ", 1 {pack.unit} = {pack.size}").join("")
   count = clues.quantity else return ui.text("Counted in {line.base_unit}{packs}.", style: muted)
   outlook = form.outlook else {
-    _ = measure(books.ledger, line, count, unit) catch mismatch {
+    _ = measure(books.ledger, form.draft.replaces, line, count, unit) catch mismatch {
       return ui.text(
         "Can't be matched: {mismatch.reason}. It's counted in {line.base_unit}{packs}.",
         style: bad,

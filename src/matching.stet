@@ -277,7 +277,7 @@ fn match_lines(catalog: Catalog, ledger: Ledger, draft: Draft) -> (List<Line>, L
 
     matched = {
       order_line = chosen_order_line(catalog, draft.header, keyed)
-      (quantity, value) = measure(ledger, order_line, keyed.quantity, keyed.unit)
+      (quantity, value) = measure(ledger, draft.replaces, order_line, keyed.quantity, keyed.unit)
       total_value = LineValue.of(total_value + value) else fail Mismatch.too_large
       allocations = free.draw(order_line, quantity)
       some(Match {
@@ -317,17 +317,22 @@ fn chosen_order_line(catalog: Catalog, header: Header, keyed: KeyedLine) -> read
 // Converts what's billed to the order line's base unit, and values it at the order's price.
 pub fn measure(
   ledger: Ledger,
+  replaced: Version?,
   line: OrderLine,
   count: LineQuantity,
   unit: Str,
 ) -> (LineQuantity, LineValue) {
-  if ledger.base_unit(line.id) is some(saved) and saved != line.base_unit {
-    fail Mismatch.base_unit_changed
-  }
+  if not has_same_units(ledger, replaced, line) { fail Mismatch.base_unit_changed }
 
   pack = line.pack(unit) else fail Mismatch.unknown_unit
   quantity = pack.unpack(count) else fail Mismatch.too_large
   (quantity, line.value_of(quantity) else fail Mismatch.too_large)
+}
+
+fn has_same_units(ledger: Ledger, replaced: Version?, ordered: OrderLine) -> Bool {
+  claim result == others_agree_on_units(ledger.invoices, ordered, replaced)
+
+  ledger.all_other_lines(ordered.id, replaced, line => line.matched?.base_unit == ordered.base_unit)
 }
 
 // Returns a note for each tolerance that these lines take a running total outside.

@@ -12,7 +12,7 @@ import ./tolerance {
 pub table Mismatch  | reason: Str {
   no_order_line     | "no order line was found"
   unknown_unit      | "the order line doesn't say what that unit holds"
-  base_unit_changed | "the order line's base unit has changed since it was first invoiced"
+  base_unit_changed | "the order line's base unit has changed since another invoice was matched to it"
   too_large         | "its quantity or its value is too large"
 }
 

@@ -3,9 +3,9 @@
 import unicode
 import ./amounts { Amount, LineQuantity, Money, Quantity }
 import ./catalog { Catalog }
-import ./invoice { Header }
+import ./invoice { Version }
 import ./ledger { Ledger }
-import ./matching { measure }
+import ./matching { Draft, measure }
 import ./orders { OrderLine, OrderLineId }
 import ./pool { Pool }
 import ./tolerance { price_allowance, to_money }
@@ -44,9 +44,10 @@ pub fn propose(
   catalog: Catalog,
   ledger: Ledger,
   pool: Pool,
-  header: Header,
+  draft: Draft,
   clues: Clues,
 ) -> List<Proposal> {
+  header = draft.header
   item = unicode.name_key(clues.item)
   var found = List<(Doubts, Proposal)>()
   for id in catalog.lines_between(header.company, header.supplier) {
@@ -64,7 +65,7 @@ pub fn propose(
       lacks_receipts: free <= 0,
     }
 
-    doubts.weigh_numbers(catalog, ledger, line, free, clues)
+    doubts.weigh_numbers(catalog, ledger, draft.replaces, line, free, clues)
     found.push((doubts, Proposal { order_line: id, free }))
   }
 
@@ -76,12 +77,13 @@ fn Doubts.weigh_numbers(
   edit self,
   catalog: Catalog,
   ledger: Ledger,
+  replaced: Version?,
   line: OrderLine,
   free: Quantity,
   clues: Clues,
 ) {
   count = clues.quantity else return
-  (quantity, value) = measure(ledger, line, count, clues.unit_for(line)) catch _ {
+  (quantity, value) = measure(ledger, replaced, line, count, clues.unit_for(line)) catch _ {
     @lacks_unit = true
     return
   }
