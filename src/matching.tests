@@ -129,6 +129,13 @@ test "saved quantities aren't read in a new base unit" {
     and note.text.contains("base unit")
 }
 
+test "a larger carton doesn't free cartons that are matched already" {
+  var office = Office {}
+  expect office.save([keyed_paper(70, "CTN", 4200)]).status == :ready
+  office.change_orders("CTN=5", "CTN=10")
+  expect office.save([keyed_paper(20, "CTN", 1200)]).told() == [:buyer]
+}
+
 test "a held invoice doesn't keep the buyer from correcting the base unit" {
   var office = Office {}
   office.change_orders("PCS,CTN=5 PAL=200", "SHEET,PCS=500 CTN=2500 PAL=100000")
