@@ -25,7 +25,7 @@
 - If the warehouse lowers or renumbers a receipt that's already matched, saved invoices keep their matches. Others can only take what the order line's receipts add up to beyond those.
 - An invoice line belongs to one order line. One that has none, such as freight, holds the invoice with a note to the buyer, or to "Purchasing" if the company has no order from that supplier.
 - A saved line keeps the order's price as it was then, so a new price only applies to invoices that are saved after it.
-- While a held or ready invoice is matched to an order line, its base unit is fixed. If the export changes it, other invoices for that line are held. A held invoice lets go of the old unit when it's saved again or canceled.
+- While a held or ready invoice is matched to an order line, its base unit is fixed, and so is the size of each pack that the invoice's receipts were counted in. If the export changes one, other invoices for that line are held, so a new carton needs a new name or a new order line. A held invoice lets go of the old units when it's saved again or canceled. A file that doesn't say what its receipts were counted in fixes the pack that it was billed in.
 - Proposals are ranked by the exact item code, then the order that the invoice names, a unit that converts, not being fully billed, a price within tolerance, enough free receipts, and the closest price. Ties go to the earlier row of orders.csv.
 - A save is refused unless the lines add up to the keyed net total. If the match has changed since the clerk reviewed it, nothing is saved until they've reviewed the new one.
 - If a file in invoices/ is damaged, or is missing from the sequence, the program says so and won't start. Any change to a file's bytes is damage, even to its line ends. A program that's running won't save if that has happened to the last file that it read, or to a later one. It doesn't read the earlier ones again.

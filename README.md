@@ -53,7 +53,7 @@ These are about the orders, receipts and invoices that the program has read, and
 - There's no way to save around those two. One function writes every file, and its callers have to prove that the invoice fits the receipts and, if it's ready, the tolerances.
 - A save only succeeds after a file is written, and with the lines and notes that were reviewed. A cancel frees just that invoice's receipts, and changes no running total. That the file reads back as that invoice is only tested.
 - A line is only matched to that company's order from that supplier. It's converted by that order line's packs, and valued at its price.
-- A line is always matched if it has such an order line, in a unit that converts and within the size limits, unless another held or ready invoice has it in another base unit. It only lacks receipts if none are left.
+- A line is always matched if it has such an order line, in a unit that converts and within the size limits, unless its base unit or a pack has changed since another held or ready invoice used it. Then it's never matched. Telling that a pack has changed is only tested. A line only lacks receipts if none are left.
 - A warehouse gets a note just when receipts are missing beyond the tolerance, and a buyer just when anything else is wrong. Which order lines the notes are about, and their wording, are only tested.
 - Two invoices from a supplier never have numbers that differ only in separators or in the case of A to Z, unless one is canceled. A number whose other characters are all ASCII is compared by exactly those. That the separators are Unicode's spaces, punctuation and control characters is tested, on each of them.
 - Only a held invoice ever changes. The program adds files, and never overwrites or removes one.

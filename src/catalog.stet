@@ -165,8 +165,8 @@ fn Catalog.add_receipt(edit self, row: ReceiptRow) {
     fail BadRow { message: "receipt {number} is listed twice for order line {id.label()}" }
   }
 
-  quantity = unpack(find_pack(line.packs, row.unit), row.quantity)
-  line.receipts.push(Receipt { number, date: row.date, quantity })
+  pack = find_pack(line.packs, row.unit)
+  line.receipts.push(Receipt { number, date: row.date, quantity: unpack(pack, row.quantity), pack })
 }
 
 // Reads a cell such as "CTN=12 PAL=480".

@@ -2,7 +2,7 @@
 import json { Json }
 import time
 import ./amounts { Amount, LineQuantity, LineValue }
-import ./orders { OrderLineId }
+import ./orders { OrderLineId, Pack }
 import ./tolerance { Totals }
 
 pub data Header {
@@ -26,7 +26,12 @@ pub data KeyedLine {
 }
 
 // The part of a receipt that belongs to an invoice line.
-pub data Allocation { receipt: Text, quantity: LineQuantity }
+pub data Allocation {
+  receipt: Text,
+  quantity: LineQuantity,
+  // What the receipt was counted in, and what that held at the time. Older files don't say.
+  pack: Pack? = none,
+}
 
 // The quantities are in `base_unit`. The value is at the price that the order had at the time, so a
 // new price doesn't change what earlier invoices add to the running total.

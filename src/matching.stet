@@ -104,7 +104,7 @@ spec fn others_agree_on_units(invoices: [Invoice], ordered: OrderLine, replaced:
       or (replaced is some(version) and version.id == at + 1)
       or every line in other.lines {
         if line.matched is some(matched) and matched.order_line == ordered.id {
-          matched.base_unit == ordered.base_unit
+          matched.base_unit == ordered.base_unit and has_same_packs(line, ordered)
         }
       }
   }
@@ -322,7 +322,7 @@ pub fn measure(
   count: LineQuantity,
   unit: Str,
 ) -> (LineQuantity, LineValue) {
-  if not has_same_units(ledger, replaced, line) { fail Mismatch.base_unit_changed }
+  if not has_same_units(ledger, replaced, line) { fail Mismatch.units_changed }
 
   pack = line.pack(unit) else fail Mismatch.unknown_unit
   quantity = pack.unpack(count) else fail Mismatch.too_large
@@ -332,7 +332,21 @@ pub fn measure(
 fn has_same_units(ledger: Ledger, replaced: Version?, ordered: OrderLine) -> Bool {
   claim result == others_agree_on_units(ledger.invoices, ordered, replaced)
 
-  ledger.all_other_lines(ordered.id, replaced, line => line.matched?.base_unit == ordered.base_unit)
+  ledger.all_other_lines(ordered.id, replaced, line => {
+    line.matched?.base_unit == ordered.base_unit and has_same_packs(line, ordered)
+  })
+}
+
+// Whether the packs that this line's receipts were counted in still hold what they did. A larger
+// carton would add units to a receipt that's used up.
+fn has_same_packs(line: Line, ordered: OrderLine) -> Bool {
+  matched = line.matched else return true
+  keyed = line.keyed
+  matched.allocations.all(part => ordered.packs.all(pack => match part.pack {
+    some(counted) => pack.unit != counted.unit or pack.size == counted.size
+    // An older file only shows the pack that was billed.
+    none => pack.unit != keyed.unit or pack.unpack(keyed.quantity) == some(matched.quantity)
+  }))
 }
 
 // Returns a note for each tolerance that these lines take a running total outside.

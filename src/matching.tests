@@ -136,6 +136,29 @@ test "a larger carton doesn't free cartons that are matched already" {
   expect office.save([keyed_paper(20, "CTN", 1200)]).told() == [:buyer]
 }
 
+test "nor does it after an invoice whose file doesn't say what its receipts were counted in" {
+  var office = Office {}
+  draft = Draft { header: header("OLD", 0), lines: [keyed_paper(50, "CTN", 3000)] }
+  var older = match_invoice(office.catalog, office.ledger, draft)
+  if edit older.lines[0].matched is some(matched) {
+    for edit part in matched.allocations { part.pack = none }
+  }
+
+  office.ledger.record(older)
+  (packs, status): (Str, invoice.Status) = each(("CTN=5", :ready), ("CTN=10", :held))
+  office.change_orders("CTN=5", packs)
+  expect office.save([keyed_paper(20, "CTN", 1200)]).status == status
+}
+
+test "a pack can be corrected until another invoice has a receipt that was counted in it" {
+  var office = Office {}
+  held = office.bill(500, 3000)
+  office.change_orders("CTN=5", "CTN=10")
+  expect office.save([keyed_paper(500, "PCS", 3000)], held.version).status == :ready
+  office.change_orders("CTN=5 PAL=200", "CTN=10 PAL=50")
+  expect office.save([keyed_paper(1, "PAL", 300)]).status == :ready
+}
+
 test "a held invoice doesn't keep the buyer from correcting the base unit" {
   var office = Office {}
   office.change_orders("PCS,CTN=5 PAL=200", "SHEET,PCS=500 CTN=2500 PAL=100000")

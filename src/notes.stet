@@ -9,11 +9,11 @@ import ./tolerance {
 }
 
 // Why an invoice line can't be compared with an order line.
-pub table Mismatch  | reason: Str {
-  no_order_line     | "no order line was found"
-  unknown_unit      | "the order line doesn't say what that unit holds"
-  base_unit_changed | "the order line's base unit has changed since another invoice was matched to it"
-  too_large         | "its quantity or its value is too large"
+pub table Mismatch | reason: Str {
+  no_order_line    | "no order line was found"
+  unknown_unit     | "the order line doesn't say what that unit holds"
+  units_changed    | "the order line's base unit or a pack has changed since another invoice used it"
+  too_large        | "its quantity or its value is too large"
 }
 
 pub fn about_mismatch(

@@ -12,8 +12,9 @@ pub type PackSize = Int where 1 <= it < 1_000_000_000
 // A unit such as a carton, and how many of the base unit it holds.
 pub data Pack { unit: Text, size: PackSize }
 
-// What one delivery brought for an order line, in the line's base unit.
-pub data Receipt { number: Text, date: time.Date, quantity: LineQuantity }
+// What one delivery brought for an order line, in the line's base unit. The warehouse counted it in
+// `pack`.
+pub data Receipt { number: Text, date: time.Date, quantity: LineQuantity, pack: Pack }
 
 pub data OrderLine {
   id: OrderLineId,

@@ -109,7 +109,7 @@ pub fn Pool.draw(edit self, line: OrderLine, wanted: LineQuantity) -> List<Alloc
     invariant missing <= 0 or every earlier in receipts[..at] { @is_used_up(line, earlier) }
 
     quantity = LineQuantity.of(min(missing, @free_in(line, receipt))) else continue
-    part = Allocation { receipt: receipt.number, quantity }
+    part = Allocation { receipt: receipt.number, quantity, pack: receipt.pack }
     @changes.add(line.id, part)
     parts.push(part)
     missing -= quantity
