@@ -22,6 +22,11 @@ fn Office.change_orders(edit self, from: Str, to: Str) {
     Catalog.read(Exports { ..demo_exports(), orders: demo_exports().orders.replace(from, to) })
 }
 
+fn Office.change_receipts(edit self, from: Str, to: Str) {
+  @catalog =
+    Catalog.read(Exports { ..demo_exports(), receipts: demo_exports().receipts.replace(from, to) })
+}
+
 fn Invoice.told(self) -> List<Recipient> { @notes.map(note => note.to) }
 
 fn Invoice.note_lines(self) -> List<Text> { @notes.map(note => "{note.name}: {note.text}") }
@@ -74,6 +79,29 @@ test "the quantity tolerance is used up once" {
   var office = Office {}
   expect office.bill(360, 4320).status == :ready and office.bill(7, 84).status == :ready
   expect office.bill(1, 12).told() == [:warehouse]
+}
+
+test "receipts that the warehouse has withdrawn leave no tolerance behind" {
+  var office = Office {}
+  _ = office.bill(350, 4200)
+  office.change_receipts("VIS,4501,1,", "VIS,4599,1,")
+  expect office.bill(17, 204).note_lines() == [
+    "Skawina: Order 4501/1 (A4-80): no receipt for 17 PCS on this invoice, and for 367 in the running total. The tolerance is 0.",
+  ]
+}
+
+test "pieces that arrived after their invoice aren't missing any more" {
+  var office = Office {}
+  expect office.bill(360, 4320).status == :ready
+
+  var exports = demo_exports()
+  exports.receipts += "VIS,4501,1,PZ-130,2027-01-06,100,PCS"
+  exports.companies = exports.companies.replace("50.00,5", "50.00,0")
+  office.catalog = Catalog.read(exports)
+  expect office.bill(90, 1080).status == :ready
+
+  // The first invoice has billed the ten that are left.
+  expect office.bill(10, 120).told() == [:warehouse]
 }
 
 test "rounding up many tiny lines adds up" {
