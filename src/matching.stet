@@ -53,6 +53,23 @@ pub fn match_invoice(catalog: Catalog, ledger: Ledger, draft: Draft) -> Invoice 
       and is_tolerated_with(catalog, ledger, result.lines, matched.order_line)
   }
 
+  // Whatever has happened to the receipts since the earlier invoices, it isn't ready if the company
+  // would then pay for more than has arrived and its tolerance.
+  claim if result.status == :ready {
+    every line in result.lines {
+      line.matched is some(matched)
+        and has_enough_arrived(catalog, ledger, result.lines, matched.order_line)
+    }
+  }
+
+  // Nor is a warehouse asked for goods that are there.
+  claim if tells(result.notes, :warehouse) {
+    any line in result.lines {
+      line.matched is some(matched)
+        and is_anything_missing(catalog, ledger, draft, result.lines, matched.order_line)
+    }
+  }
+
   // **Rule 6.** The warehouse is told just if receipts are missing, and the buyer just if anything
   // else is wrong.
   claim result.status == if result.notes.is_empty() { :ready } else { :held }
@@ -164,6 +181,33 @@ pub spec fn arrived(catalog: Catalog, source: Source) -> Int {
   } else {
     0
   }
+}
+
+spec fn has_enough_arrived(
+  catalog: Catalog,
+  ledger: Ledger,
+  lines: [Line],
+  id: OrderLineId,
+) -> Bool {
+  catalog.companies.get(id.company) is some(company)
+    and is_excess_tolerated(
+      company,
+      total_with(ledger, lines, id, :billed),
+      arrived(catalog, Source { order_line: id, receipt: none }),
+    )
+}
+
+// Whether less has arrived than the running total bills and the other held invoices have taken.
+spec fn is_anything_missing(
+  catalog: Catalog,
+  ledger: Ledger,
+  draft: Draft,
+  lines: [Line],
+  id: OrderLineId,
+) -> Bool {
+  whole = Source { order_line: id, receipt: none }
+  held = used_with(ledger, draft, lines, whole) - total_with(ledger, lines, id, :matched)
+  arrived(catalog, whole) < total_with(ledger, lines, id, :billed) + max(held, 0)
 }
 
 // Whether the tolerances allow an order line's totals to be these, in raw units.
