@@ -23,6 +23,7 @@
 - A repeated number is caught across all of the companies. Accents and leading zeros count, so FV/012 isn't FV/12. A sign that stands for letters, such as №, counts as those letters. Canceling an invoice frees its number.
 - A line takes a receipt that has exactly its quantity left, if there's one, and otherwise the oldest receipts. The clerk chooses the order line, but not the receipts.
 - If the warehouse lowers or renumbers a receipt that's already matched, saved invoices keep their matches. Others can only take what the order line's receipts add up to beyond those.
+- The running total is compared with the receipts as they are today. What the warehouse has withdrawn is missing, even if a ready invoice was matched to it. What a ready invoice lacked stops being missing when it arrives, as long as no other invoice takes it.
 - An invoice line belongs to one order line. One that has none, such as freight, holds the invoice with a note to the buyer, or to "Purchasing" if the company has no order from that supplier.
 - A saved line keeps the order's price as it was then, so a new price only applies to invoices that are saved after it.
 - While a held or ready invoice is matched to an order line, its base unit is fixed, and so is the size of each pack that the invoice's receipts were counted in. If the export changes one, other invoices for that line are held, so a new carton needs a new name or a new order line. A held invoice lets go of the old units when it's saved again or canceled. A file that doesn't say what its receipts were counted in fixes the pack that it was billed in.

@@ -41,7 +41,7 @@ Tolerances apply to an order line's running total, which covers the invoices tha
 | The difference | May be up to | Or else a note goes to |
 |-|-|-|
 | Price, up or down | `price_percent` of the billed quantity's value, and no more than `price_limit` | the buyer |
-| Billed with no receipt | `quantity_percent` of what's matched to receipts | the warehouse |
+| Billed with no receipt | `quantity_percent` of what's billed and has a receipt | the warehouse |
 | Billed beyond the order | `quantity_percent` of what was ordered | the buyer |
 
 Each save adds a numbered JSON file to invoices/. The last file with an invoice's `version.id` has its current status and notes. Don't edit these files: each begins with a checksum, which is the CRC-32 of it and the earlier ones without that field. Nothing is sent to anyone, so buyers and warehouses find their notes there or in the list.
@@ -50,7 +50,8 @@ Each save adds a numbered JSON file to invoices/. The last file with an invoice'
 These are about the orders, receipts and invoices that the program has read, and about calls that don't crash.
 - A save never matches more of a receipt than arrived, counting every held and ready invoice. The same goes for an order line's receipts together.
 - An invoice is ready just when all of its lines are matched, and each running total is within the tolerances. Otherwise it's held.
-- There's no way to save around those two. One function writes every file, and its callers have to prove that the invoice fits the receipts and, if it's ready, the tolerances.
+- An invoice is never ready if the running total would bill more than has arrived, plus the tolerance, whatever has happened to the earlier invoices' receipts.
+- There's no way to save around those rules. One function writes every file, and its callers have to prove that the invoice fits the receipts and, if it's ready, the tolerances.
 - A save only succeeds after a file is written, and with the lines and notes that were reviewed. A cancel frees just that invoice's receipts, and changes no running total. That the file reads back as that invoice is only tested.
 - A line is only matched to that company's order from that supplier. It's converted by that order line's packs, and valued at its price.
 - A line is always matched if it has such an order line, in a unit that converts and within the size limits, unless its base unit or a pack has changed since another held or ready invoice used it. Then it's never matched. Telling that a pack has changed is only tested. A line only lacks receipts if none are left.

@@ -167,6 +167,7 @@ spec fn is_total_tolerated(catalog: Catalog, invoices: [Invoice], id: OrderLineI
     id,
     ready_total(invoices, id, :billed),
     ready_total(invoices, id, :matched),
+    used_by_invoices(invoices, Source { order_line: id, receipt: none }),
     ready_total(invoices, id, :amount),
     ready_total(invoices, id, :value),
   )
@@ -231,7 +232,7 @@ spec fn may_be_saved(catalog: Catalog, ledger: Ledger, invoice: Invoice) -> Bool
 
   fits_tolerances = every line in invoice.lines {
     line.matched is some(matched)
-      and is_tolerated_with(catalog, ledger, invoice.lines, matched.order_line)
+      and is_tolerated_with(catalog, ledger, invoice.version, invoice.lines, matched.order_line)
   }
 
   fits_receipts and (invoice.status == :held or fits_tolerances)

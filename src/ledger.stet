@@ -66,6 +66,8 @@ pub spec fn used_by_invoices(invoices: [Invoice], source: Source) -> Int {
 }
 
 pub spec fn ready_total(invoices: [Invoice], id: OrderLineId, figure: Figure) -> Int {
+  claim result >= 0
+
   invoices.sum(each => if each.status == :ready { added_by_all(each.lines, id, figure) } else { 0 })
 }
 

@@ -86,10 +86,11 @@ fn LineForm.look_ahead(self, books: Books) -> Outlook? {
   matched = try lines[@position].matched
   var own = RunningTotals.new()
   own.add_all(lines)
-  Outlook {
-    matched,
-    running: books.ledger.ready_totals.of(matched.order_line).plus(own.of(matched.order_line)),
-  }
+  var left = Pool.new(books.ledger, @draft.replaces)
+  left.set_aside(lines)
+  id = matched.order_line
+  running = books.ledger.ready_totals.of(id).plus(own.of(id))
+  Outlook { matched, running: left.as_received(books.catalog.order_line(id), running) }
 }
 
 // An item or a unit that's left empty is the order line's.

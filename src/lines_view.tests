@@ -1,4 +1,5 @@
-import ./clerk { Clerk, delete, down, erase, escape, page_up }
+import io
+import ./clerk { Clerk, delete, down, erase, escape, page_up, save }
 import ./samples { demo_disk }
 
 with Fs, Disk, FileInfo, FileControl = demo_disk()
@@ -21,6 +22,14 @@ test "the price and the quantity are judged apart" {
   var clerk = started()
   screen = clerk.press("paper\r80\r\r4810")
   expect screen.contains("HOLD No receipt 50 PCS") and screen.contains("ok   Price diff +10.00 PLN")
+}
+
+test "the running total is shown against today's receipts" {
+  var clerk = started()
+  _ = clerk.press("paper\r50\r\r3000\r{save}\r")
+  io.save("demo/receipts.csv", io.read_text("demo/receipts.csv").replace("4501,1,", "4599,1,"))
+  screen = clerk.press("\rpap\rFV/2\r5.1.2027\r4501\r60\rpaper\r1")
+  expect screen.contains("HOLD No receipt 5 PCS") and screen.contains("running total 255")
 }
 
 test "the arrows choose another order line, or none" {

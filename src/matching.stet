@@ -5,7 +5,7 @@ import ./invoice { Header, Invoice, KeyedLine, Line, Match, Note, Recipient, Ver
 import ./ledger { Ledger }
 import ./notes { Mismatch, tells }
 import ./orders { OrderLine, OrderLineId }
-import ./pool { Pool, given_back, received }
+import ./pool { Pool, covered, given_back, received }
 import ./tallies { Figure, RunningTotals, Source, added_by_all, drawn_by, figure_of, used_by_all }
 import ./tolerance { is_excess_tolerated, is_price_tolerated }
 
@@ -50,7 +50,7 @@ pub fn match_invoice(catalog: Catalog, ledger: Ledger, draft: Draft) -> Invoice 
   // **Rule 2.** It's ready just if every line is matched, and is tolerated in its running total.
   claim (result.status == :ready) == every line in result.lines {
     line.matched is some(matched)
-      and is_tolerated_with(catalog, ledger, result.lines, matched.order_line)
+      and is_tolerated_with(catalog, ledger, draft.replaces, result.lines, matched.order_line)
   }
 
   // Whatever has happened to the receipts since the earlier invoices, it isn't ready if the company
@@ -76,14 +76,15 @@ pub fn match_invoice(catalog: Catalog, ledger: Ledger, draft: Draft) -> Invoice 
   claim every to: Recipient {
     tells(result.notes, to) == any line in result.lines {
       match line.matched {
-        some(matched) => has_to_act(catalog, ledger, result.lines, matched.order_line, to)
+        some(matched) =>
+          has_to_act(catalog, ledger, draft.replaces, result.lines, matched.order_line, to)
         none => to == :buyer
       }
     }
   }
 
   (lines, line_notes) = match_lines(catalog, ledger, draft)
-  all_notes = line_notes + tolerance_notes(catalog, ledger, lines)
+  all_notes = line_notes + tolerance_notes(catalog, ledger, draft.replaces, lines)
   Invoice {
     version: ledger.next_version(draft.replaces),
     status: if all_notes.is_empty() { :ready } else { :held },
@@ -160,18 +161,20 @@ spec fn short_of(catalog: Catalog, line: Line) -> OrderLine? {
 
 // Whether these lines and the other invoices have the order line's whole total, or each receipt.
 spec fn has_nothing_left(ledger: Ledger, draft: Draft, lines: [Line], ordered: OrderLine) -> Bool {
-  used_with(ledger, draft, lines, Source { order_line: ordered.id, receipt: none })
+  used_with(ledger, draft.replaces, lines, Source { order_line: ordered.id, receipt: none })
       >= received(ordered, none)
     or every receipt in ordered.receipts {
-      used_with(ledger, draft, lines, Source { order_line: ordered.id, receipt: receipt.number })
-        >= receipt.quantity.units
+      used_with(ledger, draft.replaces, lines, Source {
+        order_line: ordered.id,
+        receipt: receipt.number,
+      }) >= receipt.quantity.units
     }
 }
 
 // How much of a source these lines and the other invoices have between them.
-spec fn used_with(ledger: Ledger, draft: Draft, lines: [Line], source: Source) -> Int {
+spec fn used_with(ledger: Ledger, replaced: Version?, lines: [Line], source: Source) -> Int {
   ledger.usage.of(source).units
-    - used_by_all(given_back(ledger, draft.replaces), source)
+    - used_by_all(given_back(ledger, replaced), source)
     + used_by_all(lines, source)
 }
 
@@ -206,23 +209,25 @@ spec fn is_anything_missing(
   id: OrderLineId,
 ) -> Bool {
   whole = Source { order_line: id, receipt: none }
-  held = used_with(ledger, draft, lines, whole) - total_with(ledger, lines, id, :matched)
+  held = used_with(ledger, draft.replaces, lines, whole) - total_with(ledger, lines, id, :matched)
   arrived(catalog, whole) < total_with(ledger, lines, id, :billed) + max(held, 0)
 }
 
-// Whether the tolerances allow an order line's totals to be these, in raw units.
+// Whether the tolerances allow an order line's totals to be these, in raw units. `used` is what's
+// matched to any invoice, including the held ones.
 pub spec fn is_tolerated(
   catalog: Catalog,
   id: OrderLineId,
   billed: Int,
   matched: Int,
+  used: Int,
   amount: Int,
   value: Int,
 ) -> Bool {
   catalog.order_lines.get(id) is some(line)
     and catalog.companies.get(id.company) is some(company)
     and is_price_tolerated(company, amount, value)
-    and is_excess_tolerated(company, billed, matched)
+    and is_excess_tolerated(company, billed, covered(line, billed, matched, used))
     and is_excess_tolerated(company, billed, line.ordered.units)
 }
 
@@ -230,6 +235,7 @@ pub spec fn is_tolerated(
 pub spec fn is_tolerated_with(
   catalog: Catalog,
   ledger: Ledger,
+  replaced: Version?,
   lines: [Line],
   id: OrderLineId,
 ) -> Bool {
@@ -238,6 +244,7 @@ pub spec fn is_tolerated_with(
     id,
     total_with(ledger, lines, id, :billed),
     total_with(ledger, lines, id, :matched),
+    used_with(ledger, replaced, lines, Source { order_line: id, receipt: none }),
     total_with(ledger, lines, id, :amount),
     total_with(ledger, lines, id, :value),
   )
@@ -247,6 +254,7 @@ pub spec fn is_tolerated_with(
 spec fn has_to_act(
   catalog: Catalog,
   ledger: Ledger,
+  replaced: Version?,
   lines: [Line],
   id: OrderLineId,
   to: Recipient,
@@ -254,8 +262,10 @@ spec fn has_to_act(
   line = catalog.order_lines.get(id) else return false
   company = catalog.companies.get(id.company) else return false
   billed = total_with(ledger, lines, id, :billed)
+  matched = total_with(ledger, lines, id, :matched)
+  used = used_with(ledger, replaced, lines, Source { order_line: id, receipt: none })
   match to {
-    :warehouse => not is_excess_tolerated(company, billed, total_with(ledger, lines, id, :matched))
+    :warehouse => not is_excess_tolerated(company, billed, covered(line, billed, matched, used))
     :buyer => not is_excess_tolerated(company, billed, line.ordered.units)
       or not is_price_tolerated(
         company,
@@ -394,41 +404,50 @@ fn has_same_packs(line: Line, ordered: OrderLine) -> Bool {
 }
 
 // Returns a note for each tolerance that these lines take a running total outside.
-fn tolerance_notes(catalog: Catalog, ledger: Ledger, lines: [Line]) -> List<Note> {
+fn tolerance_notes(
+  catalog: Catalog,
+  ledger: Ledger,
+  replaced: Version?,
+  lines: [Line],
+) -> List<Note> {
   claim result.is_empty() == every line in lines {
     if line.matched is some(matched) {
-      is_tolerated_with(catalog, ledger, lines, matched.order_line)
+      is_tolerated_with(catalog, ledger, replaced, lines, matched.order_line)
     }
   }
 
   claim every to: Recipient {
     tells(result, to) == any line in lines {
-      line.matched is some(matched) and has_to_act(catalog, ledger, lines, matched.order_line, to)
+      line.matched is some(matched)
+        and has_to_act(catalog, ledger, replaced, lines, matched.order_line, to)
     }
   }
 
   var own = RunningTotals.new(), judged = Set<OrderLineId>(), found = List<Note>()
   own.add_all(lines)
+  var left = Pool.new(ledger, replaced)
+  left.set_aside(lines)
   for at, line in lines {
     invariant found.is_empty() == every done in lines[..at] {
       if done.matched is some(matched) {
-        is_tolerated_with(catalog, ledger, lines, matched.order_line)
+        is_tolerated_with(catalog, ledger, replaced, lines, matched.order_line)
       }
     }
 
     invariant if found.is_empty() {
-      every id in judged { is_tolerated_with(catalog, ledger, lines, id) }
+      every id in judged { is_tolerated_with(catalog, ledger, replaced, lines, id) }
     }
 
     invariant every to: Recipient {
       tells(found, to) == any done in lines[..at] {
-        done.matched is some(matched) and has_to_act(catalog, ledger, lines, matched.order_line, to)
+        done.matched is some(matched)
+          and has_to_act(catalog, ledger, replaced, lines, matched.order_line, to)
       }
     }
 
     invariant every to: Recipient {
       every id in judged {
-        if has_to_act(catalog, ledger, lines, id, to) { tells(found, to) }
+        if has_to_act(catalog, ledger, replaced, lines, id, to) { tells(found, to) }
       }
     }
 
@@ -437,7 +456,7 @@ fn tolerance_notes(catalog: Catalog, ledger: Ledger, lines: [Line]) -> List<Note
 
     order_line = catalog.order_line(id)
     company = catalog.company_of(id)
-    running = ledger.ready_totals.of(id).plus(own.of(id))
+    running = left.as_received(order_line, ledger.ready_totals.of(id).plus(own.of(id)))
     found.append(notes.about_total(company, order_line, own.of(id), running))
   }
 

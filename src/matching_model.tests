@@ -108,13 +108,23 @@ fn Order.value(self, grams: Int) -> Int { grams * @price * 100 / @bag }
 
 fn to_grosze(value: Int) -> Int { (value + 50_000) / 100_000 }
 
+fn grams_taken(lines: [ModelLine]) -> Int { lines.sum(line => line.taken.sum(part => part.1)) }
+
 // Who has to hear about this running total.
-fn Model.complaints(self, at: Size, running: [ModelLine]) -> List<(Recipient, Text)> {
+fn Model.complaints(
+  self,
+  at: Size,
+  running: [ModelLine],
+  held: [ModelLine],
+) -> List<(Recipient, Text)> {
   limits = @limits.get(@orders[at].id.company) else panic("each company has limits")
   grams = running.sum(line => line.grams)
   worth = to_grosze(running.sum(line => line.value))
   difference = (running.sum(line => line.grosze) - worth).abs()
-  received = running.sum(line => line.taken.sum(part => part.1))
+
+  // If there isn't enough for both, the running total keeps what it took before held invoices do.
+  arrived = @orders[at].deliveries.sum(each => each.grams)
+  received = max(arrived - grams_taken(held), min(arrived, grams_taken(running)))
   var told = List<(Recipient, Text)>()
   if difference > limits.price_limit or difference * 100 > worth * limits.price_percent {
     told.push((:buyer, "B"))
@@ -135,7 +145,8 @@ fn Model.judge(self, bill: ModelInvoice) -> ModelInvoice {
   }
 
   for at in Set.of(own.map(line => line.order)) {
-    told.append(@complaints(at, (ready + own).filter(line => line.order == at)))
+    running = (ready + own).filter(line => line.order == at)
+    told.append(@complaints(at, running, held.filter(line => line.order == at)))
   }
 
   ModelInvoice { ..bill, status: if told.is_empty() { :ready } else { :held }, lines, told }

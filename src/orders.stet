@@ -39,6 +39,10 @@ pub data OrderLine {
 // Returns the form in which the code of a company, a supplier, an order or a unit is compared.
 pub fn code(keyed: Str) -> Text { unicode.nfc(unicode.upper(unicode.trim(keyed))) }
 
+pub fn OrderLine.total_received(self) -> Quantity {
+  @receipts.sum(receipt => Quantity(receipt.quantity))
+}
+
 pub fn OrderLine.pack(self, unit: Str) -> Pack? {
   claim (result is not none) == @packs.any(pack => pack.unit == unit)
 

@@ -4,6 +4,7 @@ import ./invoice { Allocation, Line, Version }
 import ./ledger { Ledger }
 import ./orders { OrderLine, Receipt }
 import ./tallies { Source, Usage, drawn_by, used_by_all }
+import ./tolerance { Totals }
 
 // `changes` has what this invoice has taken so far, less what its last version had.
 pub type Pool { saved: read Usage, changes: Usage }
@@ -49,8 +50,7 @@ pub fn Pool.set_aside(edit self, lines: [Line]) { @changes.add_all(lines) }
 pub fn Pool.free(self, line: OrderLine) -> Quantity {
   claim result.units == received(line, none) - @used(Source { order_line: line.id, receipt: none })
 
-  line.receipts.sum(receipt => Quantity(receipt.quantity))
-    - @matched(Source { order_line: line.id, receipt: none })
+  line.total_received() - @matched(Source { order_line: line.id, receipt: none })
 }
 
 pub fn Pool.free_in(self, line: OrderLine, receipt: Receipt) -> Quantity {
@@ -64,6 +64,27 @@ pub spec fn received(line: OrderLine, number: Text?) -> Int {
   } else {
     0
   })
+}
+
+// Returns the line's running total, with `matched` as what has a receipt today. Since the earlier
+// invoices were saved, the warehouse may have withdrawn their receipts, or got what they lacked.
+// The total's own lines have to be set aside already.
+pub fn Pool.as_received(self, line: OrderLine, running: Totals) -> Totals {
+  claim result == Totals { ..running, matched: result.matched }
+  claim result.matched.units
+    == covered(line, running.billed.units, running.matched.units, @used(Source {
+      order_line: line.id,
+      receipt: none,
+    }))
+
+  available = min(line.total_received(), running.matched + max(@free(line), 0))
+  Totals { ..running, matched: min(running.billed, available) }
+}
+
+// How much of a billed quantity has a receipt, counting those that no invoice has `used`.
+pub spec fn covered(line: OrderLine, billed: Int, matched: Int, used: Int) -> Int {
+  arrived = received(line, none)
+  min(billed, min(arrived, max(matched, arrived - (used - matched))))
 }
 
 // Takes up to `wanted` from the line's receipts. Suppliers usually bill one delivery at a time, so

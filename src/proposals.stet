@@ -56,7 +56,7 @@ pub fn propose(
     if not item.words().all(word => searched.contains(word)) { continue }
 
     free = pool.free(line)
-    still_to_come = line.ordered - line.receipts.sum(receipt => Quantity(receipt.quantity))
+    still_to_come = line.ordered - line.total_received()
     var doubts = Doubts {
       is_other_item_code: unicode.name_key(line.item) != item,
       is_other_order: id.order != header.order,

@@ -103,6 +103,8 @@ pub spec fn added_by(line: Line, order_line: OrderLineId, figure: Figure) -> Int
 }
 
 pub spec fn added_by_all(lines: [Line], order_line: OrderLineId, figure: Figure) -> Int {
+  claim result >= 0
+
   lines.sum(line => added_by(line, order_line, figure))
 }
 
