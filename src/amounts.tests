@@ -6,6 +6,10 @@ test "an amount that could be misread is refused" {
   expect read_amount(each("", ".", "1,234.50", "1.234", "-5", "1e3", "12 zł")) is none
 }
 
+test "a round number of thousands isn't taken for a thousandth of itself" {
+  expect read_amount(each("12.000", "12,000", "1.250")) is none
+}
+
 test "the limits" {
   expect read_amount("0") == some(0) and read_amount("9999999999.99") is not none
   expect read_amount("10000000000") is none
