@@ -10,6 +10,13 @@ test "a round number of thousands isn't taken for a thousandth of itself" {
   expect read_amount(each("12.000", "12,000", "1.250")) is none
 }
 
+test "however its thousands are marked, an amount is read right or refused" (tens: u16) {
+  (group, decimals) = (each(".", ",", " ", ""), each("", ".00", ",00"))
+  whole = Int(tens) * 10
+  found = read_amount("{whole.with_commas().replace(",", group)}{decimals}")
+  expect found?.units == whole * 100 or (found is none and group is "." | ",")
+}
+
 test "the limits" {
   expect read_amount("0") == some(0) and read_amount("9999999999.99") is not none
   expect read_amount("10000000000") is none
