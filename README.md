@@ -24,7 +24,7 @@ To start again, delete demo/invoices.
 | Ctrl-D | Delete the line, or in the list, cancel a held invoice |
 | Ctrl-X, Ctrl-Q | Discard what's keyed, or quit |
 
-A comma in a keyed number is a decimal mark. Amounts are below 10 billion, and quantities below a billion.
+A comma or a point in a keyed number is a decimal mark, so a quantity of 1.000 is one, and an amount of 1.000 is refused. Amounts are below 10 billion, and quantities below a billion.
 
 ## The folder
 Export four CSV files into it, in UTF-8, like those in demo/. They may also have semicolons and decimal commas. They're read again as each header is keyed, and before each save.

@@ -24,16 +24,19 @@ pub type Percent = Hundredths where 0 <= it <= 100
 pub const amount_rule = "Key an amount such as 1234.50 or 1 234,50, from 0 to 9 999 999 999.99."
 pub const quantity_rule = "Key a quantity above 0 and below a billion, with up to three decimals."
 
-pub fn read_amount(keyed: Str) -> Amount? { Amount.of(try read_decimal<Money>(keyed)) }
+pub fn read_amount(keyed: Str) -> Amount? { Amount.of(try read_decimal<Money>(keyed, 2)) }
 
 pub fn read_quantity(keyed: Str) -> LineQuantity? {
-  LineQuantity.of(try read_decimal<Quantity>(keyed))
+  LineQuantity.of(try read_decimal<Quantity>(keyed, 3))
 }
 
 // Takes 1 234,50 as well as 1234.50. A comma is always a decimal mark, as it is in Poland.
-fn read_decimal<D: Decimal>(keyed: Str) -> D? {
+fn read_decimal<D: Decimal>(keyed: Str, max_decimals: Size) -> D? {
   plain = keyed.replace(" ", "").replace("\u{a0}", "").replace(",", ".")
   if not plain.bytes.all(byte => byte.is_digit() or byte == '.') { return none }
+
+  // `D.read` drops extra zeros, but an amount of 12.000 probably means twelve thousand.
+  if plain.cut('.') is (_, some(decimals)) and decimals.size > max_decimals { return none }
   D.read(plain)
 }
 
