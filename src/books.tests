@@ -176,6 +176,28 @@ test "nothing is saved while an export is broken, or the disk is full" {
   expect books.ledger.invoices.is_empty()
 }
 
+test "a clerk isn't kept waiting by another who is stuck in the middle of a save" {
+  io.make_folders("demo/invoices")
+  start = Clock.monotonic()
+  _ = tasks.map_index(2, at => {
+    if at == 0 {
+      io.save_with(first_file, _ => {
+        _ = tasks.sleep(1h)
+        fail io.error(first_file, :full)
+      }) catch _ {}
+    } else {
+      _ = tasks.sleep(1s)
+      var books = Books.open("demo")
+      expect books.enter(cartons("A", 1, 60)) fails :unwritable(_)
+      expect Clock.monotonic() - start < 10s
+      _ = tasks.sleep(1h)
+      expect books.enter(cartons("A", 1, 60)) == 1
+    }
+
+    at
+  })
+}
+
 // Returns whether the clerk was told that it's saved.
 fn enter_alone(draft: Draft) -> Bool {
   var books = Books.open("demo") catch _ { return false }
