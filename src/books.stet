@@ -2,7 +2,7 @@
 //
 // Those files are numbered from 1, and are never changed. A clerk reads them all and then creates
 // the next, which fails if another clerk has just done so. So every save is matched against all of
-// the earlier ones, with no lock to wait for.
+// the earlier ones.
 import io
 import json
 import ./amounts { money_text }
@@ -14,6 +14,9 @@ import ./ledger { Ledger, Refusal, is_recorded, number_key, ready_total, used_by
 import ./matching { Draft, arrived, is_tolerated, is_tolerated_with, match_invoice }
 import ./orders { OrderLineId }
 import ./tallies { Figure, Source, only_matched_lines_add, used_by_all }
+
+// How long a save waits for another clerk's to finish. The screen is frozen meanwhile.
+const max_wait = 5s
 
 pub type Books {
   folder: Path,
@@ -264,8 +267,12 @@ fn Books.append(edit self, invoice: Invoice) {
 fn Books.write_next_file(self, file: [u8]) {
   @check_last_file()
   io.make_folders("{@folder}/invoices") catch e { fail Problem.unwritable(e.unquoted()) }
-  io.save_new("{@folder}/invoices/{file_name(@files_read + 1)}", file) catch e {
+  io.save_new("{@folder}/invoices/{file_name(@files_read + 1)}", file, wait: max_wait) catch e {
     if e.reason is :exists { fail Overtaken {} }
+    if e.reason is :busy {
+      fail Problem.unwritable("another clerk's save hasn't finished.")
+    }
+
     fail Problem.unwritable(e.unquoted())
   }
 }
