@@ -65,6 +65,22 @@ test "after a failed save, the invoice is still there to save again" {
   expect clerk.press("{save}\r").contains("saved as invoice #1")
 }
 
+test "a clerk isn't told that a save failed when the invoice is in the folder" {
+  io.make_folders("demo/invoices")
+  var were_doubtful = 0
+  for good_syncs in 0..6 {
+    var clerk = with_line("FV/{good_syncs}", "1", "60")
+    before = saved().size
+    Fs.syncs_before_failure = good_syncs
+    screen = clerk.press("{save}\r")
+    Fs.syncs_before_failure = none
+    expect screen.contains("The save failed") == (saved().size == before)
+    if screen.contains("may have been saved") { were_doubtful += 1 }
+  }
+
+  expect were_doubtful > 0
+}
+
 test "an order that leaves the export while it's being keyed holds the invoice" {
   var clerk = with_line("FV/1", "1", "60")
   io.save("demo/orders.csv", io.read_text("demo/orders.csv").replace("4501", "4502"))
