@@ -198,6 +198,27 @@ test "a clerk isn't kept waiting by another who is stuck in the middle of a save
   })
 }
 
+test "whatever the disk does, a save or a cancel that's said to have failed has written nothing" {
+  var books = Books.open("demo")
+  _ = books.enter(cartons("A", 1, 99))
+  is_cancel = each(true, false)
+  message = simulate(() => {
+    {
+      if is_cancel {
+        books.cancel(Version { id: 1, revision: 1 })
+      } else {
+        _ = books.enter(cartons("B", 1, 60))
+      }
+    } catch problem {
+      return problem.message()
+    }
+
+    Text()
+  })
+
+  expect message.contains("may have been saved") or message.is_empty() == (statuses() != [:held])
+}
+
 // Returns whether the clerk was told that it's saved.
 fn enter_alone(draft: Draft) -> Bool {
   var books = Books.open("demo") catch _ { return false }
