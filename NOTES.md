@@ -29,7 +29,7 @@
 - While a held or ready invoice is matched to an order line, its base unit is fixed, and so is the size of each pack that the invoice's receipts were counted in. If the export changes one, other invoices for that line are held, so a new carton needs a new name or a new order line. A held invoice lets go of the old units when it's saved again or canceled. A file that doesn't say what its receipts were counted in fixes the pack that it was billed in.
 - Proposals are ranked by the exact item code, then the order that the invoice names, a unit that converts, not being fully billed, a price within tolerance, enough free receipts, and the closest price. Ties go to the earlier row of orders.csv.
 - A save is refused unless the lines add up to the keyed net total. If the match has changed since the clerk reviewed it, nothing is saved until they've reviewed the new one.
-- A save waits 5 seconds for another clerk's to finish. Then it fails, and the invoice stays in the form.
+- A save waits 5 seconds for another clerk's to finish. Then it fails, and the invoice stays in the form. If a write fails and its file may be there all the same, the clerk is told to look in the list.
 - If a file in invoices/ is damaged, or is missing from the sequence, the program says so and won't start. Any change to a file's bytes is damage, even to its line ends. A program that's running won't save if that has happened to the last file that it read, or to a later one. It doesn't read the earlier ones again.
 - Files from before checksums are still read, and are refused only if they can't have been saved as they are. The next save's checksum covers them too. From then on every new file needs one, so a build from before checksums can't use the folder.
 - An invoice that's only partly keyed isn't saved anywhere. Ctrl-Q and Ctrl-C ask before dropping it, and a signal doesn't.

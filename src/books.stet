@@ -39,8 +39,9 @@ pub type Books {
 
 pub type Problem =
   | unreadable(Text)
-  // The file may be there all the same.
   | unwritable(Text)
+  // The write failed, but the file may be there all the same.
+  | unconfirmed(Text)
   | refused(Refusal)
   | no_lines
   // The lines don't add up to the total.
@@ -267,10 +268,13 @@ fn Books.append(edit self, invoice: Invoice) {
 fn Books.write_next_file(self, file: [u8]) {
   @check_last_file()
   io.make_folders("{@folder}/invoices") catch e { fail Problem.unwritable(e.unquoted()) }
-  io.save_new("{@folder}/invoices/{file_name(@files_read + 1)}", file, wait: max_wait) catch e {
+  path: Path = "{@folder}/invoices/{file_name(@files_read + 1)}"
+  io.save_new(path, file, wait: max_wait) catch e {
     if e.reason is :exists { fail Overtaken {} }
+    may_be_there = io.exists(path) catch _ { true }
+    if may_be_there { fail Problem.unconfirmed(e.unquoted()) }
     if e.reason is :busy {
-      fail Problem.unwritable("another clerk's save hasn't finished.")
+      fail Problem.unwritable("the folder is busy, perhaps with another clerk's save.")
     }
 
     fail Problem.unwritable(e.unquoted())
@@ -364,6 +368,7 @@ pub fn Problem.message(self) -> Text {
   match self {
     :unreadable(reason) => reason
     :unwritable(reason) => "The save failed: {reason}"
+    :unconfirmed(reason) => "It may have been saved, so look in the list (Ctrl-O). {reason}"
     :refused(:repeated(id, first)) => "Repeated number: invoice #{id} is {first.number}, dated {first.date}, for {money_text(first.total)} at {first.company}."
     :refused(:out_of_date) => "Another clerk has changed this invoice since you opened it."
     :no_lines => "The invoice has no lines."
