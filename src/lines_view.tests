@@ -1,5 +1,5 @@
 import io
-import ./clerk { Clerk, delete, down, erase, escape, page_up, save }
+import ./clerk { Clerk, delete, down, erase, escape, list, page_up, save }
 import ./samples { demo_disk }
 
 with Fs, Disk, FileInfo, FileControl = demo_disk()
@@ -60,4 +60,15 @@ test "the header can be corrected without losing the lines" {
   var clerk = started()
   expect clerk.press("paper\r1\r\r60\r{escape}").contains("Invoice number")
   expect clerk.press("{erase}60\r").contains("Keyed 60.00 of 60.00")
+}
+
+test "a line keeps its order line when it's corrected after the description has changed" {
+  var clerk = started()
+  _ = clerk.press("paper\r40\r\r3000\r{save}\r")
+  chosen = copy clerk.app.books.ledger.invoices[0].lines[0].keyed.order_line
+  io.save("demo/orders.csv", io.read_text("demo/orders.csv").replace("Paper", "Papier"))
+  _ = clerk.press("{list}\r{page_up}\r{erase}48\r\r\r")
+  expect chosen is not none
+    and clerk.app.lines is some(form)
+    and form.draft.lines[0].order_line == chosen
 }
