@@ -62,3 +62,13 @@ test "an earlier line is corrected in its place, or removed" {
   form.remove(books)
   expect form.draft.lines == [keyed_paper(2, "CTN", 120)]
 }
+
+test "going through a line changes nothing, whatever its item and order line" (words: Text) {
+  books = Books.open("demo")
+  order_line = books.catalog.lines_between("VIS", "PAP").get(each(0..5))
+  line = KeyedLine { ..keyed_paper(1.5, "CTN", 1200), item: unicode.trim("a{words}"), order_line }
+  var form = form_with(books, [line])
+  form.go_to(books, 0)
+  form.accept(books)
+  expect form.draft.lines == [line]
+}
