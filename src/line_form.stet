@@ -54,6 +54,7 @@ pub fn LineForm.clues(self) -> Clues {
     quantity: read_quantity(@fields.quantity),
     unit: code(@fields.unit),
     amount: read_amount(@fields.amount),
+    picked: if @choice is :picked(id) { id } else { none },
   }
 }
 

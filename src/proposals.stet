@@ -16,6 +16,8 @@ pub data Clues {
   quantity: LineQuantity? = none,
   unit: Text = "",
   amount: Amount? = none,
+  // The order line that the clerk has chosen, which may have been reworded since.
+  picked: OrderLineId? = none,
 }
 
 // `free` is how much has arrived and isn't matched, in the base unit.
@@ -38,8 +40,8 @@ pub fn Clues.unit_for(self, line: OrderLine) -> Str {
   if @unit.is_empty() { line.priced_pack.unit } else { @unit }
 }
 
-// Lists the lines whose item code or description has every keyed word. Ties stay in the file's
-// order.
+// Lists the picked line, and those whose item code or description has every keyed word. Ties stay
+// in the file's order.
 pub fn propose(
   catalog: Catalog,
   ledger: Ledger,
@@ -53,7 +55,9 @@ pub fn propose(
   for id in catalog.lines_between(header.company, header.supplier) {
     line = catalog.order_line(id)
     searched = unicode.name_key("{line.item} {line.description}")
-    if not item.words().all(word => searched.contains(word)) { continue }
+    if clues.picked != some(id) and not item.words().all(word => searched.contains(word)) {
+      continue
+    }
 
     free = pool.free(line)
     still_to_come = line.ordered - line.total_received()
