@@ -40,3 +40,11 @@ test "a supplier that was exported after the start is accepted" {
   io.append_lines("demo/suppliers.csv", "NOW,Nowy Dostawca\n")
   expect clerk.press("now\r").contains("Nowy Dostawca") and clerk.focus() == "number"
 }
+
+test "a new supplier's code isn't taken for another that begins the same way" {
+  var clerk = Clerk.new()
+  _ = clerk.press("vis\r")
+  io.append_lines("demo/suppliers.csv", "PA,Pan Adam\n")
+  _ = clerk.press("pa\r")
+  expect clerk.app.header.supplier == "PA"
+}
