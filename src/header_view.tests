@@ -48,3 +48,18 @@ test "a new supplier's code isn't taken for another that begins the same way" {
   _ = clerk.press("pa\r")
   expect clerk.app.header.supplier == "PA"
 }
+
+test "a code means its own company or supplier, whenever it's exported, unless another is chosen" {
+  var clerk = Clerk.new()
+  (before, file, other_cells) =
+    each(("", "companies", "New,PLN,0,0,0"), ("vis\r", "suppliers", "New"))
+  (keyed, choice) = (each("S", "A", "O", "P", "."), each("", down))
+  _ = clerk.press("{before}{keyed}{choice}")
+  field: Field = if before.is_empty() { :company } else { :supplier }
+  offered = clerk.app.header.suggestions(clerk.app.books.catalog, field)
+  expected = if choice == down and offered.size > 1 { offered[1].code } else { Text(keyed) }
+
+  io.append_lines("demo/{file}.csv", "{keyed},{other_cells}\n")
+  _ = clerk.press("\r")
+  expect clerk.app.header.text(field) == expected
+}
