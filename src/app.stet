@@ -40,12 +40,16 @@ pub data App {
 
 // Enter checks a field and moves on, and in the last field it accepts the header.
 pub fn App.enter_header_field(edit self, field: Field) {
-  if @header.suggestions(@books.catalog, field).get(@suggestion) is some(chosen) {
-    @header.text(field) = chosen.code
+  var offered = @header.suggestions(@books.catalog, field)
+  if not @refresh() { return }
+
+  // A code that has only just been exported wasn't there to be offered.
+  if @suggestion == 0 and @header.is_known_code(@books.catalog, field) {
+    offered = @header.suggestions(@books.catalog, field)
   }
 
+  if offered.get(@suggestion) is some(chosen) { @header.text(field) = chosen.code }
   @suggestion = 0
-  if not @refresh() { return }
   {
     @header.check(@books, field)
     if Field.all.get(Int(field) + 1) is some(next) {

@@ -79,14 +79,20 @@ pub fn HeaderForm.suggestions(self, catalog: Catalog, field: Field) -> List<Sugg
     .sorted_by(each => each.code != keyed_code)
 }
 
+// Whether the field's text is the code of a company or a supplier.
+pub fn HeaderForm.is_known_code(self, catalog: Catalog, field: Field) -> Bool {
+  match field {
+    :company => catalog.companies.has(code(@company))
+    :supplier => catalog.suppliers.has(code(@supplier))
+    :number | :date | :order | :total => false
+  }
+}
+
 // Fails if the field is wrong, so that a repeated number is caught before any more is keyed.
 pub fn HeaderForm.check(self, books: Books, field: Field) {
   match field {
-    :company => if not books.catalog.companies.has(code(@company)) {
-      refuse(field, "There's no such company.")
-    }
-    :supplier => if not books.catalog.suppliers.has(code(@supplier)) {
-      refuse(field, "There's no such supplier.")
+    :company | :supplier => if not @is_known_code(books.catalog, field) {
+      refuse(field, "There's no such {field.name}.")
     }
     :number => @check_number(books)
     :date => _ = @read_date()
