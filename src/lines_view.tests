@@ -72,3 +72,19 @@ test "a line keeps its order line when it's corrected after the description has 
     and clerk.app.lines is some(form)
     and form.draft.lines[0].order_line == chosen
 }
+
+test "two orders with long numbers can be told apart" {
+  io.save("demo/orders.csv", io.read_text("demo/orders.csv").replace(",45", ",ZAM/2026/12/45"))
+  var clerk = started()
+  screen = clerk.press("paper")
+  expect screen.contains("ZAM/2026/12/4501/1") and screen.contains("ZAM/2026/12/4517/1")
+}
+
+test "a fourth partial delivery can be seen as the line is keyed" {
+  for number in 1..=2 {
+    io.append_lines("demo/receipts.csv", "VIS,4501,1,PZ/2026/12/000{number},2026-12-20,10,PCS\n")
+  }
+
+  var clerk = started()
+  expect clerk.press("paper\r74\r\r4440").contains("PZ/2026/12/0002")
+}
