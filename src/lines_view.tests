@@ -1,5 +1,5 @@
 import io
-import ./clerk { Clerk, delete, down, erase, escape, list, page_up, save }
+import ./clerk { Clerk, delete, down, erase, escape, list, page_down, page_up, save }
 import ./samples { demo_disk }
 
 with Fs, Disk, FileInfo, FileControl = demo_disk()
@@ -87,4 +87,37 @@ test "a fourth partial delivery can be seen as the line is keyed" {
 
   var clerk = started()
   expect clerk.press("paper\r74\r\r4440").contains("PZ/2026/12/0002")
+}
+
+test "a line's order and figures are shown whole, up to millions" {
+  (prefix, pieces, amount) =
+    (each("", "45000", "ZAM/2026/12/"), each(1, 98_765, 654_321), each(1, 9_876_543))
+  io.save("demo/orders.csv", io.read_text("demo/orders.csv").replace(",45", ",{prefix}45"))
+  var clerk = started()
+  screen = clerk.press("LBL\r{pieces}\r\r{amount}\r")
+  line = clerk.app.lines?.matched.lines.first() else panic("the line was accepted")
+  matched = line.matched else panic("the line is matched")
+  row = screen.lines()[2]
+  expect row.contains("{prefix}4517/2") and row.contains(money_text(line.keyed.amount))
+  expect row.contains(signed(matched.totals(line.keyed.amount).price_difference()))
+
+  // None have arrived, so it's also the quantity that has no receipt.
+  expect row.count("{quantity_text(line.keyed.quantity)} PCS") == 2
+}
+
+test "every receipt can be seen before the invoice is saved, however many there are" {
+  count = each(1, 5, 90)
+  numbers = List.filled_by(count, at => "PZ/2026/{at.zero_pad(3)}")
+  for number in numbers {
+    io.append_lines("demo/receipts.csv", "VIS,4517,2,{number},2026-12-20,1,PCS\n")
+  }
+
+  var clerk = started()
+  keying = clerk.press("LBL\r{count}\r\r3000")
+  expect keying.contains("ok   No receipt") and keying.contains("HOLD Price diff")
+
+  var seen = clerk.press("\r{save}")
+  for _ in 0..3 { seen += clerk.press(page_down) }
+  expect numbers.filter(number => not seen.contains(number)) == []
+  expect clerk.press("\r").contains("is saved as")
 }
