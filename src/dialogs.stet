@@ -3,7 +3,7 @@ import extra/term_ui as ui
 import ./amounts { money_text }
 import ./app { App }
 import ./invoice { Invoice }
-import ./parts { show_keys, show_note, status_style }
+import ./parts { show_keys, show_lines, show_note, status_style }
 
 pub fn show(edit app: App) {
   dialog = app.dialog else return
@@ -25,9 +25,10 @@ fn review(edit app: App, reviewed: Invoice) {
     edit form = app.lines else return
     is_entered =
       ui.text_input("remark", edit form.draft.remark, placeholder: "Add a remark, if you like")
+    show_keys("Enter save   Esc back   PgUp/PgDn scroll")
     if reviewed.status is :ready { ui.text("Once it's saved, it can't be changed or canceled.") }
     for note in reviewed.notes { show_note(note) }
-    show_keys("Enter save   Esc back")
+    ui.column(() => show_lines(reviewed.lines))
     if is_entered { app.save(reviewed) }
     if ui.is_pressed(:escape) { app.dialog = none }
   })

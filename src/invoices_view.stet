@@ -1,11 +1,10 @@
 // The list of saved invoices, with the notes and the matches of the one that's selected.
 import extra/term_ui as ui
 import extra/tui { Style }
-import ./amounts { money_text, quantity_text }
+import ./amounts { money_text }
 import ./app { App }
-import ./invoice { Invoice, Line }
-import ./notes { signed }
-import ./parts { receipts_text, show_note, status_style }
+import ./invoice { Invoice }
+import ./parts { show_lines, show_note, status_style }
 
 const columns = [
   ui.TableColumn { title: "#", width: :fixed(6), align: :right },
@@ -57,22 +56,5 @@ fn cell(saved: Invoice, column: Size) -> Text {
 fn details(saved: Invoice) {
   for note in saved.notes { show_note(note) }
   if not saved.remark.is_blank() { ui.text("Remark: {saved.remark}") }
-  for at, line in saved.lines {
-    ui.text("{at + 1}. {line_text(line)}", style: Style { color: :cyan })
-  }
-}
-
-fn line_text(line: Line) -> Text {
-  keyed = line.keyed
-  billed = "{keyed.item}, {quantity_text(keyed.quantity)} {keyed.unit}, {money_text(keyed.amount)}"
-  matched = line.matched else return "{billed}: not matched"
-  own = matched.totals(keyed.amount)
-  var text =
-    "{billed}: order {matched.order_line.label()} in {matched.base_unit}, {receipts_text(matched)}"
-  if own.quantity_difference() != 0 {
-    text.add(", {quantity_text(own.quantity_difference())} short")
-  }
-
-  if own.price_difference() != 0 { text.add(", price {signed(own.price_difference())}") }
-  text
+  show_lines(saved.lines)
 }

@@ -12,20 +12,20 @@ import ./parts { bad, good, muted, receipts_text, status_style }
 import ./tolerance { breaches, price_allowance, quantity_allowance }
 
 const line_columns = [
-  ui.TableColumn { title: "#", width: :fixed(3), align: :right },
+  ui.TableColumn { title: "#", width: :fit, align: :right },
   ui.TableColumn { title: "Item" },
-  ui.TableColumn { title: "Quantity", width: :fixed(12), align: :right },
-  ui.TableColumn { title: "Net amount", width: :fixed(13), align: :right },
-  ui.TableColumn { title: "Order", width: :fixed(13) },
-  ui.TableColumn { title: "Price diff", width: :fixed(10), align: :right },
-  ui.TableColumn { title: "No receipt", width: :fixed(10), align: :right },
+  ui.TableColumn { title: "Quantity", width: :fit, align: :right },
+  ui.TableColumn { title: "Net amount", width: :fit, align: :right },
+  ui.TableColumn { title: "Order", width: :fit },
+  ui.TableColumn { title: "Price diff", width: :fit, align: :right },
+  ui.TableColumn { title: "No receipt", width: :fit, align: :right },
 ]
 
 const proposal_columns = [
-  ui.TableColumn { title: "Order line", width: :fixed(13) },
+  ui.TableColumn { title: "Order line", width: :fit },
   ui.TableColumn { title: "Ordered item" },
-  ui.TableColumn { title: "Price", width: :fixed(15), align: :right },
-  ui.TableColumn { title: "Free to match", width: :fixed(14), align: :right },
+  ui.TableColumn { title: "Price", width: :fit, align: :right },
+  ui.TableColumn { title: "Free to match", width: :fit, align: :right },
 ]
 
 // Returns true when Enter is pressed in the line's last field.
@@ -53,12 +53,12 @@ pub fn show(edit form: LineForm, books: Books) -> Bool {
 
   var is_entered = false
   title = "Line {form.position + 1} · Up/Down: order line · PgUp/PgDn: other lines"
-  ui.panel(title, height: :fixed(14), () => {
+  ui.panel(title, height: :fixed(15), () => {
     is_entered = fields(edit form, books)
     ui.separator()
     proposal_table(edit form, books)
     ui.separator()
-    ui.column(height: :fixed(4), () => explanation(form, books))
+    ui.column(height: :fixed(5), () => explanation(form, books))
   })
 
   summary(form, books)
@@ -167,9 +167,13 @@ fn explanation(form: LineForm, books: Books) {
     " = {quantity_text(outlook.matched.quantity)} {line.base_unit}"
   }
 
-  ui.label(
-    "{quantity_text(count)} {unit}{converted}: {receipts_text(outlook.matched)}",
-    style: Style { color: :cyan },
+  // If they don't fit here, the review has them all.
+  ui.column(
+    height: :at_most(2),
+    () => ui.text(
+      "{quantity_text(count)} {unit}{converted}: {receipts_text(outlook.matched)}",
+      style: Style { color: :cyan },
+    ),
   )
   differences(books, line, outlook, clues.amount)
 }

@@ -1,8 +1,9 @@
 // Styles and pieces that several screens use.
 import extra/term_ui as ui
 import extra/tui { Run, Style }
-import ./amounts { quantity_text }
-import ./invoice { Match, Note, Status }
+import ./amounts { money_text, quantity_text }
+import ./invoice { Line, Match, Note, Status }
+import ./notes { signed }
 
 pub const muted = Style { dim: true }
 pub const good = Style { color: :green }
@@ -24,6 +25,27 @@ pub fn show_note(note: Note) {
     Run { text: "{note.to.label} {note.name}: ", style: Style { bold: true } },
     Run { text: note.text },
   ])
+}
+
+pub fn show_lines(lines: [Line]) {
+  for at, line in lines {
+    ui.text("{at + 1}. {line_text(line)}", style: Style { color: :cyan })
+  }
+}
+
+fn line_text(line: Line) -> Text {
+  keyed = line.keyed
+  billed = "{keyed.item}, {quantity_text(keyed.quantity)} {keyed.unit}, {money_text(keyed.amount)}"
+  matched = line.matched else return "{billed}: not matched"
+  own = matched.totals(keyed.amount)
+  var text =
+    "{billed}: order {matched.order_line.label()} in {matched.base_unit}, {receipts_text(matched)}"
+  if own.quantity_difference() != 0 {
+    text.add(", {quantity_text(own.quantity_difference())} short")
+  }
+
+  if own.price_difference() != 0 { text.add(", price {signed(own.price_difference())}") }
+  text
 }
 
 // The library's own list of keys is too long for 80 columns.
