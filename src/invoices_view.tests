@@ -39,6 +39,15 @@ test "invoices are found by number, status or who has to act" {
   expect clerk.app.listed == ids
 }
 
+fn is_found_by_its_number(number: Str) -> Bool {
+  var clerk = Clerk.new()
+  _ = clerk.start(number, "60")
+  _ = clerk.press("paper\r1\r\r60\r{save}\r{list}{number}")
+  clerk.app.listed == [1]
+}
+
+test "a number that begins with # is found" { expect is_found_by_its_number("#77") }
+
 test "a held invoice is reopened and saved as ready once the goods arrive" {
   var clerk = with_invoices()
   io.append_lines("demo/receipts.csv", "VIS,4501,1,PZ-130,2027-01-06,30,CTN\n")
