@@ -48,6 +48,13 @@ fn is_found_by_its_number(number: Str) -> Bool {
 
 test "a number that begins with # is found" { expect is_found_by_its_number("#77") }
 
+test "so is one with any punctuation, anywhere" {
+  mark = each("#", "/", ".", "–")
+  expect is_found_by_its_number(
+    each("{mark}77", "FV {mark}77", "FV {mark} 77", "FV{mark}77", "77{mark}")
+  )
+}
+
 test "a held invoice is reopened and saved as ready once the goods arrive" {
   var clerk = with_invoices()
   io.append_lines("demo/receipts.csv", "VIS,4501,1,PZ-130,2027-01-06,30,CTN\n")
