@@ -15,12 +15,16 @@ pub fn find(ledger: Ledger, query: Str) -> List<Int> {
   ids
 }
 
-// `number` is the word without its punctuation.
+// `number` is the word without its punctuation. One that has nothing else rules out no invoice.
 fn has_word(saved: Invoice, word: Str, number: Str) -> Bool {
-  if word.starts_with("#") { return word == "#{saved.version.id}" }
+  if number.is_empty() { return true }
   header = saved.header
+  if word.starts_with("#") {
+    return word == "#{saved.version.id}" or unicode.name_key(header.number).contains(word)
+  }
+
   recipients = saved.notes.map(note => "{note.to.label} {note.name}").join(" ")
   unicode.name_key(
     "{saved.status.name} {header.company} {header.supplier} {header.date} {recipients}"
-  ).contains(word) or (not number.is_empty() and invoice_number.key(header.number).contains(number))
+  ).contains(word) or invoice_number.key(header.number).contains(number)
 }
