@@ -7,6 +7,9 @@
 - **Can an invoice that's ready be taken back?** Here it can't, since the program doesn't know whether it has been paid. So one that an approver rejects keeps its receipts.
 - **Can a buyer accept a difference?** Only by changing the order, or the company's tolerances. There's no override in the form.
 - **What if the newest files in invoices/ are lost,** as when an old backup is restored? Nothing in the folder shows that, so a program that starts afterward goes on, and their receipts and numbers are free again. Catching it would take a count that's kept somewhere else.
+- **Are an order line's numbers ever changed, or used again?** Here a company, an order and a line number mean one order line for good. If the exports renumber a line, or move a matched receipt to another line, the same goods can be matched again. If a new order gets an old one's number, it starts with that one's totals. Catching either would take a permanent id for each row of the exports.
+- **Should a tighter price tolerance apply to what's ready already?** Here it does. If the earlier invoices' difference is beyond the new tolerance, even an invoice at the exact price is held.
+- **Should a program that's running stop if an earlier file in invoices/ is lost or damaged?** Here it goes on saving, rightly matched against what it had read, and the damage shows at the next start. Noticing sooner would take reading every file at each save.
 - **What about VAT, credit notes, returns and foreign currencies?** They're left out. Amounts are net, never negative, and in the company's currency.
 
 ## Rules that must always hold
@@ -33,4 +36,5 @@
 - If a file in invoices/ is damaged, or is missing from the sequence, the program says so and won't start. Any change to a file's bytes is damage, even to its line ends. A program that's running won't save if that has happened to the last file that it read, or to a later one. It doesn't read the earlier ones again.
 - Files from before checksums are still read, and are refused only if they can't have been saved as they are. The next save's checksum covers them too. From then on every new file needs one, so a build from before checksums can't use the folder.
 - An invoice that's only partly keyed isn't saved anywhere. Ctrl-Q and Ctrl-C ask before dropping it, and a signal doesn't.
+- In the list, #7 finds invoice 7 and any number that contains #7. A word that's only punctuation is ignored.
 - A held invoice stays held until a clerk reopens it and saves it again. It keeps its receipts meanwhile.

@@ -47,7 +47,7 @@ Tolerances apply to an order line's running total, which covers the invoices tha
 Each save adds a numbered JSON file to invoices/. The last file with an invoice's `version.id` has its current status and notes. Don't edit these files: each begins with a checksum, which is the CRC-32 of it and the earlier ones without that field. Nothing is sent to anyone, so buyers and warehouses find their notes there or in the list.
 
 ## What's proved
-These are about the orders, receipts and invoices that the program has read, and about calls that don't crash.
+These are about the orders, receipts and invoices that the program has read, and about calls that don't crash. They take the exports' word for which order line a receipt belongs to.
 - A save never matches more of a receipt than arrived, counting every held and ready invoice. The same goes for an order line's receipts together.
 - An invoice is ready just when all of its lines are matched, and each running total is within the tolerances. Otherwise it's held.
 - An invoice is never ready if the running total would bill more than has arrived, plus the tolerance, whatever has happened to the earlier invoices' receipts.
@@ -68,6 +68,7 @@ These checks are tested, and not proved.
 ## What's only tested
 - Reading the exports and what's keyed, ranking the proposals, the choice among free receipts, and the screens.
 - In an invoice number, accents, full-width characters and the case of letters beyond A to Z.
+- That a change to an order line's packs frees nothing that's matched. A file that doesn't record its receipts' packs is only covered for the pack that it was billed in.
 - Saving, correcting and canceling as a whole, against a plain model. It has two clerks, two companies, fractional quantities, repeated numbers, and changing receipts, orders and tolerances.
 - That clerks see each other's saves and none is lost, in a simulation with crashes, disk faults and power cuts. This needs a disk that can create a file only if its name is free, which some network shares can't.
 - Size, with four clerks, 20,000 invoices and 100,000 order lines. The program then starts in about a second, and takes about 250 MB.
