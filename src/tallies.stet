@@ -129,12 +129,7 @@ pub fn RunningTotals.add_all(edit self, lines: [Line]) {
       == figure_of((old self).of(id), figure) + added_by_all(lines, id, figure)
   }
 
-  for at, line in lines {
-    invariant every id: OrderLineId, figure: Figure {
-      figure_of(@of(id), figure)
-        == figure_of((old self).of(id), figure) + added_by_all(lines[..at], id, figure)
-    }
-
+  for line in lines {
     matched = line.matched else continue
     @by_order_line[matched.order_line] =
       @of(matched.order_line).plus(matched.totals(line.keyed.amount))
