@@ -56,12 +56,10 @@ fn has_possible_matches(ledger: Ledger, saved: Invoice) -> Bool {
       return false
     }
 
-    has_same_base_unit = ledger.all_other_lines(
-      matched.order_line,
-      saved.version,
-      other => other.matched?.base_unit == matched.base_unit,
-    )
-    if not has_same_base_unit { return false }
+    if ledger.base_unit(matched.order_line, saved.version) is some(unit)
+        and unit != matched.base_unit {
+      return false
+    }
   }
 
   true

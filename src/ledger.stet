@@ -104,6 +104,16 @@ pub fn Ledger.all_other_lines(
   })
 }
 
+// The base unit of those same lines, if there are any. They all have the same one.
+pub fn Ledger.base_unit(self, order_line: OrderLineId, replaced: Version?) -> Text? {
+  for place in try @places.get(order_line) {
+    line = @other_line_at(place, replaced) else continue
+    if line.is_matched_to(order_line) { return line.matched?.base_unit }
+  }
+
+  none
+}
+
 fn Ledger.other_line_at(self, place: Place, replaced: Version?) -> read Line? {
   other = try @invoices.get(place.invoice)
   if other.status == :canceled or replaced?.id == place.invoice + 1 { return none }
