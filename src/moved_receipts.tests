@@ -1,0 +1,133 @@
+// Rule 1 when the warehouse moves a receipt to another order line after it has been invoiced.
+import io
+import ./amounts { LineQuantity }
+import ./books { Books }
+import ./clerk { Clerk, delete, down, erase, escape, list, page_up, save }
+import ./invoice { Invoice, Status }
+import ./samples { demo_disk }
+
+with Fs, Disk, FileInfo, FileControl = demo_disk()
+
+fn change_receipts(from: Str, to: Str) {
+  text = io.read_text("demo/receipts.csv")
+  expect text.contains(from)
+  io.save("demo/receipts.csv", text.replace(from, to))
+}
+
+fn add_receipt(row: Str) { io.append_lines("demo/receipts.csv", "{row}\n") }
+
+fn remove_pz_121() { change_receipts("VIS,4517,1,PZ-121,2027-01-04,1,PAL\n", "") }
+
+fn move_pz_101() { change_receipts("4501,1,PZ-101", "4517,1,PZ-101") }
+
+fn saved(number: Str) -> Invoice {
+  Books.open("demo").ledger.invoices.first_where(each => each.header.number == number)
+    else panic("that invoice was saved")
+}
+
+// The status of an invoice that has one line, and what that took of each receipt.
+fn outcome(number: Str) -> (Status, List<(Text, LineQuantity)>) {
+  found = saved(number)
+  matched = found.lines[0].matched else panic("the line has an order line")
+  (found.status, matched.allocations.map(part => (part.receipt, part.quantity)))
+}
+
+fn Clerk.start_for(edit self, number: Str, order: Str, total: Str) {
+  _ = @press("{erase}vis\rpap\r{number}\r5.1.2027\r{order}\r{total}\r")
+}
+
+// Saves an invoice that has one line, which is counted in the order's unit.
+fn Clerk.bill(edit self, number: Str, order: Str, item: Str, count: Str, amount: Str) {
+  @start_for(number, order, amount)
+  expect @press("{item}\r{count}\r\r{amount}\r{save}\r").contains("is saved as")
+}
+
+fn Clerk.bill_a1(edit self, amount: Str = "2400") { @bill("A1", "4501", "paper", "40", amount) }
+
+fn Clerk.bill_a2(edit self) { @bill("A2", "4517", "paper", "40", "2500") }
+
+fn Clerk.save_again(edit self, number: Str) {
+  expect @press("{list}{erase}{number}\r{save}\r").contains("is saved as")
+}
+
+// A1 has all of PZ-101, which is now the only receipt of 4517/1.
+fn after_the_move(amount: Str = "2400") -> Clerk {
+  var clerk = Clerk.new()
+  remove_pz_121()
+  clerk.bill_a1(amount)
+  move_pz_101()
+  clerk
+}
+
+test "a receipt that's moved after it was invoiced isn't paid again" {
+  var clerk = after_the_move()
+  clerk.bill_a2()
+  expect outcome("A1") == (:ready, [("PZ-101", 200)]) and outcome("A2") == (:held, [])
+  expect saved("A2").notes is [note]
+    and (note.to, note.name) == (:warehouse, "Wieliczka")
+    and note.text.contains("no receipt for 200 PCS")
+    and note.text.contains("PZ-101")
+    and note.text.contains("4501/1")
+
+  clerk.bill("T1", "4501", "tape", "360", "1152")
+  expect outcome("T1") == (:ready, [("PZ-101", 360)])
+}
+
+test "it isn't shown as free, even after a restart, and its order line isn't taken as billed" {
+  _ = after_the_move()
+  var clerk = Clerk.new()
+  clerk.start_for("A2", "", "2500")
+  screen = clerk.press("paper\r40\r\r2500")
+  expect screen.lines().any(row => row.contains("4517/1") and row.contains(" 0 PCS"))
+  expect clerk.app.lines?.chosen()?.order == "4517" and screen.contains("HOLD No receipt 200 PCS")
+}
+
+test "the freeze ends when the line that lost it has enough again" {
+  var clerk = after_the_move()
+  clerk.bill_a2()
+  add_receipt("VIS,4501,1,PZ-130,2027-01-06,49,PCS")
+  clerk.save_again("A2")
+  expect outcome("A2") == (:held, [])
+
+  change_receipts("49,PCS", "50,PCS")
+  clerk.save_again("A2")
+  expect outcome("A2") == (:ready, [("PZ-101", 200)])
+}
+
+test "the other receipts of its new order line are used as usual" {
+  var clerk = Clerk.new()
+  clerk.bill_a1()
+  move_pz_101()
+  clerk.bill_a2()
+  expect outcome("A2") == (:ready, [("PZ-121", 200)])
+}
+
+test "a held invoice freezes a receipt too, until it's canceled" {
+  var clerk = after_the_move("2500")
+  clerk.bill_a2()
+  expect outcome("A1") == (:held, [("PZ-101", 200)]) and outcome("A2") == (:held, [])
+
+  expect clerk.press("{list}A1{delete}y{escape}").contains("Invoice number")
+  clerk.save_again("A2")
+  expect outcome("A2") == (:ready, [("PZ-101", 200)])
+}
+
+test "a reopened invoice can follow its own receipt to the new order line" {
+  var clerk = after_the_move("2500")
+  _ = clerk.press("{list}\r{page_up}{down}\r\r\r\r{save}\r")
+  expect saved("A1").lines[0].matched?.order_line.label() == "4517/1"
+  expect outcome("A1") == (:ready, [("PZ-101", 200)])
+}
+
+test "one delivery for two orders can still be matched after one of them is closed" {
+  var clerk = Clerk.new()
+  add_receipt("VIS,4517,1,PZ-101,2026-12-07,10,CTN")
+  clerk.bill_a1()
+  for name in ["orders", "receipts"] {
+    path: Path = "demo/{name}.csv"
+    io.save(path, io.read_text(path).lines().filter(row => not row.contains(",4501,")).join("\n"))
+  }
+
+  clerk.bill("B", "4517", "paper", "10", "625")
+  expect outcome("B") == (:ready, [("PZ-101", 50)])
+}
