@@ -9,10 +9,12 @@ import ./amounts { money_text }
 import ./audit
 import ./catalog { Catalog, Exports }
 import ./checksum { Checksum }
+import ./freezes { takes_nothing_frozen }
 import ./invoice { Invoice, Version }
 import ./ledger { Ledger, Refusal, is_recorded, number_key, ready_total, used_by_invoices }
 import ./matching { Draft, arrived, is_tolerated, is_tolerated_with, match_invoice }
 import ./orders { OrderLineId }
+import ./pool { given_back }
 import ./tallies { Figure, Source, only_matched_lines_add, used_by_all }
 
 // How long a save waits for another clerk's to finish. The screen is frozen meanwhile.
@@ -239,7 +241,9 @@ spec fn may_be_saved(catalog: Catalog, ledger: Ledger, invoice: Invoice) -> Bool
       and is_tolerated_with(catalog, ledger, invoice.version, invoice.lines, matched.order_line)
   }
 
-  fits_receipts and (invoice.status == :held or fits_tolerances)
+  fits_receipts
+    and takes_nothing_frozen(catalog, ledger, given_back(ledger, invoice.version), invoice.lines)
+    and (invoice.status == :held or fits_tolerances)
 }
 
 // Every file is written from here, as main.stet claims. So a new way to save has to prove the

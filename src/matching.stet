@@ -1,6 +1,7 @@
 // Matches a keyed invoice to orders and receipts, and decides whether it's ready or held.
 import ./amounts { LineQuantity, LineValue, Money, Value }
 import ./catalog { Catalog }
+import ./freezes { takes_nothing_frozen, usable }
 import ./invoice { Header, Invoice, KeyedLine, Line, Match, Note, Recipient, Version }
 import ./ledger { Ledger }
 import ./notes { Mismatch, tells }
@@ -47,6 +48,9 @@ pub fn match_invoice(catalog: Catalog, ledger: Ledger, draft: Draft) -> Invoice 
     taken == 0 or others + taken <= arrived(catalog, source)
   }
 
+  // Nor does it take any of a receipt that another order line for the same goods has lost.
+  claim takes_nothing_frozen(catalog, ledger, given_back(ledger, draft.replaces), result.lines)
+
   // **Rule 2.** It's ready just if every line is matched, and is tolerated in its running total.
   claim (result.status == :ready) == every line in result.lines {
     line.matched is some(matched)
@@ -54,11 +58,11 @@ pub fn match_invoice(catalog: Catalog, ledger: Ledger, draft: Draft) -> Invoice 
   }
 
   // Whatever has happened to the receipts since the earlier invoices, it isn't ready if the company
-  // would then pay for more than has arrived and its tolerance.
+  // would then pay for more than has arrived and its tolerance. What's frozen hasn't arrived.
   claim if result.status == :ready {
     every line in result.lines {
       line.matched is some(matched)
-        and has_enough_arrived(catalog, ledger, result.lines, matched.order_line)
+        and has_enough_arrived(catalog, ledger, draft.replaces, result.lines, matched.order_line)
     }
   }
 
@@ -186,9 +190,20 @@ pub spec fn arrived(catalog: Catalog, source: Source) -> Int {
   }
 }
 
+spec fn arrived_unfrozen(
+  catalog: Catalog,
+  ledger: Ledger,
+  replaced: Version?,
+  id: OrderLineId,
+) -> Int {
+  line = catalog.order_lines.get(id) else return 0
+  usable(catalog, ledger, given_back(ledger, replaced), line)
+}
+
 spec fn has_enough_arrived(
   catalog: Catalog,
   ledger: Ledger,
+  replaced: Version?,
   lines: [Line],
   id: OrderLineId,
 ) -> Bool {
@@ -196,7 +211,7 @@ spec fn has_enough_arrived(
     and is_excess_tolerated(
       company,
       total_with(ledger, lines, id, :billed),
-      arrived(catalog, Source { order_line: id, receipt: none }),
+      arrived_unfrozen(catalog, ledger, replaced, id),
     )
 }
 

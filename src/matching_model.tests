@@ -18,6 +18,7 @@ type Delivery { number: Text, day: Int, grams: Int }
 type Order {
   id: OrderLineId,
   supplier: Text,
+  item: Text,
   grams: Int = 24_000,
   bag: Int = 3,
   price: Int = 1000,
@@ -38,26 +39,32 @@ type ModelInvoice {
   status: Status = :held,
   lines: List<ModelLine?> = [],
   told: List<(Recipient, Text)> = [],
+  // Each frozen receipt that a warehouse is told of, and the order line that lost it.
+  frozen: List<(Text, Text)> = [],
 }
 
 type Model { limits: Map<Text, Limits>, orders: List<Order>, invoices: List<ModelInvoice> = [] }
 
-// Both companies have an order 1 with a line 1.
+// Both companies have an order 1 with a line 1. Three lines are for the same goods, and each of the
+// others differs from those in one way.
 fn Model.new() -> Model {
   rows = [
-    ("VIS", "1", 1, "PAP"),
-    ("VIS", "1", 2, "PAP"),
-    ("TAT", "1", 1, "PAP"),
-    ("VIS", "2", 1, "SRU"),
+    ("VIS", "1", 1, "PAP", "I"),
+    ("VIS", "1", 2, "PAP", "I"),
+    ("TAT", "1", 1, "PAP", "I"),
+    ("VIS", "2", 1, "SRU", "I"),
+    ("VIS", "3", 1, "PAP", "i"),
+    ("VIS", "3", 2, "PAP", "J"),
   ]
   Model {
     limits: Map.of_pairs([
       ("VIS", Limits { price_percent: 2, price_limit: 50, quantity_percent: 10 }),
       ("TAT", Limits { price_percent: 1, price_limit: 25, quantity_percent: 0 }),
     ]),
-    orders: rows.map(((company, order, line, supplier)) => Order {
+    orders: rows.map(((company, order, line, supplier, item)) => Order {
       id: OrderLineId { company, order, line },
       supplier,
+      item,
     }),
   }
 }
@@ -66,6 +73,39 @@ fn Model.lines_of(self, status: Status) -> List<ModelLine> {
   @invoices
     .filter(each => each.status == status)
     .flat_map(each => each.lines.filter_map(line => line))
+}
+
+fn grams_of(lines: [ModelLine], at: Size, number: Str) -> Int {
+  lines
+    .filter(line => line.order == at)
+    .sum(line => line.taken.filter(part => part.0 == number).sum(part => part.1))
+}
+
+fn Order.goods(self) -> (Text, Text, Text) { (@id.company, @supplier, @item.upper_ascii()) }
+
+// The other order lines for the same goods that are short, and have lost this receipt.
+fn Model.losers(self, at: Size, number: Str) -> List<Text> {
+  saved = @lines_of(:ready) + @lines_of(:held)
+  var found = List<Text>()
+  for other, order in @orders {
+    if other == at or order.goods() != @orders[at].goods() { continue }
+    matched = grams_taken(saved.filter(line => line.order == other))
+    is_short = order.deliveries.sum(each => each.grams) < matched
+    listed = order.deliveries.filter(each => each.number == number).sum(each => each.grams)
+    if is_short and grams_of(saved, other, number) > listed { found.push(order.id.label()) }
+  }
+
+  found
+}
+
+// An order line's deliveries, without what's left of the frozen ones.
+fn Model.deliveries(self, at: Size) -> List<Delivery> {
+  saved = @lines_of(:ready) + @lines_of(:held)
+  @orders[at].deliveries.map(each => if @losers(at, each.number).is_empty() {
+    each
+  } else {
+    Delivery { ..each, grams: min(each.grams, grams_of(saved, at, each.number)) }
+  })
 }
 
 // `others` are all the lines that have receipts already.
@@ -77,11 +117,12 @@ fn Model.match_line(self, bill: ModelInvoice, billing: Billing, others: [ModelLi
 
   grams = billing.grams(order)
   gone = others.filter(line => line.order == billing.order).flat_map(line => line.taken)
-  left = order.deliveries.sorted_by(each => each.day).map(each => {
+  deliveries = @deliveries(billing.order)
+  left = deliveries.sorted_by(each => each.day).map(each => {
     (each.number, each.grams - gone.filter(part => part.0 == each.number).sum(part => part.1))
   })
 
-  var wanted = min(grams, order.deliveries.sum(each => each.grams) - gone.sum(part => part.1))
+  var wanted = min(grams, deliveries.sum(each => each.grams) - gone.sum(part => part.1))
   var taken = List<(Text, Int)>()
   for (number, free) in left.filter(part => part.1 == grams)
       + left.filter(part => part.1 != grams) {
@@ -123,7 +164,7 @@ fn Model.complaints(
   difference = (running.sum(line => line.grosze) - worth).abs()
 
   // If there isn't enough for both, the running total keeps what it took before held invoices do.
-  arrived = @orders[at].deliveries.sum(each => each.grams)
+  arrived = @deliveries(at).sum(each => each.grams)
   received = max(arrived - grams_taken(held), min(arrived, grams_taken(running)))
   var told = List<(Recipient, Text)>()
   if difference > limits.price_limit or difference * 100 > worth * limits.price_percent {
@@ -144,12 +185,17 @@ fn Model.judge(self, bill: ModelInvoice) -> ModelInvoice {
     lines.push(line)
   }
 
+  var frozen = List<(Text, Text)>()
   for at in Set.of(own.map(line => line.order)) {
     running = (ready + own).filter(line => line.order == at)
     told.append(@complaints(at, running, held.filter(line => line.order == at)))
+    if not told.has((:warehouse, "W{at}")) { continue }
+    for each in @orders[at].deliveries {
+      frozen.append(@losers(at, each.number).map(loser => (each.number, loser)))
+    }
   }
 
-  ModelInvoice { ..bill, status: if told.is_empty() { :ready } else { :held }, lines, told }
+  ModelInvoice { ..bill, status: if told.is_empty() { :ready } else { :held }, lines, told, frozen }
 }
 
 fn Model.export(self) {
@@ -163,7 +209,7 @@ fn Model.export(self) {
   for at, order in @orders {
     id = "{order.id.company},{order.id.order},{order.id.line}"
     bags = Quantity.units(order.grams / order.bag)
-    order_rows += "\n{id},{order.supplier},I,,{bags},BAG,{Money.units(order.price)},KG,BAG={order.bag},B,W{at}"
+    order_rows += "\n{id},{order.supplier},{order.item},,{bags},BAG,{Money.units(order.price)},KG,BAG={order.bag},B,W{at}"
     for each in order.deliveries {
       receipts += "\n{id},{each.number},2027-01-0{each.day},{Quantity.units(each.grams)},KG"
     }
@@ -206,9 +252,27 @@ fn Model.change_exports(edit self, edit rng: Rng, fresh_number: Str) {
   }
 }
 
+// Moves all or half of a delivery to an order line, which may have some of it already. It's the
+// one that's most invoiced, since a small one seldom leaves its line short.
+fn Model.move_delivery(edit self, edit rng: Rng, to: Size) {
+  from = rng.below(@orders.size)
+  saved = @lines_of(:ready) + @lines_of(:held)
+  at = @orders[from].deliveries.find_max_by(each => grams_of(saved, from, each.number)) else return
+  whole = @orders[from].deliveries.remove(at)
+  stays = draw(edit rng, [0, 0, whole.grams / 2])
+  if stays > 0 {
+    @orders[from].deliveries.push(Delivery { ..whole, grams: stays })
+  }
+
+  if edit @orders[to].deliveries.first_where(each => each.number == whole.number) is some(listed) {
+    listed.grams += whole.grams - stays
+  } else {
+    @orders[to].deliveries.push(Delivery { ..whole, grams: whole.grams - stays })
+  }
+}
+
 // Most lines are for one order line, at about its price.
-fn Model.draw_bill(self, edit rng: Rng) -> ModelInvoice {
-  usual = rng.below(@orders.size)
+fn Model.draw_bill(self, edit rng: Rng, usual: Size) -> ModelInvoice {
   var billings = List<Billing>()
   for _ in 0..draw(edit rng, [1, 1, 2, 3]) {
     var billing = Billing {
@@ -231,7 +295,7 @@ fn Model.draw_bill(self, edit rng: Rng) -> ModelInvoice {
   ModelInvoice {
     company: @orders[usual].id.company,
     supplier: @orders[usual].supplier,
-    number: rng.below(30),
+    number: rng.below(60),
     billings,
   }
 }
@@ -293,6 +357,12 @@ fn cancel(edit model: Model, edit clerk: Books, at: Size) {
 fn expect_alike(real: Invoice, model: ModelInvoice) {
   expect real.status == model.status
   expect real.notes.map(note => (note.to, note.name)) == model.told
+  told = real.notes.filter(note => note.to == :warehouse).map(note => note.text).join(" ")
+  expect told.count("frozen") == model.frozen.size
+  for (number, loser) in model.frozen {
+    expect told.contains(" {number} is frozen, since order {loser} ")
+  }
+
   expect real.lines.size == model.lines.size
   for at, line in real.lines {
     expect line.matched.map(
@@ -308,24 +378,31 @@ fn expect_alike(real: Invoice, model: ModelInvoice) {
 // The steps come from a seed, since a generated list seldom gets as far as using up a tolerance.
 test "any invoices, corrections and new exports agree with the model" (seed: u64) {
   var rng = random.new(seed), model = Model.new()
-  for number in 0..12 { model.change_exports(edit rng, "EARLY-{number}") }
+  for number in 0..18 { model.change_exports(edit rng, "EARLY-{number}") }
   model.export()
 
   var clerks = [Books.open("demo"), Books.open("demo")]
-  for step in 0..60 {
+  for step in 0..110 {
     edit clerk = clerks[rng.below(2)]
     clerk.refresh()
     count = model.invoices.size
     at = rng.below(max(count, 1))
-    match rng.below(12) {
+    usual = rng.below(model.orders.size)
+    match rng.below(15) {
       0..=3 => {
         model.change_exports(edit rng, "PZ-{step}")
         model.export()
       }
       4 if count > 0 => save(edit model, edit clerk, edit rng, model.invoices[at], at)
-      5 if count > 0 => save(edit model, edit clerk, edit rng, model.draw_bill(edit rng), at)
+      5 if count > 0 => save(edit model, edit clerk, edit rng, model.draw_bill(edit rng, usual), at)
       6 if count > 0 => cancel(edit model, edit clerk, at)
-      else => save(edit model, edit clerk, edit rng, model.draw_bill(edit rng), count)
+      7..=9 => {
+        model.move_delivery(edit rng, usual)
+        model.export()
+        clerk.refresh()
+        save(edit model, edit clerk, edit rng, model.draw_bill(edit rng, usual), count)
+      }
+      else => save(edit model, edit clerk, edit rng, model.draw_bill(edit rng, usual), count)
     }
 
     if at < count { expect_alike(clerk.ledger.invoices[at], model.invoices[at]) }

@@ -1,10 +1,15 @@
 // Rule 1 when the warehouse moves a receipt to another order line after it has been invoiced.
 import io
-import ./amounts { LineQuantity }
+import random
+import ./amounts { Amount, LineQuantity, Money, Quantity }
+import ./catalog { Catalog, Exports }
+import ./ledger { Ledger }
+import ./matching { Draft, match_invoice }
+import ./orders { OrderLineId }
 import ./books { Books }
 import ./clerk { Clerk, delete, down, erase, escape, list, page_up, save }
-import ./invoice { Invoice, Status }
-import ./samples { demo_disk }
+import ./invoice { Invoice, KeyedLine, Status }
+import ./samples { demo_disk, demo_exports, header, keyed_paper, paper }
 
 with Fs, Disk, FileInfo, FileControl = demo_disk()
 
@@ -130,4 +135,53 @@ test "one delivery for two orders can still be matched after one of them is clos
 
   clerk.bill("B", "4517", "paper", "10", "625")
   expect outcome("B") == (:ready, [("PZ-101", 50)])
+}
+
+// Each delivery brought ten pieces of paper. `first` says how many are listed on 4501/1, and the
+// rest are on 4517/1. The price is the same on both, and there's no quantity tolerance.
+fn split_as(first: [Int]) -> Catalog {
+  demo = demo_exports()
+  var receipts = "company,order,line,receipt,date,quantity,unit"
+  for at, pieces in first {
+    for (order, share) in [("4501", pieces), ("4517", 10 - pieces)] {
+      if share > 0 { receipts += "\nVIS,{order},1,PZ-{at},2026-12-07,{share},PCS" }
+    }
+  }
+
+  Catalog.read(Exports {
+    ..demo,
+    companies: demo.companies.replace("50.00,5", "50.00,0"),
+    orders: demo.orders.replace("62.50", "60.00"),
+    receipts,
+  })
+}
+
+test "however deliveries are shared out again between two orders, no more is paid than came" (
+  seed: u64,
+) {
+  var rng = random.new(seed), books = Ledger.new(), paid = 0
+  for _ in 0..2 {
+    known = split_as(List.filled_by(4, _ => [0, 10, rng.below(11)][rng.below(3)]))
+    for _ in 0..rng.below(16) {
+      pieces = 1 + rng.below(10)
+      line = KeyedLine {
+        ..keyed_paper(
+          LineQuantity(Quantity.units(pieces * 1000)),
+          "PCS",
+          Amount(Money.units(pieces * 1200)),
+        ),
+        order_line: OrderLineId { ..paper(), order: ["4501", "4517"][rng.below(2)] },
+      }
+
+      matched = match_invoice(known, books, Draft {
+        header: header("{books.invoices.size}", 0),
+        lines: [line],
+      })
+
+      if matched.status == :ready { paid += pieces }
+      books.record(matched)
+    }
+  }
+
+  expect paid <= 40
 }
