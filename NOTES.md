@@ -1,6 +1,7 @@
 # Notes
 
 ## Open questions about the spec
+- **Should a freeze outlast a second move?** Here it doesn't, as the rule says, and then goods can be paid twice. Say that A and B, of 200 each, arrive on 4501/1, and A is invoiced. A moves to 4517/1, where it can be invoiced again, since B covers 4501/1. If B then moves too, 4501/1 is short but has only lost A, so B can be invoiced as well: 600 for 400. Catching it would take a limit on all of an item's order lines together.
 - **Do held invoices count in an order line's running total?** Here they don't. The total is that of the invoices that are ready for approval, plus the one being saved. A held invoice is judged against it again before it can become ready. If held ones counted, a cheap one could offset a dear one and then be canceled, and two held ones could block each other.
 - **Is a price below the order's a difference?** Here it's held just as one above is, since it often means that cartons were keyed for pieces.
 - **What if two different invoices have the same letters and digits,** as FV 1/11/2027 and FV 11/1/2027 do? The second is refused, with the first one's number, date and total. A clerk who is sure that it's new has to add a letter to its number.
@@ -19,6 +20,7 @@
 4. An invoice that's ready for approval never changes.
 5. An invoice that was saved is never lost, and clerks who save at the same time can't break these rules between them.
 6. A held invoice tells the buyer or the warehouse what's wrong.
+7. No save takes anything from a frozen receipt, or is ready because of what's left of one. A receipt that no short line has lost is never frozen.
 
 ## Other rules
 - One bad row in an export stops the program from starting or saving, with the file and the line. The exception is a receipt whose order line isn't listed, which is left out.
@@ -26,6 +28,9 @@
 - A repeated number is caught across all of the companies. Accents and leading zeros count, so FV/012 isn't FV/12. A sign that stands for letters, such as №, counts as those letters. Canceling an invoice frees its number.
 - A line takes a receipt that has exactly its quantity left, if there's one, and otherwise the oldest receipts. The clerk chooses the order line, but not the receipts.
 - If the warehouse lowers or renumbers a receipt that's already matched, saved invoices keep their matches. Others can only take what the order line's receipts add up to beyond those.
+- Whether a receipt is frozen is worked out from today's exports and all of the saved invoices, however old. Item codes are compared whatever their case.
+- What's left of a frozen receipt is treated as if it weren't in the export, so it doesn't make up for a receipt that its new order line has had lowered or renumbered. It does count in telling whether that line is short itself.
+- A note to the warehouse names the frozen receipts that the export lists on its order line.
 - The running total is compared with the receipts as they are today. What the warehouse has withdrawn is missing, even if a ready invoice was matched to it. What a ready invoice lacked stops being missing when it arrives, as long as no other invoice takes it.
 - An invoice line belongs to one order line. One that has none, such as freight, holds the invoice with a note to the buyer, or to "Purchasing" if the company has no order from that supplier.
 - A saved line keeps the order's price as it was then, so a new price only applies to invoices that are saved after it.

@@ -44,18 +44,25 @@ Tolerances apply to an order line's running total, which covers the invoices tha
 | Billed with no receipt | `quantity_percent` of what's billed and has a receipt | the warehouse |
 | Billed beyond the order | `quantity_percent` of what was ordered | the buyer |
 
+### A receipt that's moved
+An order line is *short* while it's in orders.csv, and its receipts add up to less than its held and ready invoices are matched to. It has then *lost* each receipt that those invoices have more of than the export lists on it. A lost receipt is *frozen* on every other order line with the same company, supplier and item code. There, what isn't matched already can't be matched, isn't shown as free, and doesn't count as arrived for a tolerance. If that holds an invoice, its note to the warehouse names the receipt and the line that lost it.
+
+The freeze ends once that line is no longer short, or no longer lacks the receipt. Saved invoices keep their matches, and a reopened one gives its own back first, so they freeze nothing.
+
+### What's saved
 Each save adds a numbered JSON file to invoices/. The last file with an invoice's `version.id` has its current status and notes. Don't edit these files: each begins with a checksum, which is the CRC-32 of it and the earlier ones without that field. Nothing is sent to anyone, so buyers and warehouses find their notes there or in the list.
 
 ## What's proved
 These are about the orders, receipts and invoices that the program has read, and about calls that don't crash. They take the exports' word for which order line a receipt belongs to.
 - A save never matches more of a receipt than arrived, counting every held and ready invoice. The same goes for an order line's receipts together.
+- A save never takes anything from a frozen receipt, and what's left of one doesn't count as arrived when an invoice is judged.
 - An invoice is ready just when all of its lines are matched, and each running total is within the tolerances. Otherwise it's held.
 - An invoice is never ready if the running total would bill more than has arrived, plus the tolerance, whatever has happened to the earlier invoices' receipts.
-- There's no way to save around those rules. One function writes every file, and its callers have to prove that the invoice fits the receipts and, if it's ready, the tolerances.
+- There's no way to save around those rules. One function writes every file, and its callers have to prove that the invoice fits the receipts, takes nothing frozen and, if it's ready, is within the tolerances.
 - A save only succeeds after a file is written, and with the lines and notes that were reviewed. A cancel frees just that invoice's receipts, and changes no running total. That the file reads back as that invoice is only tested.
 - A line is only matched to that company's order from that supplier. It's converted by that order line's packs, and valued at its price.
-- A line is always matched if it has such an order line, in a unit that converts and within the size limits, unless its base unit or a pack has changed since another held or ready invoice used it. Then it's never matched. Telling that a pack has changed is only tested. A line only lacks receipts if none are left.
-- A warehouse gets a note just when receipts are missing beyond the tolerance, and a buyer just when anything else is wrong. Which order lines the notes are about, and their wording, are only tested.
+- A line is always matched if it has such an order line, in a unit that converts and within the size limits, unless its base unit or a pack has changed since another held or ready invoice used it. Then it's never matched. Telling that a pack has changed is only tested. A line only lacks receipts if none are left, once what's frozen is taken away.
+- A warehouse gets a note just when receipts are missing beyond the tolerance, and a buyer just when anything else is wrong. Which order lines and frozen receipts the notes are about, and their wording, are only tested.
 - Two invoices from a supplier never have numbers that differ only in separators or in the case of A to Z, unless one is canceled. A number whose other characters are all ASCII is compared by exactly those. That the separators are Unicode's spaces, punctuation and control characters is tested, on each of them.
 - Only a held invoice ever changes. The program adds files, and never overwrites or removes one.
 
@@ -69,9 +76,10 @@ These checks are tested, and not proved.
 - Reading the exports and what's keyed, ranking the proposals, the choice among free receipts, and the screens.
 - In an invoice number, accents, full-width characters and the case of letters beyond A to Z.
 - That a change to an order line's packs frees nothing that's matched. A file that doesn't record its receipts' packs is only covered for the pack that it was billed in.
-- Saving, correcting and canceling as a whole, against a plain model. It has two clerks, two companies, fractional quantities, repeated numbers, and changing receipts, orders and tolerances.
+- Saving, correcting and canceling as a whole, against a plain model. It has two clerks, two companies, fractional quantities, repeated numbers, moved receipts, and changing receipts, orders and tolerances.
+- That one correction, which moves any deliveries between two order lines, never gets more paid than arrived.
 - That clerks see each other's saves and none is lost, in a simulation with crashes, disk faults and power cuts. This needs a disk that can create a file only if its name is free, which some network shares can't.
 - Size, with four clerks, 20,000 invoices and 100,000 order lines. The program then starts in about a second, and takes about 250 MB.
 
 ## The code
-In src/, catalog and orders hold the exports. tolerance, pool and matching decide on an invoice, proposals ranks the order lines, ledger and books keep what's saved, and checksum and audit check it as it's read. app and the forms have the interface's state, and the views draw it. NOTES.md has the open questions and the finer rules.
+In src/, catalog and orders hold the exports. tolerance, freezes, pool and matching decide on an invoice, proposals ranks the order lines, ledger and books keep what's saved, and checksum and audit check it as it's read. app and the forms have the interface's state, and the views draw it. NOTES.md has the open questions and the finer rules.

@@ -12,7 +12,9 @@ import ./checksum { Checksum }
 import ./freezes { takes_nothing_frozen }
 import ./invoice { Invoice, Version }
 import ./ledger { Ledger, Refusal, is_recorded, number_key, ready_total, used_by_invoices }
-import ./matching { Draft, arrived, is_tolerated, is_tolerated_with, match_invoice }
+import ./matching {
+  Draft, arrived, freezing_only_tightens, is_tolerated, is_tolerated_with, match_invoice,
+}
 import ./orders { OrderLineId }
 import ./pool { given_back }
 import ./tallies { Figure, Source, only_matched_lines_add, used_by_all }
@@ -133,6 +135,7 @@ fn Books.save_as_reviewed(edit self, draft: Draft, reviewed: Invoice) -> Int {
 
   matched = @prepare(draft)
   if (matched.lines, matched.notes) != (reviewed.lines, reviewed.notes) { fail Problem.changed }
+  proof freezing_only_tightens(@catalog, @ledger, draft.replaces, matched.lines)
   @append(matched)
   proof only_matched_lines_add(matched.lines)
   matched.version.id
@@ -171,6 +174,7 @@ spec fn is_total_tolerated(catalog: Catalog, invoices: [Invoice], id: OrderLineI
   is_tolerated(
     catalog,
     id,
+    arrived(catalog, Source { order_line: id, receipt: none }),
     ready_total(invoices, id, :billed),
     ready_total(invoices, id, :matched),
     used_by_invoices(invoices, Source { order_line: id, receipt: none }),

@@ -272,6 +272,20 @@ test "a held invoice that one clerk cancels while another releases it ends up ju
   }
 }
 
+test "a receipt that's moved while two clerks bill it, one on each order, goes to just one" {
+  before = io.read_text("demo/receipts.csv").replace("4517,1,PZ-121", "4599,1,PZ-121")
+  io.save("demo/receipts.csv", before)
+  var drafts = [cartons("A1", 40, 2400), cartons("A2", 40, 2500)]
+  drafts[1].lines[0].order_line = OrderLineId { company: "VIS", order: "4517", line: 1 }
+  _ = simulate(only: [], () => tasks.map_index(3, at => {
+    if at < 2 { return enter_alone(drafts[at]) }
+    io.save("demo/receipts.csv", before.replace("4501,1,PZ-101", "4517,1,PZ-101"))
+    true
+  }))
+
+  expect statuses().size == 2 and statuses().has(:held)
+}
+
 test "an invoice that isn't there can't be canceled" {
   var books = Books.open("demo")
   expect books.cancel(Version { id: each(0, 1), revision: 0 }) fails :refused(:out_of_date)

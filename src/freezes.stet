@@ -2,12 +2,87 @@
 // it has been invoiced for, that receipt is frozen on the other lines for the same goods.
 //
 // In the spec functions, `returned` is the lines of a reopened invoice, which don't count.
+import ./amounts { Quantity }
 import ./catalog { Catalog }
 import ./invoice { Line }
 import ./ledger { Ledger }
-import ./orders { OrderLine, OrderLineId, code }
+import ./orders { OrderLine, OrderLineId, Receipt, code }
 import ./pool { received }
-import ./tallies { Source, used_by_all }
+import ./tallies { Source, Usage, used_by_all }
+
+// A frozen receipt, and an order line that has lost it.
+pub data Loss { receipt: Text, order_line: OrderLineId }
+
+// What's frozen for one invoice. Its own matches can't change that, since it can't take anything
+// from a line that's short, or enough to make one short.
+pub type Freezes {
+  pub readonly catalog: read Catalog,
+  pub readonly ledger: read Ledger,
+  pub readonly returned: [Line],
+  returned_usage: Usage,
+}
+  claim every source: Source {
+    @returned_usage.of(source).units == used_by_all(@returned, source)
+  }
+
+pub fn Freezes.new(catalog: Catalog, ledger: Ledger, returned: [Line]) -> Freezes {
+  var returned_usage = Usage.new()
+  returned_usage.add_all(returned)
+  Freezes { catalog, ledger, returned, returned_usage }
+}
+
+// The line's frozen receipts, with the oldest first.
+pub fn Freezes.losses(self, line: OrderLine) -> List<Loss> {
+  var found = List<Loss>()
+  for receipt in line.receipts {
+    ids = @ledger.lines_with_receipt(receipt.number) else continue
+    for id in ids {
+      if @is_lost_by(id, line, receipt.number) {
+        found.push(Loss { receipt: receipt.number, order_line: id })
+      }
+    }
+  }
+
+  found
+}
+
+pub fn Freezes.has(self, line: OrderLine, number: Text) -> Bool {
+  claim result == is_frozen(@catalog, @ledger, @returned, line, number)
+
+  @ledger.lines_with_receipt(number) is some(ids) and ids.any(id => @is_lost_by(id, line, number))
+}
+
+// What has arrived for the line, less what's frozen and isn't matched already.
+pub fn Freezes.arrived(self, line: OrderLine) -> Quantity {
+  claim result.units == usable(@catalog, @ledger, @returned, line)
+
+  line.receipts.sum(receipt => @usable_part(line, receipt))
+}
+
+fn Freezes.usable_part(self, line: OrderLine, receipt: Receipt) -> Quantity {
+  matched = @matched(line.id, receipt.number)
+  if matched < receipt.quantity and @has(line, receipt.number) { matched } else { receipt.quantity }
+}
+
+// Whether `id` is another line for the same goods, and has lost this receipt.
+fn Freezes.is_lost_by(self, id: OrderLineId, line: OrderLine, number: Text) -> Bool {
+  claim result
+    == (@catalog.order_lines.get(id) is some(other)
+      and is_for_same_goods(other, line)
+      and has_lost(@ledger, @returned, other, number))
+
+  if id == line.id or id.company != line.id.company { return false }
+  other = @catalog.order_lines.get(id) else return false
+  other.supplier == line.supplier
+    and other.total_received() < @matched(id, none)
+    and code(other.item) == code(line.item)
+    and other.received_by(number) < @matched(id, number)
+}
+
+fn Freezes.matched(self, id: OrderLineId, receipt: Text?) -> Quantity {
+  source = Source { order_line: id, receipt }
+  @ledger.usage.of(source) - @returned_usage.of(source)
+}
 
 // How much the held and ready invoices have of one receipt of an order line, or of all of them.
 spec fn invoiced(ledger: Ledger, returned: [Line], id: OrderLineId, receipt: Text?) -> Int {
@@ -20,6 +95,13 @@ spec fn has_lost(ledger: Ledger, returned: [Line], line: OrderLine, number: Text
     and received(line, number) < invoiced(ledger, returned, line.id, number)
 }
 
+spec fn is_for_same_goods(other: OrderLine, line: OrderLine) -> Bool {
+  other.id != line.id
+    and other.id.company == line.id.company
+    and other.supplier == line.supplier
+    and code(other.item) == code(line.item)
+}
+
 pub spec fn is_frozen(
   catalog: Catalog,
   ledger: Ledger,
@@ -27,17 +109,15 @@ pub spec fn is_frozen(
   line: OrderLine,
   number: Text,
 ) -> Bool {
-  any id, other in catalog.order_lines {
-    id != line.id
-      and id.company == line.id.company
-      and other.supplier == line.supplier
-      and code(other.item) == code(line.item)
-      and has_lost(ledger, returned, other, number)
+  any _, other in catalog.order_lines {
+    is_for_same_goods(other, line) and has_lost(ledger, returned, other, number)
   }
 }
 
 // What has arrived for an order line. Of a frozen receipt, only what's matched already counts.
 pub spec fn usable(catalog: Catalog, ledger: Ledger, returned: [Line], line: OrderLine) -> Int {
+  claim result <= received(line, none)
+
   line.receipts.sum(receipt => if is_frozen(catalog, ledger, returned, line, receipt.number) {
     min(receipt.quantity.units, invoiced(ledger, returned, line.id, receipt.number))
   } else {

@@ -2,7 +2,9 @@
 import ./invoice { Header, Invoice, Line, Version }
 import ./invoice_number { bare }
 import ./orders { OrderLineId }
-import ./tallies { Figure, RunningTotals, Source, Usage, added_by_all, figure_of, used_by_all }
+import ./tallies {
+  Figure, RunningTotals, Source, Usage, added_by_all, figure_of, used_by, used_by_all,
+}
 
 // A supplier numbers its invoices once for all of its customers, so this has no company.
 pub data NumberKey { supplier: Text, number: Text }
@@ -26,6 +28,8 @@ pub type Ledger {
   positions: Map<NumberKey, Size> = Map(),
   // Where to look for each order line's matches. A place stays listed if its line is replaced.
   places: Map<OrderLineId, List<Place>> = Map(),
+  // The order lines on which each receipt number has ever been matched.
+  lines_by_receipt: Map<Text, Set<OrderLineId>> = Map(),
 }
   claim every source: Source {
     @usage.of(source).units == used_by_invoices(@invoices, source)
@@ -42,6 +46,10 @@ pub type Ledger {
       and key_of(@invoices[at].header) == key
   }
   claim every at, saved in @invoices { lists_all(@places, at, saved.lines) }
+  claim every id: OrderLineId, number: Text {
+    @usage.of(Source { order_line: id, receipt: number }) <= 0
+      or lists_receipt(@lines_by_receipt, number, id)
+  }
   // **Rule 4.** No invoice is removed, and only one that's held ever changes.
   claim every method {
     (old @invoices).size <= @invoices.size and every at in 0..(old @invoices).size {
@@ -112,6 +120,16 @@ pub fn Ledger.base_unit(self, order_line: OrderLineId, replaced: Version?) -> Te
   }
 
   none
+}
+
+// Where to look for the matches of a receipt number. Some may have been given back since.
+pub fn Ledger.lines_with_receipt(self, number: Text) -> read Set<OrderLineId>? {
+  claim every id: OrderLineId {
+    @usage.of(Source { order_line: id, receipt: number }) <= 0
+      or (result is some(ids) and ids.has(id))
+  }
+
+  @lines_by_receipt.get(number)
 }
 
 fn Ledger.other_line_at(self, place: Place, replaced: Version?) -> read Line? {
@@ -190,6 +208,7 @@ pub fn Ledger.record(edit self, take invoice: Invoice) {
 
   if invoice.status == :ready { @ready_totals.add_all(invoice.lines) }
   list_places(edit @places, at, invoice.lines)
+  list_receipts(edit @lines_by_receipt, invoice.lines)
   if at < @invoices.size { @invoices[at] = invoice } else { @invoices.push(invoice) }
 }
 
@@ -219,4 +238,45 @@ spec fn lists(
 ) -> Bool {
   places.get(id) is some(listed)
     and any place in listed { place.invoice == invoice and place.line == line }
+}
+
+fn list_receipts(edit by_receipt: Map<Text, Set<OrderLineId>>, lines: [Line]) {
+  claim every id: OrderLineId, number: Text {
+    if lists_receipt(old by_receipt, number, id)
+        or used_by_all(lines, Source { order_line: id, receipt: number }) > 0 {
+      lists_receipt(by_receipt, number, id)
+    }
+  }
+
+  for line in lines { list_receipts_of(edit by_receipt, line) }
+}
+
+fn list_receipts_of(edit by_receipt: Map<Text, Set<OrderLineId>>, line: Line) {
+  claim every id: OrderLineId, number: Text {
+    if lists_receipt(old by_receipt, number, id)
+        or used_by(line, Source { order_line: id, receipt: number }) > 0 {
+      lists_receipt(by_receipt, number, id)
+    }
+  }
+
+  matched = line.matched else return
+  for at, part in matched.allocations {
+    invariant every id: OrderLineId, number: Text {
+      if lists_receipt(old by_receipt, number, id) { lists_receipt(by_receipt, number, id) }
+    }
+
+    invariant every done in matched.allocations[..at] {
+      lists_receipt(by_receipt, done.receipt, matched.order_line)
+    }
+
+    by_receipt.get_or_insert(part.receipt, Set()).add(matched.order_line)
+  }
+}
+
+spec fn lists_receipt(
+  by_receipt: Map<Text, Set<OrderLineId>>,
+  number: Text,
+  id: OrderLineId,
+) -> Bool {
+  by_receipt.get(number) is some(listed) and listed.has(id)
 }

@@ -1,7 +1,7 @@
 // Matches a keyed invoice to orders and receipts, and decides whether it's ready or held.
 import ./amounts { LineQuantity, LineValue, Money, Value }
 import ./catalog { Catalog }
-import ./freezes { takes_nothing_frozen, usable }
+import ./freezes { is_frozen, takes_nothing_frozen, usable }
 import ./invoice { Header, Invoice, KeyedLine, Line, Match, Note, Recipient, Version }
 import ./ledger { Ledger }
 import ./notes { Mismatch, tells }
@@ -29,7 +29,7 @@ pub fn match_invoice(catalog: Catalog, ledger: Ledger, draft: Draft) -> Invoice 
   claim every line in result.lines { is_measured(catalog, ledger, draft, line) }
 
   // A good invoice isn't held for want of trying. Every line that can be matched is, and a line
-  // only lacks receipts if its order line has none left.
+  // only lacks receipts if its order line has none left that isn't frozen.
   claim every line in result.lines {
     line.matched is not none
       or not can_match(catalog, ledger, draft, line.keyed, value_of_all(result.lines))
@@ -37,7 +37,7 @@ pub fn match_invoice(catalog: Catalog, ledger: Ledger, draft: Draft) -> Invoice 
 
   claim every line in result.lines {
     if short_of(catalog, line) is some(ordered) {
-      has_nothing_left(ledger, draft, result.lines, ordered)
+      has_nothing_left(catalog, ledger, draft, result.lines, ordered)
     }
   }
 
@@ -164,14 +164,23 @@ spec fn short_of(catalog: Catalog, line: Line) -> OrderLine? {
 }
 
 // Whether these lines and the other invoices have the order line's whole total, or each receipt.
-spec fn has_nothing_left(ledger: Ledger, draft: Draft, lines: [Line], ordered: OrderLine) -> Bool {
+// What's frozen is left out of both.
+spec fn has_nothing_left(
+  catalog: Catalog,
+  ledger: Ledger,
+  draft: Draft,
+  lines: [Line],
+  ordered: OrderLine,
+) -> Bool {
+  returned = given_back(ledger, draft.replaces)
   used_with(ledger, draft.replaces, lines, Source { order_line: ordered.id, receipt: none })
-      >= received(ordered, none)
+      >= usable(catalog, ledger, returned, ordered)
     or every receipt in ordered.receipts {
-      used_with(ledger, draft.replaces, lines, Source {
-        order_line: ordered.id,
-        receipt: receipt.number,
-      }) >= receipt.quantity.units
+      is_frozen(catalog, ledger, returned, ordered, receipt.number)
+        or used_with(ledger, draft.replaces, lines, Source {
+          order_line: ordered.id,
+          receipt: receipt.number,
+        }) >= receipt.quantity.units
     }
 }
 
@@ -225,7 +234,8 @@ spec fn is_anything_missing(
 ) -> Bool {
   whole = Source { order_line: id, receipt: none }
   held = used_with(ledger, draft.replaces, lines, whole) - total_with(ledger, lines, id, :matched)
-  arrived(catalog, whole) < total_with(ledger, lines, id, :billed) + max(held, 0)
+  arrived_unfrozen(catalog, ledger, draft.replaces, id)
+    < total_with(ledger, lines, id, :billed) + max(held, 0)
 }
 
 // Whether the tolerances allow an order line's totals to be these, in raw units. `used` is what's
@@ -233,6 +243,7 @@ spec fn is_anything_missing(
 pub spec fn is_tolerated(
   catalog: Catalog,
   id: OrderLineId,
+  arrived_total: Int,
   billed: Int,
   matched: Int,
   used: Int,
@@ -242,7 +253,7 @@ pub spec fn is_tolerated(
   catalog.order_lines.get(id) is some(line)
     and catalog.companies.get(id.company) is some(company)
     and is_price_tolerated(company, amount, value)
-    and is_excess_tolerated(company, billed, covered(line, billed, matched, used))
+    and is_excess_tolerated(company, billed, covered(arrived_total, billed, matched, used))
     and is_excess_tolerated(company, billed, line.ordered.units)
 }
 
@@ -257,12 +268,36 @@ pub spec fn is_tolerated_with(
   is_tolerated(
     catalog,
     id,
+    arrived_unfrozen(catalog, ledger, replaced, id),
     total_with(ledger, lines, id, :billed),
     total_with(ledger, lines, id, :matched),
     used_with(ledger, replaced, lines, Source { order_line: id, receipt: none }),
     total_with(ledger, lines, id, :amount),
     total_with(ledger, lines, id, :value),
   )
+}
+
+// What's tolerated without the frozen receipts is tolerated with them.
+pub proof fn freezing_only_tightens(
+  catalog: Catalog,
+  ledger: Ledger,
+  replaced: Version?,
+  lines: [Line],
+) {
+  claim every id: OrderLineId {
+    whole = Source { order_line: id, receipt: none }
+    not is_tolerated_with(catalog, ledger, replaced, lines, id)
+      or is_tolerated(
+        catalog,
+        id,
+        arrived(catalog, whole),
+        total_with(ledger, lines, id, :billed),
+        total_with(ledger, lines, id, :matched),
+        used_with(ledger, replaced, lines, whole),
+        total_with(ledger, lines, id, :amount),
+        total_with(ledger, lines, id, :value),
+      )
+  }
 }
 
 // Whether these lines take the running total outside a tolerance that's this recipient's business.
@@ -279,8 +314,10 @@ spec fn has_to_act(
   billed = total_with(ledger, lines, id, :billed)
   matched = total_with(ledger, lines, id, :matched)
   used = used_with(ledger, replaced, lines, Source { order_line: id, receipt: none })
+  arrived_total = arrived_unfrozen(catalog, ledger, replaced, id)
   match to {
-    :warehouse => not is_excess_tolerated(company, billed, covered(line, billed, matched, used))
+    :warehouse =>
+      not is_excess_tolerated(company, billed, covered(arrived_total, billed, matched, used))
     :buyer => not is_excess_tolerated(company, billed, line.ordered.units)
       or not is_price_tolerated(
         company,
@@ -306,10 +343,11 @@ fn match_lines(catalog: Catalog, ledger: Ledger, draft: Draft) -> (List<Line>, L
 
   claim every line in result.0 {
     if short_of(catalog, line) is some(ordered) {
-      has_nothing_left(ledger, draft, result.0, ordered)
+      has_nothing_left(catalog, ledger, draft, result.0, ordered)
     }
   }
 
+  claim takes_nothing_frozen(catalog, ledger, given_back(ledger, draft.replaces), result.0)
   claim every note in result.1 { note.to == :buyer }
   claim result.1.is_empty() == every line in result.0 { line.matched is not none }
   claim every source: Source {
@@ -318,7 +356,7 @@ fn match_lines(catalog: Catalog, ledger: Ledger, draft: Draft) -> (List<Line>, L
     taken == 0 or others + taken <= arrived(catalog, source)
   }
 
-  var free = Pool.new(ledger, draft.replaces), lines = List<Line>(), found = List<Note>()
+  var free = Pool.new(catalog, ledger, draft.replaces), lines = List<Line>(), found = List<Note>()
   var total_value: LineValue = 0
   for at, keyed in draft.lines {
     invariant lines.size == at and every done in 0..at { lines[done].keyed == draft.lines[done] }
@@ -440,7 +478,7 @@ fn tolerance_notes(
 
   var own = RunningTotals.new(), judged = Set<OrderLineId>(), found = List<Note>()
   own.add_all(lines)
-  var left = Pool.new(ledger, replaced)
+  var left = Pool.new(catalog, ledger, replaced)
   left.set_aside(lines)
   for at, line in lines {
     invariant found.is_empty() == every done in lines[..at] {
@@ -472,7 +510,7 @@ fn tolerance_notes(
     order_line = catalog.order_line(id)
     company = catalog.company_of(id)
     running = left.as_received(order_line, ledger.ready_totals.of(id).plus(own.of(id)))
-    found.append(notes.about_total(company, order_line, own.of(id), running))
+    found.append(notes.about_total(company, order_line, own.of(id), running, left.freezes))
   }
 
   found

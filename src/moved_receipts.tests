@@ -137,6 +137,43 @@ test "one delivery for two orders can still be matched after one of them is clos
   expect outcome("B") == (:ready, [("PZ-101", 50)])
 }
 
+test "what's left of a frozen receipt doesn't count for a tolerance, and what's matched of it does" {
+  var clerk = Clerk.new()
+  change_receipts("PZ-121,2027-01-04,1,PAL", "PZ-101,2026-12-07,20,CTN")
+  clerk.bill_a1()
+  clerk.bill("B", "4517", "paper", "20", "1250")
+  change_receipts("VIS,4501,1,PZ-101,2026-12-07,40,CTN\n", "")
+  change_receipts("PZ-101,2026-12-07,20,CTN", "PZ-101,2026-12-07,60,CTN")
+
+  // The tolerance is 5% of B's 20 cartons.
+  clerk.bill("C", "4517", "paper", "1", "62.50")
+  clerk.bill("D", "4517", "paper", "0.2", "12.50")
+  expect outcome("C") == (:ready, []) and outcome("D") == (:held, [])
+}
+
+test "nor does it let a receipt that was given a new number be matched again" {
+  var clerk = Clerk.new()
+  clerk.bill_a1()
+  clerk.bill_a2()
+  move_pz_101()
+  change_receipts("PZ-121", "PZ-122")
+  clerk.bill("B", "4517", "paper", "40", "2500")
+  expect outcome("B") == (:held, [])
+}
+
+test "the note names each frozen receipt" {
+  var clerk = Clerk.new()
+  remove_pz_121()
+  clerk.bill("A1", "4501", "paper", "70", "4200")
+  change_receipts("4501,1,", "4517,1,")
+  clerk.bill_a2()
+  expect saved("A2").notes.map(note => note.text) == [
+    "Order 4517/1 (A4-80): no receipt for 200 PCS on this invoice, and for 200 in the running total. The tolerance is 0. "
+      + "Receipt PZ-101 is frozen, since order 4501/1 was invoiced for it and has lost it. "
+      + "Receipt PZ-108 is frozen, since order 4501/1 was invoiced for it and has lost it.",
+  ]
+}
+
 // Each delivery brought ten pieces of paper. `first` says how many are listed on 4501/1, and the
 // rest are on 4517/1. The price is the same on both, and there's no quantity tolerance.
 fn split_as(first: [Int]) -> Catalog {

@@ -1,6 +1,7 @@
 // What a held invoice tells the buyer and the warehouse.
 import ./amounts { Money, money_text, quantity_text }
 import ./catalog { Catalog, Company }
+import ./freezes { Freezes, Loss }
 import ./invoice { Header, KeyedLine, Note, Recipient }
 import ./orders { OrderLine }
 import ./tolerance {
@@ -46,7 +47,13 @@ pub spec fn tells(notes: [Note], to: Recipient) -> Bool {
 
 // Returns a note for each tolerance that the order line's `running` total is outside. `own` is this
 // invoice's part of that total.
-pub fn about_total(company: Company, line: OrderLine, own: Totals, running: Totals) -> List<Note> {
+pub fn about_total(
+  company: Company,
+  line: OrderLine,
+  own: Totals,
+  running: Totals,
+  freezes: Freezes,
+) -> List<Note> {
   claim tells(result, :warehouse)
     != is_excess_tolerated(company, running.billed.units, running.matched.units)
   claim tells(result, :buyer)
@@ -54,7 +61,7 @@ pub fn about_total(company: Company, line: OrderLine, own: Totals, running: Tota
       and is_price_tolerated(company, running.amount.units, running.value.units))
 
   breaches(running, company, line.ordered)
-    .map(breach => about_breach(breach, company, line, own, running))
+    .map(breach => about_breach(breach, company, line, own, running, freezes))
 }
 
 fn about_breach(
@@ -63,6 +70,7 @@ fn about_breach(
   line: OrderLine,
   own: Totals,
   running: Totals,
+  freezes: Freezes,
 ) -> Note {
   claim result.to == if breach == :not_received { :warehouse } else { :buyer }
   claim result.name == if result.to == :warehouse { line.warehouse } else { line.buyer }
@@ -82,7 +90,8 @@ fn about_breach(
       name: line.warehouse,
       text: "{subject}: no receipt for {quantity_text(own.quantity_difference())} {unit} "
         + "on this invoice, and for {quantity_text(running.quantity_difference())} in the running total. "
-        + "The tolerance is {quantity_text(quantity_allowance(company, running.matched))}.",
+        + "The tolerance is {quantity_text(quantity_allowance(company, running.matched))}."
+        + freezes.losses(line).map(loss => " {about_loss(loss)}").join(""),
     }
     :not_ordered => Note {
       to: :buyer,
@@ -92,6 +101,10 @@ fn about_breach(
         + "The tolerance is {quantity_text(quantity_allowance(company, line.ordered))}.",
     }
   }
+}
+
+fn about_loss(loss: Loss) -> Text {
+  "Receipt {loss.receipt} is frozen, since order {loss.order_line.label()} was invoiced for it and has lost it."
 }
 
 pub fn signed(money: Money) -> Text {

@@ -43,6 +43,10 @@ pub fn OrderLine.total_received(self) -> Quantity {
   @receipts.sum(receipt => Quantity(receipt.quantity))
 }
 
+pub fn OrderLine.received_by(self, number: Text) -> Quantity {
+  @receipts.sum(receipt => if receipt.number == number { Quantity(receipt.quantity) } else { 0 })
+}
+
 pub fn OrderLine.pack(self, unit: Str) -> Pack? {
   claim (result is not none) == @packs.any(pack => pack.unit == unit)
 

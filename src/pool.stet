@@ -1,5 +1,7 @@
 // The received units that an invoice can still be matched to.
 import ./amounts { LineQuantity, Quantity }
+import ./catalog { Catalog }
+import ./freezes { Freezes, is_frozen, usable }
 import ./invoice { Allocation, Line, Version }
 import ./ledger { Ledger }
 import ./orders { OrderLine, Receipt }
@@ -7,18 +9,19 @@ import ./tallies { Source, Usage, drawn_by, used_by_all }
 import ./tolerance { Totals }
 
 // `changes` has what this invoice has taken so far, less what its last version had.
-pub type Pool { saved: read Usage, changes: Usage }
+pub type Pool { saved: read Usage, changes: Usage, pub readonly freezes: Freezes }
 
 // A held invoice that's being matched again gives its own receipts back first.
-pub fn Pool.new(ledger: Ledger, replaced: Version?) -> Pool {
+pub fn Pool.new(catalog: Catalog, ledger: Ledger, replaced: Version?) -> Pool {
   claim every source: Source {
     result.used(source)
       == ledger.usage.of(source).units - used_by_all(given_back(ledger, replaced), source)
   }
 
+  returned = given_back(ledger, replaced)
   var changes = Usage.new()
-  changes.remove_all(given_back(ledger, replaced))
-  Pool { saved: ledger.usage, changes }
+  changes.remove_all(returned)
+  Pool { saved: ledger.usage, changes, freezes: Freezes.new(catalog, ledger, returned) }
 }
 
 pub fn given_back(ledger: Ledger, replaced: Version?) -> [Line] {
@@ -33,24 +36,37 @@ pub spec fn Pool.used(self, source: Source) -> Int {
   @saved.of(source).units + @changes.of(source).units
 }
 
-spec fn Pool.is_used_up(self, line: OrderLine, receipt: Receipt) -> Bool {
-  @used(Source { order_line: line.id, receipt: receipt.number }) >= receipt.quantity.units
+pub spec fn Pool.is_frozen(self, line: OrderLine, number: Text) -> Bool {
+  is_frozen(@freezes.catalog, @freezes.ledger, @freezes.returned, line, number)
+}
+
+pub spec fn Pool.usable(self, line: OrderLine) -> Int {
+  usable(@freezes.catalog, @freezes.ledger, @freezes.returned, line)
+}
+
+spec fn Pool.has_nothing_in(self, line: OrderLine, receipt: Receipt) -> Bool {
+  @is_frozen(line, receipt.number)
+    or @used(Source { order_line: line.id, receipt: receipt.number }) >= receipt.quantity.units
 }
 
 pub spec fn Pool.has_nothing_left(self, line: OrderLine) -> Bool {
-  @used(Source { order_line: line.id, receipt: none }) >= received(line, none)
-    or every receipt in line.receipts { @is_used_up(line, receipt) }
+  @used(Source { order_line: line.id, receipt: none }) >= @usable(line)
+    or every receipt in line.receipts { @has_nothing_in(line, receipt) }
 }
 
 // Takes what these lines were matched to.
 pub fn Pool.set_aside(edit self, lines: [Line]) { @changes.add_all(lines) }
 
-// How much has arrived for an order line and isn't matched. It's negative if the warehouse has
-// lowered a receipt since.
+// How much has arrived for an order line and is neither matched nor frozen. It's negative if the
+// warehouse has lowered a receipt since.
 pub fn Pool.free(self, line: OrderLine) -> Quantity {
-  claim result.units == received(line, none) - @used(Source { order_line: line.id, receipt: none })
+  claim result.units == @usable(line) - @used(Source { order_line: line.id, receipt: none })
 
-  line.total_received() - @matched(Source { order_line: line.id, receipt: none })
+  @freezes.arrived(line) - @matched_in_all(line)
+}
+
+pub fn Pool.matched_in_all(self, line: OrderLine) -> Quantity {
+  @matched(Source { order_line: line.id, receipt: none })
 }
 
 pub fn Pool.free_in(self, line: OrderLine, receipt: Receipt) -> Quantity {
@@ -72,18 +88,17 @@ pub spec fn received(line: OrderLine, number: Text?) -> Int {
 pub fn Pool.as_received(self, line: OrderLine, running: Totals) -> Totals {
   claim result == Totals { ..running, matched: result.matched }
   claim result.matched.units
-    == covered(line, running.billed.units, running.matched.units, @used(Source {
+    == covered(@usable(line), running.billed.units, running.matched.units, @used(Source {
       order_line: line.id,
       receipt: none,
     }))
 
-  available = min(line.total_received(), running.matched + max(@free(line), 0))
+  available = min(@freezes.arrived(line), running.matched + max(@free(line), 0))
   Totals { ..running, matched: min(running.billed, available) }
 }
 
 // How much of a billed quantity has a receipt, counting those that no invoice has `used`.
-pub spec fn covered(line: OrderLine, billed: Int, matched: Int, used: Int) -> Int {
-  arrived = received(line, none)
+pub spec fn covered(arrived: Int, billed: Int, matched: Int, used: Int) -> Int {
   min(billed, min(arrived, max(matched, arrived - (used - matched))))
 }
 
@@ -100,6 +115,10 @@ pub fn Pool.draw(edit self, line: OrderLine, wanted: LineQuantity) -> List<Alloc
   claim every receipt: Text? {
     drawn_by(result, receipt) == 0
       or @used(Source { order_line: line.id, receipt }) <= received(line, receipt)
+  }
+
+  claim every number: Text {
+    if @is_frozen(line, number) { drawn_by(result, number) == 0 }
   }
 
   // It only comes up short if nothing is left.
@@ -127,9 +146,11 @@ pub fn Pool.draw(edit self, line: OrderLine, wanted: LineQuantity) -> List<Alloc
         or @used(Source { order_line: line.id, receipt: number }) <= received(line, number)
     }
 
-    invariant missing <= 0 or every earlier in receipts[..at] { @is_used_up(line, earlier) }
+    invariant missing <= 0 or every earlier in receipts[..at] { @has_nothing_in(line, earlier) }
 
     quantity = LineQuantity.of(min(missing, @free_in(line, receipt))) else continue
+    if @freezes.has(line, receipt.number) { continue }
+
     part = Allocation { receipt: receipt.number, quantity, pack: receipt.pack }
     @changes.add(line.id, part)
     parts.push(part)

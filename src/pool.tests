@@ -1,4 +1,4 @@
-import ./samples { demo_line, header, paper, paper_from }
+import ./samples { demo_catalog, demo_line, header, paper, paper_from }
 
 // PZ-101 brought 200 pieces of paper, and then PZ-108 brought 150.
 fn Pool.draw_paper(edit self, wanted: LineQuantity) -> List<(Text, LineQuantity)> {
@@ -20,28 +20,29 @@ fn ledger_holding(receipt: Str) -> Ledger {
 }
 
 test "the oldest receipts go first, and each unit goes once" {
-  empty = Ledger.new()
-  var pool = Pool.new(empty, none)
+  (known, empty) = (demo_catalog(), Ledger.new())
+  var pool = Pool.new(known, empty, none)
   expect pool.draw_paper(220) == [("PZ-101", 200), ("PZ-108", 20)]
   expect pool.draw_paper(200) == [("PZ-108", 130)]
   expect pool.draw_paper(1) == []
 }
 
 test "a receipt of just the billed quantity is preferred" {
-  empty = Ledger.new()
-  var pool = Pool.new(empty, none)
+  (known, empty) = (demo_catalog(), Ledger.new())
+  var pool = Pool.new(known, empty, none)
   expect pool.draw_paper(150) == [("PZ-108", 150)]
 }
 
 test "a held invoice's receipts are free only to that invoice" {
-  held = ledger_holding("PZ-101")
-  var other = Pool.new(held, none), itself = Pool.new(held, Version { id: 1, revision: 1 })
+  (known, held) = (demo_catalog(), ledger_holding("PZ-101"))
+  var other = Pool.new(known, held, none)
+  var itself = Pool.new(known, held, Version { id: 1, revision: 1 })
   expect other.draw_paper(350) == [("PZ-101", 190), ("PZ-108", 150)]
   expect itself.draw_paper(350) == [("PZ-101", 200), ("PZ-108", 150)]
 }
 
 test "a receipt that was given a new number isn't matched again" {
-  held = ledger_holding("PZ-GONE")
-  var pool = Pool.new(held, none)
+  (known, held) = (demo_catalog(), ledger_holding("PZ-GONE"))
+  var pool = Pool.new(known, held, none)
   expect pool.draw_paper(350) == [("PZ-101", 200), ("PZ-108", 140)]
 }

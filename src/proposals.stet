@@ -20,7 +20,7 @@ pub data Clues {
   picked: OrderLineId? = none,
 }
 
-// `free` is how much has arrived and isn't matched, in the base unit.
+// `free` is how much has arrived and is neither matched nor frozen, in the base unit.
 pub data Proposal { order_line: OrderLineId, free: Quantity }
 
 // The lower one is likelier. An earlier field outweighs all of the later ones.
@@ -60,12 +60,11 @@ pub fn propose(
     }
 
     free = pool.free(line)
-    still_to_come = line.ordered - line.total_received()
     var doubts = Doubts {
       is_other_item_code: unicode.name_key(line.item) != item,
       is_other_order: id.order != header.order,
       lacks_unit: line.pack(clues.unit_for(line)) is none,
-      is_fully_billed: free <= 0 and free + still_to_come <= 0,
+      is_fully_billed: free <= 0 and pool.matched_in_all(line) >= line.ordered,
       lacks_receipts: free <= 0,
     }
 

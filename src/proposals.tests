@@ -6,7 +6,8 @@ import ./samples { demo_catalog, demo_exports, header, keyed_paper }
 // Paper is on order 4501 at 60.00 a carton with 70 received, and on 4517 at 62.50 with 40.
 fn proposed(clues: Clues, order: Str = "", ledger: Ledger = Ledger.new()) -> List<Text> {
   named = Header { ..header("1", 0), order }
-  propose(demo_catalog(), ledger, Pool.new(ledger, none), Draft { header: named }, clues)
+  known = demo_catalog()
+  propose(known, ledger, Pool.new(known, ledger, none), Draft { header: named }, clues)
     .map(each => each.order_line.label())
 }
 
@@ -68,7 +69,13 @@ fn winner(rivals: [Rival]) -> Int {
   var saved = Ledger.new()
   saved.record(match_invoice(known, saved, Draft { header: named, lines: billed }))
   clues = Clues { item: "bolt", quantity: 10, unit: "CTN", amount: 1000 }
-  propose(known, saved, Pool.new(saved, none), Draft { header: named }, clues)[0].order_line.line
+  propose(
+    known,
+    saved,
+    Pool.new(known, saved, none),
+    Draft { header: named },
+    clues,
+  )[0].order_line.line
 }
 
 test "each doubt outweighs the next, and a tie goes to the earlier row" {
