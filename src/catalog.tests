@@ -91,3 +91,10 @@ test "a code that's only a no-break space is blank" {
   expect problem(Exports { ..demo, suppliers: demo.suppliers + "\u{a0},Nobody" })
     .contains("can't be blank")
 }
+
+test "a spreadsheet's empty row is skipped" { expect problem(with_receipt(",,,,,,\n")) == "none" }
+
+test "a partly filled row after it is still bad, on its own line" {
+  expect problem(with_receipt(",,,,,,\n,,,PZ-9,,,\n"))
+    == "receipts.csv: company: can't be blank, on line 15"
+}

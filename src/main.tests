@@ -1,6 +1,8 @@
 // These tests run the real main on a simulated machine.
 import extra/tui
-import server/scenarios { HostProcess, becomes_true, run_command, start_command }
+import server/scenarios {
+  HostProcess, becomes_true, read_file, run_command, start_command, write_file,
+}
 import ./samples { demo_files }
 
 fn with_demo(scene: fn()) {
@@ -45,6 +47,38 @@ test "two clerks key the same delivery, and the second one's invoice is held" wi
     press(bob, "\r", "Not saved")
     press(bob, "\x13\r", "invoice #2: Held")
     press(start_clerk(), "\x0f", "no receipt for 350 PCS")
+  })
+}
+
+fn save_paper_as_ready() {
+  keys = "vis\rpap\rA1\r5.1.2027\r4501\r2400\rpaper\r40\r\r2400\r\x13\r"
+  press(start_clerk(), keys, "invoice #1: Ready for approval")
+}
+
+test "an empty row stops nobody, and a partly filled one stops the program" with scenarios {
+  with_demo(() => {
+    receipts = read_file("demo/receipts.csv") else panic("the demo has receipts")
+    write_file("demo/receipts.csv", "{receipts},,,,,,\n")
+    save_paper_as_ready()
+
+    write_file("demo/receipts.csv", "{receipts},,,,,,\n,,,PZ-9,,,\n")
+    refused = run_command("demo")
+    expect refused.exit_code == 1
+      and refused.stderr.contains("receipts.csv")
+      and refused.stderr.contains("line 15")
+  })
+}
+
+test "exports with semicolons may have empty rows of any length" with scenarios {
+  with_demo(() => {
+    for (path, bytes) in demo_files() {
+      var rows =
+        bytes.utf8_lossy().replace(",", ";").replace(".", ",").lines().map(row => Text(row))
+      rows.insert(2, ";;;\n  ")
+      write_file(path, rows.join("\n"))
+    }
+
+    save_paper_as_ready()
   })
 }
 
