@@ -1,3 +1,4 @@
+import random { Rng }
 import ./samples { demo_catalog, demo_exports, demo_line, paper }
 
 fn problem(exports: Exports) -> Text {
@@ -97,4 +98,59 @@ test "a spreadsheet's empty row is skipped" { expect problem(with_receipt(",,,,,
 test "a partly filled row after it is still bad, on its own line" {
   expect problem(with_receipt(",,,,,,\n,,,PZ-9,,,\n"))
     == "receipts.csv: company: can't be blank, on line 15"
+}
+
+fn draw_empty_row(edit rng: Rng) -> Text {
+  var row = ""
+  for _ in 0..rng.below(15) {
+    row.add([",", ",", ";", ";", " ", "\t", "\u{a0}"][rng.below(7)])
+  }
+
+  row
+}
+
+// Puts empty rows after the header, and sometimes more than the 20 that tell what the separator is.
+fn with_empty_rows(edit rng: Rng, file: Str) -> Text {
+  var rows = List<Text>()
+  for row in file.lines() {
+    rows.push(row)
+    for _ in 0..[0, 0, 1, 2, 25][rng.below(5)] { rows.push(draw_empty_row(edit rng)) }
+  }
+
+  ending = ["\n", "\r\n"][rng.below(2)]
+  ["", "\u{feff}", "\n"][rng.below(3)] + rows.join(ending) + ["", ending][rng.below(2)]
+}
+
+fn maybe_polish(edit rng: Rng, file: Str) -> Text {
+  if rng.below(2) == 0 { file } else { file.replace(",", ";").replace(".", ",") }
+}
+
+fn Exports.map(self, change: fn(Str) -> Text) -> Exports {
+  Exports {
+    companies: change(@companies),
+    suppliers: change(@suppliers),
+    orders: change(@orders),
+    receipts: change(@receipts),
+  }
+}
+
+test "empty rows change nothing that's read, in any export" (seed: u64) {
+  var rng = random.new(seed)
+  plain = demo_exports().map(file => maybe_polish(edit rng, file))
+  expect Catalog.read(plain.map(file => with_empty_rows(edit rng, file))) == Catalog.read(plain)
+}
+
+test "nor do they hide a bad row, or change which line it's said to be on" (seed: u64) {
+  var rng = random.new(seed)
+  bad = [",,,BAD,,,", "BAD", `,,"BAD,,,`, "VIS,4501,1,BAD,2026-12-07,4,BOX"][rng.below(4)]
+  receipts = with_empty_rows(edit rng, maybe_polish(edit rng, with_receipt(bad).receipts))
+  at = receipts.lines().find_where(row => row.contains("BAD")) else panic("it was added")
+  expected = problem(with_receipt(bad)).replace("line 14", "line {at + 1}")
+  expect expected != "none" and problem(Exports { ..demo_exports(), receipts }) == expected
+}
+
+test "what looks like an empty row inside quotes is part of its cell" {
+  name = each("A\n,,\nB", "A\"\r\n ; \r\n\"B", ",")
+  suppliers = "{demo_exports().suppliers}X,\"{name.replace(`"`, `""`)}\"\n,\n"
+  expect Catalog.read(Exports { ..demo_exports(), suppliers }).suppliers.get("X")?.name == name
 }
