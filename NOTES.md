@@ -21,9 +21,11 @@
 5. An invoice that was saved is never lost, and clerks who save at the same time can't break these rules between them.
 6. A held invoice tells the buyer or the warehouse what's wrong.
 7. No save takes anything from a frozen receipt, or is ready because of what's left of one. A receipt that no short line has lost is never frozen.
+8. Empty rows in an export change no answer.
 
 ## Other rules
 - One bad row in an export stops the program from starting or saving, with the file and the line. The exception is a receipt whose order line isn't listed, which is left out.
+- Tabs and no-break spaces count as spaces in an empty row. A row that has quotes, such as `"",""`, isn't empty, and nor is a line inside a quoted cell.
 - What's billed is compared with an order's price after it's added up, and is rounded to the cent only then. An allowance is rounded down, and a difference that equals it passes.
 - A repeated number is caught across all of the companies. Accents and leading zeros count, so FV/012 isn't FV/12. A sign that stands for letters, such as №, counts as those letters. Canceling an invoice frees its number.
 - A line takes a receipt that has exactly its quantity left, if there's one, and otherwise the oldest receipts. The clerk chooses the order line, but not the receipts.

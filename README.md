@@ -27,7 +27,7 @@ To start again, delete demo/invoices.
 A comma or a point in a keyed number is a decimal mark, so a quantity of 1.000 is one, and an amount of 1.000 is refused. Amounts are below 10 billion, and quantities below a billion.
 
 ## The folder
-Export four CSV files into it, in UTF-8, like those in demo/. They may also have semicolons and decimal commas. They're read again as each header is keyed, and before each save.
+Export four CSV files into it, in UTF-8, like those in demo/. They may also have semicolons and decimal commas. A row after the header that has only commas, semicolons and spaces is skipped. They're read again as each header is keyed, and before each save.
 
 | File | A row for each |
 |-|-|
@@ -74,6 +74,7 @@ These checks are tested, and not proved.
 
 ## What's only tested
 - Reading the exports and what's keyed, ranking the proposals, the choice among free receipts, and the screens.
+- That empty rows in an export change nothing that's read, or the line that a message gives.
 - In an invoice number, accents, full-width characters and the case of letters beyond A to Z.
 - That a change to an order line's packs frees nothing that's matched. A file that doesn't record its receipts' packs is only covered for the pack that it was billed in.
 - Saving, correcting and canceling as a whole, against a plain model. It has two clerks, two companies, fractional quantities, repeated numbers, moved receipts, and changing receipts, orders and tolerances.

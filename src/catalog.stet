@@ -89,7 +89,10 @@ pub fn Catalog.company_of(self, id: OrderLineId) -> read Company {
   @companies.get(id.company) else panic("an order line's company is checked as it's read")
 }
 
-fn each_row<Row: Csv + Owned>(file: Str, text: Str, add: fn(Row) fails BadRow) {
+fn each_row<Row: Csv + Owned>(file: Str, exported: Str, add: fn(Row) fails BadRow) {
+  // This comes first, since empty rows would mislead the guess at the separator.
+  text = clear_empty_rows(exported)
+
   // A Polish spreadsheet separates cells with semicolons, and writes a decimal comma.
   separator = csv.guess_separator(text)
   options = csv.RecordOptions {
@@ -110,6 +113,21 @@ fn each_row<Row: Csv + Owned>(file: Str, text: Str, add: fn(Row) fails BadRow) {
       },
     }
   }
+}
+
+// Turns each empty row after the header into a blank line, which the reader skips but still counts.
+fn clear_empty_rows(exported: Str) -> Text {
+  var text = "", is_after_header = false, is_in_quotes = false
+  for line in exported.split('\n') {
+    is_empty = line.chars.all(char => char.is_space() or char is ',' | ';')
+    if not is_empty or is_in_quotes or not is_after_header { text.add(line) }
+    text.push('\n')
+    if not is_empty { is_after_header = true }
+    if line.count(`"`) % 2 == 1 { is_in_quotes = not is_in_quotes }
+  }
+
+  _ = text.pop()  // The last line had no line end.
+  text
 }
 
 fn Catalog.add_company(edit self, row: Company) {
