@@ -39,6 +39,33 @@ test "invoices are found by number, status or who has to act" {
   expect clerk.app.listed == ids
 }
 
+// Invoice 1 is from Papirus Hurt, and 2 is from Młyny Małopolskie. Both are ready.
+fn with_two_suppliers() -> Clerk {
+  var clerk = Clerk.new()
+  _ = clerk.start("A1", "2400")
+  _ = clerk.press("paper\r40\r\r2400\r{save}\r")
+  _ = clerk.press("\rmly\rM1\r5.1.2027\r\r3700\rflour\r2\r\r3700\r{save}\r")
+  expect clerk.statuses() == [:ready, :ready]
+  clerk
+}
+
+fn Clerk.find(edit self, query: Str) -> List<Int> {
+  _ = @press("{list}{erase}{query}")
+  @app.listed
+}
+
+test "invoices are found by their supplier's name" {
+  (query, ids): (Str, List<Int>) = each(
+    ("papirus", [1]),
+    ("hurt A1", [1]),
+    ("papirus ready", [1]),
+    ("MŁYNY", [2]),
+    ("papirus held", []),
+  )
+  var clerk = with_two_suppliers()
+  expect clerk.find(query) == ids
+}
+
 fn is_found_by_its_number(number: Str) -> Bool {
   var clerk = Clerk.new()
   _ = clerk.start(number, "60")
