@@ -1,4 +1,5 @@
 import io
+import unicode
 import ./clerk { Clerk, delete, down, erase, escape, list, page_up, save }
 import ./invoice { Status }
 import ./samples { demo_disk }
@@ -64,6 +65,33 @@ test "invoices are found by their supplier's name" {
   )
   var clerk = with_two_suppliers()
   expect clerk.find(query) == ids
+}
+
+test "any part of the latest name finds just that supplier's invoices, in either case" {
+  name = each("Żółć&Źdźbło", "#9-Qux", "O'Quinn", "Gęś")
+  var clerk = with_two_suppliers()
+  io.save("demo/suppliers.csv", "supplier,name\nPAP,PAP\nMLY,Firma {name}\nSRU,{name}")
+  expect clerk.find("młyny") == []
+
+  letters = name.char_list().map(char => "{char}")
+  for from in 0..letters.size {
+    for to in from + 3..=letters.size {
+      part = letters[from..to].join("")
+      for word in [unicode.upper(part), unicode.lower(part), unicode.nfd(part)] {
+        expect clerk.find(word) == [2] and clerk.find("{word} A1") == []
+      }
+    }
+  }
+}
+
+test "a supplier that has left the export is still found by its code" {
+  var clerk = with_two_suppliers()
+  for name in ["suppliers", "orders"] {
+    path: Path = "demo/{name}.csv"
+    io.save(path, io.read_text(path).lines().filter(row => not row.contains("MLY,")).join("\n"))
+  }
+
+  expect clerk.find("mly") == [2] and clerk.find("młyny") == []
 }
 
 fn is_found_by_its_number(number: Str) -> Bool {
