@@ -43,5 +43,5 @@
 - If a file in invoices/ is damaged, or is missing from the sequence, the program says so and won't start. Any change to a file's bytes is damage, even to its line ends. A program that's running won't save if that has happened to the last file that it read, or to a later one. It doesn't read the earlier ones again.
 - Files from before checksums are still read, and are refused only if they can't have been saved as they are. The next save's checksum covers them too. From then on every new file needs one, so a build from before checksums can't use the folder.
 - An invoice that's only partly keyed isn't saved anywhere. Ctrl-Q and Ctrl-C ask before dropping it, and a signal doesn't.
-- In the list, #7 finds invoice 7 and any number that contains #7. A word that's only punctuation is ignored.
+- In the list, every word has to fit. #7 finds invoice 7, and any number or supplier's name that contains #7. A word that's only punctuation is ignored.
 - A held invoice stays held until a clerk reopens it and saves it again. It keeps its receipts meanwhile.

@@ -20,7 +20,7 @@ To start again, delete demo/invoices.
 | Page Up, Page Down | Go to another line, to correct it |
 | Esc | Drop a change to a line, or go back |
 | Ctrl-S | Review the invoice, with its notes and every line's receipts, and save it |
-| Ctrl-O | List and search the saved invoices, with their notes. Enter reopens a held one, and matches it again |
+| Ctrl-O | List and search the saved invoices, with their notes. A supplier is found by its code, or by its name in the latest export. Enter reopens a held one, and matches it again |
 | Ctrl-D | Delete the line, or in the list, cancel a held invoice |
 | Ctrl-X, Ctrl-Q | Discard what's keyed, or quit |
 

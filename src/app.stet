@@ -148,7 +148,7 @@ pub fn App.close_list(edit self) {
 }
 
 pub fn App.search(edit self) {
-  (@listed, @selected) = (search.find(@books.ledger, @query), 0)
+  (@listed, @selected) = (search.find(@books.catalog, @books.ledger, @query), 0)
 }
 
 pub fn App.listed_at(self, row: Size) -> read Invoice? { @books.ledger.find(try @listed.get(row)) }

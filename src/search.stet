@@ -1,15 +1,21 @@
 // Finds saved invoices.
 import unicode
+import ./catalog { Catalog }
 import ./invoice { Invoice }
 import ./invoice_number
 import ./ledger { Ledger }
 
 // Returns the ids of the invoices that have every word, with the newest first.
-pub fn find(ledger: Ledger, query: Str) -> List<Int> {
+pub fn find(catalog: Catalog, ledger: Ledger, query: Str) -> List<Int> {
   words = query.words().map(word => (unicode.name_key(word), invoice_number.key(word)))
+  names = Map.of_pairs(catalog.suppliers.map((code, it) => (Text(code), unicode.name_key(it.name))))
   var ids = List<Int>()
   for _, saved in reverse ledger.invoices {
-    if words.all(((word, number)) => has_word(saved, word, number)) { ids.push(saved.version.id) }
+    // A supplier that has left the export has no name.
+    name = names.get(saved.header.supplier) else ""
+    if words.all(((word, number)) => name.contains(word) or has_word(saved, word, number)) {
+      ids.push(saved.version.id)
+    }
   }
 
   ids
