@@ -2,6 +2,7 @@
 """Runs the built program, $PROGRAM, on pseudo-terminals, in a folder with a busy year's data.
 
 Four clerks then bill the same delivery at the same moment, and one keys a very long invoice.
+Last, a receipt that one of the oldest files has is moved to a new order, and billed again.
 """
 import codecs
 import fcntl
@@ -58,6 +59,16 @@ def write_office():
     for name, rows in dict(companies=companies, suppliers=suppliers, orders=orders, receipts=receipts).items():
         with open(f"office/{name}.csv", "w", encoding="utf-8") as file:
             file.write("\n".join(rows))
+
+
+def move_old_receipt(order):
+    """Moves the receipt of an order's first line to order NEW, and leaves an empty row behind."""
+    with open("office/orders.csv", "a", encoding="utf-8") as file:
+        file.write(f"\nVIS,NEW,1,S{order % SUPPLIERS},I{order}-1,Moved,100,CTN,12,PCS,CTN=12,Anna,Skawina")
+    with open("office/receipts.csv", "r+", encoding="utf-8") as file:
+        rows = file.read().replace(f"\nVIS,{order},1,", "\n,,,,,,\nVIS,NEW,1,")
+        file.seek(0)
+        file.write(rows)
 
 
 class Clerk:
@@ -142,6 +153,15 @@ try:
     with open(f"office/invoices/{ORDERS - 98:07}.json") as file:
         assert len(json.load(file)["lines"]) == 300
     assert len(os.listdir("office/invoices")) == ORDERS - 98
+
+    order = SUPPLIERS + ORDERS % SUPPLIERS
+    move_old_receipt(order)
+    clerk.step("", "\x1b", "Invoice number")
+    clerk.step("new exports", header("MOVED", 1200), "Line 1")
+    clerk.step("frozen", "moved\r100\r\r1200\r" + SAVE, f"PZ{order} is frozen, since order {order}/1")
+    clerk.step("", "\r", "Held.")
+    clerk.step("search by name", "\x0f\x15supplier held", "supplier held")
+    assert "Invoices (1)" in clerk.screen() and "MOVED" in clerk.screen(), clerk.screen()
     for clerk in clerks:
         clerk.quit()
 finally:
