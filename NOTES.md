@@ -2,16 +2,9 @@
 
 ## Open questions about the spec
 - **Should a freeze outlast a second move?** Here it doesn't, as the rule says, and then goods can be paid twice. Say that A and B, of 200 each, arrive on 4501/1, and A is invoiced. A moves to 4517/1, where it can be invoiced again, since B covers 4501/1. If B then moves too, 4501/1 is short but has only lost A, so B can be invoiced as well: 600 for 400. Catching it would take a limit on all of an item's order lines together.
-- **Do held invoices count in an order line's running total?** Here they don't. The total is that of the invoices that are ready for approval, plus the one being saved. A held invoice is judged against it again before it can become ready. If held ones counted, a cheap one could offset a dear one and then be canceled, and two held ones could block each other.
-- **Is a price below the order's a difference?** Here it's held just as one above is, since it often means that cartons were keyed for pieces.
-- **What if two different invoices have the same letters and digits,** as FV 1/11/2027 and FV 11/1/2027 do? The second is refused, with the first one's number, date and total. A clerk who is sure that it's new has to add a letter to its number.
 - **Can an invoice that's ready be taken back?** Here it can't, since the program doesn't know whether it has been paid. So one that an approver rejects keeps its receipts.
 - **Can a buyer accept a difference?** Only by changing the order, or the company's tolerances. There's no override in the form.
-- **What if the newest files in invoices/ are lost,** as when an old backup is restored? Nothing in the folder shows that, so a program that starts afterward goes on, and their receipts and numbers are free again. Catching it would take a count that's kept somewhere else.
-- **Are an order line's numbers ever changed, or used again?** Here a company, an order and a line number mean one order line for good. If the exports renumber a line, or move a matched receipt to another line, the same goods can be matched again. If a new order gets an old one's number, it starts with that one's totals. Catching either would take a permanent id for each row of the exports.
-- **Should a tighter price tolerance apply to what's ready already?** Here it does. If the earlier invoices' difference is beyond the new tolerance, even an invoice at the exact price is held.
-- **Should a program that's running stop if an earlier file in invoices/ is lost or damaged?** Here it goes on saving, rightly matched against what it had read, and the damage shows at the next start. Noticing sooner would take reading every file at each save.
-- **What about VAT, credit notes, returns and foreign currencies?** They're left out. Amounts are net, never negative, and in the company's currency.
+- **What about credit notes and returns?** They're left out, so amounts are never negative.
 
 ## Rules that must always hold
 1. A unit that we received is matched to only one invoice.
@@ -26,7 +19,11 @@
 ## Other rules
 - One bad row in an export stops the program from starting or saving, with the file and the line. The exception is a receipt whose order line isn't listed, which is left out.
 - Tabs and no-break spaces count as spaces in an empty row. A row that has quotes, such as `"",""`, isn't empty, and nor is a line inside a quoted cell.
+- Amounts are net, and in the company's currency. There's no VAT or foreign currency.
+- A held invoice is outside the running total, and is judged against it again before it can become ready.
+- A tighter price tolerance covers what's ready already. If the earlier invoices' difference is beyond it, even an invoice at the exact price is held.
 - What's billed is compared with an order's price after it's added up, and is rounded to the cent only then. An allowance is rounded down, and a difference that equals it passes.
+- Numbers with the same letters and digits are repeats, even FV 1/11/2027 and FV 11/1/2027. A clerk who is sure that the second is new has to add a letter to it.
 - A repeated number is caught across all of the companies. Accents and leading zeros count, so FV/012 isn't FV/12. A sign that stands for letters, such as №, counts as those letters. Canceling an invoice frees its number.
 - A line takes a receipt that has exactly its quantity left, if there's one, and otherwise the oldest receipts. The clerk chooses the order line, but not the receipts.
 - If the warehouse lowers or renumbers a receipt that's already matched, saved invoices keep their matches. Others can only take what the order line's receipts add up to beyond those.

@@ -36,6 +36,8 @@ Export four CSV files into it, in UTF-8, like those in demo/. They may also have
 | orders.csv | Order line. `price` is for one `unit`. `packs`, such as `CTN=5 PAL=200`, says how many of the `base_unit` each other unit holds |
 | receipts.csv | Order line of a delivery, in any of that line's units |
 
+Order lines must keep their numbers, and a number must never be used again. A renumbered line's goods could be matched twice, and a new line with an old number would start with the old one's totals.
+
 Tolerances apply to an order line's running total, which covers the invoices that are ready and the one being saved.
 
 | The difference | May be up to | Or else a note goes to |
@@ -49,8 +51,12 @@ An order line is *short* while it's in orders.csv, and its receipts add up to le
 
 The freeze ends once that line is no longer short, or no longer lacks the receipt. Saved invoices keep their matches, and a reopened one gives its own back first, so they freeze nothing.
 
+A moved receipt isn't caught if its number changed too, or if its old order line has left the export.
+
 ### What's saved
 Each save adds a numbered JSON file to invoices/. The last file with an invoice's `version.id` has its current status and notes. Don't edit these files: each begins with a checksum, which is the CRC-32 of it and the earlier ones without that field. Nothing is sent to anyone, so buyers and warehouses find their notes there or in the list.
+
+Keep backups of invoices/. If the newest files are lost, a program that starts afterward can't tell, and their receipts and numbers are free again. If an earlier file is lost or damaged, a program that's running goes on saving, and the damage only shows at the next start.
 
 ## What's proved
 These are about the orders, receipts and invoices that the program has read, and about calls that don't crash. They take the exports' word for which order line a receipt belongs to.
@@ -73,14 +79,14 @@ These checks are tested, and not proved.
 - That there's no gap in the files, at the start. Before a save, that there's none among the new files, and that the last one read is still the same.
 
 ## What's only tested
-- Reading the exports and what's keyed, ranking the proposals, the choice among free receipts, and the screens.
+- Reading the exports and what's keyed, ranking the proposals, the choice among free receipts, the search, and the screens.
 - That empty rows in an export change nothing that's read, or the line that a message gives.
 - In an invoice number, accents, full-width characters and the case of letters beyond A to Z.
 - That a change to an order line's packs frees nothing that's matched. A file that doesn't record its receipts' packs is only covered for the pack that it was billed in.
 - Saving, correcting and canceling as a whole, against a plain model. It has two clerks, two companies, fractional quantities, repeated numbers, moved receipts, and changing receipts, orders and tolerances.
-- That one correction, which moves any deliveries between two order lines, never gets more paid than arrived.
+- That one correction, which moves any deliveries between two order lines, never gets more paid than arrived. A second one can, as NOTES.md says.
 - That clerks see each other's saves and none is lost, in a simulation with crashes, disk faults and power cuts. This needs a disk that can create a file only if its name is free, which some network shares can't.
-- Size, with four clerks, 20,000 invoices and 100,000 order lines. The program then starts in about a second, and takes about 250 MB.
+- Size, with four clerks, 20,000 invoices and 100,000 order lines. The program then starts in about a second, and takes about 270 MB.
 
 ## The code
 In src/, catalog and orders hold the exports. tolerance, freezes, pool and matching decide on an invoice, proposals ranks the order lines, ledger and books keep what's saved, and checksum and audit check it as it's read. app and the forms have the interface's state, and the views draw it. NOTES.md has the open questions and the finer rules.
