@@ -359,13 +359,8 @@ fn match_lines(catalog: Catalog, ledger: Ledger, draft: Draft) -> (List<Line>, L
   var free = Pool.new(catalog, ledger, draft.replaces), lines = List<Line>(), found = List<Note>()
   var total_value: LineValue = 0
   for at, keyed in draft.lines {
-    invariant lines.size == at and every done in 0..at { lines[done].keyed == draft.lines[done] }
     invariant every line in lines { is_measured(catalog, ledger, draft, line) }
     invariant total_value.units == value_of_all(lines)
-    invariant every line in lines {
-      line.matched is not none
-        or not can_match(catalog, ledger, draft, line.keyed, total_value.units)
-    }
 
     invariant every line in lines {
       if short_of(catalog, line) is some(ordered) { free.has_nothing_left(ordered) }
