@@ -27,7 +27,7 @@ To start again, delete demo/invoices.
 A comma or a point in a keyed number is a decimal mark, so a quantity of 1.000 is one, and an amount of 1.000 is refused. Amounts are below 10 billion, and quantities below a billion.
 
 ## The folder
-Export four CSV files into it, in UTF-8, like those in demo/. They may also have semicolons and decimal commas. A row after the header that has only commas, semicolons and spaces is skipped. They're read again as each header is keyed, and before each save.
+Export four CSV files into it, in UTF-8, like those in demo/. They may also have semicolons and decimal commas. They're read again as each header is keyed, and before each save. A row after the header that has only commas, semicolons and spaces is skipped.
 
 | File | A row for each |
 |-|-|
@@ -36,7 +36,7 @@ Export four CSV files into it, in UTF-8, like those in demo/. They may also have
 | orders.csv | Order line. `price` is for one `unit`. `packs`, such as `CTN=5 PAL=200`, says how many of the `base_unit` each other unit holds |
 | receipts.csv | Order line of a delivery, in any of that line's units |
 
-Order lines must keep their numbers, and a number must never be used again. A renumbered line's goods could be matched twice, and a new line with an old number would start with the old one's totals.
+Order lines must keep their numbers, and their numbers mustn't be used again. A renumbered line's goods could be matched twice, and a new line with an old number would start with the old one's totals.
 
 Tolerances apply to an order line's running total, which covers the invoices that are ready and the one being saved.
 
