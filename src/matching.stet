@@ -505,7 +505,14 @@ fn tolerance_notes(
     order_line = catalog.order_line(id)
     company = catalog.company_of(id)
     running = left.as_received(order_line, ledger.ready_totals.of(id).plus(own.of(id)))
-    found.append(notes.about_total(company, order_line, own.of(id), running, left.freezes))
+    added = notes.about_total(company, order_line, own.of(id), running, left.freezes)
+
+    // Without this step, the invariants take a long search.
+    prove every to: Recipient {
+      tells(added, to) == has_to_act(catalog, ledger, replaced, lines, id, to)
+    }
+
+    found.append(added)
   }
 
   found
