@@ -1,20 +1,20 @@
 # Notes
 
 ## Open questions about the spec
-- **Should a freeze outlast a second move?** Here it doesn't, as the rule says, and then goods can be paid twice. Say that A and B, of 200 each, arrive on 4501/1, and A is invoiced. A moves to 4517/1, where it can be invoiced again, since B covers 4501/1. If B then moves too, 4501/1 is short but has only lost A, so B can be invoiced as well: 600 for 400. Catching it would take a limit on all of an item's order lines together.
-- **Can an invoice that's ready be taken back?** Here it can't, since the program doesn't know whether it has been paid. So one that an approver rejects keeps its receipts.
-- **Can a buyer accept a difference?** Only by changing the order, or the company's tolerances. There's no override in the form.
-- **What about credit notes and returns?** They're left out, so amounts are never negative.
+- **Can a later return use up an earlier rebate?** Here it can, since a line's credits are added up before its rebate is worked out. After a rebate of 240.00 on 40 cartons at 60.00, a return of 10 for 540.00 is ready, and leaves a rebate of 180.00. So it doesn't matter how the supplier splits a credit. Otherwise that return would be held at +60.00.
+- **Is "further below the order's price" measured for the line, or for a unit?** Here it's for the line, in money, like a price difference. If 40 cartons at 60.00 were billed for 2360.00, a return of 30 for 1800.00 is no rebate. The line is still 40.00 below, which is now beyond the tolerance, so the credit note is held.
 
 ## Rules that must always hold
-1. A unit that we received is matched to only one invoice.
-2. The invoices that are ready for approval stay within the company's tolerances for each order line, taken together, however the supplier splits them.
-3. A supplier's invoice number is entered only once, whatever its spaces, punctuation or case.
-4. An invoice that's ready for approval never changes.
-5. An invoice that was saved is never lost, and clerks who save at the same time can't break these rules between them.
-6. A held invoice tells the buyer or the warehouse what's wrong.
+1. A unit that we received is matched to only one invoice. What a credit has given back is no longer matched.
+2. The invoices that are ready for approval stay within the company's tolerances for each order line, taken together, however the supplier splits them. No credit takes a running total beyond a tolerance, or further beyond.
+3. A supplier's number is entered only once, on an invoice or a credit note, whatever its spaces, punctuation or case.
+4. An invoice that's ready for approval stays as it was saved, and can only be credited. A credit note that's ready never changes.
+5. An invoice or a credit note that was saved is never lost, and clerks who save at the same time can't break these rules between them.
+6. A held invoice or credit note tells the buyer or the warehouse what's wrong.
 7. No save takes anything from a frozen receipt, or is ready because of what's left of one. A receipt that no short line has lost is never frozen.
 8. Empty rows in an export change no answer.
+9. An invoice line's held and ready credits never add up to more than its quantity or its amount.
+10. A credit note is ready only if its invoice is, even after a crash.
 
 ## Other rules
 - One bad row in an export stops the program from starting or saving, with the file and the line. The exception is a receipt whose order line isn't listed, which is left out.
@@ -41,4 +41,19 @@
 - Files from before checksums are still read, and are refused only if they can't have been saved as they are. The next save's checksum covers them too. From then on every new file needs one, so a build from before checksums can't use the folder.
 - An invoice that's only partly keyed isn't saved anywhere. Ctrl-Q and Ctrl-C ask before dropping it, and a signal doesn't.
 - In the list, every word has to fit. #7 finds invoice 7, and any number or supplier's name that contains #7. A word that's only punctuation is ignored.
-- A held invoice stays held until a clerk reopens it and saves it again. It keeps its receipts meanwhile.
+- A held invoice stays held until a clerk saves it again, or saves a credit note for it. It keeps its receipts meanwhile.
+- A ready invoice is never taken back, and keeps its number even when it's wholly credited. A buyer can only accept a difference by changing the order or the tolerances.
+
+### Credit notes
+- A credit note has no negative figures, credits something, and adds up to its total. A quantity of 0 corrects only the price.
+- A line counts net of its credits. One that's wholly credited, in quantity and amount, is ignored. The size limits apply to the line as it was billed.
+- Credit that takes a line below the order's price, or further below it, is a rebate, and is left out of price differences and running totals. A credit note shows what it adds to the rebate of those that are listed before it.
+- Saving a credit note for a held invoice matches that again. The invoice and its credit notes are then ready or held together, and canceling the invoice cancels them. Canceling one of them leaves the invoice's matches and notes as they were.
+- While a held invoice has a credit note that isn't canceled, only its lines' order lines and its remark can change.
+- A credit on a ready invoice is converted and valued as the line was. It's held if it takes a difference beyond the tolerance, or further beyond, and then it counts for nothing but the line's limit. It stays held until a clerk saves it again.
+- How far a difference is beyond the tolerance is its size, less the allowance. So a return that shrinks the allowance can take it further beyond.
+- If the order line has left the export, only the price is judged, and the note goes to the buyer who'd hear of a line with no order line. If the company has left too, a ready invoice can't be credited.
+- A ready credit gives back what had no receipt, then what the export no longer lists, and then the line's receipts. Within each, the last that was matched goes first. What the export no longer lists is what all of the invoices have of a receipt, beyond what's listed on that order line.
+- What's given back freezes nothing and fixes no pack. A line whose whole quantity is credited doesn't fix the base unit.
+- A credit note isn't saved if another clerk has meanwhile canceled its invoice, changed what that bills, or changed the credit note itself.
+- A build from before credit notes can't use a folder once one has been saved there.
