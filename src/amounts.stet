@@ -15,6 +15,7 @@ pub type Value = Decimal(7)
 // These limit what comes in. They leave room to add up any number of lines that could be keyed.
 pub type Amount = Money where 0 <= it < 10_000_000_000
 pub type LineQuantity = Quantity where 0 < it < 1_000_000_000
+pub type QuantityOrZero = Quantity where 0 <= it < 1_000_000_000
 pub type UnitPrice = Price where 0 <= it < 10_000_000_000
 pub type LineValue = Value where 0 <= it < 10_000_000_000
 

@@ -1,9 +1,9 @@
 // An invoice as it's saved: what the clerk keyed, and what it was matched to.
 import json { Json }
 import time
-import ./amounts { Amount, LineQuantity, LineValue }
+import ./amounts { Amount, LineQuantity, LineValue, Money, QuantityOrZero }
 import ./orders { OrderLineId, Pack }
-import ./tolerance { Totals }
+import ./tolerance { Totals, to_money }
 
 pub data Header {
   company: Text,
@@ -25,6 +25,11 @@ pub data KeyedLine {
   order_line: OrderLineId?,
 }
 
+// Some of what a line bills, in that line's unit.
+pub data Portion { quantity: QuantityOrZero = 0, amount: Amount = 0 }
+
+pub fn KeyedLine.billed(self) -> Portion { Portion { quantity: @quantity, amount: @amount } }
+
 // The part of a receipt that belongs to an invoice line.
 pub data Allocation {
   receipt: Text,
@@ -43,10 +48,40 @@ pub data Match {
   allocations: List<Allocation>,
 }
 
-pub data Line { keyed: KeyedLine, matched: Match? }
+pub data Line {
+  keyed: KeyedLine,
+  // Its quantity and value are for all that's billed, and its receipts are for what's net.
+  matched: Match?,
+  // What's left after the credits that count, if there are any.
+  after_credits: Portion? = none,
+}
 
+pub fn Line.net(self) -> Portion { @after_credits else @keyed.billed() }
+
+pub fn Line.is_wholly_credited(self) -> Bool { @net() == Portion {} }
+
+// Whether it has any of that order line's goods.
 pub fn Line.is_matched_to(self, order_line: OrderLineId) -> Bool {
-  @matched is some(matched) and matched.order_line == order_line
+  @matched is some(matched) and matched.order_line == order_line and @net().quantity > 0
+}
+
+// What the line adds to its order line's running total. It counts net, but without its rebate.
+pub fn Line.totals(self) -> Totals {
+  matched = @matched else return Totals {}
+  gross = matched.totals(@keyed.amount)
+  net = @after_credits else return gross
+  (part, whole) = (net.quantity.units, @keyed.quantity.units)
+  billed = gross.billed.mul_div(part, whole, :floor) else panic("a part is less than the whole")
+
+  // The whole was rounded down, so rounding up gives the order's exact price wherever there's one.
+  value = gross.value.mul_div(part, whole, :ceiling) else panic("a part is less than the whole")
+  lowest = to_money(value) + min(gross.price_difference(), 0)
+  Totals { billed, matched: gross.matched, amount: max(Money(net.amount), lowest), value }
+}
+
+// The credit that has taken the line below the order's price, or further below it.
+pub fn Line.rebate(self) -> Money {
+  if @matched is none { 0 } else { @totals().amount - @net().amount }
 }
 
 pub table Status | label: Str {

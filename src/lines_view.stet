@@ -67,15 +67,15 @@ pub fn show(edit form: LineForm, books: Books) -> Bool {
 
 fn line_cell(shown: Line?, row: Size, column: Size) -> Text {
   line = shown else return if column == 1 { "(new line)" } else { "" }
-  totals = line.matched?.totals(line.keyed.amount)
+  own = line.totals()
   match column {
     0 => "{row + 1}"
     1 => line.keyed.item
     2 => "{quantity_text(line.keyed.quantity)} {line.keyed.unit}"
     3 => money_text(line.keyed.amount)
     4 => line.matched?.order_line.label() else "not matched"
-    5 if totals is some(own) and own.price_difference() != 0 => signed(own.price_difference())
-    6 if totals is some(own) and own.quantity_difference() != 0 =>
+    5 if own.price_difference() != 0 => signed(own.price_difference())
+    6 if own.quantity_difference() != 0 =>
       "{quantity_text(own.quantity_difference())} {line.matched?.base_unit else ""}"
     else => ""
   }

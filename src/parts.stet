@@ -2,7 +2,7 @@
 import extra/term_ui as ui
 import extra/tui { Run, Style }
 import ./amounts { money_text, quantity_text }
-import ./invoice { Line, Match, Note, Status }
+import ./invoice { Line, Match, Note, Portion, Status }
 import ./notes { signed }
 
 pub const muted = Style { dim: true }
@@ -35,9 +35,11 @@ pub fn show_lines(lines: [Line]) {
 
 fn line_text(line: Line) -> Text {
   keyed = line.keyed
-  billed = "{keyed.item}, {quantity_text(keyed.quantity)} {keyed.unit}, {money_text(keyed.amount)}"
+  var billed = "{keyed.item}, {portion_text(keyed.billed(), keyed.unit)}"
+  if line.is_wholly_credited() { return "{billed}: wholly credited" }
+  if line.after_credits is some(net) { billed.add(" (net {portion_text(net, keyed.unit)})") }
   matched = line.matched else return "{billed}: not matched"
-  own = matched.totals(keyed.amount)
+  own = line.totals()
   var text =
     "{billed}: order {matched.order_line.label()} in {matched.base_unit}, {receipts_text(matched)}"
   if own.quantity_difference() != 0 {
@@ -45,7 +47,12 @@ fn line_text(line: Line) -> Text {
   }
 
   if own.price_difference() != 0 { text.add(", price {signed(own.price_difference())}") }
+  if line.rebate() != 0 { text.add(", rebate {money_text(line.rebate())}") }
   text
+}
+
+fn portion_text(portion: Portion, unit: Str) -> Text {
+  "{quantity_text(portion.quantity)} {unit}, {money_text(portion.amount)}"
 }
 
 // The library's own list of keys is too long for 80 columns.

@@ -2,9 +2,9 @@
 //
 // The spec functions say what each sum means. They count in the numbers' raw units.
 import ./amounts { Quantity }
-import ./invoice { Allocation, Line }
+import ./invoice { Allocation, Line, Match }
 import ./orders { OrderLineId }
-import ./tolerance { Totals }
+import ./tolerance { Totals, in_cents }
 
 // One receipt of an order line, or all of them together.
 pub data Source { order_line: OrderLineId, receipt: Text? }
@@ -95,11 +95,29 @@ pub spec fn added_by(line: Line, order_line: OrderLineId, figure: Figure) -> Int
   matched = line.matched else return 0
   if matched.order_line != order_line { return 0 }
   match figure {
-    :billed => matched.quantity.units
+    :billed => net_quantity(line, matched)
     :matched => drawn_by(matched.allocations, none)
-    :amount => line.keyed.amount.units
-    :value => matched.value.units
+    :amount => counted_amount(line, matched)
+    :value => net_value(line, matched)
   }
+}
+
+// A credited line is converted and valued in the same proportions as it was billed.
+pub spec fn net_quantity(line: Line, matched: Match) -> Int {
+  net = line.after_credits else return matched.quantity.units
+  (matched.quantity.units * net.quantity.units).floor_div(line.keyed.quantity.units)
+}
+
+spec fn net_value(line: Line, matched: Match) -> Int {
+  net = line.after_credits else return matched.value.units
+  (matched.value.units * net.quantity.units).ceil_div(line.keyed.quantity.units)
+}
+
+// Credits don't count beyond where they take a line below the order's price, or further below it.
+spec fn counted_amount(line: Line, matched: Match) -> Int {
+  net = line.after_credits else return line.keyed.amount.units
+  below = max(in_cents(matched.value.units) - line.keyed.amount.units, 0)
+  max(net.amount.units, in_cents(net_value(line, matched)) - below)
 }
 
 pub spec fn added_by_all(lines: [Line], order_line: OrderLineId, figure: Figure) -> Int {
@@ -131,7 +149,6 @@ pub fn RunningTotals.add_all(edit self, lines: [Line]) {
 
   for line in lines {
     matched = line.matched else continue
-    @by_order_line[matched.order_line] =
-      @of(matched.order_line).plus(matched.totals(line.keyed.amount))
+    @by_order_line[matched.order_line] = @of(matched.order_line).plus(line.totals())
   }
 }

@@ -31,6 +31,9 @@ pub fn to_money(value: Value) -> Money {
   Money.units((value.units + value_units_per_cent / 2).floor_div(value_units_per_cent))
 }
 
+// The same for claims, in raw units.
+pub spec fn in_cents(value: Int) -> Int { (value + 50_000).floor_div(100_000) }
+
 // The part of the amount that's due to the price alone, whatever arrived.
 pub fn Totals.price_difference(self) -> Money { @amount - to_money(@value) }
 
@@ -81,7 +84,7 @@ pub fn breaches(totals: Totals, company: Company, ordered: Quantity) -> List<Bre
 // The difference, up or down, is within both the company's limit and its percentage. These two take
 // the numbers' raw units, so that claims can pass them sums of any size.
 pub spec fn is_price_tolerated(company: Company, amount: Int, value: Int) -> Bool {
-  expected = (value + 50_000).floor_div(100_000)
+  expected = in_cents(value)
   difference = max(amount - expected, expected - amount)
   difference <= company.price_limit.units
     and difference * 10_000 <= expected * company.price_percent.units
