@@ -264,8 +264,7 @@ fn Books.append(edit self, invoice: Invoice) {
   claim if succeeds { is_recorded(old @ledger, @ledger, invoice) }
 
   // A file that the ledger refused would keep every clerk from starting.
-  key = number_key(invoice.header.supplier, invoice.header.number)
-  if @ledger.refusal(invoice.version, key) is some(reason) { fail Problem.refused(reason) }
+  if @ledger.objection(invoice) is some(reason) { fail Problem.refused(reason) }
 
   (file, next) = @checksum.seal("{json.encode(invoice)}\n")
   @write_next_file(file)
@@ -377,8 +376,11 @@ pub fn Problem.message(self) -> Text {
     :unreadable(reason) => reason
     :unwritable(reason) => "The save failed: {reason}"
     :unconfirmed(reason) => "It may have been saved, so look in the list (Ctrl-O). {reason}"
-    :refused(:repeated(id, first)) => "Repeated number: invoice #{id} is {first.number}, dated {first.date}, for {money_text(first.total)} at {first.company}."
+    :refused(:repeated(id, first)) => "Repeated number: {id.kind()} #{id.label()} is {first.number}, dated {first.date}, for {money_text(first.total)} at {first.company}."
     :refused(:out_of_date) => "Another clerk has changed this invoice since you opened it."
+    :refused(:credited) =>
+      "This invoice has credit notes, so only its order lines and its remark can change."
+    :refused(:impossible_credits) => "The invoice's credit notes don't fit it."
     :no_lines => "The invoice has no lines."
     :unbalanced => "The lines don't add up to the invoice's net total."
     :changed => "Not saved: receipts or orders have changed meanwhile. Check the new match."

@@ -1,7 +1,7 @@
 // An invoice as it's saved: what the clerk keyed, and what it was matched to.
 import json { Json }
 import time
-import ./amounts { Amount, LineQuantity, LineValue, Money, QuantityOrZero }
+import ./amounts { Amount, LineQuantity, LineValue, Money, Quantity, QuantityOrZero }
 import ./orders { OrderLineId, Pack }
 import ./tolerance { Totals, to_money }
 
@@ -27,6 +27,14 @@ pub data KeyedLine {
 
 // Some of what a line bills, in that line's unit.
 pub data Portion { quantity: QuantityOrZero = 0, amount: Amount = 0 }
+
+// Returns none if that's more than there is.
+pub fn Portion.less(self, other: Portion) -> Portion? {
+  Portion {
+    quantity: try QuantityOrZero.of(Quantity(@quantity) - other.quantity),
+    amount: try Amount.of(Money(@amount) - other.amount),
+  }
+}
 
 pub fn KeyedLine.billed(self) -> Portion { Portion { quantity: @quantity, amount: @amount } }
 
@@ -100,6 +108,36 @@ pub data Note { to: Recipient, name: Text, text: Text }
 // Invoices are numbered from 1, and so are the times that each one has been saved.
 pub data Version { id: Int, revision: Int }
 
+// An invoice, or one of its credit notes. Those are numbered from 1.
+pub data DocumentId { invoice: Int, credit_note: Int = 0 }
+
+pub fn DocumentId.label(self) -> Text {
+  if @credit_note == 0 { "{@invoice}" } else { "{@invoice}.{@credit_note}" }
+}
+
+pub fn DocumentId.kind(self) -> Str {
+  if @credit_note == 0 { "invoice" } else { "credit note" }
+}
+
+pub data CreditLine {
+  // The invoice's line, from 1. Its item and unit are repeated here, since a held invoice's lines
+  // may change once its credit notes are canceled.
+  line: Int,
+  item: Text,
+  unit: Text,
+  credited: Portion,
+}
+
+pub data CreditNote {
+  id: DocumentId,
+  status: Status,
+  // It has the invoice's company, supplier and order, and its total is positive.
+  header: Header,
+  lines: List<CreditLine>,
+  notes: List<Note> = [],
+  remark: Text = "",
+}
+
 pub data Invoice {
   version: Version,
   status: Status,
@@ -108,9 +146,24 @@ pub data Invoice {
   notes: List<Note>,
   // What the clerk added to the notes.
   remark: Text,
+  credit_notes: List<CreditNote> = [],
 }
 
-pub Invoice is Json { is_saved = true }
+// An invoice that has no credit notes is saved as it was before there were any.
+pub Invoice is Json {
+  is_saved = true
+  omits_defaults = true
+}
+
+// The header of the invoice, for 0, or of that credit note. It's none for one that's canceled.
+pub fn Invoice.live_header(self, credit_note: Int) -> read Header? {
+  if credit_note == 0 {
+    return if @status == :canceled { none } else { @header }
+  }
+
+  note = try @credit_notes.get(credit_note - 1)
+  if note.status == :canceled { none } else { note.header }
+}
 
 pub fn Match.totals(self, amount: Amount) -> Totals {
   Totals {

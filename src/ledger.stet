@@ -1,5 +1,9 @@
 // Every invoice that has been saved, and the rules for adding or changing one.
-import ./invoice { Header, Invoice, Line, Version }
+import ./credits {
+  bills_the_same, has_possible_credits, is_credited, is_within_billing, keeps_credit_notes,
+  leads_its_credit_notes,
+}
+import ./invoice { DocumentId, Header, Invoice, Line, Version }
 import ./invoice_number { bare }
 import ./orders { OrderLineId }
 import ./tallies {
@@ -24,8 +28,8 @@ pub type Ledger {
   // What the held and the ready invoices have taken of each receipt.
   pub readonly usage: Usage = Usage.new(),
   pub readonly ready_totals: RunningTotals = RunningTotals.new(),
-  // The position of each invoice that isn't canceled.
-  positions: Map<NumberKey, Size> = Map(),
+  // The last invoice or credit note to have each number. It may have given that up since.
+  numbers: Map<NumberKey, DocumentId> = Map(),
   // Where to look for each order line's matches. A place stays listed if its line is replaced.
   places: Map<OrderLineId, List<Place>> = Map(),
   // The order lines on which each receipt number has ever been matched.
@@ -37,14 +41,9 @@ pub type Ledger {
   claim every id: OrderLineId, figure: Figure {
     figure_of(@ready_totals.of(id), figure) == ready_total(@invoices, id, figure)
   }
-  claim every at in 0..@invoices.size {
-    @invoices[at].status == :canceled or @positions.get(key_of(@invoices[at].header)) == at
-  }
-  claim every key, at in @positions {
-    at < @invoices.size
-      and @invoices[at].status != :canceled
-      and key_of(@invoices[at].header) == key
-  }
+  claim every at, saved in @invoices { lists_numbers(@numbers, at + 1, saved) }
+  // **Rules 9 and 10.**
+  claim every saved in @invoices { is_within_billing(saved) and leads_its_credit_notes(saved) }
   claim every at, saved in @invoices { lists_all(@places, at, saved.lines) }
   claim every id: OrderLineId, number: Text {
     @usage.of(Source { order_line: id, receipt: number }) <= 0
@@ -57,16 +56,20 @@ pub type Ledger {
     }
   }
 
-// **Rule 3.** Unless one is canceled, two invoices from a supplier never have the same number,
-// whatever its spaces and punctuation.
-pub proof fn no_number_is_repeated(ledger: Ledger, a: Size, b: Size) {
-  require a < b < ledger.invoices.size
-  require ledger.invoices[a].status != :canceled, ledger.invoices[b].status != :canceled
-  require ledger.invoices[a].header.supplier == ledger.invoices[b].header.supplier
+// **Rule 3.** Unless one is canceled, two invoices or credit notes from a supplier never have the
+// same number, whatever its spaces and punctuation.
+pub proof fn no_number_is_repeated(
+  ledger: Ledger,
+  a: DocumentId,
+  b: DocumentId,
+  first: Header,
+  second: Header,
+) {
+  require a != b, ledger.live_header(a) == some(first), ledger.live_header(b) == some(second)
+  require first.supplier == second.supplier
 
-  spec first = ledger.invoices[a].header.number
-  spec second = ledger.invoices[b].header.number
-  claim invoice_number.key(first) != invoice_number.key(second) and bare(first) != bare(second)
+  claim invoice_number.key(first.number) != invoice_number.key(second.number)
+    and bare(first.number) != bare(second.number)
 }
 
 pub spec fn used_by_invoices(invoices: [Invoice], source: Source) -> Int {
@@ -80,15 +83,23 @@ pub spec fn ready_total(invoices: [Invoice], id: OrderLineId, figure: Figure) ->
 }
 
 pub type Refusal =
-  // Another invoice has this number.
-  | repeated(id: Int, Header)
+  // Another invoice or credit note has this number.
+  | repeated(DocumentId, Header)
   // It isn't the next version of an invoice that's held, as when another clerk got there first.
   | out_of_date
+  // It changes what an invoice bills, and that has credit notes.
+  | credited
+  // Its credit notes are for more than it bills, or can't have their status while it has its own.
+  | impossible_credits
 
 pub fn Ledger.new() -> Ledger { Ledger {} }
 
 pub fn Ledger.find(self, id: Int) -> read Invoice? {
   if 1 <= id <= @invoices.size { @invoices[id - 1] } else { none }
+}
+
+fn Ledger.live_header(self, id: DocumentId) -> read Header? {
+  (try @find(id.invoice)).live_header(id.credit_note)
 }
 
 // The version for a new invoice, or else the one that comes after `replaced`.
@@ -140,12 +151,11 @@ fn Ledger.other_line_at(self, place: Place, replaced: Version?) -> read Line? {
 
 // Returns why an invoice with this number can't be saved as this version, or none if it can.
 pub fn Ledger.refusal(self, version: Version, key: NumberKey) -> Refusal? {
-  // A number is only refused if another invoice really has it.
+  // A number is only refused if another invoice or credit note really has it.
   claim if result is some(:repeated(id, _)) {
-    id != version.id
-      and @find(id) is some(other)
-      and other.status != :canceled
-      and key_of(other.header) == key
+    id != DocumentId { invoice: version.id }
+      and @live_header(id) is some(other)
+      and key_of(other) == key
   }
 
   is_next = match @find(version.id) {
@@ -154,8 +164,36 @@ pub fn Ledger.refusal(self, version: Version, key: NumberKey) -> Refusal? {
   }
 
   if not is_next { return :out_of_date }
-  if @positions.get(key) is some(at) and at + 1 != version.id {
-    return :repeated(at + 1, @invoices[at].header)
+  @repeat(DocumentId { invoice: version.id }, key)
+}
+
+// Returns the refusal for giving `id` this number, if another invoice or credit note has it.
+pub fn Ledger.repeat(self, id: DocumentId, key: NumberKey) -> Refusal? {
+  other = try @numbers.get(key)
+  header = try @live_header(other)
+  if other == id or key_of(header) != key { none } else { :repeated(other, header) }
+}
+
+// Returns why this invoice can't be recorded with its credit notes, or none if it can.
+pub fn Ledger.objection(self, invoice: Invoice) -> Refusal? {
+  if @refusal(invoice.version, key_of(invoice.header)) is some(reason) { return reason }
+  if @find(invoice.version.id) is some(held) {
+    if not keeps_credit_notes(held, invoice) { return :out_of_date }
+    if is_credited(held.credit_notes) and not bills_the_same(held, invoice) { return :credited }
+  }
+
+  @objection_to_credits(invoice)
+}
+
+fn Ledger.objection_to_credits(self, invoice: Invoice) -> Refusal? {
+  if not has_possible_credits(invoice) { return :impossible_credits }
+  var own = Map<NumberKey, DocumentId>()
+  for credit_note in 0..=invoice.credit_notes.size {
+    header = invoice.live_header(credit_note) else continue
+    (key, id) = (key_of(header), DocumentId { invoice: invoice.version.id, credit_note })
+    if @repeat(id, key) is some(reason) { return reason }
+    if own.get(key) is some(other) { return :repeated(other, header) }
+    own[key] = id
   }
 
   none
@@ -180,7 +218,7 @@ pub spec fn is_recorded(before: Ledger, after: Ledger, invoice: Invoice) -> Bool
 
 // Adds an invoice, or replaces one that's held.
 pub fn Ledger.record(edit self, take invoice: Invoice) {
-  claim fails == ((old self).refusal(invoice.version, key_of(invoice.header)) is not none)
+  claim fails == ((old self).objection(invoice) is not none)
   claim if fails { identical(self, old self) }
   claim if succeeds { is_recorded(old self, self, invoice) }
   claim if succeeds {
@@ -192,24 +230,33 @@ pub fn Ledger.record(edit self, take invoice: Invoice) {
       }
   }
 
-  key = key_of(invoice.header)
-  if @refusal(invoice.version, key) is some(reason) { fail reason }
+  if @objection(invoice) is some(reason) { fail reason }
 
   at = invoice.version.id - 1
-  if @invoices.get(at) is some(replaced) {
-    @usage.remove_all(replaced.lines)
-    _ = @positions.swap_remove(key_of(replaced.header))
-  }
-
-  if invoice.status != :canceled {
-    @usage.add_all(invoice.lines)
-    @positions[key] = at
-  }
-
+  if @invoices.get(at) is some(replaced) { @usage.remove_all(replaced.lines) }
+  if invoice.status != :canceled { @usage.add_all(invoice.lines) }
   if invoice.status == :ready { @ready_totals.add_all(invoice.lines) }
+  list_numbers(edit @numbers, invoice)
   list_places(edit @places, at, invoice.lines)
   list_receipts(edit @lines_by_receipt, invoice.lines)
   if at < @invoices.size { @invoices[at] = invoice } else { @invoices.push(invoice) }
+}
+
+fn list_numbers(edit numbers: Map<NumberKey, DocumentId>, invoice: Invoice) {
+  for credit_note in 0..=invoice.credit_notes.size {
+    header = invoice.live_header(credit_note) else continue
+    numbers[key_of(header)] = DocumentId { invoice: invoice.version.id, credit_note }
+  }
+}
+
+spec fn lists_numbers(numbers: Map<NumberKey, DocumentId>, id: Int, invoice: Invoice) -> Bool {
+  every credit_note in 0..=invoice.credit_notes.size {
+    if invoice.live_header(credit_note) is some(header) {
+      numbers.get(key_of(header)) is some(listed)
+        and listed.invoice == id
+        and listed.credit_note == credit_note
+    }
+  }
 }
 
 fn list_places(edit places: Map<OrderLineId, List<Place>>, invoice: Int, lines: [Line]) {

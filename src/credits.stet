@@ -1,0 +1,89 @@
+// What an invoice's credit notes add up to, and the limits on them.
+import ./invoice { CreditLine, CreditNote, Invoice, KeyedLine, Portion }
+
+// What the held and ready credit notes take off a line, in raw units.
+pub spec fn quantity_credited(credit_notes: [CreditNote], line: Int) -> Int {
+  credit_notes.sum(note => if note.status == :canceled {
+    0
+  } else {
+    note.lines.sum(credit => if credit.line == line { credit.credited.quantity.units } else { 0 })
+  })
+}
+
+pub spec fn amount_credited(credit_notes: [CreditNote], line: Int) -> Int {
+  credit_notes.sum(note => if note.status == :canceled {
+    0
+  } else {
+    note.lines.sum(credit => if credit.line == line { credit.credited.amount.units } else { 0 })
+  })
+}
+
+// What's left of the line with this number. Returns none if it's credited for more than it billed.
+pub fn left_of(keyed: KeyedLine, line: Int, credit_notes: [CreditNote]) -> Portion? {
+  spec quantity = keyed.quantity.units - quantity_credited(credit_notes, line)
+  spec amount = keyed.amount.units - amount_credited(credit_notes, line)
+  claim match result {
+    some(left) => left.quantity.units == quantity and left.amount.units == amount
+    none => quantity < 0 or amount < 0
+  }
+
+  var left = keyed.billed()
+  for note in credit_notes {
+    if note.status == :canceled { continue }
+    for credit in note.lines {
+      if credit.line == line { left = try left.less(credit.credited) }
+    }
+  }
+
+  left
+}
+
+// **Rule 9.** No line is credited for more than it billed.
+pub spec fn is_within_billing(invoice: Invoice) -> Bool {
+  every at, line in invoice.lines {
+    quantity_credited(invoice.credit_notes, at + 1) <= line.keyed.quantity.units
+      and amount_credited(invoice.credit_notes, at + 1) <= line.keyed.amount.units
+  }
+}
+
+// **Rule 10.** A credit note is ready only if its invoice is. It's canceled if that is.
+pub spec fn leads_its_credit_notes(invoice: Invoice) -> Bool {
+  every note in invoice.credit_notes {
+    (if note.status == :ready { invoice.status == :ready })
+      and (if invoice.status == :canceled { note.status == :canceled })
+  }
+}
+
+pub fn has_possible_credits(invoice: Invoice) -> Bool {
+  claim result == (is_within_billing(invoice) and leads_its_credit_notes(invoice))
+
+  for at, line in invoice.lines {
+    if left_of(line.keyed, at + 1, invoice.credit_notes) is none { return false }
+  }
+
+  invoice.credit_notes.all(note => match note.status {
+    :ready => invoice.status == :ready
+    :held => invoice.status != :canceled
+    :canceled => true
+  })
+}
+
+pub fn is_credited(credit_notes: [CreditNote]) -> Bool {
+  credit_notes.any(note => note.status != :canceled)
+}
+
+// Whether no credit note has gone, and only those that were held have changed.
+pub fn keeps_credit_notes(before: Invoice, after: Invoice) -> Bool {
+  before.credit_notes.size <= after.credit_notes.size and every at, note in before.credit_notes {
+    note.status == :held or after.credit_notes[at] == note
+  }
+}
+
+// All that's keyed, apart from the order lines and the remark. It's what a credit note refers to.
+pub fn bills_the_same(a: Invoice, b: Invoice) -> Bool {
+  a.header == b.header and billing(a) == billing(b)
+}
+
+fn billing(invoice: Invoice) -> List<KeyedLine> {
+  invoice.lines.map(line => KeyedLine { ..line.keyed, order_line: none })
+}
