@@ -161,15 +161,8 @@ pub fn App.reopen(edit self) {
 
   if not @refresh() { return }
   held = @selected_if_held() else return
-  draft = Draft {
-    header: held.header,
-    lines: held.lines.map(line => line.keyed),
-    remark: held.remark,
-    replaces: held.version,
-  }
-
   @header = HeaderForm.of(held)
-  @lines = LineForm.new(@books, draft)
+  @lines = LineForm.new(@books, Draft.of(held))
   (@screen, @next_focus) = (:lines, "item")
 }
 

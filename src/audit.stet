@@ -4,7 +4,7 @@
 // prices and tolerances may all have changed since it was saved.
 import ./amounts { LineValue, Money }
 import ./catalog { Company }
-import ./invoice { Invoice, KeyedLine, Match }
+import ./invoice { Invoice, Line, Match }
 import ./ledger { Ledger }
 import ./tallies { RunningTotals }
 import ./tolerance { breaches }
@@ -42,7 +42,8 @@ fn is_balanced(saved: Invoice) -> Bool {
 // One that's canceled has the notes that it was held with.
 fn has_right_status(saved: Invoice) -> Bool {
   match saved.status {
-    :ready => saved.notes.is_empty() and saved.lines.all(line => line.matched is not none)
+    :ready => saved.notes.is_empty()
+      and saved.lines.all(line => line.matched is not none or line.is_wholly_credited())
     :held | :canceled => not saved.notes.is_empty()
   }
 }
@@ -50,13 +51,15 @@ fn has_right_status(saved: Invoice) -> Bool {
 fn has_possible_matches(ledger: Ledger, saved: Invoice) -> Bool {
   var total_value: LineValue = 0
   for line in saved.lines {
+    if line.keyed.billed().less(line.net()) is none { return false }
     matched = line.matched else continue
     total_value = LineValue.of(total_value + matched.value) else return false
-    if matched.order_line.company != saved.header.company or not fits(matched, line.keyed) {
+    if matched.order_line.company != saved.header.company or not fits(matched, line) {
       return false
     }
 
-    if ledger.base_unit(matched.order_line, saved.version) is some(unit)
+    if line.is_matched_to(matched.order_line)
+        and ledger.base_unit(matched.order_line, saved.version) is some(unit)
         and unit != matched.base_unit {
       return false
     }
@@ -66,18 +69,19 @@ fn has_possible_matches(ledger: Ledger, saved: Invoice) -> Bool {
 }
 
 // Every pack holds a whole number of the base unit.
-fn fits(matched: Match, keyed: KeyedLine) -> Bool {
+fn fits(matched: Match, line: Line) -> Bool {
+  keyed = line.keyed
   keyed.order_line == some(matched.order_line)
     and matched.quantity.units % keyed.quantity.units == 0
     and (keyed.unit != matched.base_unit or keyed.quantity == matched.quantity)
-    and matched.totals(keyed.amount).quantity_difference() >= 0
+    and line.totals().quantity_difference() >= 0
 }
 
 fn could_be_tolerated(ledger: Ledger, saved: Invoice) -> Bool {
   var own = RunningTotals.new()
   own.add_all(saved.lines)
   saved.lines.all(line => {
-    matched = line.matched else return false
+    matched = line.matched else return line.is_wholly_credited()
     running = ledger.ready_totals.of(matched.order_line).plus(own.of(matched.order_line))
     breaches(running, most_lenient, running.billed).is_empty()
   })

@@ -3,14 +3,18 @@
 // Those files are numbered from 1, and are never changed. A clerk reads them all and then creates
 // the next, which fails if another clerk has just done so. So every save is matched against all of
 // the earlier ones.
+part credit_books
+
 import io
 import json
-import ./amounts { money_text }
+import ./amounts { money_text, quantity_text }
 import ./audit
 import ./catalog { Catalog, Exports }
 import ./checksum { Checksum }
+import ./crediting { CreditDraft, Credited, credit, credit_id, creditable }
+import ./credits { bills_the_same, following, with_note }
 import ./freezes { takes_nothing_frozen }
-import ./invoice { Invoice, Version }
+import ./invoice { CreditNote, DocumentId, Invoice, Portion, Version }
 import ./ledger { Ledger, Refusal, is_recorded, number_key, ready_total, used_by_invoices }
 import ./matching {
   Draft, arrived, freezing_only_tightens, is_tolerated, is_tolerated_with, match_invoice,
@@ -52,6 +56,9 @@ pub type Problem =
   | unbalanced
   // The invoice isn't what the clerk reviewed, because of another save or a new export.
   | changed
+  | credits_nothing
+  // The line with this number has only this much left to credit.
+  | over_credited(line: Int, unit: Text, left: Portion)
 
 // Another clerk has saved since the books were read.
 data Overtaken {}
@@ -160,7 +167,9 @@ spec fn is_within_receipts(catalog: Catalog, invoices: [Invoice], saved: Invoice
 // Whether all of the ready invoices together are tolerated, on each of this one's order lines.
 spec fn is_within_tolerances(catalog: Catalog, invoices: [Invoice], saved: Invoice) -> Bool {
   every line in saved.lines {
-    line.matched is some(matched) and is_total_tolerated(catalog, invoices, matched.order_line)
+    line.is_wholly_credited()
+      or (line.matched is some(matched)
+        and is_total_tolerated(catalog, invoices, matched.order_line))
   }
 }
 
@@ -183,7 +192,7 @@ spec fn is_total_tolerated(catalog: Catalog, invoices: [Invoice], id: OrderLineI
   )
 }
 
-// Cancels a held invoice, unless it has changed since this version.
+// Cancels a held invoice and its credit notes, unless it has changed since this version.
 pub fn Books.cancel(edit self, version: Version) {
   claim if succeeds { io.save_new returned _ }
   claim if succeeds { is_canceled(@ledger, version) }
@@ -216,7 +225,12 @@ fn Books.cancel_as_read(edit self, version: Version) {
   claim if succeeds { is_canceled(@ledger, version) }
 
   held = @ledger.find(version.id) else fail Problem.refused(:out_of_date)
-  @append(Invoice { ..held, version: @ledger.next_version(version), status: :canceled })
+  @append(Invoice {
+    ..held,
+    version: @ledger.next_version(version),
+    status: :canceled,
+    credit_notes: following(held.credit_notes, :canceled, held.notes),
+  })
 }
 
 spec fn is_canceled(ledger: Ledger, version: Version) -> Bool {
@@ -228,6 +242,14 @@ spec fn is_canceled(ledger: Ledger, version: Version) -> Bool {
 // Whether recording this invoice would keep rules 1 and 2.
 spec fn may_be_saved(catalog: Catalog, ledger: Ledger, invoice: Invoice) -> Bool {
   if invoice.status == :canceled { return true }
+
+  // One that stays held may keep what it has, as when one of its credit notes is canceled.
+  if invoice.status == :held
+      and ledger.find(invoice.version.id) is some(held)
+      and held.lines == invoice.lines {
+    return true
+  }
+
   fits_receipts = every source: Source {
     taken = used_by_all(invoice.lines, source)
     freed = if ledger.find(invoice.version.id) is some(held) {
@@ -241,8 +263,9 @@ spec fn may_be_saved(catalog: Catalog, ledger: Ledger, invoice: Invoice) -> Bool
   }
 
   fits_tolerances = every line in invoice.lines {
-    line.matched is some(matched)
-      and is_tolerated_with(catalog, ledger, invoice.version, invoice.lines, matched.order_line)
+    line.is_wholly_credited()
+      or (line.matched is some(matched)
+        and is_tolerated_with(catalog, ledger, invoice.version, invoice.lines, matched.order_line))
   }
 
   fits_receipts
@@ -382,7 +405,9 @@ pub fn Problem.message(self) -> Text {
       "This invoice has credit notes, so only its order lines and its remark can change."
     :refused(:impossible_credits) => "The invoice's credit notes don't fit it."
     :no_lines => "The invoice has no lines."
-    :unbalanced => "The lines don't add up to the invoice's net total."
+    :unbalanced => "The lines don't add up to the net total."
     :changed => "Not saved: receipts or orders have changed meanwhile. Check the new match."
+    :credits_nothing => "A credit note has to credit a quantity or an amount."
+    :over_credited(line, unit, left) => "Line {line} has only {quantity_text(left.quantity)} {unit} and {money_text(left.amount)} left to credit."
   }
 }

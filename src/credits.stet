@@ -1,5 +1,6 @@
 // What an invoice's credit notes add up to, and the limits on them.
-import ./invoice { CreditLine, CreditNote, Invoice, KeyedLine, Portion }
+import ./amounts { Money }
+import ./invoice { CreditNote, Invoice, KeyedLine, Line, Note, Portion, Status }
 
 // What the held and ready credit notes take off a line, in raw units.
 pub spec fn quantity_credited(credit_notes: [CreditNote], line: Int) -> Int {
@@ -36,6 +37,45 @@ pub fn left_of(keyed: KeyedLine, line: Int, credit_notes: [CreditNote]) -> Porti
   }
 
   left
+}
+
+// The line with this number, net of the held and ready credit notes, before it's matched.
+pub fn net_line(keyed: KeyedLine, line: Int, credit_notes: [CreditNote]) -> Line {
+  claim result.keyed == keyed and result.matched is none and is_net_of(result, line, credit_notes)
+
+  left = left_of(keyed, line, credit_notes) else panic("the credits were checked against the line")
+  Line { keyed, matched: none, after_credits: if left == keyed.billed() { none } else { left } }
+}
+
+pub spec fn is_net_of(line: Line, number: Int, credit_notes: [CreditNote]) -> Bool {
+  line.net().quantity.units == line.keyed.quantity.units - quantity_credited(credit_notes, number)
+    and line.net().amount.units == line.keyed.amount.units - amount_credited(credit_notes, number)
+}
+
+// Gives the credit notes that aren't canceled their invoice's status and notes.
+pub fn following(credit_notes: [CreditNote], status: Status, notes: [Note]) -> List<CreditNote> {
+  credit_notes.map(note => if note.status == :canceled {
+    note
+  } else {
+    CreditNote { ..note, status, notes }
+  })
+}
+
+// Adds a credit note, or puts it in the place of the one that has its id.
+pub fn with_note(credit_notes: [CreditNote], note: CreditNote) -> List<CreditNote> {
+  var all = copy credit_notes
+  at = note.id.credit_note - 1
+  if at < all.size { all[at] = note } else { all.push(note) }
+  all
+}
+
+// The invoice's total, less its ready credit notes.
+pub fn left_to_pay(invoice: Invoice) -> Money {
+  invoice.header.total - invoice.credit_notes.sum(note => if note.status == :ready {
+    Money(note.header.total)
+  } else {
+    0
+  })
 }
 
 // **Rule 9.** No line is credited for more than it billed.

@@ -38,6 +38,12 @@ pub fn Portion.less(self, other: Portion) -> Portion? {
 
 pub fn KeyedLine.billed(self) -> Portion { Portion { quantity: @quantity, amount: @amount } }
 
+// Converts part of the line's quantity to the base unit, in which all of it is `whole`.
+pub fn KeyedLine.converted(self, part: QuantityOrZero, whole: LineQuantity) -> Quantity {
+  Quantity(whole).mul_div(part.units, @quantity.units, :floor)
+    else panic("a part is less than the whole")
+}
+
 // The part of a receipt that belongs to an invoice line.
 pub data Allocation {
   receipt: Text,
@@ -78,13 +84,17 @@ pub fn Line.totals(self) -> Totals {
   matched = @matched else return Totals {}
   gross = matched.totals(@keyed.amount)
   net = @after_credits else return gross
-  (part, whole) = (net.quantity.units, @keyed.quantity.units)
-  billed = gross.billed.mul_div(part, whole, :floor) else panic("a part is less than the whole")
 
   // The whole was rounded down, so rounding up gives the order's exact price wherever there's one.
-  value = gross.value.mul_div(part, whole, :ceiling) else panic("a part is less than the whole")
+  value = gross.value.mul_div(net.quantity.units, @keyed.quantity.units, :ceiling)
+    else panic("a part is less than the whole")
   lowest = to_money(value) + min(gross.price_difference(), 0)
-  Totals { billed, matched: gross.matched, amount: max(Money(net.amount), lowest), value }
+  Totals {
+    ..gross,
+    billed: @keyed.converted(net.quantity, matched.quantity),
+    amount: max(Money(net.amount), lowest),
+    value,
+  }
 }
 
 // The credit that has taken the line below the order's price, or further below it.

@@ -1,13 +1,18 @@
 // Matches a keyed invoice to orders and receipts, and decides whether it's ready or held.
 import ./amounts { LineQuantity, LineValue, Money, Value }
 import ./catalog { Catalog }
+import ./credits { following, is_net_of, net_line }
 import ./freezes { is_frozen, takes_nothing_frozen, usable }
-import ./invoice { Header, Invoice, KeyedLine, Line, Match, Note, Recipient, Version }
+import ./invoice {
+  Allocation, CreditNote, Header, Invoice, KeyedLine, Line, Match, Note, Recipient, Status, Version,
+}
 import ./ledger { Ledger }
 import ./notes { Mismatch, tells }
 import ./orders { OrderLine, OrderLineId }
 import ./pool { Pool, covered, given_back, received }
-import ./tallies { Figure, RunningTotals, Source, added_by_all, drawn_by, figure_of, used_by_all }
+import ./tallies {
+  Figure, RunningTotals, Source, added_by_all, drawn_by, figure_of, net_quantity, used_by_all,
+}
 import ./tolerance { is_excess_tolerated, is_price_tolerated }
 
 pub data Draft {
@@ -16,6 +21,17 @@ pub data Draft {
   remark: Text = "",
   // The held invoice that this one is a new version of.
   replaces: Version? = none,
+  credit_notes: List<CreditNote> = [],
+}
+
+pub fn Draft.of(held: Invoice) -> Draft {
+  Draft {
+    header: held.header,
+    lines: held.lines.map(line => line.keyed),
+    remark: held.remark,
+    replaces: held.version,
+    credit_notes: held.credit_notes,
+  }
 }
 
 pub fn Draft.keyed_total(self) -> Money { @lines.sum(line => Money(line.amount)) }
@@ -26,12 +42,18 @@ pub fn match_invoice(catalog: Catalog, ledger: Ledger, draft: Draft) -> Invoice 
   claim result.lines.size == draft.lines.size
     and every at in 0..draft.lines.size { result.lines[at].keyed == draft.lines[at] }
 
+  // Each line counts net. The credit notes are ready or held with it, and have its notes.
+  claim every at, line in result.lines { is_net_of(line, at + 1, draft.credit_notes) }
+  claim result.credit_notes == following(draft.credit_notes, result.status, result.notes)
+
   claim every line in result.lines { is_measured(catalog, ledger, draft, line) }
 
-  // A good invoice isn't held for want of trying. Every line that can be matched is, and a line
-  // only lacks receipts if its order line has none left that isn't frozen.
+  // A good invoice isn't held for want of trying. Every line that can be matched is, unless it's
+  // wholly credited, and a line only lacks receipts if its order line has none left that isn't
+  // frozen.
   claim every line in result.lines {
     line.matched is not none
+      or line.is_wholly_credited()
       or not can_match(catalog, ledger, draft, line.keyed, value_of_all(result.lines))
   }
 
@@ -51,18 +73,21 @@ pub fn match_invoice(catalog: Catalog, ledger: Ledger, draft: Draft) -> Invoice 
   // Nor does it take any of a receipt that another order line for the same goods has lost.
   claim takes_nothing_frozen(catalog, ledger, given_back(ledger, draft.replaces), result.lines)
 
-  // **Rule 2.** It's ready just if every line is matched, and is tolerated in its running total.
+  // **Rule 2.** It's ready just if every line that isn't wholly credited is matched, and is
+  // tolerated in its running total.
   claim (result.status == :ready) == every line in result.lines {
-    line.matched is some(matched)
-      and is_tolerated_with(catalog, ledger, draft.replaces, result.lines, matched.order_line)
+    line.is_wholly_credited()
+      or (line.matched is some(matched)
+        and is_tolerated_with(catalog, ledger, draft.replaces, result.lines, matched.order_line))
   }
 
   // Whatever has happened to the receipts since the earlier invoices, it isn't ready if the company
   // would then pay for more than has arrived and its tolerance. What's frozen hasn't arrived.
   claim if result.status == :ready {
     every line in result.lines {
-      line.matched is some(matched)
-        and has_enough_arrived(catalog, ledger, draft.replaces, result.lines, matched.order_line)
+      line.is_wholly_credited()
+        or (line.matched is some(matched)
+          and has_enough_arrived(catalog, ledger, draft.replaces, result.lines, matched.order_line))
     }
   }
 
@@ -82,31 +107,34 @@ pub fn match_invoice(catalog: Catalog, ledger: Ledger, draft: Draft) -> Invoice 
       match line.matched {
         some(matched) =>
           has_to_act(catalog, ledger, draft.replaces, result.lines, matched.order_line, to)
-        none => to == :buyer
+        none => to == :buyer and not line.is_wholly_credited()
       }
     }
   }
 
   (lines, line_notes) = match_lines(catalog, ledger, draft)
   all_notes = line_notes + tolerance_notes(catalog, ledger, draft.replaces, lines)
+  status: Status = if all_notes.is_empty() { :ready } else { :held }
   Invoice {
     version: ledger.next_version(draft.replaces),
-    status: if all_notes.is_empty() { :ready } else { :held },
+    status,
     header: draft.header,
     lines,
     notes: all_notes,
     remark: draft.remark,
+    credit_notes: following(draft.credit_notes, status, all_notes),
   }
 }
 
 // A line is only matched to this company's order from this supplier. Its quantity is converted by
-// that order line's packs and valued at its price, and it takes no more than that from receipts.
-// Its units mean what they do in the other invoices.
+// that order line's packs and valued at its price, and it takes no more from receipts than what's
+// net of that. Its units mean what they do in the other invoices.
 spec fn is_measured(catalog: Catalog, ledger: Ledger, draft: Draft, line: Line) -> Bool {
   matched = line.matched else return true
   ordered = catalog.order_lines.get(matched.order_line) else return false
   size = ordered.priced_pack.size
-  line.keyed.order_line == some(matched.order_line)
+  not line.is_wholly_credited()
+    and line.keyed.order_line == some(matched.order_line)
     and matched.order_line.company == draft.header.company
     and ordered.supplier == draft.header.supplier
     and matched.base_unit == ordered.base_unit
@@ -116,16 +144,19 @@ spec fn is_measured(catalog: Catalog, ledger: Ledger, draft: Draft, line: Line) 
         and matched.quantity.units == line.keyed.quantity.units * pack.size
     )
     and 0 <= matched.quantity.units * ordered.price.units - matched.value.units * size < size
-    and drawn_by(matched.allocations, none) <= matched.quantity.units
+    and drawn_by(matched.allocations, none) <= net_quantity(line, matched)
 }
 
-// Neither a canceled invoice nor the one that's being replaced has a say.
+// Neither a canceled invoice nor the one that's being replaced has a say, and nor does a line whose
+// whole quantity is credited.
 spec fn others_agree_on_units(invoices: [Invoice], ordered: OrderLine, replaced: Version?) -> Bool {
   every at, other in invoices {
     other.status == :canceled
       or (replaced is some(version) and version.id == at + 1)
       or every line in other.lines {
-        if line.matched is some(matched) and matched.order_line == ordered.id {
+        if line.matched is some(matched)
+            and matched.order_line == ordered.id
+            and line.net().quantity > 0 {
           matched.base_unit == ordered.base_unit and has_same_packs(line, ordered)
         }
       }
@@ -159,7 +190,7 @@ spec fn value_of_all(lines: [Line]) -> Int {
 // The line's order line, if some of its quantity has no receipt.
 spec fn short_of(catalog: Catalog, line: Line) -> OrderLine? {
   matched = try line.matched
-  if drawn_by(matched.allocations, none) == matched.quantity.units { return none }
+  if drawn_by(matched.allocations, none) == net_quantity(line, matched) { return none }
   catalog.order_lines.get(matched.order_line)
 }
 
@@ -331,13 +362,16 @@ spec fn total_with(ledger: Ledger, lines: [Line], id: OrderLineId, figure: Figur
   figure_of(ledger.ready_totals.of(id), figure) + added_by_all(lines, id, figure)
 }
 
-// Returns the lines, and a note for each that isn't matched.
+// Returns the lines, and a note for each that can't be matched. One that's wholly credited is
+// ignored.
 fn match_lines(catalog: Catalog, ledger: Ledger, draft: Draft) -> (List<Line>, List<Note>) {
   claim result.0.size == draft.lines.size
     and every at in 0..draft.lines.size { result.0[at].keyed == draft.lines[at] }
+  claim every at, line in result.0 { is_net_of(line, at + 1, draft.credit_notes) }
   claim every line in result.0 { is_measured(catalog, ledger, draft, line) }
   claim every line in result.0 {
     line.matched is not none
+      or line.is_wholly_credited()
       or not can_match(catalog, ledger, draft, line.keyed, value_of_all(result.0))
   }
 
@@ -349,7 +383,8 @@ fn match_lines(catalog: Catalog, ledger: Ledger, draft: Draft) -> (List<Line>, L
 
   claim takes_nothing_frozen(catalog, ledger, given_back(ledger, draft.replaces), result.0)
   claim every note in result.1 { note.to == :buyer }
-  claim result.1.is_empty() == every line in result.0 { line.matched is not none }
+  claim result.1.is_empty()
+    == every line in result.0 { line.matched is not none or line.is_wholly_credited() }
   claim every source: Source {
     taken = used_by_all(result.0, source)
     others = ledger.usage.of(source).units - used_by_all(given_back(ledger, draft.replaces), source)
@@ -377,11 +412,23 @@ fn match_lines(catalog: Catalog, ledger: Ledger, draft: Draft) -> (List<Line>, L
       used_by_all(lines, source) == 0 or free.used(source) <= arrived(catalog, source)
     }
 
+    line = net_line(keyed, at + 1, draft.credit_notes)
+    if line.is_wholly_credited() {
+      lines.push(line)
+      continue
+    }
+
     matched = {
       order_line = chosen_order_line(catalog, draft.header, keyed)
       (quantity, value) = measure(ledger, draft.replaces, order_line, keyed.quantity, keyed.unit)
       total_value = LineValue.of(total_value + value) else fail Mismatch.too_large
-      allocations = free.draw(order_line, quantity)
+      wanted = LineQuantity.of(keyed.converted(line.net().quantity, quantity))
+      allocations: List<Allocation> = if wanted is some(net) {
+        free.draw(order_line, net)
+      } else {
+        []
+      }
+
       some(Match {
         order_line: order_line.id,
         base_unit: order_line.base_unit,
@@ -390,11 +437,11 @@ fn match_lines(catalog: Catalog, ledger: Ledger, draft: Draft) -> (List<Line>, L
         allocations,
       })
     } catch mismatch {
-      found.push(notes.about_mismatch(catalog, draft.header, at + 1, keyed, mismatch))
+      found.push(notes.about_mismatch(catalog, draft.header, at + 1, line, mismatch))
       none
     }
 
-    lines.push(Line { keyed, matched })
+    lines.push(Line { ..line, matched })
   }
 
   (lines, found)

@@ -2,7 +2,7 @@
 import ./amounts { Money, money_text, quantity_text }
 import ./catalog { Catalog, Company }
 import ./freezes { Freezes, Loss }
-import ./invoice { Header, KeyedLine, Note, Recipient }
+import ./invoice { Header, KeyedLine, Line, Note, Recipient }
 import ./orders { OrderLine }
 import ./tolerance {
   Breach, Totals, breaches, is_excess_tolerated, is_price_tolerated, price_allowance,
@@ -21,15 +21,16 @@ pub fn about_mismatch(
   catalog: Catalog,
   header: Header,
   position: Int,
-  keyed: KeyedLine,
+  line: Line,
   mismatch: Mismatch,
 ) -> Note {
+  (keyed, net) = (line.keyed, line.net())
   order = if keyed.order_line is some(id) { ", order {id.label()}" } else { "" }
-  what = "{quantity_text(keyed.quantity)} {keyed.unit} of {keyed.item}{order}"
+  what = "{quantity_text(net.quantity)} {keyed.unit} of {keyed.item}{order}"
   Note {
     to: :buyer,
     name: likely_buyer(catalog, header, keyed),
-    text: "Line {position} ({what}) for {money_text(keyed.amount)} isn't matched: {mismatch.reason}.",
+    text: "Line {position} ({what}) for {money_text(net.amount)} isn't matched: {mismatch.reason}.",
   }
 }
 
