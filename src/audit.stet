@@ -6,6 +6,7 @@ import ./amounts { LineValue, Money }
 import ./catalog { Company }
 import ./invoice { Invoice, Line, Match }
 import ./ledger { Ledger }
+import ./orders { OrderLineId }
 import ./tallies { RunningTotals }
 import ./tolerance { breaches }
 
@@ -83,6 +84,15 @@ fn could_be_tolerated(ledger: Ledger, saved: Invoice) -> Bool {
   saved.lines.all(line => {
     matched = line.matched else return line.is_wholly_credited()
     running = ledger.ready_totals.of(matched.order_line).plus(own.of(matched.order_line))
-    breaches(running, most_lenient, running.billed).is_empty()
+    breaches(running, most_lenient, running.billed).all(breach => {
+      breach == :not_received and was_credited_later(ledger, matched.order_line)
+    })
   })
+}
+
+// What a credit gave back makes up for what the other invoices lack, though none is matched to it.
+fn was_credited_later(ledger: Ledger, id: OrderLineId) -> Bool {
+  ledger.invoices.any(
+    each => each.net_lines is some(lines) and lines.any(line => line.matched?.order_line == id)
+  )
 }

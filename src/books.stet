@@ -6,7 +6,7 @@
 part credit_books
 
 import io
-import json
+import json { Json }
 import ./amounts { money_text, quantity_text }
 import ./audit
 import ./catalog { Catalog, Exports }
@@ -15,7 +15,9 @@ import ./crediting { CreditDraft, Credited, credit, credit_id, creditable }
 import ./credits { bills_the_same, following, with_note }
 import ./freezes { takes_nothing_frozen }
 import ./invoice { CreditNote, DocumentId, Invoice, Portion, Version }
-import ./ledger { Ledger, Refusal, is_recorded, number_key, ready_total, used_by_invoices }
+import ./ledger {
+  Ledger, Refusal, is_recorded, keeps_what_is_final, number_key, ready_total, used_by_invoices,
+}
 import ./matching {
   Draft, arrived, freezing_only_tightens, is_tolerated, is_tolerated_with, match_invoice,
 }
@@ -36,14 +38,8 @@ pub type Books {
   last_file: List<u8> = [],
   checksum: Checksum = Checksum.new(),
 }
-  // **Rule 4.** Whatever is saved or read, no invoice is removed, and only a held one changes.
-  claim every method {
-    (old @ledger.invoices).size <= @ledger.invoices.size
-      and every at in 0..(old @ledger.invoices).size {
-        (old @ledger.invoices)[at].status == :held
-          or @ledger.invoices[at] == (old @ledger.invoices)[at]
-      }
-  }
+  // **Rule 4.** Whatever is saved or read, nothing is removed, and only what's held changes.
+  claim every method { keeps_what_is_final(old @ledger.invoices, @ledger.invoices) }
 
 pub type Problem =
   | unreadable(Text)
@@ -57,6 +53,8 @@ pub type Problem =
   // The invoice isn't what the clerk reviewed, because of another save or a new export.
   | changed
   | credits_nothing
+  // The company has left the export, so there are no tolerances to judge a credit by.
+  | no_company
   // The line with this number has only this much left to credit.
   | over_credited(line: Int, unit: Text, left: Portion)
 
@@ -273,8 +271,8 @@ spec fn may_be_saved(catalog: Catalog, ledger: Ledger, invoice: Invoice) -> Bool
     and (invoice.status == :held or fits_tolerances)
 }
 
-// Every file is written from here, as main.stet claims. So a new way to save has to prove the
-// rules.
+// Every file is written from here or from `append_credit`, as main.stet claims. So a new way to
+// save has to prove the rules.
 fn Books.append(edit self, invoice: Invoice) {
   proved require may_be_saved(@catalog, @ledger, invoice)
   claim if succeeds { io.save_new returned _ }
@@ -357,20 +355,28 @@ fn Books.read_new_files(edit self) {
     (object, next) = @checksum.unseal(file) else fail Problem.unreadable(
       "invoices/{name}, or a file before it, has changed since it was saved"
     )
-    saved = json.decode_saved<Invoice>(object) catch e {
-      fail Problem.unreadable("invoices/{name}: {e}")
-    }
-
-    if audit.find_flaw(@ledger, saved) is some(flaw) {
-      fail Problem.unreadable("invoices/{name} is damaged: {flaw.reason}")
-    }
-
-    @ledger.record(saved) catch _ {
-      fail Problem.unreadable("invoices/{name} contradicts the files before it")
+    record_file(edit @ledger, object) catch e {
+      fail Problem.unreadable(match e {
+        json.Error(error) => "invoices/{name}: {error}"
+        audit.Flaw(flaw) => "invoices/{name} is damaged: {flaw.reason}"
+        Refusal(_) => "invoices/{name} contradicts the files before it"
+      })
     }
 
     @move_past(file, next)
   }
+}
+
+fn record_file(edit ledger: Ledger, object: [u8]) {
+  claim keeps_what_is_final(old ledger.invoices, ledger.invoices)
+
+  if object.starts_with(credit_file_start) {
+    return ledger.record_credit(json.decode_saved<CreditFile>(object).credit_note)
+  }
+
+  saved = json.decode_saved<Invoice>(object)
+  if audit.find_flaw(ledger, saved) is some(flaw) { fail flaw }
+  ledger.record(saved)
 }
 
 fn file_name(number: Int) -> Text { "{number.zero_pad(7)}.json" }
@@ -407,6 +413,7 @@ pub fn Problem.message(self) -> Text {
     :no_lines => "The invoice has no lines."
     :unbalanced => "The lines don't add up to the net total."
     :changed => "Not saved: receipts or orders have changed meanwhile. Check the new match."
+    :no_company => "The invoice's company is no longer in companies.csv, so it has no tolerances."
     :credits_nothing => "A credit note has to credit a quantity or an amount."
     :over_credited(line, unit, left) => "Line {line} has only {quantity_text(left.quantity)} {unit} and {money_text(left.amount)} left to credit."
   }

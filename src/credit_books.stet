@@ -1,10 +1,24 @@
 // Saving and canceling credit notes.
 part of books
 
+// A ready invoice is never saved again, so a credit note for one has a file to itself.
+data CreditFile { credit_note: CreditNote }
+
+CreditFile is Json {
+  is_saved = true
+  omits_defaults = true
+}
+
+const credit_file_start = `{"credit_note":`
+
 // Returns the credit note as it would be saved, or fails with why it can't be.
 pub fn Books.prepare_credit(self, draft: CreditDraft) -> Credited {
   invoice = invoice_of(@ledger, draft)
   check_credit(@ledger, invoice, draft)
+  if invoice.status == :ready and not @catalog.companies.has(invoice.header.company) {
+    fail Problem.no_company
+  }
+
   credit(@catalog, @ledger, invoice, draft)
 }
 
@@ -62,8 +76,13 @@ fn Books.save_credit_as_reviewed(edit self, draft: CreditDraft, reviewed: Credit
   credited = @prepare_credit(draft)
   if not credited.is_as(reviewed) { fail Problem.changed }
 
-  // The credit notes are in their invoice's file, so no crash can come between them.
-  @append(credited.invoice)
+  if @ledger.find(credited.note.id.invoice)?.status == :ready {
+    @append_credit(credited.note)
+  } else {
+    // A held invoice's credit notes are in its own file, so no crash can come between them.
+    @append(credited.invoice)
+  }
+
   credited.note.id
 }
 
@@ -82,9 +101,23 @@ fn Books.cancel_credit_as_read(edit self, note: CreditNote) {
 
   invoice = @ledger.find(note.id.invoice) else fail Problem.refused(:out_of_date)
   check_is_held(invoice, note)
+  canceled = CreditNote { ..note, status: :canceled }
+  if invoice.status == :ready { return @append_credit(canceled) }
   @append(Invoice {
     ..invoice,
     version: @ledger.next_version(invoice.version),
-    credit_notes: with_note(invoice.credit_notes, CreditNote { ..note, status: :canceled }),
+    credit_notes: with_note(invoice.credit_notes, canceled),
   })
+}
+
+fn Books.append_credit(edit self, note: CreditNote) {
+  claim if succeeds { io.save_new returned _ }
+
+  // A file that the ledger refused would keep every clerk from starting.
+  _ = @ledger.credited_by(note) catch reason { fail Problem.refused(reason) }
+
+  (file, next) = @checksum.seal("{json.encode(CreditFile { credit_note: note })}\n")
+  @write_next_file(file)
+  @ledger.record_credit(note) catch _ { panic("the ledger had no objection") }
+  @move_past(file, next)
 }

@@ -1,6 +1,7 @@
 // What an invoice's credit notes add up to, and the limits on them.
 import ./amounts { Money }
 import ./invoice { CreditNote, Invoice, KeyedLine, Line, Note, Portion, Status }
+import ./returns { effect_of }
 
 // What the held and ready credit notes take off a line, in raw units.
 pub spec fn quantity_credited(credit_notes: [CreditNote], line: Int) -> Int {
@@ -67,6 +68,16 @@ pub fn with_note(credit_notes: [CreditNote], note: CreditNote) -> List<CreditNot
   at = note.id.credit_note - 1
   if at < all.size { all[at] = note } else { all.push(note) }
   all
+}
+
+// A ready invoice with this credit note, which only counts if it's ready too.
+pub fn with_later_note(invoice: Invoice, note: CreditNote) -> Invoice? {
+  var credited = Invoice { ..invoice, credit_notes: with_note(invoice.credit_notes, note) }
+  if note.status == :ready {
+    credited.net_lines = (try effect_of(invoice.counted_lines(), note.lines)).lines
+  }
+
+  credited
 }
 
 // The invoice's total, less its ready credit notes.

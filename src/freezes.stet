@@ -1,7 +1,8 @@
 // The exports don't say that a receipt was moved. So while an order line is short of a receipt that
 // it has been invoiced for, that receipt is frozen on the other lines for the same goods.
 //
-// In the spec functions, `returned` is the lines of a reopened invoice, which don't count.
+// In the spec functions, `returned` is the lines of a reopened invoice, or what a credit gives
+// back. Those don't count.
 import ./amounts { Quantity }
 import ./catalog { Catalog }
 import ./invoice { Line }

@@ -136,6 +136,9 @@ pub data CreditLine {
   item: Text,
   unit: Text,
   credited: Portion,
+  // What it gave back by becoming ready after its invoice did, in the base unit.
+  without_receipt: Quantity = 0,
+  given_back: List<Allocation> = [],
 }
 
 pub data CreditNote {
@@ -157,13 +160,19 @@ pub data Invoice {
   // What the clerk added to the notes.
   remark: Text,
   credit_notes: List<CreditNote> = [],
+  // The lines, less the credit notes that became ready after the invoice did, if there are any.
+  net_lines: List<Line>? = none,
 }
 
 // An invoice that has no credit notes is saved as it was before there were any.
 pub Invoice is Json {
   is_saved = true
   omits_defaults = true
+  skip net_lines
 }
+
+// The lines that count toward the receipts and the running totals.
+pub fn Invoice.counted_lines(self) -> [Line] { @net_lines else @lines }
 
 // The header of the invoice, for 0, or of that credit note. It's none for one that's canceled.
 pub fn Invoice.live_header(self, credit_note: Int) -> read Header? {

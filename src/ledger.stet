@@ -1,9 +1,9 @@
 // Every invoice that has been saved, and the rules for adding or changing one.
 import ./credits {
   bills_the_same, has_possible_credits, is_credited, is_within_billing, keeps_credit_notes,
-  leads_its_credit_notes,
+  leads_its_credit_notes, with_later_note,
 }
-import ./invoice { DocumentId, Header, Invoice, Line, Version }
+import ./invoice { CreditNote, DocumentId, Header, Invoice, Line, Version }
 import ./invoice_number { bare }
 import ./orders { OrderLineId }
 import ./tallies {
@@ -44,17 +44,26 @@ pub type Ledger {
   claim every at, saved in @invoices { lists_numbers(@numbers, at + 1, saved) }
   // **Rules 9 and 10.**
   claim every saved in @invoices { is_within_billing(saved) and leads_its_credit_notes(saved) }
-  claim every at, saved in @invoices { lists_all(@places, at, saved.lines) }
+  claim every at, saved in @invoices { lists_all(@places, at, saved.counted_lines()) }
+  claim every saved in @invoices { saved.status == :ready or saved.net_lines is none }
   claim every id: OrderLineId, number: Text {
     @usage.of(Source { order_line: id, receipt: number }) <= 0
       or lists_receipt(@lines_by_receipt, number, id)
   }
-  // **Rule 4.** No invoice is removed, and only one that's held ever changes.
-  claim every method {
-    (old @invoices).size <= @invoices.size and every at in 0..(old @invoices).size {
-      (old @invoices)[at].status == :held or @invoices[at] == (old @invoices)[at]
+  claim every method { keeps_what_is_final(old @invoices, @invoices) }
+
+// **Rule 4.** No invoice or credit note is removed, and only one that's held ever changes. All that
+// can happen to a ready invoice is that it's credited.
+pub spec fn keeps_what_is_final(before: [Invoice], after: [Invoice]) -> Bool {
+  before.size <= after.size and every at in 0..before.size {
+    (was, now) = (before[at], after[at])
+    keeps_credit_notes(was, now) and match was.status {
+      :held => true
+      :ready => now == Invoice { ..was, credit_notes: now.credit_notes, net_lines: now.net_lines }
+      :canceled => now == was
     }
   }
+}
 
 // **Rule 3.** Unless one is canceled, two invoices or credit notes from a supplier never have the
 // same number, whatever its spaces and punctuation.
@@ -73,13 +82,21 @@ pub proof fn no_number_is_repeated(
 }
 
 pub spec fn used_by_invoices(invoices: [Invoice], source: Source) -> Int {
-  invoices.sum(each => if each.status == :canceled { 0 } else { used_by_all(each.lines, source) })
+  invoices.sum(each => if each.status == :canceled {
+    0
+  } else {
+    used_by_all(each.counted_lines(), source)
+  })
 }
 
 pub spec fn ready_total(invoices: [Invoice], id: OrderLineId, figure: Figure) -> Int {
   claim result >= 0
 
-  invoices.sum(each => if each.status == :ready { added_by_all(each.lines, id, figure) } else { 0 })
+  invoices.sum(each => if each.status == :ready {
+    added_by_all(each.counted_lines(), id, figure)
+  } else {
+    0
+  })
 }
 
 pub type Refusal =
@@ -146,7 +163,7 @@ pub fn Ledger.lines_with_receipt(self, number: Text) -> read Set<OrderLineId>? {
 fn Ledger.other_line_at(self, place: Place, replaced: Version?) -> read Line? {
   other = try @invoices.get(place.invoice)
   if other.status == :canceled or replaced?.id == place.invoice + 1 { return none }
-  other.lines.get(place.line)
+  other.counted_lines().get(place.line)
 }
 
 // Returns why an invoice with this number can't be saved as this version, or none if it can.
@@ -182,7 +199,23 @@ pub fn Ledger.objection(self, invoice: Invoice) -> Refusal? {
     if is_credited(held.credit_notes) and not bills_the_same(held, invoice) { return :credited }
   }
 
+  if invoice.net_lines is not none { return :impossible_credits }
   @objection_to_credits(invoice)
+}
+
+// Returns a ready invoice as it would be with this credit note, which is new or replaces one that's
+// held. Fails if the note can't be recorded.
+pub fn Ledger.credited_by(self, note: CreditNote) -> Invoice {
+  invoice = @find(note.id.invoice) else fail Refusal.out_of_date
+  is_next = match invoice.credit_notes.get(note.id.credit_note - 1) {
+    some(saved) => saved.status == :held
+    none => note.id.credit_note == invoice.credit_notes.size + 1
+  }
+
+  if invoice.status != :ready or not is_next { fail Refusal.out_of_date }
+  credited = with_later_note(invoice, note) else fail Refusal.impossible_credits
+  if @objection_to_credits(credited) is some(reason) { fail reason }
+  credited
 }
 
 fn Ledger.objection_to_credits(self, invoice: Invoice) -> Refusal? {
@@ -231,14 +264,25 @@ pub fn Ledger.record(edit self, take invoice: Invoice) {
   }
 
   if @objection(invoice) is some(reason) { fail reason }
+  @put(invoice)
+}
 
+// Adds a credit note to a ready invoice, or replaces one that's held.
+pub fn Ledger.record_credit(edit self, note: CreditNote) { @put(@credited_by(note)) }
+
+fn Ledger.put(edit self, take invoice: Invoice) {
   at = invoice.version.id - 1
-  if @invoices.get(at) is some(replaced) { @usage.remove_all(replaced.lines) }
-  if invoice.status != :canceled { @usage.add_all(invoice.lines) }
-  if invoice.status == :ready { @ready_totals.add_all(invoice.lines) }
+  if @invoices.get(at) is some(replaced) {
+    @usage.remove_all(replaced.counted_lines())
+    if replaced.status == :ready { @ready_totals.remove_all(replaced.counted_lines()) }
+  }
+
+  lines = invoice.counted_lines()
+  if invoice.status != :canceled { @usage.add_all(lines) }
+  if invoice.status == :ready { @ready_totals.add_all(lines) }
   list_numbers(edit @numbers, invoice)
-  list_places(edit @places, at, invoice.lines)
-  list_receipts(edit @lines_by_receipt, invoice.lines)
+  list_places(edit @places, at, lines)
+  list_receipts(edit @lines_by_receipt, lines)
   if at < @invoices.size { @invoices[at] = invoice } else { @invoices.push(invoice) }
 }
 

@@ -14,8 +14,8 @@ import ./view
 // **Rule 5.** The program only ever adds files, so it can't overwrite or remove a saved invoice.
 claim never uses files except [files.read, io.make_folders, io.save_new]
 
-// Whatever it saves goes through the function that requires a proof of rules 1 and 2.
-claim never uses io.save_new except [Books.append]
+// Whatever it saves goes through a function that requires a proof of rules 1 and 2.
+claim never uses io.save_new except [Books.append, Books.append_credit]
 
 // Matches supplier invoices to the orders and receipts in FOLDER, and saves them there.
 data Options { folder: cli.File }

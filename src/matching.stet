@@ -153,7 +153,7 @@ spec fn others_agree_on_units(invoices: [Invoice], ordered: OrderLine, replaced:
   every at, other in invoices {
     other.status == :canceled
       or (replaced is some(version) and version.id == at + 1)
-      or every line in other.lines {
+      or every line in other.counted_lines() {
         if line.matched is some(matched)
             and matched.order_line == ordered.id
             and line.net().quantity > 0 {

@@ -3,7 +3,7 @@ import ./amounts { Money, money_text, quantity_text }
 import ./catalog { Catalog, Company }
 import ./freezes { Freezes, Loss }
 import ./invoice { Header, KeyedLine, Line, Note, Recipient }
-import ./orders { OrderLine }
+import ./orders { OrderLine, OrderLineId }
 import ./tolerance {
   Breach, Totals, breaches, is_excess_tolerated, is_price_tolerated, price_allowance,
   quantity_allowance,
@@ -65,7 +65,7 @@ pub fn about_total(
     .map(breach => about_breach(breach, company, line, own, running, freezes))
 }
 
-fn about_breach(
+pub fn about_breach(
   breach: Breach,
   company: Company,
   line: OrderLine,
@@ -79,13 +79,7 @@ fn about_breach(
   subject = "Order {line.id.label()} ({line.item})"
   unit = line.base_unit
   match breach {
-    :price => Note {
-      to: :buyer,
-      name: line.buyer,
-      text: "{subject}: the price differs by {signed(own.price_difference())} {company.currency} "
-        + "on this invoice, and by {signed(running.price_difference())} in the running total. "
-        + "The tolerance is {money_text(price_allowance(company, running.value))}.",
-    }
+    :price => about_price(subject, line.buyer, company, own, running)
     :not_received => Note {
       to: :warehouse,
       name: line.warehouse,
@@ -101,6 +95,35 @@ fn about_breach(
         + "but {quantity_text(line.ordered)} were ordered. "
         + "The tolerance is {quantity_text(quantity_allowance(company, line.ordered))}.",
     }
+  }
+}
+
+// For a credit on an order line that has left the export.
+pub fn about_closed_order(
+  catalog: Catalog,
+  company: Company,
+  header: Header,
+  keyed: KeyedLine,
+  id: OrderLineId,
+  own: Totals,
+  running: Totals,
+) -> Note {
+  about_price(
+    "Order {id.label()} ({keyed.item})",
+    likely_buyer(catalog, header, keyed),
+    company,
+    own,
+    running,
+  )
+}
+
+fn about_price(subject: Str, buyer: Str, company: Company, own: Totals, running: Totals) -> Note {
+  Note {
+    to: :buyer,
+    name: buyer,
+    text: "{subject}: the price differs by {signed(own.price_difference())} {company.currency} "
+      + "on this invoice, and by {signed(running.price_difference())} in the running total. "
+      + "The tolerance is {money_text(price_allowance(company, running.value))}.",
   }
 }
 

@@ -18,7 +18,15 @@ pub fn Pool.new(catalog: Catalog, ledger: Ledger, replaced: Version?) -> Pool {
       == ledger.usage.of(source).units - used_by_all(given_back(ledger, replaced), source)
   }
 
-  returned = given_back(ledger, replaced)
+  Pool.after_return(catalog, ledger, given_back(ledger, replaced))
+}
+
+// The pool once the receipts of these lines are no longer matched.
+pub fn Pool.after_return(catalog: Catalog, ledger: Ledger, returned: [Line]) -> Pool {
+  claim every source: Source {
+    result.used(source) == ledger.usage.of(source).units - used_by_all(returned, source)
+  }
+
   var changes = Usage.new()
   changes.remove_all(returned)
   Pool { saved: ledger.usage, changes, freezes: Freezes.new(catalog, ledger, returned) }

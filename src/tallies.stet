@@ -152,3 +152,15 @@ pub fn RunningTotals.add_all(edit self, lines: [Line]) {
     @by_order_line[matched.order_line] = @of(matched.order_line).plus(line.totals())
   }
 }
+
+pub fn RunningTotals.remove_all(edit self, lines: [Line]) {
+  claim every id: OrderLineId, figure: Figure {
+    figure_of(@of(id), figure)
+      == figure_of((old self).of(id), figure) - added_by_all(lines, id, figure)
+  }
+
+  for line in lines {
+    matched = line.matched else continue
+    @by_order_line[matched.order_line] = @of(matched.order_line).minus(line.totals())
+  }
+}

@@ -22,6 +22,15 @@ pub fn Totals.plus(self, other: Totals) -> Totals {
   }
 }
 
+pub fn Totals.minus(self, other: Totals) -> Totals {
+  Totals {
+    billed: @billed - other.billed,
+    matched: @matched - other.matched,
+    amount: @amount - other.amount,
+    value: @value - other.value,
+  }
+}
+
 const value_units_per_cent = 100_000
 
 // Rounds to the nearest cent, and a half cent up, as a supplier does.
@@ -81,6 +90,51 @@ pub fn breaches(totals: Totals, company: Company, ordered: Quantity) -> List<Bre
   found
 }
 
+// Whether a change takes the price difference beyond the tolerance, or further beyond.
+pub fn is_price_worse(before: Totals, after: Totals, company: Company) -> Bool {
+  claim result
+    == (price_overrun(company, after.amount.units, after.value.units)
+      > price_overrun(company, before.amount.units, before.value.units))
+
+  beyond_price(after, company) > beyond_price(before, company)
+}
+
+// Returns the tolerances that a change takes a running total beyond, or further beyond.
+pub fn worsened(
+  before: Totals,
+  after: Totals,
+  company: Company,
+  ordered: Quantity,
+) -> List<Breach> {
+  claim result.is_empty()
+    == (price_overrun(company, after.amount.units, after.value.units)
+        <= price_overrun(company, before.amount.units, before.value.units)
+      and overrun(company, after.billed.units, after.matched.units)
+        <= overrun(company, before.billed.units, before.matched.units)
+      and overrun(company, after.billed.units, ordered.units)
+        <= overrun(company, before.billed.units, ordered.units))
+
+  var found = List<Breach>()
+  if is_price_worse(before, after, company) { found.push(:price) }
+  if beyond(after.billed, after.matched, company) > beyond(before.billed, before.matched, company) {
+    found.push(:not_received)
+  }
+
+  if beyond(after.billed, ordered, company) > beyond(before.billed, ordered, company) {
+    found.push(:not_ordered)
+  }
+
+  found
+}
+
+fn beyond_price(totals: Totals, company: Company) -> Money {
+  max(totals.price_difference().abs() - price_allowance(company, totals.value), 0)
+}
+
+fn beyond(billed: Quantity, basis: Quantity, company: Company) -> Quantity {
+  max(billed - basis - quantity_allowance(company, basis), 0)
+}
+
 // The difference, up or down, is within both the company's limit and its percentage. These two take
 // the numbers' raw units, so that claims can pass them sums of any size.
 pub spec fn is_price_tolerated(company: Company, amount: Int, value: Int) -> Bool {
@@ -92,4 +146,20 @@ pub spec fn is_price_tolerated(company: Company, amount: Int, value: Int) -> Boo
 
 pub spec fn is_excess_tolerated(company: Company, billed: Int, basis: Int) -> Bool {
   (billed - basis) * 10_000 <= basis * company.quantity_percent.units
+}
+
+// How far a difference is beyond the tolerance.
+pub spec fn price_overrun(company: Company, amount: Int, value: Int) -> Int {
+  claim result >= 0 and (result == 0) == is_price_tolerated(company, amount, value)
+
+  expected = in_cents(value)
+  allowed =
+    min(company.price_limit.units, (expected * company.price_percent.units).floor_div(10_000))
+  max(max(amount - expected, expected - amount) - allowed, 0)
+}
+
+pub spec fn overrun(company: Company, billed: Int, basis: Int) -> Int {
+  claim result >= 0 and (result == 0) == is_excess_tolerated(company, billed, basis)
+
+  max(billed - basis - (basis * company.quantity_percent.units).floor_div(10_000), 0)
 }
