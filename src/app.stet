@@ -1,7 +1,7 @@
 // The state of the interface, and what the clerk can do to it.
 import ./books { Books, Problem }
 import ./header_form { BadField, Field, HeaderForm }
-import ./invoice { Invoice, Version }
+import ./invoice { CreditNote, DocumentId, Invoice, Version }
 import ./line_form { LineForm }
 import ./matching { Draft }
 import ./search
@@ -11,7 +11,8 @@ pub type Screen = header | lines | invoices
 pub type Dialog =
   // The invoice as it will be saved.
   | review(Invoice)
-  | cancel(Version)
+  | cancel(Invoice)
+  | cancel_credit(CreditNote)
   | discard
   | quit
 
@@ -27,9 +28,10 @@ pub data App {
   suggestion: Size = 0,
   // It's there once the header has been accepted.
   lines: LineForm? = none,
-  // The ids of the saved invoices that `query` finds, and the position of the highlighted one.
+  // The ids of the invoices and credit notes that `query` finds, and the position of the
+  // highlighted one.
   query: Text = "",
-  listed: List<Int> = [],
+  listed: List<DocumentId> = [],
   selected: Size = 0,
   dialog: Dialog? = none,
   // It's shown until the next key.
@@ -151,7 +153,14 @@ pub fn App.search(edit self) {
   (@listed, @selected) = (search.find(@books.catalog, @books.ledger, @query), 0)
 }
 
-pub fn App.listed_at(self, row: Size) -> read Invoice? { @books.ledger.find(try @listed.get(row)) }
+// The invoice that's in this row, or whose credit note is.
+pub fn App.listed_at(self, row: Size) -> read Invoice? {
+  @books.ledger.find((try @listed.get(row)).invoice)
+}
+
+pub fn App.credit_note_at(self, row: Size) -> read CreditNote? {
+  (try @listed_at(row)).credit_note(@listed[row])
+}
 
 // Puts the selected invoice in the form, where it's matched against the latest files.
 pub fn App.reopen(edit self) {
@@ -161,13 +170,19 @@ pub fn App.reopen(edit self) {
 
   if not @refresh() { return }
   held = @selected_if_held() else return
+  if @credit_note_at(@selected) is not none { return }
   @header = HeaderForm.of(held)
   @lines = LineForm.new(@books, Draft.of(held))
   (@screen, @next_focus) = (:lines, "item")
 }
 
 pub fn App.ask_to_cancel(edit self) {
-  if @selected_if_held() is some(held) { @dialog = :cancel(held.version) }
+  saved = @selected_if_held() else return
+  @dialog = if @credit_note_at(@selected) is some(note) {
+    :cancel_credit(note)
+  } else {
+    :cancel(saved)
+  }
 }
 
 pub fn App.cancel(edit self, version: Version) {
@@ -177,10 +192,18 @@ pub fn App.cancel(edit self, version: Version) {
   }
 }
 
+pub fn App.cancel_credit(edit self, note: CreditNote) {
+  @dialog = none
+  if @with_books((edit books) => books.cancel_credit(note)) is none {
+    @inform("Credit note #{note.id.label()} is canceled. Its number is free again.")
+  }
+}
+
+// Returns the selected row's invoice, if what's in that row is held.
 fn App.selected_if_held(edit self) -> Invoice? {
   saved = copy try @listed_at(@selected)
-  if saved.status is :held { return saved }
-  @warn("Only a held invoice can be changed or canceled.")
+  if (@credit_note_at(@selected)?.status else saved.status) is :held { return saved }
+  @warn("Only a held {@listed[@selected].kind()} can be changed or canceled.")
   none
 }
 

@@ -1,6 +1,6 @@
 // What an invoice's credit notes add up to, and the limits on them.
 import ./amounts { Money }
-import ./invoice { CreditNote, Invoice, KeyedLine, Line, Note, Portion, Status }
+import ./invoice { CreditLine, CreditNote, Invoice, KeyedLine, Line, Note, Portion, Status }
 import ./returns { effect_of }
 
 // What the held and ready credit notes take off a line, in raw units.
@@ -87,6 +87,25 @@ pub fn left_to_pay(invoice: Invoice) -> Money {
   } else {
     0
   })
+}
+
+// What this credit adds to its line's rebate, after the earlier credit notes that count. It's
+// negative if the credit uses some of that up.
+pub fn rebate_of(invoice: Invoice, note: CreditNote, credit: CreditLine) -> Money {
+  if note.status == :canceled { return 0 }
+  line = invoice.lines[credit.line - 1]
+  earlier =
+    invoice.credit_notes[..note.id.credit_note - 1].filter(each => each.status == invoice.status)
+  before = net_line(line.keyed, credit.line, earlier).net()
+  after = before.less(credit.credited) else panic("the ledger keeps to the limits")
+  Line { ..line, after_credits: after }.rebate() - Line { ..line, after_credits: before }.rebate()
+}
+
+// Whether a credit note was canceled after this held invoice was last matched.
+pub fn has_lost_credit(invoice: Invoice) -> Bool {
+  invoice.status == :held and any at, line in invoice.lines {
+    left_of(line.keyed, at + 1, invoice.credit_notes) != some(line.net())
+  }
 }
 
 // **Rule 9.** No line is credited for more than it billed.

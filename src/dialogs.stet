@@ -2,6 +2,7 @@
 import extra/term_ui as ui
 import ./amounts { money_text }
 import ./app { App }
+import ./credits { is_credited }
 import ./invoice { Invoice }
 import ./parts { show_keys, show_lines, show_note, status_style }
 
@@ -9,8 +10,17 @@ pub fn show(edit app: App) {
   dialog = app.dialog else return
   match dialog {
     :review(reviewed) => review(edit app, reviewed)
-    :cancel(version) => if is_confirmed(edit app, "Cancel invoice #{version.id} for good?") {
-      app.cancel(version)
+    :cancel(held) => {
+      also = if is_credited(held.credit_notes) { " and its credit notes" } else { "" }
+      if is_confirmed(edit app, "Cancel invoice #{held.version.id}{also} for good?") {
+        app.cancel(held.version)
+      }
+    }
+    :cancel_credit(note) => if is_confirmed(
+      edit app,
+      "Cancel credit note #{note.id.label()} for good?",
+    ) {
+      app.cancel_credit(note)
     }
     :discard => if is_confirmed(edit app, "Discard what you've keyed?") { app.clear_form() }
     :quit => if is_confirmed(edit app, "Quit without saving this invoice?") { ui.quit() }

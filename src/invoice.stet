@@ -174,6 +174,12 @@ pub Invoice is Json {
 // The lines that count toward the receipts and the running totals.
 pub fn Invoice.counted_lines(self) -> [Line] { @net_lines else @lines }
 
+// The credit note that has this id, which has to be one of this invoice's. It's none for the
+// invoice's own id.
+pub fn Invoice.credit_note(self, id: DocumentId) -> read CreditNote? {
+  if id.credit_note == 0 { none } else { @credit_notes[id.credit_note - 1] }
+}
+
 // The header of the invoice, for 0, or of that credit note. It's none for one that's canceled.
 pub fn Invoice.live_header(self, credit_note: Int) -> read Header? {
   if credit_note == 0 {

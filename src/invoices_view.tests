@@ -2,6 +2,7 @@ import io
 import unicode
 import ./clerk { Clerk, delete, down, erase, escape, list, page_up, save }
 import ./invoice { Status }
+import ./office { Office, cartons, portion, statuses }
 import ./samples { demo_disk }
 
 with Fs, Disk, FileInfo, FileControl = demo_disk()
@@ -18,6 +19,8 @@ fn with_invoices() -> Clerk {
 }
 
 fn Clerk.statuses(self) -> List<Status> { @app.books.ledger.invoices.map(saved => saved.status) }
+
+fn Clerk.listed(self) -> List<Int> { @app.listed.map(id => id.invoice) }
 
 test "the list shows the selected invoice's notes and receipts" {
   var clerk = with_invoices()
@@ -37,7 +40,7 @@ test "invoices are found by number, status or who has to act" {
   )
   var clerk = with_invoices()
   _ = clerk.press("{list}{query}")
-  expect clerk.app.listed == ids
+  expect clerk.listed() == ids
 }
 
 // Invoice 1 is from Papirus Hurt, and 2 is from Młyny Małopolskie. Both are ready.
@@ -52,7 +55,7 @@ fn with_two_suppliers() -> Clerk {
 
 fn Clerk.find(edit self, query: Str) -> List<Int> {
   _ = @press("{list}{erase}{query}")
-  @app.listed
+  @listed()
 }
 
 test "invoices are found by their supplier's name" {
@@ -98,7 +101,7 @@ fn is_found_by_its_number(number: Str) -> Bool {
   var clerk = Clerk.new()
   _ = clerk.start(number, "60")
   _ = clerk.press("paper\r1\r\r60\r{save}\r{list}{number}")
-  clerk.app.listed == [1]
+  clerk.listed() == [1]
 }
 
 test "a number that begins with # is found" { expect is_found_by_its_number("#77") }
@@ -152,4 +155,55 @@ test "two clerks can't both correct one invoice" {
   _ = bob.press("{list}\r{save}")
   _ = ann.press("{list}\r{save}\r")
   expect bob.press("\r").contains("Another clerk has changed this invoice")
+}
+
+// A1 is ready, with a ready K1 and a held K2. B7 is held, with a held K3.
+fn with_credit_notes() -> Clerk {
+  var office = Office.new()
+  _ = office.bill("A1", [cartons(40, 2400)])
+  _ = office.credit("K1", [portion(10, 700)])
+  _ = office.credit("K2", [portion(10, 100)])
+  _ = office.bill("B7", [cartons(10, 900)])
+  _ = office.save_credit(office.draft(2, "K3", [portion(0, 5)]))
+  Clerk.new()
+}
+
+test "a credit note is found by its own number or status, its invoice's number, or the word credit" {
+  (query, labels): (Str, Str) = each(
+    ("", "2 2.1 1 1.1 1.2"),
+    ("CREDIT", "2.1 1.1 1.2"),
+    ("a-1", "1 1.1 1.2"),
+    ("k2", "1.2"),
+    ("credit held", "2.1 1.2"),
+    ("papirus ready", "1 1.1"),
+    ("A1 nowak", "1.2"),
+    ("#1", "1 1.1 1.2"),
+    ("#1.2", "1.2"),
+  )
+  var clerk = with_credit_notes()
+  _ = clerk.press("{list}{query}")
+  expect clerk.app.listed.map(id => id.label()).join(" ") == labels
+}
+
+test "an invoice shows its credit notes, and a credit note shows what it does" {
+  var clerk = with_credit_notes()
+  screen = clerk.press("{list}A1")
+  expect screen.lines().any(row => row.contains("K1 for A1") and row.contains("-700.00"))
+  expect screen.contains("1 700.00 of 2 400.00 is left to pay")
+    and screen.contains("K2, -100.00, held")
+  expect clerk.press(down).contains("credits 10 CTN, 700.00, rebate 100.00. In PCS, it gives back")
+  expect clerk.press(down).contains("Buyer Anna Nowak: Order 4501/1")
+}
+
+test "only a held credit note is canceled, and its invoice stays as it is" {
+  var clerk = with_credit_notes()
+  expect clerk.press("{list}K1{delete}").contains("Only a held credit note")
+  expect clerk.press("{erase}K2{delete}y").contains("#1.2 is canceled")
+  expect statuses() == [:ready, :ready, :canceled]
+  expect clerk.press("{erase}K3{delete}y{erase}B7").contains("Save it again")
+}
+
+test "the clerk is told that an invoice's credit notes are canceled with it" {
+  var clerk = with_credit_notes()
+  expect clerk.press("{list}B7{delete}").contains("Cancel invoice #2 and its credit notes")
 }

@@ -1,8 +1,9 @@
 // Styles and pieces that several screens use.
 import extra/term_ui as ui
 import extra/tui { Run, Style }
-import ./amounts { money_text, quantity_text }
-import ./invoice { Line, Match, Note, Portion, Status }
+import ./amounts { Money, money_text, quantity_text }
+import ./credits { left_to_pay, rebate_of }
+import ./invoice { CreditLine, CreditNote, Invoice, Line, Match, Note, Portion, Status }
 import ./notes { signed }
 
 pub const muted = Style { dim: true }
@@ -48,6 +49,53 @@ fn line_text(line: Line) -> Text {
 
   if own.price_difference() != 0 { text.add(", price {signed(own.price_difference())}") }
   if line.rebate() != 0 { text.add(", rebate {money_text(line.rebate())}") }
+  text
+}
+
+// An invoice's credit notes, if it has any, and what's left to pay.
+pub fn show_credit_notes(invoice: Invoice) {
+  if invoice.credit_notes.is_empty() { return }
+  if invoice.status != :canceled {
+    ui.text(
+      "{money_text(left_to_pay(invoice))} of {money_text(invoice.header.total)} is left to pay, after the ready credit notes.",
+      style: Style { bold: true },
+    )
+  }
+
+  for note in invoice.credit_notes {
+    ui.text(
+      "Credit note #{note.id.label()}: {note.header.number}, {credit_total_text(note)}, {note.status.name}"
+    )
+  }
+}
+
+pub fn credit_total_text(note: CreditNote) -> Text { money_text(-Money(note.header.total)) }
+
+pub fn show_credits(invoice: Invoice, note: CreditNote) {
+  for credit in note.lines {
+    ui.text("Line {credit.line}. {credit_text(invoice, note, credit)}", style: Style {
+      color: :cyan,
+    })
+  }
+}
+
+fn credit_text(invoice: Invoice, note: CreditNote, credit: CreditLine) -> Text {
+  var text = "{credit.item}, credits {portion_text(credit.credited, credit.unit)}"
+  rebate = rebate_of(invoice, note, credit)
+  if rebate > 0 { text.add(", rebate {money_text(rebate)}") }
+  if rebate < 0 {
+    text.add(", uses {money_text(-rebate)} of the earlier rebate")
+  }
+
+  var returns = credit.given_back.map(part => "{quantity_text(part.quantity)} of {part.receipt}")
+  if credit.without_receipt > 0 {
+    returns.insert(0, "{quantity_text(credit.without_receipt)} with no receipt")
+  }
+
+  if not returns.is_empty() and invoice.lines[credit.line - 1].matched is some(matched) {
+    text.add(". In {matched.base_unit}, it gives back {returns.join(", ")}")
+  }
+
   text
 }
 

@@ -1,20 +1,38 @@
-// Finds saved invoices.
+// Finds saved invoices and credit notes.
 import unicode
 import ./catalog { Catalog }
-import ./invoice { Invoice }
+import ./invoice { DocumentId, Header, Note, Status }
 import ./invoice_number
 import ./ledger { Ledger }
 
-// Returns the ids of the invoices that have every word, with the newest first.
-pub fn find(catalog: Catalog, ledger: Ledger, query: Str) -> List<Int> {
+// Returns the ids of those that have every word. The newest invoice is first, and each is followed
+// by its credit notes.
+pub fn find(catalog: Catalog, ledger: Ledger, query: Str) -> List<DocumentId> {
   words = query.words().map(word => (unicode.name_key(word), invoice_number.key(word)))
   names = Map.of_pairs(catalog.suppliers.map((code, it) => (Text(code), unicode.name_key(it.name))))
-  var ids = List<Int>()
+  var ids = List<DocumentId>()
   for _, saved in reverse ledger.invoices {
     // A supplier that has left the export has no name.
     name = names.get(saved.header.supplier) else ""
-    if words.all(((word, number)) => name.contains(word) or has_word(saved, word, number)) {
-      ids.push(saved.version.id)
+    id = DocumentId { invoice: saved.version.id }
+    if words.all(
+      ((word, number)) => name.contains(word)
+        or has_number(id, saved.header, word, number)
+        or has_word(saved.status, saved.header, saved.notes, word)
+    ) {
+      ids.push(id)
+    }
+
+    for note in saved.credit_notes {
+      if words.all(
+        ((word, number)) => name.contains(word)
+          or "credit note".contains(word)
+          or has_number(id, saved.header, word, number)
+          or has_number(note.id, note.header, word, number)
+          or has_word(note.status, note.header, note.notes, word)
+      ) {
+        ids.push(note.id)
+      }
     }
   }
 
@@ -22,15 +40,18 @@ pub fn find(catalog: Catalog, ledger: Ledger, query: Str) -> List<Int> {
 }
 
 // `number` is the word without its punctuation. One that has nothing else rules out no invoice.
-fn has_word(saved: Invoice, word: Str, number: Str) -> Bool {
+fn has_number(id: DocumentId, header: Header, word: Str, number: Str) -> Bool {
   if number.is_empty() { return true }
-  header = saved.header
   if word.starts_with("#") {
-    return word == "#{saved.version.id}" or unicode.name_key(header.number).contains(word)
+    return word == "#{id.label()}" or unicode.name_key(header.number).contains(word)
   }
 
-  recipients = saved.notes.map(note => "{note.to.label} {note.name}").join(" ")
-  unicode.name_key(
-    "{saved.status.name} {header.company} {header.supplier} {header.date} {recipients}"
-  ).contains(word) or invoice_number.key(header.number).contains(number)
+  invoice_number.key(header.number).contains(number)
+}
+
+fn has_word(status: Status, header: Header, notes: [Note], word: Str) -> Bool {
+  if word.starts_with("#") { return false }
+  recipients = notes.map(note => "{note.to.label} {note.name}").join(" ")
+  unicode.name_key("{status.name} {header.company} {header.supplier} {header.date} {recipients}")
+    .contains(word)
 }
