@@ -25,10 +25,17 @@ pub type Percent = Hundredths where 0 <= it <= 100
 pub const amount_rule = "Key an amount such as 1234.50 or 1 234,50, from 0 to 9 999 999 999.99."
 pub const quantity_rule = "Key a quantity above 0 and below a billion, with up to three decimals."
 
+pub const credit_quantity_rule =
+  "Key a quantity of 0 or more and below a billion, with up to three decimals."
+
 pub fn read_amount(keyed: Str) -> Amount? { Amount.of(try read_decimal<Money>(keyed, 2)) }
 
 pub fn read_quantity(keyed: Str) -> LineQuantity? {
   LineQuantity.of(try read_decimal<Quantity>(keyed, 3))
+}
+
+pub fn read_quantity_or_zero(keyed: Str) -> QuantityOrZero? {
+  QuantityOrZero.of(try read_decimal<Quantity>(keyed, 3))
 }
 
 // Takes 1 234,50 as well as 1234.50. A comma is always a decimal mark, as it is in Poland.

@@ -1,16 +1,19 @@
 // The state of the interface, and what the clerk can do to it.
 import ./books { Books, Problem }
-import ./header_form { BadField, Field, HeaderForm }
+import ./credit_form { CreditForm }
+import ./crediting { CreditDraft, Credited }
+import ./header_form { BadField, Field, HeaderForm, read_date, read_total }
 import ./invoice { CreditNote, DocumentId, Invoice, Version }
 import ./line_form { LineForm }
 import ./matching { Draft }
 import ./search
 
-pub type Screen = header | lines | invoices
+pub type Screen = header | lines | credit | invoices
 
 pub type Dialog =
   // The invoice as it will be saved.
   | review(Invoice)
+  | review_credit(CreditDraft, Credited)
   | cancel(Invoice)
   | cancel_credit(CreditNote)
   | discard
@@ -28,6 +31,8 @@ pub data App {
   suggestion: Size = 0,
   // It's there once the header has been accepted.
   lines: LineForm? = none,
+  // The credit note that's being keyed, in place of an invoice.
+  credit: CreditForm? = none,
   // The ids of the invoices and credit notes that `query` finds, and the position of the
   // highlighted one.
   query: Text = "",
@@ -125,15 +130,80 @@ pub fn App.save(edit self, reviewed: Invoice) {
   @inform("{draft.header.number} is saved as invoice #{id}: {reviewed.status.label}.")
 }
 
+// Starts a credit note for the selected invoice.
+pub fn App.start_credit(edit self) {
+  if not @check_form_is_free() or not @refresh() { return }
+  saved = @listed_at(@selected) else return
+  if saved.status is :canceled or @credit_note_at(@selected) is not none {
+    return @warn("Only a held or ready invoice can be credited.")
+  }
+
+  @open_credit(CreditForm.new(saved, none))
+}
+
+fn App.open_credit(edit self, take form: CreditForm) {
+  (@credit, @screen, @next_focus) = (form, :credit, Field.number.name)
+}
+
+// Enter checks the credit note's number, date or total, and moves on.
+pub fn App.enter_credit_field(edit self, field: Field) {
+  if not @refresh() { return }
+  form = @credit else return
+  {
+    if field is :number {
+      form.check_number(@books)
+      @next_focus = Field.date.name
+    } else if field is :date {
+      _ = read_date(form.date)
+      @next_focus = Field.total.name
+    } else {
+      _ = read_total(form.total)
+      @next_focus = "quantity"
+    }
+  } catch bad {
+    @point_out(bad)
+  }
+}
+
+pub fn App.accept_credit_line(edit self) {
+  if not @refresh() { return }
+  edit form = @credit else return
+  _ = form.read_line() catch bad { return @point_out(bad) }
+  if form.position + 1 < form.credits.size { form.position += 1 }
+  @next_focus = "quantity"
+}
+
+pub fn App.review_credit(edit self) {
+  if not @refresh() { return }
+  edit form = @credit else return
+  draft = form.read(@books) catch bad { return @point_out(bad) }
+  reviewed = @books.prepare_credit(draft) catch problem { return @warn(problem.message()) }
+  @dialog = :review_credit(draft, reviewed)
+}
+
+pub fn App.save_credit(edit self, draft: CreditDraft, reviewed: Credited) {
+  with_remark = CreditDraft { ..draft, remark: @credit?.remark else return }
+  @dialog = none
+  var id = reviewed.note.id
+  if @with_books((edit books) => id = books.save_credit(with_remark, reviewed)) is not none {
+    return
+  }
+
+  @clear_form()
+  @inform(
+    "{draft.header.number} is saved as credit note #{id.label()}: {reviewed.note.status.label}. Invoice #{id.invoice} is {reviewed.invoice.status.name}."
+  )
+}
+
 // The company stays, since a clerk usually has a pile for each.
 pub fn App.clear_form(edit self) {
   @header = HeaderForm { company: @header.company }
-  (@lines, @dialog, @suggestion) = (none, none, 0)
+  (@lines, @credit, @dialog, @suggestion) = (none, none, none, 0)
   (@screen, @next_focus) = (:header, Field.company.name)
 }
 
 pub fn App.has_unsaved_work(self) -> Bool {
-  @lines is not none or @header != HeaderForm { company: @header.company }
+  @lines is not none or @credit is not none or @header != HeaderForm { company: @header.company }
 }
 
 // If the folder can't be read, it still lists the invoices that were.
@@ -146,7 +216,11 @@ pub fn App.open_list(edit self) {
 
 pub fn App.close_list(edit self) {
   @screen = @screen_before_list
-  @next_focus = if @screen is :lines { "item" } else { Field.company.name }
+  @next_focus = match @screen {
+    :lines => "item"
+    :credit => Field.number.name
+    :header | :invoices => Field.company.name
+  }
 }
 
 pub fn App.search(edit self) {
@@ -162,17 +236,14 @@ pub fn App.credit_note_at(self, row: Size) -> read CreditNote? {
   (try @listed_at(row)).credit_note(@listed[row])
 }
 
-// Puts the selected invoice in the form, where it's matched against the latest files.
+// Puts the selected invoice or credit note in the form, where it's matched against the latest
+// files.
 pub fn App.reopen(edit self) {
-  if @has_unsaved_work() {
-    return @warn("First save or discard the invoice that you're keying.")
-  }
-
-  if not @refresh() { return }
-  held = @selected_if_held() else return
-  if @credit_note_at(@selected) is not none { return }
-  @header = HeaderForm.of(held)
-  @lines = LineForm.new(@books, Draft.of(held))
+  if not @check_form_is_free() or not @refresh() { return }
+  saved = @selected_if_held() else return
+  if @credit_note_at(@selected) is some(note) { return @open_credit(CreditForm.new(saved, note)) }
+  @header = HeaderForm.of(saved)
+  @lines = LineForm.new(@books, Draft.of(saved))
   (@screen, @next_focus) = (:lines, "item")
 }
 
@@ -207,6 +278,17 @@ fn App.selected_if_held(edit self) -> Invoice? {
   none
 }
 
+// What's in the form, for messages.
+pub fn App.form_kind(self) -> Str {
+  if @credit is none { "invoice" } else { "credit note" }
+}
+
+fn App.check_form_is_free(edit self) -> Bool {
+  if not @has_unsaved_work() { return true }
+  @warn("First save or discard the {@form_kind()} that you're keying.")
+  false
+}
+
 fn App.check_line_is_accepted(edit self) -> Bool {
   if @lines?.has_pending_change() != true { return true }
   @warn("First finish this line with Enter in its amount, or drop the change with Esc.")
@@ -226,6 +308,7 @@ fn App.with_books(edit self, action: fn(edit Books) fails Problem) -> Problem? {
   }
 
   if edit @lines is some(form) { form.update(@books) }
+  if edit @credit is some(form) { form.update(@books) }
   found
 }
 

@@ -14,6 +14,7 @@ pub const delete = "\x04"
 pub const save = "\x13"
 pub const discard = "\x18"
 pub const list = "\x0f"
+pub const credit = "\x12"
 pub const quit = "\x11"
 
 pub data Clerk { app: App, session: ui.Session }
@@ -36,4 +37,9 @@ pub fn Clerk.focus(self) -> Text { @session.focused_name() else "" }
 // Keys the header of an invoice from Papirus to Vistula, on an empty form.
 pub fn Clerk.start(edit self, number: Str, total: Str) -> Text {
   @press("{erase}vis\rpap\r{number}\r5.1.2027\r\r{total}\r")
+}
+
+// Keys the top of a credit note for the first invoice that `query` finds.
+pub fn Clerk.start_credit(edit self, query: Str, number: Str, total: Str) -> Text {
+  @press("{list}{erase}{query}{credit}{number}\r7.1.2027\r{total}\r")
 }

@@ -2,14 +2,19 @@
 import extra/term_ui as ui
 import ./amounts { money_text }
 import ./app { App }
+import ./crediting { CreditDraft, Credited }
 import ./credits { is_credited }
-import ./invoice { Invoice }
-import ./parts { show_keys, show_lines, show_note, status_style }
+import ./invoice { Invoice, Note, Status }
+import ./parts {
+  credit_total_text, show_credit_notes, show_credits, show_keys, show_lines, show_note,
+  status_style,
+}
 
 pub fn show(edit app: App) {
   dialog = app.dialog else return
   match dialog {
     :review(reviewed) => review(edit app, reviewed)
+    :review_credit(draft, reviewed) => review_credit(edit app, draft, reviewed)
     :cancel(held) => {
       also = if is_credited(held.credit_notes) { " and its credit notes" } else { "" }
       if is_confirmed(edit app, "Cancel invoice #{held.version.id}{also} for good?") {
@@ -23,7 +28,7 @@ pub fn show(edit app: App) {
       app.cancel_credit(note)
     }
     :discard => if is_confirmed(edit app, "Discard what you've keyed?") { app.clear_form() }
-    :quit => if is_confirmed(edit app, "Quit without saving this invoice?") { ui.quit() }
+    :quit => if is_confirmed(edit app, "Quit without saving this {app.form_kind()}?") { ui.quit() }
   }
 }
 
@@ -31,17 +36,46 @@ fn review(edit app: App, reviewed: Invoice) {
   header = reviewed.header
   title = "Save {header.number} for {money_text(header.total)}?"
   ui.dialog("review", title, width: :fixed(76), gap: 1, () => {
-    ui.label(reviewed.status.label, style: status_style(reviewed.status))
     edit form = app.lines else return
-    is_entered =
-      ui.text_input("remark", edit form.draft.remark, placeholder: "Add a remark, if you like")
-    show_keys("Enter save   Esc back   PgUp/PgDn scroll")
-    if reviewed.status is :ready { ui.text("Once it's saved, it can't be changed or canceled.") }
-    for note in reviewed.notes { show_note(note) }
-    ui.column(() => show_lines(reviewed.lines))
+    is_entered = verdict(reviewed.status, reviewed.notes, edit form.draft.remark)
+    ui.column(() => {
+      show_credit_notes(reviewed)
+      show_lines(reviewed.lines)
+    })
+
     if is_entered { app.save(reviewed) }
     if ui.is_pressed(:escape) { app.dialog = none }
   })
+}
+
+fn review_credit(edit app: App, draft: CreditDraft, reviewed: Credited) {
+  (invoice, note) = (reviewed.invoice, reviewed.note)
+  title = "Save credit note {note.header.number} for {credit_total_text(note)}?"
+  ui.dialog("review", title, width: :fixed(76), gap: 1, () => {
+    edit form = app.credit else return
+    is_entered = verdict(note.status, note.notes, edit form.remark)
+    ui.column(() => show_credits(invoice, note))
+    ui.column(() => {
+      was_held = draft.invoice.status is :held
+      outcome = if was_held and invoice.status is :ready { "becomes" } else { "stays" }
+      ui.text("Invoice {invoice.header.number} {outcome} {invoice.status.name}.")
+      show_credit_notes(invoice)
+      if was_held { show_lines(invoice.lines) }
+    })
+
+    if is_entered { app.save_credit(draft, reviewed) }
+    if ui.is_pressed(:escape) { app.dialog = none }
+  })
+}
+
+// The top of a review. Returns true when Enter is pressed.
+fn verdict(status: Status, notes: [Note], edit remark: Text) -> Bool {
+  ui.label(status.label, style: status_style(status))
+  is_entered = ui.text_input("remark", edit remark, placeholder: "Add a remark, if you like")
+  show_keys("Enter save   Esc back   PgUp/PgDn scroll")
+  if status is :ready { ui.text("Once it's saved, it can't be changed or canceled.") }
+  for note in notes { show_note(note) }
+  is_entered
 }
 
 // It takes a y, since a clerk presses Enter by habit.

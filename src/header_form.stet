@@ -95,9 +95,9 @@ pub fn HeaderForm.check(self, books: Books, field: Field) {
       refuse(field, "There's no such {field.name}.")
     }
     :number => @check_number(books)
-    :date => _ = @read_date()
+    :date => _ = read_date(@date)
     :order => @check_order(books.catalog)
-    :total => _ = @read_total()
+    :total => _ = read_total(@total)
   }
 }
 
@@ -107,9 +107,9 @@ pub fn HeaderForm.read(self, books: Books) -> Header {
     company: code(@company),
     supplier: code(@supplier),
     number: unicode.trim(@number),
-    date: @read_date(),
+    date: read_date(@date),
     order: code(@order),
-    total: @read_total(),
+    total: read_total(@total),
   }
 }
 
@@ -135,8 +135,8 @@ fn HeaderForm.check_order(self, catalog: Catalog) {
   }
 }
 
-fn HeaderForm.read_date(self) -> time.Date {
-  keyed = @date.trim()
+pub fn read_date(date: Str) -> time.Date {
+  keyed = date.trim()
   iso: Text = if keyed.split('.').list() is [day, month, year] {
     "{year}-{month.pad_start(2, '0')}-{day.pad_start(2, '0')}"
   } else {
@@ -149,8 +149,8 @@ fn HeaderForm.read_date(self) -> time.Date {
   }
 }
 
-fn HeaderForm.read_total(self) -> Amount {
-  read_amount(@total) else fail BadField { field: Field.total.name, message: amount_rule }
+pub fn read_total(total: Str) -> Amount {
+  read_amount(total) else fail BadField { field: Field.total.name, message: amount_rule }
 }
 
-fn refuse(field: Field, message: Str) { fail BadField { field: field.name, message } }
+pub fn refuse(field: Field, message: Str) { fail BadField { field: field.name, message } }

@@ -8,7 +8,7 @@ import ./line_form { LineForm, Outlook }
 import ./matching { measure }
 import ./notes { signed }
 import ./orders { OrderLine }
-import ./parts { bad, good, muted, receipts_text, status_style }
+import ./parts { bad, field, good, muted, receipts_text, status_style }
 import ./tolerance { breaches, price_allowance, quantity_allowance }
 
 const line_columns = [
@@ -102,16 +102,6 @@ fn fields(edit form: LineForm, books: Books) -> Bool {
 
   if form.fields.item != before.item { form.forget_choice() }
   if form.fields != before { form.update(books) }
-  is_entered
-}
-
-fn field(name: Str, title: Str, edit text: Text, hint: Str, width: ui.Length) -> Bool {
-  var is_entered = false
-  ui.column(width: width, () => {
-    ui.label(title, style: if ui.has_focus(name) { ui.theme().focus } else { Style { bold: true } })
-    is_entered = ui.text_input(name, edit text, placeholder: hint)
-  })
-
   is_entered
 }
 

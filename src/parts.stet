@@ -16,6 +16,17 @@ pub table status_style(status: Status) -> Style {
   :canceled => Style { dim: true }
 }
 
+// An input below its title. Returns true when Enter is pressed in it.
+pub fn field(name: Str, title: Str, edit text: Text, hint: Str, width: ui.Length) -> Bool {
+  var is_entered = false
+  ui.column(width: width, () => {
+    ui.label(title, style: if ui.has_focus(name) { ui.theme().focus } else { Style { bold: true } })
+    is_entered = ui.text_input(name, edit text, placeholder: hint)
+  })
+
+  is_entered
+}
+
 pub fn receipts_text(matched: Match) -> Text {
   if matched.allocations.is_empty() { return "no receipt" }
   matched.allocations.map(part => "{quantity_text(part.quantity)} from {part.receipt}").join(", ")

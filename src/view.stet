@@ -1,6 +1,7 @@
 // What the screen shows, and what each key does.
 import extra/term_ui as ui
 import ./app { App, Screen }
+import ./credit_view
 import ./dialogs
 import ./header_view
 import ./invoices_view
@@ -23,6 +24,7 @@ pub fn show(edit app: App) {
   match app.screen {
     :header => header_view.show(edit app)
     :lines => lines_screen(edit app)
+    :credit => credit_screen(edit app)
     :invoices => invoices_screen(edit app)
   }
 
@@ -43,7 +45,8 @@ pub fn show(edit app: App) {
 table keys_of(screen: Screen) -> Str {
   :header   => " Enter next field   Up/Down choose   Ctrl: X discard  O invoices  Q quit"
   :lines    => " Esc back   Ctrl: S save  D delete line  X discard  O invoices  Q quit"
-  :invoices => " Enter reopen   Esc back   Ctrl: D cancel invoice  O reload  Q quit"
+  :credit   => " Enter next field   Up/Down line   Ctrl: S save  X discard  O invoices  Q quit"
+  :invoices => " Enter reopen   Esc back   Ctrl: R credit invoice  D cancel  O reload  Q quit"
 }
 
 fn is_ctrl(letter: Char) -> Bool { ui.is_pressed(:char(letter), mods: :ctrl) }
@@ -69,8 +72,15 @@ fn lines_screen(edit app: App) {
   if ui.is_pressed(:escape) { app.step_back() }
 }
 
+fn credit_screen(edit app: App) {
+  credit_view.show(edit app)
+  if is_ctrl('s') { app.review_credit() }
+  if ui.is_pressed(:escape) { app.dialog = :discard }
+}
+
 fn invoices_screen(edit app: App) {
   invoices_view.show(edit app)
+  if is_ctrl('r') { app.start_credit() }
   if is_ctrl('d') { app.ask_to_cancel() }
   if ui.is_pressed(:escape) { app.close_list() }
 }
