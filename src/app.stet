@@ -98,6 +98,7 @@ pub fn App.move_line(edit self, by: Int) {
 }
 
 pub fn App.remove_line(edit self) {
+  if not @check_is_not_credited() { return }
   if edit @lines is some(form) { form.remove(@books) }
   @next_focus = "item"
 }
@@ -108,7 +109,7 @@ pub fn App.step_back(edit self) {
   if form.has_pending_change() or form.position < form.draft.lines.size {
     form.go_to(@books, form.draft.lines.size)
     @next_focus = "item"
-  } else {
+  } else if @check_is_not_credited() {
     (@screen, @next_focus) = (:header, Field.total.name)
   }
 }
@@ -286,6 +287,12 @@ pub fn App.form_kind(self) -> Str {
 fn App.check_form_is_free(edit self) -> Bool {
   if not @has_unsaved_work() { return true }
   @warn("First save or discard the {@form_kind()} that you're keying.")
+  false
+}
+
+fn App.check_is_not_credited(edit self) -> Bool {
+  if @lines?.is_credited() != true { return true }
+  @warn(Problem.refused(:credited).message())
   false
 }
 

@@ -407,8 +407,7 @@ pub fn Problem.message(self) -> Text {
     :unconfirmed(reason) => "It may have been saved, so look in the list (Ctrl-O). {reason}"
     :refused(:repeated(id, first)) => "Repeated number: {id.kind()} #{id.label()} is {first.number}, dated {first.date}, for {money_text(first.total)} at {first.company}."
     :refused(:out_of_date) => "Another clerk has changed this invoice since you opened it."
-    :refused(:credited) =>
-      "This invoice has credit notes, so only its order lines and its remark can change."
+    :refused(:credited) => "It has credit notes, so only its order lines and its remark can change."
     :refused(:impossible_credits) => "The invoice's credit notes don't fit it."
     :no_lines => "The invoice has no lines."
     :unbalanced => "The lines don't add up to the net total."

@@ -3,7 +3,8 @@ import unicode
 import ./amounts {
   amount_rule, money_text, quantity_rule, quantity_text, read_amount, read_quantity,
 }
-import ./books { Books }
+import ./books { Books, Problem }
+import ./credits
 import ./header_form { BadField }
 import ./invoice { Invoice, KeyedLine, Match }
 import ./matching { Draft, match_invoice }
@@ -15,8 +16,9 @@ import ./tolerance { Totals }
 
 pub data LineFields { item: Text = "", quantity: Text = "", unit: Text = "", amount: Text = "" }
 
-// How the current line would be matched. `running` is its order line's total, with this invoice.
-pub data Outlook { matched: Match, running: Totals }
+// How the current line would be matched. `own` is what it adds to `running`, which is its order
+// line's total with this invoice.
+pub data Outlook { matched: Match, own: Totals, running: Totals }
 
 // A choice that the clerk made is kept while they key the numbers.
 type Choice = likeliest | picked(OrderLineId?)
@@ -91,11 +93,35 @@ fn LineForm.look_ahead(self, books: Books) -> Outlook? {
   left.set_aside(lines)
   id = matched.order_line
   running = books.ledger.ready_totals.of(id).plus(own.of(id))
-  Outlook { matched, running: left.as_received(books.catalog.order_line(id), running) }
+  Outlook {
+    matched,
+    own: lines[@position].totals(),
+    running: left.as_received(books.catalog.order_line(id), running),
+  }
+}
+
+pub fn LineForm.is_credited(self) -> Bool { credits.is_credited(@draft.credit_notes) }
+
+// Returns why the fields can't be accepted, if they change what a credited invoice bills. Its item
+// may be keyed over, but only to look for another order line.
+pub fn LineForm.refusal(self) -> BadField? {
+  if not @is_credited() { return none }
+  message = Problem.refused(:credited).message()
+  line = @draft.lines.get(@position) else return BadField { field: "item", message }
+  clues = @clues()
+  if clues.quantity != some(line.quantity) { return BadField { field: "quantity", message } }
+  if clues.unit != line.unit { return BadField { field: "unit", message } }
+  if clues.amount != some(line.amount) { return BadField { field: "amount", message } }
+  none
 }
 
 // An item or a unit that's left empty is the order line's.
 fn LineForm.line_from(self, books: Books, clues: Clues) -> KeyedLine {
+  if @refusal() is some(bad) { fail bad }
+  if @is_credited() {
+    return KeyedLine { ..@draft.lines[@position], order_line: @chosen() }
+  }
+
   var item = copy clues.item, unit = copy clues.unit
   if @chosen() is some(id) {
     order_line = books.catalog.order_line(id)

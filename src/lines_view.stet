@@ -73,6 +73,7 @@ fn line_cell(shown: Line?, row: Size, column: Size) -> Text {
     1 => line.keyed.item
     2 => "{quantity_text(line.keyed.quantity)} {line.keyed.unit}"
     3 => money_text(line.keyed.amount)
+    4 if line.is_wholly_credited() => "credited"
     4 => line.matched?.order_line.label() else "not matched"
     5 if own.price_difference() != 0 => signed(own.price_difference())
     6 if own.quantity_difference() != 0 =>
@@ -131,6 +132,11 @@ fn proposal_cell(form: LineForm, books: Books, row: Size, column: Size) -> Text 
 }
 
 fn explanation(form: LineForm, books: Books) {
+  if form.refusal() is some(refused) { return ui.text(refused.message, style: muted) }
+  if form.matched.lines.get(form.position)?.is_wholly_credited() == true {
+    return ui.text("It's wholly credited, so it needs no order line.", style: muted)
+  }
+
   id = form.chosen() else return ui.text(
     "With no order line, the invoice is held for the buyer. Empty the item to see all of the supplier's order lines.",
     style: muted,
@@ -157,11 +163,17 @@ fn explanation(form: LineForm, books: Books) {
     " = {quantity_text(outlook.matched.quantity)} {line.base_unit}"
   }
 
+  net = if outlook.own.billed == outlook.matched.quantity {
+    ""
+  } else {
+    ", or {quantity_text(outlook.own.billed)} {line.base_unit} net of credits"
+  }
+
   // If they don't fit here, the review has them all.
   ui.column(
     height: :at_most(2),
     () => ui.text(
-      "{quantity_text(count)} {unit}{converted}: {receipts_text(outlook.matched)}",
+      "{quantity_text(count)} {unit}{converted}{net}: {receipts_text(outlook.matched)}",
       style: Style { color: :cyan },
     ),
   )
@@ -171,7 +183,7 @@ fn explanation(form: LineForm, books: Books) {
 // Shows each kind of difference on its own row: this line's, the running total's, and the limit.
 fn differences(books: Books, line: OrderLine, outlook: Outlook, amount: Amount?) {
   company = books.catalog.company_of(line.id)
-  (own, running) = (outlook.matched.totals(amount else 0), outlook.running)
+  (own, running) = (outlook.own, outlook.running)
   found = breaches(running, company, line.ordered)
   difference_row(
     "No receipt {quantity_text(own.quantity_difference())} {line.base_unit}",

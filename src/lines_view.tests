@@ -1,5 +1,7 @@
 import io
 import ./clerk { Clerk, delete, down, erase, escape, list, page_down, page_up, save }
+import ./invoice { KeyedLine }
+import ./office { Office, cartons, portion, receipts_of, statuses }
 import ./samples { demo_disk }
 
 with Fs, Disk, FileInfo, FileControl = demo_disk()
@@ -120,4 +122,47 @@ test "every receipt can be seen before the invoice is saved, however many there 
   for _ in 0..3 { seen += clerk.press(page_down) }
   expect numbers.filter(number => not seen.contains(number)) == []
   expect clerk.press("\r").contains("is saved as")
+}
+
+// A1 is held, since it's on the wrong order. Its freight and 10 of its 50 cartons are credited.
+fn reopened_with_credit() -> Clerk {
+  var office = Office.new()
+  freight = KeyedLine { item: "freight", quantity: 1, unit: "PCS", amount: 50, order_line: none }
+  _ = office.bill("A1", [cartons(50, 3125), freight])
+  _ = office.credit("K1", [portion(10, 625), portion(1, 50)])
+  var clerk = Clerk.new()
+  expect clerk.press("{list}\r").contains("only its order lines and its remark can change")
+  clerk
+}
+
+test "a credited invoice is shown net, and its order lines and remark can be changed" {
+  var clerk = reopened_with_credit()
+  expect clerk.press(page_up).contains("It's wholly credited")
+  screen = clerk.press(page_up)
+  expect screen.contains("50 CTN = 250 PCS, or 200 PCS net of credits: 200 from PZ-101")
+  expect screen.contains("HOLD Price diff +100.00")
+
+  expect clerk.press("{erase}paper\r\r\r\r{save}").contains("2 500.00 of 3 175.00 is left")
+  _ = clerk.press("Other order\r")
+  saved = Office.new().invoice(1)
+  expect statuses() == [:ready, :ready] and saved.remark == "Other order"
+  expect saved.lines[0].keyed.item == "A4-80" and receipts_of(saved) == [("PZ-121", 200)]
+}
+
+test "nothing else of it can" {
+  var clerk = reopened_with_credit()
+  before = clerk.app.lines?.draft
+  first = "{page_up}{page_up}"
+  _ = clerk.press(
+    each(
+      "tape\r1\r\r3.20\r",
+      "{first}\r{erase}5\r\r\r",
+      "{first}\r\r{erase}pcs\r\r",
+      "{first}\r\r\r{erase}1\r",
+      "{first}{delete}",
+      escape,
+    )
+  )
+  expect clerk.app.message?.text.contains("only its order lines") == true
+  expect clerk.app.screen == :lines and clerk.app.lines?.draft == before
 }
