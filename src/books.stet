@@ -12,7 +12,7 @@ import ./audit
 import ./catalog { Catalog, Exports }
 import ./checksum { Checksum }
 import ./crediting { CreditDraft, Credited, credit, credit_id, creditable }
-import ./credits { bills_the_same, following, with_note }
+import ./credits { bills, bills_the_same, following, is_credited, with_note }
 import ./freezes { takes_nothing_frozen }
 import ./invoice { CreditNote, DocumentId, Invoice, Portion, Version }
 import ./ledger {
@@ -93,6 +93,13 @@ fn check_draft(ledger: Ledger, draft: Draft) {
   key = number_key(draft.header.supplier, draft.header.number)
   if ledger.refusal(ledger.next_version(draft.replaces), key) is some(reason) {
     fail Problem.refused(reason)
+  }
+
+  if is_credited(draft.credit_notes)
+      and draft.replaces is some(version)
+      and ledger.find(version.id) is some(held)
+      and not bills(held, draft.header, draft.lines) {
+    fail Problem.refused(:credited)
   }
 
   if draft.lines.is_empty() { fail Problem.no_lines }

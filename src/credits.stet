@@ -1,6 +1,6 @@
 // What an invoice's credit notes add up to, and the limits on them.
 import ./amounts { Money }
-import ./invoice { CreditLine, CreditNote, Invoice, KeyedLine, Line, Note, Portion, Status }
+import ./invoice { CreditLine, CreditNote, Header, Invoice, KeyedLine, Line, Note, Portion, Status }
 import ./returns { effect_of }
 
 // What the held and ready credit notes take off a line, in raw units.
@@ -149,11 +149,14 @@ pub fn keeps_credit_notes(before: Invoice, after: Invoice) -> Bool {
   }
 }
 
-// All that's keyed, apart from the order lines and the remark. It's what a credit note refers to.
-pub fn bills_the_same(a: Invoice, b: Invoice) -> Bool {
-  a.header == b.header and billing(a) == billing(b)
+// Whether it has this header and these lines, which a credit note refers to. Order lines may
+// differ.
+pub fn bills(invoice: Invoice, header: Header, lines: [KeyedLine]) -> Bool {
+  invoice.header == header and invoice.lines.size == lines.size and every at, keyed in lines {
+    keyed == KeyedLine { ..invoice.lines[at].keyed, order_line: keyed.order_line }
+  }
 }
 
-fn billing(invoice: Invoice) -> List<KeyedLine> {
-  invoice.lines.map(line => KeyedLine { ..line.keyed, order_line: none })
+pub fn bills_the_same(a: Invoice, b: Invoice) -> Bool {
+  bills(a, b.header, b.lines.map(line => line.keyed))
 }

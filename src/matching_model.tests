@@ -2,9 +2,11 @@
 // time. It counts in whole numbers: grams for quantities, and grosze for amounts and prices.
 import io
 import random { Rng }
-import ./amounts { Amount, LineQuantity, Money, Quantity }
+import ./amounts { Amount, LineQuantity, Money, Quantity, QuantityOrZero }
 import ./books { Books }
-import ./invoice { Header, Invoice, KeyedLine, Recipient, Status, Version }
+import ./crediting { CreditDraft }
+import ./credits { left_to_pay }
+import ./invoice { Header, Invoice, KeyedLine, Portion, Recipient, Status, Version }
 import ./matching { Draft }
 import ./orders { OrderLineId }
 import ./samples { demo_disk, header }
@@ -28,8 +30,24 @@ type Order {
 // `count` is in thousandths of the unit.
 type Billing { order: Size, count: Int, unit: Text, grosze: Int }
 
-// The value is in hundred-thousandths of a grosz.
-type ModelLine { order: Size, grams: Int, grosze: Int, value: Int, taken: List<(Text, Int)> }
+// The value is in hundred-thousandths of a grosz. These are what counts, after any credits.
+type ModelLine {
+  order: Size,
+  grams: Int,
+  grosze: Int,
+  value: Int,
+  taken: List<(Text, Int)> = [],
+  billed_grams: Int,
+  billed_value: Int,
+}
+
+// It has a count and an amount for each of its invoice's lines.
+type ModelCredit {
+  number: Int,
+  parts: List<(Int, Int)>,
+  status: Status = :held,
+  told: List<(Recipient, Text)> = [],
+}
 
 type ModelInvoice {
   company: Text,
@@ -41,6 +59,29 @@ type ModelInvoice {
   told: List<(Recipient, Text)> = [],
   // Each frozen receipt that a warehouse is told of, and the order line that lost it.
   frozen: List<(Text, Text)> = [],
+  credits: List<ModelCredit> = [],
+}
+
+// What's left of a line's count and amount, after the credits that have one of these statuses.
+fn ModelInvoice.left(self, at: Size, statuses: [Status] = [:held, :ready]) -> (Int, Int) {
+  parts = @credits.filter(each => statuses.has(each.status)).map(each => each.parts[at])
+  (
+    @billings[at].count - parts.sum(part => part.0),
+    @billings[at].grosze - parts.sum(part => part.1),
+  )
+}
+
+fn ModelLine.net(self, billing: Billing, left: (Int, Int)) -> ModelLine {
+  credited = billing.count - left.0
+  value = @billed_value - @billed_value * credited / billing.count
+  was_below = max(to_grosze(@billed_value) - billing.grosze, 0)
+  rebate = max(to_grosze(value) - left.1 - was_below, 0)
+  ModelLine {
+    ..self,
+    grams: @billed_grams / billing.count * left.0,
+    grosze: left.1 + rebate,
+    value,
+  }
 }
 
 type Model { limits: Map<Text, Limits>, orders: List<Order>, invoices: List<ModelInvoice> = [] }
@@ -109,14 +150,25 @@ fn Model.deliveries(self, at: Size) -> List<Delivery> {
 }
 
 // `others` are all the lines that have receipts already.
-fn Model.match_line(self, bill: ModelInvoice, billing: Billing, others: [ModelLine]) -> ModelLine? {
+fn Model.match_line(self, bill: ModelInvoice, at: Size, others: [ModelLine]) -> ModelLine? {
+  billing = bill.billings[at]
   order = @orders[billing.order]
   if order.id.company != bill.company or order.supplier != bill.supplier or billing.unit == "BOX" {
     return none
   }
 
-  grams = billing.grams(order)
-  gone = others.filter(line => line.order == billing.order).flat_map(line => line.taken)
+  (billed_grams, billed_value) = (billing.grams(order), order.value(billing.grams(order)))
+  line = ModelLine {
+    order: billing.order,
+    grams: 0,
+    grosze: 0,
+    value: 0,
+    billed_grams,
+    billed_value,
+  }.net(billing, bill.left(at))
+
+  grams = line.grams
+  gone = others.filter(other => other.order == billing.order).flat_map(other => other.taken)
   deliveries = @deliveries(billing.order)
   left = deliveries.sorted_by(each => each.day).map(each => {
     (each.number, each.grams - gone.filter(part => part.0 == each.number).sum(part => part.1))
@@ -132,13 +184,7 @@ fn Model.match_line(self, bill: ModelInvoice, billing: Billing, others: [ModelLi
     wanted -= share
   }
 
-  ModelLine {
-    order: billing.order,
-    grams,
-    grosze: billing.grosze,
-    value: order.value(grams),
-    taken,
-  }
+  ModelLine { ..line, taken }
 }
 
 fn Billing.grams(self, order: Order) -> Int {
@@ -179,8 +225,13 @@ fn Model.complaints(
 fn Model.judge(self, bill: ModelInvoice) -> ModelInvoice {
   (ready, held) = (@lines_of(:ready), @lines_of(:held))
   var lines = List<ModelLine?>(), own = List<ModelLine>(), told = List<(Recipient, Text)>()
-  for billing in bill.billings {
-    line = @match_line(bill, billing, ready + held + own)
+  for at in 0..bill.billings.size {
+    if bill.left(at) == (0, 0) {
+      lines.push(none)
+      continue
+    }
+
+    line = @match_line(bill, at, ready + held + own)
     if line is some(matched) { own.push(matched) } else { told.push((:buyer, "B")) }
     lines.push(line)
   }
@@ -195,7 +246,81 @@ fn Model.judge(self, bill: ModelInvoice) -> ModelInvoice {
     }
   }
 
-  ModelInvoice { ..bill, status: if told.is_empty() { :ready } else { :held }, lines, told, frozen }
+  status: Status = if told.is_empty() { :ready } else { :held }
+  following = bill.credits.map(each => if each.status == :canceled {
+    each
+  } else {
+    ModelCredit { ..each, status, told }
+  })
+
+  ModelInvoice { ..bill, status, lines, told, frozen, credits: following }
+}
+
+// How far the ready invoices are beyond each tolerance of an order line, and whose business that
+// is.
+fn Model.overruns(self, at: Size) -> List<(Int, (Recipient, Text))> {
+  limits = @limits.get(@orders[at].id.company) else panic("each company has limits")
+  running = @lines_of(:ready).filter(line => line.order == at)
+  (grams, worth) = (running.sum(line => line.grams), to_grosze(running.sum(line => line.value)))
+  difference = (running.sum(line => line.grosze) - worth).abs()
+  arrived = @deliveries(at).sum(each => each.grams)
+  held = grams_taken(@lines_of(:held).filter(line => line.order == at))
+  received = max(arrived - held, min(arrived, grams_taken(running)))
+  [
+    (difference - min(limits.price_limit, worth * limits.price_percent / 100), (:buyer, "B")),
+    (grams - received * (100 + limits.quantity_percent) / 100, (:warehouse, "W{at}")),
+    (grams - @orders[at].grams * (100 + limits.quantity_percent) / 100, (:buyer, "B")),
+  ]
+}
+
+// Lowers a ready invoice's line to what its ready credits leave, and gives back its receipts.
+fn Model.give_back(edit self, at: Size, position: Size) {
+  bill = copy @invoices[at]
+  before = bill.lines[position] else return
+  var line = before.net(bill.billings[position], bill.left(position, [:ready]))
+  saved = @lines_of(:ready) + @lines_of(:held)
+  for i in reverse 0..line.taken.size {
+    (number, grams) = copy line.taken[i]
+    listed =
+      @orders[line.order].deliveries.filter(each => each.number == number).sum(each => each.grams)
+    unlisted = grams_of(saved, line.order, number) - listed
+    line.taken[i].1 -= max(min(min(grams, unlisted), grams_taken([line]) - line.grams), 0)
+  }
+
+  for i in reverse 0..line.taken.size {
+    line.taken[i].1 -= max(min(line.taken[i].1, grams_taken([line]) - line.grams), 0)
+  }
+
+  line.taken.retain(part => part.1 > 0)
+  @invoices[at].lines[position] = line
+}
+
+// Judges a credit that has been put among a ready invoice's, as held.
+fn Model.settle(edit self, at: Size, which: Size) {
+  var after = copy self, touched = Set<Size>(), told = List<(Recipient, Text)>()
+  after.invoices[at].credits[which].status = :ready
+  for position, part in @invoices[at].credits[which].parts {
+    if part == (0, 0) { continue }
+    after.give_back(at, position)
+    touched.add(@invoices[at].billings[position].order)
+  }
+
+  for order in touched {
+    for kind, (overrun, recipient) in after.overruns(order) {
+      if overrun > max(@overruns(order)[kind].0, 0) { told.push(recipient) }
+    }
+  }
+
+  if told.is_empty() { self = after } else { @invoices[at].credits[which].told = told }
+}
+
+fn Model.has_number(self, supplier: Str, number: Int) -> Bool {
+  @invoices.any(
+    each => each.supplier == supplier
+      and each.status != :canceled
+      and (each.number == number
+        or each.credits.any(credit => credit.status != :canceled and credit.number == number))
+  )
 }
 
 fn Model.export(self) {
@@ -322,7 +447,8 @@ fn Model.keyed(self, edit rng: Rng, bill: ModelInvoice, replaces: Version?) -> D
 
 // Saves the bill in both, at this position. That's one past the last for a new invoice.
 fn save(edit model: Model, edit clerk: Books, edit rng: Rng, bill: ModelInvoice, at: Size) {
-  draft = model.keyed(edit rng, bill, clerk.ledger.invoices.get(at)?.version)
+  var draft = model.keyed(edit rng, bill, clerk.ledger.invoices.get(at)?.version)
+  if clerk.ledger.invoices.get(at) is some(saved) { draft.credit_notes = saved.credit_notes }
   if model.invoices.get(at) is some(replaced) and replaced.status != :held {
     expect clerk.prepare(draft) fails :refused(:out_of_date)
     return
@@ -330,18 +456,102 @@ fn save(edit model: Model, edit clerk: Books, edit rng: Rng, bill: ModelInvoice,
 
   var without = copy model
   if at < without.invoices.size { without.invoices.remove(at) }
-  if without.invoices.any(
-    each => each.status != :canceled
-      and each.supplier == bill.supplier
-      and each.number == bill.number
-  ) {
+  earlier = model.invoices.get(at)?.credits else []
+  live = earlier.filter(each => each.status != :canceled)
+  if without.has_number(bill.supplier, bill.number)
+      or (live.any(each => each.number == bill.number)
+        and bill.supplier == model.invoices[at].supplier) {
     expect clerk.prepare(draft) fails :refused(:repeated(_, _))
     return
   }
 
+  if not live.is_empty() {
+    if bill != model.invoices[at] {
+      expect clerk.prepare(draft) fails :refused(:credited)
+      return
+    }
+
+    draft.header = clerk.ledger.invoices[at].header  // Even its punctuation has to stay.
+  }
+
   expect clerk.save(draft, clerk.prepare(draft)) == at + 1
-  without.invoices.insert(at, without.judge(bill))
+  without.invoices.insert(at, without.judge(ModelInvoice { ..bill, credits: earlier }))
   model = without
+}
+
+// Most credits are for part of a line, at about the price that was billed.
+fn ModelInvoice.draw_credit(self, edit rng: Rng) -> ModelCredit {
+  var parts = List<(Int, Int)>()
+  for at, billing in @billings {
+    left = @left(at)
+    count = draw(edit rng, [0, 1, left.0 / 3, left.0 / 2, left.0])
+    grosze = max(billing.grosze * count / billing.count + draw(edit rng, [0, 0, 1, 25, 51, -25]), 0)
+    parts.push(match rng.below(8) {
+      0 => (0, 0)
+      1 => left
+      else => (count, grosze)
+    })
+  }
+
+  ModelCredit { number: 50 + rng.below(100), parts }
+}
+
+// Saves a credit note in both, in the place of the invoice's last one or after that.
+fn credit(edit model: Model, edit clerk: Books, edit rng: Rng, at: Size) {
+  var bill = copy model.invoices[at]
+  is_correction = not bill.credits.is_empty() and rng.below(3) == 0
+  replaced = if is_correction { bill.credits.pop() } else { none }
+  drawn = bill.draw_credit(edit rng)
+  saved = copy clerk.ledger.invoices[at]
+  draft = CreditDraft {
+    invoice: saved,
+    header: Header {
+      ..saved.header,
+      number: "fv-{drawn.number}",
+      total: Amount(Money.units(drawn.parts.sum(part => part.1))),
+    },
+    credits: drawn.parts.map(((count, grosze)) => Portion {
+      quantity: QuantityOrZero(Quantity.units(count)),
+      amount: Amount(Money.units(grosze)),
+    }),
+    replaces: if is_correction { saved.credit_notes.last() } else { none },
+  }
+
+  var next = copy model
+  next.invoices[at] = bill
+  bill.credits.push(drawn)
+  if bill.status == :canceled or (replaced is some(earlier) and earlier.status != :held) {
+    expect clerk.prepare_credit(draft) fails :refused(:out_of_date)
+  } else if next.has_number(bill.supplier, drawn.number) {
+    expect clerk.prepare_credit(draft) fails :refused(:repeated(_, _))
+  } else if any line in 0..bill.billings.size { bill.left(line).0 < 0 or bill.left(line).1 < 0 } {
+    expect clerk.prepare_credit(draft) fails :over_credited(_, _, _)
+  } else if drawn.parts.all(part => part == (0, 0)) {
+    expect clerk.prepare_credit(draft) fails :credits_nothing
+  } else {
+    expect clerk.save_credit(draft, clerk.prepare_credit(draft)).credit_note == bill.credits.size
+    if bill.status == :held {
+      next.invoices.remove(at)
+      next.invoices.insert(at, next.judge(bill))
+    } else {
+      next.invoices[at] = bill
+      next.settle(at, bill.credits.size - 1)
+    }
+
+    model = next
+  }
+}
+
+fn cancel_credit(edit model: Model, edit clerk: Books, edit rng: Rng, at: Size) {
+  if model.invoices[at].credits.is_empty() { return }
+  which = rng.below(model.invoices[at].credits.size)
+  note = copy clerk.ledger.invoices[at].credit_notes[which]
+  if model.invoices[at].credits[which].status == :held {
+    clerk.cancel_credit(note)
+    model.invoices[at].credits[which].status = :canceled
+  } else {
+    expect clerk.cancel_credit(note) fails :refused(:out_of_date)
+  }
 }
 
 fn cancel(edit model: Model, edit clerk: Books, at: Size) {
@@ -349,6 +559,7 @@ fn cancel(edit model: Model, edit clerk: Books, at: Size) {
   if model.invoices[at].status == :held {
     clerk.cancel(version)
     model.invoices[at].status = :canceled
+    for edit each in model.invoices[at].credits { each.status = :canceled }
   } else {
     expect clerk.cancel(version) fails :refused(:out_of_date)
   }
@@ -364,31 +575,39 @@ fn expect_alike(real: Invoice, model: ModelInvoice) {
   }
 
   expect real.lines.size == model.lines.size
-  for at, line in real.lines {
+  for at, line in real.counted_lines() {
+    own = line.totals()
     expect line.matched.map(
       it => (
-        it.quantity.units,
-        it.value.units,
+        own.billed.units,
+        own.amount.units,
+        own.value.units,
         it.allocations.map(part => (part.receipt, part.quantity.units)),
       )
-    ) == model.lines[at].map(it => (it.grams, it.value, it.taken))
+    ) == model.lines[at].map(it => (it.grams, it.grosze, it.value, it.taken))
   }
+
+  expect real.credit_notes.map(each => (each.status, each.notes.map(note => (note.to, note.name))))
+    == model.credits.map(each => (each.status, each.told))
+  paid = model.credits.filter(each => each.status == :ready).flat_map(each => each.parts)
+  expect left_to_pay(real).units
+    == model.billings.sum(each => each.grosze) - paid.sum(part => part.1)
 }
 
 // The steps come from a seed, since a generated list seldom gets as far as using up a tolerance.
-test "any invoices, corrections and new exports agree with the model" (seed: u64) {
+test "any invoices, credit notes, corrections and new exports agree with the model" (seed: u64) {
   var rng = random.new(seed), model = Model.new()
   for number in 0..18 { model.change_exports(edit rng, "EARLY-{number}") }
   model.export()
 
   var clerks = [Books.open("demo"), Books.open("demo")]
-  for step in 0..110 {
+  for step in 0..150 {
     edit clerk = clerks[rng.below(2)]
     clerk.refresh()
     count = model.invoices.size
     at = rng.below(max(count, 1))
     usual = rng.below(model.orders.size)
-    match rng.below(15) {
+    match rng.below(21) {
       0..=3 => {
         model.change_exports(edit rng, "PZ-{step}")
         model.export()
@@ -402,6 +621,16 @@ test "any invoices, corrections and new exports agree with the model" (seed: u64
         clerk.refresh()
         save(edit model, edit clerk, edit rng, model.draw_bill(edit rng, usual), count)
       }
+      15..=19 if count > 0 => for _ in 0..=rng.below(2) {
+        credit(edit model, edit clerk, edit rng, at)
+      }
+      20 if count > 0 => cancel_credit(
+        edit model,
+        edit clerk,
+        edit rng,
+        model.invoices.find_last_where(each => each.credits.any(note => note.status == :held))
+          else at,
+      )
       else => save(edit model, edit clerk, edit rng, model.draw_bill(edit rng, usual), count)
     }
 
