@@ -14,6 +14,8 @@ table Keys  | typed: Str {
   save      | "\x13\r"
   review    | "\x13"
   reopen    | "\x0f\r"
+  credit    | "\x0f\x12K\r5.1.2027\r600\r10\r600\r"
+  rebate    | "\x0f\x12R\r5.1.2027\r1900\r\r1900\r"
   list      | "\x0f"
   delete    | "\x04"
   discard   | "\x18"
@@ -51,4 +53,19 @@ test "no keys, sizes or new exports crash the form or bill a delivery twice" (st
 
   // Each of the two orders for paper has had enough for one invoice of 40 cartons.
   expect saved.count(each => each.status == :ready) <= 2
+}
+
+test "nor do any that follow a credit note, and no line is credited for more than it billed" (
+  steps: List<Keys>,
+  is_held: Bool,
+) {
+  var clerk = Clerk.new()
+  line = if is_held { Keys.freight } else { Keys.line }
+  _ = clerk.press("{Keys.header.typed}{line.typed}{Keys.save.typed}{Keys.rebate.typed}")
+  for keys in steps.first_items(30) { _ = clerk.press(keys.typed) }
+
+  saved = Books.open("demo").ledger.invoices
+  expect saved == clerk.app.books.ledger.invoices
+  live = saved[0].credit_notes.filter(note => note.status != :canceled)
+  expect live.sum(note => note.header.total.units) <= saved[0].header.total.units
 }
