@@ -2,7 +2,8 @@
 """Runs the built program, $PROGRAM, on pseudo-terminals, in a folder with a busy year's data.
 
 Four clerks then bill the same delivery at the same moment, and one keys a very long invoice.
-Last, a receipt that one of the oldest files has is moved to a new order, and billed again.
+A receipt that one of the oldest files has is then moved to a new order, and billed again.
+Last, they all credit that old invoice at once, and every line of the long one is credited.
 """
 import codecs
 import fcntl
@@ -21,6 +22,7 @@ ORDERS = int(os.environ.get("ORDERS", 20_000))
 LINES = 5
 SUPPLIERS = 20
 SAVE = "\x13"
+CREDIT = "\x12"
 END_OF_FRAME = "\x1b[?2026l"
 
 
@@ -162,6 +164,25 @@ try:
     clerk.step("", "\r", "Held.")
     clerk.step("search by name", "\x0f\x15supplier held", "supplier held")
     assert "Invoices (1)" in clerk.screen() and "MOVED" in clerk.screen(), clerk.screen()
+
+    for number, clerk in enumerate(clerks):
+        clerk.step("", "\x18y" if answers[number] == "Not saved" else "\x1b", "New invoice")
+        clerk.step("", f"\x0f\x15#{order}", f"#{order} Ready")
+        clerk.step("credit", f"{CREDIT}K-{number}\r7.1.2027\r1200\r100\r1200\r{SAVE}", "gives")
+
+    for clerk in clerks:
+        clerk.press("\r")
+    answers = [clerk.wait_for("is saved as", "only 0 CTN and 0.00 left") for clerk in clerks]
+    assert answers.count("is saved as") == 1, answers
+
+    clerk = clerks[answers.index("is saved as")]
+    clerk.step("unfrozen", f"\x0f\x15moved\r{SAVE}\r", f"invoice #{ORDERS - 97}: Ready")
+    clerk.step("", f"\x0f\x15long{CREDIT}K-LONG\r7.1.2027\r300\r", "Keyed 0.00 of 300.00")
+    for line in range(1, 301):
+        clerk.step("credit line 300" if line == 300 else "", "1\r1\r", f"Keyed {line}.00 ")
+    clerk.step("save credit", SAVE + "\r", "is saved as")
+    clerk.step("search credits", "\x0f\x15credit", "Invoices (2)")
+    clerk.step("", "\x15long", "0.00 of 300.00 is left to pay")
     for clerk in clerks:
         clerk.quit()
 finally:
