@@ -17,8 +17,8 @@ pub fn find(catalog: Catalog, ledger: Ledger, query: Str) -> List<DocumentId> {
     id = DocumentId { invoice: saved.version.id }
     if words.all(
       ((word, number)) => name.contains(word)
-        or has_number(id, saved.header, word, number)
         or has_word(saved.status, saved.header, saved.notes, word)
+        or has_number(id, saved.header, word, number)
     ) {
       ids.push(id)
     }
@@ -27,9 +27,9 @@ pub fn find(catalog: Catalog, ledger: Ledger, query: Str) -> List<DocumentId> {
       if words.all(
         ((word, number)) => name.contains(word)
           or "credit note".contains(word)
+          or has_word(note.status, note.header, note.notes, word)
           or has_number(id, saved.header, word, number)
           or has_number(note.id, note.header, word, number)
-          or has_word(note.status, note.header, note.notes, word)
       ) {
         ids.push(note.id)
       }
