@@ -11,18 +11,23 @@ import ./amounts { money_text, quantity_text }
 import ./audit
 import ./catalog { Catalog, Exports }
 import ./checksum { Checksum }
-import ./crediting { CreditDraft, Credited, credit, credit_id, creditable }
+import ./crediting {
+  CreditDraft, Credited, credit, credit_id, creditable, is_harmless_to, is_judged, is_no_worse,
+  standing, standing_after,
+}
 import ./credits { bills, bills_the_same, following, is_credited, with_note }
-import ./freezes { takes_nothing_frozen }
+import ./freezes { only_usage_counts, takes_nothing_frozen }
 import ./invoice { CreditNote, DocumentId, Invoice, Portion, Version }
 import ./ledger {
-  Ledger, Refusal, is_recorded, keeps_what_is_final, number_key, ready_total, used_by_invoices,
+  Ledger, Refusal, is_credit_recorded, is_recorded, keeps_what_is_final, number_key, ready_total,
+  used_by_invoices,
 }
 import ./matching {
   Draft, arrived, freezing_only_tightens, is_tolerated, is_tolerated_with, match_invoice,
 }
 import ./orders { OrderLineId }
 import ./pool { given_back }
+import ./returns { effect_of }
 import ./tallies { Figure, Source, only_matched_lines_add, used_by_all }
 
 // How long a save waits for another clerk's to finish. The screen is frozen meanwhile.

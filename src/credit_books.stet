@@ -13,6 +13,13 @@ const credit_file_start = `{"credit_note":`
 
 // Returns the credit note as it would be saved, or fails with why it can't be.
 pub fn Books.prepare_credit(self, draft: CreditDraft) -> Credited {
+  claim if succeeds
+      and @ledger.find(draft.invoice.version.id) is some(invoice)
+      and invoice.status == :ready {
+    result.note.id.invoice == invoice.version.id
+      and is_judged(@catalog, @ledger, invoice, result.note)
+  }
+
   invoice = invoice_of(@ledger, draft)
   check_credit(@ledger, invoice, draft)
   if invoice.status == :ready and not @catalog.companies.has(invoice.header.company) {
@@ -71,16 +78,36 @@ pub fn Books.save_credit(edit self, draft: CreditDraft, reviewed: Credited) -> D
 }
 
 fn Books.save_credit_as_reviewed(edit self, draft: CreditDraft, reviewed: Credited) -> DocumentId {
+  // **Rule 1.** It never takes what all of the invoices have of a receipt past what arrived.
+  claim every source: Source {
+    used_by_invoices(@ledger.invoices, source)
+      <= max(used_by_invoices(old @ledger.invoices, source), arrived(@catalog, source))
+  }
+
+  // **Rule 2.** It takes no running total beyond a tolerance, or further beyond.
+  claim every id: OrderLineId {
+    is_total_unchanged(old @ledger.invoices, @ledger.invoices, id)
+      or is_total_tolerated(@catalog, @ledger.invoices, id)
+      or is_no_worse(
+        @catalog,
+        id,
+        standing(@catalog, old @ledger, id),
+        standing(@catalog, @ledger, id),
+      )
+  }
+
   claim if succeeds { io.save_new returned _ }
 
   credited = @prepare_credit(draft)
   if not credited.is_as(reviewed) { fail Problem.changed }
 
-  if @ledger.find(credited.note.id.invoice)?.status == :ready {
+  invoice = @ledger.find(draft.invoice.version.id) else panic("it has just been credited")
+  if invoice.status == :ready {
     @append_credit(credited.note)
   } else {
     // A held invoice's credit notes are in its own file, so no crash can come between them.
-    @append(credited.invoice)
+    again = Draft { ..Draft.of(invoice), credit_notes: credited.invoice.credit_notes }
+    _ = @save_as_reviewed(again, credited.invoice)
   }
 
   credited.note.id
@@ -97,6 +124,12 @@ pub fn Books.cancel_credit(edit self, note: CreditNote) {
 }
 
 fn Books.cancel_credit_as_read(edit self, note: CreditNote) {
+  // **Rules 1 and 2.** No match or running total changes.
+  claim every source: Source { @ledger.usage.of(source) == (old @ledger).usage.of(source) }
+  claim every id: OrderLineId {
+    is_total_unchanged(old @ledger.invoices, @ledger.invoices, id)
+  }
+
   claim if succeeds { io.save_new returned _ }
 
   invoice = @ledger.find(note.id.invoice) else fail Problem.refused(:out_of_date)
@@ -110,14 +143,68 @@ fn Books.cancel_credit_as_read(edit self, note: CreditNote) {
   })
 }
 
+// Whether recording this credit note for a ready invoice would keep rule 2.
+spec fn may_be_credited(catalog: Catalog, ledger: Ledger, note: CreditNote) -> Bool {
+  if ledger.find(note.id.invoice) is some(invoice) and invoice.status == :ready {
+    is_judged(catalog, ledger, invoice, note)
+  }
+}
+
 fn Books.append_credit(edit self, note: CreditNote) {
+  proved require may_be_credited(@catalog, @ledger, note)
   claim if succeeds { io.save_new returned _ }
+  claim identical(@catalog, old @catalog)
+  claim if fails { identical(@ledger, old @ledger) }
+
+  // **Rule 1.** It takes no receipts. Until it's ready, it frees none and changes no running total.
+  claim every source: Source {
+    (was, now) = ((old @ledger).usage.of(source), @ledger.usage.of(source))
+    if note.status == :ready { now <= was } else { now == was }
+  }
+
+  claim every id: OrderLineId {
+    is_total_unchanged(old @ledger.invoices, @ledger.invoices, id)
+      or (note.status == :ready
+        and is_no_worse(
+          @catalog,
+          id,
+          standing(@catalog, old @ledger, id),
+          standing(@catalog, @ledger, id),
+        ))
+  }
 
   // A file that the ledger refused would keep every clerk from starting.
   _ = @ledger.credited_by(note) catch reason { fail Problem.refused(reason) }
 
   (file, next) = @checksum.seal("{json.encode(CreditFile { credit_note: note })}\n")
   @write_next_file(file)
+  spec before = @ledger
   @ledger.record_credit(note) catch _ { panic("the ledger had no objection") }
+  proof credit_is_no_worse(@catalog, before, @ledger, note)
   @move_past(file, next)
+}
+
+// What was judged beforehand is what the ledger has afterward.
+proof fn credit_is_no_worse(catalog: Catalog, before: Ledger, after: Ledger, note: CreditNote) {
+  require may_be_credited(catalog, before, note), is_credit_recorded(before, after, note)
+
+  claim every id: OrderLineId {
+    is_total_unchanged(before.invoices, after.invoices, id)
+      or (note.status == :ready
+        and is_no_worse(catalog, id, standing(catalog, before, id), standing(catalog, after, id)))
+  }
+
+  if note.status == :ready
+      and before.find(note.id.invoice) is some(invoice)
+      and effect_of(invoice.counted_lines(), note.lines) is some(effect) {
+    only_usage_counts(catalog, before, effect.returned, after)
+    prove every id: OrderLineId {
+      standing(catalog, after, id) == standing_after(catalog, before, invoice, effect, id)
+    }
+
+    prove every id: OrderLineId {
+      is_total_unchanged(before.invoices, after.invoices, id)
+        or is_harmless_to(catalog, before, invoice, effect, id)
+    }
+  }
 }

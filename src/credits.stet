@@ -72,12 +72,25 @@ pub fn with_note(credit_notes: [CreditNote], note: CreditNote) -> List<CreditNot
 
 // A ready invoice with this credit note, which only counts if it's ready too.
 pub fn with_later_note(invoice: Invoice, note: CreditNote) -> Invoice? {
+  claim if result is some(credited) { is_credited_by(invoice, credited, note) }
+
   var credited = Invoice { ..invoice, credit_notes: with_note(invoice.credit_notes, note) }
   if note.status == :ready {
     credited.net_lines = (try effect_of(invoice.counted_lines(), note.lines)).lines
   }
 
   credited
+}
+
+pub spec fn is_credited_by(was: Invoice, now: Invoice, note: CreditNote) -> Bool {
+  now == Invoice { ..was, credit_notes: now.credit_notes, net_lines: now.net_lines }
+    and now.credit_notes.has(note)
+    and if note.status == :ready {
+      effect_of(was.counted_lines(), note.lines) is some(effect)
+        and now.net_lines == some(effect.lines)
+    } else {
+      now.net_lines == was.net_lines
+    }
 }
 
 // The invoice's total, less its ready credit notes.

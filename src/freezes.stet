@@ -139,3 +139,19 @@ pub spec fn takes_nothing_frozen(
     }
   }
 }
+
+// Leaving out what's returned is the same as asking a ledger that has given it back.
+pub proof fn only_usage_counts(catalog: Catalog, before: Ledger, returned: [Line], after: Ledger) {
+  require every source: Source {
+    after.usage.of(source).units == before.usage.of(source).units - used_by_all(returned, source)
+  }
+
+  claim every line: OrderLine {
+    usable(catalog, after, [], line) == usable(catalog, before, returned, line)
+  }
+
+  prove every line: OrderLine, number: Text {
+    is_frozen(catalog, after, [], line, number)
+      == is_frozen(catalog, before, returned, line, number)
+  }
+}

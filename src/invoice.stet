@@ -3,6 +3,7 @@ import json { Json }
 import time
 import ./amounts { Amount, LineQuantity, LineValue, Money, Quantity, QuantityOrZero }
 import ./orders { OrderLineId, Pack }
+import ./tallies { Figure, added_by, figure_of, net_share }
 import ./tolerance { Totals, to_money }
 
 pub data Header {
@@ -39,9 +40,11 @@ pub fn Portion.less(self, other: Portion) -> Portion? {
 pub fn KeyedLine.billed(self) -> Portion { Portion { quantity: @quantity, amount: @amount } }
 
 // Converts part of the line's quantity to the base unit, in which all of it is `whole`.
-pub fn KeyedLine.converted(self, part: QuantityOrZero, whole: LineQuantity) -> Quantity {
-  Quantity(whole).mul_div(part.units, @quantity.units, :floor)
-    else panic("a part is less than the whole")
+pub fn KeyedLine.converted(self, part: QuantityOrZero, whole: LineQuantity) -> QuantityOrZero {
+  QuantityOrZero(
+    Quantity(whole).mul_div(part.units, @quantity.units, :floor)
+      else panic("a part is less than the whole")
+  )
 }
 
 // The part of a receipt that belongs to an invoice line.
@@ -74,6 +77,13 @@ pub fn Line.net(self) -> Portion { @after_credits else @keyed.billed() }
 
 pub fn Line.is_wholly_credited(self) -> Bool { @net() == Portion {} }
 
+// Its net quantity in the base unit, in which all that it bills is `whole`.
+pub fn Line.net_quantity(self, whole: LineQuantity) -> QuantityOrZero {
+  claim result.units == net_share(@keyed, @after_credits, whole)
+
+  if @after_credits is some(net) { @keyed.converted(net.quantity, whole) } else { whole }
+}
+
 // Whether it has any of that order line's goods.
 pub fn Line.is_matched_to(self, order_line: OrderLineId) -> Bool {
   @matched is some(matched) and matched.order_line == order_line and @net().quantity > 0
@@ -81,6 +91,19 @@ pub fn Line.is_matched_to(self, order_line: OrderLineId) -> Bool {
 
 // What the line adds to its order line's running total. It counts net, but without its rebate.
 pub fn Line.totals(self) -> Totals {
+  claim if @matched is some(matched) {
+    every figure: Figure {
+      figure_of(result, figure) == added_by(self, matched.order_line, figure)
+    }
+  }
+
+  // However much is credited, it makes no room for a dearer invoice, and hides nothing that's owed.
+  claim if @matched is some(matched) {
+    result.price_difference() >= min(matched.totals(@keyed.amount).price_difference(), 0)
+      and result.amount >= @net().amount
+      and (result.amount == @net().amount or result.price_difference() <= 0)
+  }
+
   matched = @matched else return Totals {}
   gross = matched.totals(@keyed.amount)
   net = @after_credits else return gross
@@ -91,7 +114,7 @@ pub fn Line.totals(self) -> Totals {
   lowest = to_money(value) + min(gross.price_difference(), 0)
   Totals {
     ..gross,
-    billed: @keyed.converted(net.quantity, matched.quantity),
+    billed: @net_quantity(matched.quantity),
     amount: max(Money(net.amount), lowest),
     value,
   }

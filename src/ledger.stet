@@ -1,7 +1,7 @@
 // Every invoice that has been saved, and the rules for adding or changing one.
 import ./credits {
-  bills_the_same, has_possible_credits, is_credited, is_within_billing, keeps_credit_notes,
-  leads_its_credit_notes, with_later_note,
+  bills_the_same, has_possible_credits, is_credited, is_credited_by, is_within_billing,
+  keeps_credit_notes, leads_its_credit_notes, with_later_note,
 }
 import ./invoice { CreditNote, DocumentId, Header, Invoice, Line, Version }
 import ./invoice_number { bare }
@@ -41,6 +41,7 @@ pub type Ledger {
   claim every id: OrderLineId, figure: Figure {
     figure_of(@ready_totals.of(id), figure) == ready_total(@invoices, id, figure)
   }
+  claim every at, saved in @invoices { saved.version.id == at + 1 }
   claim every at, saved in @invoices { lists_numbers(@numbers, at + 1, saved) }
   // **Rules 9 and 10.**
   claim every saved in @invoices { is_within_billing(saved) and leads_its_credit_notes(saved) }
@@ -55,13 +56,14 @@ pub type Ledger {
 // **Rule 4.** No invoice or credit note is removed, and only one that's held ever changes. All that
 // can happen to a ready invoice is that it's credited.
 pub spec fn keeps_what_is_final(before: [Invoice], after: [Invoice]) -> Bool {
-  before.size <= after.size and every at in 0..before.size {
-    (was, now) = (before[at], after[at])
-    keeps_credit_notes(was, now) and match was.status {
-      :held => true
-      :ready => now == Invoice { ..was, credit_notes: now.credit_notes, net_lines: now.net_lines }
-      :canceled => now == was
-    }
+  before.size <= after.size and every at in 0..before.size { may_become(before[at], after[at]) }
+}
+
+spec fn may_become(was: Invoice, now: Invoice) -> Bool {
+  keeps_credit_notes(was, now) and match was.status {
+    :held => true
+    :ready => now == Invoice { ..was, credit_notes: now.credit_notes, net_lines: now.net_lines }
+    :canceled => now == was
   }
 }
 
@@ -186,13 +188,38 @@ pub fn Ledger.refusal(self, version: Version, key: NumberKey) -> Refusal? {
 
 // Returns the refusal for giving `id` this number, if another invoice or credit note has it.
 pub fn Ledger.repeat(self, id: DocumentId, key: NumberKey) -> Refusal? {
+  claim match result {
+    some(reason) => reason is :repeated(other, header)
+      and other != id
+      and @live_header(other) == some(header)
+      and key_of(header) == key
+    none => is_free(self, id, key)
+  }
+
   other = try @numbers.get(key)
   header = try @live_header(other)
   if other == id or key_of(header) != key { none } else { :repeated(other, header) }
 }
 
+// Whether nothing but `id` has this number.
+spec fn is_free(ledger: Ledger, id: DocumentId, key: NumberKey) -> Bool {
+  every at, saved in ledger.invoices {
+    every credit_note in 0..=saved.credit_notes.size {
+      if saved.live_header(credit_note) is some(header) and key_of(header) == key {
+        id.invoice == at + 1 and id.credit_note == credit_note
+      }
+    }
+  }
+}
+
 // Returns why this invoice can't be recorded with its credit notes, or none if it can.
 pub fn Ledger.objection(self, invoice: Invoice) -> Refusal? {
+  claim if result is none {
+    may_put(self, invoice)
+      and invoice.net_lines is none
+      and if @find(invoice.version.id) is some(held) { held.status == :held }
+  }
+
   if @refusal(invoice.version, key_of(invoice.header)) is some(reason) { return reason }
   if @find(invoice.version.id) is some(held) {
     if not keeps_credit_notes(held, invoice) { return :out_of_date }
@@ -206,6 +233,14 @@ pub fn Ledger.objection(self, invoice: Invoice) -> Refusal? {
 // Returns a ready invoice as it would be with this credit note, which is new or replaces one that's
 // held. Fails if the note can't be recorded.
 pub fn Ledger.credited_by(self, note: CreditNote) -> Invoice {
+  claim if succeeds { may_put(self, result) }
+  claim if succeeds {
+    @find(note.id.invoice) is some(was)
+      and was.status == :ready
+      and result.version == was.version
+      and is_credited_by(was, result, note)
+  }
+
   invoice = @find(note.id.invoice) else fail Refusal.out_of_date
   is_next = match invoice.credit_notes.get(note.id.credit_note - 1) {
     some(saved) => saved.status == :held
@@ -219,9 +254,17 @@ pub fn Ledger.credited_by(self, note: CreditNote) -> Invoice {
 }
 
 fn Ledger.objection_to_credits(self, invoice: Invoice) -> Refusal? {
+  claim if result is none {
+    is_within_billing(invoice)
+      and leads_its_credit_notes(invoice)
+      and has_free_numbers(self, invoice)
+  }
+
   if not has_possible_credits(invoice) { return :impossible_credits }
   var own = Map<NumberKey, DocumentId>()
-  for credit_note in 0..=invoice.credit_notes.size {
+  for credit_note in 0..invoice.credit_notes.size + 1 {
+    invariant are_checked(self, invoice, own, credit_note)
+
     header = invoice.live_header(credit_note) else continue
     (key, id) = (key_of(header), DocumentId { invoice: invoice.version.id, credit_note })
     if @repeat(id, key) is some(reason) { return reason }
@@ -230,6 +273,50 @@ fn Ledger.objection_to_credits(self, invoice: Invoice) -> Refusal? {
   }
 
   none
+}
+
+spec fn are_checked(
+  ledger: Ledger,
+  invoice: Invoice,
+  own: Map<NumberKey, DocumentId>,
+  count: Int,
+) -> Bool {
+  every credit_note in 0..count {
+    if invoice.live_header(credit_note) is some(header) {
+      own.get(key_of(header)) is some(listed)
+        and listed.credit_note == credit_note
+        and is_free(ledger, DocumentId { invoice: invoice.version.id, credit_note }, key_of(header))
+    }
+  }
+}
+
+// Whether the numbers of an invoice and its credit notes differ from all others, and each other.
+spec fn has_free_numbers(ledger: Ledger, invoice: Invoice) -> Bool {
+  has_distinct_numbers(invoice) and every credit_note in 0..=invoice.credit_notes.size {
+    if invoice.live_header(credit_note) is some(header) {
+      is_free(ledger, DocumentId { invoice: invoice.version.id, credit_note }, key_of(header))
+    }
+  }
+}
+
+spec fn has_distinct_numbers(invoice: Invoice) -> Bool {
+  every a in 0..=invoice.credit_notes.size, b in 0..=invoice.credit_notes.size {
+    if invoice.live_header(a) is some(first) and invoice.live_header(b) is some(second) {
+      a == b or key_of(first) != key_of(second)
+    }
+  }
+}
+
+// Whether the ledger's rules would still hold with this invoice in it.
+spec fn may_put(ledger: Ledger, invoice: Invoice) -> Bool {
+  is_within_billing(invoice)
+    and leads_its_credit_notes(invoice)
+    and has_free_numbers(ledger, invoice)
+    and (invoice.status == :ready or invoice.net_lines is none)
+    and match ledger.find(invoice.version.id) {
+      some(was) => was.status != :canceled and may_become(was, invoice)
+      none => invoice.version.id == ledger.invoices.size + 1
+    }
 }
 
 // How recording an invoice changes the sums.
@@ -268,9 +355,60 @@ pub fn Ledger.record(edit self, take invoice: Invoice) {
 }
 
 // Adds a credit note to a ready invoice, or replaces one that's held.
-pub fn Ledger.record_credit(edit self, note: CreditNote) { @put(@credited_by(note)) }
+pub fn Ledger.record_credit(edit self, note: CreditNote) {
+  claim if fails { identical(self, old self) }
+  claim if succeeds { is_credit_recorded(old self, self, note) }
+
+  @put(@credited_by(note))
+}
+
+pub spec fn is_credit_recorded(before: Ledger, after: Ledger, note: CreditNote) -> Bool {
+  before.find(note.id.invoice) is some(was)
+    and after.find(note.id.invoice) is some(now)
+    and was.status == :ready
+    and is_credited_by(was, now, note)
+    and is_replaced(before, after, now)
+}
+
+// How the sums change when an invoice takes the place of any that has its id.
+spec fn is_replaced(before: Ledger, after: Ledger, invoice: Invoice) -> Bool {
+  replaced = before.find(invoice.version.id)
+  every source: Source {
+    after.usage.of(source).units
+      == before.usage.of(source).units
+        - (if replaced is some(was) { used_by_all(was.counted_lines(), source) } else { 0 })
+        + (if invoice.status == :canceled {
+          0
+        } else {
+          used_by_all(invoice.counted_lines(), source)
+        })
+  }
+    and every id: OrderLineId, figure: Figure {
+      figure_of(after.ready_totals.of(id), figure)
+        == figure_of(before.ready_totals.of(id), figure)
+          - (if replaced is some(was) and was.status == :ready {
+            added_by_all(was.counted_lines(), id, figure)
+          } else {
+            0
+          })
+          + if invoice.status == :ready {
+            added_by_all(invoice.counted_lines(), id, figure)
+          } else {
+            0
+          }
+    }
+}
 
 fn Ledger.put(edit self, take invoice: Invoice) {
+  proved require may_put(self, invoice)
+  claim is_replaced(old self, self, invoice)
+  claim @invoices
+    == if invoice.version.id > (old @invoices).size {
+      old @invoices + [invoice]
+    } else {
+      (old @invoices).with_item_at(invoice.version.id - 1, invoice)
+    }
+
   at = invoice.version.id - 1
   if @invoices.get(at) is some(replaced) {
     @usage.remove_all(replaced.counted_lines())
@@ -287,7 +425,14 @@ fn Ledger.put(edit self, take invoice: Invoice) {
 }
 
 fn list_numbers(edit numbers: Map<NumberKey, DocumentId>, invoice: Invoice) {
-  for credit_note in 0..=invoice.credit_notes.size {
+  claim if has_distinct_numbers(invoice) { lists_numbers(numbers, invoice.version.id, invoice) }
+  claim every key: NumberKey {
+    numbers.get(key) == (old numbers).get(key) or any credit_note in 0..=invoice.credit_notes.size {
+      invoice.live_header(credit_note) is some(header) and key_of(header) == key
+    }
+  }
+
+  for credit_note in 0..invoice.credit_notes.size + 1 {
     header = invoice.live_header(credit_note) else continue
     numbers[key_of(header)] = DocumentId { invoice: invoice.version.id, credit_note }
   }

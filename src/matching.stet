@@ -4,7 +4,7 @@ import ./catalog { Catalog }
 import ./credits { following, is_net_of, net_line }
 import ./freezes { is_frozen, takes_nothing_frozen, usable }
 import ./invoice {
-  Allocation, CreditNote, Header, Invoice, KeyedLine, Line, Match, Note, Recipient, Status, Version,
+  CreditNote, Header, Invoice, KeyedLine, Line, Match, Note, Recipient, Status, Version,
 }
 import ./ledger { Ledger }
 import ./notes { Mismatch, tells }
@@ -422,13 +422,7 @@ fn match_lines(catalog: Catalog, ledger: Ledger, draft: Draft) -> (List<Line>, L
       order_line = chosen_order_line(catalog, draft.header, keyed)
       (quantity, value) = measure(ledger, draft.replaces, order_line, keyed.quantity, keyed.unit)
       total_value = LineValue.of(total_value + value) else fail Mismatch.too_large
-      wanted = LineQuantity.of(keyed.converted(line.net().quantity, quantity))
-      allocations: List<Allocation> = if wanted is some(net) {
-        free.draw(order_line, net)
-      } else {
-        []
-      }
-
+      allocations = free.draw(order_line, line.net_quantity(quantity))
       some(Match {
         order_line: order_line.id,
         base_unit: order_line.base_unit,

@@ -1,5 +1,5 @@
 // The received units that an invoice can still be matched to.
-import ./amounts { LineQuantity, Quantity }
+import ./amounts { LineQuantity, Quantity, QuantityOrZero }
 import ./catalog { Catalog }
 import ./freezes { Freezes, is_frozen, usable }
 import ./invoice { Allocation, Line, Version }
@@ -112,7 +112,7 @@ pub spec fn covered(arrived: Int, billed: Int, matched: Int, used: Int) -> Int {
 
 // Takes up to `wanted` from the line's receipts. Suppliers usually bill one delivery at a time, so
 // a receipt that has just that much left comes first. Otherwise the oldest do.
-pub fn Pool.draw(edit self, line: OrderLine, wanted: LineQuantity) -> List<Allocation> {
+pub fn Pool.draw(edit self, line: OrderLine, wanted: QuantityOrZero) -> List<Allocation> {
   claim every source: Source {
     @used(source)
       == (old self).used(source)

@@ -19,7 +19,7 @@ pub fn with_returns(
     line = lines[credit.line - 1]
     matched = line.matched else panic("a ready line is matched, unless it has nothing to credit")
     id = matched.order_line
-    quantity = line.keyed.converted(credit.credited.quantity, matched.quantity)
+    quantity: Quantity = line.keyed.converted(credit.credited.quantity, matched.quantity)
     credit.without_receipt = min(quantity, line.totals().quantity_difference())
 
     wanted = quantity - credit.without_receipt

@@ -1,8 +1,8 @@
 // Sums of invoice lines, kept up to date so that nothing has to go through every invoice.
 //
 // The spec functions say what each sum means. They count in the numbers' raw units.
-import ./amounts { Quantity }
-import ./invoice { Allocation, Line, Match }
+import ./amounts { LineQuantity, Quantity }
+import ./invoice { Allocation, KeyedLine, Line, Match, Portion }
 import ./orders { OrderLineId }
 import ./tolerance { Totals, in_cents }
 
@@ -104,8 +104,16 @@ pub spec fn added_by(line: Line, order_line: OrderLineId, figure: Figure) -> Int
 
 // A credited line is converted and valued in the same proportions as it was billed.
 pub spec fn net_quantity(line: Line, matched: Match) -> Int {
-  net = line.after_credits else return matched.quantity.units
-  (matched.quantity.units * net.quantity.units).floor_div(line.keyed.quantity.units)
+  net_share(line.keyed, line.after_credits, matched.quantity)
+}
+
+pub spec fn net_share(keyed: KeyedLine, after_credits: Portion?, whole: LineQuantity) -> Int {
+  opaque
+
+  claim result >= 0
+
+  net = after_credits else return whole.units
+  (whole.units * net.quantity.units).floor_div(keyed.quantity.units)
 }
 
 spec fn net_value(line: Line, matched: Match) -> Int {
