@@ -4,7 +4,7 @@
 // prices and tolerances may all have changed since it was saved.
 import ./amounts { LineValue, Money }
 import ./catalog { Company }
-import ./invoice { Invoice, Line, Match }
+import ./invoice { CreditNote, DocumentId, Invoice, Line, Match }
 import ./ledger { Ledger }
 import ./orders { OrderLineId }
 import ./tallies { RunningTotals }
@@ -15,6 +15,7 @@ pub table Flaw | reason: Str {
   wrong_status | "its status doesn't agree with its lines and notes"
   wrong_match  | "a line's match doesn't agree with what was keyed"
   intolerable  | "it's ready, but no tolerance could have allowed it"
+  wrong_credit | "a credit note doesn't agree with itself or its invoice"
 }
 
 const most_lenient = Company {
@@ -32,7 +33,20 @@ pub fn find_flaw(ledger: Ledger, saved: Invoice) -> Flaw? {
   if not has_right_status(saved) { return :wrong_status }
   if not has_possible_matches(ledger, saved) { return :wrong_match }
   if saved.status == :ready and not could_be_tolerated(ledger, saved) { return :intolerable }
+  for at, note in saved.credit_notes {
+    is_in_place = note.id == DocumentId { invoice: saved.version.id, credit_note: at + 1 }
+    if not is_in_place or not could_credit(saved, note) { return :wrong_credit }
+  }
+
   none
+}
+
+// The invoice's lines may have changed since one was canceled.
+pub fn could_credit(invoice: Invoice, note: CreditNote) -> Bool {
+  note.lines.sum(credit => Money(credit.credited.amount)) == note.header.total
+    and (note.status == :ready) == note.notes.is_empty()
+    and (note.status == :canceled
+      or note.lines.all(credit => 1 <= credit.line <= invoice.lines.size))
 }
 
 fn is_balanced(saved: Invoice) -> Bool {

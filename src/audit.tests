@@ -1,4 +1,5 @@
 import ./catalog { Catalog, Exports }
+import ./invoice { CreditLine, Portion }
 import ./matching { Draft, match_invoice }
 import ./samples { demo_catalog, demo_exports, header, keyed_paper }
 
@@ -63,4 +64,24 @@ test "what the widest tolerances let through is no flaw, even with no receipt of
     expect saved.status == :ready and find_flaw(earlier, saved) is none
     earlier.record(saved)
   }
+}
+
+fn flaw_in_credit(damage: fn(edit CreditNote)) -> Flaw? {
+  var note = CreditNote {
+    id: DocumentId { invoice: 1, credit_note: 1 },
+    status: :ready,
+    header: header("K", 10),
+    lines: [CreditLine { line: 1, item: "A4-80", unit: "CTN", credited: Portion { amount: 10 } }],
+  }
+
+  damage(edit note)
+  flaw_after((edit saved) => saved.credit_notes.push(note))
+}
+
+test "a credit note has to agree with itself, and with its invoice" {
+  expect flaw_in_credit((edit _note) => {}) is none
+  expect flaw_in_credit((edit note) => note.header.total = 11) == :wrong_credit
+  expect flaw_in_credit((edit note) => note.status = :held) == :wrong_credit
+  expect flaw_in_credit((edit note) => note.lines[0].line = each(0, 2)) == :wrong_credit
+  expect flaw_in_credit((edit note) => note.id.credit_note = 2) == :wrong_credit
 }

@@ -383,7 +383,12 @@ fn record_file(edit ledger: Ledger, object: [u8]) {
   claim keeps_what_is_final(old ledger.invoices, ledger.invoices)
 
   if object.starts_with(credit_file_start) {
-    return ledger.record_credit(json.decode_saved<CreditFile>(object).credit_note)
+    note = json.decode_saved<CreditFile>(object).credit_note
+    if ledger.find(note.id.invoice) is some(invoice) and not audit.could_credit(invoice, note) {
+      fail audit.Flaw.wrong_credit
+    }
+
+    return ledger.record_credit(note)
   }
 
   saved = json.decode_saved<Invoice>(object)

@@ -142,3 +142,16 @@ test "it can't be judged once the company has left the export" {
 
   expect office.credit("K1", [portion(0, 1)]) fails :no_company
 }
+
+test "a credit note's file that's changed, or that has lost its invoice, stops the program" {
+  var office = billed(40, 2400)
+  _ = office.credit("K1", [portion(10, 600)])
+  (first, second): (Path, Path) = ("demo/invoices/0000001.json", "demo/invoices/0000002.json")
+  if each(true, false) {
+    io.save(second, io.read_text(second).replace("50.000", "60.000"))
+  } else {
+    io.rename(second, first)
+  }
+
+  expect Office.new() fails :unreadable(_)
+}
