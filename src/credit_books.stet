@@ -4,10 +4,7 @@ part of books
 // A ready invoice is never saved again, so a credit note for one has a file to itself.
 data CreditFile { credit_note: CreditNote }
 
-CreditFile is Json {
-  is_saved = true
-  omits_defaults = true
-}
+CreditFile is Json { is_saved = true }
 
 const credit_file_start = `{"credit_note":`
 

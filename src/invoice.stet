@@ -97,7 +97,7 @@ pub fn Line.totals(self) -> Totals {
     }
   }
 
-  // However much is credited, it makes no room for a dearer invoice, and hides nothing that's owed.
+  // A rebate makes no room for a dearer invoice, and leaving it out never makes a line too dear.
   claim if @matched is some(matched) {
     result.price_difference() >= min(matched.totals(@keyed.amount).price_difference(), 0)
       and result.amount >= @net().amount
@@ -167,7 +167,7 @@ pub data CreditLine {
 pub data CreditNote {
   id: DocumentId,
   status: Status,
-  // It has the invoice's company, supplier and order, and its total is positive.
+  // It has the invoice's company, supplier and order, and its total has no minus.
   header: Header,
   lines: List<CreditLine>,
   notes: List<Note> = [],
