@@ -39,21 +39,20 @@
 - A save waits 5 seconds for another clerk's to finish. Then it fails, and the invoice stays in the form. If a write fails and its file may be there all the same, the clerk is told to look in the list.
 - If a file in invoices/ is damaged, or is missing from the sequence, the program says so and won't start. Any change to a file's bytes is damage, even to its line ends. A program that's running won't save if that has happened to the last file that it read, or to a later one. It doesn't read the earlier ones again.
 - Files from before checksums are still read, and are refused only if they can't have been saved as they are. The next save's checksum covers them too. From then on every new file needs one, so a build from before checksums can't use the folder.
-- An invoice that's only partly keyed isn't saved anywhere. Ctrl-Q and Ctrl-C ask before dropping it, and a signal doesn't.
-- In the list, every word has to fit. #7 finds invoice 7, and any number or supplier's name that contains #7. A word that's only punctuation is ignored.
+- An invoice or a credit note that's only partly keyed isn't saved anywhere. Ctrl-Q and Ctrl-C ask before dropping it, and a signal doesn't.
+- In the list, an invoice's credit notes come after it, as #7.1, #7.2 and so on. Every word has to fit. #7 finds invoice 7 with its credit notes, and any number or supplier's name that contains #7. A word that's only punctuation is ignored.
 - A held invoice stays held until a clerk saves it again, or saves a credit note for it. It keeps its receipts meanwhile.
 - A ready invoice is never taken back, and keeps its number even when it's wholly credited. A buyer can only accept a difference by changing the order or the tolerances.
 
 ### Credit notes
-- A credit note has no negative figures, credits something, and adds up to its total. A quantity of 0 corrects only the price.
+- A credit note has no negative figures, credits a quantity or an amount, and adds up to its total. A field that's left empty is 0.
 - A line counts net of its credits. One that's wholly credited, in quantity and amount, is ignored. The size limits apply to the line as it was billed.
 - Credit that takes a line below the order's price, or further below it, is a rebate, and is left out of price differences and running totals. A credit note shows what it adds to the rebate of those that are listed before it.
 - Saving a credit note for a held invoice matches that again. The invoice and its credit notes are then ready or held together, and canceling the invoice cancels them. Canceling one of them leaves the invoice's matches and notes as they were.
-- While a held invoice has a credit note that isn't canceled, only its lines' order lines and its remark can change.
+- While a held invoice has a credit note that isn't canceled, only its lines' order lines and its remark can change. Keying over a line's item then only looks for another order line.
 - A credit on a ready invoice is converted and valued as the line was. It's held if it takes a difference beyond the tolerance, or further beyond, and then it counts for nothing but the line's limit. It stays held until a clerk saves it again.
 - How far a difference is beyond the tolerance is its size, less the allowance. So a return that shrinks the allowance can take it further beyond.
 - If the order line has left the export, only the price is judged, and the note goes to the buyer who'd hear of a line with no order line. If the company has left too, a ready invoice can't be credited.
 - A ready credit gives back what had no receipt, then what the export no longer lists, and then the line's receipts. Within each, the last that was matched goes first. What the export no longer lists is what all of the invoices have of a receipt, beyond what's listed on that order line.
 - What's given back freezes nothing and fixes no pack. A line whose whole quantity is credited doesn't fix the base unit.
 - A credit note isn't saved if another clerk has meanwhile canceled its invoice, changed what that bills, or changed the credit note itself.
-- A build from before credit notes can't use a folder once one has been saved there.

@@ -1,5 +1,5 @@
 # Supplier invoice matching
-A full-screen terminal form for keying supplier invoices. As each line goes in, it proposes the order line and the delivery receipts, converts cartons to pieces, and shows the price difference apart from the quantity difference. The invoice is saved as ready for approval, or held with notes to the buyer or the warehouse. Several clerks can work in one folder at once.
+A full-screen terminal form for keying supplier invoices. As each line goes in, it proposes the order line and the delivery receipts, converts cartons to pieces, and shows the price difference apart from the quantity difference. The invoice is saved as ready for approval, or held with notes to the buyer or the warehouse. Credit notes are keyed against an invoice's lines. Several clerks can work in one folder at once.
 
     stet release      # builds out/main
     out/main demo     # needs a terminal of 80 by 24 or more
@@ -10,18 +10,20 @@ Press Enter after each value. A dash means just Enter.
 1. Key the header `vis`, `pap`, `FV/1/2027`, `5.1.2027`, –, `3000`, and the line `paper`, `50`, –, `3000`. The 50 cartons are 250 pieces, from two deliveries. Ctrl-S and Enter save it as ready.
 2. Key –, `pap`, `fv 1-2027`. That's caught as a repeat.
 3. Clear the number with Ctrl-U. Key `FV/2/2027`, `5.1.2027`, `4501`, `1900`, and the line `paper`, `150`, `pcs`, `1900`, and save. It's held, since it's 100.00 too dear and 50 pieces haven't arrived.
+4. The supplier sends a credit note for both. Press Ctrl-O, and Ctrl-R on FV/2/2027. Key `KOR/1/2027`, `7.1.2027`, `700`, and against the paper `50`, `700`. Ctrl-S and Enter save it, and the invoice becomes ready with it. The list then shows it as #2.1, at -700.00, and the invoice has 1 200.00 left to pay.
 
 To start again, delete demo/invoices.
 
 | Key | What it does |
 |-|-|
 | Enter, Tab | Go to the next field. Enter in a line's amount accepts the line. An empty item or unit is the order line's |
-| Up, Down | Choose a company, a supplier, an order line or a saved invoice |
+| Up, Down | Choose a company, a supplier, an order line, a row of the list or a line to credit |
 | Page Up, Page Down | Go to another line, to correct it |
 | Esc | Drop a change to a line, or go back |
 | Ctrl-S | Review the invoice, with its notes and every line's receipts, and save it |
-| Ctrl-O | List and search the saved invoices, with their notes. A supplier is found by its code, or by its name in the latest export. Enter reopens a held one, and matches it again |
-| Ctrl-D | Delete the line, or in the list, cancel a held invoice |
+| Ctrl-O | List and search the saved invoices and credit notes, with their notes. A supplier is found by its code, or by its name in the latest export. `credit` finds the credit notes, and an invoice's number finds its own. Enter reopens a held one, and matches it again |
+| Ctrl-R | In the list, start a credit note for a held or ready invoice |
+| Ctrl-D | Delete the line, or in the list, cancel a held invoice or credit note |
 | Ctrl-X, Ctrl-Q | Discard what's keyed, or quit |
 
 A comma or a point in a keyed number is a decimal mark, so a quantity of 1.000 is one, and an amount of 1.000 is refused. Amounts are below 10 billion, and quantities below a billion.
@@ -38,7 +40,7 @@ Export four CSV files into it, in UTF-8, like those in demo/. They may also have
 
 Order lines must keep their numbers, and their numbers mustn't be used again. A renumbered line's goods could be matched twice, and a new line with an old number would start with the old one's totals.
 
-Tolerances apply to an order line's running total, which covers the invoices that are ready and the one being saved.
+Tolerances apply to an order line's running total, which covers the invoices that are ready and the one being saved, net of their credits.
 
 | The difference | May be up to | Or else a note goes to |
 |-|-|-|
@@ -46,47 +48,71 @@ Tolerances apply to an order line's running total, which covers the invoices tha
 | Billed with no receipt | `quantity_percent` of what's billed and has a receipt | the warehouse |
 | Billed beyond the order | `quantity_percent` of what was ordered | the buyer |
 
+### Credit notes
+A credit note gives a quantity and an amount against any of its invoice's lines, in that line's unit. A quantity of 0 corrects only the price. A line's held and ready credits can't add up to more than it billed.
+
+A line counts net of its credits, and is ignored once it's wholly credited. Credit that takes a line below the order's price, or further below it, is a *rebate*. That's paid less, but it's left out of the price differences and the running totals.
+
+- **A held invoice** is matched again when a credit note is saved. It and its credit notes become ready together, or stay held together. While it has any, only its order lines and its remark can change.
+- **A ready invoice** stays as it was saved. Its credit note is held if it would take a running total beyond a tolerance, or further beyond. Once that's ready, it lowers the running total and gives back its quantity: first what had no receipt, then what the export no longer lists, and then the receipts that were matched last.
+
+A held credit note can be reopened or canceled, and a ready one is final.
+
+**The warehouse must still take returned goods off the receipt.** A credit only frees them, so until then they can be matched again.
+
 ### A receipt that's moved
 An order line is *short* while it's in orders.csv, and its receipts add up to less than its held and ready invoices are matched to. It has then *lost* each receipt that those invoices have more of than the export lists on it. A lost receipt is *frozen* on every other order line with the same company, supplier and item code. There, what isn't matched already can't be matched, isn't shown as free, and doesn't count as arrived for a tolerance. If that holds an invoice, its note to the warehouse names the receipt and the line that lost it.
 
-The freeze ends once that line is no longer short, or no longer lacks the receipt. Saved invoices keep their matches, and a reopened one gives its own back first, so they freeze nothing.
+The freeze ends once that line is no longer short, or no longer lacks the receipt. Saved invoices keep their matches, and a reopened one gives its own back first, so they freeze nothing. Nor does what a credit has given back.
 
 A moved receipt isn't caught if its number changed too, or if its old order line has left the export.
 
+A second move can also get goods paid twice. Say that A and B, of 200 each, arrive on 4501/1, and A is invoiced. A moves to 4517/1, where it can be invoiced again, since B covers 4501/1. If B then moves too, 4501/1 is short but has only lost A, so B can be invoiced as well. That's 600 paid for 400.
+
 ### What's saved
 Each save adds a numbered JSON file to invoices/. The last file with an invoice's `version.id` has its current status and notes. Don't edit these files: each begins with a checksum, which is the CRC-32 of it and the earlier ones without that field. Nothing is sent to anyone, so buyers and warehouses find their notes there or in the list.
+
+**What's left to pay** on a ready invoice is its `header.total`, less the `header.total` of each credit note whose `status` is `ready` and whose `id.invoice` is the invoice's `version.id`. Those totals are saved with no minus. A credit note is in one of two places, and the last file that has its `id` has its current status:
+- in `credit_notes`, in the invoice's own file, if it was saved while the invoice was held
+- as `credit_note`, in a file that has no `version`, if it was saved after the invoice became ready
+
+So whatever pays the invoices has to read both. A build from before credit notes can't use a folder once it has one.
 
 Keep backups of invoices/. If the newest files are lost, a program that starts afterward can't tell, and their receipts and numbers are free again. If an earlier file is lost or damaged, a program that's running goes on saving, and the damage only shows at the next start.
 
 ## What's proved
 These are about the orders, receipts and invoices that the program has read, and about calls that don't crash. They take the exports' word for which order line a receipt belongs to.
-- A save never matches more of a receipt than arrived, counting every held and ready invoice. The same goes for an order line's receipts together.
+- A save never matches more of a receipt than arrived, counting every held and ready invoice, less what credits have given back. The same goes for an order line's receipts together.
 - A save never takes anything from a frozen receipt, and what's left of one doesn't count as arrived when an invoice is judged.
-- An invoice is ready just when all of its lines are matched, and each running total is within the tolerances. Otherwise it's held.
+- An invoice is ready just when all of its lines are matched or wholly credited, and each running total is within the tolerances. Otherwise it's held.
 - An invoice is never ready if the running total would bill more than has arrived, plus the tolerance, whatever has happened to the earlier invoices' receipts.
-- There's no way to save around those rules. One function writes every file, and its callers have to prove that the invoice fits the receipts, takes nothing frozen and, if it's ready, is within the tolerances.
-- A save only succeeds after a file is written, and with the lines and notes that were reviewed. A cancel frees just that invoice's receipts, and changes no running total. That the file reads back as that invoice is only tested.
+- There's no way to save around those rules. One function writes every invoice. Its callers have to prove that the invoice fits the receipts, takes nothing frozen and, if it's ready, is within the tolerances, unless it's canceled or stays held with the same matches. One other writes a ready invoice's credit notes, and its callers have to prove that a ready one makes no running total worse.
+- A save only succeeds after a file is written, and an invoice is saved with the lines and notes that were reviewed. A cancel frees just that invoice's receipts, and changes no running total. That the file reads back as that invoice is only tested.
 - A line is only matched to that company's order from that supplier. It's converted by that order line's packs, and valued at its price.
-- A line is always matched if it has such an order line, in a unit that converts and within the size limits, unless its base unit or a pack has changed since another held or ready invoice used it. Then it's never matched. Telling that a pack has changed is only tested. A line only lacks receipts if none are left, once what's frozen is taken away.
-- A warehouse gets a note just when receipts are missing beyond the tolerance, and a buyer just when anything else is wrong. Which order lines and frozen receipts the notes are about, and their wording, are only tested.
-- Two invoices from a supplier never have numbers that differ only in separators or in the case of A to Z, unless one is canceled. A number whose other characters are all ASCII is compared by exactly those. That the separators are Unicode's spaces, punctuation and control characters is tested, on each of them.
-- Only a held invoice ever changes. The program adds files, and never overwrites or removes one.
+- A line is always matched if it has such an order line, in a unit that converts and within the size limits, unless it's wholly credited, or its base unit or a pack has changed under what another held or ready invoice still has. Then it's never matched. Telling that a pack has changed is only tested. A line only lacks receipts if none are left, once what's frozen is taken away.
+- For an invoice, a warehouse gets a note just when receipts are missing beyond the tolerance, and a buyer just when anything else is wrong. Which order lines and frozen receipts the notes are about, and their wording, are only tested.
+- Two invoices or credit notes from a supplier never have numbers that differ only in separators or in the case of A to Z, unless one is canceled. A number whose other characters are all ASCII is compared by exactly those. That the separators are Unicode's spaces, punctuation and control characters is tested, on each of them.
+- No line's held and ready credits add up to more than its quantity or its amount, and a credit note is ready only if its invoice is. That holds after every file, since one that would break it is refused, both before it's written and when it's read. That fair credits are accepted is only tested.
+- A held invoice is matched net of its credit notes, which get its status and its notes. A rebate never lowers a line's price difference below zero, or below what it was.
+- A ready invoice's credit note is held just when it would take a difference beyond a tolerance, or further beyond. It never takes a receipt, and until it's ready it frees none and changes no running total. Canceling a credit note changes neither.
+- Only a held invoice or credit note ever changes, except that a ready invoice can be credited. The program adds files, and never overwrites or removes one.
 
 ## What's checked as it runs
 These checks are tested, and not proved.
 - Each file's checksum, as the file is read. It shows damage, but not a forgery by someone who works out new checksums.
-- That each file's invoice agrees with itself and with the earlier ones. For a file from before checksums, that's the only check until the next save, and it misses a change that's plausible, such as another receipt's number.
+- That each file's invoice or credit note agrees with itself and with the earlier ones. For a file from before checksums, that's the only check until the next save, and it misses a change that's plausible, such as another receipt's number.
 - That there's no gap in the files, at the start. Before a save, that there's none among the new files, and that the last one read is still the same.
 
 ## What's only tested
 - Reading the exports and what's keyed, ranking the proposals, the choice among free receipts, the search, and the screens.
+- That a credit note is saved as it was keyed and reviewed, how much it takes off a ready invoice's line, which receipts it gives back, who gets its notes, the rebate that it shows, and what's left to pay.
 - That empty rows in an export change nothing that's read, or the line that a message gives.
 - In an invoice number, accents, full-width characters and the case of letters beyond A to Z.
 - That a change to an order line's packs frees nothing that's matched. A file that doesn't record its receipts' packs is only covered for the pack that it was billed in.
-- Saving, correcting and canceling as a whole, against a plain model. It has two clerks, two companies, fractional quantities, repeated numbers, moved receipts, and changing receipts, orders and tolerances.
-- That one correction, which moves any deliveries between two order lines, never gets more paid than arrived. A second one can, as NOTES.md says.
-- That clerks see each other's saves and none is lost, in a simulation with crashes, disk faults and power cuts. This needs a disk that can create a file only if its name is free, which some network shares can't.
-- Size, with four clerks, 20,000 invoices and 100,000 order lines. The program then starts in about a second, and takes about 270 MB.
+- Saving, crediting, correcting and canceling as a whole, against a plain model. It has two clerks, two companies, fractional quantities, repeated numbers, moved receipts, and changing receipts, orders and tolerances.
+- That one correction, which moves any deliveries between two order lines, never gets more paid than arrived. A second one can, as above.
+- That clerks see each other's saves and none is lost, and that an invoice and its credit notes become ready in one step, in a simulation with crashes, disk faults and power cuts. This needs a disk that can create a file only if its name is free, which some network shares can't.
+- Size, with four clerks, 20,000 invoices and 100,000 order lines. The program then starts in about a second, and takes about 280 MB.
 
 ## The code
-In src/, catalog and orders hold the exports. tolerance, freezes, pool and matching decide on an invoice, proposals ranks the order lines, ledger and books keep what's saved, and checksum and audit check it as it's read. app and the forms have the interface's state, and the views draw it. NOTES.md has the open questions and the finer rules.
+In src/, catalog and orders hold the exports. tolerance, freezes, pool and matching decide on an invoice, credits, returns and crediting decide on a credit note, proposals ranks the order lines, ledger, books and credit_books keep what's saved, and checksum and audit check it as it's read. app and the forms have the interface's state, and the views draw it. NOTES.md has the open questions and the finer rules.
