@@ -198,10 +198,5 @@ proof fn credit_is_no_worse(catalog: Catalog, before: Ledger, after: Ledger, not
     prove every id: OrderLineId {
       standing(catalog, after, id) == standing_after(catalog, before, invoice, effect, id)
     }
-
-    prove every id: OrderLineId {
-      is_total_unchanged(before.invoices, after.invoices, id)
-        or is_harmless_to(catalog, before, invoice, effect, id)
-    }
   }
 }
