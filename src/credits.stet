@@ -55,6 +55,16 @@ pub spec fn is_net_of(line: Line, number: Int, credit_notes: [CreditNote]) -> Bo
 
 // Gives the credit notes that aren't canceled their invoice's status and notes.
 pub fn following(credit_notes: [CreditNote], status: Status, notes: [Note]) -> List<CreditNote> {
+  claim result.size == credit_notes.size and every at, was in credit_notes {
+    now = result[at]
+    now.lines == was.lines
+      and if was.status == :canceled {
+        now == was
+      } else {
+        now.status == status and now.notes == notes
+      }
+  }
+
   credit_notes.map(note => if note.status == :canceled {
     note
   } else {
@@ -157,9 +167,19 @@ pub fn is_credited(credit_notes: [CreditNote]) -> Bool {
 
 // Whether no credit note has gone, and only those that were held have changed.
 pub fn keeps_credit_notes(before: Invoice, after: Invoice) -> Bool {
-  before.credit_notes.size <= after.credit_notes.size and every at, note in before.credit_notes {
-    note.status == :held or after.credit_notes[at] == note
+  claim result == has_final_notes_of(before, after)
+
+  for at, note in before.credit_notes {
+    later = after.credit_notes.get(at) else return false
+    if later != note and note.status != :held { return false }
   }
+
+  true
+}
+
+pub spec fn has_final_notes_of(was: Invoice, now: Invoice) -> Bool {
+  was.credit_notes.size <= now.credit_notes.size
+    and every at, note in was.credit_notes { note.status == :held or now.credit_notes[at] == note }
 }
 
 // Whether it has this header and these lines, which a credit note refers to. Order lines may

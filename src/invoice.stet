@@ -75,7 +75,11 @@ pub data Line {
 
 pub fn Line.net(self) -> Portion { @after_credits else @keyed.billed() }
 
-pub fn Line.is_wholly_credited(self) -> Bool { @net() == Portion {} }
+pub fn Line.is_wholly_credited(self) -> Bool {
+  claim result == (@after_credits is some(net) and net.quantity == 0 and net.amount == 0)
+
+  @net() == Portion {}
+}
 
 // Its net quantity in the base unit, in which all that it bills is `whole`.
 pub fn Line.net_quantity(self, whole: LineQuantity) -> QuantityOrZero {

@@ -1,7 +1,7 @@
 // Every invoice that has been saved, and the rules for adding or changing one.
 import ./credits {
-  bills_the_same, has_possible_credits, is_credited, is_credited_by, is_within_billing,
-  keeps_credit_notes, leads_its_credit_notes, with_later_note,
+  bills_the_same, has_final_notes_of, has_possible_credits, is_credited, is_credited_by,
+  is_within_billing, keeps_credit_notes, leads_its_credit_notes, with_later_note,
 }
 import ./invoice { CreditNote, DocumentId, Header, Invoice, Line, Version }
 import ./invoice_number { bare }
@@ -60,7 +60,7 @@ pub spec fn keeps_what_is_final(before: [Invoice], after: [Invoice]) -> Bool {
 }
 
 spec fn may_become(was: Invoice, now: Invoice) -> Bool {
-  keeps_credit_notes(was, now) and match was.status {
+  has_final_notes_of(was, now) and match was.status {
     :held => true
     :ready => now == Invoice { ..was, credit_notes: now.credit_notes, net_lines: now.net_lines }
     :canceled => now == was

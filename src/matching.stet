@@ -548,7 +548,13 @@ fn tolerance_notes(
     running = left.as_received(order_line, ledger.ready_totals.of(id).plus(own.of(id)))
     added = notes.about_total(company, order_line, own.of(id), running, left.freezes)
 
-    // Without this step, the invariants take a long search.
+    // Without these steps, the invariants take a long search.
+    spec whole = Source { order_line: id, receipt: none }
+    prove left.usable(order_line) == arrived_unfrozen(catalog, ledger, replaced, id)
+    prove left.used(whole) == used_with(ledger, replaced, lines, whole)
+    prove running.billed.units == total_with(ledger, lines, id, :billed)
+    prove ledger.ready_totals.of(id).matched.units + own.of(id).matched.units
+      == total_with(ledger, lines, id, :matched)
     prove every to: Recipient {
       tells(added, to) == has_to_act(catalog, ledger, replaced, lines, id, to)
     }
