@@ -93,7 +93,7 @@ These are about the orders, receipts and invoices that the program has read, and
 - For an invoice, a warehouse gets a note just when receipts are missing beyond the tolerance, and a buyer just when anything else is wrong. Which order lines and frozen receipts the notes are about, and their wording, are only tested.
 - Two invoices or credit notes from a supplier never have numbers that differ only in separators or in the case of A to Z, unless one is canceled. A number whose other characters are all ASCII is compared by exactly those. That the separators are Unicode's spaces, punctuation and control characters is tested, on each of them.
 - No line's held and ready credits add up to more than its quantity or its amount, and a credit note is ready only if its invoice is. That holds after every file, since one that would break it is refused, both before it's written and when it's read. That fair credits are accepted is only tested.
-- A held invoice is matched net of its credit notes, which get its status and its notes. A rebate never lowers a line's price difference below zero, or below what it was.
+- A held invoice is matched net of its credit notes, which get its status and its notes. Credits never take the price difference that a line counts with below zero, or further below.
 - A ready invoice's credit note is held just when it would take a difference beyond a tolerance, or further beyond. It never takes a receipt, and until it's ready it frees none and changes no running total. Canceling a credit note changes neither.
 - Only a held invoice or credit note ever changes, except that a ready invoice can be credited. The program adds files, and never overwrites or removes one.
 
