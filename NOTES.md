@@ -1,8 +1,7 @@
 # Notes
 
 ## Open questions about the spec
-- **Can a later return use up an earlier rebate?** Here it can, since a line's credits are added up before its rebate is worked out. After a rebate of 240.00 on 40 cartons at 60.00, a return of 10 for 540.00 is ready, and leaves a rebate of 180.00. So it doesn't matter how the supplier splits a credit. Otherwise that return would be held at +60.00.
-- **Is "further below the order's price" measured for the line, or for a unit?** Here it's for the line, in money, like a price difference. If 40 cartons at 60.00 were billed for 2360.00, a return of 30 for 1800.00 is no rebate. The line is still 40.00 below, which is now beyond the tolerance, so the credit note is held.
+- **Should an invoice come back without its receipts, if it can't have them again?** Here it stays canceled, and the clerk is told why and has to key it again. The ticket wants it back as it was, but rules 1, 3 and 7 come first. That includes a receipt that the export has lowered or no longer lists, as when its order is closed, since those goods may have been invoiced under another number or order line. Otherwise it could be matched again as it comes back, and be held with other receipts and notes.
 
 ## Rules that must always hold
 1. A unit that we received is matched to only one invoice. What a credit has given back is no longer matched.
@@ -15,6 +14,8 @@
 8. Empty rows in an export change no answer.
 9. An invoice line's held and ready credits never add up to more than its quantity or its amount.
 10. A credit note is ready only if its invoice is, even after a crash.
+11. Bringing an invoice back never makes anything ready, and changes no other invoice.
+12. An invoice and the credit notes that were canceled along with it come back together or not at all, even after a crash.
 
 ## Other rules
 - One bad row in an export stops the program from starting or saving, with the file and the line. The exception is a receipt whose order line isn't listed, which is left out.
@@ -48,6 +49,8 @@
 - A credit note has no negative figures, credits a quantity or an amount, and adds up to its total. A field that's left empty is 0.
 - A line counts net of its credits. One that's wholly credited, in quantity and amount, is ignored. The size limits apply to the line as it was billed.
 - Credit that takes a line below the order's price, or further below it, is a rebate, and is left out of price differences and running totals. A credit note shows what it adds to the rebate of those that are listed before it.
+- A line's credits are added up before its rebate is worked out, so a later return can use up an earlier rebate. After a rebate of 240.00 on 40 cartons at 60.00, a return of 10 for 540.00 is ready, and leaves a rebate of 180.00.
+- "Further below the order's price" is measured in money, for the line. If 40 cartons at 60.00 were billed for 2360.00, a return of 30 for 1800.00 is no rebate. The line is still 40.00 below, which is now beyond the tolerance, so the credit note is held.
 - Saving a credit note for a held invoice matches that again. The invoice and its credit notes are then ready or held together, and canceling the invoice cancels them. Canceling one of them leaves the invoice's matches and notes as they were.
 - While a held invoice has a credit note that isn't canceled, only its lines' order lines and its remark can change. Keying over a line's item then only looks for another order line.
 - A credit on a ready invoice is converted and valued as the line was. It's held if it takes a difference beyond the tolerance, or further beyond, and then it counts for nothing but the line's limit. It stays held until a clerk saves it again.
@@ -55,4 +58,11 @@
 - If the order line has left the export, only the price is judged, and the note goes to the buyer who'd hear of a line with no order line. If the company has left too, a ready invoice can't be credited.
 - A ready credit gives back what had no receipt, then what the export no longer lists, and then the line's receipts. Within each, the last that was matched goes first. What the export no longer lists is what all of the invoices have of a receipt, beyond what's listed on that order line.
 - What's given back freezes nothing and fixes no pack. A line whose whole quantity is credited doesn't fix the base unit.
-- A credit note isn't saved if another clerk has meanwhile canceled its invoice, changed what that bills, or changed the credit note itself.
+- A credit note isn't saved if another clerk has meanwhile canceled its invoice and not brought it back, changed what that bills, or changed the credit note itself.
+
+### Bringing an invoice back
+- It isn't matched or judged again, so its notes are those that it had, whatever has happened to prices and tolerances. A credit note that was canceled by itself never comes back.
+- It stays canceled while another invoice or credit note has its number, or that of a credit note that would come back with it.
+- It stays canceled unless today's export has all that it had of each receipt, free and not frozen. The order line's receipts together have to have room for it too, as for a new invoice.
+- It stays canceled if another held or ready invoice has one of its order lines in another base unit. If it had receipts on an order line that another has too, the base unit and the packs of both have to be the export's. Alone on an order line, it fixes its old units again.
+- These are checked after the clerk's yes. Nothing is saved if another clerk has brought it back since the question, even if it has been canceled again.
