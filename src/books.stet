@@ -43,8 +43,8 @@ pub type Books {
   last_file: List<u8> = [],
   checksum: Checksum = Checksum.new(),
 }
-  // **Rule 4.** Whatever is saved or read, nothing is removed, and only what's held changes.
-  claim every method { keeps_what_is_final(old @ledger.invoices, @ledger.invoices) }
+  // **Rule 4.** Whatever is saved or read, nothing is removed, and nothing final changes.
+  claim every method { keeps_what_is_final(old @ledger, @ledger) }
 
 pub type Problem =
   | unreadable(Text)
@@ -380,7 +380,7 @@ fn Books.read_new_files(edit self) {
 }
 
 fn record_file(edit ledger: Ledger, object: [u8]) {
-  claim keeps_what_is_final(old ledger.invoices, ledger.invoices)
+  claim keeps_what_is_final(old ledger, ledger)
 
   if object.starts_with(credit_file_start) {
     note = json.decode_saved<CreditFile>(object).credit_note

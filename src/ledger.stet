@@ -34,6 +34,9 @@ pub type Ledger {
   places: Map<OrderLineId, List<Place>> = Map(),
   // The order lines on which each receipt number has ever been matched.
   lines_by_receipt: Map<Text, Set<OrderLineId>> = Map(),
+  // Each invoice as it was just before it was last canceled, by its id. The canceled version
+  // doesn't say which credit notes went with it.
+  held_versions: Map<Int, Invoice> = Map(),
 }
   claim every source: Source {
     @usage.of(source).units == used_by_invoices(@invoices, source)
@@ -51,12 +54,19 @@ pub type Ledger {
     @usage.of(Source { order_line: id, receipt: number }) <= 0
       or lists_receipt(@lines_by_receipt, number, id)
   }
-  claim every method { keeps_what_is_final(old @invoices, @invoices) }
+  claim every id, held in @held_versions { held.status == :held and held.version.id == id }
+  claim every method { keeps_what_is_final(old self, self) }
 
 // **Rule 4.** No invoice or credit note is removed, and only one that's held ever changes. All that
-// can happen to a ready invoice is that it's credited.
-pub spec fn keeps_what_is_final(before: [Invoice], after: [Invoice]) -> Bool {
-  before.size <= after.size and every at in 0..before.size { may_become(before[at], after[at]) }
+// can happen to a ready invoice is that it's credited. A canceled one may come back, so it counts
+// as it was before, and a credit note that was canceled by itself stays so.
+pub spec fn keeps_what_is_final(before: Ledger, after: Ledger) -> Bool {
+  before.invoices.size <= after.invoices.size and every at in 0..before.invoices.size {
+    may_become(
+      before.before_cancel(at + 1) else before.invoices[at],
+      after.before_cancel(at + 1) else after.invoices[at],
+    )
+  }
 }
 
 spec fn may_become(was: Invoice, now: Invoice) -> Bool {
@@ -104,7 +114,8 @@ pub spec fn ready_total(invoices: [Invoice], id: OrderLineId, figure: Figure) ->
 pub type Refusal =
   // Another invoice or credit note has this number.
   | repeated(DocumentId, Header)
-  // It isn't the next version of an invoice that's held, as when another clerk got there first.
+  // It isn't the next version of an invoice that's held or comes back, as when another clerk got
+  // there first.
   | out_of_date
   // It changes what an invoice bills, and that has credit notes.
   | credited
@@ -115,6 +126,16 @@ pub fn Ledger.new() -> Ledger { Ledger {} }
 
 pub fn Ledger.find(self, id: Int) -> read Invoice? {
   if 1 <= id <= @invoices.size { @invoices[id - 1] } else { none }
+}
+
+// A canceled invoice as it was just before that. It's none for any other.
+pub fn Ledger.before_cancel(self, id: Int) -> read Invoice? {
+  if (try @find(id)).status == :canceled { @held_versions.get(id) } else { none }
+}
+
+// The version that would bring a canceled invoice back.
+pub fn Ledger.brought_back(self, id: Int) -> Invoice? {
+  Invoice { ..try @before_cancel(id), version: @next_version((try @find(id)).version) }
 }
 
 fn Ledger.live_header(self, id: DocumentId) -> read Header? {
@@ -217,11 +238,14 @@ pub fn Ledger.objection(self, invoice: Invoice) -> Refusal? {
   claim if result is none {
     may_put(self, invoice)
       and invoice.net_lines is none
-      and if @find(invoice.version.id) is some(held) { held.status == :held }
+      and if @find(invoice.version.id) is some(was) { was.status != :ready }
   }
 
-  if @refusal(invoice.version, key_of(invoice.header)) is some(reason) { return reason }
-  if @find(invoice.version.id) is some(held) {
+  if @brought_back(invoice.version.id) is some(back) {
+    if invoice != back { return :out_of_date }
+  } else if @refusal(invoice.version, key_of(invoice.header)) is some(reason) {
+    return reason
+  } else if @find(invoice.version.id) is some(held) {
     if not keeps_credit_notes(held, invoice) { return :out_of_date }
     if is_credited(held.credit_notes) and not bills_the_same(held, invoice) { return :credited }
   }
@@ -314,19 +338,31 @@ spec fn may_put(ledger: Ledger, invoice: Invoice) -> Bool {
     and has_free_numbers(ledger, invoice)
     and (invoice.status == :ready or invoice.net_lines is none)
     and match ledger.find(invoice.version.id) {
-      some(was) => was.status != :canceled and may_become(was, invoice)
+      some(was) if was.status == :canceled => is_brought_back(ledger, invoice)
+      some(was) => may_become(was, invoice)
       none => invoice.version.id == ledger.invoices.size + 1
     }
+}
+
+// Whether it's a canceled invoice, held again with all that it had just before.
+pub spec fn is_brought_back(ledger: Ledger, invoice: Invoice) -> Bool {
+  invoice.status == :held
+    and ledger.before_cancel(invoice.version.id) is some(held)
+    and invoice == Invoice { ..held, version: invoice.version }
 }
 
 // How recording an invoice changes the sums.
 pub spec fn is_recorded(before: Ledger, after: Ledger, invoice: Invoice) -> Bool {
   replaced = before.find(invoice.version.id)
-  (if replaced is some(held) { held.status == :held })
+  (if replaced is some(was) { was.status == :held or is_brought_back(before, invoice) })
     and every source: Source {
       after.usage.of(source).units
         == before.usage.of(source).units
-          - (if replaced is some(held) { used_by_all(held.lines, source) } else { 0 })
+          - (if replaced is some(held) and held.status == :held {
+            used_by_all(held.lines, source)
+          } else {
+            0
+          })
           + (if invoice.status == :canceled { 0 } else { used_by_all(invoice.lines, source) })
     }
     and every id: OrderLineId, figure: Figure {
@@ -336,7 +372,7 @@ pub spec fn is_recorded(before: Ledger, after: Ledger, invoice: Invoice) -> Bool
     }
 }
 
-// Adds an invoice, or replaces one that's held.
+// Adds an invoice, replaces one that's held, or brings back one that's canceled.
 pub fn Ledger.record(edit self, take invoice: Invoice) {
   claim fails == ((old self).objection(invoice) is not none)
   claim if fails { identical(self, old self) }
@@ -376,7 +412,11 @@ spec fn is_replaced(before: Ledger, after: Ledger, invoice: Invoice) -> Bool {
   every source: Source {
     after.usage.of(source).units
       == before.usage.of(source).units
-        - (if replaced is some(was) { used_by_all(was.counted_lines(), source) } else { 0 })
+        - (if replaced is some(was) and was.status != :canceled {
+          used_by_all(was.counted_lines(), source)
+        } else {
+          0
+        })
         + (if invoice.status == :canceled {
           0
         } else {
@@ -411,8 +451,9 @@ fn Ledger.put(edit self, take invoice: Invoice) {
 
   at = invoice.version.id - 1
   if @invoices.get(at) is some(replaced) {
-    @usage.remove_all(replaced.counted_lines())
+    if replaced.status != :canceled { @usage.remove_all(replaced.counted_lines()) }
     if replaced.status == :ready { @ready_totals.remove_all(replaced.counted_lines()) }
+    if invoice.status == :canceled { @held_versions[invoice.version.id] = replaced }
   }
 
   lines = invoice.counted_lines()

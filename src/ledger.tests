@@ -153,3 +153,48 @@ test "only the order lines and the remark of a credited invoice can change" {
 
   expect ledger.record(next) fails :credited
 }
+
+// Invoice 1 was held with K2, after K1 had been canceled. Then it was canceled itself.
+fn canceled_with_credits() -> Ledger {
+  var ledger = ledger_with(:held)
+  ledger.record(with_credits(2, :held, [(:canceled, "K1", half), (:held, "K2", half)]))
+  ledger.record(with_credits(3, :canceled, [(:canceled, "K1", half), (:canceled, "K2", half)]))
+  ledger
+}
+
+fn as_it_was() -> Invoice {
+  with_credits(4, :held, [(:canceled, "K1", half), (:held, "K2", half)])
+}
+
+test "a canceled invoice comes back with its receipts, its numbers and its held credit notes" {
+  var ledger = canceled_with_credits()
+  expect ledger.brought_back(1) == as_it_was() and ledger.used() == 0
+  ledger.record(as_it_was())
+  expect ledger.brought_back(1) is none and ledger.used() == 10
+  expect ledger.record(saved_as(2, 1, :held, each("FV/1/2027", "K2"))) fails :repeated(_, _)
+  ledger.record(saved_as(2, 1, :held, "K1"))
+}
+
+test "it only comes back just as it was" {
+  var ledger = canceled_with_credits(), back = as_it_was()
+  match each(0..6) {
+    0 => back.status = :ready
+    1 => back.credit_notes[0].status = :held
+    2 => back.credit_notes[1].status = :canceled
+    3 => back.lines = [paper_from("PZ-108")]
+    4 => back.remark = "New"
+    else => back.version.revision = each(2, 3, 5)
+  }
+
+  expect ledger.record(back) fails :out_of_date
+}
+
+test "it doesn't come back while another has its number, or its credit note's" {
+  var ledger = canceled_with_credits()
+  number = each("fv 1-2027", "k-2")
+  ledger.record(saved_as(2, 1, :held, number))
+  expect ledger.record(as_it_was()) fails :repeated(DocumentId { invoice: 2, credit_note: 0 }, _)
+
+  ledger.record(saved_as(2, 2, :held, "K1"))
+  ledger.record(as_it_was())
+}
