@@ -19,14 +19,15 @@ import ./credits { bills, bills_the_same, following, is_credited, with_note }
 import ./freezes { only_usage_counts, takes_nothing_frozen }
 import ./invoice { CreditNote, DocumentId, Invoice, Portion, Version }
 import ./ledger {
-  Ledger, Refusal, is_credit_recorded, is_recorded, keeps_what_is_final, number_key, ready_total,
-  used_by_invoices,
+  Ledger, Refusal, is_brought_back, is_credit_recorded, is_recorded, keeps_what_is_final,
+  number_key, ready_total, used_by_invoices,
 }
 import ./matching {
   Draft, arrived, freezing_only_tightens, is_tolerated, is_tolerated_with, match_invoice,
 }
 import ./orders { OrderLineId }
 import ./pool { given_back }
+import ./reclaiming { Obstacle, find_obstacle }
 import ./returns { effect_of }
 import ./tallies { Figure, Source, only_matched_lines_add, used_by_all }
 
@@ -62,6 +63,7 @@ pub type Problem =
   | no_company
   // The line with this number has only this much left to credit.
   | over_credited(line: Int, unit: Text, left: Portion)
+  | stays_canceled(Obstacle)
 
 // Another clerk has saved since the books were read.
 data Overtaken {}
@@ -249,6 +251,34 @@ spec fn is_canceled(ledger: Ledger, version: Version) -> Bool {
     and saved.version.revision == version.revision + 1
 }
 
+// Brings a canceled invoice back as it was, unless it has changed since this version.
+pub fn Books.bring_back(edit self, version: Version) {
+  claim if succeeds { io.save_new returned _ }
+
+  // All that it writes is covered by the claims of `bring_back_as_read`.
+  claim never uses io.save_new except [Books.bring_back_as_read]
+
+  loop {
+    @refresh()
+    @read_to_last_file()
+    return @bring_back_as_read(version) catch Overtaken(_) { continue }
+  }
+}
+
+fn Books.bring_back_as_read(edit self, version: Version) {
+  back = @ledger.brought_back(version.id) else fail Problem.refused(:out_of_date)
+  if back.version != @ledger.next_version(version) { fail Problem.refused(:out_of_date) }
+
+  // If it has been keyed again, its number says more than its receipts would.
+  if @ledger.objection(back) is some(reason) { fail Problem.refused(reason) }
+  if find_obstacle(@catalog, @ledger, back.lines) is some(obstacle) {
+    fail Problem.stays_canceled(obstacle)
+  }
+
+  // Its credit notes are in its own file, so no crash can come between them.
+  @append(back)
+}
+
 // Whether recording this invoice would keep rules 1 and 2.
 spec fn may_be_saved(catalog: Catalog, ledger: Ledger, invoice: Invoice) -> Bool {
   if invoice.status == :canceled { return true }
@@ -256,18 +286,14 @@ spec fn may_be_saved(catalog: Catalog, ledger: Ledger, invoice: Invoice) -> Bool
   // One that stays held may keep what it has, as when one of its credit notes is canceled.
   if invoice.status == :held
       and ledger.find(invoice.version.id) is some(held)
+      and held.status == :held
       and held.lines == invoice.lines {
     return true
   }
 
   fits_receipts = every source: Source {
     taken = used_by_all(invoice.lines, source)
-    freed = if ledger.find(invoice.version.id) is some(held) {
-      used_by_all(held.lines, source)
-    } else {
-      0
-    }
-
+    freed = used_by_all(given_back(ledger, invoice.version), source)
     taken == 0
       or used_by_invoices(ledger.invoices, source) - freed + taken <= arrived(catalog, source)
   }
@@ -432,5 +458,6 @@ pub fn Problem.message(self) -> Text {
     :no_company => "The invoice's company is no longer in companies.csv, so it has no tolerances."
     :credits_nothing => "A credit note has to credit a quantity or an amount."
     :over_credited(line, unit, left) => "Line {line} has only {quantity_text(left.quantity)} {unit} and {money_text(left.amount)} left to credit."
+    :stays_canceled(obstacle) => "It stays canceled: {obstacle.reason()}."
   }
 }

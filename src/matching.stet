@@ -472,7 +472,7 @@ pub fn measure(
   (quantity, line.value_of(quantity) else fail Mismatch.too_large)
 }
 
-fn has_same_units(ledger: Ledger, replaced: Version?, ordered: OrderLine) -> Bool {
+pub fn has_same_units(ledger: Ledger, replaced: Version?, ordered: OrderLine) -> Bool {
   claim result == others_agree_on_units(ledger.invoices, ordered, replaced)
 
   ledger.all_other_lines(ordered.id, replaced, line => {
@@ -482,7 +482,7 @@ fn has_same_units(ledger: Ledger, replaced: Version?, ordered: OrderLine) -> Boo
 
 // Whether the packs that this line's receipts were counted in still hold what they did. A larger
 // carton would add units to a receipt that's used up.
-fn has_same_packs(line: Line, ordered: OrderLine) -> Bool {
+pub fn has_same_packs(line: Line, ordered: OrderLine) -> Bool {
   matched = line.matched else return true
   keyed = line.keyed
   matched.allocations.all(part => ordered.packs.all(pack => match part.pack {

@@ -81,6 +81,12 @@ pub fn Pool.free_in(self, line: OrderLine, receipt: Receipt) -> Quantity {
   receipt.quantity - @matched(Source { order_line: line.id, receipt: receipt.number })
 }
 
+// Whether more is matched than there is, of this receipt or of the line's receipts together.
+pub fn Pool.is_overdrawn(self, line: OrderLine, number: Text) -> Bool {
+  @free(line) < 0
+    or line.received_by(number) < @matched(Source { order_line: line.id, receipt: number })
+}
+
 // How much arrived by one receipt of an order line, or by all of them.
 pub spec fn received(line: OrderLine, number: Text?) -> Int {
   line.receipts.sum(receipt => if number is none or number == some(receipt.number) {

@@ -1,0 +1,194 @@
+// Bringing back a canceled invoice, after other invoices and new exports.
+import io
+import ./invoice { Invoice, Version }
+import ./matching { Draft }
+import ./office { Office, cartons, change_export, portion, receipts_of, statuses }
+import ./orders { OrderLineId }
+import ./samples { demo_disk, keyed_paper }
+
+with Fs, Disk, FileInfo, FileControl = demo_disk()
+
+fn Office.cancel(edit self, id: Int) { @books.cancel(@invoice(id).version) }
+
+fn Office.bring_back(edit self, id: Int) { @books.bring_back(@invoice(id).version) }
+
+// A1 was held for its price, with all 200 pieces of PZ-101. PZ-108 has another 150.
+fn with_canceled() -> Office {
+  var office = Office.new()
+  _ = office.bill("A1", [cartons(40, 2500)])
+  office.cancel(1)
+  office
+}
+
+// Returns why invoice 1 isn't brought back, once it's sure that nothing was saved.
+fn Office.refusal(edit self) -> Text {
+  files = io.list_names("demo/invoices")
+  @bring_back(1) catch problem {
+    expect io.list_names("demo/invoices") == files and statuses().all(each => each == :canceled)
+    return problem.message()
+  }
+
+  "It's back."
+}
+
+fn close_order() {
+  for name in ["orders", "receipts"] {
+    path: Path = "demo/{name}.csv"
+    io.save(path, io.read_text(path).lines().filter(row => not row.contains(",4501,")).join("\n"))
+  }
+}
+
+fn count_in_sheets() {
+  change_export("orders", "60.00,PCS,CTN=5 PAL=200", "60.00,SHEET,PCS=500 CTN=2500")
+}
+
+test "it comes back as it last was, in one file, whoever canceled it" {
+  var office = with_canceled()
+  office.bring_back(1)
+  _ = office.credit("K1", [portion(10, 100)])
+  held = office.invoice(1)
+  office.cancel(1)
+
+  var other = Office.new()
+  other.bring_back(1)
+  expect Office.new().invoice(1) == Invoice { ..held, version: Version { id: 1, revision: 6 } }
+  expect io.list_names("demo/invoices").size == 6 and other.free() == 200
+}
+
+test "only the latest version of a canceled invoice comes back" {
+  var ann = with_canceled(), bob = Office.new()
+  ann.bring_back(1)
+  if each(true, false) { ann.cancel(1) }
+  expect bob.bring_back(1) fails :refused(:out_of_date)
+
+  _ = ann.bill("A2", [cartons(1, each(60, 99))])
+  expect ann.bring_back(2) fails :refused(:out_of_date)
+  expect ann.books.bring_back(Version { id: each(0, 3), revision: 2 }) fails :refused(:out_of_date)
+}
+
+test "a form that was opened before the cancel can't be saved over it" {
+  var office = Office.new()
+  draft = Draft.of(office.bill("A1", [cartons(40, 2500)]))
+  office.cancel(1)
+  office.bring_back(1)
+  expect office.save(draft) fails :refused(:out_of_date)
+}
+
+test "it stays canceled once it has been keyed again" {
+  var office = with_canceled()
+  var other = Office.new()
+  _ = other.bill("a-1", [cartons(40, 2500)])
+  expect office.refusal().starts_with("Repeated number: invoice #2 is a-1")
+}
+
+test "it stays canceled while another invoice has any of its receipts" {
+  var office = with_canceled()
+  expect receipts_of(office.bill("A2", [keyed_paper(0.001, "PCS", 99)])) == [("PZ-101", 0.001)]
+  expect office.refusal()
+    == "It stays canceled: what it had of PZ-101 on order 4501/1 is now matched to another invoice, or is no longer in the export."
+
+  office.cancel(2)
+  office.bring_back(1)
+}
+
+test "it shares a receipt, or an order line, that has room for both" {
+  var office = Office.new()
+  _ = office.bill("A1", [cartons(10, 700), cartons(10, 700)])
+  office.cancel(1)
+  _ = office.bill("A2", [cartons(30, 1800)])
+  _ = office.bill("A3", [keyed_paper(101, "PCS", 1)])
+  expect office.refusal().contains("what it had of PZ-101")
+
+  office.cancel(3)
+  _ = office.bill("A4", [keyed_paper(100, "PCS", 1)])
+  office.bring_back(1)
+  expect office.free() == 0
+}
+
+test "it stays canceled if the export no longer has all of its receipts" {
+  var office = with_canceled()
+  match each(0..4) {
+    0 => change_export("receipts", "40,CTN", "39.999,CTN")
+    1 => change_export("receipts", "4501,1,PZ-101", "4501,1,PZ-999")
+    2 => change_export("receipts", "4501,1,PZ-101", "4517,1,PZ-101")
+    else => close_order()
+  }
+
+  expect office.refusal().contains("what it had of PZ-101 on order 4501/1")
+}
+
+test "or if they have to make up for what another invoice has lost" {
+  var office = with_canceled()
+  expect receipts_of(office.bill("A2", [cartons(30, 1800)])) == [("PZ-108", 150)]
+  change_export("receipts", "150,PCS", "149,PCS")
+  expect office.refusal().contains("what it had of PZ-101")
+}
+
+test "or if one of them is frozen" {
+  var office = with_canceled(), line = cartons(40, 2500)
+  line.order_line = OrderLineId { company: "VIS", order: "4517", line: 1 }
+  change_export("receipts", "PZ-121", "PZ-101")
+  _ = office.bill("A2", [line])
+  change_export("receipts", "VIS,4517,1,PZ-101,2027-01-04,1,PAL\n", "")
+  expect office.refusal().contains("PZ-101 is frozen on order 4501/1")
+}
+
+test "a larger carton doesn't make room for it, whenever the other invoice was matched" {
+  var office = with_canceled()
+  is_matched_first = each(true, false)
+  if is_matched_first { _ = office.bill("A2", [cartons(40, 2400)]) }
+  change_export("orders", "CTN=5", "CTN=10")
+  if not is_matched_first { _ = office.bill("A2", [cartons(20, 1200)]) }
+  expect receipts_of(office.invoice(2)) == [("PZ-101", 200)]
+  expect office.refusal().contains("a pack of order 4501/1 has changed")
+}
+
+test "nor does a carton that was smaller for a while" {
+  var office = Office.new()
+  _ = office.bill("A1", [cartons(20, 1300)])
+  office.cancel(1)
+  change_export("orders", "CTN=5", "CTN=1")
+  expect receipts_of(office.bill("A2", [cartons(40, 2400)])) == [("PZ-101", 40)]
+  change_export("orders", "CTN=1 ", "CTN=5 ")
+  expect office.refusal().contains("a pack of order 4501/1 has changed")
+}
+
+test "alone on its order line, it comes back and fixes its old units" {
+  var office = with_canceled()
+  if each(true, false) { count_in_sheets() } else { change_export("orders", "CTN=5", "CTN=10") }
+  office.bring_back(1)
+  expect office.bill("A2", [cartons(1, 60)]).lines[0].matched is none
+}
+
+test "unless the new units hide that its receipt has been lowered" {
+  var office = with_canceled()
+  if each(true, false) { count_in_sheets() } else { change_export("orders", "CTN=5", "CTN=10") }
+  change_export("receipts", "40,CTN", "39,CTN")
+  expect office.refusal().contains("what it had of PZ-101")
+}
+
+// Nothing had arrived for A1.
+fn with_no_receipts() -> Office {
+  change_export("receipts", "VIS,4501,1,", "VIS,4599,1,")
+  var office = Office.new()
+  expect receipts_of(office.bill("A1", [cartons(40, 2400)])) == []
+  office.cancel(1)
+  office
+}
+
+test "one that had no receipts comes back even if its order is closed, or its packs have changed" {
+  var office = with_no_receipts()
+  change_export("receipts", "VIS,4599,1,", "VIS,4501,1,")
+  _ = office.bill("A2", [cartons(1, 60)])
+  if each(true, false) { close_order() } else { change_export("orders", "CTN=5", "CTN=10") }
+  office.bring_back(1)
+  expect statuses() == [:held]
+}
+
+test "but not in another base unit than the other invoices', which no clerk could read" {
+  var office = with_no_receipts()
+  count_in_sheets()
+  _ = office.bill("A2", [cartons(1, 60)])
+  if each(true, false) { close_order() }
+  expect office.refusal().contains("the base unit or a pack of order 4501/1 has changed")
+}

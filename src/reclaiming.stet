@@ -1,0 +1,74 @@
+// Whether a canceled invoice can have its matches again. Its receipts and units were free
+// meanwhile, and the exports may have changed.
+import ./amounts { Quantity }
+import ./catalog { Catalog }
+import ./freezes { is_frozen, takes_nothing_frozen, usable }
+import ./invoice { Allocation, Line, Match }
+import ./ledger { Ledger }
+import ./matching { arrived, has_same_packs, has_same_units }
+import ./orders { OrderLine, OrderLineId }
+import ./pool { Pool, received }
+import ./tallies { Source, Usage, used_by_all }
+
+pub type Obstacle =
+  // Another invoice has some of it, or the export now lists less.
+  | not_free(OrderLineId, receipt: Text)
+  | frozen(OrderLineId, receipt: Text)
+  | units_changed(OrderLineId)
+
+pub fn Obstacle.reason(self) -> Text {
+  match self {
+    :not_free(id, receipt) => "what it had of {receipt} on order {id.label()} is now matched to another invoice, or is no longer in the export"
+    :frozen(id, receipt) => "{receipt} is frozen on order {id.label()}, since another order line was invoiced for it and has lost it"
+    :units_changed(id) => "the base unit or a pack of order {id.label()} has changed, and another invoice uses that line"
+  }
+}
+
+// Returns why a canceled invoice can't have these lines again, or none if it can.
+pub fn find_obstacle(catalog: Catalog, ledger: Ledger, lines: [Line]) -> Obstacle? {
+  // **Rules 1 and 7.**
+  claim if result is none {
+    takes_nothing_frozen(catalog, ledger, [], lines) and every source: Source {
+      taken = used_by_all(lines, source)
+      taken == 0 or ledger.usage.of(source).units + taken <= arrived(catalog, source)
+    }
+  }
+
+  var own = Usage.new(), left = Pool.new(catalog, ledger, none)
+  own.add_all(lines)
+  left.set_aside(lines)
+  for line in lines {
+    matched = line.matched else continue
+    id = matched.order_line
+    if not has_comparable_units(catalog, ledger, line, matched) { return :units_changed(id) }
+    for part in matched.allocations {
+      ordered = catalog.order_lines.get(id) else return :not_free(id, part.receipt)
+      if left.freezes.has(ordered, part.receipt) { return :frozen(id, part.receipt) }
+      had = own.of(Source { order_line: id, receipt: part.receipt })
+      if left.is_overdrawn(ordered, part.receipt) or not has_enough_packs(ordered, part, had) {
+        return :not_free(id, part.receipt)
+      }
+    }
+  }
+
+  none
+}
+
+// Whether the line's quantities can be added to the other invoices', and its receipts compared with
+// what those have left. A larger carton would make room in a receipt that's used up.
+fn has_comparable_units(catalog: Catalog, ledger: Ledger, line: Line, matched: Match) -> Bool {
+  if not line.is_matched_to(matched.order_line) { return true }
+  unit_of_others = ledger.base_unit(matched.order_line, none) else return true
+  if unit_of_others != matched.base_unit { return false }
+  ordered = catalog.order_lines.get(matched.order_line) else return true
+  matched.allocations.is_empty()
+    or (has_same_units(ledger, none, ordered) and has_same_packs(line, ordered))
+}
+
+// Whether the receipt still has as many packs as the invoice `had` of it. A larger carton would
+// hide that some have been moved.
+fn has_enough_packs(ordered: OrderLine, part: Allocation, had: Quantity) -> Bool {
+  counted = part.pack else return true
+  today = ordered.pack(counted.unit) else return true
+  i128(had.units) * today.size <= i128(ordered.received_by(part.receipt).units) * counted.size
+}
