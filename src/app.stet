@@ -16,6 +16,7 @@ pub type Dialog =
   | review_credit(CreditDraft, Credited)
   | cancel(Invoice)
   | cancel_credit(CreditNote)
+  | bring_back(canceled: Version, held: Invoice)
   | discard
   | quit
 
@@ -268,6 +269,26 @@ pub fn App.cancel_credit(edit self, note: CreditNote) {
   @dialog = none
   if @with_books((edit books) => books.cancel_credit(note)) is none {
     @inform("Credit note #{note.id.label()} is canceled. Its number is free again.")
+  }
+}
+
+pub fn App.ask_to_bring_back(edit self) {
+  if not @refresh() { return }
+  saved = @listed_at(@selected) else return @warn("No invoice is selected.")
+  if @credit_note_at(@selected) is not none {
+    return @warn("A credit note only comes back with the invoice that it was canceled with.")
+  }
+
+  held = @books.ledger.before_cancel(saved.version.id) else return @warn(
+    "Only a canceled invoice can be brought back, and this one is {saved.status.name}."
+  )
+  @dialog = :bring_back(saved.version, held)
+}
+
+pub fn App.bring_back(edit self, version: Version) {
+  @dialog = none
+  if @with_books((edit books) => books.bring_back(version)) is none {
+    @inform("Invoice #{version.id} is back, and is held.")
   }
 }
 

@@ -1,48 +1,14 @@
 // The owner's cases for credit notes, keyed as a clerk would.
 import io
-import ./clerk { Clerk, credit, delete, discard, erase, escape, list, save }
+import ./clerk { Clerk, credit, delete, discard, erase, escape, free, list, save }
 import ./office { Office, change_export, receipts_of, statuses }
 import ./samples { demo_disk }
 
 with Fs, Disk, FileInfo, FileControl = demo_disk()
 
-// Saves an invoice whose first line is cartons of paper, and returns the screen.
-fn Clerk.bill(edit self, number: Str, order: Str, count: Str, amount: Str) -> Text {
-  @press(
-    "{erase}vis\rpap\r{number}\r5.1.2027\r{order}\r{amount}\rpaper\r{count}\r\r{amount}\r{save}\r"
-  )
-}
-
-// Keys a credit against the first line of invoice 1, as far as the review.
-fn Clerk.review_credit(edit self, number: Str, count: Str, amount: Str) -> Text {
-  _ = @start_credit("#1", number, amount)
-  @press("{count}\r{amount}\r{save}")
-}
-
-fn Clerk.credit(edit self, number: Str, count: Str, amount: Str) {
-  _ = @review_credit(number, count, amount)
-  expect @press("\r").contains("is saved as credit note")
-}
-
-// The list's screen for this search, as one line of text.
-fn Clerk.look_up(edit self, query: Str) -> Text {
-  screen = @press("{list}{erase}{query}")
-  _ = @press(escape)
-  screen.replace("│", " ").words().list().join(" ")
-}
-
-// What a new invoice's proposal shows as free on 4501/1.
-fn free() -> Text {
-  var clerk = Clerk.new()
-  _ = clerk.start("NEW", "1")
-  screen = clerk.press("paper")
-  row = screen.lines().first_where(row => row.contains("4501/1")) else panic("it's proposed")
-  row.cut_text("60.00/CTN").1?.replace("│", "").trim() else ""
-}
-
 test "1. an overcharge" {
   var clerk = Clerk.new()
-  expect clerk.bill("A1", "4501", "40", "2500").contains("#1: Held")
+  expect clerk.bill_paper("A1", "4501", "40", "2500").contains("#1: Held")
   clerk.credit("K1", "0", "40")
   expect statuses() == [:held, :held]
   for number in ["A1", "K1"] {
@@ -90,12 +56,12 @@ test "2. a short delivery, with the freight left" {
 
   _ = clerk.press("{list}{erase}A1{delete}y{escape}")
   expect statuses() == [:canceled, :canceled] and free() == "350 PCS"
-  expect clerk.bill("K1", "4501", "1", "60").contains("#2: Ready")
+  expect clerk.bill_paper("K1", "4501", "1", "60").contains("#2: Ready")
 }
 
 test "3. a return and its replacement" {
   var clerk = Clerk.new()
-  expect clerk.bill("A2", "4517", "40", "2500").contains("#1: Ready")
+  expect clerk.bill_paper("A2", "4517", "40", "2500").contains("#1: Ready")
   change_export(
     "receipts",
     "2027-01-04,1,PAL",
@@ -104,7 +70,7 @@ test "3. a return and its replacement" {
   clerk.credit("K1", "10", "625")
   expect statuses() == [:ready, :ready]
     and clerk.look_up("A2").contains("1 875.00 of 2 500.00 is left")
-  expect clerk.bill("A3", "4517", "10", "625").contains("#2: Ready")
+  expect clerk.bill_paper("A3", "4517", "10", "625").contains("#2: Ready")
   expect receipts_of(Office.new().invoice(2)) == [("PZ-130", 50)]
 }
 
@@ -114,7 +80,7 @@ test "4. what's given back" {
     ("36", "15 with no receipt, 20 of PZ-101, 30 of PZ-108", "30 PCS"),
   )
   var clerk = Clerk.new()
-  expect clerk.bill("A1", "4501", "73", "4380").contains("#1: Ready")
+  expect clerk.bill_paper("A1", "4501", "73", "4380").contains("#1: Ready")
   expect clerk.look_up("A1").contains("15 short")
   change_export("receipts", "40,CTN", "{cartons},CTN")
   clerk.credit("K1", "13", "780")
@@ -125,7 +91,7 @@ test "4. what's given back" {
 test "5. too little money for the goods" {
   is_order_listed = each(true, false)
   var clerk = Clerk.new()
-  expect clerk.bill("A1", "4501", "40", "2400").contains("#1: Ready")
+  expect clerk.bill_paper("A1", "4501", "40", "2400").contains("#1: Ready")
   if not is_order_listed {
     for name in ["orders", "receipts"] {
       path: Path = "demo/{name}.csv"
@@ -148,21 +114,21 @@ test "5. too little money for the goods" {
 
 test "6. a rebate" {
   var clerk = Clerk.new()
-  _ = clerk.bill("A1", "4501", "40", "2400")
+  _ = clerk.bill_paper("A1", "4501", "40", "2400")
   clerk.credit("K1", "0", "240")
   expect statuses() == [:ready, :ready] and clerk.look_up("K1").contains("rebate 240.00")
   expect clerk.look_up("A1").contains("2 160.00 of 2 400.00 is left")
   if each(true, false) {
-    expect clerk.bill("A3", "4501", "10", "650").contains("#2: Ready")
+    expect clerk.bill_paper("A3", "4501", "10", "650").contains("#2: Ready")
   } else {
-    expect clerk.bill("A3", "4501", "10", "650.01").contains("#2: Held")
+    expect clerk.bill_paper("A3", "4501", "10", "650.01").contains("#2: Held")
     expect clerk.look_up("A3").contains("+50.01 in the running total")
   }
 }
 
 test "7. limits" {
   var ann = Clerk.new()
-  _ = ann.bill("A1", "4501", "40", "2400")
+  _ = ann.bill_paper("A1", "4501", "40", "2400")
   ann.credit("K1", "30", "1000")
   expect statuses() == [:ready, :held]
   for (count, amount) in [("11", "660"), ("10", "1400.01")] {
@@ -211,6 +177,6 @@ test "8. the wrong order, in a folder from before there were credit notes" {
 
 test "an invoice with no credit notes is saved just as it was before" {
   var clerk = Clerk.new()
-  _ = clerk.bill("A1", "4501", "40", "2400")
+  _ = clerk.bill_paper("A1", "4501", "40", "2400")
   expect io.read_text("demo/invoices/0000001.json") == "{earlier_files[0]}\n"
 }

@@ -15,11 +15,14 @@ pub fn show(edit app: App) {
   match dialog {
     :review(reviewed) => review(edit app, reviewed)
     :review_credit(draft, reviewed) => review_credit(edit app, draft, reviewed)
-    :cancel(held) => {
-      also = if is_credited(held.credit_notes) { " and its credit notes" } else { "" }
-      if is_confirmed(edit app, "Cancel invoice #{held.version.id}{also} for good?") {
-        app.cancel(held.version)
-      }
+    :cancel(held) => if is_confirmed(edit app, "Cancel {with_credit_notes(held)}?") {
+      app.cancel(held.version)
+    }
+    :bring_back(version, held) => if is_confirmed(
+      edit app,
+      "Bring back {with_credit_notes(held)}?",
+    ) {
+      app.bring_back(version)
     }
     :cancel_credit(note) => if is_confirmed(
       edit app,
@@ -30,6 +33,11 @@ pub fn show(edit app: App) {
     :discard => if is_confirmed(edit app, "Discard what you've keyed?") { app.clear_form() }
     :quit => if is_confirmed(edit app, "Quit without saving this {app.form_kind()}?") { ui.quit() }
   }
+}
+
+fn with_credit_notes(held: Invoice) -> Text {
+  also = if is_credited(held.credit_notes) { " and its credit notes" } else { "" }
+  "invoice #{held.version.id}{also}"
 }
 
 fn review(edit app: App, reviewed: Invoice) {

@@ -46,7 +46,7 @@ table keys_of(screen: Screen) -> Str {
   :header   => " Enter next field   Up/Down choose   Ctrl: X discard  O invoices  Q quit"
   :lines    => " Esc back   Ctrl: S save  D delete line  X discard  O invoices  Q quit"
   :credit   => " Enter next field   Up/Down line   Ctrl: S save  X discard  O invoices  Q quit"
-  :invoices => " Enter reopen   Esc back   Ctrl: R credit invoice  D cancel  O reload  Q quit"
+  :invoices => "Enter reopen  Esc back  Ctrl: R credit  D cancel  B bring back  O reload  Q quit"
 }
 
 fn is_ctrl(letter: Char) -> Bool { ui.is_pressed(:char(letter), mods: :ctrl) }
@@ -80,6 +80,14 @@ fn credit_screen(edit app: App) {
 
 fn invoices_screen(edit app: App) {
   invoices_view.show(edit app)
+
+  // The search field would take this key, as Left.
+  ui.intercept_keys(event => {
+    is_taken = event is :key(:char('b'), :ctrl) and app.dialog is none
+    if is_taken { app.ask_to_bring_back() }
+    is_taken
+  })
+
   if is_ctrl('r') { app.start_credit() }
   if is_ctrl('d') { app.ask_to_cancel() }
   if ui.is_pressed(:escape) { app.close_list() }
