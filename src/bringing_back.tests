@@ -1,10 +1,12 @@
 // Bringing back a canceled invoice, after other invoices and new exports.
 import io
+import sim
+import tasks
 import ./invoice { Invoice, Version }
 import ./matching { Draft }
 import ./office { Office, cartons, change_export, portion, receipts_of, statuses }
 import ./orders { OrderLineId }
-import ./samples { demo_disk, keyed_paper }
+import ./samples { demo_disk, header, keyed_paper }
 
 with Fs, Disk, FileInfo, FileControl = demo_disk()
 
@@ -191,4 +193,39 @@ test "but not in another base unit than the other invoices', which no clerk coul
   _ = office.bill("A2", [cartons(1, 60)])
   if each(true, false) { close_order() }
   expect office.refusal().contains("the base unit or a pack of order 4501/1 has changed")
+}
+
+// Returns whether the clerk was told that it's back.
+fn bring_back_alone(opened: Office) -> Bool {
+  var office = copy opened
+  office.bring_back(1) catch _ { return false }
+  true
+}
+
+test "whatever fails, it comes back together with its credit notes or not at all" {
+  var office = Office.new()
+  _ = office.bill("A1", [cartons(40, 2500)])
+  office.books.cancel_credit(office.credit("K1", [portion(0, 40)]))
+  for number in ["K2", "K3"] { _ = office.credit(number, [portion(0, 1)]) }
+  office.cancel(1)
+
+  is_back = simulate(() => sim.with_crashes(() => bring_back_alone(office)))
+  Disk.restart(Sim.below(9))
+  expect statuses() == [:held, :canceled, :held, :held]
+    or (statuses() == [:canceled, :canceled, :canceled, :canceled] and not is_back)
+}
+
+test "two clerks who bring it back, and one who bills the same, share no receipt or number" {
+  office = with_canceled()
+  draft = Draft { header: header(each("a-1", "A2"), 2400), lines: [cartons(40, 2400)] }
+  were_done = simulate(only: [], () => tasks.map_index(3, at => {
+    if at < 2 { return bring_back_alone(office) }
+    var books = copy office.books
+    _ = books.save(draft, books.prepare(draft)) catch _ { return false }
+    true
+  }))
+
+  expect were_done.count(is_done => is_done) == 1 and io.list_names("demo/invoices").size == 3
+  expect Office.new().books.ledger.invoices.map(each => each.status)
+    == if were_done[2] { [:canceled, :ready] } else { [:held] }
 }

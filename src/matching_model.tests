@@ -47,6 +47,7 @@ type ModelCredit {
   parts: List<(Int, Int)>,
   status: Status = :held,
   told: List<(Recipient, Text)> = [],
+  went_with_invoice: Bool = false,
 }
 
 type ModelInvoice {
@@ -559,10 +560,49 @@ fn cancel(edit model: Model, edit clerk: Books, at: Size) {
   if model.invoices[at].status == :held {
     clerk.cancel(version)
     model.invoices[at].status = :canceled
-    for edit each in model.invoices[at].credits { each.status = :canceled }
+    for edit each in model.invoices[at].credits {
+      (each.status, each.went_with_invoice) = (:canceled, each.status == :held)
+    }
   } else {
     expect clerk.cancel(version) fails :refused(:out_of_date)
   }
+}
+
+// Whether all that a canceled invoice had is there for it, as it would be for a new one.
+fn Model.has_room_for(self, bill: ModelInvoice) -> Bool {
+  own = bill.lines.filter_map(line => line)
+  all = @lines_of(:ready) + @lines_of(:held) + own
+  own.all(line => line.taken.all(((number, _)) => {
+    deliveries = @deliveries(line.order)
+    listed = deliveries.filter(each => each.number == number).sum(each => each.grams)
+    grams_of(all, line.order, number) <= listed
+      and grams_taken(all.filter(each => each.order == line.order))
+        <= deliveries.sum(each => each.grams)
+  }))
+}
+
+fn bring_back(edit model: Model, edit clerk: Books, at: Size) {
+  version = clerk.ledger.invoices[at].version
+  var bill = copy model.invoices[at]
+  numbers =
+    [bill.number] + bill.credits.filter(each => each.went_with_invoice).map(each => each.number)
+  if bill.status != :canceled {
+    expect clerk.bring_back(version) fails :refused(:out_of_date)
+  } else if numbers.any(number => model.has_number(bill.supplier, number)) {
+    expect clerk.bring_back(version) fails :refused(:repeated(_, _))
+  } else if not model.has_room_for(bill) {
+    expect clerk.bring_back(version) fails :stays_canceled(:not_free(_, _) | :frozen(_, _))
+  } else {
+    clerk.bring_back(version)
+    bill.status = :held
+    for edit each in bill.credits {
+      if each.went_with_invoice { each.status = :held }
+    }
+
+    model.invoices[at] = bill
+  }
+
+  expect_alike(clerk.ledger.invoices[at], model.invoices[at])
 }
 
 fn expect_alike(real: Invoice, model: ModelInvoice) {
@@ -601,13 +641,13 @@ test "any invoices, credit notes, corrections and new exports agree with the mod
   model.export()
 
   var clerks = [Books.open("demo"), Books.open("demo")]
-  for step in 0..150 {
+  for step in 0..170 {
     edit clerk = clerks[rng.below(2)]
     clerk.refresh()
     count = model.invoices.size
     at = rng.below(max(count, 1))
     usual = rng.below(model.orders.size)
-    match rng.below(21) {
+    match rng.below(24) {
       0..=3 => {
         model.change_exports(edit rng, "PZ-{step}")
         model.export()
@@ -630,6 +670,16 @@ test "any invoices, credit notes, corrections and new exports agree with the mod
         edit rng,
         model.invoices.find_last_where(each => each.credits.any(note => note.status == :held))
           else at,
+      )
+      21 if count > 0 => cancel(
+        edit model,
+        edit clerk,
+        model.invoices.find_last_where(each => each.status == :held) else at,
+      )
+      22 | 23 if count > 0 => bring_back(
+        edit model,
+        edit clerk,
+        model.invoices[..=at].find_last_where(each => each.status == :canceled) else at,
       )
       else => save(edit model, edit clerk, edit rng, model.draw_bill(edit rng, usual), count)
     }

@@ -18,6 +18,9 @@ table Keys  | typed: Str {
   rebate    | "\x0f\x12R\r5.1.2027\r1900\r\r1900\r"
   list      | "\x0f"
   delete    | "\x04"
+  cancel    | "\x0f\x04y"
+  uncancel  | "\x0f\x02y"
+  back      | "\x02"
   discard   | "\x18"
   yes       | "y"
   digit     | "9"

@@ -3,7 +3,8 @@
 
 Four clerks then bill the same delivery at the same moment, and one keys a very long invoice.
 A receipt that one of the oldest files has is then moved to a new order, and billed again.
-Last, they all credit that old invoice at once, and every line of the long one is credited.
+They all credit that old invoice at once, and every line of the long one is credited.
+Last, a held copy of the long one is canceled, and they all bring it back at once.
 """
 import codecs
 import fcntl
@@ -23,6 +24,8 @@ LINES = 5
 SUPPLIERS = 20
 SAVE = "\x13"
 CREDIT = "\x12"
+CANCEL = "\x04"
+BRING_BACK = "\x02"
 END_OF_FRAME = "\x1b[?2026l"
 
 
@@ -71,6 +74,23 @@ def move_old_receipt(order):
         rows = file.read().replace(f"\nVIS,{order},1,", "\n,,,,,,\nVIS,NEW,1,")
         file.seek(0)
         file.write(rows)
+
+
+def add_held_copy(file_number, new_id, number):
+    """Saves an invoice again as a new one that's held, which is quicker than keying it."""
+    def read(at):
+        with open(f"office/invoices/{at:07}.json") as file:
+            return json.load(file)
+
+    count, invoice = len(os.listdir("office/invoices")), read(file_number)
+    del invoice["checksum"]
+    invoice["header"]["number"] = number
+    invoice.update(version={"id": new_id, "revision": 1}, status="held",
+                   notes=[{"to": "buyer", "name": "Anna", "text": "Too dear."}])
+    text = json.dumps(invoice)
+    checksum = zlib.crc32(text.encode(), int(read(count)["checksum"], 16))
+    with open(f"office/invoices/{count + 1:07}.json", "w") as file:
+        file.write(f'{{"checksum":"{checksum:08x}",{text[1:]}')
 
 
 class Clerk:
@@ -183,6 +203,20 @@ try:
     clerk.step("save credit", SAVE + "\r", "is saved as")
     clerk.step("search credits", "\x0f\x15credit", "Invoices (2)")
     clerk.step("", "\x15long", "0.00 of 300.00 is left to pay")
+
+    add_held_copy(ORDERS - 98, ORDERS - 96, "COPY")
+    clerk.step("cancel", f"\x0f\x15copy{CANCEL}y", "is canceled")
+    clerk.step("bring back", BRING_BACK + "y", "is back")
+    clerk.step("", CANCEL + "y", "is canceled")
+    for other in clerks:
+        if other is not clerk:
+            other.step("", "\x0f\x15copy", f"#{ORDERS - 96} Canceled")
+        other.step("", BRING_BACK, "Bring back")
+
+    for clerk in clerks:
+        clerk.press("y")
+    answers = [clerk.wait_for("is back", "Another clerk has changed") for clerk in clerks]
+    assert answers.count("is back") == 1, answers
     for clerk in clerks:
         clerk.quit()
 finally:
