@@ -19,8 +19,8 @@ import ./credits { bills, bills_the_same, following, is_credited, with_note }
 import ./freezes { only_usage_counts, takes_nothing_frozen }
 import ./invoice { CreditNote, DocumentId, Invoice, Portion, Version }
 import ./ledger {
-  Ledger, Refusal, is_brought_back, is_credit_recorded, is_recorded, keeps_what_is_final,
-  number_key, ready_total, used_by_invoices,
+  Ledger, Refusal, is_brought_back, is_credit_recorded, is_only_change, is_recorded,
+  keeps_what_is_final, number_key, ready_total, used_by_invoices,
 }
 import ./matching {
   Draft, arrived, freezing_only_tightens, is_tolerated, is_tolerated_with, match_invoice,
@@ -235,6 +235,9 @@ fn Books.cancel_as_read(edit self, version: Version) {
   claim if fails { identical(@ledger, old @ledger) }
   claim if succeeds { io.save_new returned _ }
   claim if succeeds { is_canceled(@ledger, version) }
+  claim if succeeds {
+    @ledger.before_cancel(version.id) == (old @ledger).find(version.id)
+  }
 
   held = @ledger.find(version.id) else fail Problem.refused(:out_of_date)
   @append(Invoice {
@@ -266,6 +269,35 @@ pub fn Books.bring_back(edit self, version: Version) {
 }
 
 fn Books.bring_back_as_read(edit self, version: Version) {
+  // **Rules 11 and 12.** It's held as it was, with its credit notes, and nothing else changes.
+  claim if succeeds {
+    @ledger.find(version.id) is some(saved)
+      and is_brought_back(old @ledger, saved)
+      and is_only_change(old @ledger, @ledger, saved)
+  }
+
+  claim io.save_new.calls.size <= 1
+
+  // Nothing more can be paid because of it.
+  claim every at, saved in @ledger.invoices {
+    if saved.status == :ready or saved.credit_notes.any(note => note.status == :ready) {
+      (old @ledger).find(at + 1) == some(saved)
+    }
+  }
+
+  claim every id: OrderLineId {
+    is_total_unchanged(old @ledger.invoices, @ledger.invoices, id)
+  }
+
+  // **Rule 1.** It never takes what all of the invoices have of a receipt past what arrived.
+  claim every source: Source {
+    used_by_invoices(@ledger.invoices, source)
+      <= max(used_by_invoices(old @ledger.invoices, source), arrived(@catalog, source))
+  }
+
+  claim if fails { identical(@ledger, old @ledger) }
+  claim if succeeds { io.save_new returned _ }
+
   back = @ledger.brought_back(version.id) else fail Problem.refused(:out_of_date)
   if back.version != @ledger.next_version(version) { fail Problem.refused(:out_of_date) }
 
@@ -321,6 +353,7 @@ fn Books.append(edit self, invoice: Invoice) {
   claim identical(@catalog, old @catalog)
   claim if fails { identical(@ledger, old @ledger) }
   claim if succeeds { is_recorded(old @ledger, @ledger, invoice) }
+  claim if succeeds { is_only_change(old @ledger, @ledger, invoice) }
 
   // A file that the ledger refused would keep every clerk from starting.
   if @ledger.objection(invoice) is some(reason) { fail Problem.refused(reason) }

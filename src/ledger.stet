@@ -54,7 +54,9 @@ pub type Ledger {
     @usage.of(Source { order_line: id, receipt: number }) <= 0
       or lists_receipt(@lines_by_receipt, number, id)
   }
-  claim every id, held in @held_versions { held.status == :held and held.version.id == id }
+  claim every id, held in @held_versions {
+    held.status == :held and held.version.id == id and 1 <= id <= @invoices.size
+  }
   claim every method { keeps_what_is_final(old self, self) }
 
 // **Rule 4.** No invoice or credit note is removed, and only one that's held ever changes. All that
@@ -372,19 +374,31 @@ pub spec fn is_recorded(before: Ledger, after: Ledger, invoice: Invoice) -> Bool
     }
 }
 
+// The invoice is added, or takes the place of the one that has its id. If it cancels that, the
+// ledger remembers it. No other invoice changes, and nor does what another would come back as.
+pub spec fn is_only_change(before: Ledger, after: Ledger, invoice: Invoice) -> Bool {
+  id = invoice.version.id
+  id >= 1
+    and after.invoices
+      == if id > before.invoices.size {
+        before.invoices + [invoice]
+      } else {
+        before.invoices.with_item_at(id - 1, invoice)
+      }
+    and (if invoice.status == :canceled and before.find(id) is some(held) {
+      after.before_cancel(id) == some(held)
+    })
+    and every other: Int {
+      other == id or after.before_cancel(other) == before.before_cancel(other)
+    }
+}
+
 // Adds an invoice, replaces one that's held, or brings back one that's canceled.
 pub fn Ledger.record(edit self, take invoice: Invoice) {
   claim fails == ((old self).objection(invoice) is not none)
   claim if fails { identical(self, old self) }
   claim if succeeds { is_recorded(old self, self, invoice) }
-  claim if succeeds {
-    @invoices
-      == if invoice.version.id > (old @invoices).size {
-        old @invoices + [invoice]
-      } else {
-        (old @invoices).with_item_at(invoice.version.id - 1, invoice)
-      }
-  }
+  claim if succeeds { is_only_change(old self, self, invoice) }
 
   if @objection(invoice) is some(reason) { fail reason }
   @put(invoice)
@@ -442,12 +456,7 @@ spec fn is_replaced(before: Ledger, after: Ledger, invoice: Invoice) -> Bool {
 fn Ledger.put(edit self, take invoice: Invoice) {
   proved require may_put(self, invoice)
   claim is_replaced(old self, self, invoice)
-  claim @invoices
-    == if invoice.version.id > (old @invoices).size {
-      old @invoices + [invoice]
-    } else {
-      (old @invoices).with_item_at(invoice.version.id - 1, invoice)
-    }
+  claim is_only_change(old self, self, invoice)
 
   at = invoice.version.id - 1
   if @invoices.get(at) is some(replaced) {

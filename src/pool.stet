@@ -83,6 +83,10 @@ pub fn Pool.free_in(self, line: OrderLine, receipt: Receipt) -> Quantity {
 
 // Whether more is matched than there is, of this receipt or of the line's receipts together.
 pub fn Pool.is_overdrawn(self, line: OrderLine, number: Text) -> Bool {
+  claim result
+    == (@used(Source { order_line: line.id, receipt: none }) > @usable(line)
+      or @used(Source { order_line: line.id, receipt: number }) > received(line, number))
+
   @free(line) < 0
     or line.received_by(number) < @matched(Source { order_line: line.id, receipt: number })
 }

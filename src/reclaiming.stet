@@ -2,13 +2,13 @@
 // meanwhile, and the exports may have changed.
 import ./amounts { Quantity }
 import ./catalog { Catalog }
-import ./freezes { is_frozen, takes_nothing_frozen, usable }
+import ./freezes { takes_nothing_frozen }
 import ./invoice { Allocation, Line, Match }
 import ./ledger { Ledger }
 import ./matching { arrived, has_same_packs, has_same_units }
 import ./orders { OrderLine, OrderLineId }
 import ./pool { Pool, received }
-import ./tallies { Source, Usage, used_by_all }
+import ./tallies { Source, Usage, drawn_by, used_by_all }
 
 pub type Obstacle =
   // Another invoice has some of it, or the export now lists less.
@@ -37,21 +37,48 @@ pub fn find_obstacle(catalog: Catalog, ledger: Ledger, lines: [Line]) -> Obstacl
   var own = Usage.new(), left = Pool.new(catalog, ledger, none)
   own.add_all(lines)
   left.set_aside(lines)
-  for line in lines {
+  for at, line in lines {
+    invariant every source: Source {
+      used_by_all(lines[..at], source) == 0 or has_room(catalog, left, source)
+    }
+
     matched = line.matched else continue
-    id = matched.order_line
-    if not has_comparable_units(catalog, ledger, line, matched) { return :units_changed(id) }
-    for part in matched.allocations {
-      ordered = catalog.order_lines.get(id) else return :not_free(id, part.receipt)
-      if left.freezes.has(ordered, part.receipt) { return :frozen(id, part.receipt) }
-      had = own.of(Source { order_line: id, receipt: part.receipt })
-      if left.is_overdrawn(ordered, part.receipt) or not has_enough_packs(ordered, part, had) {
-        return :not_free(id, part.receipt)
-      }
+    if not has_comparable_units(catalog, ledger, line, matched) {
+      return :units_changed(matched.order_line)
+    }
+
+    if obstacle_in_receipts(catalog, left, own, matched) is some(obstacle) { return obstacle }
+  }
+
+  none
+}
+
+// `own` is all that the invoice had, and `left` is what would be left once it has that again.
+fn obstacle_in_receipts(catalog: Catalog, left: Pool, own: Usage, matched: Match) -> Obstacle? {
+  claim if result is none {
+    every receipt: Text? {
+      drawn_by(matched.allocations, receipt) == 0
+        or has_room(catalog, left, Source { order_line: matched.order_line, receipt })
+    }
+  }
+
+  id = matched.order_line
+  for part in matched.allocations {
+    ordered = catalog.order_lines.get(id) else return :not_free(id, part.receipt)
+    if left.freezes.has(ordered, part.receipt) { return :frozen(id, part.receipt) }
+    had = own.of(Source { order_line: id, receipt: part.receipt })
+    if left.is_overdrawn(ordered, part.receipt) or not has_enough_packs(ordered, part, had) {
+      return :not_free(id, part.receipt)
     }
   }
 
   none
+}
+
+spec fn has_room(catalog: Catalog, left: Pool, source: Source) -> Bool {
+  catalog.order_lines.get(source.order_line) is some(ordered)
+    and left.used(source) <= received(ordered, source.receipt)
+    and if source.receipt is some(number) { not left.is_frozen(ordered, number) }
 }
 
 // Whether the line's quantities can be added to the other invoices', and its receipts compared with
