@@ -63,6 +63,6 @@
 ### Bringing an invoice back
 - It isn't matched or judged again, so its notes are those that it had, whatever has happened to prices and tolerances. A credit note that was canceled by itself never comes back.
 - It stays canceled while another invoice or credit note has its number, or that of a credit note that would come back with it.
-- It stays canceled unless today's export has all that it had of each receipt, free and not frozen. The order line's receipts together have to have room for it too, as for a new invoice.
+- It stays canceled unless today's export has all that it had of each receipt, free and not frozen, even when counted in the receipt's own packs. The order line's receipts together have to have room for it too, as for a new invoice.
 - It stays canceled if another held or ready invoice has one of its order lines in another base unit. If it had receipts on an order line that another has too, the base unit and the packs of both have to be the export's. Alone on an order line, it fixes its old units again.
 - These are checked after the clerk's yes. Nothing is saved if another clerk has brought it back since the question, even if it has been canceled again.

@@ -24,6 +24,7 @@ To start again, delete demo/invoices.
 | Ctrl-O | List and search the saved invoices and credit notes, with their notes. A supplier is found by its code, or by its name in the latest export. `credit` finds the credit notes, and an invoice's number finds its own. Enter reopens a held one, and matches it again |
 | Ctrl-R | In the list, start a credit note for a held or ready invoice |
 | Ctrl-D | Delete the line, or in the list, cancel a held invoice or credit note |
+| Ctrl-B | In the list, bring back a canceled invoice |
 | Ctrl-X, Ctrl-Q | Discard what's keyed, or quit |
 
 A comma or a point in a keyed number is a decimal mark, so a quantity of 1.000 is one, and an amount of 1.000 is refused. Amounts are below 10 billion, and quantities below a billion.
@@ -60,6 +61,16 @@ A held credit note can be reopened or canceled, and a ready one is final.
 
 **The warehouse must still take returned goods off the receipt.** A credit only frees them, so until then they can be matched again.
 
+### An invoice that was canceled by mistake
+Ctrl-B on its row in the list, and then Y, brings it back. Any clerk can do that, at any time. It's held under the same #, with the header, lines, receipts, notes and remark that it had just before, and isn't matched again until it's saved again. The credit notes that were canceled along with it come back held too. One that was canceled by itself stays canceled.
+
+Canceling freed its numbers and receipts, so it can't always come back. Nothing is saved, and the clerk is told why, if:
+- another invoice or credit note now has its number, or that of a credit note that would come back
+- what it had of a receipt is matched to another invoice, is frozen, or is no longer in the export, as when the order has been closed
+- the base unit or a pack has changed on an order line that another invoice uses
+
+If what's in the way is a held invoice, correct or cancel that and try again. If its receipts have gone for good, key the invoice again.
+
 ### A receipt that's moved
 An order line is *short* while it's in orders.csv, and its receipts add up to less than its held and ready invoices are matched to. It has then *lost* each receipt that those invoices have more of than the export lists on it. A lost receipt is *frozen* on every other order line with the same company, supplier and item code. There, what isn't matched already can't be matched, isn't shown as free, and doesn't count as arrived for a tolerance. If that holds an invoice, its note to the warehouse names the receipt and the line that lost it.
 
@@ -78,6 +89,8 @@ Each save adds a numbered JSON file to invoices/. The last file with an invoice'
 
 So whatever pays the invoices has to read both. A build from before credit notes can't use a folder once it has one.
 
+A `canceled` status isn't final, since a later file may bring the invoice back. A build from before Ctrl-B can't use the folder after that, so upgrade all of the clerks together.
+
 Keep backups of invoices/. If the newest files are lost, a program that starts afterward can't tell, and their receipts and numbers are free again. If an earlier file is lost or damaged, a program that's running goes on saving, and the damage only shows at the next start.
 
 ## What's proved
@@ -86,7 +99,7 @@ These are about the orders, receipts and invoices that the program has read, and
 - A save never takes anything from a frozen receipt, and what's left of one doesn't count as arrived when an invoice is judged.
 - An invoice is ready just when all of its lines are matched or wholly credited, and each running total is within the tolerances. Otherwise it's held.
 - An invoice is never ready if the running total would bill more than has arrived, plus the tolerance, whatever has happened to the earlier invoices' receipts.
-- There's no way to save around those rules. One function writes every invoice. Its callers have to prove that the invoice fits the receipts, takes nothing frozen and, if it's ready, is within the tolerances, unless it's canceled or stays held with the same matches. One other writes a ready invoice's credit notes, and its callers have to prove that a ready one makes no running total worse.
+- There's no way to save around those rules. One function writes every invoice. Its callers have to prove that the invoice fits the receipts, takes nothing frozen and, if it's ready, is within the tolerances, unless it's being canceled or stays held with the same matches. One other writes a ready invoice's credit notes, and its callers have to prove that a ready one makes no running total worse.
 - A save only succeeds after a file is written, and an invoice is saved with the lines and notes that were reviewed. A cancel frees just that invoice's receipts, and changes no running total. That the file reads back as that invoice is only tested.
 - A line is only matched to that company's order from that supplier. It's converted by that order line's packs, and valued at its price.
 - A line is always matched if it has such an order line, in a unit that converts and within the size limits, unless it's wholly credited, or its base unit or a pack has changed under what another held or ready invoice still has. Then it's never matched. Telling that a pack has changed is only tested. A line only lacks receipts if none are left, once what's frozen is taken away.
@@ -95,7 +108,8 @@ These are about the orders, receipts and invoices that the program has read, and
 - No line's held and ready credits add up to more than its quantity or its amount, and a credit note is ready only if its invoice is. That holds after every file, since one that would break it is refused, both before it's written and when it's read. That fair credits are accepted is only tested.
 - A held invoice is matched net of its credit notes, which get its status and its notes. Credits never take the price difference that a line counts with below zero, or further below.
 - A ready invoice's credit note is held just when it would take a difference beyond a tolerance, or further beyond. It never takes a receipt, and until it's ready it frees none and changes no running total. Canceling a credit note changes neither.
-- Only a held invoice or credit note ever changes, except that a ready invoice can be credited. The program adds files, and never overwrites or removes one.
+- An invoice that's brought back is held, with just what it and its credit notes had before it was canceled, and is saved with them in one file. That makes nothing ready, and changes no other invoice or running total. The rules above for receipts and numbers hold for it too. That it does come back when nothing is in the way, and the check of its units, are only tested.
+- Only a held invoice or credit note ever changes, except that a ready invoice can be credited, and a canceled one can come back with the credit notes that were canceled along with it. The program adds files, and never overwrites or removes one.
 
 ## What's checked as it runs
 These checks are tested, and not proved.
@@ -109,10 +123,10 @@ These checks are tested, and not proved.
 - That empty rows in an export change nothing that's read, or the line that a message gives.
 - In an invoice number, accents, full-width characters and the case of letters beyond A to Z.
 - That a change to an order line's packs frees nothing that's matched. A file that doesn't record its receipts' packs is only covered for the pack that it was billed in.
-- Saving, crediting, correcting and canceling as a whole, against a plain model. It has two clerks, two companies, fractional quantities, repeated numbers, moved receipts, and changing receipts, orders and tolerances.
+- Saving, crediting, correcting, canceling and bringing back as a whole, against a plain model. It has two clerks, two companies, fractional quantities, repeated numbers, moved receipts, and changing receipts, orders and tolerances.
 - That one correction, which moves any deliveries between two order lines, never gets more paid than arrived. A second one can, as above.
-- That clerks see each other's saves and none is lost, and that an invoice and its credit notes become ready in one step, in a simulation with crashes, disk faults and power cuts. This needs a disk that can create a file only if its name is free, which some network shares can't.
+- That clerks see each other's saves and none is lost, and that an invoice and its credit notes become ready in one step, and come back in one, in a simulation with crashes, disk faults and power cuts. This needs a disk that can create a file only if its name is free, which some network shares can't.
 - Size, with four clerks, 20,000 invoices and 100,000 order lines. The program then starts in about a second, and takes about 280 MB.
 
 ## The code
-In src/, catalog and orders hold the exports. tolerance, freezes, pool and matching decide on an invoice, credits, returns and crediting decide on a credit note, proposals ranks the order lines, ledger, books and credit_books keep what's saved, and checksum and audit check it as it's read. app and the forms have the interface's state, and the views draw it. NOTES.md has the open questions and the finer rules.
+In src/, catalog and orders hold the exports. tolerance, freezes, pool and matching decide on an invoice, credits, returns and crediting decide on a credit note, reclaiming decides whether a canceled invoice can have its matches again, proposals ranks the order lines, ledger, books and credit_books keep what's saved, and checksum and audit check it as it's read. app and the forms have the interface's state, and the views draw it. NOTES.md has the open questions and the finer rules.
