@@ -76,7 +76,7 @@ An order line is *short* while it's in orders.csv, and its receipts add up to le
 
 The freeze ends once that line is no longer short, or no longer lacks the receipt. Saved invoices keep their matches, and a reopened one gives its own back first, so they freeze nothing. Nor does what a credit has given back.
 
-A moved receipt isn't caught if its number changed too, or if its old order line has left the export.
+A moved receipt isn't caught if its number changed too, if its old order line has left the export, or if its new order line has another company, supplier or item code.
 
 A second move can also get goods paid twice. Say that A and B, of 200 each, arrive on 4501/1, and A is invoiced. A moves to 4517/1, where it can be invoiced again, since B covers 4501/1. If B then moves too, 4501/1 is short but has only lost A, so B can be invoiced as well. That's 600 paid for 400.
 
@@ -94,22 +94,45 @@ A `canceled` status isn't final, since a later file may bring the invoice back. 
 Keep backups of invoices/. If the newest files are lost, a program that starts afterward can't tell, and their receipts and numbers are free again. If an earlier file is lost or damaged, a program that's running goes on saving, and the damage only shows at the next start.
 
 ## What's proved
-These are about the orders, receipts and invoices that the program has read, and about calls that don't crash. They take the exports' word for which order line a receipt belongs to.
-- A save never matches more of a receipt than arrived, counting every held and ready invoice, less what credits have given back. The same goes for an order line's receipts together.
-- A save never takes anything from a frozen receipt, and what's left of one doesn't count as arrived when an invoice is judged.
-- An invoice is ready just when all of its lines are matched or wholly credited, and each running total is within the tolerances. Otherwise it's held.
-- An invoice is never ready if the running total would bill more than has arrived, plus the tolerance, whatever has happened to the earlier invoices' receipts.
-- There's no way to save around those rules. One function writes every invoice. Its callers have to prove that the invoice fits the receipts, takes nothing frozen and, if it's ready, is within the tolerances, unless it's being canceled or stays held with the same matches. One other writes a ready invoice's credit notes, and its callers have to prove that a ready one makes no running total worse.
-- A save only succeeds after a file is written, and an invoice is saved with the lines and notes that were reviewed. A cancel frees just that invoice's receipts, and changes no running total. That the file reads back as that invoice is only tested.
-- A line is only matched to that company's order from that supplier. It's converted by that order line's packs, and valued at its price.
-- A line is always matched if it has such an order line, in a unit that converts and within the size limits, unless it's wholly credited, or its base unit or a pack has changed under what another held or ready invoice still has. Then it's never matched. Telling that a pack has changed is only tested. A line only lacks receipts if none are left, once what's frozen is taken away.
-- For an invoice, a warehouse gets a note just when receipts are missing beyond the tolerance, and a buyer just when anything else is wrong. Which order lines and frozen receipts the notes are about, and their wording, are only tested.
-- Two invoices or credit notes from a supplier never have numbers that differ only in separators or in the case of A to Z, unless one is canceled. A number whose other characters are all ASCII is compared by exactly those. That the separators are Unicode's spaces, punctuation and control characters is tested, on each of them.
-- No line's held and ready credits add up to more than its quantity or its amount, and a credit note is ready only if its invoice is. That holds after every file, since one that would break it is refused, both before it's written and when it's read. That fair credits are accepted is only tested.
-- A held invoice is matched net of its credit notes, which get its status and its notes. Credits never take the price difference that a line counts with below zero, or further below.
-- A ready invoice's credit note is held just when it would take a difference beyond a tolerance, or further beyond. It never takes a receipt, and until it's ready it frees none and changes no running total. Canceling a credit note changes neither.
-- An invoice that's brought back is held, with just what it and its credit notes had before it was canceled, and is saved with them in one file. That makes nothing ready, and changes no other invoice or running total. The rules above for receipts and numbers hold for it too. That it does come back when nothing is in the way, and the check of its units, are only tested.
-- Only a held invoice or credit note ever changes, except that a ready invoice can be credited, and a canceled one can come back with the credit notes that were canceled along with it. The program adds files, and never overwrites or removes one.
+These rules are about what the program has read, and hold unless it crashes. Reading the exports, the keys and the saved files is only tested, and so is seeing other clerks' saves. The rules take the exports' word for which order line a receipt belongs to, so they don't stop a moved receipt from being paid twice where it isn't frozen (see above).
+
+**Receipts**
+- A save never matches more of a receipt than has arrived, counting all held and ready invoices, less what credits have given back. The same goes for an order line's receipts together.
+- A save never takes anything from a frozen receipt, and what's left of one doesn't count as arrived.
+- Canceling an invoice frees just its own receipts, and changes no running total.
+
+**Matching an invoice**
+
+These hold at the moment when it's matched. A later export doesn't change a saved invoice, so a ready one stays ready even if its receipts are withdrawn.
+- It's ready if every line is matched or wholly credited, and every running total is within the tolerances. Otherwise it's held.
+- It's never ready if a running total would bill more than has arrived, plus the tolerance, whatever has happened to the earlier invoices' receipts.
+- A line is only matched to an order that the invoice's company placed with its supplier. It's converted by that order line's packs, and valued at its price.
+- A line is always matched to the order line that was chosen for it, if that's on such an order, its unit converts, and it's within the size limits. There are two exceptions. A wholly credited line is never matched. Nor is one whose order line has had its base unit or a pack changed, while another held or ready invoice relies on the old one. Noticing that a pack has changed is only tested.
+- A line only lacks receipts if its order line has none left that are free and not frozen.
+- There's a note to the warehouse if, and only if, receipts are missing beyond the tolerance. There's a note to the buyer if, and only if, anything else is wrong. What the notes say is only tested.
+
+**Numbers**
+- Two invoices or credit notes from a supplier never have numbers that differ only in separators, or in the case of A to Z, unless one is canceled. That the separators are all of Unicode's spaces, punctuation and control characters is only tested.
+- Numbers that are plain ASCII are only taken for repeats if they have the same letters and digits, in the same order.
+
+**Credit notes**
+- A line's held and ready credits never add up to more than its quantity or its amount, and a credit note is ready only if its invoice is. Every file is checked for this, before it's written and when it's read. That a fair credit is accepted is only tested.
+- A held invoice is matched net of its credit notes, and they get its status and its notes.
+- A rebate is left out of the running total, so it makes no room for a dearer invoice.
+- A ready invoice's credit note is held if it would take a running total beyond a tolerance, or further beyond. Otherwise it's ready. If the order line has left the export, only the price is judged.
+- Such a credit note never takes a receipt. Until it's ready, it frees none and changes no running total. That it then takes the right figures off the running total, and gives back the right receipts and no more, is only tested. The rules above for receipts and running totals rely on that.
+- Canceling a credit note frees no receipt, and changes no running total.
+
+**Bringing an invoice back**
+- It comes back held, with just what it and its credit notes had before it was canceled, all in one file.
+- That makes nothing ready, and changes no other invoice or running total. The rules above for receipts and numbers hold for it too.
+- That it does come back when nothing is in the way is only tested. So is allowing for a base unit or a pack that has changed meanwhile.
+
+**Saving**
+- A save only succeeds after its file is written, and an invoice is saved with the lines and notes that the clerk reviewed.
+- No way of saving gets around the rules for receipts and tolerances.
+- Only what's held ever changes, with two exceptions: a ready invoice can be credited, and a canceled one can come back, with the credit notes that were canceled along with it.
+- The program only adds files, and never asks to overwrite or remove one. That needs a disk that can create a file only if its name is free. Some network shares can't, and there one clerk's save could replace another's.
 
 ## What's checked as it runs
 These checks are tested, and not proved.
@@ -119,13 +142,13 @@ These checks are tested, and not proved.
 
 ## What's only tested
 - Reading the exports and what's keyed, ranking the proposals, the choice among free receipts, the search, and the screens.
-- That a credit note is saved as it was keyed and reviewed, how much it takes off a ready invoice's line, which receipts it gives back, who gets its notes, the rebate that it shows, and what's left to pay.
+- That a credit note is saved as it was keyed and reviewed, who gets its notes, the rebate that it shows, and what's left to pay.
 - That empty rows in an export change nothing that's read, or the line that a message gives.
 - In an invoice number, accents, full-width characters and the case of letters beyond A to Z.
 - That a change to an order line's packs frees nothing that's matched. A file that doesn't record its receipts' packs is only covered for the pack that it was billed in.
 - Saving, crediting, correcting, canceling and bringing back as a whole, against a plain model. It has two clerks, two companies, fractional quantities, repeated numbers, moved receipts, and changing receipts, orders and tolerances.
-- That one correction, which moves any deliveries between two order lines, never gets more paid than arrived. A second one can, as above.
-- That clerks see each other's saves and none is lost, and that an invoice and its credit notes become ready in one step, and come back in one, in a simulation with crashes, disk faults and power cuts. This needs a disk that can create a file only if its name is free, which some network shares can't.
+- That one correction, which moves any deliveries between two order lines with the same company, supplier and item code, never gets more paid than arrived. A second one can, as above.
+- That clerks see each other's saves and none is lost, and that an invoice and its credit notes become ready in one step, and come back in one, in a simulation with crashes, disk faults and power cuts.
 - Size, with four clerks, 20,000 invoices and 100,000 order lines. The program then starts in about a second, and takes about 280 MB.
 
 ## The code
