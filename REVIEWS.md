@@ -34,3 +34,57 @@ I saw each of these. They follow the written rules, but could hurt.
 6. **Leading zeros make a new number,** so FV/012/2027 is accepted after FV/12/2027. So is 12/2027.
 
 The limits that README.md already gave are as it says. Goods are paid twice after a second move, a move with a new receipt number, or a renumbered order line. Returned goods can be billed again until the warehouse takes them off. Losing the newest file goes unnoticed, and damage to an earlier one only shows at the next start.
+
+## 2027-01-07, of e1c31ce
+I read all of the program again, and ran the build where the first review hadn't. I tried:
+- a changed base unit or pack, together with a freeze
+- 200 random folders that five earlier builds had saved in (3,215 files in the end). All opened, and all 112 invoices that came back were as they had been.
+- keys in dialogs, typing ahead, pasted control characters, windows from 0 by 0 to 1000 by 300, signals, and a closed terminal
+- 150 kills at the moment of saving. No confirmed save was lost, and the folder always opened.
+- about 25 more forms of export: tabs, stray quotes, separators in names, and empty rows among those
+- 199,000 invoices with 50,000 suppliers, which starts in 3 s, and receipt numbers that many order lines share
+
+I found four bugs. The first pays twice. The examples start from a fresh demo. The first review's two are still open, since the code hasn't changed. I didn't try clerks who are different users of the system, or a network share.
+
+### Bug 1. A moved receipt is paid twice if its old order line's units have changed too
+**Input.** Save M1 from MLY to VIS, for order 4522: `flour`, `2`, –, `3700`. It's ready, with all 2,000 KG of PZ-117. Then change the exports:
+- Add order line 4523/1, as a copy of 4522/1.
+- Count 4522/1 in grams: the base unit `G`, and the packs `KG=1000 BAG=25000 T=1000000`.
+- Move PZ-117 to 4523/1.
+
+Save M2, with the same line, for order 4523.
+
+**Right answer.** M2 is held, and PZ-117 is frozen, as it is without the change to grams. 4522/1 is short, since it has 1,487.5 KG and its invoice is matched to 2,000 KG. This is a single move, with the same company, supplier, item code and receipt number, so it's none of the exceptions in README.md. It breaks rules 1 and 7.
+
+**What it did.** M2 was ready, with all of PZ-117 again and no note. That's 4,000 KG paid for the 3,487.5 that arrived.
+
+A larger pack does the same. Write PZ-108 as `30,CTN`, and save 40 CTN on 4501/1 for 2400.00, which takes PZ-101. Change 4501/1 to `CTN=10`, and move PZ-101 to 4517/1. Then 40 CTN there for 2500.00 is ready, from PZ-101 again. With `CTN=5` it takes PZ-121. README.md says that a change to the packs frees nothing that's matched.
+
+### Bug 2. A larger base unit freezes a receipt that never moved
+**Input.** Rename PZ-121 to PZ-101, so that one delivery brought paper for both 4501/1 and 4517/1. Save 40 CTN on 4501/1 for 2400.00: ready. Count 4501/1 in cartons: the base unit `CTN`, the packs `PAL=40`, and PZ-108 as `30,CTN`. Save 40 CTN on 4517/1 for 2500.00.
+
+**Right answer.** It's ready, as it is without the change. Nothing about 4517/1 has changed. 4501/1 has 70 cartons and is invoiced for 40, so it isn't short, and rule 7 says that the receipt is then never frozen.
+
+**What it did.** It was held, and told the warehouse that "Receipt PZ-101 is frozen, since order 4501/1 was invoiced for it and has lost it", though 4501/1 still lists all of it. The proposals showed "-130 CTN" free on 4501/1, where 30 are.
+
+### Bug 3. Keying takes minutes if deliveries are numbered within each order
+**Input.** 5,000 orders of 20 lines, shared among 20 suppliers, with an item code for each line. Each order came in one delivery, whose receipt is `1`, as from a warehouse that numbers each order's deliveries 1, 2, 3. All but the last order have a ready invoice. Key that order's 20 lines, each like `I5000-7x`, `100`, –, `1200`.
+
+**Right answer.** The form keeps up with the clerk. This is within the size in README.md, and nothing asks for receipt numbers to differ between orders.
+
+**What it did.** It was ready, but the program alone took 4 minutes 24 seconds over the keys, and 24 s for line 20, which is over a second a key. With a receipt number for each order, the same invoice took 0.9 s. Numbers that start again each month are quick enough.
+
+### Bug 4. A clerk who cancels a credit note to correct its invoice gets two false messages
+**Input.** Save A1, as in the first review, and a credit note for 40.00. Reopen A1, and change its quantity to 39. That's refused, since "It has credit notes". Press Esc and Ctrl-O, cancel the credit note, go back with Esc, and change the quantity again. Then press Esc and Ctrl-S.
+
+**Right answer.** The invoice can now be changed, or else the clerk is told to reopen it. Its only credit note is canceled, and there's no other clerk.
+
+**What it did.** It still said "It has credit notes", and then "Another clerk has changed this invoice since you opened it". Nothing saved is lost, but the clerk has to guess that the form must be discarded.
+
+### For the owner to decide
+I saw each of these. They follow the written rules, but could hurt.
+1. **A held credit note leaves the whole invoice ready to pay.** On 4501/1, save 50 CTN for 3000.00, and 20 CTN for 1250.00: both ready. The supplier credits all of the first. That's held, since the other's +50.00 is then beyond the allowance, and "3 000.00 of 3 000.00 is left to pay". So 3,000.00 that the supplier doesn't want can be paid, over a difference of 26.00.
+2. **The warehouse is asked for goods that it has booked.** Save 720 PCS of tape on 4501/2 for 4000.00: held. A fair invoice for 360 PCS is then held, with "no receipt for 360 PCS". The note doesn't say that another invoice has the receipts, so the warehouse may book them again.
+3. **Any freight holds an invoice,** even 1.00 on 2,400.00. No tolerance covers a line with no order line, so the buyer has to add one, and the warehouse a receipt.
+4. **A failed export can be taken for an empty one.** A receipts.csv that only says `ERROR: export failed` is accepted, and a good invoice is saved as held, with a note to the warehouse.
+5. **A stray file with a number for its name, such as invoices/2027.json, stops the program from starting.** The message says that 0000001.json is missing, and doesn't name the stray one.
