@@ -7,8 +7,9 @@ import ./ledger { Ledger }
 import ./matching { Draft, match_invoice }
 import ./orders { OrderLineId }
 import ./books { Books }
-import ./clerk { Clerk, delete, down, erase, escape, list, page_up, save }
+import ./clerk { Clerk, delete, down, erase, escape, free, list, page_up, save }
 import ./invoice { Invoice, KeyedLine, Status }
+import ./office { change_export }
 import ./samples { demo_disk, demo_exports, header, keyed_paper, paper }
 
 with Fs, Disk, FileInfo, FileControl = demo_disk()
@@ -221,4 +222,67 @@ test "however deliveries are shared out again between two orders, no more is pai
   }
 
   expect paid <= 40
+}
+
+// The owner's cases for a line whose units have changed.
+
+fn Clerk.bill_flour(edit self, number: Str, order: Str, tonnes: Str, amount: Str) {
+  _ = @press("{erase}vis\rmly\r{number}\r5.1.2027\r{order}\r{amount}\r")
+  expect @press("flour\r{tonnes}\r\r{amount}\r{save}\r").contains("is saved as")
+}
+
+// M1 has all of PZ-117 on 4522/1, which is then counted in grams. 4523/1 is as that line was.
+fn after_grams() -> Clerk {
+  var clerk = Clerk.new()
+  clerk.bill_flour("M1", "4522", "2", "3700")
+  expect outcome("M1") == (:ready, [("PZ-117", 2000)])
+  change_export("orders", "KG,BAG=25 T=1000", "G,KG=1000 BAG=25000 T=1000000")
+  io.append_lines(
+    "demo/orders.csv",
+    "VIS,4523,1,MLY,FLOUR-550,Wheat flour type 550,4,T,1850.00,KG,BAG=25 T=1000,Piotr,Skawina\n",
+  )
+  clerk
+}
+
+test "a moved receipt is frozen even if its old line is now counted in grams" {
+  var clerk = after_grams()
+  change_receipts("4522,1,PZ-117", "4523,1,PZ-117")
+  clerk.bill_flour("M2", "4523", "2", "3700")
+  expect outcome("M2") == (:held, [])
+  expect saved("M2").notes is [note]
+    and note.to == :warehouse
+    and note.text.contains("PZ-117 is frozen, since order 4522/1")
+}
+
+test "so is part of one, just if that leaves the line short" {
+  var clerk = after_grams()
+  bags = each(20, 21)
+  change_receipts("80,BAG", "{bags},BAG")
+  add_receipt("VIS,4523,1,PZ-117,2026-12-22,{80 - bags},BAG")
+  clerk.bill_flour("M2", "4523", "1", "1850")
+  expect outcome("M2") == if bags == 20 { (:held, []) } else { (:ready, [("PZ-117", 1000)]) }
+}
+
+test "a larger carton doesn't hide that the line is short" {
+  var clerk = Clerk.new()
+  change_receipts("150,PCS", "30,CTN")
+  clerk.bill_a1()
+  change_export("orders", "60.00,PCS,CTN=5", "60.00,PCS,CTN=10")
+  move_pz_101()
+  clerk.bill_a2()
+  expect outcome("A1") == (:ready, [("PZ-101", 200)])
+  expect outcome("A2") == (:ready, [("PZ-121", 200)])
+}
+
+test "a larger base unit freezes nothing that's still listed, though its own line is held" {
+  var clerk = Clerk.new()
+  change_receipts("PZ-121", "PZ-101")
+  clerk.bill_a1()
+  change_export("orders", "60.00,PCS,CTN=5 PAL=200", "60.00,CTN,PAL=40")
+  change_receipts("150,PCS", "30,CTN")
+  clerk.bill_a2()
+  expect outcome("A2") == (:ready, [("PZ-101", 200)]) and free() == "30 CTN"
+
+  _ = clerk.start_for("A3", "4501", "60")
+  expect clerk.press("paper\r1\r\r60\r{save}\r").contains("#3: Held")
 }
