@@ -1,7 +1,8 @@
 # Notes
 
 ## Open questions about the spec
-- **Should an invoice come back without its receipts, if it can't have them again?** Here it stays canceled, and the clerk is told why and has to key it again. The ticket wants it back as it was, but rules 1, 3 and 7 come first. That includes a receipt that the export has lowered or no longer lists, as when its order is closed, since those goods may have been invoiced under another number or order line. Otherwise it could be matched again as it comes back, and be held with other receipts and notes.
+- **If a pack's size changes under the same name, did the old deliveries come in the new size?** The exports don't say. Here the warehouse's count stands: 40 cartons that were invoiced are all there while their receipt says 40 cartons, and half are lost if it says 20. So a receipt that's rewritten from 40 cartons of 5 to 20 of 10 counts as half lost, and one that goes from 40 of 10 to 40 of 5 doesn't. A new name for the new carton, or writing the old receipts in the base unit, avoids the doubt.
+- **Should Ctrl-B, and the tolerances for a ready invoice's credit note, go by the goods too?** They still compare saved quantities with today's as plain numbers. So after a larger base unit or a smaller pack, an invoice may stay canceled though its receipts are free, with a reason that's false (the first review's bug 1). And after any change of units, a credit note's quantities are judged against the wrong figures for what arrived and was ordered. Neither matches a unit twice.
 
 ## Rules that must always hold
 1. A unit that we received is matched to only one invoice. What a credit has given back is no longer matched.
@@ -16,6 +17,8 @@
 10. A credit note is ready only if its invoice is, even after a crash.
 11. Bringing an invoice back never makes anything ready, and changes no other invoice.
 12. An invoice and the credit notes that were canceled along with it come back together or not at all, even after a crash.
+13. Counting the same goods in other units never gets a received unit paid twice.
+14. A receipt that its order line still lists in full is never frozen on that line's account.
 
 ## Other rules
 - One bad row in an export stops the program from starting or saving, with the file and the line. The exception is a receipt whose order line isn't listed, which is left out.
@@ -29,6 +32,8 @@
 - A line takes a receipt that has exactly its quantity left, if there's one, and otherwise the oldest receipts. The clerk chooses the order line, but not the receipts.
 - If the warehouse lowers or renumbers a receipt that's already matched, saved invoices keep their matches. Others can only take what the order line's receipts add up to beyond those.
 - Whether a receipt is frozen is worked out from today's exports and all of the saved invoices, however old. Item codes are compared whatever their case.
+- After a change of units, what's invoiced of a receipt is converted by the pack that it was counted in when it was last matched. If that pack has gone, or the receipt is now written in another unit, it's converted by the old base unit, or else by any pack that the order line's invoices were billed or counted in. A file that doesn't say what a receipt was counted in is taken to mean the pack that it was billed in.
+- If a pack's size has changed, the line is short unless it has enough at both the old size and the new. A receipt that lacks less than a thousandth of the new base unit is listed in full.
 - What's left of a frozen receipt is treated as if it weren't in the export, so it doesn't make up for a receipt that its new order line has had lowered or renumbered. It does count in telling whether that line is short itself.
 - A note to the warehouse names the frozen receipts that the export lists on its order line.
 - The running total is compared with the receipts as they are today. What the warehouse has withdrawn is missing, even if a ready invoice was matched to it. What a ready invoice lacked stops being missing when it arrives, as long as no other invoice takes it.
@@ -56,13 +61,13 @@
 - A credit on a ready invoice is converted and valued as the line was. It's held if it takes a difference beyond the tolerance, or further beyond, and then it counts for nothing but the line's limit. It stays held until a clerk saves it again.
 - How far a difference is beyond the tolerance is its size, less the allowance. So a return that shrinks the allowance can take it further beyond.
 - If the order line has left the export, only the price is judged, and the note goes to the buyer who'd hear of a line with no order line. If the company has left too, a ready invoice can't be credited.
-- A ready credit gives back what had no receipt, then what the export no longer lists, and then the line's receipts. Within each, the last that was matched goes first. What the export no longer lists is what all of the invoices have of a receipt, beyond what's listed on that order line.
+- A ready credit gives back what had no receipt, then what the export no longer lists, and then the line's receipts. Within each, the last that was matched goes first. What the export no longer lists is what all of the invoices have of a receipt, beyond what's listed on that order line, whatever that's now counted in.
 - What's given back freezes nothing and fixes no pack. A line whose whole quantity is credited doesn't fix the base unit.
 - A credit note isn't saved if another clerk has meanwhile canceled its invoice and not brought it back, changed what that bills, or changed the credit note itself.
 
 ### Bringing an invoice back
 - It isn't matched or judged again, so its notes are those that it had, whatever has happened to prices and tolerances. A credit note that was canceled by itself never comes back.
 - It stays canceled while another invoice or credit note has its number, or that of a credit note that would come back with it.
-- It stays canceled unless today's export has all that it had of each receipt, free and not frozen, even when counted in the receipt's own packs. The order line's receipts together have to have room for it too, as for a new invoice.
+- It only comes back with its receipts. It stays canceled unless today's export has all that it had of each receipt, free and not frozen, even when counted in the receipt's own packs. The order line's receipts together have to have room for it too, as for a new invoice.
 - It stays canceled if another held or ready invoice has one of its order lines in another base unit. If it had receipts on an order line that another has too, the base unit and the packs of both have to be the export's. Alone on an order line, it fixes its old units again.
 - These are checked after the clerk's yes. Nothing is saved if another clerk has brought it back since the question, even if it has been canceled again.

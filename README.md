@@ -74,6 +74,10 @@ If what's in the way is a held invoice, correct or cancel that and try again. If
 ### A receipt that's moved
 An order line is *short* while it's in orders.csv, and its receipts add up to less than its held and ready invoices are matched to. It has then *lost* each receipt that those invoices have more of than the export lists on it. A lost receipt is *frozen* on every other order line with the same company, supplier and item code. There, what isn't matched already can't be matched, isn't shown as free, and doesn't count as arrived for a tolerance. If that holds an invoice, its note to the warehouse names the receipt and the line that lost it.
 
+Both go by the goods, so it makes no difference if the line has since been given another base unit or pack. What's shown as free on it is in its new units, though an invoice for that line itself is held.
+
+**The old and new units can't always be compared.** That takes a unit that the line still has, and that was its base unit, or that its invoices were billed or counted in. If there's none, the line counts as short, shows nothing as free, and has lost only the receipts that the export no longer lists on it. So if just part of a receipt moves from such a line, that part can be paid twice.
+
 The freeze ends once that line is no longer short, or no longer lacks the receipt. Saved invoices keep their matches, and a reopened one gives its own back first, so they freeze nothing. Nor does what a credit has given back.
 
 A moved receipt isn't caught if its number changed too, if its old order line has left the export, or if its new order line has another company, supplier or item code.
@@ -152,4 +156,4 @@ These checks are tested, and not proved.
 - Size, with four clerks, 20,000 invoices and 100,000 order lines. The program then starts in about a second, and takes about 280 MB.
 
 ## The code
-In src/, catalog and orders hold the exports. tolerance, freezes, pool and matching decide on an invoice, credits, returns and crediting decide on a credit note, reclaiming decides whether a canceled invoice can have its matches again, proposals ranks the order lines, ledger, books and credit_books keep what's saved, and checksum and audit check it as it's read. app and the forms have the interface's state, and the views draw it. NOTES.md has the open questions and the finer rules.
+In src/, catalog and orders hold the exports. tolerance, freezes, pool and matching decide on an invoice, recounts compares saved matches with changed units, credits, returns and crediting decide on a credit note, reclaiming decides whether a canceled invoice can have its matches again, proposals ranks the order lines, ledger, books and credit_books keep what's saved, and checksum and audit check it as it's read. app and the forms have the interface's state, and the views draw it. NOTES.md has the open questions and the finer rules.

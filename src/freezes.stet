@@ -9,6 +9,7 @@ import ./invoice { Line }
 import ./ledger { Ledger }
 import ./orders { OrderLine, OrderLineId, Receipt, code }
 import ./pool { received }
+import ./recounts { Recount }
 import ./tallies { Source, Usage, used_by_all }
 
 // A frozen receipt, and an order line that has lost it.
@@ -74,13 +75,19 @@ fn Freezes.is_lost_by(self, id: OrderLineId, line: OrderLine, number: Text) -> B
 
   if id == line.id or id.company != line.id.company { return false }
   other = @catalog.order_lines.get(id) else return false
-  other.supplier == line.supplier
-    and other.total_received() < @matched(id, none)
-    and code(other.item) == code(line.item)
-    and other.received_by(number) < @matched(id, number)
+  if other.supplier != line.supplier or code(other.item) != code(line.item) { return false }
+  if @recount(other) is some(recount) { return recount.lost().has(number) }
+  other.total_received() < @matched(id, none) and other.received_by(number) < @matched(id, number)
 }
 
-fn Freezes.matched(self, id: OrderLineId, receipt: Text?) -> Quantity {
+// What the line's invoices have in its units today, if those have changed.
+pub fn Freezes.recount(self, line: OrderLine) -> Recount? {
+  counting = try @ledger.old_counting(line)
+  Recount.new(counting, line, counting.receipts.keys().map(number => @matched(line.id, number)))
+}
+
+// What the saved invoices have, in the units that they were matched in.
+pub fn Freezes.matched(self, id: OrderLineId, receipt: Text?) -> Quantity {
   source = Source { order_line: id, receipt }
   @ledger.usage.of(source) - @returned_usage.of(source)
 }
@@ -92,6 +99,12 @@ spec fn invoiced(ledger: Ledger, returned: [Line], id: OrderLineId, receipt: Tex
 }
 
 spec fn has_lost(ledger: Ledger, returned: [Line], line: OrderLine, number: Text) -> Bool {
+  if ledger.old_counting(line) is some(counting) {
+    shares = counting.receipts.keys()
+      .map(each => Quantity.units(invoiced(ledger, returned, line.id, each)))
+    return Recount.new(counting, line, shares).lost().has(number)
+  }
+
   received(line, none) < invoiced(ledger, returned, line.id, none)
     and received(line, number) < invoiced(ledger, returned, line.id, number)
 }
@@ -142,6 +155,7 @@ pub spec fn takes_nothing_frozen(
 
 // Leaving out what's returned is the same as asking a ledger that has given it back.
 pub proof fn only_usage_counts(catalog: Catalog, before: Ledger, returned: [Line], after: Ledger) {
+  require identical(after.countings, before.countings)
   require every source: Source {
     after.usage.of(source).units == before.usage.of(source).units - used_by_all(returned, source)
   }

@@ -5,7 +5,8 @@ import ./credits {
 }
 import ./invoice { CreditNote, DocumentId, Header, Invoice, Line, Version }
 import ./invoice_number { bare }
-import ./orders { OrderLineId }
+import ./orders { OrderLine, OrderLineId }
+import ./recounts { Counting }
 import ./tallies {
   Figure, RunningTotals, Source, Usage, added_by_all, figure_of, used_by, used_by_all,
 }
@@ -34,6 +35,8 @@ pub type Ledger {
   places: Map<OrderLineId, List<Place>> = Map(),
   // The order lines on which each receipt number has ever been matched.
   lines_by_receipt: Map<Text, Set<OrderLineId>> = Map(),
+  // The units that each order line's receipts were matched in. A credit leaves this as it is.
+  pub readonly countings: Map<OrderLineId, Counting> = Map(),
   // Each invoice as it was just before it was last canceled, by its id. The canceled version
   // doesn't say which credit notes went with it.
   held_versions: Map<Int, Invoice> = Map(),
@@ -173,6 +176,12 @@ pub fn Ledger.base_unit(self, order_line: OrderLineId, replaced: Version?) -> Te
   }
 
   none
+}
+
+// The units that the line's receipts were matched in, if the export has changed them since.
+pub fn Ledger.old_counting(self, line: OrderLine) -> read Counting? {
+  counting = try @countings.get(line.id)
+  if counting.holds_for(line) { none } else { counting }
 }
 
 // Where to look for the matches of a receipt number. Some may have been given back since.
@@ -401,6 +410,7 @@ pub fn Ledger.record(edit self, take invoice: Invoice) {
   claim if succeeds { is_only_change(old self, self, invoice) }
 
   if @objection(invoice) is some(reason) { fail reason }
+  if invoice.status != :canceled { add_countings(edit @countings, invoice.lines) }
   @put(invoice)
 }
 
@@ -418,6 +428,7 @@ pub spec fn is_credit_recorded(before: Ledger, after: Ledger, note: CreditNote) 
     and was.status == :ready
     and is_credited_by(was, now, note)
     and is_replaced(before, after, now)
+    and identical(after.countings, before.countings)
 }
 
 // How the sums change when an invoice takes the place of any that has its id.
@@ -457,6 +468,7 @@ fn Ledger.put(edit self, take invoice: Invoice) {
   proved require may_put(self, invoice)
   claim is_replaced(old self, self, invoice)
   claim is_only_change(old self, self, invoice)
+  claim identical(@countings, old @countings)
 
   at = invoice.version.id - 1
   if @invoices.get(at) is some(replaced) {
@@ -524,6 +536,16 @@ spec fn lists(
 ) -> Bool {
   places.get(id) is some(listed)
     and any place in listed { place.invoice == invoice and place.line == line }
+}
+
+fn add_countings(edit countings: Map<OrderLineId, Counting>, lines: [Line]) {
+  for line in lines {
+    matched = line.matched else continue
+    if matched.allocations.is_empty() { continue }
+    countings
+      .get_or_insert_by(matched.order_line, () => Counting { base_unit: matched.base_unit })
+      .add(line.keyed, matched)
+  }
 }
 
 fn list_receipts(edit by_receipt: Map<Text, Set<OrderLineId>>, lines: [Line]) {

@@ -286,3 +286,23 @@ test "a larger base unit freezes nothing that's still listed, though its own lin
   _ = clerk.start_for("A3", "4501", "60")
   expect clerk.press("paper\r1\r\r60\r{save}\r").contains("#3: Held")
 }
+
+test "a held invoice in the old units freezes a receipt, but not against itself" {
+  var clerk = after_the_move("2500")
+  change_export("orders", "60.00,PCS,CTN=5 PAL=200", "60.00,SHEET,PCS=500 CTN=2500")
+  clerk.bill_a2()
+  expect outcome("A2") == (:held, [])
+
+  _ = clerk.press("{list}A1\r{page_up}{down}\r\r\r\r{save}\r")
+  expect outcome("A1") == (:ready, [("PZ-101", 200)])
+}
+
+test "a credit in the old units ends the freeze once the line has enough" {
+  var clerk = after_grams()
+  change_receipts("4522,1,PZ-117", "4523,1,PZ-117")
+  (tonnes, amount, status): (Str, Str, Status) =
+    each(("0.512", "947.20", :held), ("0.513", "949.05", :ready))
+  clerk.credit("K1", tonnes, amount)
+  clerk.bill_flour("M2", "4523", "2", "3700")
+  expect outcome("M2").0 == status
+}

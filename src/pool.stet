@@ -11,6 +11,8 @@ import ./tolerance { Totals }
 // `changes` has what this invoice has taken so far, less what its last version had.
 pub type Pool { saved: read Usage, changes: Usage, pub readonly freezes: Freezes }
 
+pub data Balance { matched: Quantity = 0, free: Quantity = 0 }
+
 // A held invoice that's being matched again gives its own receipts back first.
 pub fn Pool.new(catalog: Catalog, ledger: Ledger, replaced: Version?) -> Pool {
   claim every source: Source {
@@ -73,7 +75,26 @@ pub fn Pool.free(self, line: OrderLine) -> Quantity {
   @freezes.arrived(line) - @matched_in_all(line)
 }
 
-pub fn Pool.matched_in_all(self, line: OrderLine) -> Quantity {
+// What's matched on an order line and what's free, in its units today. It's none if those can't be
+// compared with the units that it was invoiced in.
+pub fn Pool.balance(self, line: OrderLine) -> Balance? {
+  recount = @freezes.recount(line)
+    else return Balance { matched: @matched_in_all(line), free: @free(line) }
+
+  // This invoice's own matches are in today's units already.
+  own = @matched_in_all(line) - @freezes.matched(line.id, none)
+  matched = (try recount.invoiced_in_all()) + own
+  var free = line.total_received() - matched
+  for receipt in line.receipts {
+    if @freezes.has(line, receipt.number) {
+      free -= max(receipt.quantity - try recount.invoiced(receipt.number), 0)
+    }
+  }
+
+  Balance { matched, free }
+}
+
+fn Pool.matched_in_all(self, line: OrderLine) -> Quantity {
   @matched(Source { order_line: line.id, receipt: none })
 }
 

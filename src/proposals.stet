@@ -7,7 +7,7 @@ import ./invoice { Version }
 import ./ledger { Ledger }
 import ./matching { Draft, measure }
 import ./orders { OrderLine, OrderLineId }
-import ./pool { Pool }
+import ./pool { Balance, Pool }
 import ./tolerance { price_allowance, to_money }
 
 // As much of a line as has been keyed. An empty unit stands for the order line's own.
@@ -59,12 +59,14 @@ pub fn propose(
       continue
     }
 
-    free = pool.free(line)
+    // Nothing is known to be free on a line whose old and new units can't be compared.
+    balance = pool.balance(line) else Balance {}
+    free = balance.free
     var doubts = Doubts {
       is_other_item_code: unicode.name_key(line.item) != item,
       is_other_order: id.order != header.order,
       lacks_unit: line.pack(clues.unit_for(line)) is none,
-      is_fully_billed: free <= 0 and pool.matched_in_all(line) >= line.ordered,
+      is_fully_billed: free <= 0 and balance.matched >= line.ordered,
       lacks_receipts: free <= 0,
     }
 

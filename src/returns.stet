@@ -1,6 +1,7 @@
 // What a credit gives back of a ready invoice, and what that leaves of the invoice's lines.
 import ./amounts { LineQuantity, Quantity }
 import ./catalog { Catalog }
+import ./freezes { Freezes }
 import ./invoice { Allocation, CreditLine, Line, Match }
 import ./ledger { Ledger }
 import ./orders { OrderLineId }
@@ -15,6 +16,7 @@ pub fn with_returns(
   credits: [CreditLine],
 ) -> List<CreditLine> {
   var all = copy credits, returned = Usage.new()
+  freezes = Freezes.new(catalog, ledger, [])
   for edit credit in all {
     line = lines[credit.line - 1]
     matched = line.matched else panic("a ready line is matched, unless it has nothing to credit")
@@ -23,10 +25,13 @@ pub fn with_returns(
     credit.without_receipt = min(quantity, line.totals().quantity_difference())
 
     wanted = quantity - credit.without_receipt
+    ordered = catalog.order_lines.get(id)
+    recount = if ordered is some(today) { freezes.recount(today) } else { none }
     unlisted = last_first(matched.allocations, wanted, receipt => {
       source = Source { order_line: id, receipt }
-      listed = catalog.order_lines.get(id)?.received_by(receipt) else 0
-      ledger.usage.of(source) - returned.of(source) - listed
+      beyond_export = recount?.unlisted(receipt)
+        else (ledger.usage.of(source) - (ordered?.received_by(receipt) else 0))
+      beyond_export - returned.of(source)
     })
 
     kept =
