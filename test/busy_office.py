@@ -6,18 +6,11 @@ A receipt that one of the oldest files has is then moved to a new order, and bil
 They all credit that old invoice at once, and every line of the long one is credited.
 Last, a held copy of the long one is canceled, and they all bring it back at once.
 """
-import codecs
-import fcntl
 import json
 import os
-import pty
-import re
-import select
-import struct
-import subprocess
-import termios
-import time
 import zlib
+
+from terminal import Clerk
 
 ORDERS = int(os.environ.get("ORDERS", 20_000))
 LINES = 5
@@ -26,7 +19,6 @@ SAVE = "\x13"
 CREDIT = "\x12"
 CANCEL = "\x04"
 BRING_BACK = "\x02"
-END_OF_FRAME = "\x1b[?2026l"
 
 
 def write_office():
@@ -93,66 +85,12 @@ def add_held_copy(file_number, new_id, number):
         file.write(f'{{"checksum":"{checksum:08x}",{text[1:]}')
 
 
-class Clerk:
-    def __init__(self):
-        self.keyboard, terminal = pty.openpty()
-        fcntl.ioctl(terminal, termios.TIOCSWINSZ, struct.pack("4H", 24, 80, 0, 0))
-        self.process = subprocess.Popen([os.environ["PROGRAM"], "office"], stdin=terminal, stdout=terminal)
-        os.close(terminal)
-        self.decoder, self.output = codecs.getincrementaldecoder("utf-8")(), ""
-        self.cells, self.row, self.column = [[" "] * 80 for _ in range(24)], 0, 0
-
-    def read_frame(self):
-        """Plays the next frame on the cells. It only uses cursor moves, erased rows and colors."""
-        while END_OF_FRAME not in self.output:
-            assert select.select([self.keyboard], [], [], 60)[0], self.screen()
-            self.output += self.decoder.decode(os.read(self.keyboard, 65536))
-        frame, self.output = self.output.split(END_OF_FRAME, 1)
-        for numbers, command, char in re.findall(r"\x1b\[([0-?]*)[ -/]*([@-~])|([^\x00-\x1f])", frame):
-            if command == "H" and numbers:
-                self.row, self.column = (int(number) - 1 for number in numbers.split(";"))
-            elif command == "K":
-                start = 0 if numbers == "2" else self.column
-                self.cells[self.row][start:] = [" "] * (80 - start)
-            elif char:
-                self.cells[self.row][min(self.column, 79)] = char
-                self.column += 1
-
-    def screen(self):
-        return "\n".join("".join(row) for row in self.cells)
-
-    def press(self, keys):
-        os.write(self.keyboard, keys.encode())
-
-    def wait_for(self, *texts):
-        """Returns the first of the texts that's on the screen."""
-        while not (found := [text for text in texts if text in self.screen()]):
-            self.read_frame()
-        return found[0]
-
-    def step(self, title, keys, text):
-        start = time.monotonic()
-        self.press(keys)
-        self.wait_for(text)
-        if title:
-            print(f"{title}: {time.monotonic() - start:.2f} s")
-
-    def quit(self):
-        self.press("\x11y")
-        try:
-            while os.read(self.keyboard, 65536):
-                pass
-        except OSError:
-            pass  # On Linux, this is how a read says that the program has closed the terminal.
-        assert self.process.wait() == 0
-
-
 def header(number, total):
     return f"\x15vis\rS{ORDERS % SUPPLIERS}\r{number}\r5.1.2027\r\r{total}\r"
 
 
 write_office()
-clerks = [Clerk() for _ in range(4)]
+clerks = [Clerk("office") for _ in range(4)]
 try:
     for number, clerk in enumerate(clerks):
         clerk.step("start", "", "Vistula")

@@ -1,0 +1,127 @@
+#!/usr/bin/env python3
+"""Keys invoices into the built program a key at a time, and fails if any key in a line is slow.
+
+It goes by the processor time that the program uses, so that a busy machine doesn't fail it.
+"""
+import json
+import os
+import sys
+
+from terminal import Clerk
+
+LIMIT = 0.1
+SAVE = "\x13"
+
+
+class Office:
+    """A folder whose orders are all for pieces at 2.00."""
+
+    def __init__(self, name):
+        self.name, self.orders, self.receipts, self.invoices = name, [], [], []
+
+    def order(self, order, line, supplier, item, count, receipts):
+        self.orders.append(f"VIS,{order},{line},{supplier},{item},Goods,{count},PCS,2.00,PCS,,Anna,Skawina")
+        self.receipts += [f"VIS,{order},{line},{number},2026-12-01,{size},PCS" for number, size in receipts]
+
+    def invoice(self, supplier, lines):
+        """Adds a ready invoice. Each line is an order, its line, an item, a receipt and a count."""
+        saved = []
+        for order, line, item, receipt, count in lines:
+            key = {"company": "VIS", "order": str(order), "line": line}
+            part = {"receipt": receipt, "quantity": count, "pack": {"unit": "PCS", "size": 1}}
+            saved.append({
+                "keyed": {"item": item, "quantity": count, "unit": "PCS", "amount": 2 * count, "order_line": key},
+                "matched": {"order_line": key, "base_unit": "PCS", "quantity": count, "value": 2 * count,
+                            "allocations": [part]},
+            })
+        number = len(self.invoices) + 1
+        header = {"company": "VIS", "supplier": supplier, "number": f"FV/{number}", "date": "2026-12-02",
+                  "order": "", "total": sum(line["keyed"]["amount"] for line in saved)}
+        self.invoices.append({"version": {"id": number, "revision": 1}, "status": "ready", "header": header,
+                              "lines": saved, "notes": [], "remark": ""})
+
+    def write(self):
+        os.makedirs(f"{self.name}/invoices")
+        for name, rows in dict(
+            companies=["company,name,currency,price_percent,price_limit,quantity_percent", "VIS,Vistula,PLN,2,50,5"],
+            suppliers=["supplier,name"] + [f"S{n},Supplier {n}" for n in range(20)],
+            orders=["company,order,line,supplier,item,description,quantity,unit,price,base_unit,packs,buyer,warehouse"]
+            + self.orders,
+            receipts=["company,order,line,receipt,date,quantity,unit"] + self.receipts,
+        ).items():
+            with open(f"{self.name}/{name}.csv", "w") as file:
+                file.write("\n".join(rows))
+        for at, invoice in enumerate(self.invoices):
+            with open(f"{self.name}/invoices/{at + 1:07}.json", "w") as file:
+                json.dump(invoice, file)
+
+    def key(self, order, lines):
+        """Keys an invoice from S0, which has to be ready and have just these lines and receipts."""
+        self.write()
+        clerk = Clerk(self.name)
+        try:
+            total = sum(2 * line[-1] for line in lines)
+            clerk.step("", "", "Vistula")
+            clerk.step("", f"vis\rS0\rNEW\r5.1.2027\r{order}\r{total}\r", "Line 1 ")
+            slowest = 0
+            for at, (_, _, item, _, count) in enumerate(lines):
+                for key in f"{item}\r{count}\r\r{2 * count}\r":
+                    before = processor_time(clerk)
+                    clerk.press(key)
+                    clerk.read_frame()
+                    slowest = max(slowest, processor_time(clerk) - before)
+                    assert slowest <= LIMIT, f"{self.name}: a key in line {at + 1} took {slowest:.2f} s"
+                clerk.wait_for(f"Line {at + 2} ")
+            clerk.step("", SAVE + "\r", "Ready for approval.")
+        finally:
+            clerk.process.kill()
+
+        print(f"{self.name}: the slowest key took {slowest:.2f} s")
+        with open(f"{self.name}/invoices/{len(self.invoices) + 1:07}.json") as file:
+            matches = [line["matched"] for line in json.load(file)["lines"]]
+        assert [
+            (int(each["order_line"]["order"]), each["order_line"]["line"], part["receipt"], part["quantity"])
+            for each in matches for part in each["allocations"]
+        ] == [(order, line, receipt, count) for order, line, _, receipt, count in lines]
+
+
+def processor_time(clerk):
+    with open(f"/proc/{clerk.process.pid}/stat") as file:
+        fields = file.read().rsplit(")", 1)[1].split()
+    return (int(fields[11]) + int(fields[12])) / os.sysconf("SC_CLK_TCK")
+
+
+def numbered_within_each_order():
+    """100,000 order lines all have a receipt 1."""
+    office = Office("numbered")
+    for order in range(1, 5001):
+        lines = [(order, line, f"I{order}-{line}x", "1", 100) for line in range(1, 21)]
+        for _, line, item, receipt, count in lines:
+            office.order(order, line, f"S{order % 20}", item, count, [(receipt, count)])
+        if order < 5000:
+            office.invoice(f"S{order % 20}", lines)
+    office.key("", lines)
+
+
+def many_deliveries():
+    """A year's order has ten deliveries a day, and each month's invoice has a line for each."""
+    office = Office("deliveries")
+    lines = [(4600, 1, "milk", f"PZ-{i}", 1000 + i % 97) for i in range(1, 3601)]
+    office.order(4600, 1, "S0", "MILK", 100_000_000, [line[3:] for line in lines])
+    for month in range(11):
+        office.invoice("S0", lines[300 * month:300 * month + 300])
+    office.key("", lines[3300:])
+
+
+if not os.path.exists("/proc/self/stat"):
+    with open(os.environ["SKIP_FILE"], "w") as file:
+        file.write("It needs /proc, to read the program's processor time.")
+    sys.exit()
+
+failures = []
+for case in [numbered_within_each_order, many_deliveries]:
+    try:
+        case()
+    except AssertionError as failure:
+        failures.append(f"{case.__name__} failed. {failure}")
+sys.exit("\n".join(failures) or 0)
