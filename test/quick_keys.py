@@ -19,8 +19,8 @@ class Office:
     def __init__(self, name):
         self.name, self.orders, self.receipts, self.invoices = name, [], [], []
 
-    def order(self, order, line, supplier, item, count, receipts):
-        self.orders.append(f"VIS,{order},{line},{supplier},{item},Goods,{count},PCS,2.00,PCS,,Anna,Skawina")
+    def order(self, order, line, supplier, item, count, receipts, units="PCS,"):
+        self.orders.append(f"VIS,{order},{line},{supplier},{item},Goods,{count},PCS,2.00,{units},Anna,Skawina")
         self.receipts += [f"VIS,{order},{line},{number},2026-12-01,{size},PCS" for number, size in receipts]
 
     def invoice(self, supplier, lines):
@@ -40,6 +40,15 @@ class Office:
         self.invoices.append({"version": {"id": number, "revision": 1}, "status": "ready", "header": header,
                               "lines": saved, "notes": [], "remark": ""})
 
+    def hold(self, order, lines):
+        """Adds a held invoice from S0, whose lines are matched when it's reopened."""
+        self.invoice("S0", lines)
+        held = self.invoices[-1]
+        held.update(status="held", notes=[{"to": "buyer", "name": "Anna", "text": "Not matched."}])
+        held["header"].update(number="HELD", order=str(order))
+        for line in held["lines"]:
+            line["matched"] = None
+
     def write(self):
         os.makedirs(f"{self.name}/invoices")
         for name, rows in dict(
@@ -55,16 +64,27 @@ class Office:
             with open(f"{self.name}/invoices/{at + 1:07}.json", "w") as file:
                 json.dump(invoice, file)
 
-    def key(self, order, lines):
-        """Keys an invoice from S0, which has to be ready and have just these lines and receipts."""
+    def key(self, order, lines, first=0):
+        """Keys an invoice from S0, which has to be ready and have just these lines and receipts.
+
+        To save time, the lines before `first` can come from a held invoice.
+        """
+        if first:
+            self.hold(order, lines[:first])
         self.write()
         clerk = Clerk(self.name)
         try:
             total = sum(2 * line[-1] for line in lines)
             clerk.step("", "", "Vistula")
-            clerk.step("", f"vis\rS0\rNEW\r5.1.2027\r{order}\r{total}\r", "Line 1 ")
+            if first:
+                clerk.step("", "\x0fheld\r", f"Line {first + 1} ")
+                clerk.step("", "\x1b", "Net total")
+                clerk.step("", f"\x15{total}\r", f"Line {first + 1} ")
+            else:
+                clerk.step("", f"vis\rS0\rNEW\r5.1.2027\r{order}\r{total}\r", "Line 1 ")
+
             slowest = 0
-            for at, (_, _, item, _, count) in enumerate(lines):
+            for at, (_, _, item, _, count) in enumerate(lines[first:], first):
                 for key in f"{item}\r{count}\r\r{2 * count}\r":
                     before = processor_time(clerk)
                     clerk.press(key)
@@ -113,13 +133,60 @@ def many_deliveries():
     office.key("", lines[3300:])
 
 
+def same_items_in_every_order():
+    """It's those 100,000 lines, but each supplier has just 20 items. Half of the receipts are too
+    old to be in the export, which leaves their lines short, and the rest are half invoiced."""
+    office = Office("same-items")
+    for order in range(1, 5001):
+        receipt = "2" if order == 5000 else "1"
+        lines = [(order, line, f"I-{line}x", receipt, 100) for line in range(1, 21)]
+        for _, line, item, _, count in lines:
+            office.order(order, line, f"S{order % 20}", item, 200, [(receipt, 200)] if order > 2500 else [])
+        if order < 5000:
+            office.invoice(f"S{order % 20}", lines)
+    office.key(5000, lines, first=17)
+
+
+def an_order_for_each_delivery():
+    """One item has 3,600 orders, each with a receipt 1, and the invoice is for the last 300."""
+    office = Office("daily-orders")
+    lines = [(order, 1, "milk", "1", 1000 + order % 97) for order in range(1, 3601)]
+    for order, line, _, receipt, count in lines:
+        office.order(order, line, "S0", "MILK", count, [(receipt, count)])
+    for month in range(11):
+        office.invoice("S0", lines[300 * month:300 * month + 300])
+    office.key("", lines[3300:], first=297)
+
+
+def many_free_deliveries():
+    """None of 3,600 deliveries is invoiced, and the invoice is for the newest 1,000."""
+    office = Office("free-deliveries")
+    lines = [(4600, 1, "milk", f"PZ-{i}", 1000 + i) for i in range(1, 3601)]
+    office.order(4600, 1, "S0", "MILK", 100_000_000, [line[3:] for line in lines])
+    office.key("", lines[2600:], first=997)
+
+
+def many_deliveries_beside_short_lines():
+    """Three years' orders number their deliveries alike. The earlier two have lost their first
+    3,300, and one of them is now counted in other units."""
+    office = Office("short-lines")
+    for order, units in [(4400, "ML,PCS=10"), (4500, "PCS,"), (4600, "PCS,")]:
+        lines = [(order, 1, "milk", f"{i}", 1000 + i % 97) for i in range(1, 3601)]
+        listed = lines if order == 4600 else lines[3300:]
+        office.order(order, 1, "S0", "MILK", 10_000_000, [line[3:] for line in listed], units)
+        if order < 4600:
+            office.invoice("S0", lines)
+    office.key(4600, lines[3300:], first=297)
+
+
 if not os.path.exists("/proc/self/stat"):
     with open(os.environ["SKIP_FILE"], "w") as file:
         file.write("It needs /proc, to read the program's processor time.")
     sys.exit()
 
 failures = []
-for case in [numbered_within_each_order, many_deliveries]:
+for case in [numbered_within_each_order, many_deliveries, same_items_in_every_order,
+             an_order_for_each_delivery, many_free_deliveries, many_deliveries_beside_short_lines]:
     try:
         case()
     except AssertionError as failure:
