@@ -3,7 +3,7 @@ import csv { Csv }
 import time
 import unicode
 import ./amounts { Amount, LineQuantity, Percent, UnitPrice }
-import ./orders { OrderLine, OrderLineId, Pack, PackSize, Receipt, code }
+import ./orders { Goods, OrderLine, OrderLineId, Pack, PackSize, Receipt, code }
 
 // The text of each file.
 pub data Exports { companies: Text, suppliers: Text, orders: Text, receipts: Text }
@@ -62,8 +62,12 @@ pub type Catalog {
   pub readonly order_lines: Map<OrderLineId, OrderLine> = Map(),
   // The key is a company and a supplier.
   lines_by_parties: Map<(Text, Text), List<OrderLineId>> = Map(),
+  lines_by_goods: Map<Goods, List<OrderLineId>> = Map(),
 }
   claim every id, line in @order_lines { line.id == id }
+  claim every id, line in @order_lines {
+    @lines_by_goods.get(line.goods()) is some(ids) and ids.has(id)
+  }
 
 pub fn Catalog.read(exports: Exports) -> Catalog {
   var catalog = Catalog {}
@@ -78,6 +82,14 @@ pub fn Catalog.read(exports: Exports) -> Catalog {
 // The lines that this company has ordered from this supplier, in the order of their file.
 pub fn Catalog.lines_between(self, company: Str, supplier: Str) -> [OrderLineId] {
   @lines_by_parties.get((Text(company), Text(supplier))) else []
+}
+
+pub fn Catalog.lines_for(self, goods: Goods) -> [OrderLineId] {
+  claim every id, line in @order_lines {
+    if line.goods() == goods { result.has(id) }
+  }
+
+  @lines_by_goods.get(goods) else []
 }
 
 // The id has to come from this catalog.
@@ -169,6 +181,7 @@ fn Catalog.add_order_line(edit self, row: OrderRow) {
 
   if line.value_of(line.ordered) is none { fail BadRow { message: "the value is too large" } }
   @lines_by_parties.get_or_insert((id.company, supplier), []).push(id)
+  @lines_by_goods.get_or_insert(line.goods(), []).push(id)
   @order_lines[id] = line
 }
 

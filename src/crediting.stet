@@ -3,7 +3,9 @@ import ./amounts { Money }
 import ./catalog { Catalog }
 import ./credits { left_of, with_later_note, with_note }
 import ./freezes { usable }
-import ./invoice { CreditLine, CreditNote, DocumentId, Header, Invoice, Note, Portion }
+import ./invoice {
+  CreditLine, CreditNote, DocumentId, Header, Invoice, Note, Portion, order_lines_of,
+}
 import ./ledger { Ledger }
 import ./matching { Draft, match_invoice }
 import ./notes { about_breach, about_closed_order }
@@ -235,8 +237,9 @@ fn tolerance_notes(
   var gross = RunningTotals.new(), net = RunningTotals.new()
   gross.add_all(invoice.counted_lines())
   net.add_all(effect.lines)
-  today = Pool.after_return(catalog, ledger, [])
-  left = Pool.after_return(catalog, ledger, effect.returned)
+  ids = order_lines_of(effect.returned)
+  today = Pool.after_return(catalog, ledger, [], ids)
+  left = Pool.after_return(catalog, ledger, effect.returned, ids)
 
   var judged = Set<OrderLineId>(), found = List<Note>()
   for at, line in effect.returned {

@@ -7,13 +7,16 @@ import ./amounts { Quantity }
 import ./catalog { Catalog }
 import ./invoice { Line }
 import ./ledger { Ledger }
-import ./orders { OrderLine, OrderLineId, Receipt, code }
+import ./orders { Goods, OrderLine, OrderLineId, Receipt, code }
 import ./pool { received }
 import ./recounts { Recount }
 import ./tallies { Source, Usage, used_by_all }
 
 // A frozen receipt, and an order line that has lost it.
 pub data Loss { receipt: Text, order_line: OrderLineId }
+
+// For each receipt number, the order lines that have lost it.
+type Losers = Map<Text, List<OrderLineId>>
 
 // What's frozen for one invoice. Its own matches can't change that, since it can't take anything
 // from a line that's short, or enough to make one short.
@@ -22,26 +25,71 @@ pub type Freezes {
   pub readonly ledger: read Ledger,
   pub readonly returned: [Line],
   returned_usage: Usage,
+  losers: Map<Goods, Losers> = Map(),
 }
   claim every source: Source {
     @returned_usage.of(source).units == used_by_all(@returned, source)
   }
+  claim every goods, found in @losers { are_losers(@catalog, @ledger, @returned, goods, found) }
 
-pub fn Freezes.new(catalog: Catalog, ledger: Ledger, returned: [Line]) -> Freezes {
+// It can only be asked what's frozen on the order lines in `ids`. The lines for their goods are
+// gone through once, here, so that no question has to.
+pub fn Freezes.new(
+  catalog: Catalog,
+  ledger: Ledger,
+  returned: [Line],
+  ids: [OrderLineId],
+) -> Freezes {
   var returned_usage = Usage.new()
   returned_usage.add_all(returned)
-  Freezes { catalog, ledger, returned, returned_usage }
+  var freezes = Freezes { catalog, ledger, returned, returned_usage }
+  for id in ids {
+    goods = catalog.order_lines.get(id)?.goods() else continue
+    if not freezes.losers.has(goods) { freezes.losers[goods] = freezes.find_losers(goods) }
+  }
+
+  freezes
+}
+
+fn Freezes.find_losers(self, goods: Goods) -> Losers {
+  claim are_losers(@catalog, @ledger, @returned, goods, result)
+
+  var found: Losers = Map()
+  for id in @catalog.lines_for(goods) {
+    line = @catalog.order_lines.get(id) else continue
+    numbers = @lost_by(line)
+    if numbers.is_empty() or line.goods() != goods { continue }
+    for number in numbers { found.get_or_insert(number, []).push(id) }
+  }
+
+  found
+}
+
+fn Freezes.lost_by(self, line: OrderLine) -> List<Text> {
+  claim every number: Text {
+    result.has(number) == has_lost(@ledger, @returned, line, number)
+  }
+
+  if @recount(line) is some(recount) { return recount.lost() }
+  if line.total_received() >= @matched(line.id, none) { return [] }
+  var listed = Map<Text, Quantity>()
+  for receipt in line.receipts { listed.get_or_insert(receipt.number, 0) += receipt.quantity }
+  @ledger.receipts_of(line.id)
+    .filter(number => (listed.get(number) else 0) < @matched(line.id, number))
+}
+
+fn Freezes.losers_beside(self, line: OrderLine) -> read Losers {
+  @losers.get(line.goods()) else panic("the order line was among those that it was made for")
 }
 
 // The line's frozen receipts, with the oldest first.
 pub fn Freezes.losses(self, line: OrderLine) -> List<Loss> {
+  losers = @losers_beside(line)
   var found = List<Loss>()
   for receipt in line.receipts {
-    ids = @ledger.lines_with_receipt(receipt.number) else continue
-    for id in ids {
-      if @is_lost_by(id, line, receipt.number) {
-        found.push(Loss { receipt: receipt.number, order_line: id })
-      }
+    ids = losers.get(receipt.number) else continue
+    for id in ids.sorted_by(each => @ledger.rank(each, receipt.number)) {
+      if id != line.id { found.push(Loss { receipt: receipt.number, order_line: id }) }
     }
   }
 
@@ -51,7 +99,7 @@ pub fn Freezes.losses(self, line: OrderLine) -> List<Loss> {
 pub fn Freezes.has(self, line: OrderLine, number: Text) -> Bool {
   claim result == is_frozen(@catalog, @ledger, @returned, line, number)
 
-  @ledger.lines_with_receipt(number) is some(ids) and ids.any(id => @is_lost_by(id, line, number))
+  @losers_beside(line).get(number) is some(ids) and ids.any(id => id != line.id)
 }
 
 // What has arrived for the line, less what's frozen and isn't matched already.
@@ -64,20 +112,6 @@ pub fn Freezes.arrived(self, line: OrderLine) -> Quantity {
 fn Freezes.usable_part(self, line: OrderLine, receipt: Receipt) -> Quantity {
   matched = @matched(line.id, receipt.number)
   if matched < receipt.quantity and @has(line, receipt.number) { matched } else { receipt.quantity }
-}
-
-// Whether `id` is another line for the same goods, and has lost this receipt.
-fn Freezes.is_lost_by(self, id: OrderLineId, line: OrderLine, number: Text) -> Bool {
-  claim result
-    == (@catalog.order_lines.get(id) is some(other)
-      and is_for_same_goods(other, line)
-      and has_lost(@ledger, @returned, other, number))
-
-  if id == line.id or id.company != line.id.company { return false }
-  other = @catalog.order_lines.get(id) else return false
-  if other.supplier != line.supplier or code(other.item) != code(line.item) { return false }
-  if @recount(other) is some(recount) { return recount.lost().has(number) }
-  other.total_received() < @matched(id, none) and other.received_by(number) < @matched(id, number)
 }
 
 // What the line's invoices have in its units today, if those have changed.
@@ -107,6 +141,21 @@ spec fn has_lost(ledger: Ledger, returned: [Line], line: OrderLine, number: Text
 
   received(line, none) < invoiced(ledger, returned, line.id, none)
     and received(line, number) < invoiced(ledger, returned, line.id, number)
+}
+
+spec fn are_losers(
+  catalog: Catalog,
+  ledger: Ledger,
+  returned: [Line],
+  goods: Goods,
+  losers: Losers,
+) -> Bool {
+  every id: OrderLineId, number: Text {
+    (losers.get(number) is some(ids) and ids.has(id))
+      == (catalog.order_lines.get(id) is some(line)
+        and line.goods() == goods
+        and has_lost(ledger, returned, line, number))
+  }
 }
 
 spec fn is_for_same_goods(other: OrderLine, line: OrderLine) -> Bool {

@@ -93,6 +93,10 @@ pub fn Line.is_matched_to(self, order_line: OrderLineId) -> Bool {
   @matched is some(matched) and matched.order_line == order_line and @net().quantity > 0
 }
 
+pub fn order_lines_of(lines: [Line]) -> List<OrderLineId> {
+  lines.filter_map(line => line.matched?.order_line)
+}
+
 // What the line adds to its order line's running total. It counts net, but without its rebate.
 pub fn Line.totals(self) -> Totals {
   claim if @matched is some(matched) {

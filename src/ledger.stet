@@ -33,10 +33,10 @@ pub type Ledger {
   numbers: Map<NumberKey, DocumentId> = Map(),
   // Where to look for each order line's matches. A place stays listed if its line is replaced.
   places: Map<OrderLineId, List<Place>> = Map(),
-  // The order lines on which each receipt number has ever been matched.
-  lines_by_receipt: Map<Text, Set<OrderLineId>> = Map(),
-  // The units that each order line's receipts were matched in. A credit leaves this as it is.
+  // The receipts that have ever been matched on each order line, and the units that they were in.
+  // A credit leaves this as it is.
   pub readonly countings: Map<OrderLineId, Counting> = Map(),
+  lines_counted: Int = 0,
   // Each invoice as it was just before it was last canceled, by its id. The canceled version
   // doesn't say which credit notes went with it.
   held_versions: Map<Int, Invoice> = Map(),
@@ -55,7 +55,7 @@ pub type Ledger {
   claim every saved in @invoices { saved.status == :ready or saved.net_lines is none }
   claim every id: OrderLineId, number: Text {
     @usage.of(Source { order_line: id, receipt: number }) <= 0
-      or lists_receipt(@lines_by_receipt, number, id)
+      or lists_receipt(@countings, id, number)
   }
   claim every id, held in @held_versions {
     held.status == :held and held.version.id == id and 1 <= id <= @invoices.size
@@ -184,14 +184,18 @@ pub fn Ledger.old_counting(self, line: OrderLine) -> read Counting? {
   if counting.holds_for(line) { none } else { counting }
 }
 
-// Where to look for the matches of a receipt number. Some may have been given back since.
-pub fn Ledger.lines_with_receipt(self, number: Text) -> read Set<OrderLineId>? {
-  claim every id: OrderLineId {
-    @usage.of(Source { order_line: id, receipt: number }) <= 0
-      or (result is some(ids) and ids.has(id))
+// The receipts that have been matched on an order line. Some may have been given back since.
+pub fn Ledger.receipts_of(self, id: OrderLineId) -> List<Text> {
+  claim every number: Text {
+    @usage.of(Source { order_line: id, receipt: number }) <= 0 or result.has(number)
   }
 
-  @lines_by_receipt.get(number)
+  @countings.get(id)?.receipts.keys() else []
+}
+
+// It's lower for the order line on which the receipt's number was matched first.
+pub fn Ledger.rank(self, id: OrderLineId, number: Text) -> Int {
+  @countings.get(id)?.receipts.get(number)?.rank else panic("the receipt has been matched there")
 }
 
 fn Ledger.other_line_at(self, place: Place, replaced: Version?) -> read Line? {
@@ -410,7 +414,11 @@ pub fn Ledger.record(edit self, take invoice: Invoice) {
   claim if succeeds { is_only_change(old self, self, invoice) }
 
   if @objection(invoice) is some(reason) { fail reason }
-  if invoice.status != :canceled { add_countings(edit @countings, invoice.lines) }
+  if invoice.status != :canceled {
+    list_receipts(edit @countings, invoice.lines, @lines_counted)
+  }
+
+  @lines_counted += invoice.lines.size
   @put(invoice)
 }
 
@@ -466,6 +474,7 @@ spec fn is_replaced(before: Ledger, after: Ledger, invoice: Invoice) -> Bool {
 
 fn Ledger.put(edit self, take invoice: Invoice) {
   proved require may_put(self, invoice)
+  proved require invoice.status == :canceled or lists_receipts(@countings, invoice.counted_lines())
   claim is_replaced(old self, self, invoice)
   claim is_only_change(old self, self, invoice)
   claim identical(@countings, old @countings)
@@ -482,7 +491,6 @@ fn Ledger.put(edit self, take invoice: Invoice) {
   if invoice.status == :ready { @ready_totals.add_all(lines) }
   list_numbers(edit @numbers, invoice)
   list_places(edit @places, at, lines)
-  list_receipts(edit @lines_by_receipt, lines)
   if at < @invoices.size { @invoices[at] = invoice } else { @invoices.push(invoice) }
 }
 
@@ -538,53 +546,42 @@ spec fn lists(
     and any place in listed { place.invoice == invoice and place.line == line }
 }
 
-fn add_countings(edit countings: Map<OrderLineId, Counting>, lines: [Line]) {
-  for line in lines {
-    matched = line.matched else continue
-    if matched.allocations.is_empty() { continue }
-    countings
-      .get_or_insert_by(matched.order_line, () => Counting { base_unit: matched.base_unit })
-      .add(line.keyed, matched)
-  }
-}
-
-fn list_receipts(edit by_receipt: Map<Text, Set<OrderLineId>>, lines: [Line]) {
+fn list_receipts(edit countings: Map<OrderLineId, Counting>, lines: [Line], first_rank: Int) {
+  claim lists_receipts(countings, lines)
   claim every id: OrderLineId, number: Text {
-    if lists_receipt(old by_receipt, number, id)
-        or used_by_all(lines, Source { order_line: id, receipt: number }) > 0 {
-      lists_receipt(by_receipt, number, id)
-    }
+    if lists_receipt(old countings, id, number) { lists_receipt(countings, id, number) }
   }
 
-  for line in lines { list_receipts_of(edit by_receipt, line) }
+  for at, line in lines { list_receipts_of(edit countings, line, first_rank + at) }
 }
 
-fn list_receipts_of(edit by_receipt: Map<Text, Set<OrderLineId>>, line: Line) {
+fn list_receipts_of(edit countings: Map<OrderLineId, Counting>, line: Line, rank: Int) {
   claim every id: OrderLineId, number: Text {
-    if lists_receipt(old by_receipt, number, id)
+    if lists_receipt(old countings, id, number)
         or used_by(line, Source { order_line: id, receipt: number }) > 0 {
-      lists_receipt(by_receipt, number, id)
+      lists_receipt(countings, id, number)
     }
   }
 
   matched = line.matched else return
-  for at, part in matched.allocations {
-    invariant every id: OrderLineId, number: Text {
-      if lists_receipt(old by_receipt, number, id) { lists_receipt(by_receipt, number, id) }
-    }
+  if matched.allocations.is_empty() { return }
+  edit counting =
+    countings.get_or_insert(matched.order_line, Counting { base_unit: matched.base_unit })
+  counting.add(line.keyed, matched, rank)
+}
 
-    invariant every done in matched.allocations[..at] {
-      lists_receipt(by_receipt, done.receipt, matched.order_line)
+spec fn lists_receipts(countings: Map<OrderLineId, Counting>, lines: [Line]) -> Bool {
+  every id: OrderLineId, number: Text {
+    if used_by_all(lines, Source { order_line: id, receipt: number }) > 0 {
+      lists_receipt(countings, id, number)
     }
-
-    by_receipt.get_or_insert(part.receipt, Set()).add(matched.order_line)
   }
 }
 
 spec fn lists_receipt(
-  by_receipt: Map<Text, Set<OrderLineId>>,
-  number: Text,
+  countings: Map<OrderLineId, Counting>,
   id: OrderLineId,
+  number: Text,
 ) -> Bool {
-  by_receipt.get(number) is some(listed) and listed.has(id)
+  countings.get(id) is some(counting) and counting.receipts.has(number)
 }

@@ -44,9 +44,7 @@ pub fn LineForm.new(books: Books, draft: Draft) -> LineForm {
 
 pub fn LineForm.update(edit self, books: Books) {
   @matched = match_invoice(books.catalog, books.ledger, @draft)
-  var free = Pool.new(books.catalog, books.ledger, @draft.replaces)
-  free.set_aside(@matched.lines[..@position])
-  @proposals = propose(books.catalog, books.ledger, free, @draft, @clues())
+  @proposals = propose(books.catalog, books.ledger, @draft, @matched.lines[..@position], @clues())
   @outlook = @look_ahead(books)
 }
 
@@ -89,9 +87,9 @@ fn LineForm.look_ahead(self, books: Books) -> Outlook? {
   matched = try lines[@position].matched
   var own = RunningTotals.new()
   own.add_all(lines)
-  var left = Pool.new(books.catalog, books.ledger, @draft.replaces)
-  left.set_aside(lines)
   id = matched.order_line
+  var left = Pool.new(books.catalog, books.ledger, @draft.replaces, [id])
+  left.set_aside(lines)
   running = books.ledger.ready_totals.of(id).plus(own.of(id))
   Outlook {
     matched,

@@ -5,6 +5,7 @@ import ./credits { following, is_net_of, net_line }
 import ./freezes { is_frozen, takes_nothing_frozen, usable }
 import ./invoice {
   CreditNote, Header, Invoice, KeyedLine, Line, Match, Note, Recipient, Status, Version,
+  order_lines_of,
 }
 import ./ledger { Ledger }
 import ./notes { Mismatch, tells }
@@ -391,7 +392,10 @@ fn match_lines(catalog: Catalog, ledger: Ledger, draft: Draft) -> (List<Line>, L
     taken == 0 or others + taken <= arrived(catalog, source)
   }
 
-  var free = Pool.new(catalog, ledger, draft.replaces), lines = List<Line>(), found = List<Note>()
+  ids = draft.lines.filter_map(keyed => keyed.order_line)
+  var free = Pool.new(catalog, ledger, draft.replaces, ids)
+  var lines = List<Line>()
+  var found = List<Note>()
   var total_value: LineValue = 0
   for at, keyed in draft.lines {
     invariant every line in lines { is_measured(catalog, ledger, draft, line) }
@@ -514,7 +518,7 @@ fn tolerance_notes(
 
   var own = RunningTotals.new(), judged = Set<OrderLineId>(), found = List<Note>()
   own.add_all(lines)
-  var left = Pool.new(catalog, ledger, replaced)
+  var left = Pool.new(catalog, ledger, replaced, order_lines_of(lines))
   left.set_aside(lines)
   for at, line in lines {
     invariant found.is_empty() == every done in lines[..at] {

@@ -175,6 +175,19 @@ test "the note names each frozen receipt" {
   ]
 }
 
+test "and each line that has lost one, in the order that they were invoiced for it" {
+  var clerk = Clerk.new()
+  io.append_lines("demo/orders.csv", "VIS,4530,1,PAP,A4-80,Paper,40,CTN,60.00,PCS,CTN=5,A,W\n")
+  change_receipts("PZ-121", "PZ-101")
+  clerk.bill_a2()
+  clerk.bill_a1()
+  change_receipts("VIS,4501,1,PZ-101,2026-12-07,40,CTN\n", "")
+  change_receipts("4517,1,PZ-101,2027-01-04,1,PAL", "4530,1,PZ-101,2026-12-07,80,CTN")
+  clerk.bill("B", "4530", "paper", "40", "2400")
+  expect saved("B").notes is [note]
+    and note.text.words().filter(word => word.contains("/1")) == ["4530/1", "4517/1", "4501/1"]
+}
+
 // Each delivery brought ten pieces of paper. `first` says how many are listed on 4501/1, and the
 // rest are on 4517/1. The price is the same on both, and there's no quantity tolerance.
 fn split_as(first: [Int]) -> Catalog {

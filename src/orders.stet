@@ -39,6 +39,13 @@ pub data OrderLine {
 // Returns the form in which the code of a company, a supplier, an order or a unit is compared.
 pub fn code(keyed: Str) -> Text { unicode.nfc(unicode.upper(unicode.trim(keyed))) }
 
+// A receipt can be frozen on the order lines that have these in common.
+pub data Goods { company: Text, supplier: Text, item: Text }
+
+pub fn OrderLine.goods(self) -> Goods {
+  Goods { company: @id.company, supplier: @supplier, item: code(@item) }
+}
+
 pub fn OrderLine.total_received(self) -> Quantity {
   @receipts.sum(receipt => Quantity(receipt.quantity))
 }

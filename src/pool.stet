@@ -4,7 +4,7 @@ import ./catalog { Catalog }
 import ./freezes { Freezes, is_frozen, usable }
 import ./invoice { Allocation, Line, Version }
 import ./ledger { Ledger }
-import ./orders { OrderLine, Receipt }
+import ./orders { OrderLine, OrderLineId, Receipt }
 import ./tallies { Source, Usage, drawn_by, used_by_all }
 import ./tolerance { Totals }
 
@@ -13,25 +13,31 @@ pub type Pool { saved: read Usage, changes: Usage, pub readonly freezes: Freezes
 
 pub data Balance { matched: Quantity = 0, free: Quantity = 0 }
 
-// A held invoice that's being matched again gives its own receipts back first.
-pub fn Pool.new(catalog: Catalog, ledger: Ledger, replaced: Version?) -> Pool {
+// A held invoice that's being matched again gives its own receipts back first. The pool can only
+// be asked about the order lines in `ids`.
+pub fn Pool.new(catalog: Catalog, ledger: Ledger, replaced: Version?, ids: [OrderLineId]) -> Pool {
   claim every source: Source {
     result.used(source)
       == ledger.usage.of(source).units - used_by_all(given_back(ledger, replaced), source)
   }
 
-  Pool.after_return(catalog, ledger, given_back(ledger, replaced))
+  Pool.after_return(catalog, ledger, given_back(ledger, replaced), ids)
 }
 
 // The pool once the receipts of these lines are no longer matched.
-pub fn Pool.after_return(catalog: Catalog, ledger: Ledger, returned: [Line]) -> Pool {
+pub fn Pool.after_return(
+  catalog: Catalog,
+  ledger: Ledger,
+  returned: [Line],
+  ids: [OrderLineId],
+) -> Pool {
   claim every source: Source {
     result.used(source) == ledger.usage.of(source).units - used_by_all(returned, source)
   }
 
   var changes = Usage.new()
   changes.remove_all(returned)
-  Pool { saved: ledger.usage, changes, freezes: Freezes.new(catalog, ledger, returned) }
+  Pool { saved: ledger.usage, changes, freezes: Freezes.new(catalog, ledger, returned, ids) }
 }
 
 pub fn given_back(ledger: Ledger, replaced: Version?) -> [Line] {

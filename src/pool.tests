@@ -21,7 +21,7 @@ fn ledger_holding(receipt: Str) -> Ledger {
 
 test "the oldest receipts go first, and each unit goes once" {
   (known, empty) = (demo_catalog(), Ledger.new())
-  var pool = Pool.new(known, empty, none)
+  var pool = Pool.new(known, empty, none, [paper()])
   expect pool.draw_paper(220) == [("PZ-101", 200), ("PZ-108", 20)]
   expect pool.draw_paper(200) == [("PZ-108", 130)]
   expect pool.draw_paper(1) == []
@@ -29,20 +29,20 @@ test "the oldest receipts go first, and each unit goes once" {
 
 test "a receipt of just the billed quantity is preferred" {
   (known, empty) = (demo_catalog(), Ledger.new())
-  var pool = Pool.new(known, empty, none)
+  var pool = Pool.new(known, empty, none, [paper()])
   expect pool.draw_paper(150) == [("PZ-108", 150)]
 }
 
 test "a held invoice's receipts are free only to that invoice" {
   (known, held) = (demo_catalog(), ledger_holding("PZ-101"))
-  var other = Pool.new(known, held, none)
-  var itself = Pool.new(known, held, Version { id: 1, revision: 1 })
+  var other = Pool.new(known, held, none, [paper()])
+  var itself = Pool.new(known, held, Version { id: 1, revision: 1 }, [paper()])
   expect other.draw_paper(350) == [("PZ-101", 190), ("PZ-108", 150)]
   expect itself.draw_paper(350) == [("PZ-101", 200), ("PZ-108", 150)]
 }
 
 test "a receipt that was given a new number isn't matched again" {
   (known, held) = (demo_catalog(), ledger_holding("PZ-GONE"))
-  var pool = Pool.new(known, held, none)
+  var pool = Pool.new(known, held, none, [paper()])
   expect pool.draw_paper(350) == [("PZ-101", 200), ("PZ-108", 140)]
 }

@@ -3,7 +3,7 @@
 import unicode
 import ./amounts { Amount, LineQuantity, Money, Quantity }
 import ./catalog { Catalog }
-import ./invoice { Version }
+import ./invoice { Line, Version }
 import ./ledger { Ledger }
 import ./matching { Draft, measure }
 import ./orders { OrderLine, OrderLineId }
@@ -41,23 +41,26 @@ pub fn Clues.unit_for(self, line: OrderLine) -> Str {
 }
 
 // Lists the picked line, and those whose item code or description has every keyed word. Ties stay
-// in the file's order.
+// in the file's order. What the invoice's `earlier` lines have taken isn't free.
 pub fn propose(
   catalog: Catalog,
   ledger: Ledger,
-  pool: Pool,
   draft: Draft,
+  earlier: [Line],
   clues: Clues,
 ) -> List<Proposal> {
   header = draft.header
   item = unicode.name_key(clues.item)
-  var found = List<(Doubts, Proposal)>()
-  for id in catalog.lines_between(header.company, header.supplier) {
+  ids = catalog.lines_between(header.company, header.supplier).filter(id => {
     line = catalog.order_line(id)
     searched = unicode.name_key("{line.item} {line.description}")
-    if clues.picked != some(id) and not item.words().all(word => searched.contains(word)) {
-      continue
-    }
+    clues.picked == some(id) or item.words().all(word => searched.contains(word))
+  })
+
+  var pool = Pool.new(catalog, ledger, draft.replaces, ids), found = List<(Doubts, Proposal)>()
+  pool.set_aside(earlier)
+  for id in ids {
+    line = catalog.order_line(id)
 
     // Nothing is known to be free on a line whose old and new units can't be compared.
     balance = pool.balance(line) else Balance {}

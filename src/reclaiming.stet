@@ -3,7 +3,7 @@
 import ./amounts { Quantity }
 import ./catalog { Catalog }
 import ./freezes { takes_nothing_frozen }
-import ./invoice { Allocation, Line, Match }
+import ./invoice { Allocation, Line, Match, order_lines_of }
 import ./ledger { Ledger }
 import ./matching { arrived, has_same_packs, has_same_units }
 import ./orders { OrderLine, OrderLineId }
@@ -34,7 +34,7 @@ pub fn find_obstacle(catalog: Catalog, ledger: Ledger, lines: [Line]) -> Obstacl
     }
   }
 
-  var own = Usage.new(), left = Pool.new(catalog, ledger, none)
+  var own = Usage.new(), left = Pool.new(catalog, ledger, none, order_lines_of(lines))
   own.add_all(lines)
   left.set_aside(lines)
   for at, line in lines {

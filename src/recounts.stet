@@ -4,16 +4,26 @@ import ./amounts { Quantity }
 import ./invoice { KeyedLine, Match }
 import ./orders { OrderLine, Pack, PackSize }
 
+// What a receipt was counted in when it was last matched, and how many lines the ledger had matched
+// before its first time.
+pub data Count { pack: Pack, rank: Int }
+
 // What the saved matches show of an order line's units.
 pub data Counting {
   base_unit: Text,
   // Each pack that was billed or counted while that was the base unit. The latest is first.
   packs: List<Pack> = [],
-  // What each receipt was counted in, when it was last matched.
-  receipts: Map<Text, Pack> = Map(),
+  // Each receipt that has ever been matched, by its number.
+  receipts: Map<Text, Count> = Map(),
 }
 
-pub fn Counting.add(edit self, keyed: KeyedLine, matched: Match) {
+pub fn Counting.add(edit self, keyed: KeyedLine, matched: Match, rank: Int) {
+  claim every number: Text {
+    if (old @receipts).has(number) or matched.allocations.any(part => part.receipt == number) {
+      @receipts.has(number)
+    }
+  }
+
   if matched.base_unit != @base_unit { (@base_unit, @packs) = (matched.base_unit, []) }
   billed = if PackSize.of(matched.quantity.units / keyed.quantity.units) is some(size) {
     Pack { unit: keyed.unit, size }
@@ -26,7 +36,7 @@ pub fn Counting.add(edit self, keyed: KeyedLine, matched: Match) {
     // An older file only shows the pack that was billed.
     counted = part.pack else billed
     add_latest(edit @packs, counted)
-    @receipts[part.receipt] = counted
+    @receipts.get_or_insert(part.receipt, Count { pack: counted, rank }).pack = counted
   }
 }
 
@@ -84,7 +94,7 @@ pub fn Recount.new(counting: Counting, line: OrderLine, invoiced: [Quantity]) ->
   var shares = Map<Text, Share>()
   for at, quantity in invoiced {
     if quantity <= 0 { continue }
-    (number, counted) = (counting.receipts.key_at(at), counting.receipts.value_at(at))
+    (number, counted) = (counting.receipts.key_at(at), counting.receipts.value_at(at).pack)
     listed = receipts.get(number)
 
     // The warehouse's count stands: 40 cartons are 40 cartons, whatever the order now says they

@@ -8,13 +8,17 @@ fn lost(billed: Pack, counted: Pack?, units: Str, receipts: [Str]) -> List<Text>
   var counting = Counting { base_unit: "PCS" }
   var rows = "company,order,line,receipt,quantity,unit,date"
   keyed = keyed_paper(amounts.LineQuantity(Quantity.units(200_000 / billed.size)), billed.unit, 0)
-  counting.add(keyed, Match {
-    order_line: paper(),
-    base_unit: "PCS",
-    quantity: 200,
-    value: 0,
-    allocations: [Allocation { receipt: "PZ-1", quantity: 200, pack: counted }],
-  })
+  counting.add(
+    keyed,
+    Match {
+      order_line: paper(),
+      base_unit: "PCS",
+      quantity: 200,
+      value: 0,
+      allocations: [Allocation { receipt: "PZ-1", quantity: 200, pack: counted }],
+    },
+    0,
+  )
 
   for receipt in receipts {
     rows += "\nVIS,4501,1,{receipt.replace(" ", ",")},2026-12-07"

@@ -16,7 +16,7 @@ pub fn with_returns(
   credits: [CreditLine],
 ) -> List<CreditLine> {
   var all = copy credits, returned = Usage.new()
-  freezes = Freezes.new(catalog, ledger, [])
+  freezes = Freezes.new(catalog, ledger, [], [])
   for edit credit in all {
     line = lines[credit.line - 1]
     matched = line.matched else panic("a ready line is matched, unless it has nothing to credit")
