@@ -7,7 +7,7 @@ import ./books { Books, Problem }
 import ./credits
 import ./header_form { BadField }
 import ./invoice { Invoice, KeyedLine, Match }
-import ./matching { Draft, match_invoice }
+import ./matching { Draft, match_invoice, match_lines }
 import ./orders { OrderLineId, code }
 import ./pool { Pool }
 import ./proposals { Clues, Proposal, propose }
@@ -44,6 +44,11 @@ pub fn LineForm.new(books: Books, draft: Draft) -> LineForm {
 
 pub fn LineForm.update(edit self, books: Books) {
   @matched = match_invoice(books.catalog, books.ledger, @draft)
+  @update_line(books)
+}
+
+// This is enough when only the fields have changed.
+pub fn LineForm.update_line(edit self, books: Books) {
   @proposals = propose(books.catalog, books.ledger, @draft, @matched.lines[..@position], @clues())
   @outlook = @look_ahead(books)
 }
@@ -83,7 +88,7 @@ fn LineForm.look_ahead(self, books: Books) -> Outlook? {
     return none
   }
 
-  lines = match_invoice(books.catalog, books.ledger, @draft_with(pending)).lines
+  lines = match_lines(books.catalog, books.ledger, @draft_with(pending)).0
   matched = try lines[@position].matched
   var own = RunningTotals.new()
   own.add_all(lines)

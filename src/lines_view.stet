@@ -102,7 +102,7 @@ fn fields(edit form: LineForm, books: Books) -> Bool {
   })
 
   if form.fields.item != before.item { form.forget_choice() }
-  if form.fields != before { form.update(books) }
+  if form.fields != before { form.update_line(books) }
   is_entered
 }
 

@@ -365,7 +365,7 @@ spec fn total_with(ledger: Ledger, lines: [Line], id: OrderLineId, figure: Figur
 
 // Returns the lines, and a note for each that can't be matched. One that's wholly credited is
 // ignored.
-fn match_lines(catalog: Catalog, ledger: Ledger, draft: Draft) -> (List<Line>, List<Note>) {
+pub fn match_lines(catalog: Catalog, ledger: Ledger, draft: Draft) -> (List<Line>, List<Note>) {
   claim result.0.size == draft.lines.size
     and every at in 0..draft.lines.size { result.0[at].keyed == draft.lines[at] }
   claim every at, line in result.0 { is_net_of(line, at + 1, draft.credit_notes) }
@@ -397,6 +397,7 @@ fn match_lines(catalog: Catalog, ledger: Ledger, draft: Draft) -> (List<Line>, L
   var lines = List<Line>()
   var found = List<Note>()
   var total_value: LineValue = 0
+  changed = with_changed_units(catalog, ledger, draft.replaces, ids)
   for at, keyed in draft.lines {
     invariant every line in lines { is_measured(catalog, ledger, draft, line) }
     invariant total_value.units == value_of_all(lines)
@@ -424,7 +425,8 @@ fn match_lines(catalog: Catalog, ledger: Ledger, draft: Draft) -> (List<Line>, L
 
     matched = {
       order_line = chosen_order_line(catalog, draft.header, keyed)
-      (quantity, value) = measure(ledger, draft.replaces, order_line, keyed.quantity, keyed.unit)
+      if changed.has(order_line.id) { fail Mismatch.units_changed }
+      (quantity, value) = convert(order_line, keyed.quantity, keyed.unit)
       total_value = LineValue.of(total_value + value) else fail Mismatch.too_large
       allocations = free.draw(order_line, line.net_quantity(quantity))
       some(Match {
@@ -470,10 +472,32 @@ pub fn measure(
   unit: Str,
 ) -> (LineQuantity, LineValue) {
   if not has_same_units(ledger, replaced, line) { fail Mismatch.units_changed }
+  convert(line, count, unit)
+}
 
+fn convert(line: OrderLine, count: LineQuantity, unit: Str) -> (LineQuantity, LineValue) {
   pack = line.pack(unit) else fail Mismatch.unknown_unit
   quantity = pack.unpack(count) else fail Mismatch.too_large
   (quantity, line.value_of(quantity) else fail Mismatch.too_large)
+}
+
+// Those of the order lines whose units have changed. Each is looked at once, however often it's
+// listed.
+fn with_changed_units(
+  catalog: Catalog,
+  ledger: Ledger,
+  replaced: Version?,
+  ids: [OrderLineId],
+) -> Set<OrderLineId> {
+  claim every id in ids {
+    if catalog.order_lines.get(id) is some(line) {
+      result.has(id) != others_agree_on_units(ledger.invoices, line, replaced)
+    }
+  }
+
+  Set.of(ids).filter(id => {
+    catalog.order_lines.get(id) is some(line) and not has_same_units(ledger, replaced, line)
+  })
 }
 
 pub fn has_same_units(ledger: Ledger, replaced: Version?, ordered: OrderLine) -> Bool {

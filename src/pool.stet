@@ -8,8 +8,20 @@ import ./orders { OrderLine, OrderLineId, Receipt }
 import ./tallies { Source, Usage, drawn_by, used_by_all }
 import ./tolerance { Totals }
 
+// What there is to draw on in one order line, so that a long invoice only works it out once. `left`
+// has a quantity for each receipt, which is 0 for one that's frozen.
+data Stock { arrived: Quantity, left: List<Quantity> }
+
 // `changes` has what this invoice has taken so far, less what its last version had.
-pub type Pool { saved: read Usage, changes: Usage, pub readonly freezes: Freezes }
+pub type Pool {
+  saved: read Usage,
+  changes: Usage,
+  pub readonly freezes: Freezes,
+  stocks: Map<OrderLineId, Stock> = Map(),
+}
+  claim every id, stock in @stocks {
+    @freezes.catalog.order_lines.get(id) is some(line) and @is_stock_of(line, stock)
+  }
 
 pub data Balance { matched: Quantity = 0, free: Quantity = 0 }
 
@@ -65,13 +77,28 @@ spec fn Pool.has_nothing_in(self, line: OrderLine, receipt: Receipt) -> Bool {
     or @used(Source { order_line: line.id, receipt: receipt.number }) >= receipt.quantity.units
 }
 
+spec fn Pool.is_stock_of(self, line: OrderLine, stock: Stock) -> Bool {
+  stock.arrived.units == @usable(line)
+    and stock.left.size == line.receipts.size
+    and every at, receipt in line.receipts {
+      if stock.left[at] > 0 {
+        not @is_frozen(line, receipt.number)
+      } else {
+        @has_nothing_in(line, receipt)
+      }
+    }
+}
+
 pub spec fn Pool.has_nothing_left(self, line: OrderLine) -> Bool {
   @used(Source { order_line: line.id, receipt: none }) >= @usable(line)
     or every receipt in line.receipts { @has_nothing_in(line, receipt) }
 }
 
 // Takes what these lines were matched to.
-pub fn Pool.set_aside(edit self, lines: [Line]) { @changes.add_all(lines) }
+pub fn Pool.set_aside(edit self, lines: [Line]) {
+  @stocks.clear()
+  @changes.add_all(lines)
+}
 
 // How much has arrived for an order line and is neither matched nor frozen. It's negative if the
 // warehouse has lowered a receipt since.
@@ -150,6 +177,7 @@ pub spec fn covered(arrived: Int, billed: Int, matched: Int, used: Int) -> Int {
 // Takes up to `wanted` from the line's receipts. Suppliers usually bill one delivery at a time, so
 // a receipt that has just that much left comes first. Otherwise the oldest do.
 pub fn Pool.draw(edit self, line: OrderLine, wanted: QuantityOrZero) -> List<Allocation> {
+  proved require @freezes.catalog.order_lines.get(line.id) == some(line)
   claim every source: Source {
     @used(source)
       == (old self).used(source)
@@ -173,41 +201,73 @@ pub fn Pool.draw(edit self, line: OrderLine, wanted: QuantityOrZero) -> List<All
     if (old self).has_nothing_left(other) { @has_nothing_left(other) }
   }
 
+  var stock = @stocks.swap_remove(line.id) else @stock_of(line)
+
   // The total is a limit too, or a receipt that the warehouse replaced with one of another number
   // could be matched again.
-  var missing = min(wanted, @free(line)), parts = List<Allocation>()
-  receipts = in_drawing_order(self, line, wanted)
-  for at, receipt in receipts {
+  var missing = min(wanted, stock.arrived - @matched_in_all(line)), parts = List<Allocation>()
+  positions = in_drawing_order(stock.left, wanted)
+  for step, at in positions {
+    invariant @is_stock_of(line, stock)
     invariant every source: Source {
       @used(source)
         == (old self).used(source)
           + if source.order_line == line.id { drawn_by(parts, source.receipt) } else { 0 }
     }
 
-    invariant missing.units == min(wanted, (old self).free(line)).units - drawn_by(parts, none)
+    invariant missing.units
+      == min(
+        wanted.units,
+        @usable(line) - (old self).used(Source { order_line: line.id, receipt: none }),
+      ) - drawn_by(parts, none)
     invariant missing >= 0 or parts.is_empty()
     invariant every number: Text {
       drawn_by(parts, number) == 0
         or @used(Source { order_line: line.id, receipt: number }) <= received(line, number)
     }
 
-    invariant missing <= 0 or every earlier in receipts[..at] { @has_nothing_in(line, earlier) }
+    invariant missing <= 0 or every earlier in positions[..step] { stock.left[earlier] <= 0 }
 
-    quantity = LineQuantity.of(min(missing, @free_in(line, receipt))) else continue
-    if @freezes.has(line, receipt.number) { continue }
+    if missing <= 0 { break }
+    if stock.left[at] <= 0 { continue }
+    receipt = line.receipts[at]
+    if LineQuantity.of(min(missing, @free_in(line, receipt))) is some(quantity) {
+      part = Allocation { receipt: receipt.number, quantity, pack: receipt.pack }
+      @changes.add(line.id, part)
+      parts.push(part)
+      missing -= quantity
+    }
 
-    part = Allocation { receipt: receipt.number, quantity, pack: receipt.pack }
-    @changes.add(line.id, part)
-    parts.push(part)
-    missing -= quantity
+    stock.left[at] = @free_in(line, receipt)
   }
 
+  @stocks[line.id] = stock
   parts
 }
 
-fn in_drawing_order(pool: Pool, line: OrderLine, wanted: Quantity) -> List<Receipt> {
-  claim every receipt in result { line.receipts.has(receipt) }
-  claim every receipt in line.receipts { result.has(receipt) }
+fn Pool.stock_of(self, line: OrderLine) -> Stock {
+  claim @is_stock_of(line, result)
 
-  line.receipts.sorted_by(receipt => pool.free_in(line, receipt) != wanted)
+  Stock {
+    arrived: @freezes.arrived(line),
+    left: line.receipts.map(receipt => {
+      free = @free_in(line, receipt)
+      if free > 0 and @freezes.has(line, receipt.number) { 0 } else { free }
+    }),
+  }
+}
+
+// The positions of the receipts that have something left. The first that has just what's wanted
+// comes before them all.
+fn in_drawing_order(left: [Quantity], wanted: Quantity) -> List<Size> {
+  claim every at in result { at < left.size }
+  claim every at, quantity in left { quantity <= 0 or result.has(at) }
+
+  var positions = List<Size>()
+  if left.find(wanted) is some(exact) { positions.push(exact) }
+  for at, quantity in left {
+    if quantity > 0 { positions.push(at) }
+  }
+
+  positions
 }
