@@ -1,6 +1,8 @@
 // What a clerk does in the list, to the invoice or credit note that they have open.
 import io
-import ./clerk { Clerk, delete, erase, escape, list, page_up, save }
+import random
+import ./clerk { Clerk, bring_back, delete, erase, escape, list, page_up, save }
+import ./invoice { Status }
 import ./office { Office, receipts_of, statuses }
 import ./samples { demo_disk }
 
@@ -17,9 +19,9 @@ fn Clerk.cancel(edit self, query: Str) -> Text { @in_list(query, "{delete}y") }
 fn Clerk.reopen(edit self, query: Str) -> Text { @press("{list}{erase}{query}\r") }
 
 // A1 is held for its price, with a credit note of 40.00 for each of these numbers.
-fn with_a1(credit_notes: [Str]) -> Clerk {
+fn with_a1(credit_notes: [Str], amount: Str = "2500") -> Clerk {
   var clerk = Clerk.new()
-  expect clerk.bill_paper("A1", "4501", "40", "2500").contains("#1: Held")
+  expect clerk.bill_paper("A1", "4501", "40", amount).contains("#1: Held")
   for number in credit_notes { clerk.credit(number, "0", "40") }
   clerk
 }
@@ -56,4 +58,70 @@ test "a clerk who has canceled the open invoice is told so" {
   screen = clerk.press(save)
   expect screen.contains("canceled") and not screen.contains("clerk")
   expect file_count() == 2 and statuses() == [:canceled]
+}
+
+type Who = ann | bob
+
+// Ann, who has something open, and Bob cancel and bring back at random. Returns who made each
+// change, with its query and the statuses after it.
+fn meddle(edit ann: Clerk, seed: u64) -> List<(Who, Text, List<Status>)> {
+  var rng = random.new(seed), bob = Clerk.new(), changes = List<(Who, Text, List<Status>)>()
+  for _ in 0..rng.below(6) {
+    who: Who = if rng.below(4) == 0 { :bob } else { :ann }
+    edit clerk = if who == :ann { ann } else { bob }
+    (query, key) =
+      [("K1", delete), ("K2", delete), ("A1", delete), ("A1", bring_back)][rng.below(4)]
+    files = file_count()
+    _ = clerk.press("{list}{erase}{query}{key}")
+    if clerk.app.dialog is not none { _ = clerk.press("y") }
+    _ = clerk.press(escape)
+    if file_count() > files { changes.push((who, query, statuses())) }
+  }
+
+  changes
+}
+
+// Ann saves. `stopped_by` is who should have kept her from that.
+fn expect_save(edit ann: Clerk, stopped_by: Who?) {
+  (files, before) = (file_count(), statuses())
+  var screen = ann.press(save)
+  if ann.app.dialog is not none { screen = ann.press("\r") }
+  expect statuses() == before
+  expect screen.contains("clerk") == (stopped_by == some(:bob))
+  expect screen.contains("is canceled") == (stopped_by == some(:ann))
+  expect file_count() == files + if stopped_by is none { 1 } else { 0 }
+}
+
+test "an open invoice follows the clerk's own changes, and is never saved over another's" (
+  seed: u64,
+) {
+  var ann = with_a1(["K1", "K2"], "2700")
+  _ = ann.reopen("A1")
+  changes = meddle(edit ann, seed)
+  is_alone = changes.all(change => change.0 == :ann)
+  if is_alone {
+    expect ann.press("").contains("It has credit notes") == statuses()[1..].has(:held)
+  }
+
+  expect_save(
+    edit ann,
+    if changes.last() is some((who, _, now)) and now[0] == :canceled {
+      who
+    } else if is_alone {
+      none
+    } else {
+      :bob
+    },
+  )
+}
+
+test "an open credit note only blames another clerk for what another clerk did" (seed: u64) {
+  var ann = Clerk.new()
+  _ = ann.bill_paper("A1", "4501", "40", each("2400", "2700"))
+  for number in ["K1", "K2"] { ann.credit(number, "10", "1") }
+  _ = ann.reopen("K1")
+  changes = meddle(edit ann, seed)
+  of_note = changes.first_where(change => change.1 == "K1")?.0
+  of_invoice = if statuses()[0] == :canceled { changes.last()?.0 } else { none }
+  expect_save(edit ann, if of_invoice == some(:ann) { of_invoice } else { of_note else of_invoice })
 }
