@@ -19,6 +19,7 @@
 12. An invoice and the credit notes that were canceled along with it come back together or not at all, even after a crash.
 13. Counting the same goods in other units never gets a received unit paid twice.
 14. A receipt that its order line still lists in full is never frozen on that line's account.
+15. No save overwrites another clerk's change.
 
 ## Other rules
 - One bad row in an export stops the program from starting or saving, with the file and the line. The exception is a receipt whose order line isn't listed, which is left out.
@@ -45,6 +46,8 @@
 - A save waits 5 seconds for another clerk's to finish. Then it fails, and the invoice stays in the form. If a write fails and its file may be there all the same, the clerk is told to look in the list.
 - If a file in invoices/ is damaged, or is missing from the sequence, the program says so and won't start. Any change to a file's bytes is damage, even to its line ends. A program that's running won't save if that has happened to the last file that it read, or to a later one. It doesn't read the earlier ones again.
 - Files from before checksums are still read, and are refused only if they can't have been saved as they are. The next save's checksum covers them too. From then on every new file needs one, so a build from before checksums can't use the folder.
+- A reopened invoice follows what its own clerk does to it in the list, and keeps what's keyed. It goes by the credit notes that are left, and can be saved again if it's canceled and brought back. After any change by another clerk, it has to be reopened.
+- If the clerk's own cancel, or a save of theirs that wasn't confirmed, keeps a form from being saved, the message says that and names no other clerk. A credit note that they've canceled while it was open has to be discarded and keyed again.
 - An invoice or a credit note that's only partly keyed isn't saved anywhere. Ctrl-Q and Ctrl-C ask before dropping it, and a signal doesn't.
 - In the list, an invoice's credit notes come after it, as #7.1, #7.2 and so on. Every word has to fit. #7 finds invoice 7 with its credit notes, and any number or supplier's name that contains #7. A word that's only punctuation is ignored.
 - A held invoice stays held until a clerk saves it again, or saves a credit note for it. It keeps its receipts meanwhile.

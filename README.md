@@ -54,7 +54,7 @@ A credit note gives a quantity and an amount against any of its invoice's lines,
 
 A line counts net of its credits, and is ignored once it's wholly credited. Credit that takes a line below the order's price, or further below it, is a *rebate*. That's paid less, but it's left out of the price differences and the running totals.
 
-- **A held invoice** is matched again when a credit note is saved. It and its credit notes become ready together, or stay held together. While it has any, only its order lines and its remark can change.
+- **A held invoice** is matched again when a credit note is saved. It and its credit notes become ready together, or stay held together. While it has any, only its order lines and its remark can change. To change more, cancel them in the list, which you can do while it's open.
 - **A ready invoice** stays as it was saved. Its credit note is held if it would take a running total beyond a tolerance, or further beyond. Once that's ready, it lowers the running total and gives back its quantity: first what had no receipt, then what the export no longer lists, and then the receipts that were matched last.
 
 A held credit note can be reopened or canceled, and a ready one is final.

@@ -49,7 +49,7 @@ pub data App {
 // Enter checks a field and moves on, and in the last field it accepts the header.
 pub fn App.enter_header_field(edit self, field: Field) {
   var offered = @header.suggestions(@books.catalog, field)
-  if not @refresh() { return }
+  if not @refresh() or not @check_own_changes() { return }
 
   // A code that has only just been exported wasn't there to be offered.
   if @suggestion == 0 and @header.is_known_code(@books.catalog, field) {
@@ -117,7 +117,7 @@ pub fn App.step_back(edit self) {
 
 // Matches the invoice against the latest files, and shows what would be saved.
 pub fn App.review(edit self) {
-  if not @check_line_is_accepted() or not @refresh() { return }
+  if not @check_line_is_accepted() or not @refresh() or not @check_own_changes() { return }
   form = @lines else return
   @dialog = :review(@books.prepare(form.draft) catch problem { return @warn(problem.message()) })
 }
@@ -176,7 +176,7 @@ pub fn App.accept_credit_line(edit self) {
 }
 
 pub fn App.review_credit(edit self) {
-  if not @refresh() { return }
+  if not @refresh() or not @check_own_changes() { return }
   edit form = @credit else return
   draft = form.read(@books) catch bad { return @point_out(bad) }
   reviewed = @books.prepare_credit(draft) catch problem { return @warn(problem.message()) }
@@ -323,6 +323,34 @@ fn App.check_line_is_accepted(edit self) -> Bool {
   false
 }
 
+// Returns false, and says why, if the form can't be saved because of what this clerk has done.
+fn App.check_own_changes(edit self) -> Bool {
+  @warn(@own_obstacle() else return true)
+  false
+}
+
+fn App.own_obstacle(self) -> Text? {
+  id = @credit?.invoice.version.id else try @header.replaces?.id
+  now = try @books.ledger.find(id)
+  if now.status is :canceled and @books.is_own(now) {
+    return "Invoice #{id} is canceled. To save this, first bring it back in the list."
+  }
+
+  form = @credit else {
+    if now.status is not :ready or not @books.is_own(now) { return none }
+    return "You have saved invoice #{id} already, and it's ready."
+  }
+
+  opened = try form.replaces
+  note = try now.credit_note(opened.id)
+  if note == opened or not @books.is_own_credit_note(note) { return none }
+  if note.status is :canceled {
+    "Credit note #{note.id.label()} is canceled, so it can't be saved again."
+  } else {
+    "You have saved credit note #{note.id.label()} already, and it's {note.status.name}."
+  }
+}
+
 // Returns false, and says why, if the folder can't be read.
 fn App.refresh(edit self) -> Bool { @with_books((edit books) => books.refresh()) is none }
 
@@ -333,6 +361,11 @@ fn App.with_books(edit self, action: fn(edit Books) fails Problem) -> Problem? {
   action(edit @books) catch problem {
     @warn(problem.message())
     found = problem
+  }
+
+  if @header.replaces is some(opened) and @books.after_own_change(opened) is some(now) {
+    @header.replaces = now.version
+    if edit @lines is some(form) { form.follow(now) }
   }
 
   if edit @lines is some(form) { form.update(@books) }

@@ -3,7 +3,7 @@ import io
 import random
 import ./clerk { Clerk, bring_back, delete, erase, escape, list, page_up, save }
 import ./invoice { Status }
-import ./office { Office, receipts_of, statuses }
+import ./office { Office, change_export, receipts_of, statuses }
 import ./samples { demo_disk }
 
 with Fs, Disk, FileInfo, FileControl = demo_disk()
@@ -58,6 +58,59 @@ test "a clerk who has canceled the open invoice is told so" {
   screen = clerk.press(save)
   expect screen.contains("canceled") and not screen.contains("clerk")
   expect file_count() == 2 and statuses() == [:canceled]
+}
+
+test "what's keyed stays, and the credit notes that are left still count" {
+  var clerk = with_a1(["K1", "K2"], "2700")
+  _ = clerk.reopen("A1")
+  _ = clerk.press("{page_up}{erase}A4")
+  screen = clerk.cancel("K1")
+  expect screen.contains("+260.00") and clerk.app.lines?.fields.item == "A4"
+  expect clerk.press("\r{erase}39\r\r\r").contains("It has credit notes")
+}
+
+test "the header says that it's canceled too, and can be corrected once it's back" {
+  var clerk = with_a1([])
+  _ = clerk.reopen("A1")
+  _ = clerk.press(escape)
+  _ = clerk.cancel("A1")
+  expect clerk.press("\r").contains("Invoice #1 is canceled")
+  _ = clerk.in_list("A1", "{bring_back}y")
+  expect clerk.press("\r\r{erase}A2\r\r\r\r{save}\r").contains("A2 is saved as invoice #1")
+}
+
+test "credit notes that come back fit the lines that were saved, and no others" {
+  var clerk = with_a1(["K1"])
+  _ = clerk.reopen("A1")
+  _ = clerk.cancel("A1")
+  _ = clerk.press("{page_up}\r\r\r{erase}1\r")
+  _ = clerk.in_list("A1", "{bring_back}y")
+  expect clerk.press(save).contains("It has credit notes")
+  expect clerk.press("{page_up}\r\r\r{erase}2500\r{save}\r").contains("#1: Held")
+  expect statuses() == [:held, :held]
+}
+
+test "a write that wasn't confirmed is still the clerk's own" {
+  var clerk = with_a1(["K1"])
+  _ = clerk.reopen("A1")
+  _ = clerk.press("{list}{erase}K1{delete}")
+  Fs.syncs_before_failure = each(0..6)
+  _ = clerk.press("y")
+  Fs.syncs_before_failure = none
+  before = statuses()
+  _ = clerk.press(escape)
+  expect clerk.press("{save}\r").contains("#1: Held") and statuses() == before
+}
+
+test "so is a save that wasn't" {
+  var clerk = with_a1(["K1"], "2700")
+  change_export("orders", "CTN,60.00", "CTN,66.50")
+  _ = clerk.reopen(each("A1", "K1"))
+  _ = clerk.press(save)
+  Fs.syncs_before_failure = each(0..6)
+  is_doubtful = clerk.press("\r").contains("may have been saved")
+  Fs.syncs_before_failure = none
+  expect clerk.press(save).contains("You have saved") == is_doubtful
 }
 
 type Who = ann | bob
