@@ -66,7 +66,9 @@ pub type Catalog {
 }
   claim every id, line in @order_lines { line.id == id }
   claim every id, line in @order_lines {
-    @lines_by_goods.get(line.goods()) is some(ids) and ids.has(id)
+    every goods: Goods {
+      if line.is_for(goods) { @lines_by_goods.get(goods) is some(ids) and ids.has(id) }
+    }
   }
 
 pub fn Catalog.read(exports: Exports) -> Catalog {
@@ -86,7 +88,7 @@ pub fn Catalog.lines_between(self, company: Str, supplier: Str) -> [OrderLineId]
 
 pub fn Catalog.lines_for(self, goods: Goods) -> [OrderLineId] {
   claim every id, line in @order_lines {
-    if line.goods() == goods { result.has(id) }
+    if line.is_for(goods) { result.has(id) }
   }
 
   @lines_by_goods.get(goods) else []

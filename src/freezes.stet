@@ -9,7 +9,7 @@ import ./invoice { Line }
 import ./ledger { Ledger }
 import ./orders { Goods, OrderLine, OrderLineId, Receipt, code }
 import ./pool { received }
-import ./recounts { Recount }
+import ./recounts { Counting, Recount }
 import ./tallies { Source, Usage, used_by_all }
 
 // A frozen receipt, and an order line that has lost it.
@@ -40,6 +40,9 @@ pub fn Freezes.new(
   returned: [Line],
   ids: [OrderLineId],
 ) -> Freezes {
+  claim identical(result.catalog, catalog) and identical(result.ledger, ledger)
+  claim result.returned == returned
+
   var returned_usage = Usage.new()
   returned_usage.add_all(returned)
   var freezes = Freezes { catalog, ledger, returned, returned_usage }
@@ -55,14 +58,28 @@ fn Freezes.find_losers(self, goods: Goods) -> Losers {
   claim are_losers(@catalog, @ledger, @returned, goods, result)
 
   var found: Losers = Map()
-  for id in @catalog.lines_for(goods) {
+  ids = @catalog.lines_for(goods)
+  for at, id in ids {
+    invariant every other: OrderLineId, number: Text {
+      lists(found, number, other)
+        == (ids[..at].has(other) and is_loser(@catalog, @ledger, @returned, goods, other, number))
+    }
+
     line = @catalog.order_lines.get(id) else continue
     numbers = @lost_by(line)
-    if numbers.is_empty() or line.goods() != goods { continue }
-    for number in numbers { found.get_or_insert(number, []).push(id) }
+    if not numbers.is_empty() and line.goods() == goods { add_loser(edit found, id, numbers) }
   }
 
   found
+}
+
+fn add_loser(edit losers: Losers, id: OrderLineId, numbers: [Text]) {
+  claim every other: OrderLineId, number: Text {
+    lists(losers, number, other)
+      == (lists(old losers, number, other) or (other == id and numbers.has(number)))
+  }
+
+  for number in numbers { losers.get_or_insert(number, []).push(id) }
 }
 
 fn Freezes.lost_by(self, line: OrderLine) -> List<Text> {
@@ -70,15 +87,44 @@ fn Freezes.lost_by(self, line: OrderLine) -> List<Text> {
     result.has(number) == has_lost(@ledger, @returned, line, number)
   }
 
-  if @recount(line) is some(recount) { return recount.lost() }
+  if @ledger.old_counting(line) is some(counting) {
+    shares = @shares(line.id, counting)
+    prove every other: List<Quantity> {
+      if are_shares(@ledger, @returned, line.id, counting, other) { other == shares }
+    }
+
+    return Recount.new(counting, line, shares).lost()
+  }
+
   if line.total_received() >= @matched(line.id, none) { return [] }
-  var listed = Map<Text, Quantity>()
-  for receipt in line.receipts { listed.get_or_insert(receipt.number, 0) += receipt.quantity }
+  listed = received_by_number(line)
   @ledger.receipts_of(line.id)
     .filter(number => (listed.get(number) else 0) < @matched(line.id, number))
 }
 
+fn received_by_number(line: OrderLine) -> Map<Text, Quantity> {
+  claim every number: Text { (result.get(number)?.units else 0) == received(line, number) }
+
+  var listed = Map<Text, Quantity>()
+  for at, receipt in line.receipts {
+    invariant every number: Text {
+      (listed.get(number)?.units else 0)
+        == line.receipts[..at].sum(each => if each.number == number {
+          each.quantity.units
+        } else {
+          0
+        })
+    }
+
+    listed.get_or_insert(receipt.number, 0) += receipt.quantity
+  }
+
+  listed
+}
+
 fn Freezes.losers_beside(self, line: OrderLine) -> read Losers {
+  claim are_losers(@catalog, @ledger, @returned, line.goods(), result)
+
   @losers.get(line.goods()) else panic("the order line was among those that it was made for")
 }
 
@@ -99,7 +145,17 @@ pub fn Freezes.losses(self, line: OrderLine) -> List<Loss> {
 pub fn Freezes.has(self, line: OrderLine, number: Text) -> Bool {
   claim result == is_frozen(@catalog, @ledger, @returned, line, number)
 
-  @losers_beside(line).get(number) is some(ids) and ids.any(id => id != line.id)
+  losers = @losers_beside(line)
+  prove every id, other in @catalog.order_lines {
+    (lists(losers, number, id) and id != line.id)
+      == (is_for_same_goods(other, line) and has_lost(@ledger, @returned, other, number))
+  }
+
+  prove if losers.get(number) is some(ids) {
+    every id in ids { lists(losers, number, id) and @catalog.order_lines.has(id) }
+  }
+
+  losers.get(number) is some(ids) and ids.any(id => id != line.id)
 }
 
 // What has arrived for the line, less what's frozen and isn't matched already.
@@ -117,7 +173,13 @@ fn Freezes.usable_part(self, line: OrderLine, receipt: Receipt) -> Quantity {
 // What the line's invoices have in its units today, if those have changed.
 pub fn Freezes.recount(self, line: OrderLine) -> Recount? {
   counting = try @ledger.old_counting(line)
-  Recount.new(counting, line, counting.receipts.keys().map(number => @matched(line.id, number)))
+  Recount.new(counting, line, @shares(line.id, counting))
+}
+
+fn Freezes.shares(self, id: OrderLineId, counting: Counting) -> List<Quantity> {
+  claim are_shares(@ledger, @returned, id, counting, result)
+
+  List.filled_by(counting.receipts.size, at => @matched(id, counting.receipts.key_at(at)))
 }
 
 // What the saved invoices have, in the units that they were matched in.
@@ -133,14 +195,30 @@ spec fn invoiced(ledger: Ledger, returned: [Line], id: OrderLineId, receipt: Tex
 }
 
 spec fn has_lost(ledger: Ledger, returned: [Line], line: OrderLine, number: Text) -> Bool {
+  opaque
+
   if ledger.old_counting(line) is some(counting) {
-    shares = counting.receipts.keys()
-      .map(each => Quantity.units(invoiced(ledger, returned, line.id, each)))
-    return Recount.new(counting, line, shares).lost().has(number)
+    return any shares: List<Quantity> {
+      are_shares(ledger, returned, line.id, counting, shares)
+        and Recount.new(counting, line, shares).lost().has(number)
+    }
   }
 
   received(line, none) < invoiced(ledger, returned, line.id, none)
     and received(line, number) < invoiced(ledger, returned, line.id, number)
+}
+
+// Whether these are what the invoices have of each of the counting's receipts.
+spec fn are_shares(
+  ledger: Ledger,
+  returned: [Line],
+  id: OrderLineId,
+  counting: Counting,
+  shares: [Quantity],
+) -> Bool {
+  shares.size == counting.receipts.size and every at, share in shares {
+    share.units == invoiced(ledger, returned, id, counting.receipts.key_at(at))
+  }
 }
 
 spec fn are_losers(
@@ -151,11 +229,25 @@ spec fn are_losers(
   losers: Losers,
 ) -> Bool {
   every id: OrderLineId, number: Text {
-    (losers.get(number) is some(ids) and ids.has(id))
-      == (catalog.order_lines.get(id) is some(line)
-        and line.goods() == goods
-        and has_lost(ledger, returned, line, number))
+    lists(losers, number, id) == is_loser(catalog, ledger, returned, goods, id, number)
   }
+}
+
+spec fn lists(losers: Losers, number: Text, id: OrderLineId) -> Bool {
+  losers.get(number) is some(ids) and ids.has(id)
+}
+
+spec fn is_loser(
+  catalog: Catalog,
+  ledger: Ledger,
+  returned: [Line],
+  goods: Goods,
+  id: OrderLineId,
+  number: Text,
+) -> Bool {
+  catalog.order_lines.get(id) is some(line)
+    and line.is_for(goods)
+    and has_lost(ledger, returned, line, number)
 }
 
 spec fn is_for_same_goods(other: OrderLine, line: OrderLine) -> Bool {
@@ -211,6 +303,19 @@ pub proof fn only_usage_counts(catalog: Catalog, before: Ledger, returned: [Line
 
   claim every line: OrderLine {
     usable(catalog, after, [], line) == usable(catalog, before, returned, line)
+  }
+
+  prove every id: OrderLineId, receipt: Text? {
+    invoiced(after, [], id, receipt) == invoiced(before, returned, id, receipt)
+  }
+
+  prove every id: OrderLineId, counting: Counting, shares: List<Quantity> {
+    are_shares(after, [], id, counting, shares)
+      == are_shares(before, returned, id, counting, shares)
+  }
+
+  prove every line: OrderLine, number: Text {
+    has_lost(after, [], line, number) == has_lost(before, returned, line, number)
   }
 
   prove every line: OrderLine, number: Text {

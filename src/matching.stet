@@ -401,6 +401,7 @@ pub fn match_lines(catalog: Catalog, ledger: Ledger, draft: Draft) -> (List<Line
   for at, keyed in draft.lines {
     invariant every line in lines { is_measured(catalog, ledger, draft, line) }
     invariant total_value.units == value_of_all(lines)
+    invariant takes_nothing_frozen(catalog, ledger, given_back(ledger, draft.replaces), lines)
 
     invariant every line in lines {
       if short_of(catalog, line) is some(ordered) { free.has_nothing_left(ordered) }
@@ -429,6 +430,10 @@ pub fn match_lines(catalog: Catalog, ledger: Ledger, draft: Draft) -> (List<Line
       (quantity, value) = convert(order_line, keyed.quantity, keyed.unit)
       total_value = LineValue.of(total_value + value) else fail Mismatch.too_large
       allocations = free.draw(order_line, line.net_quantity(quantity))
+      prove every done in lines {
+        if short_of(catalog, done) is some(ordered) { free.has_nothing_left(ordered) }
+      }
+
       some(Match {
         order_line: order_line.id,
         base_unit: order_line.base_unit,
@@ -439,6 +444,10 @@ pub fn match_lines(catalog: Catalog, ledger: Ledger, draft: Draft) -> (List<Line
     } catch mismatch {
       found.push(notes.about_mismatch(catalog, draft.header, at + 1, line, mismatch))
       none
+    }
+
+    prove if short_of(catalog, Line { ..line, matched }) is some(ordered) {
+      free.has_nothing_left(ordered)
     }
 
     lines.push(Line { ..line, matched })

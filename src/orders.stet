@@ -46,6 +46,11 @@ pub fn OrderLine.goods(self) -> Goods {
   Goods { company: @id.company, supplier: @supplier, item: code(@item) }
 }
 
+// The same for claims.
+pub spec fn OrderLine.is_for(self, goods: Goods) -> Bool {
+  @id.company == goods.company and @supplier == goods.supplier and code(@item) == goods.item
+}
+
 pub fn OrderLine.total_received(self) -> Quantity {
   @receipts.sum(receipt => Quantity(receipt.quantity))
 }

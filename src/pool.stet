@@ -78,6 +78,8 @@ spec fn Pool.has_nothing_in(self, line: OrderLine, receipt: Receipt) -> Bool {
 }
 
 spec fn Pool.is_stock_of(self, line: OrderLine, stock: Stock) -> Bool {
+  opaque
+
   stock.arrived.units == @usable(line)
     and stock.left.size == line.receipts.size
     and every at, receipt in line.receipts {
@@ -178,6 +180,7 @@ pub spec fn covered(arrived: Int, billed: Int, matched: Int, used: Int) -> Int {
 // a receipt that has just that much left comes first. Otherwise the oldest do.
 pub fn Pool.draw(edit self, line: OrderLine, wanted: QuantityOrZero) -> List<Allocation> {
   proved require @freezes.catalog.order_lines.get(line.id) == some(line)
+  claim identical(@freezes, old @freezes)
   claim every source: Source {
     @used(source)
       == (old self).used(source)
@@ -221,6 +224,7 @@ pub fn Pool.draw(edit self, line: OrderLine, wanted: QuantityOrZero) -> List<All
         @usable(line) - (old self).used(Source { order_line: line.id, receipt: none }),
       ) - drawn_by(parts, none)
     invariant missing >= 0 or parts.is_empty()
+    invariant every part in parts { not @is_frozen(line, part.receipt) }
     invariant every number: Text {
       drawn_by(parts, number) == 0
         or @used(Source { order_line: line.id, receipt: number }) <= received(line, number)
@@ -241,6 +245,7 @@ pub fn Pool.draw(edit self, line: OrderLine, wanted: QuantityOrZero) -> List<All
     stock.left[at] = @free_in(line, receipt)
   }
 
+  prove missing <= 0 or every receipt in line.receipts { @has_nothing_in(line, receipt) }
   @stocks[line.id] = stock
   parts
 }
