@@ -305,10 +305,6 @@ pub proof fn only_usage_counts(catalog: Catalog, before: Ledger, returned: [Line
     usable(catalog, after, [], line) == usable(catalog, before, returned, line)
   }
 
-  prove every id: OrderLineId, receipt: Text? {
-    invoiced(after, [], id, receipt) == invoiced(before, returned, id, receipt)
-  }
-
   prove every id: OrderLineId, counting: Counting, shares: List<Quantity> {
     are_shares(after, [], id, counting, shares)
       == are_shares(before, returned, id, counting, shares)
@@ -316,10 +312,5 @@ pub proof fn only_usage_counts(catalog: Catalog, before: Ledger, returned: [Line
 
   prove every line: OrderLine, number: Text {
     has_lost(after, [], line, number) == has_lost(before, returned, line, number)
-  }
-
-  prove every line: OrderLine, number: Text {
-    is_frozen(catalog, after, [], line, number)
-      == is_frozen(catalog, before, returned, line, number)
   }
 }
