@@ -10,7 +10,7 @@ import ./invoice { Invoice, KeyedLine, Match }
 import ./matching { Draft, match_invoice, match_lines }
 import ./orders { OrderLineId, code }
 import ./pool { Pool }
-import ./proposals { Clues, Proposal, propose }
+import ./proposals { Balance, Clues, Proposal, find_balances, propose }
 import ./tallies { RunningTotals }
 import ./tolerance { Totals }
 
@@ -29,7 +29,8 @@ pub type LineForm {
   // The line that the fields are for. It's one past the last for a new line.
   pub readonly position: Size,
   choice: Choice = :likeliest,
-  // `update` works out the rest, and has to be called when the fields or the books change.
+  // `update` works out the rest, and has to be called when the header or the books change.
+  balances: List<Balance> = [],
   pub readonly matched: Invoice,
   pub readonly proposals: List<Proposal> = [],
   pub readonly outlook: Outlook? = none,
@@ -43,13 +44,19 @@ pub fn LineForm.new(books: Books, draft: Draft) -> LineForm {
 }
 
 pub fn LineForm.update(edit self, books: Books) {
+  @balances = find_balances(books.catalog, books.ledger, @draft)
+  @match_again(books)
+}
+
+fn LineForm.match_again(edit self, books: Books) {
   @matched = match_invoice(books.catalog, books.ledger, @draft)
   @update_line(books)
 }
 
-// This is enough when only the fields have changed.
+// Call this when the fields have changed.
 pub fn LineForm.update_line(edit self, books: Books) {
-  @proposals = propose(books.catalog, books.ledger, @draft, @matched.lines[..@position], @clues())
+  @proposals =
+    propose(books.catalog, books.ledger, @draft, @balances, @matched.lines[..@position], @clues())
   @outlook = @look_ahead(books)
 }
 
@@ -183,7 +190,7 @@ pub fn LineForm.go_to(edit self, books: Books, position: Size) {
     :likeliest
   }
 
-  @update(books)
+  @match_again(books)
 }
 
 // Whether something has been keyed or chosen that isn't in the invoice yet.

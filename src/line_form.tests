@@ -8,7 +8,7 @@ fn form_with(books: Books, lines: [KeyedLine]) -> LineForm {
 
 fn LineForm.key_in(edit self, books: Books, fields: LineFields) {
   @fields = fields
-  @update(books)
+  @update_line(books)
 }
 
 test "an empty item and unit are taken from the proposal" {

@@ -7,7 +7,7 @@ import ./invoice { CreditLine, Invoice, KeyedLine, Portion }
 import ./ledger { Ledger }
 import ./matching { Draft, match_invoice }
 import ./orders { OrderLineId }
-import ./proposals { Clues, propose }
+import ./proposals { Clues, find_balances, propose }
 import ./returns { with_returns }
 import ./samples { demo_exports, header, keyed_paper, paper }
 
@@ -83,7 +83,8 @@ fn bill_beside(export: Export, saved: Ledger) -> Invoice {
 fn free(export: Export, saved: Ledger) -> Quantity {
   known = export.catalog()
   draft = Draft { header: header("C", 0) }
-  found = propose(known, saved, draft, [], Clues { item: "paper" })
+  found =
+    propose(known, saved, draft, find_balances(known, saved, draft), [], Clues { item: "paper" })
   found.first_where(each => each.order_line == paper())?.free else panic("it's proposed")
 }
 

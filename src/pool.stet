@@ -23,8 +23,6 @@ pub type Pool {
     @freezes.catalog.order_lines.get(id) is some(line) and @is_stock_of(line, stock)
   }
 
-pub data Balance { matched: Quantity = 0, free: Quantity = 0 }
-
 // A held invoice that's being matched again gives its own receipts back first. The pool can only
 // be asked about the order lines in `ids`.
 pub fn Pool.new(catalog: Catalog, ledger: Ledger, replaced: Version?, ids: [OrderLineId]) -> Pool {
@@ -108,25 +106,6 @@ pub fn Pool.free(self, line: OrderLine) -> Quantity {
   claim result.units == @usable(line) - @used(Source { order_line: line.id, receipt: none })
 
   @freezes.arrived(line) - @matched_in_all(line)
-}
-
-// What's matched on an order line and what's free, in its units today. It's none if those can't be
-// compared with the units that it was invoiced in.
-pub fn Pool.balance(self, line: OrderLine) -> Balance? {
-  recount = @freezes.recount(line)
-    else return Balance { matched: @matched_in_all(line), free: @free(line) }
-
-  // This invoice's own matches are in today's units already.
-  own = @matched_in_all(line) - @freezes.matched(line.id, none)
-  matched = (try recount.invoiced_in_all()) + own
-  var free = line.total_received() - matched
-  for receipt in line.receipts {
-    if @freezes.has(line, receipt.number) {
-      free -= max(receipt.quantity - try recount.invoiced(receipt.number), 0)
-    }
-  }
-
-  Balance { matched, free }
 }
 
 fn Pool.matched_in_all(self, line: OrderLine) -> Quantity {

@@ -3,11 +3,13 @@
 import unicode
 import ./amounts { Amount, LineQuantity, Money, Quantity }
 import ./catalog { Catalog }
+import ./freezes { Freezes }
 import ./invoice { Line, Version }
 import ./ledger { Ledger }
 import ./matching { Draft, measure }
 import ./orders { OrderLine, OrderLineId }
-import ./pool { Balance, Pool }
+import ./pool { given_back }
+import ./tallies { Source, Usage }
 import ./tolerance { price_allowance, to_money }
 
 // As much of a line as has been keyed. An empty unit stands for the order line's own.
@@ -22,6 +24,9 @@ pub data Clues {
 
 // `free` is how much has arrived and is neither matched nor frozen, in the base unit.
 pub data Proposal { order_line: OrderLineId, free: Quantity }
+
+// What the saved invoices have of an order line, and what they leave free, in its units today.
+pub data Balance { matched: Quantity = 0, free: Quantity = 0 }
 
 // The lower one is likelier. An earlier field outweighs all of the later ones.
 data Doubts {
@@ -40,36 +45,59 @@ pub fn Clues.unit_for(self, line: OrderLine) -> Str {
   if @unit.is_empty() { line.priced_pack.unit } else { @unit }
 }
 
+// A balance for each line that the draft's company has ordered from its supplier. No key in a line
+// changes them. Nothing is known to be free on one whose old and new units can't be compared.
+pub fn find_balances(catalog: Catalog, ledger: Ledger, draft: Draft) -> List<Balance> {
+  ids = catalog.lines_between(draft.header.company, draft.header.supplier)
+  freezes = Freezes.new(catalog, ledger, given_back(ledger, draft.replaces), ids)
+  ids.map(id => balance_of(freezes, catalog.order_line(id)) else Balance {})
+}
+
+fn balance_of(freezes: Freezes, line: OrderLine) -> Balance? {
+  recount = freezes.recount(line) else {
+    matched = freezes.matched(line.id, none)
+    return Balance { matched, free: freezes.arrived(line) - matched }
+  }
+
+  matched = try recount.invoiced_in_all()
+  var free = line.total_received() - matched
+  for receipt in line.receipts {
+    if freezes.has(line, receipt.number) {
+      free -= max(receipt.quantity - try recount.invoiced(receipt.number), 0)
+    }
+  }
+
+  Balance { matched, free }
+}
+
 // Lists the picked line, and those whose item code or description has every keyed word. Ties stay
 // in the file's order. What the invoice's `earlier` lines have taken isn't free.
 pub fn propose(
   catalog: Catalog,
   ledger: Ledger,
   draft: Draft,
+  balances: [Balance],
   earlier: [Line],
   clues: Clues,
 ) -> List<Proposal> {
   header = draft.header
   item = unicode.name_key(clues.item)
-  ids = catalog.lines_between(header.company, header.supplier).filter(id => {
+  var taken = Usage.new(), found = List<(Doubts, Proposal)>()
+  taken.add_all(earlier)
+  for at, id in catalog.lines_between(header.company, header.supplier) {
     line = catalog.order_line(id)
     searched = unicode.name_key("{line.item} {line.description}")
-    clues.picked == some(id) or item.words().all(word => searched.contains(word))
-  })
+    if clues.picked != some(id) and not item.words().all(word => searched.contains(word)) {
+      continue
+    }
 
-  var pool = Pool.new(catalog, ledger, draft.replaces, ids), found = List<(Doubts, Proposal)>()
-  pool.set_aside(earlier)
-  for id in ids {
-    line = catalog.order_line(id)
-
-    // Nothing is known to be free on a line whose old and new units can't be compared.
-    balance = pool.balance(line) else Balance {}
-    free = balance.free
+    own = taken.of(Source { order_line: id, receipt: none })
+    free = balances[at].free - own
     var doubts = Doubts {
       is_other_item_code: unicode.name_key(line.item) != item,
       is_other_order: id.order != header.order,
       lacks_unit: line.pack(clues.unit_for(line)) is none,
-      is_fully_billed: free <= 0 and balance.matched >= line.ordered,
+      is_fully_billed: free <= 0 and balances[at].matched + own >= line.ordered,
       lacks_receipts: free <= 0,
     }
 

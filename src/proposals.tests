@@ -7,7 +7,9 @@ import ./samples { demo_catalog, demo_exports, header, keyed_paper }
 fn proposed(clues: Clues, order: Str = "", ledger: Ledger = Ledger.new()) -> List<Text> {
   named = Header { ..header("1", 0), order }
   known = demo_catalog()
-  propose(known, ledger, Draft { header: named }, [], clues).map(each => each.order_line.label())
+  draft = Draft { header: named }
+  propose(known, ledger, draft, find_balances(known, ledger, draft), [], clues)
+    .map(each => each.order_line.label())
 }
 
 test "an item is found by its code, or by words of its description" {
@@ -68,7 +70,8 @@ fn winner(rivals: [Rival]) -> Int {
   var saved = Ledger.new()
   saved.record(match_invoice(known, saved, Draft { header: named, lines: billed }))
   clues = Clues { item: "bolt", quantity: 10, unit: "CTN", amount: 1000 }
-  propose(known, saved, Draft { header: named }, [], clues)[0].order_line.line
+  draft = Draft { header: named }
+  propose(known, saved, draft, find_balances(known, saved, draft), [], clues)[0].order_line.line
 }
 
 test "each doubt outweighs the next, and a tie goes to the earlier row" {
