@@ -69,6 +69,8 @@ Canceling freed its numbers and receipts, so it can't always come back. Nothing 
 - what it had of a receipt is matched to another invoice, is frozen, or is no longer in the export, as when the order has been closed
 - the base unit or a pack has changed on an order line that another invoice uses
 
+It may also be refused if its order line has since got a larger base unit or a smaller pack, though its receipts are free.
+
 If what's in the way is a held invoice, correct or cancel that and try again. If its receipts have gone for good, key the invoice again.
 
 ### A receipt that's moved
@@ -76,7 +78,7 @@ An order line is *short* while it's in orders.csv, and its receipts add up to le
 
 Both go by the goods, so it makes no difference if the line has since been given another base unit or pack. What's shown as free on it is in its new units, though an invoice for that line itself is held.
 
-**The old and new units can't always be compared.** That takes a unit that the line still has, and that was its base unit, or that its invoices were billed or counted in. If there's none, the line counts as short, shows nothing as free, and has lost only the receipts that the export no longer lists on it. So if just part of a receipt moves from such a line, that part can be paid twice.
+**The old and new units can't always be compared.** That takes a unit that the line still has, and that was its base unit, or that its invoices were billed or counted in. If there's none, the line counts as short, shows nothing as free, and has lost only the receipts that the export no longer lists on it. So if just part of a receipt moves from such a line, that part can be paid twice. The same goes for a receipt that's partly moved while its pack is made smaller, if its row still gives as many packs as were invoiced.
 
 The freeze ends once that line is no longer short, or no longer lacks the receipt. Saved invoices keep their matches, and a reopened one gives its own back first, so they freeze nothing. Nor does what a credit has given back.
 
@@ -102,7 +104,7 @@ These rules are about what the program has read, and hold unless it crashes. Rea
 
 **Receipts**
 - A save never matches more of a receipt than has arrived, counting all held and ready invoices, less what credits have given back. The same goes for an order line's receipts together.
-- A save never takes anything from a frozen receipt, and what's left of one doesn't count as arrived.
+- A save never takes anything from a frozen receipt, and what's left of one doesn't count as arrived. Noticing that an order line's units have changed, and what it has lost if they have, is only tested.
 - Canceling an invoice frees just its own receipts, and changes no running total.
 
 **Matching an invoice**
@@ -150,10 +152,13 @@ These checks are tested, and not proved.
 - That empty rows in an export change nothing that's read, or the line that a message gives.
 - In an invoice number, accents, full-width characters and the case of letters beyond A to Z.
 - That a change to an order line's packs frees nothing that's matched. A file that doesn't record its receipts' packs is only covered for the pack that it was billed in.
+- That what's frozen, shown as free and given back goes by the goods, with any base unit, packs or size of carton, and by the rule above where those can't be compared.
+- That an open invoice or credit note allows for what its own clerk does in the list, and only blames another clerk for what another did. An open invoice is never saved over another clerk's change.
 - Saving, crediting, correcting, canceling and bringing back as a whole, against a plain model. It has two clerks, two companies, fractional quantities, repeated numbers, moved receipts, and changing receipts, orders and tolerances.
 - That one correction, which moves any deliveries between two order lines with the same company, supplier and item code, never gets more paid than arrived. A second one can, as above.
 - That clerks see each other's saves and none is lost, and that an invoice and its credit notes become ready in one step, and come back in one, in a simulation with crashes, disk faults and power cuts.
-- Size, with four clerks, 20,000 invoices and 100,000 order lines. The program then starts in about a second, and takes about 280 MB.
+- Size, with four clerks, 20,000 invoices and 100,000 order lines. The program then starts in about a second, and takes about 330 MB.
+- That no key in a line takes more than a tenth of a second, with 100,000 order lines from 20 suppliers that share receipt numbers or items, or with 3,600 deliveries of one item and an invoice of hundreds of lines.
 
 ## The code
 In src/, catalog and orders hold the exports. tolerance, freezes, pool and matching decide on an invoice, recounts compares saved matches with changed units, credits, returns and crediting decide on a credit note, reclaiming decides whether a canceled invoice can have its matches again, proposals ranks the order lines, ledger, books and credit_books keep what's saved, and checksum and audit check it as it's read. app and the forms have the interface's state, and the views draw it. NOTES.md has the open questions and the finer rules.
