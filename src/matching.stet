@@ -114,6 +114,11 @@ pub fn match_invoice(catalog: Catalog, ledger: Ledger, draft: Draft) -> Invoice 
   }
 
   (lines, line_notes) = match_lines(catalog, ledger, draft)
+
+  // Without this step, the claim about who's told takes a long search.
+  prove tells(line_notes, :buyer)
+    == any line in lines { line.matched is none and not line.is_wholly_credited() }
+
   all_notes = line_notes + tolerance_notes(catalog, ledger, draft.replaces, lines)
   status: Status = if all_notes.is_empty() { :ready } else { :held }
   Invoice {
