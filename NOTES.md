@@ -1,25 +1,19 @@
 # Notes
 
-## Open questions about the spec
-- **If a pack's size changes under the same name, did the old deliveries come in the new size?** The exports don't say. Here the warehouse's count stands: 40 cartons that were invoiced are all there while their receipt says 40 cartons, and half are lost if it says 20. So a receipt that's rewritten from 40 cartons of 5 to 20 of 10 counts as half lost, and one that goes from 40 of 10 to 40 of 5 doesn't. A new name for the new carton, or writing the old receipts in the base unit, avoids the doubt.
-- **Should Ctrl-B, and the tolerances for a ready invoice's credit note, go by the goods too?** They still compare saved quantities with today's as plain numbers. So after a larger base unit or a smaller pack, an invoice may stay canceled though its receipts are free, with a reason that's false (the first review's bug 1). And after any change of units, a credit note's quantities are judged against the wrong figures for what arrived and was ordered. Neither matches a unit twice.
-
 ## Rules that must always hold
 1. A unit that we received is matched to only one invoice. What a credit has given back is no longer matched.
 2. The invoices that are ready for approval stay within the company's tolerances for each order line, taken together, however the supplier splits them. No credit takes a running total beyond a tolerance, or further beyond.
 3. A supplier's number is entered only once, on an invoice or a credit note, whatever its spaces, punctuation or case.
 4. An invoice that's ready for approval stays as it was saved, and can only be credited. A credit note that's ready never changes.
-5. An invoice or a credit note that was saved is never lost, and clerks who save at the same time can't break these rules between them.
+5. An invoice or a credit note that was saved is never lost, and no save overwrites another clerk's change. Clerks who save at the same time can't break these rules between them.
 6. A held invoice or credit note tells the buyer or the warehouse what's wrong.
-7. No save takes anything from a frozen receipt, or is ready because of what's left of one. A receipt that no short line has lost is never frozen.
+7. No save takes anything from a frozen receipt, or is ready because of what's left of one. A receipt is frozen only on account of a short order line that has lost it, and never of one that still lists it in full.
 8. Empty rows in an export change no answer.
 9. An invoice line's held and ready credits never add up to more than its quantity or its amount.
 10. A credit note is ready only if its invoice is, even after a crash.
 11. Bringing an invoice back never makes anything ready, and changes no other invoice.
 12. An invoice and the credit notes that were canceled along with it come back together or not at all, even after a crash.
-13. Counting the same goods in other units never gets a received unit paid twice.
-14. A receipt that its order line still lists in full is never frozen on that line's account.
-15. No save overwrites another clerk's change.
+13. Counting the same goods in other units never gets a received unit paid twice, except as README.md says under [Goods can be paid twice](README.md#goods-can-be-paid-twice).
 
 ## Other rules
 - One bad row in an export stops the program from starting or saving, with the file and the line. The exception is a receipt whose order line isn't listed, which is left out.

@@ -39,8 +39,6 @@ Export four CSV files into it, in UTF-8, like those in demo/. They may also have
 | orders.csv | Order line. `price` is for one `unit`. `packs`, such as `CTN=5 PAL=200`, says how many of the `base_unit` each other unit holds |
 | receipts.csv | Order line of a delivery, in any of that line's units |
 
-Order lines must keep their numbers, and their numbers mustn't be used again. A renumbered line's goods could be matched twice, and a new line with an old number would start with the old one's totals.
-
 Tolerances apply to an order line's running total, which covers the invoices that are ready and the one being saved, net of their credits.
 
 | The difference | May be up to | Or else a note goes to |
@@ -59,8 +57,6 @@ A line counts net of its credits, and is ignored once it's wholly credited. Cred
 
 A held credit note can be reopened or canceled, and a ready one is final.
 
-**The warehouse must still take returned goods off the receipt.** A credit only frees them, so until then they can be matched again.
-
 ### An invoice that was canceled by mistake
 Ctrl-B on its row in the list, and then Y, brings it back. Any clerk can do that, at any time. It's held under the same #, with the header, lines, receipts, notes and remark that it had just before, and isn't matched again until it's saved again. The credit notes that were canceled along with it come back held too. One that was canceled by itself stays canceled.
 
@@ -69,8 +65,6 @@ Canceling freed its numbers and receipts, so it can't always come back. Nothing 
 - what it had of a receipt is matched to another invoice, is frozen, or is no longer in the export, as when the order has been closed
 - the base unit or a pack has changed on an order line that another invoice uses
 
-It may also be refused if its order line has since got a larger base unit or a smaller pack, though its receipts are free.
-
 If what's in the way is a held invoice, correct or cancel that and try again. If its receipts have gone for good, key the invoice again.
 
 ### A receipt that's moved
@@ -78,13 +72,7 @@ An order line is *short* while it's in orders.csv, and its receipts add up to le
 
 Both go by the goods, so it makes no difference if the line has since been given another base unit or pack. What's shown as free on it is in its new units, though an invoice for that line itself is held.
 
-**The old and new units can't always be compared.** That takes a unit that the line still has, and that was its base unit, or that its invoices were billed or counted in. If there's none, the line counts as short, shows nothing as free, and has lost only the receipts that the export no longer lists on it. So if just part of a receipt moves from such a line, that part can be paid twice. The same goes for a receipt that's partly moved while its pack is made smaller, if its row still gives as many packs as were invoiced.
-
 The freeze ends once that line is no longer short, or no longer lacks the receipt. Saved invoices keep their matches, and a reopened one gives its own back first, so they freeze nothing. Nor does what a credit has given back.
-
-A moved receipt isn't caught if its number changed too, if its old order line has left the export, or if its new order line has another company, supplier or item code.
-
-A second move can also get goods paid twice. Say that A and B, of 200 each, arrive on 4501/1, and A is invoiced. A moves to 4517/1, where it can be invoiced again, since B covers 4501/1. If B then moves too, 4501/1 is short but has only lost A, so B can be invoiced as well. That's 600 paid for 400.
 
 ### What's saved
 Each save adds a numbered JSON file to invoices/. The last file with an invoice's `version.id` has its current status and notes. Don't edit these files: each begins with a checksum, which is the CRC-32 of it and the earlier ones without that field. Nothing is sent to anyone, so buyers and warehouses find their notes there or in the list.
@@ -97,10 +85,36 @@ So whatever pays the invoices has to read both. A build from before credit notes
 
 A `canceled` status isn't final, since a later file may bring the invoice back. A build from before Ctrl-B can't use the folder after that, so upgrade all of the clerks together.
 
-Keep backups of invoices/. If the newest files are lost, a program that starts afterward can't tell, and their receipts and numbers are free again. If an earlier file is lost or damaged, a program that's running goes on saving, and the damage only shows at the next start.
+## Limits
+
+### Goods can be paid twice
+- **A moved receipt is missed** if its number changed too, if its old order line has left the export, or if its new order line has another company, supplier or item code.
+- **A second move can be missed.** Say that A and B, of 200 each, arrive on 4501/1, and A is invoiced. A moves to 4517/1, where it can be invoiced again, since B covers 4501/1. If B then moves too, it can be invoiced as well, since 4501/1 has only lost A. That's 600 paid for 400.
+- **Old and new units can't always be compared.** That takes a unit that the order line still has, and that was its base unit or was used in its invoices or their receipts. Without one, part of a receipt can move unnoticed.
+- **The warehouse's count of packs stands** when a pack's size changes under the same name. So a partial move is missed if the pack is made smaller and the row still gives as many packs as were invoiced. And a receipt that's rewritten from 40 cartons of 5 to 20 of 10 counts as half lost. To avoid both, give a new carton a new name.
+- **Returned goods can be billed again** until the warehouse takes them off the receipt, since a credit only frees them.
+- **Order lines must keep their numbers.** A renumbered line's goods can be matched again, and a new line with an old number starts with the old one's totals.
+- **Losing the newest files in invoices/ goes unnoticed** at the next start, and frees their receipts and numbers. Damage to an earlier file only shows at the next start. Keep backups.
+- **The disk must be able to create a file only if its name is free.** Some network shares can't, and there one clerk's save could replace another's.
+
+### Whoever pays has to take care
+- A held credit note leaves its whole ready invoice to be paid, so whoever pays should wait for it.
+- A ready invoice stays ready even if its receipts are withdrawn later.
+- After a change of units, the tolerances for a ready invoice's credit note compare quantities as they were saved, so it may be held or passed wrongly.
+- A mistyped year, as in 5.1.2072, isn't questioned.
+- Leading zeros make a new number, so FV/012 isn't caught as a repeat of FV/12.
+
+### Work can be held up
+- Two rows for one receipt and order line, or a receipt of 0, stop every clerk, as any bad row in an export does.
+- A receipts.csv that has only one line, even an error message, is taken for an export with no receipts. Good invoices are then held.
+- A stray file such as invoices/2027.json stops the start. The message names the next file in the sequence as missing, and doesn't name the stray one.
+- Freight that has no order line holds an invoice, however little it is.
+- The warehouse is asked for a receipt even when it's another invoice that has it, and the note doesn't say so.
+- Ctrl-B compares quantities as they were saved. After a larger base unit or a smaller pack, it may say that an invoice's receipts aren't free when they are.
+- The list cuts off a long invoice number, so two rows can look alike.
 
 ## What's proved
-These rules are about what the program has read, and hold unless it crashes. Reading the exports, the keys and the saved files is only tested, and so is seeing other clerks' saves. The rules take the exports' word for which order line a receipt belongs to, so they don't stop a moved receipt from being paid twice where it isn't frozen (see above).
+These rules are about what the program has read, and hold unless it crashes. Reading the exports, the keys and the saved files is only tested, and so is seeing other clerks' saves. The rules take the exports' word for which order line a receipt belongs to, so they don't stop a moved receipt from being paid twice where it isn't frozen (see Limits).
 
 **Receipts**
 - A save never matches more of a receipt than has arrived, counting all held and ready invoices, less what credits have given back. The same goes for an order line's receipts together.
@@ -138,7 +152,7 @@ These hold at the moment when it's matched. A later export doesn't change a save
 - A save only succeeds after its file is written, and an invoice is saved with the lines and notes that the clerk reviewed.
 - No way of saving gets around the rules for receipts and tolerances.
 - Only what's held ever changes, with two exceptions: a ready invoice can be credited, and a canceled one can come back, with the credit notes that were canceled along with it.
-- The program only adds files, and never asks to overwrite or remove one. That needs a disk that can create a file only if its name is free. Some network shares can't, and there one clerk's save could replace another's.
+- The program only adds files, and never asks to overwrite or remove one.
 
 ## What's checked as it runs
 These checks are tested, and not proved.
@@ -161,4 +175,4 @@ These checks are tested, and not proved.
 - That no key in a line takes more than a tenth of a second, with 100,000 order lines from 20 suppliers that share receipt numbers or items, or with 3,600 deliveries of one item and an invoice of hundreds of lines.
 
 ## The code
-In src/, catalog and orders hold the exports. tolerance, freezes, pool and matching decide on an invoice, recounts compares saved matches with changed units, credits, returns and crediting decide on a credit note, reclaiming decides whether a canceled invoice can have its matches again, proposals ranks the order lines, ledger, books and credit_books keep what's saved, and checksum and audit check it as it's read. app and the forms have the interface's state, and the views draw it. NOTES.md has the open questions and the finer rules.
+In src/, catalog and orders hold the exports. tolerance, freezes, pool and matching decide on an invoice, recounts compares saved matches with changed units, credits, returns and crediting decide on a credit note, reclaiming decides whether a canceled invoice can have its matches again, proposals ranks the order lines, ledger, books and credit_books keep what's saved, and checksum and audit check it as it's read. app and the forms have the interface's state, and the views draw it. NOTES.md has the finer rules.

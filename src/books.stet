@@ -94,7 +94,7 @@ pub fn Books.is_own(self, invoice: Invoice) -> Bool { @own_invoices.has(invoice)
 
 // The invoice that was opened at this version, if all that has changed is this clerk's last doing.
 pub fn Books.after_own_change(self, opened: Version) -> read Invoice? {
-  // **Rule 15.** It never passes over a version, or accepts one that this clerk didn't ask for.
+  // **Rule 5.** It never passes over a version, or accepts one that this clerk didn't ask for.
   claim if result is some(now) {
     @ledger.find(opened.id) == some(now)
       and (now.version == opened
