@@ -126,6 +126,29 @@ test "6. a rebate" {
   }
 }
 
+test "a return for too little money uses up an earlier rebate" {
+  var clerk = Clerk.new()
+  _ = clerk.bill_paper("A1", "4501", "40", "2400")
+  clerk.credit("K1", "0", "240")
+  review = clerk.review_credit("K2", "10", "540").replace("│", " ").words().list().join(" ")
+  expect review.contains("uses 60.00 of the earlier rebate")
+    and review.contains("Invoice A1 stays ready")
+  expect clerk.press("\r").contains("#1.2: Ready")
+  expect clerk.look_up("K2").contains("In PCS, it gives back 50 of PZ-101")
+  expect clerk.look_up("A1").contains("1 620.00 of 2 400.00 is left to pay")
+}
+
+test "a credit for a whole invoice is held if another's price needed its share of the tolerance" {
+  var clerk = Clerk.new()
+  expect clerk.bill_paper("A1", "4501", "50", "3000").contains("#1: Ready")
+  expect clerk.bill_paper("A2", "4501", "20", "1250").contains("#2: Ready")
+  clerk.credit("K1", "50", "3000")
+  expect statuses() == [:ready, :held]
+  expect Office.new().invoice(1).credit_notes[0].notes is [note]
+    and note.text.contains("+50.00 in the running total. The tolerance is 24.00.")
+  expect clerk.look_up("A1").contains("3 000.00 of 3 000.00 is left to pay")
+}
+
 test "7. limits" {
   var ann = Clerk.new()
   _ = ann.bill_paper("A1", "4501", "40", "2400")

@@ -166,3 +166,32 @@ test "nothing else of it can" {
   expect clerk.app.message?.text.contains("only its order lines") == true
   expect clerk.app.screen == :lines and clerk.app.lines?.draft == before
 }
+
+test "a company's own currency and percentage apply, to the cent" {
+  (amount, status) = each(("175.10", "Ready"), ("175.11", "Held"))
+  var clerk = Clerk.new()
+  _ = clerk.press("elb\rsru\rE1\r5.1.2027\r\r{amount}\r")
+  expect clerk.press("screw\r5\rctn\r{amount}\r{save}\r").contains("#1: {status}")
+
+  saved = Office.new().invoice(1)
+  expect receipts_of(saved) == [("WE-3307", 10_000)]
+  expect status == "Ready"
+    or (saved.notes is [note]
+      and note.name == "Jonas Weber"
+      and note.text.contains("the price differs by +5.11 EUR")
+      and note.text.ends_with("The tolerance is 5.10."))
+}
+
+test "more than was ordered is shown as the line is keyed, and holds the invoice for the buyer" {
+  var clerk = Clerk.new()
+  _ = clerk.press("tat\rsru\rH1\r5.1.2027\r\r4510\r")
+  screen = clerk.press("hinge\r11\rctn\r4510").words().list().join(" ")
+  expect screen.contains("HOLD More than ordered running total 100 allowed 0")
+  expect clerk.press("\r{save}\r").contains("#1: Held")
+
+  saved = Office.new().invoice(1)
+  expect receipts_of(saved) == [("PZ-55", 1100)]
+  expect saved.notes is [note]
+    and note.name == "Ewa Król"
+    and note.text.contains("1 100 PCS are billed in the running total, but 1 000 were ordered")
+}

@@ -50,16 +50,18 @@ test "two clerks key the same delivery, and the second one's invoice is held" wi
   })
 }
 
-fn save_paper_as_ready() {
+fn save_paper_as_ready() -> HostProcess {
   keys = "vis\rpap\rA1\r5.1.2027\r4501\r2400\rpaper\r40\r\r2400\r\x13\r"
-  press(start_clerk(), keys, "invoice #1: Ready for approval")
+  clerk = start_clerk()
+  press(clerk, keys, "invoice #1: Ready for approval")
+  clerk
 }
 
 test "an empty row stops nobody, and a partly filled one stops the program" with scenarios {
   with_demo(() => {
     receipts = read_file("demo/receipts.csv") else panic("the demo has receipts")
     write_file("demo/receipts.csv", "{receipts},,,,,,\n")
-    save_paper_as_ready()
+    _ = save_paper_as_ready()
 
     write_file("demo/receipts.csv", "{receipts},,,,,,\n,,,PZ-9,,,\n")
     refused = run_command("demo")
@@ -78,7 +80,22 @@ test "exports with semicolons may have empty rows of any length" with scenarios 
       write_file(path, rows.join("\n"))
     }
 
-    save_paper_as_ready()
+    _ = save_paper_as_ready()
+  })
+}
+
+test "a stray file in invoices/ only stops the start if it has a number for a name" with scenarios {
+  with_demo(() => {
+    first = save_paper_as_ready()
+    first.type_text("\x11")
+    expect first.wait_for_exit(1s) == 0
+
+    write_file("demo/invoices/notes.txt", "Call Anna.")
+    press(start_clerk(), "\x0f", "Invoices (1)")
+
+    write_file("demo/invoices/2027.json", "\{}")
+    refused = run_command("demo")
+    expect refused.exit_code == 1 and refused.stderr.contains("invoices/0000002.json is missing")
   })
 }
 

@@ -9,7 +9,7 @@ import ./orders { OrderLineId }
 import ./books { Books }
 import ./clerk { Clerk, delete, down, erase, escape, free, list, page_up, save }
 import ./invoice { Invoice, KeyedLine, Status }
-import ./office { change_export }
+import ./office { change_export, statuses }
 import ./samples { demo_disk, demo_exports, header, keyed_paper, paper }
 
 with Fs, Disk, FileInfo, FileControl = demo_disk()
@@ -318,4 +318,16 @@ test "a credit in the old units ends the freeze once the line has enough" {
   clerk.credit("K1", tonnes, amount)
   clerk.bill_flour("M2", "4523", "2", "3700")
   expect outcome("M2").0 == status
+}
+
+test "what's free is shown in the new units, and a credit gives back in the old ones" {
+  var clerk = after_grams()
+  _ = clerk.press("{erase}vis\rmly\rM2\r5.1.2027\r\r1\r")
+  expect clerk.press("flour").contains(" 1 487 500 G")
+
+  var other = Clerk.new()
+  other.credit("K1", "0.5", "925")
+  expect statuses() == [:ready, :ready]
+  expect other.look_up("K1").contains("In KG, it gives back 500 of PZ-117")
+  expect clerk.press("{list}{escape}").contains(" 1 987 500 G")
 }

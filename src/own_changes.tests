@@ -60,6 +60,15 @@ test "a clerk who has canceled the open invoice is told so" {
   expect file_count() == 2 and statuses() == [:canceled]
 }
 
+test "a clerk who has canceled the open credit note is told so" {
+  var clerk = with_a1(["K1"])
+  expect statuses() == [:held, :held]
+  _ = clerk.reopen("K1")
+  _ = clerk.cancel("K1")
+  expect clerk.press(save).contains("Credit note #1.1 is canceled, so it can't be saved again.")
+  expect file_count() == 3
+}
+
 test "what's keyed stays, and the credit notes that are left still count" {
   var clerk = with_a1(["K1", "K2"], "2700")
   _ = clerk.reopen("A1")
