@@ -9,6 +9,7 @@ import ./ledger { Ledger }
 import ./orders { OrderLineId }
 import ./tallies { RunningTotals }
 import ./tolerance { breaches }
+import ./units { fixed_base_unit }
 
 pub table Flaw | reason: Str {
   unbalanced   | "its lines don't add up to its total"
@@ -74,7 +75,7 @@ fn has_possible_matches(ledger: Ledger, saved: Invoice) -> Bool {
     }
 
     if line.is_matched_to(matched.order_line)
-        and ledger.base_unit(matched.order_line, saved.version) is some(unit)
+        and fixed_base_unit(ledger, matched.order_line, saved.version) is some(unit)
         and unit != matched.base_unit {
       return false
     }

@@ -9,8 +9,10 @@ import ./invoice { Line }
 import ./ledger { Ledger }
 import ./orders { Goods, OrderLine, OrderLineId, Receipt, code }
 import ./pool { received }
-import ./recounts { Counting, Recount }
+import ./recounts { Recount }
 import ./tallies { Source, Usage, used_by_all }
+import ./unit_history { UnitHistory }
+import ./units { history_to_recount }
 
 // A frozen receipt, and an order line that has lost it.
 pub data Loss { receipt: Text, order_line: OrderLineId }
@@ -87,13 +89,13 @@ fn Freezes.lost_by(self, line: OrderLine) -> List<Text> {
     result.has(number) == has_lost(@ledger, @returned, line, number)
   }
 
-  if @ledger.old_counting(line) is some(counting) {
-    shares = @shares(line.id, counting)
+  if history_to_recount(@ledger, line) is some(history) {
+    shares = @shares(line.id, history)
     prove every other: List<Quantity> {
-      if are_shares(@ledger, @returned, line.id, counting, other) { other == shares }
+      if are_shares(@ledger, @returned, line.id, history, other) { other == shares }
     }
 
-    return Recount.new(counting, line, shares).lost()
+    return Recount.new(history, line, shares).lost()
   }
 
   if line.total_received() >= @matched(line.id, none) { return [] }
@@ -134,7 +136,7 @@ pub fn Freezes.losses(self, line: OrderLine) -> List<Loss> {
   var found = List<Loss>()
   for receipt in line.receipts {
     ids = losers.get(receipt.number) else continue
-    for id in ids.sorted_by(each => @ledger.rank(each, receipt.number)) {
+    for id in ids.sorted_by(each => @ledger.note_order(each, receipt.number)) {
       if id != line.id { found.push(Loss { receipt: receipt.number, order_line: id }) }
     }
   }
@@ -172,14 +174,14 @@ fn Freezes.usable_part(self, line: OrderLine, receipt: Receipt) -> Quantity {
 
 // What the line's invoices have in its units today, if those have changed.
 pub fn Freezes.recount(self, line: OrderLine) -> Recount? {
-  counting = try @ledger.old_counting(line)
-  Recount.new(counting, line, @shares(line.id, counting))
+  history = try history_to_recount(@ledger, line)
+  Recount.new(history, line, @shares(line.id, history))
 }
 
-fn Freezes.shares(self, id: OrderLineId, counting: Counting) -> List<Quantity> {
-  claim are_shares(@ledger, @returned, id, counting, result)
+fn Freezes.shares(self, id: OrderLineId, history: UnitHistory) -> List<Quantity> {
+  claim are_shares(@ledger, @returned, id, history, result)
 
-  List.filled_by(counting.receipts.size, at => @matched(id, counting.receipts.key_at(at)))
+  List.filled_by(history.receipts.size, at => @matched(id, history.receipts.key_at(at)))
 }
 
 // What the saved invoices have, in the units that they were matched in.
@@ -197,10 +199,10 @@ spec fn invoiced(ledger: Ledger, returned: [Line], id: OrderLineId, receipt: Tex
 spec fn has_lost(ledger: Ledger, returned: [Line], line: OrderLine, number: Text) -> Bool {
   opaque
 
-  if ledger.old_counting(line) is some(counting) {
+  if history_to_recount(ledger, line) is some(history) {
     return any shares: List<Quantity> {
-      are_shares(ledger, returned, line.id, counting, shares)
-        and Recount.new(counting, line, shares).lost().has(number)
+      are_shares(ledger, returned, line.id, history, shares)
+        and Recount.new(history, line, shares).lost().has(number)
     }
   }
 
@@ -208,16 +210,16 @@ spec fn has_lost(ledger: Ledger, returned: [Line], line: OrderLine, number: Text
     and received(line, number) < invoiced(ledger, returned, line.id, number)
 }
 
-// Whether these are what the invoices have of each of the counting's receipts.
+// Whether these are what the invoices have of each of the history's receipts.
 spec fn are_shares(
   ledger: Ledger,
   returned: [Line],
   id: OrderLineId,
-  counting: Counting,
+  history: UnitHistory,
   shares: [Quantity],
 ) -> Bool {
-  shares.size == counting.receipts.size and every at, share in shares {
-    share.units == invoiced(ledger, returned, id, counting.receipts.key_at(at))
+  shares.size == history.receipts.size and every at, share in shares {
+    share.units == invoiced(ledger, returned, id, history.receipts.key_at(at))
   }
 }
 
@@ -296,7 +298,7 @@ pub spec fn takes_nothing_frozen(
 
 // Leaving out what's returned is the same as asking a ledger that has given it back.
 pub proof fn only_usage_counts(catalog: Catalog, before: Ledger, returned: [Line], after: Ledger) {
-  require identical(after.countings, before.countings)
+  require identical(after.histories, before.histories)
   require every source: Source {
     after.usage.of(source).units == before.usage.of(source).units - used_by_all(returned, source)
   }
@@ -305,9 +307,8 @@ pub proof fn only_usage_counts(catalog: Catalog, before: Ledger, returned: [Line
     usable(catalog, after, [], line) == usable(catalog, before, returned, line)
   }
 
-  prove every id: OrderLineId, counting: Counting, shares: List<Quantity> {
-    are_shares(after, [], id, counting, shares)
-      == are_shares(before, returned, id, counting, shares)
+  prove every id: OrderLineId, history: UnitHistory, shares: List<Quantity> {
+    are_shares(after, [], id, history, shares) == are_shares(before, returned, id, history, shares)
   }
 
   prove every line: OrderLine, number: Text {

@@ -6,10 +6,10 @@ import ./credits {
 import ./invoice { CreditNote, DocumentId, Header, Invoice, Line, Version }
 import ./invoice_number { bare }
 import ./orders { OrderLine, OrderLineId }
-import ./recounts { Counting }
 import ./tallies {
   Figure, RunningTotals, Source, Usage, added_by_all, figure_of, used_by, used_by_all,
 }
+import ./unit_history { UnitHistory }
 
 // A supplier numbers its invoices once for all of its customers, so this has no company.
 pub data NumberKey { supplier: Text, number: Text }
@@ -35,7 +35,7 @@ pub type Ledger {
   places: Map<OrderLineId, List<Place>> = Map(),
   // The receipts that have ever been matched on each order line, and the units that they were in.
   // A credit leaves this as it is.
-  pub readonly countings: Map<OrderLineId, Counting> = Map(),
+  pub readonly histories: Map<OrderLineId, UnitHistory> = Map(),
   lines_counted: Int = 0,
   // Each invoice as it was just before it was last canceled, by its id. The canceled version
   // doesn't say which credit notes went with it.
@@ -55,7 +55,7 @@ pub type Ledger {
   claim every saved in @invoices { saved.status == :ready or saved.net_lines is none }
   claim every id: OrderLineId, number: Text {
     @usage.of(Source { order_line: id, receipt: number }) <= 0
-      or lists_receipt(@countings, id, number)
+      or lists_receipt(@histories, id, number)
   }
   claim every id, held in @held_versions {
     held.status == :held and held.version.id == id and 1 <= id <= @invoices.size
@@ -168,20 +168,14 @@ pub fn Ledger.all_other_lines(
   })
 }
 
-// The base unit of those same lines, if there are any. They all have the same one.
-pub fn Ledger.base_unit(self, order_line: OrderLineId, replaced: Version?) -> Text? {
+// The first of those same lines.
+pub fn Ledger.first_other_line(self, order_line: OrderLineId, replaced: Version?) -> read Line? {
   for place in try @places.get(order_line) {
     line = @other_line_at(place, replaced) else continue
-    if line.is_matched_to(order_line) { return line.matched?.base_unit }
+    if line.is_matched_to(order_line) { return line }
   }
 
   none
-}
-
-// The units that the line's receipts were matched in, if the export has changed them since.
-pub fn Ledger.old_counting(self, line: OrderLine) -> read Counting? {
-  counting = try @countings.get(line.id)
-  if counting.holds_for(line) { none } else { counting }
 }
 
 // The receipts that have been matched on an order line. Some may have been given back since.
@@ -190,12 +184,13 @@ pub fn Ledger.receipts_of(self, id: OrderLineId) -> List<Text> {
     @usage.of(Source { order_line: id, receipt: number }) <= 0 or result.has(number)
   }
 
-  @countings.get(id)?.receipts.keys() else []
+  @histories.get(id)?.receipts.keys() else []
 }
 
 // It's lower for the order line on which the receipt's number was matched first.
-pub fn Ledger.rank(self, id: OrderLineId, number: Text) -> Int {
-  @countings.get(id)?.receipts.get(number)?.rank else panic("the receipt has been matched there")
+pub fn Ledger.note_order(self, id: OrderLineId, number: Text) -> Int {
+  @histories.get(id)?.receipts.get(number)?.note_order
+    else panic("the receipt has been matched there")
 }
 
 fn Ledger.other_line_at(self, place: Place, replaced: Version?) -> read Line? {
@@ -415,7 +410,7 @@ pub fn Ledger.record(edit self, take invoice: Invoice) {
 
   if @objection(invoice) is some(reason) { fail reason }
   if invoice.status != :canceled {
-    list_receipts(edit @countings, invoice.lines, @lines_counted)
+    list_receipts(edit @histories, invoice.lines, @lines_counted)
   }
 
   @lines_counted += invoice.lines.size
@@ -436,7 +431,7 @@ pub spec fn is_credit_recorded(before: Ledger, after: Ledger, note: CreditNote) 
     and was.status == :ready
     and is_credited_by(was, now, note)
     and is_replaced(before, after, now)
-    and identical(after.countings, before.countings)
+    and identical(after.histories, before.histories)
 }
 
 // How the sums change when an invoice takes the place of any that has its id.
@@ -474,10 +469,10 @@ spec fn is_replaced(before: Ledger, after: Ledger, invoice: Invoice) -> Bool {
 
 fn Ledger.put(edit self, take invoice: Invoice) {
   proved require may_put(self, invoice)
-  proved require invoice.status == :canceled or lists_receipts(@countings, invoice.counted_lines())
+  proved require invoice.status == :canceled or lists_receipts(@histories, invoice.counted_lines())
   claim is_replaced(old self, self, invoice)
   claim is_only_change(old self, self, invoice)
-  claim identical(@countings, old @countings)
+  claim identical(@histories, old @histories)
 
   at = invoice.version.id - 1
   if @invoices.get(at) is some(replaced) {
@@ -546,42 +541,48 @@ spec fn lists(
     and any place in listed { place.invoice == invoice and place.line == line }
 }
 
-fn list_receipts(edit countings: Map<OrderLineId, Counting>, lines: [Line], first_rank: Int) {
-  claim lists_receipts(countings, lines)
+fn list_receipts(
+  edit histories: Map<OrderLineId, UnitHistory>,
+  lines: [Line],
+  first_note_order: Int,
+) {
+  claim lists_receipts(histories, lines)
   claim every id: OrderLineId, number: Text {
-    if lists_receipt(old countings, id, number) { lists_receipt(countings, id, number) }
+    if lists_receipt(old histories, id, number) { lists_receipt(histories, id, number) }
   }
 
-  for at, line in lines { list_receipts_of(edit countings, line, first_rank + at) }
+  for at, line in lines {
+    list_receipts_of(edit histories, line, first_note_order + at)
+  }
 }
 
-fn list_receipts_of(edit countings: Map<OrderLineId, Counting>, line: Line, rank: Int) {
+fn list_receipts_of(edit histories: Map<OrderLineId, UnitHistory>, line: Line, note_order: Int) {
   claim every id: OrderLineId, number: Text {
-    if lists_receipt(old countings, id, number)
+    if lists_receipt(old histories, id, number)
         or used_by(line, Source { order_line: id, receipt: number }) > 0 {
-      lists_receipt(countings, id, number)
+      lists_receipt(histories, id, number)
     }
   }
 
   matched = line.matched else return
   if matched.allocations.is_empty() { return }
-  edit counting =
-    countings.get_or_insert(matched.order_line, Counting { base_unit: matched.base_unit })
-  counting.add(line.keyed, matched, rank)
+  edit history =
+    histories.get_or_insert(matched.order_line, UnitHistory { base_unit: matched.base_unit })
+  history.add(line.keyed, matched, note_order)
 }
 
-spec fn lists_receipts(countings: Map<OrderLineId, Counting>, lines: [Line]) -> Bool {
+spec fn lists_receipts(histories: Map<OrderLineId, UnitHistory>, lines: [Line]) -> Bool {
   every id: OrderLineId, number: Text {
     if used_by_all(lines, Source { order_line: id, receipt: number }) > 0 {
-      lists_receipt(countings, id, number)
+      lists_receipt(histories, id, number)
     }
   }
 }
 
 spec fn lists_receipt(
-  countings: Map<OrderLineId, Counting>,
+  histories: Map<OrderLineId, UnitHistory>,
   id: OrderLineId,
   number: Text,
 ) -> Bool {
-  countings.get(id) is some(counting) and counting.receipts.has(number)
+  histories.get(id) is some(history) and history.receipts.has(number)
 }

@@ -15,6 +15,7 @@ import ./tallies {
   Figure, RunningTotals, Source, added_by_all, drawn_by, figure_of, net_quantity, used_by_all,
 }
 import ./tolerance { is_excess_tolerated, is_price_tolerated }
+import ./units { others_agree_on_units, others_use_todays_units }
 
 pub data Draft {
   header: Header,
@@ -151,22 +152,6 @@ spec fn is_measured(catalog: Catalog, ledger: Ledger, draft: Draft, line: Line) 
     )
     and 0 <= matched.quantity.units * ordered.price.units - matched.value.units * size < size
     and drawn_by(matched.allocations, none) <= net_quantity(line, matched)
-}
-
-// Neither a canceled invoice nor the one that's being replaced has a say, and nor does a line whose
-// whole quantity is credited.
-spec fn others_agree_on_units(invoices: [Invoice], ordered: OrderLine, replaced: Version?) -> Bool {
-  every at, other in invoices {
-    other.status == :canceled
-      or (replaced is some(version) and version.id == at + 1)
-      or every line in other.counted_lines() {
-        if line.matched is some(matched)
-            and matched.order_line == ordered.id
-            and line.net().quantity > 0 {
-          matched.base_unit == ordered.base_unit and has_same_packs(line, ordered)
-        }
-      }
-  }
 }
 
 // Whether the line has a fitting order line and unit, and is within the limits: below a billion of
@@ -485,7 +470,7 @@ pub fn measure(
   count: LineQuantity,
   unit: Str,
 ) -> (LineQuantity, LineValue) {
-  if not has_same_units(ledger, replaced, line) { fail Mismatch.units_changed }
+  if not others_use_todays_units(ledger, replaced, line) { fail Mismatch.units_changed }
   convert(line, count, unit)
 }
 
@@ -510,28 +495,9 @@ fn with_changed_units(
   }
 
   Set.of(ids).filter(id => {
-    catalog.order_lines.get(id) is some(line) and not has_same_units(ledger, replaced, line)
+    catalog.order_lines.get(id) is some(line)
+      and not others_use_todays_units(ledger, replaced, line)
   })
-}
-
-pub fn has_same_units(ledger: Ledger, replaced: Version?, ordered: OrderLine) -> Bool {
-  claim result == others_agree_on_units(ledger.invoices, ordered, replaced)
-
-  ledger.all_other_lines(ordered.id, replaced, line => {
-    line.matched?.base_unit == ordered.base_unit and has_same_packs(line, ordered)
-  })
-}
-
-// Whether the packs that this line's receipts were counted in still hold what they did. A larger
-// carton would add units to a receipt that's used up.
-pub fn has_same_packs(line: Line, ordered: OrderLine) -> Bool {
-  matched = line.matched else return true
-  keyed = line.keyed
-  matched.allocations.all(part => ordered.packs.all(pack => match part.pack {
-    some(counted) => pack.unit != counted.unit or pack.size == counted.size
-    // An older file only shows the pack that was billed.
-    none => pack.unit != keyed.unit or pack.unpack(keyed.quantity) == some(matched.quantity)
-  }))
 }
 
 // Returns a note for each tolerance that these lines take a running total outside.

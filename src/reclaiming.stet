@@ -1,14 +1,14 @@
 // Whether a canceled invoice can have its matches again. Its receipts and units were free
 // meanwhile, and the exports may have changed.
-import ./amounts { Quantity }
 import ./catalog { Catalog }
 import ./freezes { takes_nothing_frozen }
 import ./invoice { Allocation, Line, Match, order_lines_of }
 import ./ledger { Ledger }
-import ./matching { arrived, has_same_packs, has_same_units }
+import ./matching { arrived }
 import ./orders { OrderLine, OrderLineId }
 import ./pool { Pool, received }
 import ./tallies { Source, Usage, drawn_by, used_by_all }
+import ./units { can_rejoin_others, has_enough_packs }
 
 pub type Obstacle =
   // Another invoice has some of it, or the export now lists less.
@@ -43,7 +43,7 @@ pub fn find_obstacle(catalog: Catalog, ledger: Ledger, lines: [Line]) -> Obstacl
     }
 
     matched = line.matched else continue
-    if not has_comparable_units(catalog, ledger, line, matched) {
+    if not can_rejoin_others(catalog, ledger, line, matched) {
       return :units_changed(matched.order_line)
     }
 
@@ -79,23 +79,4 @@ spec fn has_room(catalog: Catalog, left: Pool, source: Source) -> Bool {
   catalog.order_lines.get(source.order_line) is some(ordered)
     and left.used(source) <= received(ordered, source.receipt)
     and if source.receipt is some(number) { not left.is_frozen(ordered, number) }
-}
-
-// Whether the line's quantities can be added to the other invoices', and its receipts compared with
-// what those have left. A larger carton would make room in a receipt that's used up.
-fn has_comparable_units(catalog: Catalog, ledger: Ledger, line: Line, matched: Match) -> Bool {
-  if not line.is_matched_to(matched.order_line) { return true }
-  unit_of_others = ledger.base_unit(matched.order_line, none) else return true
-  if unit_of_others != matched.base_unit { return false }
-  ordered = catalog.order_lines.get(matched.order_line) else return true
-  matched.allocations.is_empty()
-    or (has_same_units(ledger, none, ordered) and has_same_packs(line, ordered))
-}
-
-// Whether the receipt still has as many packs as the invoice `had` of it. A larger carton would
-// hide that some have been moved.
-fn has_enough_packs(ordered: OrderLine, part: Allocation, had: Quantity) -> Bool {
-  counted = part.pack else return true
-  today = ordered.pack(counted.unit) else return true
-  i128(had.units) * today.size <= i128(ordered.received_by(part.receipt).units) * counted.size
 }

@@ -1,57 +1,9 @@
 // Saved matches stay in the units of their day. Once an order line's base unit or a pack has
-// changed, they have to be recounted before they're compared with its receipts.
+// changed, they have to be recounted before they're compared with its receipts. units.stet says
+// when that is.
 import ./amounts { Quantity }
-import ./invoice { KeyedLine, Match }
 import ./orders { OrderLine, Pack, PackSize }
-
-// What a receipt was counted in when it was last matched, and how many lines the ledger had matched
-// before its first time.
-pub data Count { pack: Pack, rank: Int }
-
-// What the saved matches show of an order line's units.
-pub data Counting {
-  base_unit: Text,
-  // Each pack that was billed or counted while that was the base unit. The latest is first.
-  packs: List<Pack> = [],
-  // Each receipt that has ever been matched, by its number.
-  receipts: Map<Text, Count> = Map(),
-}
-
-pub fn Counting.add(edit self, keyed: KeyedLine, matched: Match, rank: Int) {
-  claim every number: Text {
-    if (old @receipts).has(number) or matched.allocations.any(part => part.receipt == number) {
-      @receipts.has(number)
-    }
-  }
-
-  if matched.base_unit != @base_unit { (@base_unit, @packs) = (matched.base_unit, []) }
-  billed = if PackSize.of(matched.quantity.units / keyed.quantity.units) is some(size) {
-    Pack { unit: keyed.unit, size }
-  } else {
-    @base()
-  }
-
-  add_latest(edit @packs, billed)
-  for part in matched.allocations {
-    // An older file only shows the pack that was billed.
-    counted = part.pack else billed
-    add_latest(edit @packs, counted)
-    @receipts.get_or_insert(part.receipt, Count { pack: counted, rank }).pack = counted
-  }
-}
-
-fn add_latest(edit packs: List<Pack>, pack: Pack) {
-  packs.retain(other => other != pack)
-  packs.insert(0, pack)
-}
-
-fn Counting.base(self) -> Pack { Pack { unit: @base_unit, size: 1 } }
-
-// Whether a saved quantity means the same in the line's base unit today.
-pub fn Counting.holds_for(self, line: OrderLine) -> Bool {
-  @base_unit == line.base_unit
-    and @packs.all(was => line.packs.all(now => now.unit != was.unit or now.size == was.size))
-}
+import ./unit_history { UnitHistory }
 
 // What one unit held of the old base unit, and what it holds of today's.
 data Rate { was: PackSize, now: PackSize }
@@ -61,8 +13,8 @@ fn rate_by(was: Pack, line: OrderLine) -> Rate? {
 }
 
 // By the old base unit, or else by a pack that the line still has.
-fn Counting.usual_rate(self, line: OrderLine) -> Rate? {
-  rate_by(@base(), line) else @packs.filter_map(pack => rate_by(pack, line)).first()
+fn find_usual_rate(history: UnitHistory, line: OrderLine) -> Rate? {
+  rate_by(history.base(), line) else history.packs.filter_map(pack => rate_by(pack, line)).first()
 }
 
 // It's rounded up, since an export can't give less than a thousandth of a unit.
@@ -87,14 +39,14 @@ fn Share.is_lacking(self) -> Bool {
 // What an order line's invoices have of its receipts, in its units today.
 pub type Recount { line: read OrderLine, usual_rate: Rate?, shares: Map<Text, Share> }
 
-// `invoiced` has a quantity for each of the counting's receipts.
-pub fn Recount.new(counting: Counting, line: OrderLine, invoiced: [Quantity]) -> Recount {
-  usual_rate = counting.usual_rate(line)
+// `invoiced` has a quantity for each of the history's receipts.
+pub fn Recount.new(history: UnitHistory, line: OrderLine, invoiced: [Quantity]) -> Recount {
+  usual_rate = find_usual_rate(history, line)
   receipts = Map.of(line.receipts, receipt => (receipt.number, receipt))
   var shares = Map<Text, Share>()
   for at, quantity in invoiced {
     if quantity <= 0 { continue }
-    (number, counted) = (counting.receipts.key_at(at), counting.receipts.value_at(at).pack)
+    (number, counted) = (history.receipts.key_at(at), history.receipts.value_at(at).pack)
     listed = receipts.get(number)
 
     // The warehouse's count stands: 40 cartons are 40 cartons, whatever the order now says they

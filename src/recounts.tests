@@ -1,14 +1,14 @@
 import ./catalog { Catalog, Exports }
-import ./invoice { Allocation }
+import ./invoice { Allocation, Match }
 import ./samples { demo_exports, keyed_paper, paper }
 
 // 200 pieces were billed in `billed`, and matched to PZ-1, which was counted in `counted`. Then the
 // order line got these units, and these receipts, such as "PZ-1 40 CTN".
 fn lost(billed: Pack, counted: Pack?, units: Str, receipts: [Str]) -> List<Text> {
-  var counting = Counting { base_unit: "PCS" }
+  var history = UnitHistory { base_unit: "PCS" }
   var rows = "company,order,line,receipt,quantity,unit,date"
   keyed = keyed_paper(amounts.LineQuantity(Quantity.units(200_000 / billed.size)), billed.unit, 0)
-  counting.add(
+  history.add(
     keyed,
     Match {
       order_line: paper(),
@@ -27,7 +27,7 @@ fn lost(billed: Pack, counted: Pack?, units: Str, receipts: [Str]) -> List<Text>
   base = units.cut(',').0
   orders = demo_exports().orders.replace("100,CTN,60.00,PCS,CTN=5 PAL=200", "1,{base},1,{units}")
   known = Catalog.read(Exports { ..demo_exports(), orders, receipts: rows })
-  Recount.new(counting, known.order_line(paper()), [200]).lost()
+  Recount.new(history, known.order_line(paper()), [200]).lost()
 }
 
 const piece = Pack { unit: "PCS", size: 1 }
