@@ -22,11 +22,9 @@ import ./ledger {
   Ledger, Refusal, is_brought_back, is_credit_recorded, is_only_change, is_recorded,
   keeps_what_is_final, number_key, ready_total, used_by_invoices,
 }
-import ./matching {
-  Draft, arrived, freezing_only_tightens, is_tolerated, is_tolerated_with, match_invoice,
-}
+import ./matching { Draft, freezing_only_tightens, is_tolerated, is_tolerated_with, match_invoice }
 import ./orders { OrderLineId }
-import ./pool { given_back }
+import ./pool { received_for, replaced_lines }
 import ./reclaiming { Obstacle, find_obstacle }
 import ./returns { effect_of }
 import ./tallies { Figure, Source, only_matched_lines_add, used_by_all }
@@ -153,10 +151,11 @@ pub fn Books.save(edit self, draft: Draft, reviewed: Invoice) -> Int {
 }
 
 fn Books.save_as_reviewed(edit self, draft: Draft, reviewed: Invoice) -> Int {
-  // **Rule 1.** A save never takes what all of the invoices have of a receipt past what arrived.
+  // **Rule 1.** A save never takes what all of the invoices have of a receipt past what was
+  // received.
   claim every source: Source {
     used_by_invoices(@ledger.invoices, source)
-      <= max(used_by_invoices(old @ledger.invoices, source), arrived(@catalog, source))
+      <= max(used_by_invoices(old @ledger.invoices, source), received_for(@catalog, source))
   }
 
   // **Rule 2.** If it changes what the ready invoices add up to, the tolerances allow the new sums.
@@ -188,11 +187,12 @@ spec fn is_saved_as(ledger: Ledger, id: Int, draft: Draft, reviewed: Invoice) ->
     and saved.status == if reviewed.notes.is_empty() { :ready } else { :held }
 }
 
-// Whether all of the invoices together have no more than arrived, of whatever this one draws on.
+// Whether all of the invoices together have no more than was received, of whatever this one
+// draws on.
 spec fn is_within_receipts(catalog: Catalog, invoices: [Invoice], saved: Invoice) -> Bool {
   every source: Source {
     used_by_all(saved.lines, source) == 0
-      or used_by_invoices(invoices, source) <= arrived(catalog, source)
+      or used_by_invoices(invoices, source) <= received_for(catalog, source)
   }
 }
 
@@ -215,7 +215,7 @@ spec fn is_total_tolerated(catalog: Catalog, invoices: [Invoice], id: OrderLineI
   is_tolerated(
     catalog,
     id,
-    arrived(catalog, Source { order_line: id, receipt: none }),
+    received_for(catalog, Source { order_line: id, receipt: none }),
     ready_total(invoices, id, :billed),
     ready_total(invoices, id, :matched),
     used_by_invoices(invoices, Source { order_line: id, receipt: none }),
@@ -309,10 +309,11 @@ fn Books.bring_back_as_read(edit self, version: Version) {
     is_total_unchanged(old @ledger.invoices, @ledger.invoices, id)
   }
 
-  // **Rule 1.** It never takes what all of the invoices have of a receipt past what arrived.
+  // **Rule 1.** It never takes what all of the invoices have of a receipt past what was
+  // received.
   claim every source: Source {
     used_by_invoices(@ledger.invoices, source)
-      <= max(used_by_invoices(old @ledger.invoices, source), arrived(@catalog, source))
+      <= max(used_by_invoices(old @ledger.invoices, source), received_for(@catalog, source))
   }
 
   claim if fails { identical(@ledger, old @ledger) }
@@ -345,9 +346,9 @@ spec fn may_be_saved(catalog: Catalog, ledger: Ledger, invoice: Invoice) -> Bool
 
   fits_receipts = every source: Source {
     taken = used_by_all(invoice.lines, source)
-    freed = used_by_all(given_back(ledger, invoice.version), source)
+    freed = used_by_all(replaced_lines(ledger, invoice.version), source)
     taken == 0
-      or used_by_invoices(ledger.invoices, source) - freed + taken <= arrived(catalog, source)
+      or used_by_invoices(ledger.invoices, source) - freed + taken <= received_for(catalog, source)
   }
 
   fits_tolerances = every line in invoice.lines {
@@ -357,7 +358,12 @@ spec fn may_be_saved(catalog: Catalog, ledger: Ledger, invoice: Invoice) -> Bool
   }
 
   fits_receipts
-    and takes_nothing_frozen(catalog, ledger, given_back(ledger, invoice.version), invoice.lines)
+    and takes_nothing_frozen(
+      catalog,
+      ledger,
+      replaced_lines(ledger, invoice.version),
+      invoice.lines,
+    )
     and (invoice.status == :held or fits_tolerances)
 }
 

@@ -77,10 +77,11 @@ pub fn Books.save_credit(edit self, draft: CreditDraft, reviewed: Credited) -> D
 }
 
 fn Books.save_credit_as_reviewed(edit self, draft: CreditDraft, reviewed: Credited) -> DocumentId {
-  // **Rule 1.** It never takes what all of the invoices have of a receipt past what arrived.
+  // **Rule 1.** It never takes what all of the invoices have of a receipt past what was
+  // received.
   claim every source: Source {
     used_by_invoices(@ledger.invoices, source)
-      <= max(used_by_invoices(old @ledger.invoices, source), arrived(@catalog, source))
+      <= max(used_by_invoices(old @ledger.invoices, source), received_for(@catalog, source))
   }
 
   // **Rule 2.** It takes no running total beyond a tolerance, or further beyond.

@@ -158,7 +158,7 @@ pub spec data Standing {
   billed: Int,
   matched: Int,
   used: Int,
-  arrived: Int,
+  usable: Int,
 }
 
 pub spec fn standing(catalog: Catalog, ledger: Ledger, id: OrderLineId) -> Standing {
@@ -169,7 +169,7 @@ pub spec fn standing(catalog: Catalog, ledger: Ledger, id: OrderLineId) -> Stand
     billed: totals.billed.units,
     matched: totals.matched.units,
     used: ledger.usage.of(Source { order_line: id, receipt: none }).units,
-    arrived: if catalog.order_lines.get(id) is some(line) {
+    usable: if catalog.order_lines.get(id) is some(line) {
       usable(catalog, ledger, [], line)
     } else {
       0
@@ -191,7 +191,7 @@ pub spec fn standing_after(
     billed: total_after(ledger, invoice, effect, id, :billed),
     matched: total_after(ledger, invoice, effect, id, :matched),
     used: ledger.usage.of(whole).units - used_by_all(effect.returned, whole),
-    arrived: if catalog.order_lines.get(id) is some(line) {
+    usable: if catalog.order_lines.get(id) is some(line) {
       usable(catalog, ledger, effect.returned, line)
     } else {
       0
@@ -217,8 +217,8 @@ pub spec fn is_no_worse(catalog: Catalog, id: OrderLineId, was: Standing, now: S
   company = catalog.companies.get(id.company) else return false
   price_overrun(company, now.amount, now.value) <= price_overrun(company, was.amount, was.value)
     and if catalog.order_lines.get(id) is some(line) {
-      overrun(company, now.billed, covered(now.arrived, now.billed, now.matched, now.used))
-          <= overrun(company, was.billed, covered(was.arrived, was.billed, was.matched, was.used))
+      overrun(company, now.billed, covered(now.usable, now.billed, now.matched, now.used))
+          <= overrun(company, was.billed, covered(was.usable, was.billed, was.matched, was.used))
         and overrun(company, now.billed, line.ordered.units)
           <= overrun(company, was.billed, line.ordered.units)
     }
@@ -238,8 +238,8 @@ fn tolerance_notes(
   gross.add_all(invoice.counted_lines())
   net.add_all(effect.lines)
   ids = order_lines_of(effect.returned)
-  today = Pool.after_return(catalog, ledger, [], ids)
-  left = Pool.after_return(catalog, ledger, effect.returned, ids)
+  today = Pool.after_release(catalog, ledger, [], ids)
+  left = Pool.after_release(catalog, ledger, effect.returned, ids)
 
   var judged = Set<OrderLineId>(), found = List<Note>()
   for at, line in effect.returned {
@@ -260,8 +260,8 @@ fn tolerance_notes(
     (before, own) = (ledger.ready_totals.of(id), net.of(id))
     after = before.minus(gross.of(id)).plus(own)
     added: List<Note> = if catalog.order_lines.get(id) is some(order_line) {
-      running = left.as_received(order_line, after)
-      worsened(today.as_received(order_line, before), running, company, order_line.ordered)
+      running = left.with_todays_receipts(order_line, after)
+      worsened(today.with_todays_receipts(order_line, before), running, company, order_line.ordered)
         .map(breach => about_breach(breach, company, order_line, own, running, left.freezes))
     } else if is_price_worse(before, after, company) {
       [about_closed_order(catalog, company, invoice.header, line.keyed, id, own, after)]

@@ -1,8 +1,7 @@
 // The exports don't say that a receipt was moved. So while an order line is short of a receipt that
 // it has been invoiced for, that receipt is frozen on the other lines for the same goods.
 //
-// In the spec functions, `returned` is the lines of a reopened invoice, or what a credit gives
-// back. Those don't count.
+// pool.stet says what received, usable and released mean.
 import ./amounts { Quantity }
 import ./catalog { Catalog }
 import ./invoice { Line }
@@ -25,29 +24,29 @@ type Losers = Map<Text, List<OrderLineId>>
 pub type Freezes {
   pub readonly catalog: read Catalog,
   pub readonly ledger: read Ledger,
-  pub readonly returned: [Line],
-  returned_usage: Usage,
+  pub readonly released: [Line],
+  released_usage: Usage,
   losers: Map<Goods, Losers> = Map(),
 }
   claim every source: Source {
-    @returned_usage.of(source).units == used_by_all(@returned, source)
+    @released_usage.of(source).units == used_by_all(@released, source)
   }
-  claim every goods, found in @losers { are_losers(@catalog, @ledger, @returned, goods, found) }
+  claim every goods, found in @losers { are_losers(@catalog, @ledger, @released, goods, found) }
 
 // It can only be asked what's frozen on the order lines in `ids`. The lines for their goods are
 // gone through once, here, so that no question has to.
 pub fn Freezes.new(
   catalog: Catalog,
   ledger: Ledger,
-  returned: [Line],
+  released: [Line],
   ids: [OrderLineId],
 ) -> Freezes {
   claim identical(result.catalog, catalog) and identical(result.ledger, ledger)
-  claim result.returned == returned
+  claim result.released == released
 
-  var returned_usage = Usage.new()
-  returned_usage.add_all(returned)
-  var freezes = Freezes { catalog, ledger, returned, returned_usage }
+  var released_usage = Usage.new()
+  released_usage.add_all(released)
+  var freezes = Freezes { catalog, ledger, released, released_usage }
   for id in ids {
     goods = catalog.order_lines.get(id)?.goods() else continue
     if not freezes.losers.has(goods) { freezes.losers[goods] = freezes.find_losers(goods) }
@@ -57,14 +56,14 @@ pub fn Freezes.new(
 }
 
 fn Freezes.find_losers(self, goods: Goods) -> Losers {
-  claim are_losers(@catalog, @ledger, @returned, goods, result)
+  claim are_losers(@catalog, @ledger, @released, goods, result)
 
   var found: Losers = Map()
   ids = @catalog.lines_for(goods)
   for at, id in ids {
     invariant every other: OrderLineId, number: Text {
       lists(found, number, other)
-        == (ids[..at].has(other) and is_loser(@catalog, @ledger, @returned, goods, other, number))
+        == (ids[..at].has(other) and is_loser(@catalog, @ledger, @released, goods, other, number))
     }
 
     line = @catalog.order_lines.get(id) else continue
@@ -86,13 +85,13 @@ fn add_loser(edit losers: Losers, id: OrderLineId, numbers: [Text]) {
 
 fn Freezes.lost_by(self, line: OrderLine) -> List<Text> {
   claim every number: Text {
-    result.has(number) == has_lost(@ledger, @returned, line, number)
+    result.has(number) == has_lost(@ledger, @released, line, number)
   }
 
   if history_to_recount(@ledger, line) is some(history) {
     shares = @shares(line.id, history)
     prove every other: List<Quantity> {
-      if are_shares(@ledger, @returned, line.id, history, other) { other == shares }
+      if are_shares(@ledger, @released, line.id, history, other) { other == shares }
     }
 
     return Recount.new(history, line, shares).lost()
@@ -125,7 +124,7 @@ fn received_by_number(line: OrderLine) -> Map<Text, Quantity> {
 }
 
 fn Freezes.losers_beside(self, line: OrderLine) -> read Losers {
-  claim are_losers(@catalog, @ledger, @returned, line.goods(), result)
+  claim are_losers(@catalog, @ledger, @released, line.goods(), result)
 
   @losers.get(line.goods()) else panic("the order line was among those that it was made for")
 }
@@ -145,12 +144,12 @@ pub fn Freezes.losses(self, line: OrderLine) -> List<Loss> {
 }
 
 pub fn Freezes.has(self, line: OrderLine, number: Text) -> Bool {
-  claim result == is_frozen(@catalog, @ledger, @returned, line, number)
+  claim result == is_frozen(@catalog, @ledger, @released, line, number)
 
   losers = @losers_beside(line)
   prove every id, other in @catalog.order_lines {
     (lists(losers, number, id) and id != line.id)
-      == (is_for_same_goods(other, line) and has_lost(@ledger, @returned, other, number))
+      == (is_for_same_goods(other, line) and has_lost(@ledger, @released, other, number))
   }
 
   prove if losers.get(number) is some(ids) {
@@ -160,9 +159,8 @@ pub fn Freezes.has(self, line: OrderLine, number: Text) -> Bool {
   losers.get(number) is some(ids) and ids.any(id => id != line.id)
 }
 
-// What has arrived for the line, less what's frozen and isn't matched already.
-pub fn Freezes.arrived(self, line: OrderLine) -> Quantity {
-  claim result.units == usable(@catalog, @ledger, @returned, line)
+pub fn Freezes.usable(self, line: OrderLine) -> Quantity {
+  claim result.units == usable(@catalog, @ledger, @released, line)
 
   line.receipts.sum(receipt => @usable_part(line, receipt))
 }
@@ -179,7 +177,7 @@ pub fn Freezes.recount(self, line: OrderLine) -> Recount? {
 }
 
 fn Freezes.shares(self, id: OrderLineId, history: UnitHistory) -> List<Quantity> {
-  claim are_shares(@ledger, @returned, id, history, result)
+  claim are_shares(@ledger, @released, id, history, result)
 
   List.filled_by(history.receipts.size, at => @matched(id, history.receipts.key_at(at)))
 }
@@ -187,51 +185,51 @@ fn Freezes.shares(self, id: OrderLineId, history: UnitHistory) -> List<Quantity>
 // What the saved invoices have, in the units that they were matched in.
 pub fn Freezes.matched(self, id: OrderLineId, receipt: Text?) -> Quantity {
   source = Source { order_line: id, receipt }
-  @ledger.usage.of(source) - @returned_usage.of(source)
+  @ledger.usage.of(source) - @released_usage.of(source)
 }
 
 // How much the held and ready invoices have of one receipt of an order line, or of all of them.
-spec fn invoiced(ledger: Ledger, returned: [Line], id: OrderLineId, receipt: Text?) -> Int {
+spec fn invoiced(ledger: Ledger, released: [Line], id: OrderLineId, receipt: Text?) -> Int {
   source = Source { order_line: id, receipt }
-  ledger.usage.of(source).units - used_by_all(returned, source)
+  ledger.usage.of(source).units - used_by_all(released, source)
 }
 
-spec fn has_lost(ledger: Ledger, returned: [Line], line: OrderLine, number: Text) -> Bool {
+spec fn has_lost(ledger: Ledger, released: [Line], line: OrderLine, number: Text) -> Bool {
   opaque
 
   if history_to_recount(ledger, line) is some(history) {
     return any shares: List<Quantity> {
-      are_shares(ledger, returned, line.id, history, shares)
+      are_shares(ledger, released, line.id, history, shares)
         and Recount.new(history, line, shares).lost().has(number)
     }
   }
 
-  received(line, none) < invoiced(ledger, returned, line.id, none)
-    and received(line, number) < invoiced(ledger, returned, line.id, number)
+  received(line, none) < invoiced(ledger, released, line.id, none)
+    and received(line, number) < invoiced(ledger, released, line.id, number)
 }
 
 // Whether these are what the invoices have of each of the history's receipts.
 spec fn are_shares(
   ledger: Ledger,
-  returned: [Line],
+  released: [Line],
   id: OrderLineId,
   history: UnitHistory,
   shares: [Quantity],
 ) -> Bool {
   shares.size == history.receipts.size and every at, share in shares {
-    share.units == invoiced(ledger, returned, id, history.receipts.key_at(at))
+    share.units == invoiced(ledger, released, id, history.receipts.key_at(at))
   }
 }
 
 spec fn are_losers(
   catalog: Catalog,
   ledger: Ledger,
-  returned: [Line],
+  released: [Line],
   goods: Goods,
   losers: Losers,
 ) -> Bool {
   every id: OrderLineId, number: Text {
-    lists(losers, number, id) == is_loser(catalog, ledger, returned, goods, id, number)
+    lists(losers, number, id) == is_loser(catalog, ledger, released, goods, id, number)
   }
 }
 
@@ -242,14 +240,14 @@ spec fn lists(losers: Losers, number: Text, id: OrderLineId) -> Bool {
 spec fn is_loser(
   catalog: Catalog,
   ledger: Ledger,
-  returned: [Line],
+  released: [Line],
   goods: Goods,
   id: OrderLineId,
   number: Text,
 ) -> Bool {
   catalog.order_lines.get(id) is some(line)
     and line.is_for(goods)
-    and has_lost(ledger, returned, line, number)
+    and has_lost(ledger, released, line, number)
 }
 
 spec fn is_for_same_goods(other: OrderLine, line: OrderLine) -> Bool {
@@ -262,21 +260,21 @@ spec fn is_for_same_goods(other: OrderLine, line: OrderLine) -> Bool {
 pub spec fn is_frozen(
   catalog: Catalog,
   ledger: Ledger,
-  returned: [Line],
+  released: [Line],
   line: OrderLine,
   number: Text,
 ) -> Bool {
   any _, other in catalog.order_lines {
-    is_for_same_goods(other, line) and has_lost(ledger, returned, other, number)
+    is_for_same_goods(other, line) and has_lost(ledger, released, other, number)
   }
 }
 
-// What has arrived for an order line. Of a frozen receipt, only what's matched already counts.
-pub spec fn usable(catalog: Catalog, ledger: Ledger, returned: [Line], line: OrderLine) -> Int {
+// What's usable on an order line. Of a frozen receipt, only what's matched already counts.
+pub spec fn usable(catalog: Catalog, ledger: Ledger, released: [Line], line: OrderLine) -> Int {
   claim result <= received(line, none)
 
-  line.receipts.sum(receipt => if is_frozen(catalog, ledger, returned, line, receipt.number) {
-    min(receipt.quantity.units, invoiced(ledger, returned, line.id, receipt.number))
+  line.receipts.sum(receipt => if is_frozen(catalog, ledger, released, line, receipt.number) {
+    min(receipt.quantity.units, invoiced(ledger, released, line.id, receipt.number))
   } else {
     receipt.quantity.units
   })
@@ -285,33 +283,33 @@ pub spec fn usable(catalog: Catalog, ledger: Ledger, returned: [Line], line: Ord
 pub spec fn takes_nothing_frozen(
   catalog: Catalog,
   ledger: Ledger,
-  returned: [Line],
+  released: [Line],
   lines: [Line],
 ) -> Bool {
   every id: OrderLineId, number: Text {
     if catalog.order_lines.get(id) is some(line)
-        and is_frozen(catalog, ledger, returned, line, number) {
+        and is_frozen(catalog, ledger, released, line, number) {
       used_by_all(lines, Source { order_line: id, receipt: number }) == 0
     }
   }
 }
 
-// Leaving out what's returned is the same as asking a ledger that has given it back.
-pub proof fn only_usage_counts(catalog: Catalog, before: Ledger, returned: [Line], after: Ledger) {
+// Leaving out what's released is the same as asking a ledger that has freed it.
+pub proof fn only_usage_counts(catalog: Catalog, before: Ledger, released: [Line], after: Ledger) {
   require identical(after.histories, before.histories)
   require every source: Source {
-    after.usage.of(source).units == before.usage.of(source).units - used_by_all(returned, source)
+    after.usage.of(source).units == before.usage.of(source).units - used_by_all(released, source)
   }
 
   claim every line: OrderLine {
-    usable(catalog, after, [], line) == usable(catalog, before, returned, line)
+    usable(catalog, after, [], line) == usable(catalog, before, released, line)
   }
 
   prove every id: OrderLineId, history: UnitHistory, shares: List<Quantity> {
-    are_shares(after, [], id, history, shares) == are_shares(before, returned, id, history, shares)
+    are_shares(after, [], id, history, shares) == are_shares(before, released, id, history, shares)
   }
 
   prove every line: OrderLine, number: Text {
-    has_lost(after, [], line, number) == has_lost(before, returned, line, number)
+    has_lost(after, [], line, number) == has_lost(before, released, line, number)
   }
 }

@@ -116,7 +116,7 @@ fn LineForm.look_ahead(self, books: Books) -> Outlook? {
   Outlook {
     matched,
     own: lines[@position].totals(),
-    running: left.as_received(books.catalog.order_line(id), running),
+    running: left.with_todays_receipts(books.catalog.order_line(id), running),
   }
 }
 

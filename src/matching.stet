@@ -10,7 +10,7 @@ import ./invoice {
 import ./ledger { Ledger }
 import ./notes { Mismatch, tells }
 import ./orders { OrderLine, OrderLineId }
-import ./pool { Pool, covered, given_back, received }
+import ./pool { Pool, covered, received_for, replaced_lines }
 import ./tallies {
   Figure, RunningTotals, Source, added_by_all, drawn_by, figure_of, net_quantity, used_by_all,
 }
@@ -65,15 +65,17 @@ pub fn match_invoice(catalog: Catalog, ledger: Ledger, draft: Draft) -> Invoice 
     }
   }
 
-  // **Rule 1.** What it takes of a receipt, and what the other invoices have, fit in what arrived.
+  // **Rule 1.** What it takes of a receipt, and what the other invoices have, fit in what was
+  // received.
   claim every source: Source {
     taken = used_by_all(result.lines, source)
-    others = ledger.usage.of(source).units - used_by_all(given_back(ledger, draft.replaces), source)
-    taken == 0 or others + taken <= arrived(catalog, source)
+    others =
+      ledger.usage.of(source).units - used_by_all(replaced_lines(ledger, draft.replaces), source)
+    taken == 0 or others + taken <= received_for(catalog, source)
   }
 
   // Nor does it take any of a receipt that another order line for the same goods has lost.
-  claim takes_nothing_frozen(catalog, ledger, given_back(ledger, draft.replaces), result.lines)
+  claim takes_nothing_frozen(catalog, ledger, replaced_lines(ledger, draft.replaces), result.lines)
 
   // **Rule 2.** It's ready just if every line that isn't wholly credited is matched, and is
   // tolerated in its running total.
@@ -84,12 +86,12 @@ pub fn match_invoice(catalog: Catalog, ledger: Ledger, draft: Draft) -> Invoice 
   }
 
   // Whatever has happened to the receipts since the earlier invoices, it isn't ready if the company
-  // would then pay for more than has arrived and its tolerance. What's frozen hasn't arrived.
+  // would then pay for more than is usable and its tolerance.
   claim if result.status == :ready {
     every line in result.lines {
       line.is_wholly_credited()
         or (line.matched is some(matched)
-          and has_enough_arrived(catalog, ledger, draft.replaces, result.lines, matched.order_line))
+          and has_enough_usable(catalog, ledger, draft.replaces, result.lines, matched.order_line))
     }
   }
 
@@ -194,11 +196,11 @@ spec fn has_nothing_left(
   lines: [Line],
   ordered: OrderLine,
 ) -> Bool {
-  returned = given_back(ledger, draft.replaces)
+  released = replaced_lines(ledger, draft.replaces)
   used_with(ledger, draft.replaces, lines, Source { order_line: ordered.id, receipt: none })
-      >= usable(catalog, ledger, returned, ordered)
+      >= usable(catalog, ledger, released, ordered)
     or every receipt in ordered.receipts {
-      is_frozen(catalog, ledger, returned, ordered, receipt.number)
+      is_frozen(catalog, ledger, released, ordered, receipt.number)
         or used_with(ledger, draft.replaces, lines, Source {
           order_line: ordered.id,
           receipt: receipt.number,
@@ -209,29 +211,16 @@ spec fn has_nothing_left(
 // How much of a source these lines and the other invoices have between them.
 spec fn used_with(ledger: Ledger, replaced: Version?, lines: [Line], source: Source) -> Int {
   ledger.usage.of(source).units
-    - used_by_all(given_back(ledger, replaced), source)
+    - used_by_all(replaced_lines(ledger, replaced), source)
     + used_by_all(lines, source)
 }
 
-pub spec fn arrived(catalog: Catalog, source: Source) -> Int {
-  if catalog.order_lines.get(source.order_line) is some(line) {
-    received(line, source.receipt)
-  } else {
-    0
-  }
-}
-
-spec fn arrived_unfrozen(
-  catalog: Catalog,
-  ledger: Ledger,
-  replaced: Version?,
-  id: OrderLineId,
-) -> Int {
+spec fn usable_for(catalog: Catalog, ledger: Ledger, replaced: Version?, id: OrderLineId) -> Int {
   line = catalog.order_lines.get(id) else return 0
-  usable(catalog, ledger, given_back(ledger, replaced), line)
+  usable(catalog, ledger, replaced_lines(ledger, replaced), line)
 }
 
-spec fn has_enough_arrived(
+spec fn has_enough_usable(
   catalog: Catalog,
   ledger: Ledger,
   replaced: Version?,
@@ -242,11 +231,11 @@ spec fn has_enough_arrived(
     and is_excess_tolerated(
       company,
       total_with(ledger, lines, id, :billed),
-      arrived_unfrozen(catalog, ledger, replaced, id),
+      usable_for(catalog, ledger, replaced, id),
     )
 }
 
-// Whether less has arrived than the running total bills and the other held invoices have taken.
+// Whether less is usable than the running total bills and the other held invoices have taken.
 spec fn is_anything_missing(
   catalog: Catalog,
   ledger: Ledger,
@@ -256,16 +245,17 @@ spec fn is_anything_missing(
 ) -> Bool {
   whole = Source { order_line: id, receipt: none }
   held = used_with(ledger, draft.replaces, lines, whole) - total_with(ledger, lines, id, :matched)
-  arrived_unfrozen(catalog, ledger, draft.replaces, id)
+  usable_for(catalog, ledger, draft.replaces, id)
     < total_with(ledger, lines, id, :billed) + max(held, 0)
 }
 
-// Whether the tolerances allow an order line's totals to be these, in raw units. `used` is what's
-// matched to any invoice, including the held ones.
+// Whether the tolerances allow an order line's totals to be these, in raw units. `available` is
+// what the receipts can cover, and `used` is what's matched to any invoice, including the held
+// ones.
 pub spec fn is_tolerated(
   catalog: Catalog,
   id: OrderLineId,
-  arrived_total: Int,
+  available: Int,
   billed: Int,
   matched: Int,
   used: Int,
@@ -275,7 +265,7 @@ pub spec fn is_tolerated(
   catalog.order_lines.get(id) is some(line)
     and catalog.companies.get(id.company) is some(company)
     and is_price_tolerated(company, amount, value)
-    and is_excess_tolerated(company, billed, covered(arrived_total, billed, matched, used))
+    and is_excess_tolerated(company, billed, covered(available, billed, matched, used))
     and is_excess_tolerated(company, billed, line.ordered.units)
 }
 
@@ -290,7 +280,7 @@ pub spec fn is_tolerated_with(
   is_tolerated(
     catalog,
     id,
-    arrived_unfrozen(catalog, ledger, replaced, id),
+    usable_for(catalog, ledger, replaced, id),
     total_with(ledger, lines, id, :billed),
     total_with(ledger, lines, id, :matched),
     used_with(ledger, replaced, lines, Source { order_line: id, receipt: none }),
@@ -312,7 +302,7 @@ pub proof fn freezing_only_tightens(
       or is_tolerated(
         catalog,
         id,
-        arrived(catalog, whole),
+        received_for(catalog, whole),
         total_with(ledger, lines, id, :billed),
         total_with(ledger, lines, id, :matched),
         used_with(ledger, replaced, lines, whole),
@@ -336,10 +326,10 @@ spec fn has_to_act(
   billed = total_with(ledger, lines, id, :billed)
   matched = total_with(ledger, lines, id, :matched)
   used = used_with(ledger, replaced, lines, Source { order_line: id, receipt: none })
-  arrived_total = arrived_unfrozen(catalog, ledger, replaced, id)
+  available = usable_for(catalog, ledger, replaced, id)
   match to {
     :warehouse =>
-      not is_excess_tolerated(company, billed, covered(arrived_total, billed, matched, used))
+      not is_excess_tolerated(company, billed, covered(available, billed, matched, used))
     :buyer => not is_excess_tolerated(company, billed, line.ordered.units)
       or not is_price_tolerated(
         company,
@@ -372,14 +362,15 @@ pub fn match_lines(catalog: Catalog, ledger: Ledger, draft: Draft) -> (List<Line
     }
   }
 
-  claim takes_nothing_frozen(catalog, ledger, given_back(ledger, draft.replaces), result.0)
+  claim takes_nothing_frozen(catalog, ledger, replaced_lines(ledger, draft.replaces), result.0)
   claim every note in result.1 { note.to == :buyer }
   claim result.1.is_empty()
     == every line in result.0 { line.matched is not none or line.is_wholly_credited() }
   claim every source: Source {
     taken = used_by_all(result.0, source)
-    others = ledger.usage.of(source).units - used_by_all(given_back(ledger, draft.replaces), source)
-    taken == 0 or others + taken <= arrived(catalog, source)
+    others =
+      ledger.usage.of(source).units - used_by_all(replaced_lines(ledger, draft.replaces), source)
+    taken == 0 or others + taken <= received_for(catalog, source)
   }
 
   ids = draft.lines.filter_map(keyed => keyed.order_line)
@@ -391,7 +382,7 @@ pub fn match_lines(catalog: Catalog, ledger: Ledger, draft: Draft) -> (List<Line
   for at, keyed in draft.lines {
     invariant every line in lines { is_measured(catalog, ledger, draft, line) }
     invariant total_value.units == value_of_all(lines)
-    invariant takes_nothing_frozen(catalog, ledger, given_back(ledger, draft.replaces), lines)
+    invariant takes_nothing_frozen(catalog, ledger, replaced_lines(ledger, draft.replaces), lines)
 
     invariant every line in lines {
       if short_of(catalog, line) is some(ordered) { free.has_nothing_left(ordered) }
@@ -400,12 +391,12 @@ pub fn match_lines(catalog: Catalog, ledger: Ledger, draft: Draft) -> (List<Line
     invariant every source: Source {
       free.used(source)
         == ledger.usage.of(source).units
-          - used_by_all(given_back(ledger, draft.replaces), source)
+          - used_by_all(replaced_lines(ledger, draft.replaces), source)
           + used_by_all(lines, source)
     }
 
     invariant every source: Source {
-      used_by_all(lines, source) == 0 or free.used(source) <= arrived(catalog, source)
+      used_by_all(lines, source) == 0 or free.used(source) <= received_for(catalog, source)
     }
 
     line = net_line(keyed, at + 1, draft.credit_notes)
@@ -553,12 +544,12 @@ fn tolerance_notes(
 
     order_line = catalog.order_line(id)
     company = catalog.company_of(id)
-    running = left.as_received(order_line, ledger.ready_totals.of(id).plus(own.of(id)))
+    running = left.with_todays_receipts(order_line, ledger.ready_totals.of(id).plus(own.of(id)))
     added = notes.about_total(company, order_line, own.of(id), running, left.freezes)
 
     // Without these steps, the invariants take a long search.
     spec whole = Source { order_line: id, receipt: none }
-    prove left.usable(order_line) == arrived_unfrozen(catalog, ledger, replaced, id)
+    prove left.usable(order_line) == usable_for(catalog, ledger, replaced, id)
     prove left.used(whole) == used_with(ledger, replaced, lines, whole)
     prove running.billed.units == total_with(ledger, lines, id, :billed)
     prove ledger.ready_totals.of(id).matched.units + own.of(id).matched.units

@@ -1,4 +1,11 @@
 // The received units that an invoice can still be matched to.
+//
+// Here and in the modules around it, each of these words has one meaning:
+// - *Received* is all that the export lists, whether it's frozen or not.
+// - *Usable* is what's received, less what's frozen and isn't matched already.
+// - *Free* is what's usable and isn't matched.
+// - *Released* lines are saved, but are left out as if their receipts weren't matched. They're the
+//   lines of an invoice that's being replaced, or the parts that a credit would give back.
 import ./amounts { LineQuantity, Quantity, QuantityOrZero }
 import ./catalog { Catalog }
 import ./freezes { Freezes, is_frozen, usable }
@@ -10,7 +17,7 @@ import ./tolerance { Totals }
 
 // What there is to draw on in one order line, so that a long invoice only works it out once. `left`
 // has a quantity for each receipt, which is 0 for one that's frozen.
-data Stock { arrived: Quantity, left: List<Quantity> }
+data Stock { usable: Quantity, left: List<Quantity> }
 
 // `changes` has what this invoice has taken so far, less what its last version had.
 pub type Pool {
@@ -23,34 +30,35 @@ pub type Pool {
     @freezes.catalog.order_lines.get(id) is some(line) and @is_stock_of(line, stock)
   }
 
-// A held invoice that's being matched again gives its own receipts back first. The pool can only
-// be asked about the order lines in `ids`.
+// A held invoice that's being matched again releases its own receipts first. The pool can only be
+// asked about the order lines in `ids`.
 pub fn Pool.new(catalog: Catalog, ledger: Ledger, replaced: Version?, ids: [OrderLineId]) -> Pool {
   claim every source: Source {
     result.used(source)
-      == ledger.usage.of(source).units - used_by_all(given_back(ledger, replaced), source)
+      == ledger.usage.of(source).units - used_by_all(replaced_lines(ledger, replaced), source)
   }
 
-  Pool.after_return(catalog, ledger, given_back(ledger, replaced), ids)
+  Pool.after_release(catalog, ledger, replaced_lines(ledger, replaced), ids)
 }
 
 // The pool once the receipts of these lines are no longer matched.
-pub fn Pool.after_return(
+pub fn Pool.after_release(
   catalog: Catalog,
   ledger: Ledger,
-  returned: [Line],
+  released: [Line],
   ids: [OrderLineId],
 ) -> Pool {
   claim every source: Source {
-    result.used(source) == ledger.usage.of(source).units - used_by_all(returned, source)
+    result.used(source) == ledger.usage.of(source).units - used_by_all(released, source)
   }
 
   var changes = Usage.new()
-  changes.remove_all(returned)
-  Pool { saved: ledger.usage, changes, freezes: Freezes.new(catalog, ledger, returned, ids) }
+  changes.remove_all(released)
+  Pool { saved: ledger.usage, changes, freezes: Freezes.new(catalog, ledger, released, ids) }
 }
 
-pub fn given_back(ledger: Ledger, replaced: Version?) -> [Line] {
+// The saved lines of the held invoice that a new version would replace.
+pub fn replaced_lines(ledger: Ledger, replaced: Version?) -> [Line] {
   version = replaced else return []
   if ledger.find(version.id) is some(held) and held.status == :held { held.lines } else { [] }
 }
@@ -63,11 +71,11 @@ pub spec fn Pool.used(self, source: Source) -> Int {
 }
 
 pub spec fn Pool.is_frozen(self, line: OrderLine, number: Text) -> Bool {
-  is_frozen(@freezes.catalog, @freezes.ledger, @freezes.returned, line, number)
+  is_frozen(@freezes.catalog, @freezes.ledger, @freezes.released, line, number)
 }
 
 pub spec fn Pool.usable(self, line: OrderLine) -> Int {
-  usable(@freezes.catalog, @freezes.ledger, @freezes.returned, line)
+  usable(@freezes.catalog, @freezes.ledger, @freezes.released, line)
 }
 
 spec fn Pool.has_nothing_in(self, line: OrderLine, receipt: Receipt) -> Bool {
@@ -78,7 +86,7 @@ spec fn Pool.has_nothing_in(self, line: OrderLine, receipt: Receipt) -> Bool {
 spec fn Pool.is_stock_of(self, line: OrderLine, stock: Stock) -> Bool {
   opaque
 
-  stock.arrived.units == @usable(line)
+  stock.usable.units == @usable(line)
     and stock.left.size == line.receipts.size
     and every at, receipt in line.receipts {
       if stock.left[at] > 0 {
@@ -105,7 +113,7 @@ pub fn Pool.set_aside(edit self, lines: [Line]) {
 pub fn Pool.free(self, line: OrderLine) -> Quantity {
   claim result.units == @usable(line) - @used(Source { order_line: line.id, receipt: none })
 
-  @freezes.arrived(line) - @matched_in_all(line)
+  @freezes.usable(line) - @matched_in_all(line)
 }
 
 fn Pool.matched_in_all(self, line: OrderLine) -> Quantity {
@@ -126,7 +134,7 @@ pub fn Pool.is_overdrawn(self, line: OrderLine, number: Text) -> Bool {
     or line.received_by(number) < @matched(Source { order_line: line.id, receipt: number })
 }
 
-// How much arrived by one receipt of an order line, or by all of them.
+// How much was received by one receipt of an order line, or by all of them.
 pub spec fn received(line: OrderLine, number: Text?) -> Int {
   line.receipts.sum(receipt => if number is none or number == some(receipt.number) {
     receipt.quantity.units
@@ -135,10 +143,19 @@ pub spec fn received(line: OrderLine, number: Text?) -> Int {
   })
 }
 
+// The same for any source. Nothing was received for an order line that has left the export.
+pub spec fn received_for(catalog: Catalog, source: Source) -> Int {
+  if catalog.order_lines.get(source.order_line) is some(line) {
+    received(line, source.receipt)
+  } else {
+    0
+  }
+}
+
 // Returns the line's running total, with `matched` as what has a receipt today. Since the earlier
 // invoices were saved, the warehouse may have withdrawn their receipts, or got what they lacked.
 // The total's own lines have to be set aside already.
-pub fn Pool.as_received(self, line: OrderLine, running: Totals) -> Totals {
+pub fn Pool.with_todays_receipts(self, line: OrderLine, running: Totals) -> Totals {
   claim result == Totals { ..running, matched: result.matched }
   claim result.matched.units
     == covered(@usable(line), running.billed.units, running.matched.units, @used(Source {
@@ -146,13 +163,13 @@ pub fn Pool.as_received(self, line: OrderLine, running: Totals) -> Totals {
       receipt: none,
     }))
 
-  available = min(@freezes.arrived(line), running.matched + max(@free(line), 0))
+  available = min(@freezes.usable(line), running.matched + max(@free(line), 0))
   Totals { ..running, matched: min(running.billed, available) }
 }
 
 // How much of a billed quantity has a receipt, counting those that no invoice has `used`.
-pub spec fn covered(arrived: Int, billed: Int, matched: Int, used: Int) -> Int {
-  min(billed, min(arrived, max(matched, arrived - (used - matched))))
+pub spec fn covered(available: Int, billed: Int, matched: Int, used: Int) -> Int {
+  min(billed, min(available, max(matched, available - (used - matched))))
 }
 
 // Takes up to `wanted` from the line's receipts. Suppliers usually bill one delivery at a time, so
@@ -187,7 +204,7 @@ pub fn Pool.draw(edit self, line: OrderLine, wanted: QuantityOrZero) -> List<All
 
   // The total is a limit too, or a receipt that the warehouse replaced with one of another number
   // could be matched again.
-  var missing = min(wanted, stock.arrived - @matched_in_all(line)), parts = List<Allocation>()
+  var missing = min(wanted, stock.usable - @matched_in_all(line)), parts = List<Allocation>()
   positions = in_drawing_order(stock.left, wanted)
   for step, at in positions {
     invariant @is_stock_of(line, stock)
@@ -233,7 +250,7 @@ fn Pool.stock_of(self, line: OrderLine) -> Stock {
   claim @is_stock_of(line, result)
 
   Stock {
-    arrived: @freezes.arrived(line),
+    usable: @freezes.usable(line),
     left: line.receipts.map(receipt => {
       free = @free_in(line, receipt)
       if free > 0 and @freezes.has(line, receipt.number) { 0 } else { free }

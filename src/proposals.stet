@@ -8,7 +8,7 @@ import ./invoice { Line, Version }
 import ./ledger { Ledger }
 import ./matching { Draft, measure }
 import ./orders { OrderLine, OrderLineId }
-import ./pool { given_back }
+import ./pool { replaced_lines }
 import ./tallies { Source, Usage }
 import ./tolerance { price_allowance, to_money }
 
@@ -49,20 +49,20 @@ pub fn Clues.unit_for(self, line: OrderLine) -> Str {
 // changes them. Nothing is known to be free on one whose old and new units can't be compared.
 pub fn find_balances(catalog: Catalog, ledger: Ledger, draft: Draft) -> List<Balance> {
   ids = catalog.lines_between(draft.header.company, draft.header.supplier)
-  freezes = Freezes.new(catalog, ledger, given_back(ledger, draft.replaces), ids)
-  ids.map(id => balance_of(freezes, catalog.order_line(id)) else Balance {})
+  frozen = Freezes.new(catalog, ledger, replaced_lines(ledger, draft.replaces), ids)
+  ids.map(id => balance_of(frozen, catalog.order_line(id)) else Balance {})
 }
 
-fn balance_of(freezes: Freezes, line: OrderLine) -> Balance? {
-  recount = freezes.recount(line) else {
-    matched = freezes.matched(line.id, none)
-    return Balance { matched, free: freezes.arrived(line) - matched }
+fn balance_of(frozen: Freezes, line: OrderLine) -> Balance? {
+  recount = frozen.recount(line) else {
+    matched = frozen.matched(line.id, none)
+    return Balance { matched, free: frozen.usable(line) - matched }
   }
 
   matched = try recount.invoiced_in_all()
   var free = line.total_received() - matched
   for receipt in line.receipts {
-    if freezes.has(line, receipt.number) {
+    if frozen.has(line, receipt.number) {
       free -= max(receipt.quantity - try recount.invoiced(receipt.number), 0)
     }
   }

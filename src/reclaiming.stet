@@ -4,9 +4,8 @@ import ./catalog { Catalog }
 import ./freezes { takes_nothing_frozen }
 import ./invoice { Allocation, Line, Match, order_lines_of }
 import ./ledger { Ledger }
-import ./matching { arrived }
 import ./orders { OrderLine, OrderLineId }
-import ./pool { Pool, received }
+import ./pool { Pool, received, received_for }
 import ./tallies { Source, Usage, drawn_by, used_by_all }
 import ./units { can_rejoin_others, has_enough_packs }
 
@@ -30,7 +29,7 @@ pub fn find_obstacle(catalog: Catalog, ledger: Ledger, lines: [Line]) -> Obstacl
   claim if result is none {
     takes_nothing_frozen(catalog, ledger, [], lines) and every source: Source {
       taken = used_by_all(lines, source)
-      taken == 0 or ledger.usage.of(source).units + taken <= arrived(catalog, source)
+      taken == 0 or ledger.usage.of(source).units + taken <= received_for(catalog, source)
     }
   }
 
