@@ -9,7 +9,8 @@ import ./ledger { Ledger }
 import ./orders { Goods, OrderLine, OrderLineId, Receipt, code }
 import ./pool { received }
 import ./recounts { Recount }
-import ./tallies { Source, Usage, used_by_all }
+import ./saved_matches { SavedMatches, are_shares, invoiced }
+import ./tallies { Source, used_by_all }
 import ./unit_history { UnitHistory }
 import ./units { history_to_recount }
 
@@ -23,15 +24,12 @@ type Losers = Map<Text, List<OrderLineId>>
 // from a line that's short, or enough to make one short.
 pub type Freezes {
   pub readonly catalog: read Catalog,
-  pub readonly ledger: read Ledger,
-  pub readonly released: [Line],
-  released_usage: Usage,
+  pub readonly saved: SavedMatches,
   losers: Map<Goods, Losers> = Map(),
 }
-  claim every source: Source {
-    @released_usage.of(source).units == used_by_all(@released, source)
+  claim every goods, found in @losers {
+    are_losers(@catalog, @saved.ledger, @saved.released, goods, found)
   }
-  claim every goods, found in @losers { are_losers(@catalog, @ledger, @released, goods, found) }
 
 // It can only be asked what's frozen on the order lines in `ids`. The lines for their goods are
 // gone through once, here, so that no question has to.
@@ -41,12 +39,10 @@ pub fn Freezes.new(
   released: [Line],
   ids: [OrderLineId],
 ) -> Freezes {
-  claim identical(result.catalog, catalog) and identical(result.ledger, ledger)
-  claim result.released == released
+  claim identical(result.catalog, catalog) and identical(result.saved.ledger, ledger)
+  claim result.saved.released == released
 
-  var released_usage = Usage.new()
-  released_usage.add_all(released)
-  var freezes = Freezes { catalog, ledger, released, released_usage }
+  var freezes = Freezes { catalog, saved: SavedMatches.new(ledger, released) }
   for id in ids {
     goods = catalog.order_lines.get(id)?.goods() else continue
     if not freezes.losers.has(goods) { freezes.losers[goods] = freezes.find_losers(goods) }
@@ -56,14 +52,15 @@ pub fn Freezes.new(
 }
 
 fn Freezes.find_losers(self, goods: Goods) -> Losers {
-  claim are_losers(@catalog, @ledger, @released, goods, result)
+  claim are_losers(@catalog, @saved.ledger, @saved.released, goods, result)
 
   var found: Losers = Map()
   ids = @catalog.lines_for(goods)
   for at, id in ids {
     invariant every other: OrderLineId, number: Text {
       lists(found, number, other)
-        == (ids[..at].has(other) and is_loser(@catalog, @ledger, @released, goods, other, number))
+        == (ids[..at].has(other)
+          and is_loser(@catalog, @saved.ledger, @saved.released, goods, other, number))
     }
 
     line = @catalog.order_lines.get(id) else continue
@@ -85,22 +82,22 @@ fn add_loser(edit losers: Losers, id: OrderLineId, numbers: [Text]) {
 
 fn Freezes.lost_by(self, line: OrderLine) -> List<Text> {
   claim every number: Text {
-    result.has(number) == has_lost(@ledger, @released, line, number)
+    result.has(number) == has_lost(@saved.ledger, @saved.released, line, number)
   }
 
-  if history_to_recount(@ledger, line) is some(history) {
-    shares = @shares(line.id, history)
+  if history_to_recount(@saved.ledger, line) is some(history) {
+    shares = @saved.shares(line.id, history)
     prove every other: List<Quantity> {
-      if are_shares(@ledger, @released, line.id, history, other) { other == shares }
+      if are_shares(@saved.ledger, @saved.released, line.id, history, other) { other == shares }
     }
 
     return Recount.new(history, line, shares).lost()
   }
 
-  if line.total_received() >= @matched(line.id, none) { return [] }
+  if line.total_received() >= @saved.of(line.id, none) { return [] }
   listed = received_by_number(line)
-  @ledger.receipts_of(line.id)
-    .filter(number => (listed.get(number) else 0) < @matched(line.id, number))
+  @saved.ledger.receipts_of(line.id)
+    .filter(number => (listed.get(number) else 0) < @saved.of(line.id, number))
 }
 
 fn received_by_number(line: OrderLine) -> Map<Text, Quantity> {
@@ -124,7 +121,7 @@ fn received_by_number(line: OrderLine) -> Map<Text, Quantity> {
 }
 
 fn Freezes.losers_beside(self, line: OrderLine) -> read Losers {
-  claim are_losers(@catalog, @ledger, @released, line.goods(), result)
+  claim are_losers(@catalog, @saved.ledger, @saved.released, line.goods(), result)
 
   @losers.get(line.goods()) else panic("the order line was among those that it was made for")
 }
@@ -135,7 +132,7 @@ pub fn Freezes.losses(self, line: OrderLine) -> List<Loss> {
   var found = List<Loss>()
   for receipt in line.receipts {
     ids = losers.get(receipt.number) else continue
-    for id in ids.sorted_by(each => @ledger.note_order(each, receipt.number)) {
+    for id in ids.sorted_by(each => @saved.ledger.note_order(each, receipt.number)) {
       if id != line.id { found.push(Loss { receipt: receipt.number, order_line: id }) }
     }
   }
@@ -144,12 +141,13 @@ pub fn Freezes.losses(self, line: OrderLine) -> List<Loss> {
 }
 
 pub fn Freezes.has(self, line: OrderLine, number: Text) -> Bool {
-  claim result == is_frozen(@catalog, @ledger, @released, line, number)
+  claim result == is_frozen(@catalog, @saved.ledger, @saved.released, line, number)
 
   losers = @losers_beside(line)
   prove every id, other in @catalog.order_lines {
     (lists(losers, number, id) and id != line.id)
-      == (is_for_same_goods(other, line) and has_lost(@ledger, @released, other, number))
+      == (is_for_same_goods(other, line)
+        and has_lost(@saved.ledger, @saved.released, other, number))
   }
 
   prove if losers.get(number) is some(ids) {
@@ -160,38 +158,14 @@ pub fn Freezes.has(self, line: OrderLine, number: Text) -> Bool {
 }
 
 pub fn Freezes.usable(self, line: OrderLine) -> Quantity {
-  claim result.units == usable(@catalog, @ledger, @released, line)
+  claim result.units == usable(@catalog, @saved.ledger, @saved.released, line)
 
   line.receipts.sum(receipt => @usable_part(line, receipt))
 }
 
 fn Freezes.usable_part(self, line: OrderLine, receipt: Receipt) -> Quantity {
-  matched = @matched(line.id, receipt.number)
+  matched = @saved.of(line.id, receipt.number)
   if matched < receipt.quantity and @has(line, receipt.number) { matched } else { receipt.quantity }
-}
-
-// What the line's invoices have in its units today, if those have changed.
-pub fn Freezes.recount(self, line: OrderLine) -> Recount? {
-  history = try history_to_recount(@ledger, line)
-  Recount.new(history, line, @shares(line.id, history))
-}
-
-fn Freezes.shares(self, id: OrderLineId, history: UnitHistory) -> List<Quantity> {
-  claim are_shares(@ledger, @released, id, history, result)
-
-  List.filled_by(history.receipts.size, at => @matched(id, history.receipts.key_at(at)))
-}
-
-// What the saved invoices have, in the units that they were matched in.
-pub fn Freezes.matched(self, id: OrderLineId, receipt: Text?) -> Quantity {
-  source = Source { order_line: id, receipt }
-  @ledger.usage.of(source) - @released_usage.of(source)
-}
-
-// How much the held and ready invoices have of one receipt of an order line, or of all of them.
-spec fn invoiced(ledger: Ledger, released: [Line], id: OrderLineId, receipt: Text?) -> Int {
-  source = Source { order_line: id, receipt }
-  ledger.usage.of(source).units - used_by_all(released, source)
 }
 
 spec fn has_lost(ledger: Ledger, released: [Line], line: OrderLine, number: Text) -> Bool {
@@ -206,19 +180,6 @@ spec fn has_lost(ledger: Ledger, released: [Line], line: OrderLine, number: Text
 
   received(line, none) < invoiced(ledger, released, line.id, none)
     and received(line, number) < invoiced(ledger, released, line.id, number)
-}
-
-// Whether these are what the invoices have of each of the history's receipts.
-spec fn are_shares(
-  ledger: Ledger,
-  released: [Line],
-  id: OrderLineId,
-  history: UnitHistory,
-  shares: [Quantity],
-) -> Bool {
-  shares.size == history.receipts.size and every at, share in shares {
-    share.units == invoiced(ledger, released, id, history.receipts.key_at(at))
-  }
 }
 
 spec fn are_losers(

@@ -9,8 +9,8 @@ import ./header_form { BadField }
 import ./invoice { Invoice, KeyedLine, Match }
 import ./matching { Draft, match_invoice, match_lines }
 import ./orders { OrderLineId, code }
-import ./pool { Pool }
-import ./proposals { Balance, Clues, Proposal, find_balances, propose }
+import ./pool { Balance, Pool }
+import ./proposals { Clues, Proposal, find_balances, propose }
 import ./tallies { RunningTotals }
 import ./tolerance { Totals }
 

@@ -77,7 +77,8 @@ pub fn Office.left_to_pay(self) -> Money { credits.left_to_pay(@invoice(1)) }
 
 // How much paper a new invoice could have from 4501/1.
 pub fn Office.free(self) -> Quantity {
-  Pool.new(@books.catalog, @books.ledger, none, [paper()]).free(@books.catalog.order_line(paper()))
+  Pool.new(@books.catalog, @books.ledger, none, [paper()])
+    .free_as_saved(@books.catalog.order_line(paper()))
 }
 
 // What the invoice's first line was matched to when it was saved.

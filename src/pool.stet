@@ -12,6 +12,7 @@ import ./freezes { Freezes, is_frozen, usable }
 import ./invoice { Allocation, Line, Version }
 import ./ledger { Ledger }
 import ./orders { OrderLine, OrderLineId, Receipt }
+import ./recounts { Recount }
 import ./tallies { Source, Usage, drawn_by, used_by_all }
 import ./tolerance { Totals }
 
@@ -71,11 +72,11 @@ pub spec fn Pool.used(self, source: Source) -> Int {
 }
 
 pub spec fn Pool.is_frozen(self, line: OrderLine, number: Text) -> Bool {
-  is_frozen(@freezes.catalog, @freezes.ledger, @freezes.released, line, number)
+  is_frozen(@freezes.catalog, @freezes.saved.ledger, @freezes.saved.released, line, number)
 }
 
 pub spec fn Pool.usable(self, line: OrderLine) -> Int {
-  usable(@freezes.catalog, @freezes.ledger, @freezes.released, line)
+  usable(@freezes.catalog, @freezes.saved.ledger, @freezes.saved.released, line)
 }
 
 spec fn Pool.has_nothing_in(self, line: OrderLine, receipt: Receipt) -> Bool {
@@ -108,12 +109,47 @@ pub fn Pool.set_aside(edit self, lines: [Line]) {
   @changes.add_all(lines)
 }
 
-// How much has arrived for an order line and is neither matched nor frozen. It's negative if the
-// warehouse has lowered a receipt since.
-pub fn Pool.free(self, line: OrderLine) -> Quantity {
+// What's free on an order line, comparing quantities as they were saved. That's exact for a line
+// that can be matched, since its units are today's. Ctrl-B and a ready invoice's credit note go by
+// it even if they aren't. It's negative if the warehouse has lowered a receipt.
+pub fn Pool.free_as_saved(self, line: OrderLine) -> Quantity {
   claim result.units == @usable(line) - @used(Source { order_line: line.id, receipt: none })
 
   @freezes.usable(line) - @matched_in_all(line)
+}
+
+// What the saved invoices have of an order line, and what they leave free, in its units today.
+pub data Balance { matched: Quantity = 0, free: Quantity = 0 }
+
+// This is what the clerk is shown, and unlike `free_as_saved` it allows for changed units. Nothing
+// is known to be free on a line whose old and new units can't be compared.
+pub fn balances_of(
+  catalog: Catalog,
+  ledger: Ledger,
+  replaced: Version?,
+  ids: [OrderLineId],
+) -> List<Balance> {
+  pool = Pool.new(catalog, ledger, replaced, ids)
+  ids.map(id => {
+    line = catalog.order_line(id)
+    if pool.freezes.saved.recount(line) is some(recount) {
+      pool.recounted_balance(line, recount) else Balance {}
+    } else {
+      Balance { matched: pool.matched_in_all(line), free: pool.free_as_saved(line) }
+    }
+  })
+}
+
+fn Pool.recounted_balance(self, line: OrderLine, recount: Recount) -> Balance? {
+  matched = try recount.invoiced_in_all()
+  var free = line.total_received() - matched
+  for receipt in line.receipts {
+    if @freezes.has(line, receipt.number) {
+      free -= max(receipt.quantity - try recount.invoiced(receipt.number), 0)
+    }
+  }
+
+  Balance { matched, free }
 }
 
 fn Pool.matched_in_all(self, line: OrderLine) -> Quantity {
@@ -130,7 +166,7 @@ pub fn Pool.is_overdrawn(self, line: OrderLine, number: Text) -> Bool {
     == (@used(Source { order_line: line.id, receipt: none }) > @usable(line)
       or @used(Source { order_line: line.id, receipt: number }) > received(line, number))
 
-  @free(line) < 0
+  @free_as_saved(line) < 0
     or line.received_by(number) < @matched(Source { order_line: line.id, receipt: number })
 }
 
@@ -163,7 +199,7 @@ pub fn Pool.with_todays_receipts(self, line: OrderLine, running: Totals) -> Tota
       receipt: none,
     }))
 
-  available = min(@freezes.usable(line), running.matched + max(@free(line), 0))
+  available = min(@freezes.usable(line), running.matched + max(@free_as_saved(line), 0))
   Totals { ..running, matched: min(running.billed, available) }
 }
 

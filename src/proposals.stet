@@ -3,12 +3,11 @@
 import unicode
 import ./amounts { Amount, LineQuantity, Money, Quantity }
 import ./catalog { Catalog }
-import ./freezes { Freezes }
 import ./invoice { Line, Version }
 import ./ledger { Ledger }
 import ./matching { Draft, measure }
 import ./orders { OrderLine, OrderLineId }
-import ./pool { replaced_lines }
+import ./pool { Balance, balances_of }
 import ./tallies { Source, Usage }
 import ./tolerance { price_allowance, to_money }
 
@@ -22,11 +21,8 @@ pub data Clues {
   picked: OrderLineId? = none,
 }
 
-// `free` is how much has arrived and is neither matched nor frozen, in the base unit.
+// `free` is in the order line's base unit today.
 pub data Proposal { order_line: OrderLineId, free: Quantity }
-
-// What the saved invoices have of an order line, and what they leave free, in its units today.
-pub data Balance { matched: Quantity = 0, free: Quantity = 0 }
 
 // The lower one is likelier. An earlier field outweighs all of the later ones.
 data Doubts {
@@ -46,28 +42,10 @@ pub fn Clues.unit_for(self, line: OrderLine) -> Str {
 }
 
 // A balance for each line that the draft's company has ordered from its supplier. No key in a line
-// changes them. Nothing is known to be free on one whose old and new units can't be compared.
+// changes them.
 pub fn find_balances(catalog: Catalog, ledger: Ledger, draft: Draft) -> List<Balance> {
   ids = catalog.lines_between(draft.header.company, draft.header.supplier)
-  frozen = Freezes.new(catalog, ledger, replaced_lines(ledger, draft.replaces), ids)
-  ids.map(id => balance_of(frozen, catalog.order_line(id)) else Balance {})
-}
-
-fn balance_of(frozen: Freezes, line: OrderLine) -> Balance? {
-  recount = frozen.recount(line) else {
-    matched = frozen.matched(line.id, none)
-    return Balance { matched, free: frozen.usable(line) - matched }
-  }
-
-  matched = try recount.invoiced_in_all()
-  var free = line.total_received() - matched
-  for receipt in line.receipts {
-    if frozen.has(line, receipt.number) {
-      free -= max(receipt.quantity - try recount.invoiced(receipt.number), 0)
-    }
-  }
-
-  Balance { matched, free }
+  balances_of(catalog, ledger, draft.replaces, ids)
 }
 
 // Lists the picked line, and those whose item code or description has every keyed word. Ties stay

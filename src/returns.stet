@@ -1,10 +1,10 @@
 // What a credit gives back of a ready invoice, and what that leaves of the invoice's lines.
 import ./amounts { LineQuantity, Quantity }
 import ./catalog { Catalog }
-import ./freezes { Freezes }
 import ./invoice { Allocation, CreditLine, Line, Match }
 import ./ledger { Ledger }
 import ./orders { OrderLineId }
+import ./saved_matches { SavedMatches }
 import ./tallies { Figure, Source, Usage, added_by_all, drawn_by, used_by_all }
 
 // Says in each credit what it gives back of its line: first what had no receipt, then what the
@@ -16,7 +16,7 @@ pub fn with_returns(
   credits: [CreditLine],
 ) -> List<CreditLine> {
   var all = copy credits, returned = Usage.new()
-  freezes = Freezes.new(catalog, ledger, [], [])
+  saved = SavedMatches.new(ledger, [])
   for edit credit in all {
     line = lines[credit.line - 1]
     matched = line.matched else panic("a ready line is matched, unless it has nothing to credit")
@@ -26,12 +26,11 @@ pub fn with_returns(
 
     wanted = quantity - credit.without_receipt
     ordered = catalog.order_lines.get(id)
-    recount = if ordered is some(today) { freezes.recount(today) } else { none }
+    recount = if ordered is some(today) { saved.recount(today) } else { none }
     unlisted = last_first(matched.allocations, wanted, receipt => {
-      source = Source { order_line: id, receipt }
       beyond_export = recount?.unlisted(receipt)
-        else (ledger.usage.of(source) - (ordered?.received_by(receipt) else 0))
-      beyond_export - returned.of(source)
+        else (saved.of(id, receipt) - (ordered?.received_by(receipt) else 0))
+      beyond_export - returned.of(Source { order_line: id, receipt })
     })
 
     kept =
