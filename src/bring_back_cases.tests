@@ -1,37 +1,14 @@
 // The owner's cases for bringing an invoice back, keyed as a clerk would.
-import io
-import ./clerk { Clerk, bring_back, delete, down, erase, escape, free, list, save }
-import ./office { Office, change_export, statuses }
+import ./clerk { Clerk, bring_back, delete, down, erase, escape, free, list, save, with_held_a1 }
+import ./office { Office, change_export, file_count, statuses, write_saved_files }
 import ./samples { demo_disk }
 
 with Fs, Disk, FileInfo, FileControl = demo_disk()
 
-// Presses these keys on the first row that `query` finds, and returns the screen.
-fn Clerk.on_row(edit self, query: Str, keys: Str) -> Text {
-  screen = @press("{list}{erase}{query}{keys}")
-  _ = @press(escape)
-  screen
-}
-
-fn Clerk.cancel(edit self, query: Str) {
-  expect @on_row(query, "{delete}y").contains("is canceled")
-}
-
-fn Clerk.bring_back_a1(edit self) {
-  expect @on_row("A1", "{bring_back}y").contains("Invoice #1 is back, and is held.")
-}
-
-fn with_a1() -> Clerk {
-  var clerk = Clerk.new()
-  expect clerk.bill_paper("A1", "4501", "40", "2500").contains("#1: Held")
-  clerk
-}
-
-fn file_count() -> Int { io.list_names("demo/invoices").size }
-
 test "1. it comes back as it was" {
   var clerk = Clerk.new()
-  _ = clerk.press("vis\rpap\rA1\r5.1.2027\r4501\r2500\rpaper\r40\r\r2500\r")
+  _ = clerk.start("A1", "2500", "4501")
+  _ = clerk.press("paper\r40\r\r2500\r")
   expect clerk.press("{save}asked Anna\r").contains("#1: Held")
   clerk.cancel("A1")
   expect free() == "350 PCS"
@@ -54,7 +31,7 @@ test "1. it comes back as it was" {
 }
 
 test "2. only the credit notes that were canceled with it come back" {
-  var clerk = with_a1()
+  var clerk = with_held_a1()
   clerk.credit("K1", "0", "40")
   clerk.cancel("K1")
   clerk.credit("K2", "0", "12")
@@ -69,7 +46,7 @@ test "2. only the credit notes that were canceled with it come back" {
 }
 
 test "3. a new price doesn't make it ready until it's saved again" {
-  var clerk = with_a1()
+  var clerk = with_held_a1()
   clerk.cancel("A1")
   change_export("orders", "CTN,60.00", "CTN,62.50")
   clerk.bring_back_a1()
@@ -78,7 +55,7 @@ test "3. a new price doesn't make it ready until it's saved again" {
 }
 
 test "4. it comes back twice, beside a later invoice" {
-  var clerk = with_a1()
+  var clerk = with_held_a1()
   clerk.cancel("A1")
   _ = clerk.start("T1", "1152")
   expect clerk.press("tape\r360\r\r1152\r{save}\r").contains("#2: Ready")
@@ -96,7 +73,7 @@ test "4. it comes back twice, beside a later invoice" {
 }
 
 test "5. it says why it does nothing for a held invoice, or a credit note" {
-  var clerk = with_a1()
+  var clerk = with_held_a1()
   clerk.credit("K1", "0", "40")
   expect clerk.on_row("A1", bring_back).contains("Only a canceled invoice") and file_count() == 2
   clerk.cancel("A1")
@@ -112,8 +89,7 @@ const earlier_files = [
 ]
 
 test "6. two clerks, in a folder from before" {
-  io.make_folders("demo/invoices")
-  for at, file in earlier_files { io.save("demo/invoices/000000{at + 1}.json", "{file}\n") }
+  write_saved_files(earlier_files)
 
   var ann = Clerk.new(), bob = Clerk.new()
   expect ann.press("{list}{bring_back}").contains("Bring back invoice #1 and its credit notes?")
@@ -134,7 +110,7 @@ test "it says why for a ready invoice too, and when nothing is found" {
 }
 
 test "the clerk is told if its receipts have gone, or another clerk was first" {
-  var ann = with_a1()
+  var ann = with_held_a1()
   ann.cancel("A1")
   _ = ann.press("{list}{bring_back}")
   var bob = Clerk.new()
@@ -150,14 +126,14 @@ test "the clerk is told if its receipts have gone, or another clerk was first" {
 }
 
 test "the list shows the key, which works wherever the focus is, but not under a question" {
-  var clerk = with_a1()
+  var clerk = with_held_a1()
   expect clerk.press(list).contains("D cancel  B bring back  O reload  Q quit")
   expect clerk.press("{delete}{bring_back}").contains("Cancel invoice #1?")
   expect clerk.press("y{each("", "\t")}{bring_back}y").contains("is back")
 }
 
 test "what's being keyed stays, and loses the receipts that come back" {
-  var clerk = with_a1()
+  var clerk = with_held_a1()
   clerk.cancel("A1")
   _ = clerk.start("A2", "2400")
   expect clerk.press("paper\r40\r\r2400\r").contains("So far: Ready")

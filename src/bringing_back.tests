@@ -4,7 +4,10 @@ import sim
 import tasks
 import ./invoice { Invoice, Version }
 import ./matching { Draft }
-import ./office { Office, cartons, change_export, portion, receipts_of, statuses }
+import ./office {
+  Office, cartons, change_export, close_order_4501, file_count, invoice_statuses, portion,
+  receipts_of, statuses,
+}
 import ./orders { OrderLineId }
 import ./samples { demo_disk, header, keyed_paper }
 
@@ -33,13 +36,6 @@ fn Office.refusal(edit self) -> Text {
   "It's back."
 }
 
-fn close_order() {
-  for name in ["orders", "receipts"] {
-    path: Path = "demo/{name}.csv"
-    io.save(path, io.read_text(path).lines().filter(row => not row.contains(",4501,")).join("\n"))
-  }
-}
-
 fn count_in_sheets() {
   change_export("orders", "60.00,PCS,CTN=5 PAL=200", "60.00,SHEET,PCS=500 CTN=2500")
 }
@@ -54,7 +50,7 @@ test "it comes back as it last was, in one file, whoever canceled it" {
   var other = Office.new()
   other.bring_back(1)
   expect Office.new().invoice(1) == Invoice { ..held, version: Version { id: 1, revision: 6 } }
-  expect io.list_names("demo/invoices").size == 6 and other.free() == 200
+  expect file_count() == 6 and other.free() == 200
 }
 
 test "only the latest version of a canceled invoice comes back" {
@@ -113,7 +109,7 @@ test "it stays canceled if the export no longer has all of its receipts" {
     0 => change_export("receipts", "40,CTN", "39.999,CTN")
     1 => change_export("receipts", "4501,1,PZ-101", "4501,1,PZ-999")
     2 => change_export("receipts", "4501,1,PZ-101", "4517,1,PZ-101")
-    else => close_order()
+    else => close_order_4501()
   }
 
   expect office.refusal().contains("what it had of PZ-101 on order 4501/1")
@@ -182,7 +178,7 @@ test "one that had no receipts comes back even if its order is closed, or its pa
   var office = with_no_receipts()
   change_export("receipts", "VIS,4599,1,", "VIS,4501,1,")
   _ = office.bill("A2", [cartons(1, 60)])
-  if each(true, false) { close_order() } else { change_export("orders", "CTN=5", "CTN=10") }
+  if each(true, false) { close_order_4501() } else { change_export("orders", "CTN=5", "CTN=10") }
   office.bring_back(1)
   expect statuses() == [:held]
 }
@@ -191,7 +187,7 @@ test "but not in another base unit than the other invoices', which no clerk coul
   var office = with_no_receipts()
   count_in_sheets()
   _ = office.bill("A2", [cartons(1, 60)])
-  if each(true, false) { close_order() }
+  if each(true, false) { close_order_4501() }
   expect office.refusal().contains("the base unit or a pack of order 4501/1 has changed")
 }
 
@@ -225,7 +221,6 @@ test "two clerks who bring it back, and one who bills the same, share no receipt
     true
   }))
 
-  expect were_done.count(is_done => is_done) == 1 and io.list_names("demo/invoices").size == 3
-  expect Office.new().books.ledger.invoices.map(each => each.status)
-    == if were_done[2] { [:canceled, :ready] } else { [:held] }
+  expect were_done.count(is_done => is_done) == 1 and file_count() == 3
+  expect invoice_statuses() == if were_done[2] { [:canceled, :ready] } else { [:held] }
 }

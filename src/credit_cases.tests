@@ -1,7 +1,9 @@
 // The owner's cases for credit notes, keyed as a clerk would.
 import io
-import ./clerk { Clerk, credit, delete, discard, erase, escape, free, list, save }
-import ./office { Office, change_export, receipts_of, statuses }
+import ./clerk { Clerk, as_one_line, credit, delete, discard, erase, escape, free, list, save }
+import ./office {
+  Office, change_export, close_order_4501, receipts_of, statuses, write_saved_files,
+}
 import ./samples { demo_disk }
 
 with Fs, Disk, FileInfo, FileControl = demo_disk()
@@ -75,14 +77,14 @@ test "3. a return and its replacement" {
 }
 
 test "4. what's given back" {
-  (cartons, given_back, left) = each(
+  (listed, given_back, left) = each(
     ("40", "15 with no receipt, 50 of PZ-108", "50 PCS"),
     ("36", "15 with no receipt, 20 of PZ-101, 30 of PZ-108", "30 PCS"),
   )
   var clerk = Clerk.new()
   expect clerk.bill_paper("A1", "4501", "73", "4380").contains("#1: Ready")
   expect clerk.look_up("A1").contains("15 short")
-  change_export("receipts", "40,CTN", "{cartons},CTN")
+  change_export("receipts", "40,CTN", "{listed},CTN")
   clerk.credit("K1", "13", "780")
   expect statuses() == [:ready, :ready] and free() == left
   expect clerk.look_up("K1").contains("In PCS, it gives back {given_back} ")
@@ -92,13 +94,7 @@ test "5. too little money for the goods" {
   is_order_listed = each(true, false)
   var clerk = Clerk.new()
   expect clerk.bill_paper("A1", "4501", "40", "2400").contains("#1: Ready")
-  if not is_order_listed {
-    for name in ["orders", "receipts"] {
-      path: Path = "demo/{name}.csv"
-      io.save(path, io.read_text(path).lines().filter(row => not row.contains(",4501,")).join("\n"))
-    }
-  }
-
+  if not is_order_listed { close_order_4501() }
   clerk.credit("K1", "10", "500")
   expect statuses() == [:ready, :held]
     and clerk.look_up("A1").contains("2 400.00 of 2 400.00 is left")
@@ -130,7 +126,7 @@ test "a return for too little money uses up an earlier rebate" {
   var clerk = Clerk.new()
   _ = clerk.bill_paper("A1", "4501", "40", "2400")
   clerk.credit("K1", "0", "240")
-  review = clerk.review_credit("K2", "10", "540").replace("│", " ").words().list().join(" ")
+  review = as_one_line(clerk.review_credit("K2", "10", "540"))
   expect review.contains("uses 60.00 of the earlier rebate")
     and review.contains("Invoice A1 stays ready")
   expect clerk.press("\r").contains("#1.2: Ready")
@@ -186,8 +182,7 @@ const earlier_files = [
 test "8. the wrong order, in a folder from before there were credit notes" {
   change_export("receipts", "VIS,4517,1,PZ-121,2027-01-04,1,PAL\n", "")
   change_export("receipts", "4501,1,PZ-101", "4517,1,PZ-101")
-  io.make_folders("demo/invoices")
-  for at, file in earlier_files { io.save("demo/invoices/000000{at + 1}.json", "{file}\n") }
+  write_saved_files(earlier_files)
 
   var clerk = Clerk.new()
   clerk.credit("K1", "40", "2400")

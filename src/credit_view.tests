@@ -1,7 +1,6 @@
 import ./clerk { Clerk, credit, delete, discard, down, erase, escape, list, quit, save, up }
-import ./invoice { KeyedLine }
 import ./matching { Draft }
-import ./office { Office, cartons, portion, statuses }
+import ./office { Office, cartons, freight, portion, statuses }
 import ./samples { demo_disk }
 
 with Fs, Disk, FileInfo, FileControl = demo_disk()
@@ -9,8 +8,7 @@ with Fs, Disk, FileInfo, FileControl = demo_disk()
 // A1 is held, for its freight.
 fn with_invoice() -> Clerk {
   var office = Office.new()
-  freight = KeyedLine { item: "freight", quantity: 1, unit: "PCS", amount: 50, order_line: none }
-  _ = office.bill("A1", [cartons(40, 2400), freight])
+  _ = office.bill("A1", [cartons(40, 2400), freight()])
   Clerk.new()
 }
 

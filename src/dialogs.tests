@@ -5,10 +5,10 @@ import ./samples { demo_disk }
 
 with Fs, Disk, FileInfo, FileControl = demo_disk()
 
-fn with_line(number: Str, cartons: Str, amount: Str) -> Clerk {
+fn with_line(number: Str, count: Str, amount: Str) -> Clerk {
   var clerk = Clerk.new()
   _ = clerk.start(number, amount)
-  _ = clerk.press("paper\r{cartons}\r\r{amount}\r")
+  _ = clerk.press("paper\r{count}\r\r{amount}\r")
   clerk
 }
 

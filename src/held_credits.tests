@@ -1,16 +1,12 @@
 // Credit notes for an invoice that's held.
-import io
 import ./crediting { CreditDraft }
-import ./invoice { KeyedLine }
 import ./matching { Draft }
-import ./office { Office, cartons, change_export, portion, receipts_of, statuses }
+import ./office {
+  Office, cartons, change_export, file_count, freight, portion, receipts_of, statuses,
+}
 import ./samples { demo_disk, header, paper }
 
 with Fs, Disk, FileInfo, FileControl = demo_disk()
-
-fn freight() -> KeyedLine {
-  KeyedLine { item: "freight", quantity: 1, unit: "PCS", amount: 50, order_line: none }
-}
 
 // It's 100.00 too dear, and 48.00 is tolerated.
 fn overcharged() -> Office {
@@ -26,7 +22,7 @@ test "an invoice and its credit notes are held together, and become ready in one
   expect note.notes[0].text.contains("+60.00 in the running total. The tolerance is 48.00")
 
   _ = office.credit("K2", [portion(0, 12)])
-  expect statuses() == [:ready, :ready, :ready] and io.list_names("demo/invoices").size == 3
+  expect statuses() == [:ready, :ready, :ready] and file_count() == 3
   expect office.left_to_pay() == 2448
     and office.books.ledger.ready_totals.of(paper()).amount == 2448
 }

@@ -2,7 +2,7 @@ import io
 import unicode
 import ./clerk { Clerk, delete, down, erase, escape, list, page_up, save }
 import ./invoice { Status }
-import ./office { Office, cartons, portion, statuses }
+import ./office { Office, cartons, drop_rows, portion, statuses }
 import ./samples { demo_disk }
 
 with Fs, Disk, FileInfo, FileControl = demo_disk()
@@ -10,15 +10,17 @@ with Fs, Disk, FileInfo, FileControl = demo_disk()
 // Invoice 1 is ready, and 2 is held because 30 of its 80 cartons haven't arrived.
 fn with_invoices() -> Clerk {
   var clerk = Clerk.new()
-  for (number, cartons, amount) in [("FV/1", "20", "1200"), ("FV/22", "80", "4800")] {
+  for (number, count, amount) in [("FV/1", "20", "1200"), ("FV/22", "80", "4800")] {
     _ = clerk.start(number, amount)
-    _ = clerk.press("paper\r{cartons}\r\r{amount}\r{save}\r")
+    _ = clerk.press("paper\r{count}\r\r{amount}\r{save}\r")
   }
 
   clerk
 }
 
-fn Clerk.statuses(self) -> List<Status> { @app.books.ledger.invoices.map(saved => saved.status) }
+fn Clerk.invoice_statuses(self) -> List<Status> {
+  @app.books.ledger.invoices.map(saved => saved.status)
+}
 
 fn Clerk.listed(self) -> List<Int> { @app.listed.map(id => id.invoice) }
 
@@ -49,7 +51,7 @@ fn with_two_suppliers() -> Clerk {
   _ = clerk.start("A1", "2400")
   _ = clerk.press("paper\r40\r\r2400\r{save}\r")
   _ = clerk.press("\rmly\rM1\r5.1.2027\r\r3700\rflour\r2\r\r3700\r{save}\r")
-  expect clerk.statuses() == [:ready, :ready]
+  expect clerk.invoice_statuses() == [:ready, :ready]
   clerk
 }
 
@@ -89,11 +91,7 @@ test "any part of the latest name finds just that supplier's invoices, in either
 
 test "a supplier that has left the export is still found by its code" {
   var clerk = with_two_suppliers()
-  for name in ["suppliers", "orders"] {
-    path: Path = "demo/{name}.csv"
-    io.save(path, io.read_text(path).lines().filter(row => not row.contains("MLY,")).join("\n"))
-  }
-
+  drop_rows(["suppliers", "orders"], "MLY,")
   expect clerk.find("mly") == [2] and clerk.find("młyny") == []
 }
 
@@ -118,22 +116,22 @@ test "a held invoice is reopened and saved as ready once the goods arrive" {
   io.append_lines("demo/receipts.csv", "VIS,4501,1,PZ-130,2027-01-06,30,CTN\n")
   expect clerk.press("{list}\r").contains("So far: Ready for approval")
   expect clerk.press("{save}\r").contains("invoice #2: Ready for approval")
-  expect clerk.statuses() == [:ready, :ready]
+  expect clerk.invoice_statuses() == [:ready, :ready]
 }
 
 test "a held invoice's header and lines can be corrected" {
   var clerk = with_invoices()
   expect clerk.press("{list}\r{escape}").contains("Held invoice #2")
   _ = clerk.press("{erase}3000\r{page_up}\r{erase}50\r\r{erase}3000\r{save}\r")
-  expect clerk.statuses() == [:ready, :ready]
+  expect clerk.invoice_statuses() == [:ready, :ready]
 }
 
 test "a held invoice is canceled after a y" {
   var clerk = with_invoices()
   _ = clerk.press("{list}{delete}n")
-  expect clerk.statuses() == [:ready, :held]
+  expect clerk.invoice_statuses() == [:ready, :held]
   expect clerk.press("{delete}y").contains("is canceled")
-    and clerk.statuses() == [:ready, :canceled]
+    and clerk.invoice_statuses() == [:ready, :canceled]
 }
 
 test "one that's ready can't be reopened or canceled" {

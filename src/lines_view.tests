@@ -1,7 +1,6 @@
 import io
-import ./clerk { Clerk, delete, down, erase, escape, list, page_down, page_up, save }
-import ./invoice { KeyedLine }
-import ./office { Office, cartons, portion, receipts_of, statuses }
+import ./clerk { Clerk, as_one_line, delete, down, erase, escape, list, page_down, page_up, save }
+import ./office { Office, cartons, freight, portion, receipts_of, statuses }
 import ./samples { demo_disk }
 
 with Fs, Disk, FileInfo, FileControl = demo_disk()
@@ -127,8 +126,7 @@ test "every receipt can be seen before the invoice is saved, however many there 
 // A1 is held, since it's on the wrong order. Its freight and 10 of its 50 cartons are credited.
 fn reopened_with_credit() -> Clerk {
   var office = Office.new()
-  freight = KeyedLine { item: "freight", quantity: 1, unit: "PCS", amount: 50, order_line: none }
-  _ = office.bill("A1", [cartons(50, 3125), freight])
+  _ = office.bill("A1", [cartons(50, 3125), freight()])
   _ = office.credit("K1", [portion(10, 625), portion(1, 50)])
   var clerk = Clerk.new()
   expect clerk.press("{list}\r").contains("only its order lines and its remark can change")
@@ -170,7 +168,7 @@ test "nothing else of it can" {
 test "a company's own currency and percentage apply, to the cent" {
   (amount, status) = each(("175.10", "Ready"), ("175.11", "Held"))
   var clerk = Clerk.new()
-  _ = clerk.press("elb\rsru\rE1\r5.1.2027\r\r{amount}\r")
+  _ = clerk.start("E1", amount, supplier: "sru", company: "elb")
   expect clerk.press("screw\r5\rctn\r{amount}\r{save}\r").contains("#1: {status}")
 
   saved = Office.new().invoice(1)
@@ -184,8 +182,8 @@ test "a company's own currency and percentage apply, to the cent" {
 
 test "more than was ordered is shown as the line is keyed, and holds the invoice for the buyer" {
   var clerk = Clerk.new()
-  _ = clerk.press("tat\rsru\rH1\r5.1.2027\r\r4510\r")
-  screen = clerk.press("hinge\r11\rctn\r4510").words().list().join(" ")
+  _ = clerk.start("H1", "4510", supplier: "sru", company: "tat")
+  screen = as_one_line(clerk.press("hinge\r11\rctn\r4510"))
   expect screen.contains("HOLD More than ordered running total 100 allowed 0")
   expect clerk.press("\r{save}\r").contains("#1: Held")
 

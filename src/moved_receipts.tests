@@ -1,5 +1,4 @@
 // Rule 1 when the warehouse moves a receipt to another order line after it has been invoiced.
-import io
 import random
 import ./amounts { Amount, LineQuantity, Money, Quantity }
 import ./catalog { Catalog, Exports }
@@ -9,22 +8,16 @@ import ./orders { OrderLineId }
 import ./books { Books }
 import ./clerk { Clerk, delete, down, erase, escape, free, list, page_up, save }
 import ./invoice { Invoice, KeyedLine, Status }
-import ./office { change_export, statuses }
+import ./office { add_row, change_export, close_order_4501, receipts_of, statuses }
 import ./samples { demo_disk, demo_exports, header, keyed_paper, paper }
 
 with Fs, Disk, FileInfo, FileControl = demo_disk()
 
-fn change_receipts(from: Str, to: Str) {
-  text = io.read_text("demo/receipts.csv")
-  expect text.contains(from)
-  io.save("demo/receipts.csv", text.replace(from, to))
+fn remove_pz_121() {
+  change_export("receipts", "VIS,4517,1,PZ-121,2027-01-04,1,PAL\n", "")
 }
 
-fn add_receipt(row: Str) { io.append_lines("demo/receipts.csv", "{row}\n") }
-
-fn remove_pz_121() { change_receipts("VIS,4517,1,PZ-121,2027-01-04,1,PAL\n", "") }
-
-fn move_pz_101() { change_receipts("4501,1,PZ-101", "4517,1,PZ-101") }
+fn move_pz_101() { change_export("receipts", "4501,1,PZ-101", "4517,1,PZ-101") }
 
 fn saved(number: Str) -> Invoice {
   Books.open("demo").ledger.invoices.first_where(each => each.header.number == number)
@@ -34,18 +27,8 @@ fn saved(number: Str) -> Invoice {
 // The status of an invoice that has one line, and what that took of each receipt.
 fn outcome(number: Str) -> (Status, List<(Text, LineQuantity)>) {
   found = saved(number)
-  matched = found.lines[0].matched else panic("the line has an order line")
-  (found.status, matched.allocations.map(part => (part.receipt, part.quantity)))
-}
-
-fn Clerk.start_for(edit self, number: Str, order: Str, total: Str) {
-  _ = @press("{erase}vis\rpap\r{number}\r5.1.2027\r{order}\r{total}\r")
-}
-
-// Saves an invoice that has one line, which is counted in the order's unit.
-fn Clerk.bill(edit self, number: Str, order: Str, item: Str, count: Str, amount: Str) {
-  @start_for(number, order, amount)
-  expect @press("{item}\r{count}\r\r{amount}\r{save}\r").contains("is saved as")
+  expect found.lines[0].matched is not none
+  (found.status, receipts_of(found))
 }
 
 fn Clerk.bill_a1(edit self, amount: Str = "2400") { @bill("A1", "4501", "paper", "40", amount) }
@@ -82,7 +65,7 @@ test "a receipt that's moved after it was invoiced isn't paid again" {
 test "it isn't shown as free, even after a restart, and its order line isn't taken as billed" {
   _ = after_the_move()
   var clerk = Clerk.new()
-  clerk.start_for("A2", "", "2500")
+  _ = clerk.start("A2", "2500")
   screen = clerk.press("paper\r40\r\r2500")
   expect screen.lines().any(row => row.contains("4517/1") and row.contains(" 0 PCS"))
   expect clerk.app.lines?.chosen()?.order == "4517" and screen.contains("HOLD No receipt 200 PCS")
@@ -91,11 +74,11 @@ test "it isn't shown as free, even after a restart, and its order line isn't tak
 test "the freeze ends when the line that lost it has enough again" {
   var clerk = after_the_move()
   clerk.bill_a2()
-  add_receipt("VIS,4501,1,PZ-130,2027-01-06,49,PCS")
+  add_row("receipts", "VIS,4501,1,PZ-130,2027-01-06,49,PCS")
   clerk.save_again("A2")
   expect outcome("A2") == (:held, [])
 
-  change_receipts("49,PCS", "50,PCS")
+  change_export("receipts", "49,PCS", "50,PCS")
   clerk.save_again("A2")
   expect outcome("A2") == (:ready, [("PZ-101", 200)])
 }
@@ -127,24 +110,20 @@ test "a reopened invoice can follow its own receipt to the new order line" {
 
 test "one delivery for two orders can still be matched after one of them is closed" {
   var clerk = Clerk.new()
-  add_receipt("VIS,4517,1,PZ-101,2026-12-07,10,CTN")
+  add_row("receipts", "VIS,4517,1,PZ-101,2026-12-07,10,CTN")
   clerk.bill_a1()
-  for name in ["orders", "receipts"] {
-    path: Path = "demo/{name}.csv"
-    io.save(path, io.read_text(path).lines().filter(row => not row.contains(",4501,")).join("\n"))
-  }
-
+  close_order_4501()
   clerk.bill("B", "4517", "paper", "10", "625")
   expect outcome("B") == (:ready, [("PZ-101", 50)])
 }
 
 test "what's left of a frozen receipt doesn't count for a tolerance, and what's matched of it does" {
   var clerk = Clerk.new()
-  change_receipts("PZ-121,2027-01-04,1,PAL", "PZ-101,2026-12-07,20,CTN")
+  change_export("receipts", "PZ-121,2027-01-04,1,PAL", "PZ-101,2026-12-07,20,CTN")
   clerk.bill_a1()
   clerk.bill("B", "4517", "paper", "20", "1250")
-  change_receipts("VIS,4501,1,PZ-101,2026-12-07,40,CTN\n", "")
-  change_receipts("PZ-101,2026-12-07,20,CTN", "PZ-101,2026-12-07,60,CTN")
+  change_export("receipts", "VIS,4501,1,PZ-101,2026-12-07,40,CTN\n", "")
+  change_export("receipts", "PZ-101,2026-12-07,20,CTN", "PZ-101,2026-12-07,60,CTN")
 
   // The tolerance is 5% of B's 20 cartons.
   clerk.bill("C", "4517", "paper", "1", "62.50")
@@ -157,7 +136,7 @@ test "nor does it let a receipt that was given a new number be matched again" {
   clerk.bill_a1()
   clerk.bill_a2()
   move_pz_101()
-  change_receipts("PZ-121", "PZ-122")
+  change_export("receipts", "PZ-121", "PZ-122")
   clerk.bill("B", "4517", "paper", "40", "2500")
   expect outcome("B") == (:held, [])
 }
@@ -166,7 +145,7 @@ test "the note names each frozen receipt" {
   var clerk = Clerk.new()
   remove_pz_121()
   clerk.bill("A1", "4501", "paper", "70", "4200")
-  change_receipts("4501,1,", "4517,1,")
+  change_export("receipts", "4501,1,", "4517,1,")
   clerk.bill_a2()
   expect saved("A2").notes.map(note => note.text) == [
     "Order 4517/1 (A4-80): no receipt for 200 PCS on this invoice, and for 200 in the running total. The tolerance is 0. "
@@ -177,12 +156,12 @@ test "the note names each frozen receipt" {
 
 test "and each line that has lost one, in the order that they were invoiced for it" {
   var clerk = Clerk.new()
-  io.append_lines("demo/orders.csv", "VIS,4530,1,PAP,A4-80,Paper,40,CTN,60.00,PCS,CTN=5,A,W\n")
-  change_receipts("PZ-121", "PZ-101")
+  add_row("orders", "VIS,4530,1,PAP,A4-80,Paper,40,CTN,60.00,PCS,CTN=5,A,W")
+  change_export("receipts", "PZ-121", "PZ-101")
   clerk.bill_a2()
   clerk.bill_a1()
-  change_receipts("VIS,4501,1,PZ-101,2026-12-07,40,CTN\n", "")
-  change_receipts("4517,1,PZ-101,2027-01-04,1,PAL", "4530,1,PZ-101,2026-12-07,80,CTN")
+  change_export("receipts", "VIS,4501,1,PZ-101,2026-12-07,40,CTN\n", "")
+  change_export("receipts", "4517,1,PZ-101,2027-01-04,1,PAL", "4530,1,PZ-101,2026-12-07,80,CTN")
   clerk.bill("B", "4530", "paper", "40", "2400")
   expect saved("B").notes is [note]
     and note.text.words().filter(word => word.contains("/1")) == ["4530/1", "4517/1", "4501/1"]
@@ -237,11 +216,10 @@ test "however deliveries are shared out again between two orders, no more is pai
   expect paid <= 40
 }
 
-// The owner's cases for a line whose units have changed.
+// The rest are for an order line whose units have changed.
 
 fn Clerk.bill_flour(edit self, number: Str, order: Str, tonnes: Str, amount: Str) {
-  _ = @press("{erase}vis\rmly\r{number}\r5.1.2027\r{order}\r{amount}\r")
-  expect @press("flour\r{tonnes}\r\r{amount}\r{save}\r").contains("is saved as")
+  @bill(number, order, "flour", tonnes, amount, supplier: "mly")
 }
 
 // M1 has all of PZ-117 on 4522/1, which is then counted in grams. 4523/1 is as that line was.
@@ -250,16 +228,16 @@ fn after_grams() -> Clerk {
   clerk.bill_flour("M1", "4522", "2", "3700")
   expect outcome("M1") == (:ready, [("PZ-117", 2000)])
   change_export("orders", "KG,BAG=25 T=1000", "G,KG=1000 BAG=25000 T=1000000")
-  io.append_lines(
-    "demo/orders.csv",
-    "VIS,4523,1,MLY,FLOUR-550,Wheat flour type 550,4,T,1850.00,KG,BAG=25 T=1000,Piotr,Skawina\n",
+  add_row(
+    "orders",
+    "VIS,4523,1,MLY,FLOUR-550,Wheat flour type 550,4,T,1850.00,KG,BAG=25 T=1000,Piotr,Skawina",
   )
   clerk
 }
 
 test "a moved receipt is frozen even if its old line is now counted in grams" {
   var clerk = after_grams()
-  change_receipts("4522,1,PZ-117", "4523,1,PZ-117")
+  change_export("receipts", "4522,1,PZ-117", "4523,1,PZ-117")
   clerk.bill_flour("M2", "4523", "2", "3700")
   expect outcome("M2") == (:held, [])
   expect saved("M2").notes is [note]
@@ -270,15 +248,15 @@ test "a moved receipt is frozen even if its old line is now counted in grams" {
 test "so is part of one, just if that leaves the line short" {
   var clerk = after_grams()
   bags = each(20, 21)
-  change_receipts("80,BAG", "{bags},BAG")
-  add_receipt("VIS,4523,1,PZ-117,2026-12-22,{80 - bags},BAG")
+  change_export("receipts", "80,BAG", "{bags},BAG")
+  add_row("receipts", "VIS,4523,1,PZ-117,2026-12-22,{80 - bags},BAG")
   clerk.bill_flour("M2", "4523", "1", "1850")
   expect outcome("M2") == if bags == 20 { (:held, []) } else { (:ready, [("PZ-117", 1000)]) }
 }
 
 test "a larger carton doesn't hide that the line is short" {
   var clerk = Clerk.new()
-  change_receipts("150,PCS", "30,CTN")
+  change_export("receipts", "150,PCS", "30,CTN")
   clerk.bill_a1()
   change_export("orders", "60.00,PCS,CTN=5", "60.00,PCS,CTN=10")
   move_pz_101()
@@ -289,14 +267,14 @@ test "a larger carton doesn't hide that the line is short" {
 
 test "a larger base unit freezes nothing that's still listed, though its own line is held" {
   var clerk = Clerk.new()
-  change_receipts("PZ-121", "PZ-101")
+  change_export("receipts", "PZ-121", "PZ-101")
   clerk.bill_a1()
   change_export("orders", "60.00,PCS,CTN=5 PAL=200", "60.00,CTN,PAL=40")
-  change_receipts("150,PCS", "30,CTN")
+  change_export("receipts", "150,PCS", "30,CTN")
   clerk.bill_a2()
   expect outcome("A2") == (:ready, [("PZ-101", 200)]) and free() == "30 CTN"
 
-  _ = clerk.start_for("A3", "4501", "60")
+  _ = clerk.start("A3", "60", "4501")
   expect clerk.press("paper\r1\r\r60\r{save}\r").contains("#3: Held")
 }
 
@@ -312,7 +290,7 @@ test "a held invoice in the old units freezes a receipt, but not against itself"
 
 test "a credit in the old units ends the freeze once the line has enough" {
   var clerk = after_grams()
-  change_receipts("4522,1,PZ-117", "4523,1,PZ-117")
+  change_export("receipts", "4522,1,PZ-117", "4523,1,PZ-117")
   (tonnes, amount, status): (Str, Str, Status) =
     each(("0.512", "947.20", :held), ("0.513", "949.05", :ready))
   clerk.credit("K1", tonnes, amount)
@@ -322,7 +300,7 @@ test "a credit in the old units ends the freeze once the line has enough" {
 
 test "what's free is shown in the new units, and a credit gives back in the old ones" {
   var clerk = after_grams()
-  _ = clerk.press("{erase}vis\rmly\rM2\r5.1.2027\r\r1\r")
+  _ = clerk.start("M2", "1", supplier: "mly")
   expect clerk.press("flour").contains(" 1 487 500 G")
 
   var other = Clerk.new()

@@ -1,4 +1,5 @@
-// An office for the tests of credit notes, which saves straight to the books in demo/.
+// An office for the tests, which saves straight to the books in demo/, and helpers that change or
+// read that folder.
 import io
 import ./amounts { Amount, LineQuantity, Money, Quantity, QuantityOrZero }
 import ./books { Books }
@@ -20,12 +21,39 @@ pub fn cartons(count: LineQuantity, amount: Amount) -> KeyedLine {
   keyed_paper(count, "CTN", amount)
 }
 
+pub fn freight() -> KeyedLine {
+  KeyedLine { item: "freight", quantity: 1, unit: "PCS", amount: 50, order_line: none }
+}
+
 pub fn change_export(name: Str, from: Str, to: Str) {
   path: Path = "demo/{name}.csv"
   text = io.read_text(path)
   expect text.contains(from)
   io.save(path, text.replace(from, to))
 }
+
+pub fn add_row(name: Str, row: Str) { io.append_lines("demo/{name}.csv", "{row}\n") }
+
+// Drops the rows that have this text from each of these exports.
+pub fn drop_rows(names: [Str], text: Str) {
+  for name in names {
+    path: Path = "demo/{name}.csv"
+    exported = io.read_text(path)
+    io.save(path, exported.lines().filter(row => not row.contains(text)).join("\n"))
+  }
+}
+
+pub fn close_order_4501() { drop_rows(["orders", "receipts"], ",4501,") }
+
+// Fills invoices/ with what an earlier build saved.
+pub fn write_saved_files(files: [Str]) {
+  io.make_folders("demo/invoices")
+  for at, file in files {
+    io.save("demo/invoices/{(at + 1).zero_pad(7)}.json", "{file}\n")
+  }
+}
+
+pub fn file_count() -> Int { io.list_names("demo/invoices").size }
 
 pub fn Office.invoice(self, id: Int) -> Invoice {
   @books.ledger.find(id) else panic("that invoice was saved")
@@ -71,6 +99,11 @@ pub fn Office.correct(edit self, note: CreditNote, credits: [Portion]) -> Credit
 pub fn statuses() -> List<Status> {
   saved = Office.new().invoice(1)
   [saved.status] + saved.credit_notes.map(note => note.status)
+}
+
+// The status of each invoice, as a new clerk reads them.
+pub fn invoice_statuses() -> List<Status> {
+  Office.new().books.ledger.invoices.map(each => each.status)
 }
 
 pub fn Office.left_to_pay(self) -> Money { credits.left_to_pay(@invoice(1)) }

@@ -1,37 +1,17 @@
 // What a clerk does in the list, to the invoice or credit note that they have open.
-import io
 import random
-import ./clerk { Clerk, bring_back, delete, erase, escape, list, page_up, save }
+import ./clerk { Clerk, bring_back, delete, erase, escape, list, page_up, save, with_held_a1 }
 import ./invoice { Status }
-import ./office { Office, change_export, receipts_of, statuses }
+import ./office { Office, change_export, file_count, receipts_of, statuses }
 import ./samples { demo_disk }
 
 with Fs, Disk, FileInfo, FileControl = demo_disk()
 
-// Presses these keys on the first row that `query` finds, and returns the form's screen after that.
-fn Clerk.in_list(edit self, query: Str, keys: Str) -> Text {
-  _ = @press("{list}{erase}{query}{keys}")
-  @press(escape)
-}
-
-fn Clerk.cancel(edit self, query: Str) -> Text { @in_list(query, "{delete}y") }
-
-fn Clerk.reopen(edit self, query: Str) -> Text { @press("{list}{erase}{query}\r") }
-
-// A1 is held for its price, with a credit note of 40.00 for each of these numbers.
-fn with_a1(credit_notes: [Str], amount: Str = "2500") -> Clerk {
-  var clerk = Clerk.new()
-  expect clerk.bill_paper("A1", "4501", "40", amount).contains("#1: Held")
-  for number in credit_notes { clerk.credit(number, "0", "40") }
-  clerk
-}
-
-fn file_count() -> Int { io.list_names("demo/invoices").size }
-
 test "once its only credit note is canceled, an open invoice can be changed and saved" {
-  var clerk = with_a1(["K1"])
+  var clerk = with_held_a1(["K1"])
   expect clerk.reopen("A1").contains("It has credit notes")
-  expect not clerk.cancel("K1").contains("It has credit notes")
+  clerk.cancel("K1")
+  expect not clerk.press("").contains("It has credit notes")
   expect clerk.press("{page_up}\r{erase}39\r\r\r{save}\r").contains("#1: Held")
 
   saved = Office.new().invoice(1)
@@ -42,65 +22,65 @@ test "once its only credit note is canceled, an open invoice can be changed and 
 }
 
 test "another clerk's credit note still stops the save" {
-  var ann = with_a1(["K1"])
+  var ann = with_held_a1(["K1"])
   _ = ann.reopen("A1")
   var bob = Clerk.new()
   bob.credit("K2", "0", "5")
-  _ = ann.cancel("K1")
+  ann.cancel("K1")
   expect ann.press("{save}").contains("Another clerk has changed this invoice")
   expect file_count() == 4 and statuses() == [:held, :canceled, :held]
 }
 
 test "a clerk who has canceled the open invoice is told so" {
-  var clerk = with_a1([])
+  var clerk = with_held_a1()
   _ = clerk.reopen("A1")
-  _ = clerk.cancel("A1")
+  clerk.cancel("A1")
   screen = clerk.press(save)
   expect screen.contains("canceled") and not screen.contains("clerk")
   expect file_count() == 2 and statuses() == [:canceled]
 }
 
 test "a clerk who has canceled the open credit note is told so" {
-  var clerk = with_a1(["K1"])
+  var clerk = with_held_a1(["K1"])
   expect statuses() == [:held, :held]
   _ = clerk.reopen("K1")
-  _ = clerk.cancel("K1")
+  clerk.cancel("K1")
   expect clerk.press(save).contains("Credit note #1.1 is canceled, so it can't be saved again.")
   expect file_count() == 3
 }
 
 test "what's keyed stays, and the credit notes that are left still count" {
-  var clerk = with_a1(["K1", "K2"], "2700")
+  var clerk = with_held_a1(["K1", "K2"], "2700")
   _ = clerk.reopen("A1")
   _ = clerk.press("{page_up}{erase}A4")
-  screen = clerk.cancel("K1")
-  expect screen.contains("+260.00") and clerk.app.lines?.fields.item == "A4"
+  clerk.cancel("K1")
+  expect clerk.press("").contains("+260.00") and clerk.app.lines?.fields.item == "A4"
   expect clerk.press("\r{erase}39\r\r\r").contains("It has credit notes")
 }
 
 test "the header says that it's canceled too, and can be corrected once it's back" {
-  var clerk = with_a1([])
+  var clerk = with_held_a1()
   _ = clerk.reopen("A1")
   _ = clerk.press(escape)
-  _ = clerk.cancel("A1")
+  clerk.cancel("A1")
   expect clerk.press("\r").contains("Invoice #1 is canceled")
-  _ = clerk.in_list("A1", "{bring_back}y")
+  clerk.bring_back_a1()
   expect clerk.press("\r\r{erase}A2\r\r\r\r{save}\r").contains("A2 is saved as invoice #1")
 }
 
 test "credit notes that come back fit the lines that were saved, and no others" {
-  var clerk = with_a1(["K1"])
+  var clerk = with_held_a1(["K1"])
   _ = clerk.reopen("A1")
-  _ = clerk.cancel("A1")
+  clerk.cancel("A1")
   _ = clerk.press("{page_up}\r\r\r{erase}1\r")
-  _ = clerk.in_list("A1", "{bring_back}y")
+  clerk.bring_back_a1()
   expect clerk.press(save).contains("It has credit notes")
   expect clerk.press("{page_up}\r\r\r{erase}2500\r{save}\r").contains("#1: Held")
   expect statuses() == [:held, :held]
 }
 
 test "a write that wasn't confirmed is still the clerk's own" {
-  var clerk = with_a1(["K1"])
+  var clerk = with_held_a1(["K1"])
   _ = clerk.reopen("A1")
   _ = clerk.press("{list}{erase}K1{delete}")
   Fs.syncs_before_failure = each(0..6)
@@ -112,7 +92,7 @@ test "a write that wasn't confirmed is still the clerk's own" {
 }
 
 test "so is a save that wasn't" {
-  var clerk = with_a1(["K1"], "2700")
+  var clerk = with_held_a1(["K1"], "2700")
   change_export("orders", "CTN,60.00", "CTN,66.50")
   _ = clerk.reopen(each("A1", "K1"))
   _ = clerk.press(save)
@@ -157,7 +137,7 @@ fn expect_save(edit ann: Clerk, stopped_by: Who?) {
 test "an open invoice follows the clerk's own changes, and is never saved over another's" (
   seed: u64,
 ) {
-  var ann = with_a1(["K1", "K2"], "2700")
+  var ann = with_held_a1(["K1", "K2"], "2700")
   _ = ann.reopen("A1")
   changes = meddle(edit ann, seed)
   is_alone = changes.all(change => change.0 == :ann)

@@ -2,7 +2,7 @@
 import io
 import ./amounts { Amount, LineQuantity, Quantity }
 import ./invoice { CreditNote, KeyedLine }
-import ./office { Office, cartons, change_export, portion, receipts_of, statuses }
+import ./office { Office, cartons, change_export, drop_rows, portion, receipts_of, statuses }
 import ./orders { OrderLineId }
 import ./samples { demo_disk, keyed_paper, paper }
 
@@ -135,11 +135,7 @@ test "the folder still opens when what was given back makes up for another invoi
 
 test "it can't be judged once the company has left the export" {
   var office = billed(40, 2400)
-  for name in ["companies", "orders"] {
-    path: Path = "demo/{name}.csv"
-    io.save(path, io.read_text(path).lines().filter(row => not row.starts_with("VIS")).join("\n"))
-  }
-
+  drop_rows(["companies", "orders"], "VIS,")
   expect office.credit("K1", [portion(0, 1)]) fails :no_company
 }
 
