@@ -1,13 +1,13 @@
 import sim
 import tasks
 import ./amounts { Amount, LineQuantity }
-import ./invoice { Status }
-import ./samples { demo_disk, header, keyed_paper }
+import ./office { cartons, invoice_statuses }
+import ./samples { demo_disk, header }
 
 with Fs, Disk, FileInfo, FileControl = demo_disk()
 
-fn cartons(number: Str, count: LineQuantity, amount: Amount) -> Draft {
-  Draft { header: header(number, amount), lines: [keyed_paper(count, "CTN", amount)] }
+fn paper_draft(number: Str, count: LineQuantity, amount: Amount) -> Draft {
+  Draft { header: header(number, amount), lines: [cartons(count, amount)] }
 }
 
 // Saves as a clerk does who accepts whatever the review shows.
@@ -20,47 +20,45 @@ fn Books.enter(edit self, draft: Draft) -> Int {
   }
 }
 
-fn statuses() -> List<Status> { Books.open("demo").ledger.invoices.map(each => each.status) }
-
 test "what's saved is there at the next start" {
   var books = Books.open("demo")
-  expect books.enter(cartons("A", 10, 600)) == 1 and books.enter(cartons("B", 10, 700)) == 2
+  expect books.enter(paper_draft("A", 10, 600)) == 1 and books.enter(paper_draft("B", 10, 700)) == 2
   books.cancel(Version { id: 2, revision: 1 })
   expect Books.open("demo").ledger.invoices == books.ledger.invoices
-  expect statuses() == [:ready, :canceled]
+  expect invoice_statuses() == [:ready, :canceled]
 }
 
 test "an invoice needs lines that add up to its total" {
   books = Books.open("demo")
   expect books.prepare(Draft { header: header("A", 0) }) fails :no_lines
   expect books.prepare(Draft {
-    ..cartons("A", 1, 60),
+    ..paper_draft("A", 1, 60),
     header: header("A", 60.01),
   }) fails :unbalanced
 }
 
 test "a match that another clerk has spoiled isn't saved unseen" {
   var ann = Books.open("demo"), bob = Books.open("demo")
-  reviewed = bob.prepare(cartons("B", 70, 4200))
-  _ = ann.enter(cartons("A", 70, 4200))
-  expect reviewed.status == :ready and bob.save(cartons("B", 70, 4200), reviewed) fails :changed
-  expect statuses() == [:ready]
+  reviewed = bob.prepare(paper_draft("B", 70, 4200))
+  _ = ann.enter(paper_draft("A", 70, 4200))
+  expect reviewed.status == :ready and bob.save(paper_draft("B", 70, 4200), reviewed) fails :changed
+  expect invoice_statuses() == [:ready]
 }
 
 test "a held invoice becomes ready when the delivery is exported, and then can't be canceled" {
   var ann = Books.open("demo")
-  _ = ann.enter(cartons("A", 100, 6000))
+  _ = ann.enter(paper_draft("A", 100, 6000))
   var bob = Books.open("demo")
   held = Version { id: 1, revision: 1 }
   io.append_lines("demo/receipts.csv", "VIS,4501,1,PZ-130,2027-01-06,30,CTN\n")
-  _ = ann.enter(Draft { ..cartons("A", 100, 6000), replaces: held })
+  _ = ann.enter(Draft { ..paper_draft("A", 100, 6000), replaces: held })
   expect bob.cancel(each(held, Version { id: 1, revision: 2 })) fails :refused(:out_of_date)
-  expect statuses() == [:ready]
+  expect invoice_statuses() == [:ready]
 }
 
 test "a file that's missing, damaged or copied stops the program" {
   var books = Books.open("demo")
-  for number in ["A", "B"] { _ = books.enter(cartons(number, 1, 60)) }
+  for number in ["A", "B"] { _ = books.enter(paper_draft(number, 1, 60)) }
   first: Path = "demo/invoices/0000001.json"
   match each(0..3) {
     0 => io.remove(first)
@@ -87,7 +85,7 @@ fn enter_without_checksum(draft: Draft) {
 
 test "a file whose part of a receipt was changed stops the program" {
   var books = Books.open("demo")
-  _ = books.enter(cartons("A", 40, 2400))
+  _ = books.enter(paper_draft("A", 40, 2400))
   change_first_file(
     `"PZ-101","quantity":200.000`,
     each(
@@ -104,7 +102,7 @@ test "a file whose part of a receipt was changed stops the program" {
 test "so does a change to any one byte of a file, or cutting it short anywhere" {
   var books = Books.open("demo")
   before = copy books
-  _ = books.enter(cartons("A", 40, 2400))
+  _ = books.enter(paper_draft("A", 40, 2400))
   whole = io.read(first_file)
   is_cut = each(true, false)
   for at in 0..whole.size {
@@ -116,16 +114,16 @@ test "so does a change to any one byte of a file, or cutting it short anywhere" 
 }
 
 test "a file from before checksums is read, and the next save's checksum covers it" {
-  enter_without_checksum(cartons("A", 40, 2400))
+  enter_without_checksum(paper_draft("A", 40, 2400))
   var books = Books.open("demo")
-  _ = books.enter(cartons("B", 40, 2400))
-  expect statuses() == [:ready, :held]
+  _ = books.enter(paper_draft("B", 40, 2400))
+  expect invoice_statuses() == [:ready, :held]
   change_first_file("PZ-101", "PZ-102")
   expect Books.open("demo") fails :unreadable(_)
 }
 
 test "a file from before checksums stops the program if it can't have been saved like that" {
-  enter_without_checksum(cartons("A", 40, 2400))
+  enter_without_checksum(paper_draft("A", 40, 2400))
   change_first_file(`"PZ-101","quantity":200.000`, `"PZ-101","quantity":20.000`)
   expect Books.open("demo") fails :unreadable(
     "invoices/0000001.json is damaged: it's ready, but no tolerance could have allowed it"
@@ -133,7 +131,7 @@ test "a file from before checksums stops the program if it can't have been saved
 }
 
 test "so does a copy of one" {
-  enter_without_checksum(cartons("A", 1, 60))
+  enter_without_checksum(paper_draft("A", 1, 60))
   io.copy_file(first_file, "demo/invoices/0000002.json")
   expect Books.open("demo") fails :unreadable(
     "invoices/0000002.json contradicts the files before it"
@@ -142,28 +140,28 @@ test "so does a copy of one" {
 
 test "nothing is saved after a file has gone" {
   var books = Books.open("demo")
-  _ = books.enter(cartons("A", 1, 60))
+  _ = books.enter(paper_draft("A", 1, 60))
   io.remove("demo/invoices/0000001.json")
-  expect books.enter(cartons("B", 1, 60)) fails :unreadable(_)
+  expect books.enter(paper_draft("B", 1, 60)) fails :unreadable(_)
 }
 
 test "nor after another clerk has saved in its place, as when a backup is restored" {
   var ann = Books.open("demo")
-  _ = ann.enter(cartons("A", 1, 60))
+  _ = ann.enter(paper_draft("A", 1, 60))
   io.remove(first_file)
-  expect enter_alone(cartons("B", 70, 4200))
-  expect ann.enter(cartons("C", 69, 4140)) fails :unreadable(
+  expect enter_alone(paper_draft("B", 70, 4200))
+  expect ann.enter(paper_draft("C", 69, 4140)) fails :unreadable(
     "invoices/0000001.json has changed since it was read"
   )
-  expect statuses() == [:ready]
+  expect invoice_statuses() == [:ready]
 }
 
 test "neither a save nor a cancel fills a gap before files that it hasn't read" {
   var ann = Books.open("demo")
-  _ = ann.enter(cartons("A", 1, 99))
-  expect enter_alone(cartons("B", 1, 60)) and enter_alone(cartons("C", 68, 4080))
+  _ = ann.enter(paper_draft("A", 1, 99))
+  expect enter_alone(paper_draft("B", 1, 60)) and enter_alone(paper_draft("C", 68, 4080))
   io.remove("demo/invoices/0000002.json")
-  expect ann.enter(cartons("D", 68, 4080)) fails :unreadable("invoices/0000002.json is missing")
+  expect ann.enter(paper_draft("D", 68, 4080)) fails :unreadable("invoices/0000002.json is missing")
   expect ann.cancel(Version { id: 1, revision: 1 }) fails :unreadable(
     "invoices/0000002.json is missing"
   )
@@ -172,7 +170,7 @@ test "neither a save nor a cancel fills a gap before files that it hasn't read" 
 test "nothing is saved while an export is broken, or the disk is full" {
   var books = Books.open("demo")
   if each(true, false) { io.save("demo/receipts.csv", "") } else { Fs.free_bytes = 0 }
-  expect books.enter(cartons("A", 1, 60)) fails :unreadable(_) | :unwritable(_)
+  expect books.enter(paper_draft("A", 1, 60)) fails :unreadable(_) | :unwritable(_)
   expect books.ledger.invoices.is_empty()
 }
 
@@ -188,10 +186,10 @@ test "a clerk isn't kept waiting by another who is stuck in the middle of a save
     } else {
       _ = tasks.sleep(1s)
       var books = Books.open("demo")
-      expect books.enter(cartons("A", 1, 60)) fails :unwritable(_)
+      expect books.enter(paper_draft("A", 1, 60)) fails :unwritable(_)
       expect Clock.monotonic() - start < 10s
       _ = tasks.sleep(1h)
-      expect books.enter(cartons("A", 1, 60)) == 1
+      expect books.enter(paper_draft("A", 1, 60)) == 1
     }
 
     at
@@ -200,14 +198,14 @@ test "a clerk isn't kept waiting by another who is stuck in the middle of a save
 
 test "whatever the disk does, a save or a cancel that's said to have failed has written nothing" {
   var books = Books.open("demo")
-  _ = books.enter(cartons("A", 1, 99))
+  _ = books.enter(paper_draft("A", 1, 99))
   is_cancel = each(true, false)
   message = simulate(() => {
     {
       if is_cancel {
         books.cancel(Version { id: 1, revision: 1 })
       } else {
-        _ = books.enter(cartons("B", 1, 60))
+        _ = books.enter(paper_draft("B", 1, 60))
       }
     } catch problem {
       return problem.message()
@@ -216,7 +214,8 @@ test "whatever the disk does, a save or a cancel that's said to have failed has 
     Text()
   })
 
-  expect message.contains("may have been saved") or message.is_empty() == (statuses() != [:held])
+  expect message.contains("may have been saved")
+    or message.is_empty() == (invoice_statuses() != [:held])
 }
 
 // Returns whether the clerk was told that it's saved.
@@ -228,7 +227,7 @@ fn enter_alone(draft: Draft) -> Bool {
 
 test "clerks who save at once share no receipt or number, and lose nothing that was saved" {
   // There are receipts for one of these, and two of them have the same number.
-  drafts = [cartons("A-1", 40, 2400), cartons("a 1", 40, 2400), cartons("B", 40, 2400)]
+  drafts = [paper_draft("A-1", 40, 2400), paper_draft("a 1", 40, 2400), paper_draft("B", 40, 2400)]
   were_saved =
     simulate(() => sim.with_crashes(() => tasks.map_index(3, at => enter_alone(drafts[at]))))
   Disk.restart(Sim.below(9))
@@ -245,7 +244,7 @@ test "clerks who save at once share no receipt or number, and lose nothing that 
 }
 
 test "a held invoice that one clerk cancels while another releases it ends up just one way" {
-  expect enter_alone(cartons("A", 70, 9000))
+  expect enter_alone(paper_draft("A", 70, 9000))
   held = Version { id: 1, revision: 1 }
   opened = Books.open("demo")
   were_done = simulate(only: [], () => tasks.map_index(3, at => {
@@ -253,8 +252,8 @@ test "a held invoice that one clerk cancels while another releases it ends up ju
     {
       match at {
         0 => books.cancel(held)
-        1 => _ = books.enter(Draft { ..cartons("A", 70, 4200), replaces: held })
-        else => _ = books.enter(cartons("B", 70, 4200))
+        1 => _ = books.enter(Draft { ..paper_draft("A", 70, 4200), replaces: held })
+        else => _ = books.enter(paper_draft("B", 70, 4200))
       }
     } catch problem {
       expect problem == :refused(:out_of_date)
@@ -266,16 +265,16 @@ test "a held invoice that one clerk cancels while another releases it ends up ju
 
   expect were_done[0] != were_done[1] and were_done[2]
   if were_done[0] {
-    expect statuses() is [:canceled, :ready | :held]
+    expect invoice_statuses() is [:canceled, :ready | :held]
   } else {
-    expect statuses() == [:ready, :held]
+    expect invoice_statuses() == [:ready, :held]
   }
 }
 
 test "a receipt that's moved while two clerks bill it, one on each order, goes to just one" {
   before = io.read_text("demo/receipts.csv").replace("4517,1,PZ-121", "4599,1,PZ-121")
   io.save("demo/receipts.csv", before)
-  var drafts = [cartons("A1", 40, 2400), cartons("A2", 40, 2500)]
+  var drafts = [paper_draft("A1", 40, 2400), paper_draft("A2", 40, 2500)]
   drafts[1].lines[0].order_line = OrderLineId { company: "VIS", order: "4517", line: 1 }
   _ = simulate(only: [], () => tasks.map_index(3, at => {
     if at < 2 { return enter_alone(drafts[at]) }
@@ -283,7 +282,7 @@ test "a receipt that's moved while two clerks bill it, one on each order, goes t
     true
   }))
 
-  expect statuses().size == 2 and statuses().has(:held)
+  expect invoice_statuses().size == 2 and invoice_statuses().has(:held)
 }
 
 test "an invoice that isn't there can't be canceled" {
