@@ -17,7 +17,7 @@ test "however its thousands are marked, an amount is read right or refused" (ten
   expect found?.units == whole * 100 or (found is none and group is "." | ",")
 }
 
-test "the limits" {
+test "amounts and quantities are only read within their limits" {
   expect read_amount("0") == some(0) and read_amount("9999999999.99") is not none
   expect read_amount("10000000000") is none
   expect read_quantity("0,001") == some(0.001) and read_quantity("999999999.999") is not none

@@ -35,7 +35,7 @@ test "an invoice has to agree with itself" {
   expect flaw_in_match((edit matched) => matched.value = 1199.99) == :intolerable
 }
 
-test "it has to be in the base unit of the earlier invoices" {
+test "a saved invoice has to be in the base unit of the earlier ones" {
   var earlier = Ledger.new(), saved = forty_cartons()
   earlier.record(saved)
   saved.version = earlier.next_version(none)

@@ -99,7 +99,7 @@ test "a file whose part of a receipt was changed stops the program" {
   )
 }
 
-test "so does a change to any one byte of a file, or cutting it short anywhere" {
+test "a file that has any one byte changed, or is cut short anywhere, stops the program" {
   var books = Books.open("demo")
   before = copy books
   _ = books.enter(paper_draft("A", 40, 2400))
@@ -130,7 +130,7 @@ test "a file from before checksums stops the program if it can't have been saved
   )
 }
 
-test "so does a copy of one" {
+test "a copy of a file from before checksums stops the program" {
   enter_without_checksum(paper_draft("A", 1, 60))
   io.copy_file(first_file, "demo/invoices/0000002.json")
   expect Books.open("demo") fails :unreadable(
@@ -145,7 +145,7 @@ test "nothing is saved after a file has gone" {
   expect books.enter(paper_draft("B", 1, 60)) fails :unreadable(_)
 }
 
-test "nor after another clerk has saved in its place, as when a backup is restored" {
+test "nothing is saved after a backup is restored and another clerk replaces the last file" {
   var ann = Books.open("demo")
   _ = ann.enter(paper_draft("A", 1, 60))
   io.remove(first_file)

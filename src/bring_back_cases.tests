@@ -1,11 +1,11 @@
-// The owner's cases for bringing an invoice back, keyed as a clerk would.
+// Bringing an invoice back from start to finish, keyed as a clerk would.
 import ./clerk { Clerk, bring_back, delete, down, erase, escape, free, list, save, with_held_a1 }
 import ./office { Office, change_export, file_count, statuses, write_saved_files }
 import ./samples { demo_disk }
 
 with Fs, Disk, FileInfo, FileControl = demo_disk()
 
-test "1. it comes back as it was" {
+test "an invoice comes back with its notes, its remark, its receipts and its number" {
   var clerk = Clerk.new()
   _ = clerk.start("A1", "2500", "4501")
   _ = clerk.press("paper\r40\r\r2500\r")
@@ -30,7 +30,7 @@ test "1. it comes back as it was" {
   expect free() == "150 PCS" and clerk.press("\rpap\ra-1\r").contains("Repeated number")
 }
 
-test "2. only the credit notes that were canceled with it come back" {
+test "only the credit notes that were canceled with an invoice come back with it" {
   var clerk = with_held_a1()
   clerk.credit("K1", "0", "40")
   clerk.cancel("K1")
@@ -45,7 +45,7 @@ test "2. only the credit notes that were canceled with it come back" {
   expect clerk.look_up("A1").contains("2 448.00 of 2 500.00 is left to pay")
 }
 
-test "3. a new price doesn't make it ready until it's saved again" {
+test "a new price doesn't make an invoice that comes back ready until it's saved again" {
   var clerk = with_held_a1()
   clerk.cancel("A1")
   change_export("orders", "CTN,60.00", "CTN,62.50")
@@ -54,7 +54,7 @@ test "3. a new price doesn't make it ready until it's saved again" {
   expect clerk.press("{list}\r{save}\r").contains("#1: Ready")
 }
 
-test "4. it comes back twice, beside a later invoice" {
+test "an invoice can come back twice, and leaves a later one as it is" {
   var clerk = with_held_a1()
   clerk.cancel("A1")
   _ = clerk.start("T1", "1152")
@@ -72,7 +72,7 @@ test "4. it comes back twice, beside a later invoice" {
   )
 }
 
-test "5. it says why it does nothing for a held invoice, or a credit note" {
+test "Ctrl-B says why it does nothing for a held invoice, or a credit note" {
   var clerk = with_held_a1()
   clerk.credit("K1", "0", "40")
   expect clerk.on_row("A1", bring_back).contains("Only a canceled invoice") and file_count() == 2
@@ -88,7 +88,7 @@ const earlier_files = [
   `{"checksum":"ec23fbe9","version":{"id":1,"revision":3},"status":"canceled","header":{"company":"VIS","supplier":"PAP","number":"A1","date":"2027-01-05","order":"4501","total":2500.00},"lines":[{"keyed":{"item":"paper","quantity":40.000,"unit":"CTN","amount":2500.00,"order_line":{"company":"VIS","order":"4501","line":1}},"matched":{"order_line":{"company":"VIS","order":"4501","line":1},"base_unit":"PCS","quantity":200.000,"value":2400.0000000,"allocations":[{"receipt":"PZ-101","quantity":200.000,"pack":{"unit":"CTN","size":5}}]},"after_credits":{"quantity":40.000,"amount":2460.00}}],"notes":[{"to":"buyer","name":"Anna Nowak","text":"Order 4501/1 (A4-80): the price differs by +60.00 PLN on this invoice, and by +60.00 in the running total. The tolerance is 48.00."}],"remark":"","credit_notes":[{"id":{"invoice":1,"credit_note":1},"status":"canceled","header":{"company":"VIS","supplier":"PAP","number":"K1","date":"2027-01-07","order":"4501","total":40.00},"lines":[{"line":1,"item":"paper","unit":"CTN","credited":{"quantity":0.000,"amount":40.00},"without_receipt":0.000,"given_back":[]}],"notes":[{"to":"buyer","name":"Anna Nowak","text":"Order 4501/1 (A4-80): the price differs by +60.00 PLN on this invoice, and by +60.00 in the running total. The tolerance is 48.00."}],"remark":""}]}`,
 ]
 
-test "6. two clerks, in a folder from before" {
+test "an invoice that an earlier build canceled comes back, and another clerk sees it" {
   write_saved_files(earlier_files)
 
   var ann = Clerk.new(), bob = Clerk.new()
@@ -102,14 +102,14 @@ test "6. two clerks, in a folder from before" {
   expect screen.contains("differs by +60.00") and bob.press(down).contains("differs by +60.00")
 }
 
-test "it says why for a ready invoice too, and when nothing is found" {
+test "Ctrl-B says why it does nothing for a ready invoice, or when nothing is found" {
   var clerk = Clerk.new()
   _ = clerk.bill_paper("A1", "4501", "40", "2400")
   expect clerk.on_row("A1", bring_back).contains("this one is ready")
   expect clerk.on_row("B7", bring_back).contains("No invoice is selected") and file_count() == 1
 }
 
-test "the clerk is told if its receipts have gone, or another clerk was first" {
+test "Ctrl-B says so if the invoice's receipts have gone, or another clerk was first" {
   var ann = with_held_a1()
   ann.cancel("A1")
   _ = ann.press("{list}{bring_back}")
@@ -125,7 +125,7 @@ test "the clerk is told if its receipts have gone, or another clerk was first" {
   expect file_count() == 3
 }
 
-test "the list shows the key, which works wherever the focus is, but not under a question" {
+test "the list shows Ctrl-B, which works wherever the focus is, but not under a question" {
   var clerk = with_held_a1()
   expect clerk.press(list).contains("D cancel  B bring back  O reload  Q quit")
   expect clerk.press("{delete}{bring_back}").contains("Cancel invoice #1?")

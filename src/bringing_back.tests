@@ -40,7 +40,7 @@ fn count_in_sheets() {
   change_export("orders", "60.00,PCS,CTN=5 PAL=200", "60.00,SHEET,PCS=500 CTN=2500")
 }
 
-test "it comes back as it last was, in one file, whoever canceled it" {
+test "an invoice comes back as it last was, in one file, whoever canceled it" {
   var office = with_canceled()
   office.bring_back(1)
   _ = office.credit("K1", [portion(10, 100)])
@@ -64,7 +64,7 @@ test "only the latest version of a canceled invoice comes back" {
   expect ann.books.bring_back(Version { id: each(0, 3), revision: 2 }) fails :refused(:out_of_date)
 }
 
-test "a form that was opened before the cancel can't be saved over it" {
+test "a form that was opened before a cancel can't be saved over the invoice that came back" {
   var office = Office.new()
   draft = Draft.of(office.bill("A1", [cartons(40, 2500)]))
   office.cancel(1)
@@ -72,14 +72,14 @@ test "a form that was opened before the cancel can't be saved over it" {
   expect office.save(draft) fails :refused(:out_of_date)
 }
 
-test "it stays canceled once it has been keyed again" {
+test "an invoice stays canceled once it has been keyed again" {
   var office = with_canceled()
   var other = Office.new()
   _ = other.bill("a-1", [cartons(40, 2500)])
   expect office.refusal().starts_with("Repeated number: invoice #2 is a-1")
 }
 
-test "it stays canceled while another invoice has any of its receipts" {
+test "an invoice stays canceled while another has any of its receipts" {
   var office = with_canceled()
   expect receipts_of(office.bill("A2", [keyed_paper(0.001, "PCS", 99)])) == [("PZ-101", 0.001)]
   expect office.refusal()
@@ -89,7 +89,7 @@ test "it stays canceled while another invoice has any of its receipts" {
   office.bring_back(1)
 }
 
-test "it shares a receipt, or an order line, that has room for both" {
+test "an invoice comes back beside another if the receipt and the order line have room for both" {
   var office = Office.new()
   _ = office.bill("A1", [cartons(10, 700), cartons(10, 700)])
   office.cancel(1)
@@ -103,7 +103,7 @@ test "it shares a receipt, or an order line, that has room for both" {
   expect office.free() == 0
 }
 
-test "it stays canceled if the export no longer has all of its receipts" {
+test "an invoice stays canceled if the export no longer has all of its receipts" {
   var office = with_canceled()
   match each(0..4) {
     0 => change_export("receipts", "40,CTN", "39.999,CTN")
@@ -115,14 +115,14 @@ test "it stays canceled if the export no longer has all of its receipts" {
   expect office.refusal().contains("what it had of PZ-101 on order 4501/1")
 }
 
-test "or if they have to make up for what another invoice has lost" {
+test "an invoice stays canceled if its receipts have to make up for what another has lost" {
   var office = with_canceled()
   expect receipts_of(office.bill("A2", [cartons(30, 1800)])) == [("PZ-108", 150)]
   change_export("receipts", "150,PCS", "149,PCS")
   expect office.refusal().contains("what it had of PZ-101")
 }
 
-test "or if one of them is frozen" {
+test "an invoice stays canceled if one of its receipts is frozen" {
   var office = with_canceled(), line = cartons(40, 2500)
   line.order_line = OrderLineId { company: "VIS", order: "4517", line: 1 }
   change_export("receipts", "PZ-121", "PZ-101")
@@ -131,7 +131,7 @@ test "or if one of them is frozen" {
   expect office.refusal().contains("PZ-101 is frozen on order 4501/1")
 }
 
-test "a larger carton doesn't make room for it, whenever the other invoice was matched" {
+test "a larger carton makes no room for a canceled invoice, whenever the other was matched" {
   var office = with_canceled()
   is_matched_first = each(true, false)
   if is_matched_first { _ = office.bill("A2", [cartons(40, 2400)]) }
@@ -141,7 +141,7 @@ test "a larger carton doesn't make room for it, whenever the other invoice was m
   expect office.refusal().contains("a pack of order 4501/1 has changed")
 }
 
-test "nor does a carton that was smaller for a while" {
+test "a carton that was smaller for a while makes no room for a canceled invoice" {
   var office = Office.new()
   _ = office.bill("A1", [cartons(20, 1300)])
   office.cancel(1)
@@ -151,14 +151,14 @@ test "nor does a carton that was smaller for a while" {
   expect office.refusal().contains("a pack of order 4501/1 has changed")
 }
 
-test "alone on its order line, it comes back and fixes its old units" {
+test "an invoice that's alone on its order line comes back and fixes its old units" {
   var office = with_canceled()
   if each(true, false) { count_in_sheets() } else { change_export("orders", "CTN=5", "CTN=10") }
   office.bring_back(1)
   expect office.bill("A2", [cartons(1, 60)]).lines[0].matched is none
 }
 
-test "unless the new units hide that its receipt has been lowered" {
+test "an invoice stays canceled if new units hide that its receipt has been lowered" {
   var office = with_canceled()
   if each(true, false) { count_in_sheets() } else { change_export("orders", "CTN=5", "CTN=10") }
   change_export("receipts", "40,CTN", "39,CTN")
@@ -174,7 +174,7 @@ fn with_no_receipts() -> Office {
   office
 }
 
-test "one that had no receipts comes back even if its order is closed, or its packs have changed" {
+test "an invoice with no receipts comes back even if its order is closed or has new packs" {
   var office = with_no_receipts()
   change_export("receipts", "VIS,4599,1,", "VIS,4501,1,")
   _ = office.bill("A2", [cartons(1, 60)])
@@ -183,7 +183,7 @@ test "one that had no receipts comes back even if its order is closed, or its pa
   expect statuses() == [:held]
 }
 
-test "but not in another base unit than the other invoices', which no clerk could read" {
+test "an invoice stays canceled in another base unit than the others', which no clerk could read" {
   var office = with_no_receipts()
   count_in_sheets()
   _ = office.bill("A2", [cartons(1, 60)])
@@ -198,7 +198,7 @@ fn bring_back_alone(opened: Office) -> Bool {
   true
 }
 
-test "whatever fails, it comes back together with its credit notes or not at all" {
+test "whatever fails, an invoice comes back together with its credit notes or not at all" {
   var office = Office.new()
   _ = office.bill("A1", [cartons(40, 2500)])
   office.books.cancel_credit(office.credit("K1", [portion(0, 40)]))
@@ -211,7 +211,7 @@ test "whatever fails, it comes back together with its credit notes or not at all
     or (statuses() == [:canceled, :canceled, :canceled, :canceled] and not is_back)
 }
 
-test "two clerks who bring it back, and one who bills the same, share no receipt or number" {
+test "clerks who bring back an invoice or bill the same at once share no receipt or number" {
   office = with_canceled()
   draft = Draft { header: header(each("a-1", "A2"), 2400), lines: [cartons(40, 2400)] }
   were_done = simulate(only: [], () => tasks.map_index(3, at => {

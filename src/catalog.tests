@@ -95,7 +95,7 @@ test "a code that's only a no-break space is blank" {
 
 test "a spreadsheet's empty row is skipped" { expect problem(with_receipt(",,,,,,\n")) == "none" }
 
-test "a partly filled row after it is still bad, on its own line" {
+test "a partly filled row after an empty one is still bad, on its own line" {
   expect problem(with_receipt(",,,,,,\n,,,PZ-9,,,\n"))
     == "receipts.csv: company: can't be blank, on line 15"
 }
@@ -140,7 +140,7 @@ test "empty rows change nothing that's read, in any export" (seed: u64) {
   expect Catalog.read(plain.map(file => with_empty_rows(edit rng, file))) == Catalog.read(plain)
 }
 
-test "nor do they hide a bad row, or change which line it's said to be on" (seed: u64) {
+test "empty rows don't hide a bad row, or change which line it's said to be on" (seed: u64) {
   var rng = random.new(seed)
   bad = [",,,BAD,,,", "BAD", `,,"BAD,,,`, "VIS,4501,1,BAD,2026-12-07,4,BOX"][rng.below(4)]
   receipts = with_empty_rows(edit rng, maybe_polish(edit rng, with_receipt(bad).receipts))

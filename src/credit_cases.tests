@@ -1,4 +1,4 @@
-// The owner's cases for credit notes, keyed as a clerk would.
+// Credit notes from start to finish, keyed as a clerk would.
 import io
 import ./clerk { Clerk, as_one_line, credit, delete, discard, erase, escape, free, list, save }
 import ./office {
@@ -8,7 +8,7 @@ import ./samples { demo_disk }
 
 with Fs, Disk, FileInfo, FileControl = demo_disk()
 
-test "1. an overcharge" {
+test "an overcharged invoice becomes ready once its credit notes bring it within the tolerance" {
   var clerk = Clerk.new()
   expect clerk.bill_paper("A1", "4501", "40", "2500").contains("#1: Held")
   clerk.credit("K1", "0", "40")
@@ -40,7 +40,7 @@ fn with_freight() -> Clerk {
   clerk
 }
 
-test "2. a short delivery, and freight" {
+test "a credit note for a short delivery and for freight makes the invoice ready" {
   var clerk = with_freight()
   _ = clerk.start_credit("A1", "K1", "650")
   _ = clerk.press("10\r600\r1\r50\r{save}\r")
@@ -49,7 +49,7 @@ test "2. a short delivery, and freight" {
   expect clerk.look_up("A1").contains("4 200.00 of 4 850.00 is left to pay")
 }
 
-test "2. a short delivery, with the freight left" {
+test "freight that isn't credited keeps an invoice and its credit note held until a cancel" {
   var clerk = with_freight()
   clerk.credit("K1", "10", "600")
   saved = Office.new().invoice(1)
@@ -61,7 +61,7 @@ test "2. a short delivery, with the freight left" {
   expect clerk.bill_paper("K1", "4501", "1", "60").contains("#2: Ready")
 }
 
-test "3. a return and its replacement" {
+test "a return is credited, and its replacement is billed from the new receipt" {
   var clerk = Clerk.new()
   expect clerk.bill_paper("A2", "4517", "40", "2500").contains("#1: Ready")
   change_export(
@@ -76,7 +76,7 @@ test "3. a return and its replacement" {
   expect receipts_of(Office.new().invoice(2)) == [("PZ-130", 50)]
 }
 
-test "4. what's given back" {
+test "a credit gives back what had no receipt, then what isn't listed, and then the last receipt" {
   (listed, given_back, left) = each(
     ("40", "15 with no receipt, 50 of PZ-108", "50 PCS"),
     ("36", "15 with no receipt, 20 of PZ-101, 30 of PZ-108", "30 PCS"),
@@ -90,7 +90,7 @@ test "4. what's given back" {
   expect clerk.look_up("K1").contains("In PCS, it gives back {given_back} ")
 }
 
-test "5. too little money for the goods" {
+test "a return for too little money is held until it's corrected, even if its order is closed" {
   is_order_listed = each(true, false)
   var clerk = Clerk.new()
   expect clerk.bill_paper("A1", "4501", "40", "2400").contains("#1: Ready")
@@ -108,7 +108,7 @@ test "5. too little money for the goods" {
   expect not is_order_listed or free() == "200 PCS"
 }
 
-test "6. a rebate" {
+test "a rebate is paid less, and makes no room for a dearer invoice" {
   var clerk = Clerk.new()
   _ = clerk.bill_paper("A1", "4501", "40", "2400")
   clerk.credit("K1", "0", "240")
@@ -145,7 +145,7 @@ test "a credit for a whole invoice is held if another's price needed its share o
   expect clerk.look_up("A1").contains("3 000.00 of 3 000.00 is left to pay")
 }
 
-test "7. limits" {
+test "a credit note can't exceed what's left or repeat a number, even if two clerks key one" {
   var ann = Clerk.new()
   _ = ann.bill_paper("A1", "4501", "40", "2400")
   ann.credit("K1", "30", "1000")
@@ -179,7 +179,7 @@ const earlier_files = [
   `{"checksum":"017184cd","version":{"id":2,"revision":1},"status":"held","header":{"company":"VIS","supplier":"PAP","number":"A2","date":"2027-01-05","order":"4517","total":2500.00},"lines":[{"keyed":{"item":"paper","quantity":40.000,"unit":"CTN","amount":2500.00,"order_line":{"company":"VIS","order":"4517","line":1}},"matched":{"order_line":{"company":"VIS","order":"4517","line":1},"base_unit":"PCS","quantity":200.000,"value":2500.0000000,"allocations":[]}}],"notes":[{"to":"warehouse","name":"Wieliczka","text":"Order 4517/1 (A4-80): no receipt for 200 PCS on this invoice, and for 200 in the running total. The tolerance is 0. Receipt PZ-101 is frozen, since order 4501/1 was invoiced for it and has lost it."}],"remark":""}`,
 ]
 
-test "8. the wrong order, in a folder from before there were credit notes" {
+test "crediting an earlier build's invoice for the wrong order frees its moved receipt" {
   change_export("receipts", "VIS,4517,1,PZ-121,2027-01-04,1,PAL\n", "")
   change_export("receipts", "4501,1,PZ-101", "4517,1,PZ-101")
   write_saved_files(earlier_files)

@@ -49,14 +49,14 @@ test "the review goes back to a line that was passed over with a mistake" {
   expect clerk.press("{erase}1{save}").contains("Save credit note K1 for -50.00")
 }
 
-test "it has to credit something, and add up" {
+test "a keyed credit note has to credit something, and add up" {
   var clerk = with_invoice()
   _ = clerk.start_credit("A1", "K1", "0")
   expect clerk.press(save).contains("has to credit")
   expect clerk.press("0\r5\r{save}").contains("don't add up")
 }
 
-test "a held one is reopened as it was keyed" {
+test "a held credit note is reopened as it was keyed" {
   var office = Office.new()
   _ = office.bill("A1", [cartons(40, 2400)])
   before = office.credit("K1", [portion(10.5, 1)])
@@ -81,7 +81,7 @@ test "what's keyed outlasts a look at the list, and is only dropped after a y" {
   expect clerk.press("{each(escape, discard)}y").contains("New invoice") and statuses() == [:held]
 }
 
-test "it isn't saved against lines that another clerk has changed meanwhile" {
+test "a credit note isn't saved against lines that another clerk has changed meanwhile" {
   var clerk = with_invoice(), other = Office.new()
   _ = clerk.start_credit("A1", "K1", "50")
   _ = other.save(Draft { ..Draft.of(other.invoice(1)), lines: [cartons(30, 2450)] })

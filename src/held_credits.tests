@@ -115,7 +115,7 @@ test "a credit note has to credit something, add up, and fit in what's left" {
     and problem.message() == "Line 1 has only 10 CTN and 1 500.00 left to credit."
 }
 
-test "it isn't saved if another clerk has changed what its invoice bills, or canceled that" {
+test "a credit note isn't saved if another clerk has changed its invoice's lines, or canceled it" {
   var ann = overcharged(), bob = Office.new()
   draft = ann.draft(1, "K1", [portion(0, 100)])
   if each(true, false) {
@@ -127,7 +127,7 @@ test "it isn't saved if another clerk has changed what its invoice bills, or can
   expect ann.save_credit(draft) fails :refused(:out_of_date)
 }
 
-test "nor is one that another clerk's credit note has made ready since the review" {
+test "a credit note isn't saved if another clerk's would make it ready since the review" {
   var ann = overcharged(), bob = Office.new()
   draft = ann.draft(1, "K1", [portion(0, 40)])
   reviewed = ann.books.prepare_credit(draft)

@@ -29,7 +29,7 @@ test "credit is a rebate once it takes a line below the order's price" {
   expect credited(2400, 30, 1700).differences() == (0, 100)
 }
 
-test "or further below it" {
+test "credit is a rebate if it takes a cheap line further below the order's price" {
   expect credited(2360, 40, 2300).differences() == (-40, 60)
   expect credited(2360, 10, 560).differences() == (-40, 0)
   expect credited(2360, 10, 590).differences() == (-10, 0)

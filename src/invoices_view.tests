@@ -104,7 +104,7 @@ fn is_found_by_its_number(number: Str) -> Bool {
 
 test "a number that begins with # is found" { expect is_found_by_its_number("#77") }
 
-test "so is one with any punctuation, anywhere" {
+test "a number is found with any punctuation, anywhere" {
   mark = each("#", "/", ".", "–")
   expect is_found_by_its_number(
     each("{mark}77", "FV {mark}77", "FV {mark} 77", "FV{mark}77", "77{mark}")
@@ -134,7 +134,7 @@ test "a held invoice is canceled after a y" {
     and clerk.invoice_statuses() == [:ready, :canceled]
 }
 
-test "one that's ready can't be reopened or canceled" {
+test "a ready invoice can't be reopened or canceled" {
   var clerk = with_invoices()
   expect clerk.press("{list}{down}{each("\r", delete)}").contains("Only a held invoice")
 }

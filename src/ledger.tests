@@ -175,7 +175,7 @@ test "a canceled invoice comes back with its receipts, its numbers and its held 
   ledger.record(saved_as(2, 1, :held, "K1"))
 }
 
-test "it only comes back just as it was" {
+test "a canceled invoice only comes back just as it was" {
   var ledger = canceled_with_credits(), back = as_it_was()
   match each(0..6) {
     0 => back.status = :ready
@@ -189,7 +189,7 @@ test "it only comes back just as it was" {
   expect ledger.record(back) fails :out_of_date
 }
 
-test "it doesn't come back while another has its number, or its credit note's" {
+test "an invoice doesn't come back while another has its number, or its credit note's" {
   var ledger = canceled_with_credits()
   number = each("fv 1-2027", "k-2")
   ledger.record(saved_as(2, 1, :held, number))

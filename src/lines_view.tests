@@ -147,7 +147,7 @@ test "a credited invoice is shown net, and its order lines and remark can be cha
   expect saved.lines[0].keyed.item == "A4-80" and receipts_of(saved) == [("PZ-121", 200)]
 }
 
-test "nothing else of it can" {
+test "a credited invoice's header, quantities, units and amounts can't be changed" {
   var clerk = reopened_with_credit()
   before = clerk.app.lines?.draft
   first = "{page_up}{page_up}"

@@ -99,7 +99,7 @@ test "a stray file in invoices/ only stops the start if it has a number for a na
   })
 }
 
-test "it says so if there's no terminal or no folder" with scenarios {
+test "the program says so if there's no terminal or no folder" with scenarios {
   with_demo(() => {
     expect run_command("demo").stderr.contains("can't use the terminal")
     missing = run_command("elsewhere")

@@ -70,7 +70,7 @@ test "splitting an invoice doesn't evade the price limit" {
   expect matcher.bill(150, 1830).told() == [:buyer]
 }
 
-test "nor does splitting a line" {
+test "splitting a line doesn't evade the price limit" {
   var matcher = Matcher {}
   expect matcher.save([keyed_paper(150, "PCS", 1830), keyed_paper(30, "CTN", 1830)]).told()
     == [:buyer]
@@ -165,7 +165,7 @@ test "a larger carton doesn't free cartons that are matched already" {
   expect matcher.save([keyed_paper(20, "CTN", 1200)]).told() == [:buyer]
 }
 
-test "nor does it after an invoice whose file doesn't say what its receipts were counted in" {
+test "a larger carton frees nothing of an invoice whose file doesn't give its receipts' packs" {
   var matcher = Matcher {}
   draft = Draft { header: header("OLD", 0), lines: [keyed_paper(50, "CTN", 3000)] }
   var older = match_invoice(matcher.catalog, matcher.ledger, draft)

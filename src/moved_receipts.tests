@@ -62,7 +62,7 @@ test "a receipt that's moved after it was invoiced isn't paid again" {
   expect outcome("T1") == (:ready, [("PZ-101", 360)])
 }
 
-test "it isn't shown as free, even after a restart, and its order line isn't taken as billed" {
+test "a frozen receipt isn't shown as free after a restart, and its line isn't taken as billed" {
   _ = after_the_move()
   var clerk = Clerk.new()
   _ = clerk.start("A2", "2500")
@@ -83,7 +83,7 @@ test "the freeze ends when the line that lost it has enough again" {
   expect outcome("A2") == (:ready, [("PZ-101", 200)])
 }
 
-test "the other receipts of its new order line are used as usual" {
+test "the other receipts of a frozen one's new order line are used as usual" {
   var clerk = Clerk.new()
   clerk.bill_a1()
   move_pz_101()
@@ -131,7 +131,7 @@ test "what's left of a frozen receipt doesn't count for a tolerance, and what's 
   expect outcome("C") == (:ready, []) and outcome("D") == (:held, [])
 }
 
-test "nor does it let a receipt that was given a new number be matched again" {
+test "a frozen receipt doesn't let one that was given a new number be matched again" {
   var clerk = Clerk.new()
   clerk.bill_a1()
   clerk.bill_a2()
@@ -154,7 +154,7 @@ test "the note names each frozen receipt" {
   ]
 }
 
-test "and each line that has lost one, in the order that they were invoiced for it" {
+test "the note names each line that has lost a receipt, in the order that they were invoiced" {
   var clerk = Clerk.new()
   add_row("orders", "VIS,4530,1,PAP,A4-80,Paper,40,CTN,60.00,PCS,CTN=5,A,W")
   change_export("receipts", "PZ-121", "PZ-101")
@@ -245,7 +245,7 @@ test "a moved receipt is frozen even if its old line is now counted in grams" {
     and note.text.contains("PZ-117 is frozen, since order 4522/1")
 }
 
-test "so is part of one, just if that leaves the line short" {
+test "a receipt that's partly moved from a line in grams is frozen just if that leaves it short" {
   var clerk = after_grams()
   bags = each(20, 21)
   change_export("receipts", "80,BAG", "{bags},BAG")

@@ -136,7 +136,7 @@ test "what's frozen, free and given back goes by the goods, whatever they're cou
   expect free(after, saved) == 0
 }
 
-test "if it all came in cartons, it goes by the cartons, whatever the order says they hold" (
+test "goods that all came in cartons go by the cartons, whatever the order says they hold" (
   seed: u64,
 ) {
   var rng = random.new(seed)
@@ -147,7 +147,9 @@ test "if it all came in cartons, it goes by the cartons, whatever the order says
   expect given_back(after, saved) == given_back(before, saved)
 }
 
-test "if only some did, what's frozen at the old size stays frozen at any other" (seed: u64) {
+test "if only some came in cartons, what's frozen at the old size stays frozen at any other" (
+  seed: u64,
+) {
   var rng = random.new(seed)
   (saved, before) = draw_history(edit rng, [:piece, :carton, :pallet])
   if not saved.invoices.any(each => {

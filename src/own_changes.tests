@@ -49,7 +49,7 @@ test "a clerk who has canceled the open credit note is told so" {
   expect file_count() == 3
 }
 
-test "what's keyed stays, and the credit notes that are left still count" {
+test "canceling one credit note keeps what's keyed, and the others still count" {
   var clerk = with_held_a1(["K1", "K2"], "2700")
   _ = clerk.reopen("A1")
   _ = clerk.press("{page_up}{erase}A4")
@@ -58,7 +58,7 @@ test "what's keyed stays, and the credit notes that are left still count" {
   expect clerk.press("\r{erase}39\r\r\r").contains("It has credit notes")
 }
 
-test "the header says that it's canceled too, and can be corrected once it's back" {
+test "an open invoice's header says that it's canceled, and can be corrected once it's back" {
   var clerk = with_held_a1()
   _ = clerk.reopen("A1")
   _ = clerk.press(escape)
@@ -79,7 +79,7 @@ test "credit notes that come back fit the lines that were saved, and no others" 
   expect statuses() == [:held, :held]
 }
 
-test "a write that wasn't confirmed is still the clerk's own" {
+test "a cancel that wasn't confirmed is still the clerk's own" {
   var clerk = with_held_a1(["K1"])
   _ = clerk.reopen("A1")
   _ = clerk.press("{list}{erase}K1{delete}")
@@ -91,7 +91,7 @@ test "a write that wasn't confirmed is still the clerk's own" {
   expect clerk.press("{save}\r").contains("#1: Held") and statuses() == before
 }
 
-test "so is a save that wasn't" {
+test "a save that wasn't confirmed is still the clerk's own" {
   var clerk = with_held_a1(["K1"], "2700")
   change_export("orders", "CTN,60.00", "CTN,66.50")
   _ = clerk.reopen(each("A1", "K1"))

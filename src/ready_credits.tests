@@ -19,7 +19,7 @@ fn returns(note: CreditNote, at: Size = 0) -> (Quantity, List<(Text, LineQuantit
   (credit.without_receipt, credit.given_back.map(part => (part.receipt, part.quantity)))
 }
 
-test "the invoice stays as it was saved, and its running total is lowered" {
+test "a credited invoice stays as it was saved, and its running total is lowered" {
   var office = billed(40, 2400)
   before = office.invoice(1)
   _ = office.credit("K1", [portion(10, 600)])
@@ -49,14 +49,14 @@ test "what the export no longer lists is given back once, however many lines hav
   expect returns(note, 1) == (0, [("PZ-101", 5), ("PZ-108", 10)])
 }
 
-test "it's converted and valued as the line was, whatever the order says now" {
+test "a credit is converted and valued as its line was, whatever the order says now" {
   var office = billed(40, 2400)
   change_export("orders", "60.00,PCS,CTN=5 ", "99.00,PCS,CTN=10 ")
   expect returns(office.credit("K1", [portion(10, 600)])) == (0, [("PZ-101", 50)])
   expect office.books.ledger.ready_totals.of(paper()).value == 1800
 }
 
-test "a held one changes nothing until it's corrected, and a ready one is final" {
+test "a held credit note changes nothing until it's corrected, and a ready one is final" {
   var office = billed(40, 2400)
   running = office.books.ledger.ready_totals.of(paper())
   held = office.credit("K1", [portion(10, 563.99)])
@@ -133,7 +133,7 @@ test "the folder still opens when what was given back makes up for another invoi
   expect statuses() == [:ready, :ready]
 }
 
-test "it can't be judged once the company has left the export" {
+test "a credit note can't be judged once its company has left the export" {
   var office = billed(40, 2400)
   drop_rows(["companies", "orders"], "VIS,")
   expect office.credit("K1", [portion(0, 1)]) fails :no_company

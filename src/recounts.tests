@@ -33,12 +33,12 @@ fn lost(billed: Pack, counted: Pack?, units: Str, receipts: [Str]) -> List<Text>
 const piece = Pack { unit: "PCS", size: 1 }
 const carton = Pack { unit: "CTN", size: 5 }
 
-test "if the units can't be compared, it has lost just what's no longer listed" {
+test "a line whose units can't be compared has lost just what's no longer listed" {
   expect lost(piece, carton, "KG,", ["PZ-1 0.001 KG"]) == []
   expect lost(piece, carton, "KG,", ["PZ-2 999999 KG"]) == ["PZ-1"]
 }
 
-test "the pack that was billed compares them, if nothing else does" {
+test "the pack that was billed compares the old and new units, if nothing else does" {
   counted = each(some(piece), none)
   expect lost(carton, counted, "CTN,", ["PZ-1 39 CTN", "PZ-2 1 CTN"]) == []
   expect lost(carton, counted, "CTN,", ["PZ-1 39 CTN", "PZ-2 0.999 CTN"]) == ["PZ-1"]
@@ -50,7 +50,7 @@ test "a receipt that's written in pieces once its carton has changed is still al
   expect lost(carton, carton, units, ["PZ-1 199 PCS"]) == ["PZ-1"]
 }
 
-test "so is one whose new count had to be rounded" {
+test "a receipt whose new count had to be rounded is still all there" {
   dozen = Pack { unit: "DOZ", size: 12 }
   expect lost(piece, dozen, "DOZ,", ["PZ-1 {each("16.666", "16.667")} DOZ"]) == []
   expect lost(piece, dozen, "DOZ,", ["PZ-1 16.665 DOZ"]) == ["PZ-1"]

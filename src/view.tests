@@ -58,7 +58,7 @@ test "no keys, sizes or new exports crash the form or bill a delivery twice" (st
   expect saved.count(each => each.status == :ready) <= 2
 }
 
-test "nor do any that follow a credit note, and no line is credited for more than it billed" (
+test "no keys after a credit note crash the form, or credit a line for more than it billed" (
   steps: List<Keys>,
   is_held: Bool,
 ) {
