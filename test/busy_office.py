@@ -6,15 +6,14 @@ A receipt that one of the oldest files has is then moved to a new order, and bil
 They all credit that old invoice at once, and every line of the long one is credited.
 Last, a held copy of the long one is canceled, and they all bring it back at once.
 """
-import json
 import os
-import zlib
 
+from folder import SUPPLIERS, Folder, matched_line, order_row
 from terminal import Clerk
 
 ORDERS = int(os.environ.get("ORDERS", 20_000))
 LINES = 5
-SUPPLIERS = 20
+TERMS = "100,CTN,12,PCS,CTN=12"
 SAVE = "\x13"
 CREDIT = "\x12"
 CANCEL = "\x04"
@@ -26,71 +25,46 @@ def write_office():
 
     The first half of the invoices are from before files had checksums.
     """
-    checksum = 0
-    os.makedirs("office/invoices")
-    orders = ["company,order,line,supplier,item,description,quantity,unit,price,base_unit,packs,buyer,warehouse"]
-    receipts = ["company,order,line,receipt,date,quantity,unit"]
+    folder = Folder("office")
     for order in range(1, ORDERS + 1):
         supplier, lines = f"S{order % SUPPLIERS}", []
         for line in range(1, LINES + 1):
-            item = f"I{order}-{line}"
-            orders.append(f"VIS,{order},{line},{supplier},{item},Część {line},100,CTN,12,PCS,CTN=12,Anna,Skawina")
-            receipts.append(f"VIS,{order},{line},PZ{order},2026-12-01,1200,PCS")
-            key = {"company": "VIS", "order": str(order), "line": line}
-            lines.append({
-                "keyed": {"item": item, "quantity": 100, "unit": "CTN", "amount": 1200, "order_line": key},
-                "matched": {"order_line": key, "base_unit": "PCS", "quantity": 1200, "value": 1200,
-                            "allocations": [{"receipt": f"PZ{order}", "quantity": 1200}]},
-            })
+            item, receipt = f"I{order}-{line}", f"PZ{order}"
+            folder.add_order_line(order, line, supplier, item, f"Część {line}", TERMS)
+            folder.add_receipt(order, line, receipt, 1200)
+            lines.append(matched_line(order, line, item, 100, "CTN", 1200, {"receipt": receipt, "quantity": 1200}))
         if order <= ORDERS - 100:
-            header = {"company": "VIS", "supplier": supplier, "number": f"FV/{order}",
-                      "date": "2026-12-02", "order": "", "total": 1200 * LINES}
-            text = json.dumps({"version": {"id": order, "revision": 1}, "status": "ready", "header": header,
-                               "lines": lines, "notes": [], "remark": ""})
-            checksum = zlib.crc32(text.encode(), checksum)
-            with open(f"office/invoices/{order:07}.json", "w") as file:
-                file.write(text if order <= ORDERS // 2 else f'{{"checksum":"{checksum:08x}",{text[1:]}')
-
-    companies = ["company,name,currency,price_percent,price_limit,quantity_percent", "VIS,Vistula,PLN,2,50,5"]
-    suppliers = ["supplier,name"] + [f"S{n},Supplier {n}" for n in range(SUPPLIERS)]
-    for name, rows in dict(companies=companies, suppliers=suppliers, orders=orders, receipts=receipts).items():
-        with open(f"office/{name}.csv", "w", encoding="utf-8") as file:
-            file.write("\n".join(rows))
+            folder.add_invoice(supplier, lines)
+    folder.write(checksums_from=ORDERS // 2 + 1)
+    return folder
 
 
 def move_old_receipt(order):
     """Moves the receipt of an order's first line to order NEW, and leaves an empty row behind."""
     with open("office/orders.csv", "a", encoding="utf-8") as file:
-        file.write(f"\nVIS,NEW,1,S{order % SUPPLIERS},I{order}-1,Moved,100,CTN,12,PCS,CTN=12,Anna,Skawina")
+        file.write("\n" + order_row("NEW", 1, f"S{order % SUPPLIERS}", f"I{order}-1", "Moved", TERMS))
     with open("office/receipts.csv", "r+", encoding="utf-8") as file:
         rows = file.read().replace(f"\nVIS,{order},1,", "\n,,,,,,\nVIS,NEW,1,")
         file.seek(0)
         file.write(rows)
 
 
-def add_held_copy(file_number, new_id, number):
+def add_held_copy(folder, file_number, new_id, number):
     """Saves an invoice again as a new one that's held, which is quicker than keying it."""
-    def read(at):
-        with open(f"office/invoices/{at:07}.json") as file:
-            return json.load(file)
-
-    count, invoice = len(os.listdir("office/invoices")), read(file_number)
+    count, invoice = folder.file_count(), folder.read_file(file_number)
     del invoice["checksum"]
     invoice["header"]["number"] = number
     invoice.update(version={"id": new_id, "revision": 1}, status="held",
                    notes=[{"to": "buyer", "name": "Anna", "text": "Too dear."}])
-    text = json.dumps(invoice)
-    checksum = zlib.crc32(text.encode(), int(read(count)["checksum"], 16))
-    with open(f"office/invoices/{count + 1:07}.json", "w") as file:
-        file.write(f'{{"checksum":"{checksum:08x}",{text[1:]}')
+    folder.write_file(count + 1, invoice, int(folder.read_file(count)["checksum"], 16))
 
 
 def header(number, total):
     return f"\x15vis\rS{ORDERS % SUPPLIERS}\r{number}\r5.1.2027\r\r{total}\r"
 
 
-write_office()
-clerks = [Clerk("office") for _ in range(4)]
+office = write_office()
+clerks = [Clerk(office.name) for _ in range(4)]
 try:
     for number, clerk in enumerate(clerks):
         clerk.step("start", "", "Vistula")
@@ -110,9 +84,8 @@ try:
     clerk.step("save", SAVE + "\r", "Ready for approval.")
     clerk.step("search", "\x0fready fv-12345", "Invoices (1)")
 
-    with open(f"office/invoices/{ORDERS - 98:07}.json") as file:
-        assert len(json.load(file)["lines"]) == 300
-    assert len(os.listdir("office/invoices")) == ORDERS - 98
+    assert len(office.read_file(ORDERS - 98)["lines"]) == 300
+    assert office.file_count() == ORDERS - 98
 
     order = SUPPLIERS + ORDERS % SUPPLIERS
     move_old_receipt(order)
@@ -142,7 +115,7 @@ try:
     clerk.step("search credits", "\x0f\x15credit", "Invoices (2)")
     clerk.step("", "\x15long", "0.00 of 300.00 is left to pay")
 
-    add_held_copy(ORDERS - 98, ORDERS - 96, "COPY")
+    add_held_copy(office, ORDERS - 98, ORDERS - 96, "COPY")
     clerk.step("cancel", f"\x0f\x15copy{CANCEL}y", "is canceled")
     clerk.step("bring back", BRING_BACK + "y", "is back")
     clerk.step("", CANCEL + "y", "is canceled")

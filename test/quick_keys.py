@@ -3,66 +3,39 @@
 
 It goes by the processor time that the program uses, so that a busy machine doesn't fail it.
 """
-import json
 import os
 import sys
 
+from folder import Folder, matched_line
 from terminal import Clerk
 
 LIMIT = 0.1
 SAVE = "\x13"
 
 
-class Office:
+class Office(Folder):
     """A folder whose orders are all for pieces at 2.00."""
 
-    def __init__(self, name):
-        self.name, self.orders, self.receipts, self.invoices = name, [], [], []
-
     def order(self, order, line, supplier, item, count, receipts, units="PCS,"):
-        self.orders.append(f"VIS,{order},{line},{supplier},{item},Goods,{count},PCS,2.00,{units},Anna,Skawina")
-        self.receipts += [f"VIS,{order},{line},{number},2026-12-01,{size},PCS" for number, size in receipts]
+        self.add_order_line(order, line, supplier, item, "Goods", f"{count},PCS,2.00,{units}")
+        for number, pieces in receipts:
+            self.add_receipt(order, line, number, pieces)
 
     def invoice(self, supplier, lines):
         """Adds a ready invoice. Each line is an order, its line, an item, a receipt and a count."""
-        saved = []
-        for order, line, item, receipt, count in lines:
-            key = {"company": "VIS", "order": str(order), "line": line}
-            part = {"receipt": receipt, "quantity": count, "pack": {"unit": "PCS", "size": 1}}
-            saved.append({
-                "keyed": {"item": item, "quantity": count, "unit": "PCS", "amount": 2 * count, "order_line": key},
-                "matched": {"order_line": key, "base_unit": "PCS", "quantity": count, "value": 2 * count,
-                            "allocations": [part]},
-            })
-        number = len(self.invoices) + 1
-        header = {"company": "VIS", "supplier": supplier, "number": f"FV/{number}", "date": "2026-12-02",
-                  "order": "", "total": sum(line["keyed"]["amount"] for line in saved)}
-        self.invoices.append({"version": {"id": number, "revision": 1}, "status": "ready", "header": header,
-                              "lines": saved, "notes": [], "remark": ""})
+        return self.add_invoice(supplier, [
+            matched_line(order, line, item, count, "PCS", 2 * count,
+                         {"receipt": receipt, "quantity": count, "pack": {"unit": "PCS", "size": 1}})
+            for order, line, item, receipt, count in lines
+        ])
 
     def hold(self, order, lines):
         """Adds a held invoice from S0, whose lines are matched when it's reopened."""
-        self.invoice("S0", lines)
-        held = self.invoices[-1]
+        held = self.invoice("S0", lines)
         held.update(status="held", notes=[{"to": "buyer", "name": "Anna", "text": "Not matched."}])
         held["header"].update(number="HELD", order=str(order))
         for line in held["lines"]:
             line["matched"] = None
-
-    def write(self):
-        os.makedirs(f"{self.name}/invoices")
-        for name, rows in dict(
-            companies=["company,name,currency,price_percent,price_limit,quantity_percent", "VIS,Vistula,PLN,2,50,5"],
-            suppliers=["supplier,name"] + [f"S{n},Supplier {n}" for n in range(20)],
-            orders=["company,order,line,supplier,item,description,quantity,unit,price,base_unit,packs,buyer,warehouse"]
-            + self.orders,
-            receipts=["company,order,line,receipt,date,quantity,unit"] + self.receipts,
-        ).items():
-            with open(f"{self.name}/{name}.csv", "w") as file:
-                file.write("\n".join(rows))
-        for at, invoice in enumerate(self.invoices):
-            with open(f"{self.name}/invoices/{at + 1:07}.json", "w") as file:
-                json.dump(invoice, file)
 
     def key(self, order, lines, first=0):
         """Keys an invoice from S0, which has to be ready and have just these lines and receipts.
@@ -97,8 +70,7 @@ class Office:
             clerk.process.kill()
 
         print(f"{self.name}: the slowest key took {slowest:.2f} s")
-        with open(f"{self.name}/invoices/{len(self.invoices) + 1:07}.json") as file:
-            matches = [line["matched"] for line in json.load(file)["lines"]]
+        matches = [line["matched"] for line in self.read_file(len(self.invoices) + 1)["lines"]]
         assert [
             (int(each["order_line"]["order"]), each["order_line"]["line"], part["receipt"], part["quantity"])
             for each in matches for part in each["allocations"]
