@@ -46,6 +46,9 @@ pub data App {
   next_focus: Text? = none,
 }
 
+// The held invoice that's being corrected.
+pub fn App.reopened(self) -> Version? { @lines?.draft.replaces }
+
 // Enter checks a field and moves on, and in the last field it accepts the header.
 pub fn App.enter_header_field(edit self, field: Field) {
   var offered = @header.suggestions(@books.catalog, field)
@@ -59,7 +62,7 @@ pub fn App.enter_header_field(edit self, field: Field) {
   if offered.get(@suggestion) is some(chosen) { @header.text(field) = chosen.code }
   @suggestion = 0
   {
-    @header.check(@books, field)
+    @header.check(@books, @reopened(), field)
     if Field.all.get(Int(field) + 1) is some(next) {
       @next_focus = next.name
     } else {
@@ -72,7 +75,7 @@ pub fn App.enter_header_field(edit self, field: Field) {
 
 // The lines are kept if the clerk has come back to correct the header.
 fn App.accept_header(edit self) {
-  header = @header.read(@books)
+  header = @header.read(@books, @reopened())
   if edit @lines is some(form) {
     form.draft.header = header
     form.update(@books)
@@ -127,7 +130,7 @@ pub fn App.save(edit self, reviewed: Invoice) {
   draft = @lines?.draft else return
   @dialog = none
   var id = 0
-  if @with_books((edit books) => id = books.save(draft, reviewed)) is not none { return }
+  if not @try_books((edit books) => id = books.save(draft, reviewed)) { return }
   @clear_form()
   @inform("{draft.header.number} is saved as invoice #{id}: {reviewed.status.label}.")
 }
@@ -187,9 +190,7 @@ pub fn App.save_credit(edit self, draft: CreditDraft, reviewed: Credited) {
   with_remark = CreditDraft { ..draft, remark: @credit?.remark else return }
   @dialog = none
   var id = reviewed.note.id
-  if @with_books((edit books) => id = books.save_credit(with_remark, reviewed)) is not none {
-    return
-  }
+  if not @try_books((edit books) => id = books.save_credit(with_remark, reviewed)) { return }
 
   @clear_form()
   @inform(
@@ -260,14 +261,14 @@ pub fn App.ask_to_cancel(edit self) {
 
 pub fn App.cancel(edit self, version: Version) {
   @dialog = none
-  if @with_books((edit books) => books.cancel(version)) is none {
+  if @try_books((edit books) => books.cancel(version)) {
     @inform("Invoice #{version.id} is canceled. Its receipts and its number are free again.")
   }
 }
 
 pub fn App.cancel_credit(edit self, note: CreditNote) {
   @dialog = none
-  if @with_books((edit books) => books.cancel_credit(note)) is none {
+  if @try_books((edit books) => books.cancel_credit(note)) {
     @inform("Credit note #{note.id.label()} is canceled. Its number is free again.")
   }
 }
@@ -287,7 +288,7 @@ pub fn App.ask_to_bring_back(edit self) {
 
 pub fn App.bring_back(edit self, version: Version) {
   @dialog = none
-  if @with_books((edit books) => books.bring_back(version)) is none {
+  if @try_books((edit books) => books.bring_back(version)) {
     @inform("Invoice #{version.id} is back, and is held.")
   }
 }
@@ -325,52 +326,37 @@ fn App.check_line_is_accepted(edit self) -> Bool {
 
 // Returns false, and says why, if the form can't be saved because of what this clerk has done.
 fn App.check_own_changes(edit self) -> Bool {
-  @warn(@own_obstacle() else return true)
+  obstacle = if @credit is some(form) {
+    @books.own.obstacle_to_credit(@books.ledger, form.invoice.version.id, form.replaces)
+  } else if @reopened() is some(opened) {
+    @books.own.obstacle_to_invoice(@books.ledger, opened.id)
+  } else {
+    none
+  }
+
+  @warn(obstacle?.message() else return true)
   false
 }
 
-fn App.own_obstacle(self) -> Text? {
-  id = @credit?.invoice.version.id else try @header.replaces?.id
-  now = try @books.ledger.find(id)
-  if now.status is :canceled and @books.is_own(now) {
-    return "Invoice #{id} is canceled. To save this, first bring it back in the list."
-  }
-
-  form = @credit else {
-    if now.status is not :ready or not @books.is_own(now) { return none }
-    return "You have saved invoice #{id} already, and it's ready."
-  }
-
-  opened = try form.replaces
-  note = try now.credit_note(opened.id)
-  if note == opened or not @books.is_own_credit_note(note) { return none }
-  if note.status is :canceled {
-    "Credit note #{note.id.label()} is canceled, so it can't be saved again."
-  } else {
-    "You have saved credit note #{note.id.label()} already, and it's {note.status.name}."
-  }
-}
-
 // Returns false, and says why, if the folder can't be read.
-fn App.refresh(edit self) -> Bool { @with_books((edit books) => books.refresh()) is none }
+fn App.refresh(edit self) -> Bool { @try_books((edit books) => books.refresh()) }
 
-// Runs an action that may read new files, and keeps the form up to date even if it then fails.
-// Tells the clerk what went wrong, and returns that too.
-fn App.with_books(edit self, action: fn(edit Books) fails Problem) -> Problem? {
-  var found: Problem? = none
+// Returns false, and says why, if the action fails. It may have read new files even then, so the
+// forms are brought up to date either way.
+fn App.try_books(edit self, action: fn(edit Books) fails Problem) -> Bool {
+  var is_done = true
   action(edit @books) catch problem {
     @warn(problem.message())
-    found = problem
+    is_done = false
   }
 
-  if @header.replaces is some(opened) and @books.after_own_change(opened) is some(now) {
-    @header.replaces = now.version
-    if edit @lines is some(form) { form.follow(now) }
+  if edit @lines is some(form) {
+    @books.own.follow(@books.ledger, edit form.draft)
+    form.update(@books)
   }
 
-  if edit @lines is some(form) { form.update(@books) }
   if edit @credit is some(form) { form.update(@books) }
-  found
+  is_done
 }
 
 fn App.point_out(edit self, bad: BadField) {

@@ -24,6 +24,7 @@ import ./ledger {
 }
 import ./matching { Draft, freezing_only_tightens, is_tolerated, is_tolerated_with, match_invoice }
 import ./orders { OrderLineId }
+import ./own_changes { OwnChanges }
 import ./pool { received_for, replaced_lines }
 import ./reclaiming { Obstacle, find_obstacle }
 import ./returns { effect_of }
@@ -41,10 +42,7 @@ pub type Books {
   files_read: Size = 0,
   last_file: List<u8> = [],
   checksum: Checksum = Checksum.new(),
-  // What this clerk has tried to write. A write that fails may be there all the same, so a change
-  // is known to be their own by what it says.
-  own_invoices: List<Invoice> = [],
-  own_credit_notes: List<CreditNote> = [],
+  pub readonly own: OwnChanges = OwnChanges.new(),
 }
   // **Rule 4.** Whatever is saved or read, nothing is removed, and nothing final changes.
   claim every method { keeps_what_is_final(old @ledger, @ledger) }
@@ -86,22 +84,6 @@ pub fn Books.refresh(edit self) {
   }
 
   @read_new_files()
-}
-
-pub fn Books.is_own(self, invoice: Invoice) -> Bool { @own_invoices.has(invoice) }
-
-// The invoice that was opened at this version, if all that has changed is this clerk's last doing.
-pub fn Books.after_own_change(self, opened: Version) -> read Invoice? {
-  // **Rule 5.** It never passes over a version, or accepts one that this clerk didn't ask for.
-  claim if result is some(now) {
-    @ledger.find(opened.id) == some(now)
-      and (now.version == opened
-        or (now.version.revision == opened.revision + 1 and @own_invoices.has(now)))
-  }
-
-  now = try @ledger.find(opened.id)
-  is_next = now.version == @ledger.next_version(opened)
-  if now.version == opened or (is_next and @is_own(now)) { now } else { none }
 }
 
 // Returns the invoice as it would be saved, or fails with why it can't be.
@@ -385,7 +367,7 @@ fn Books.append(edit self, invoice: Invoice) {
   if @ledger.objection(invoice) is some(reason) { fail Problem.refused(reason) }
 
   (file, next) = @checksum.seal("{json.encode(invoice)}\n")
-  @own_invoices.push(invoice)
+  @own.add_invoice(invoice)
   @write_next_file(file)
   @ledger.record(invoice) catch _ { panic("the ledger had no objection") }
   @move_past(file, next)

@@ -8,8 +8,6 @@ CreditFile is Json { is_saved = true }
 
 const credit_file_start = `{"credit_note":`
 
-pub fn Books.is_own_credit_note(self, note: CreditNote) -> Bool { @own_credit_notes.has(note) }
-
 // Returns the credit note as it would be saved, or fails with why it can't be.
 pub fn Books.prepare_credit(self, draft: CreditDraft) -> Credited {
   claim if succeeds
@@ -100,7 +98,7 @@ fn Books.save_credit_as_reviewed(edit self, draft: CreditDraft, reviewed: Credit
 
   credited = @prepare_credit(draft)
   if not credited.is_as(reviewed) { fail Problem.changed }
-  @own_credit_notes.push(credited.note)
+  @own.add_credit_note(credited.note)
 
   invoice = @ledger.find(draft.invoice.version.id) else panic("it has just been credited")
   if invoice.status == :ready {
@@ -136,7 +134,7 @@ fn Books.cancel_credit_as_read(edit self, note: CreditNote) {
   invoice = @ledger.find(note.id.invoice) else fail Problem.refused(:out_of_date)
   check_is_held(invoice, note)
   canceled = CreditNote { ..note, status: :canceled }
-  @own_credit_notes.push(canceled)
+  @own.add_credit_note(canceled)
   if invoice.status == :ready { return @append_credit(canceled) }
   @append(Invoice {
     ..invoice,

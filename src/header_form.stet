@@ -30,8 +30,6 @@ pub data HeaderForm {
   date: Text = "",
   order: Text = "",
   total: Text = "",
-  // The held invoice that's being corrected, which may keep its own number.
-  replaces: Version? = none,
 }
 
 pub fn HeaderForm.of(held: Invoice) -> HeaderForm {
@@ -43,12 +41,7 @@ pub fn HeaderForm.of(held: Invoice) -> HeaderForm {
     date: "{header.date}",
     order: header.order,
     total: money_text(header.total),
-    replaces: held.version,
   }
-}
-
-pub fn HeaderForm.title(self) -> Text {
-  if @replaces is some(held) { "Held invoice #{held.id}" } else { "New invoice" }
 }
 
 pub fn HeaderForm.text(self, field: Field) -> edit Text {
@@ -88,21 +81,22 @@ pub fn HeaderForm.is_known_code(self, catalog: Catalog, field: Field) -> Bool {
   }
 }
 
-// Fails if the field is wrong, so that a repeated number is caught before any more is keyed.
-pub fn HeaderForm.check(self, books: Books, field: Field) {
+// Fails if the field is wrong, so that a repeated number is caught before any more is keyed. A
+// held invoice that's `reopened` may keep its own number.
+pub fn HeaderForm.check(self, books: Books, reopened: Version?, field: Field) {
   match field {
     :company | :supplier => if not @is_known_code(books.catalog, field) {
       refuse(field, "There's no such {field.name}.")
     }
-    :number => @check_number(books)
+    :number => @check_number(books, reopened)
     :date => _ = read_date(@date)
     :order => @check_order(books.catalog)
     :total => _ = read_total(@total)
   }
 }
 
-pub fn HeaderForm.read(self, books: Books) -> Header {
-  for field in Field.all { @check(books, field) }
+pub fn HeaderForm.read(self, books: Books, reopened: Version?) -> Header {
+  for field in Field.all { @check(books, reopened, field) }
   Header {
     company: code(@company),
     supplier: code(@supplier),
@@ -113,12 +107,12 @@ pub fn HeaderForm.read(self, books: Books) -> Header {
   }
 }
 
-fn HeaderForm.check_number(self, books: Books) {
+fn HeaderForm.check_number(self, books: Books, reopened: Version?) {
   if invoice_number.key(@number).is_empty() {
     refuse(:number, "An invoice number needs a letter or a digit.")
   }
 
-  version = books.ledger.next_version(@replaces)
+  version = books.ledger.next_version(reopened)
   if books.ledger.refusal(version, number_key(code(@supplier), @number)) is some(reason) {
     refuse(:number, Problem.refused(reason).message())
   }

@@ -7,7 +7,8 @@ import ./header_form { Field, HeaderForm }
 import ./orders { code }
 
 pub fn show(edit app: App) {
-  ui.panel(app.header.title(), height: :fill, gap: 1, padding: (1, 1), () => {
+  title: Text = if app.reopened() is some(held) { "Held invoice #{held.id}" } else { "New invoice" }
+  ui.panel(title, height: :fill, gap: 1, padding: (1, 1), () => {
     ui.column(() => for field in Field.all { field_row(edit app, field) })
     for field in [Field.company, Field.supplier] {
       if ui.has_focus(field.name) { suggestion_list(edit app, field) }

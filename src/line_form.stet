@@ -60,16 +60,6 @@ pub fn LineForm.update_line(edit self, books: Books) {
   @outlook = @look_ahead(books)
 }
 
-// Goes on from a later version of the reopened invoice, and keeps what's keyed. If its credit notes
-// have come back since its lines were changed, they don't fit those, and the save is refused.
-pub fn LineForm.follow(edit self, saved: Invoice) {
-  @draft.replaces = saved.version
-  if not credits.is_credited(saved.credit_notes)
-      or credits.bills(saved, @draft.header, @draft.lines) {
-    @draft.credit_notes = saved.credit_notes
-  }
-}
-
 pub fn LineForm.clues(self) -> Clues {
   Clues {
     item: unicode.trim(@fields.item),
