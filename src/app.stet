@@ -1,11 +1,12 @@
 // The state of the interface, and what the clerk can do to it.
-import ./books { Books, Problem }
+import ./books { Books }
 import ./credit_form { CreditForm }
 import ./crediting { CreditDraft, Credited }
 import ./header_form { BadField, Field, HeaderForm, read_date, read_total }
 import ./invoice { CreditNote, DocumentId, Invoice, Version }
 import ./line_form { LineForm }
 import ./matching { Draft }
+import ./problems { Problem }
 import ./search
 
 pub type Screen = header | lines | credit | invoices

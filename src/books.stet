@@ -1,89 +1,66 @@
-// The folder that the clerks share: the exports, and a file in invoices/ for each save.
+// The rules of saving, canceling and bringing back, for one clerk.
 //
-// Those files are numbered from 1, and are never changed. A clerk reads them all and then creates
-// the next, which fails if another clerk has just done so. So every save is matched against all of
-// the earlier ones.
+// Each of those reads what the other clerks have saved, and starts again if one of them writes the
+// next file first. So every save is matched against all of the earlier ones.
 part credit_books
 
 import io
-import json { Json }
-import ./amounts { money_text, quantity_text }
-import ./audit
 import ./catalog { Catalog, Exports }
-import ./checksum { Checksum }
 import ./crediting {
   CreditDraft, Credited, credit, credit_id, creditable, is_harmless_to, is_judged, is_no_worse,
   standing, standing_after,
 }
 import ./credits { bills, bills_the_same, following, is_credited, with_note }
+import ./folder { Folder, Overtaken }
 import ./freezes { only_usage_counts, takes_nothing_frozen }
 import ./invoice { CreditNote, DocumentId, Invoice, Portion, Version }
 import ./ledger {
-  Ledger, Refusal, is_brought_back, is_credit_recorded, is_only_change, is_recorded,
-  keeps_what_is_final, number_key, ready_total, used_by_invoices,
+  Ledger, is_brought_back, is_credit_recorded, is_only_change, is_recorded, keeps_what_is_final,
+  number_key, ready_total, used_by_invoices,
 }
 import ./matching { Draft, freezing_only_tightens, is_tolerated, is_tolerated_with, match_invoice }
 import ./orders { OrderLineId }
 import ./own_changes { OwnChanges }
 import ./pool { received_for, replaced_lines }
-import ./reclaiming { Obstacle, find_obstacle }
+import ./problems { Problem }
+import ./reclaiming { find_obstacle }
 import ./returns { effect_of }
 import ./tallies { Figure, Source, only_matched_lines_add, used_by_all }
 
-// How long a save waits for another clerk's to finish. The screen is frozen meanwhile.
-const max_wait = 5s
-
 pub type Books {
-  folder: Path,
+  folder: Folder,
   // The text that `catalog` was read from.
   exports: Exports,
   pub readonly catalog: Catalog,
   pub readonly ledger: Ledger = Ledger.new(),
-  files_read: Size = 0,
-  last_file: List<u8> = [],
-  checksum: Checksum = Checksum.new(),
   pub readonly own: OwnChanges = OwnChanges.new(),
 }
   // **Rule 4.** Whatever is saved or read, nothing is removed, and nothing final changes.
   claim every method { keeps_what_is_final(old @ledger, @ledger) }
 
-pub type Problem =
-  | unreadable(Text)
-  | unwritable(Text)
-  // The write failed, but the file may be there all the same.
-  | unconfirmed(Text)
-  | refused(Refusal)
-  | no_lines
-  // The lines don't add up to the total.
-  | unbalanced
-  // The invoice isn't what the clerk reviewed, because of another save or a new export.
-  | changed
-  | credits_nothing
-  // The company has left the export, so there are no tolerances to judge a credit by.
-  | no_company
-  // The line with this number has only this much left to credit.
-  | over_credited(line: Int, unit: Text, left: Portion)
-  | stays_canceled(Obstacle)
-
-// Another clerk has saved since the books were read.
-data Overtaken {}
-
-pub fn Books.open(folder: Path) -> Books {
-  exports = read_exports(folder)
-  var books = Books { folder, exports, catalog: read_catalog(exports) }
+pub fn Books.open(path: Path) -> Books {
+  opened = Folder.new(path)
+  exports = opened.read_exports()
+  var books = Books { folder: opened, exports, catalog: read_catalog(exports) }
   books.read_to_last_file()
   books
 }
 
 // Picks up new exports, and what other clerks have saved.
 pub fn Books.refresh(edit self) {
-  exports = read_exports(@folder)
+  exports = @folder.read_exports()
   if exports != @exports {
     @catalog = read_catalog(exports)
     @exports = exports
   }
 
-  @read_new_files()
+  @folder.read_new_files(edit @ledger)
+}
+
+fn Books.read_to_last_file(edit self) { @folder.read_to_last_file(edit @ledger) }
+
+fn read_catalog(exports: Exports) -> Catalog {
+  Catalog.read(exports) catch e { fail Problem.unreadable(e.message) }
 }
 
 // Returns the invoice as it would be saved, or fails with why it can't be.
@@ -366,140 +343,7 @@ fn Books.append(edit self, invoice: Invoice) {
   // A file that the ledger refused would keep every clerk from starting.
   if @ledger.objection(invoice) is some(reason) { fail Problem.refused(reason) }
 
-  (file, next) = @checksum.seal("{json.encode(invoice)}\n")
   @own.add_invoice(invoice)
-  @write_next_file(file)
+  @folder.write_invoice(invoice)
   @ledger.record(invoice) catch _ { panic("the ledger had no objection") }
-  @move_past(file, next)
-}
-
-fn Books.write_next_file(self, file: [u8]) {
-  @check_last_file()
-  io.make_folders("{@folder}/invoices") catch e { fail Problem.unwritable(e.unquoted()) }
-  path: Path = "{@folder}/invoices/{file_name(@files_read + 1)}"
-  io.save_new(path, file, wait: max_wait) catch e {
-    if e.reason is :exists { fail Overtaken {} }
-    may_be_there = io.exists(path) catch _ { true }
-    if may_be_there { fail Problem.unconfirmed(e.unquoted()) }
-    if e.reason is :busy {
-      fail Problem.unwritable("the folder is busy, perhaps with another clerk's save.")
-    }
-
-    fail Problem.unwritable(e.unquoted())
-  }
-}
-
-// If an older backup was restored while the program ran, the last file that was read has gone, or
-// another clerk has saved a different one in its place.
-fn Books.check_last_file(self) {
-  if @files_read == 0 { return }
-  name = file_name(@files_read)
-  file = io.read("{@folder}/invoices/{name}") catch e {
-    fail Problem.unreadable(
-      if e.reason is :missing { "invoices/{name} is missing" } else { e.unquoted() }
-    )
-  }
-
-  if file != @last_file {
-    fail Problem.unreadable("invoices/{name} has changed since it was read")
-  }
-}
-
-fn Books.move_past(edit self, take file: List<u8>, next: Checksum) {
-  @files_read += 1
-  (@last_file, @checksum) = (file, next)
-}
-
-// Reads the new files, and fails if there are more after a gap. A save would fill that gap, and
-// wouldn't have been matched against them.
-fn Books.read_to_last_file(edit self) {
-  names = io.list_names("{@folder}/invoices") catch e {
-    if e.reason is not :missing { fail Problem.unreadable(e.unquoted()) }
-    []
-  }
-
-  @read_new_files()
-  if names.any(name => file_number(name) is some(number) and number > @files_read) {
-    fail Problem.unreadable("invoices/{file_name(@files_read + 1)} is missing")
-  }
-}
-
-fn Books.read_new_files(edit self) {
-  loop {
-    name = file_name(@files_read + 1)
-    file = io.read("{@folder}/invoices/{name}") catch e {
-      if e.reason is :missing { return }
-      fail Problem.unreadable(e.unquoted())
-    }
-
-    (object, next) = @checksum.unseal(file) else fail Problem.unreadable(
-      "invoices/{name}, or a file before it, has changed since it was saved"
-    )
-    record_file(edit @ledger, object) catch e {
-      fail Problem.unreadable(match e {
-        json.Error(error) => "invoices/{name}: {error}"
-        audit.Flaw(flaw) => "invoices/{name} is damaged: {flaw.reason}"
-        Refusal(_) => "invoices/{name} contradicts the files before it"
-      })
-    }
-
-    @move_past(file, next)
-  }
-}
-
-fn record_file(edit ledger: Ledger, object: [u8]) {
-  claim keeps_what_is_final(old ledger, ledger)
-
-  if object.starts_with(credit_file_start) {
-    note = json.decode_saved<CreditFile>(object).credit_note
-    if ledger.find(note.id.invoice) is some(invoice) and not audit.could_credit(invoice, note) {
-      fail audit.Flaw.wrong_credit
-    }
-
-    return ledger.record_credit(note)
-  }
-
-  saved = json.decode_saved<Invoice>(object)
-  if audit.find_flaw(ledger, saved) is some(flaw) { fail flaw }
-  ledger.record(saved)
-}
-
-fn file_name(number: Int) -> Text { "{number.zero_pad(7)}.json" }
-
-fn file_number(name: Str) -> Int? { (try name.strip_suffix(".json")).to_int() }
-
-fn read_exports(folder: Path) -> Exports {
-  Exports {
-    companies: read_export(folder, "companies.csv"),
-    suppliers: read_export(folder, "suppliers.csv"),
-    orders: read_export(folder, "orders.csv"),
-    receipts: read_export(folder, "receipts.csv"),
-  }
-}
-
-fn read_export(folder: Path, name: Str) -> Text {
-  io.read_text("{folder}/{name}") catch e { fail Problem.unreadable(e.unquoted()) }
-}
-
-fn read_catalog(exports: Exports) -> Catalog {
-  Catalog.read(exports) catch e { fail Problem.unreadable(e.message) }
-}
-
-pub fn Problem.message(self) -> Text {
-  match self {
-    :unreadable(reason) => reason
-    :unwritable(reason) => "The save failed: {reason}"
-    :unconfirmed(reason) => "It may have been saved, so look in the list (Ctrl-O). {reason}"
-    :refused(:repeated(id, first)) => "Repeated number: {id.kind()} #{id.label()} is {first.number}, dated {first.date}, for {money_text(first.total)} at {first.company}."
-    :refused(:out_of_date) => "Another clerk has changed this invoice since you opened it."
-    :refused(:credited) => "It has credit notes, so only its order lines and its remark can change."
-    :refused(:impossible_credits) => "The invoice's credit notes don't fit it."
-    :no_lines => "The invoice has no lines."
-    :unbalanced => "The lines don't add up to the net total."
-    :changed => "Not saved: receipts or orders have changed meanwhile. Check the new match."
-    :no_company => "The invoice's company is no longer in companies.csv, so it has no tolerances."
-    :credits_nothing => "A credit note has to credit a quantity or an amount."
-    :over_credited(line, unit, left) => "Line {line} has only {quantity_text(left.quantity)} {unit} and {money_text(left.amount)} left to credit."
-    :stays_canceled(obstacle) => "It stays canceled: {obstacle.reason()}."
-  }
 }

@@ -1,3 +1,4 @@
+import json
 import sim
 import tasks
 import ./amounts { Amount, LineQuantity }
@@ -109,7 +110,7 @@ test "a file that has any one byte changed, or is cut short anywhere, stops the 
     var damaged = copy whole, reader = copy before
     if is_cut { damaged.truncate(at) } else { damaged[at] ^= 1 }
     io.save(first_file, damaged)
-    expect reader.read_new_files() fails :unreadable(_)
+    expect reader.folder.read_new_files(edit reader.ledger) fails :unreadable(_)
   }
 }
 

@@ -1,13 +1,6 @@
 // Saving and canceling credit notes.
 part of books
 
-// A ready invoice is never saved again, so a credit note for one has a file to itself.
-data CreditFile { credit_note: CreditNote }
-
-CreditFile is Json { is_saved = true }
-
-const credit_file_start = `{"credit_note":`
-
 // Returns the credit note as it would be saved, or fails with why it can't be.
 pub fn Books.prepare_credit(self, draft: CreditDraft) -> Credited {
   claim if succeeds
@@ -176,12 +169,10 @@ fn Books.append_credit(edit self, note: CreditNote) {
   // A file that the ledger refused would keep every clerk from starting.
   _ = @ledger.credited_by(note) catch reason { fail Problem.refused(reason) }
 
-  (file, next) = @checksum.seal("{json.encode(CreditFile { credit_note: note })}\n")
-  @write_next_file(file)
+  @folder.write_credit_note(note)
   spec before = @ledger
   @ledger.record_credit(note) catch _ { panic("the ledger had no objection") }
   proof credit_is_no_worse(@catalog, before, @ledger, note)
-  @move_past(file, next)
 }
 
 // What was judged beforehand is what the ledger has afterward.

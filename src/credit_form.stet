@@ -4,13 +4,14 @@ import ./amounts {
   Money, amount_rule, credit_quantity_rule, money_text, quantity_text, read_amount,
   read_quantity_or_zero,
 }
-import ./books { Books, Problem }
+import ./books { Books }
 import ./crediting { CreditDraft, credit_id, creditable }
 import ./credits { bills_the_same }
 import ./header_form { BadField, Field, read_date, read_total, refuse }
 import ./invoice { CreditNote, Header, Invoice, Portion }
 import ./invoice_number
 import ./ledger { number_key }
+import ./problems { Problem }
 
 // One that's left empty is 0.
 pub data CreditFields { quantity: Text = "", amount: Text = "" }

@@ -2,12 +2,13 @@
 import time
 import unicode
 import ./amounts { Amount, amount_rule, money_text, read_amount }
-import ./books { Books, Problem }
+import ./books { Books }
 import ./catalog { Catalog }
 import ./invoice { Header, Invoice, Version }
 import ./invoice_number
 import ./ledger { number_key }
 import ./orders { code }
+import ./problems { Problem }
 
 pub table Field | label: Str       | hint: Str {
   company       | "Company"        | "code or name"

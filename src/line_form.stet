@@ -3,13 +3,14 @@ import unicode
 import ./amounts {
   amount_rule, money_text, quantity_rule, quantity_text, read_amount, read_quantity,
 }
-import ./books { Books, Problem }
+import ./books { Books }
 import ./credits
 import ./header_form { BadField }
 import ./invoice { Invoice, KeyedLine, Match }
 import ./matching { Draft, match_invoice, match_lines }
 import ./orders { OrderLineId, code }
 import ./pool { Balance, Pool }
+import ./problems { Problem }
 import ./proposals { Clues, Proposal, find_balances, propose }
 import ./tallies { RunningTotals }
 import ./tolerance { Totals }
