@@ -16,9 +16,10 @@ import ./freezes { only_usage_counts, takes_nothing_frozen }
 import ./invoice { CreditNote, DocumentId, Invoice, Portion, Version }
 import ./ledger {
   Ledger, is_brought_back, is_credit_recorded, is_only_change, is_recorded, keeps_what_is_final,
-  number_key, ready_total, used_by_invoices,
+  ready_total, used_by_invoices,
 }
 import ./matching { Draft, freezing_only_tightens, is_tolerated, is_tolerated_with, match_invoice }
+import ./number_index { number_key }
 import ./orders { OrderLineId }
 import ./own_changes { OwnChanges }
 import ./pool { received_for, replaced_lines }

@@ -10,7 +10,7 @@ import ./credits { bills_the_same }
 import ./header_form { BadField, Field, read_date, read_total, refuse }
 import ./invoice { CreditNote, Header, Invoice, Portion }
 import ./invoice_number
-import ./ledger { number_key }
+import ./number_index { number_key }
 import ./problems { Problem }
 
 // One that's left empty is 0.

@@ -132,7 +132,7 @@ pub fn Freezes.losses(self, line: OrderLine) -> List<Loss> {
   var found = List<Loss>()
   for receipt in line.receipts {
     ids = losers.get(receipt.number) else continue
-    for id in ids.sorted_by(each => @saved.ledger.note_order(each, receipt.number)) {
+    for id in ids.sorted_by(each => @saved.ledger.histories.note_order(each, receipt.number)) {
       if id != line.id { found.push(Loss { receipt: receipt.number, order_line: id }) }
     }
   }

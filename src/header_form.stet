@@ -6,7 +6,7 @@ import ./books { Books }
 import ./catalog { Catalog }
 import ./invoice { Header, Invoice, Version }
 import ./invoice_number
-import ./ledger { number_key }
+import ./number_index { number_key }
 import ./orders { code }
 import ./problems { Problem }
 

@@ -5,23 +5,11 @@ import ./credits {
 }
 import ./invoice { CreditNote, DocumentId, Header, Invoice, Line, Version }
 import ./invoice_number { bare }
-import ./orders { OrderLine, OrderLineId }
-import ./tallies {
-  Figure, RunningTotals, Source, Usage, added_by_all, figure_of, used_by, used_by_all,
-}
-import ./unit_history { UnitHistory }
-
-// A supplier numbers its invoices once for all of its customers, so this has no company.
-pub data NumberKey { supplier: Text, number: Text }
-
-pub fn number_key(supplier: Str, number: Str) -> NumberKey {
-  NumberKey { supplier, number: invoice_number.key(number) }
-}
-
-fn key_of(header: Header) -> NumberKey { number_key(header.supplier, header.number) }
-
-// The position of an invoice, and of a line in it.
-data Place { invoice: Int, line: Int }
+import ./line_index { LineIndex, Place }
+import ./number_index { NumberIndex, NumberKey, has_distinct_numbers, key_of }
+import ./orders { OrderLineId }
+import ./tallies { Figure, RunningTotals, Source, Usage, added_by_all, figure_of, used_by_all }
+import ./unit_history { HistoryIndex }
 
 pub type Ledger {
   // An invoice's id is its position, from 1.
@@ -29,14 +17,10 @@ pub type Ledger {
   // What the held and the ready invoices have taken of each receipt.
   pub readonly usage: Usage = Usage.new(),
   pub readonly ready_totals: RunningTotals = RunningTotals.new(),
-  // The last invoice or credit note to have each number. It may have given that up since.
-  numbers: Map<NumberKey, DocumentId> = Map(),
-  // Where to look for each order line's matches. A place stays listed if its line is replaced.
-  places: Map<OrderLineId, List<Place>> = Map(),
-  // The receipts that have ever been matched on each order line, and the units that they were in.
+  numbers: NumberIndex = NumberIndex.new(),
+  places: LineIndex = LineIndex.new(),
   // A credit leaves this as it is.
-  pub readonly histories: Map<OrderLineId, UnitHistory> = Map(),
-  lines_counted: Int = 0,
+  pub readonly histories: HistoryIndex = HistoryIndex.new(),
   // Each invoice as it was just before it was last canceled, by its id. The canceled version
   // doesn't say which credit notes went with it.
   held_versions: Map<Int, Invoice> = Map(),
@@ -48,14 +32,13 @@ pub type Ledger {
     figure_of(@ready_totals.of(id), figure) == ready_total(@invoices, id, figure)
   }
   claim every at, saved in @invoices { saved.version.id == at + 1 }
-  claim every at, saved in @invoices { lists_numbers(@numbers, at + 1, saved) }
+  claim every at, saved in @invoices { @numbers.covers(at + 1, saved) }
   // **Rules 9 and 10.**
   claim every saved in @invoices { is_within_billing(saved) and leads_its_credit_notes(saved) }
-  claim every at, saved in @invoices { lists_all(@places, at, saved.counted_lines()) }
+  claim every at, saved in @invoices { @places.covers(at, saved.counted_lines()) }
   claim every saved in @invoices { saved.status == :ready or saved.net_lines is none }
   claim every id: OrderLineId, number: Text {
-    @usage.of(Source { order_line: id, receipt: number }) <= 0
-      or lists_receipt(@histories, id, number)
+    @usage.of(Source { order_line: id, receipt: number }) <= 0 or @histories.has_receipt(id, number)
   }
   claim every id, held in @held_versions {
     held.status == :held and held.version.id == id and 1 <= id <= @invoices.size
@@ -161,8 +144,7 @@ pub fn Ledger.all_other_lines(
   replaced: Version?,
   test: fn(Line) -> Bool,
 ) -> Bool {
-  places = @places.get(order_line) else return true
-  places.all(place => {
+  @places.places_of(order_line).all(place => {
     line = @other_line_at(place, replaced) else return true
     not line.is_matched_to(order_line) or test(line)
   })
@@ -170,7 +152,7 @@ pub fn Ledger.all_other_lines(
 
 // The first of those same lines.
 pub fn Ledger.first_other_line(self, order_line: OrderLineId, replaced: Version?) -> read Line? {
-  for place in try @places.get(order_line) {
+  for place in @places.places_of(order_line) {
     line = @other_line_at(place, replaced) else continue
     if line.is_matched_to(order_line) { return line }
   }
@@ -184,13 +166,7 @@ pub fn Ledger.receipts_of(self, id: OrderLineId) -> List<Text> {
     @usage.of(Source { order_line: id, receipt: number }) <= 0 or result.has(number)
   }
 
-  @histories.get(id)?.receipts.keys() else []
-}
-
-// It's lower for the order line on which the receipt's number was matched first.
-pub fn Ledger.note_order(self, id: OrderLineId, number: Text) -> Int {
-  @histories.get(id)?.receipts.get(number)?.note_order
-    else panic("the receipt has been matched there")
+  @histories.of(id)?.receipts.keys() else []
 }
 
 fn Ledger.other_line_at(self, place: Place, replaced: Version?) -> read Line? {
@@ -227,7 +203,7 @@ pub fn Ledger.repeat(self, id: DocumentId, key: NumberKey) -> Refusal? {
     none => is_free(self, id, key)
   }
 
-  other = try @numbers.get(key)
+  other = try @numbers.last_with(key)
   header = try @live_header(other)
   if other == id or key_of(header) != key { none } else { :repeated(other, header) }
 }
@@ -333,14 +309,6 @@ spec fn has_free_numbers(ledger: Ledger, invoice: Invoice) -> Bool {
   }
 }
 
-spec fn has_distinct_numbers(invoice: Invoice) -> Bool {
-  every a in 0..=invoice.credit_notes.size, b in 0..=invoice.credit_notes.size {
-    if invoice.live_header(a) is some(first) and invoice.live_header(b) is some(second) {
-      a == b or key_of(first) != key_of(second)
-    }
-  }
-}
-
 // Whether the ledger's rules would still hold with this invoice in it.
 spec fn may_put(ledger: Ledger, invoice: Invoice) -> Bool {
   is_within_billing(invoice)
@@ -409,11 +377,7 @@ pub fn Ledger.record(edit self, take invoice: Invoice) {
   claim if succeeds { is_only_change(old self, self, invoice) }
 
   if @objection(invoice) is some(reason) { fail reason }
-  if invoice.status != :canceled {
-    list_receipts(edit @histories, invoice.lines, @lines_counted)
-  }
-
-  @lines_counted += invoice.lines.size
+  if invoice.status != :canceled { @histories.add(invoice.lines) }
   @put(invoice)
 }
 
@@ -469,7 +433,7 @@ spec fn is_replaced(before: Ledger, after: Ledger, invoice: Invoice) -> Bool {
 
 fn Ledger.put(edit self, take invoice: Invoice) {
   proved require may_put(self, invoice)
-  proved require invoice.status == :canceled or lists_receipts(@histories, invoice.counted_lines())
+  proved require invoice.status == :canceled or @histories.covers(invoice.counted_lines())
   claim is_replaced(old self, self, invoice)
   claim is_only_change(old self, self, invoice)
   claim identical(@histories, old @histories)
@@ -484,105 +448,7 @@ fn Ledger.put(edit self, take invoice: Invoice) {
   lines = invoice.counted_lines()
   if invoice.status != :canceled { @usage.add_all(lines) }
   if invoice.status == :ready { @ready_totals.add_all(lines) }
-  list_numbers(edit @numbers, invoice)
-  list_places(edit @places, at, lines)
+  @numbers.add(invoice)
+  @places.add(at, lines)
   if at < @invoices.size { @invoices[at] = invoice } else { @invoices.push(invoice) }
-}
-
-fn list_numbers(edit numbers: Map<NumberKey, DocumentId>, invoice: Invoice) {
-  claim if has_distinct_numbers(invoice) { lists_numbers(numbers, invoice.version.id, invoice) }
-  claim every key: NumberKey {
-    numbers.get(key) == (old numbers).get(key) or any credit_note in 0..=invoice.credit_notes.size {
-      invoice.live_header(credit_note) is some(header) and key_of(header) == key
-    }
-  }
-
-  for credit_note in 0..invoice.credit_notes.size + 1 {
-    header = invoice.live_header(credit_note) else continue
-    numbers[key_of(header)] = DocumentId { invoice: invoice.version.id, credit_note }
-  }
-}
-
-spec fn lists_numbers(numbers: Map<NumberKey, DocumentId>, id: Int, invoice: Invoice) -> Bool {
-  every credit_note in 0..=invoice.credit_notes.size {
-    if invoice.live_header(credit_note) is some(header) {
-      numbers.get(key_of(header)) is some(listed)
-        and listed.invoice == id
-        and listed.credit_note == credit_note
-    }
-  }
-}
-
-fn list_places(edit places: Map<OrderLineId, List<Place>>, invoice: Int, lines: [Line]) {
-  claim lists_all(places, invoice, lines)
-  claim every id: OrderLineId, other: Int, line: Int {
-    if lists(old places, id, other, line) { lists(places, id, other, line) }
-  }
-
-  for at, line in lines {
-    matched = line.matched else continue
-    places.get_or_insert(matched.order_line, []).push(Place { invoice, line: at })
-  }
-}
-
-spec fn lists_all(places: Map<OrderLineId, List<Place>>, invoice: Int, lines: [Line]) -> Bool {
-  every at, line in lines {
-    if line.matched is some(matched) { lists(places, matched.order_line, invoice, at) }
-  }
-}
-
-spec fn lists(
-  places: Map<OrderLineId, List<Place>>,
-  id: OrderLineId,
-  invoice: Int,
-  line: Int,
-) -> Bool {
-  places.get(id) is some(listed)
-    and any place in listed { place.invoice == invoice and place.line == line }
-}
-
-fn list_receipts(
-  edit histories: Map<OrderLineId, UnitHistory>,
-  lines: [Line],
-  first_note_order: Int,
-) {
-  claim lists_receipts(histories, lines)
-  claim every id: OrderLineId, number: Text {
-    if lists_receipt(old histories, id, number) { lists_receipt(histories, id, number) }
-  }
-
-  for at, line in lines {
-    list_receipts_of(edit histories, line, first_note_order + at)
-  }
-}
-
-fn list_receipts_of(edit histories: Map<OrderLineId, UnitHistory>, line: Line, note_order: Int) {
-  claim every id: OrderLineId, number: Text {
-    if lists_receipt(old histories, id, number)
-        or used_by(line, Source { order_line: id, receipt: number }) > 0 {
-      lists_receipt(histories, id, number)
-    }
-  }
-
-  matched = line.matched else return
-  if matched.allocations.is_empty() { return }
-  edit history =
-    histories.get_or_insert(matched.order_line, UnitHistory { base_unit: matched.base_unit })
-  history.add(line.keyed, matched, note_order)
-}
-
-spec fn lists_receipts(histories: Map<OrderLineId, UnitHistory>, lines: [Line]) -> Bool {
-  every id: OrderLineId, number: Text {
-    if used_by_all(lines, Source { order_line: id, receipt: number }) > 0 {
-      lists_receipt(histories, id, number)
-    }
-  }
-}
-
-spec fn lists_receipt(
-  histories: Map<OrderLineId, UnitHistory>,
-  id: OrderLineId,
-  number: Text,
-) -> Bool {
-  histories.get(id) is some(history) and history.receipts.has(number)
 }

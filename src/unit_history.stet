@@ -1,7 +1,8 @@
-// The units that an order line's receipts were matched in. It only records them: units.stet says
-// whether they've changed, and recounts.stet converts them.
-import ./invoice { KeyedLine, Match }
-import ./orders { Pack, PackSize }
+// The ledger's index of the receipts that have been matched, and the units that they were in. It
+// only records those: units.stet says whether they've changed, and recounts.stet converts them.
+import ./invoice { KeyedLine, Line, Match }
+import ./orders { OrderLineId, Pack, PackSize }
+import ./tallies { Source, used_by, used_by_all }
 
 pub data MatchedReceipt {
   // What it was counted in when it was last matched.
@@ -50,3 +51,52 @@ fn add_latest(edit packs: List<Pack>, pack: Pack) {
 }
 
 pub fn UnitHistory.base(self) -> Pack { Pack { unit: @base_unit, size: 1 } }
+
+// The history of each order line that has ever had a receipt matched.
+pub type HistoryIndex { by_order_line: Map<OrderLineId, UnitHistory> = Map(), lines_added: Int = 0 }
+
+pub fn HistoryIndex.new() -> HistoryIndex { HistoryIndex {} }
+
+pub fn HistoryIndex.of(self, id: OrderLineId) -> read UnitHistory? { @by_order_line.get(id) }
+
+pub fn HistoryIndex.note_order(self, id: OrderLineId, number: Text) -> Int {
+  @of(id)?.receipts.get(number)?.note_order else panic("the receipt has been matched there")
+}
+
+pub fn HistoryIndex.add(edit self, lines: [Line]) {
+  claim @covers(lines)
+  claim every id: OrderLineId, number: Text {
+    if (old self).has_receipt(id, number) { @has_receipt(id, number) }
+  }
+
+  for line in lines { @add_line(line) }
+}
+
+fn HistoryIndex.add_line(edit self, line: Line) {
+  claim every id: OrderLineId, number: Text {
+    if (old self).has_receipt(id, number)
+        or used_by(line, Source { order_line: id, receipt: number }) > 0 {
+      @has_receipt(id, number)
+    }
+  }
+
+  matched = line.matched else return
+  if matched.allocations.is_empty() { return }
+  @lines_added += 1
+  edit history =
+    @by_order_line.get_or_insert(matched.order_line, UnitHistory { base_unit: matched.base_unit })
+  history.add(line.keyed, matched, note_order: @lines_added)
+}
+
+// Whether it has every receipt that these lines are matched to.
+pub spec fn HistoryIndex.covers(self, lines: [Line]) -> Bool {
+  every id: OrderLineId, number: Text {
+    if used_by_all(lines, Source { order_line: id, receipt: number }) > 0 {
+      @has_receipt(id, number)
+    }
+  }
+}
+
+pub spec fn HistoryIndex.has_receipt(self, id: OrderLineId, number: Text) -> Bool {
+  @by_order_line.get(id) is some(history) and history.receipts.has(number)
+}

@@ -59,7 +59,7 @@ fn has_same_packs(line: Line, ordered: OrderLine) -> Bool {
 // The units that the line's receipts were matched in. It's none if a saved quantity still means the
 // same today.
 pub fn history_to_recount(ledger: Ledger, ordered: OrderLine) -> read UnitHistory? {
-  history = try ledger.histories.get(ordered.id)
+  history = try ledger.histories.of(ordered.id)
   is_unchanged = history.base_unit == ordered.base_unit
     and history.packs.all(
       was => ordered.packs.all(now => now.unit != was.unit or now.size == was.size)
