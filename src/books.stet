@@ -76,7 +76,7 @@ fn check_draft(ledger: Ledger, draft: Draft) {
   }
 
   key = number_key(draft.header.supplier, draft.header.number)
-  if ledger.refusal(ledger.next_version(draft.replaces), key) is some(reason) {
+  if ledger.refusal_of_header(ledger.next_version(draft.replaces), key) is some(reason) {
     fail Problem.refused(reason)
   }
 
@@ -283,7 +283,7 @@ fn Books.bring_back_as_read(edit self, version: Version) {
   if back.version != @ledger.next_version(version) { fail Problem.refused(:out_of_date) }
 
   // If it has been keyed again, its number says more than its receipts would.
-  if @ledger.objection(back) is some(reason) { fail Problem.refused(reason) }
+  if @ledger.refusal_of_invoice(back) is some(reason) { fail Problem.refused(reason) }
   if find_obstacle(@catalog, @ledger, back.lines) is some(obstacle) {
     fail Problem.stays_canceled(obstacle)
   }
@@ -342,9 +342,9 @@ fn Books.append(edit self, invoice: Invoice) {
   claim if succeeds { is_only_change(old @ledger, @ledger, invoice) }
 
   // A file that the ledger refused would keep every clerk from starting.
-  if @ledger.objection(invoice) is some(reason) { fail Problem.refused(reason) }
+  if @ledger.refusal_of_invoice(invoice) is some(reason) { fail Problem.refused(reason) }
 
   @own.add_invoice(invoice)
   @folder.write_invoice(invoice)
-  @ledger.record(invoice) catch _ { panic("the ledger had no objection") }
+  @ledger.record(invoice) catch _ { panic("the ledger had no reason to refuse it") }
 }

@@ -171,7 +171,7 @@ fn Books.append_credit(edit self, note: CreditNote) {
 
   @folder.write_credit_note(note)
   spec before = @ledger
-  @ledger.record_credit(note) catch _ { panic("the ledger had no objection") }
+  @ledger.record_credit(note) catch _ { panic("the ledger had no reason to refuse it") }
   proof credit_is_no_worse(@catalog, before, @ledger, note)
 }
 

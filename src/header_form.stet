@@ -114,7 +114,7 @@ fn HeaderForm.check_number(self, books: Books, reopened: Version?) {
   }
 
   version = books.ledger.next_version(reopened)
-  if books.ledger.refusal(version, number_key(code(@supplier), @number)) is some(reason) {
+  if books.ledger.refusal_of_header(version, number_key(code(@supplier), @number)) is some(reason) {
     refuse(:number, Problem.refused(reason).message())
   }
 }

@@ -141,7 +141,7 @@ test "only the order lines and the remark of a credited invoice can change" {
   var ledger = ledger_with(:held), next = with_credits(3, :held, [(:held, "K1", half)])
   ledger.record(with_credits(2, :held, [(:held, "K1", half)]))
   (next.remark, next.lines[0].keyed.order_line, next.lines[0].matched) = ("Wrong order", none, none)
-  expect ledger.objection(next) is none
+  expect ledger.refusal_of_invoice(next) is none
 
   match each(0..5) {
     0 => next.header.number = "FV/9"
