@@ -115,13 +115,18 @@ pub fn Pool.set_aside(edit self, lines: [Line]) {
 pub fn Pool.free_as_saved(self, line: OrderLine) -> Quantity {
   claim result.units == @usable(line) - @used(Source { order_line: line.id, receipt: none })
 
-  @freezes.usable(line) - @matched_in_all(line)
+  @balance_as_saved(line).free
 }
 
-// What the saved invoices have of an order line, and what they leave free, in its units today.
+fn Pool.balance_as_saved(self, line: OrderLine) -> Balance {
+  matched = @matched_in_all(line)
+  Balance { matched, free: @freezes.usable(line) - matched }
+}
+
+// What the saved invoices have of an order line, and what they leave free.
 pub data Balance { matched: Quantity = 0, free: Quantity = 0 }
 
-// This is what the clerk is shown, and unlike `free_as_saved` it allows for changed units. Nothing
+// This is what the clerk is shown. Unlike `free_as_saved`, it's in each line's units today. Nothing
 // is known to be free on a line whose old and new units can't be compared.
 pub fn balances_of(
   catalog: Catalog,
@@ -135,7 +140,7 @@ pub fn balances_of(
     if pool.freezes.saved.recount(line) is some(recount) {
       pool.recounted_balance(line, recount) else Balance {}
     } else {
-      Balance { matched: pool.matched_in_all(line), free: pool.free_as_saved(line) }
+      pool.balance_as_saved(line)
     }
   })
 }
